@@ -1,0 +1,18 @@
+// The story as its writers see it, where everything has a name. This is what editors send, and
+// what's saved.
+import json { Json }
+
+pub type Name = Text where 1 <= it.size <= 200, "must be 1 to 200 bytes"
+pub type Label = Text where it.size <= 1_000, "must be at most 1000 bytes"
+
+pub data Choice { label: Label = "", to: Name }
+
+pub type Choices = List<Choice> where it.size <= 256, "must have at most 256 choices"
+
+pub data Scene { name: Name, tags: List<Name> = [], choices: Choices = [] }
+
+// Changes that are saved together or not at all.
+pub data Edit { scenes: List<Scene> = [] }
+
+pub Scene is Json
+pub Edit is Json

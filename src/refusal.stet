@@ -1,0 +1,12 @@
+// Why a request wasn't carried out.
+import json { Json }
+
+pub type Code =
+  | bad_request  // It isn't a request that the protocol has.
+  | too_large    // It's over one of the server's limits on size.
+  | not_saved    // The store couldn't save the edit, and nothing changed.
+  | maybe_saved  // The store failed while saving the edit.
+
+pub data Refusal { code: Code, message: Text }
+
+pub Refusal is Json
