@@ -1,4 +1,6 @@
 // These tests run the real main on a simulated network, disk and clock.
+import json
+import tasks
 import server/scenarios { power_loss, set_disk_fault, start, write_bytes }
 
 with scenarios
@@ -15,6 +17,70 @@ fn send(connection: Str, request: Str) -> Text {
 fn add_scene(name: Str) -> Text { `{"id":1,"type":"edit","scenes":[{"name":"` + name + `"}]}` }
 
 fn saved(revision: Int) -> Text { `{"type":"saved","id":1,"revision":` + "{revision}}" }
+
+fn read_story(connection: Str) -> Text { send(connection, `{"id":1,"type":"read"}`) }
+
+fn scene_names(connection: Str) -> List<Text> {
+  story = json.parse(read_story(connection))
+  story.at("scenes").items().map(scene => scene.at("name").text())
+}
+
+test "one writer reads what another saved" {
+  with_server(() => {
+    edits =
+      `{"id":1,"type":"edit","scenes":[{"name":"start","choices":[{"label":"Wait","to":"start"}]}]}`
+    expect send("ann", edits) == saved(1)
+    expect read_story("bo")
+      == `{"type":"story","id":1,"revision":1,"scenes":[`
+        + `{"name":"start","revision":1,"tags":[],"choices":[{"label":"Wait","to":"start"}]}]}`
+  })
+}
+
+test "of the writers who change one scene at once, only one succeeds" {
+  with_server(() => {
+    expect send("ann", add_scene("start")) == saved(1)
+    replies = simulate(only: [], () => tasks.map_index(3, i => {
+      send(
+        "writer-{i}",
+        `{"id":1,"type":"edit","scenes":[{"name":"start","revision":1,"tags":["by `
+          + "{i}"
+          + `"]}]}`,
+      )
+    }))
+
+    expect replies.count(reply => reply.contains(`"code":"conflict"`)) == 2
+    winner = replies.find(saved(2)) else panic("nobody succeeded")
+    expect read_story("ann").contains("by {winner}")
+  })
+}
+
+test "whatever fails, a confirmed edit is kept, and no edit is half saved" {
+  with_server(() => {
+    edits = `{"id":1,"type":"edit","scenes":[{"name":"roof"},{"name":"start"}]}`
+    reply = simulate(() => send("ann", edits))
+    power_loss()
+    start([])
+
+    names = scene_names("bo")
+    if reply == saved(1) {
+      expect names == ["roof", "start"]
+    } else if reply.contains(`"code":"not_saved"`) {
+      expect names == []
+    } else {
+      expect names == [] or names == ["roof", "start"]
+    }
+  })
+}
+
+test "a refused edit changes nothing" {
+  with_server(() => {
+    expect send("ann", add_scene("start")) == saved(1)
+    edits = `{"id":1,"type":"edit","scenes":[{"name":"roof"},{"name":"start"}]}`
+    expect send("ann", edits).contains(`"code":"conflict"`)
+    expect scene_names("ann") == ["start"]
+    expect send("ann", add_scene("roof")) == saved(2)
+  })
+}
 
 test "revisions go on counting after a power failure" {
   with_server(() => {

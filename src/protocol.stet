@@ -6,9 +6,9 @@ import ./refusal { Refusal }
 
 pub const max_request_size = 8 << 20
 
-pub type Command = change(draft.Edit)
+pub type Command = read | change(draft.Edit)
 pub data Saved { revision: Int }
-pub type Reply = saved(Saved) | refused(Refusal)
+pub type Reply = story(draft.Draft) | saved(Saved) | refused(Refusal)
 
 Command is Json {
   tag = :member("type")
@@ -28,7 +28,7 @@ pub fn request_id(line: [u8]) -> Int? {
 
 // A misspelled field is refused, since ignoring one would change the story or the question.
 pub fn parse_command(line: [u8]) -> Command {
-  // allow(mass-assignment): a writer decides everything about a scene.
+  // allow(mass-assignment): a writer decides all of a scene but its revision, which is replaced.
   request = json.decode_strict<Request>(line) catch e {
     fail Refusal { code: :bad_request, message: e.public_message() }
   }

@@ -1,7 +1,8 @@
 // The saved story, and how an edit changes it.
 import server/saved_state
 import server/store
-import ./draft { Edit, Name, Scene }
+import ./draft { Draft, Edit, Name, Scene }
+import ./refusal { Refusal }
 
 pub type State {
   pub readonly revision: Int = 0,  // the number of edits so far
@@ -23,9 +24,39 @@ pub State is saved_state.Stored {
 
 pub const database = saved_state.Database<State>.new()
 
-// Returns the new revision.
-pub fn State.apply(edit self, changes: Edit) -> Int {
+pub fn State.draft(self) -> Draft {
+  Draft { revision: @revision, scenes: @scenes.all().values() }
+}
+
+// Returns the new revision. If this fails, the State may be half changed, and the store drops it.
+pub fn State.apply(edit self, changes: Edit) -> Int fails Refusal {
   @revision += 1
-  for scene in changes.scenes { @scenes.put(scene.name, scene) }
+  for removal in changes.remove_scenes {
+    @check_seen("scene", removal.name, removal.revision, @scenes.get(removal.name)?.revision)
+    @scenes.remove(removal.name)
+  }
+
+  for scene in changes.scenes {
+    @check_seen("scene", scene.name, scene.revision, @scenes.get(scene.name)?.revision)
+    @scenes.put(scene.name, Scene { ..scene, revision: @revision })
+  }
+
   @revision
+}
+
+// Refuses a change to something whose latest revision isn't the one that the writer saw. `latest`
+// is none if the story has no such thing.
+fn State.check_seen(self, kind: Str, name: Str, seen: Int, latest: Int?) {
+  if latest == @revision {
+    fail Refusal { code: :bad_request, message: "{kind} '{name}' is in this edit twice" }
+  }
+
+  if seen == (latest else 0) { return }
+  problem = if latest is some(revision) {
+    "is at revision {revision}"
+  } else {
+    "isn't in the story"
+  }
+
+  fail Refusal { code: :conflict, message: "{kind} '{name}' {problem}" }
 }

@@ -36,6 +36,7 @@ pub fn handle_connection(edit connection: listener.Connection) {
 
 fn respond(line: [u8]) -> Reply {
   match protocol.parse_command(line) {
+    :read => :story(database.state().draft())
     :change(changes) => :saved(Saved { revision: save(changes) })
   }
 }
