@@ -1,11 +1,31 @@
 // The story as its writers see it, where everything has a name. This is what editors send, and
 // what's saved.
 import json { Json }
+import ./condition { Value }
 
 pub type Name = Text where 1 <= it.size <= 200, "must be 1 to 200 bytes"
 pub type Label = Text where it.size <= 1_000, "must be at most 1000 bytes"
 
-pub data Choice { label: Label = "", to: Name }
+pub type ConditionText = Text where it.size <= 1_000, "must be at most 1000 bytes"
+
+// A variable that gives no range is a flag. `revision` is as in a Scene.
+pub data Variable {
+  name: Name,
+  revision: Int = 0,
+  min: Value = 0,
+  max: Value = 1,
+  initial: Value = 0,
+}
+
+pub fn Variable.allows(self, value: Value) -> Bool { @min <= value <= @max }
+
+pub data Choice {
+  label: Label = "",
+  when: ConditionText = "",
+  set: Map<Text, Value> = Map(),
+  add: Map<Text, Value> = Map(),
+  to: Name,
+}
 
 pub type Choices = List<Choice> where it.size <= 256, "must have at most 256 choices"
 
@@ -13,13 +33,19 @@ pub type Choices = List<Choice> where it.size <= 256, "must have at most 256 cho
 // 0 for a new scene, so that it can't overwrite a change that it hasn't seen.
 pub data Scene { name: Name, revision: Int = 0, tags: List<Name> = [], choices: Choices = [] }
 
-pub data Draft { revision: Int, scenes: List<Scene> }
+pub data Draft { revision: Int, variables: List<Variable>, scenes: List<Scene> }
 
 pub data Removal { name: Name, revision: Int }
 
 // Changes that are saved together or not at all.
-pub data Edit { scenes: List<Scene> = [], remove_scenes: List<Removal> = [] }
+pub data Edit {
+  variables: List<Variable> = [],
+  scenes: List<Scene> = [],
+  remove_variables: List<Removal> = [],
+  remove_scenes: List<Removal> = [],
+}
 
+pub Variable is Json
 pub Scene is Json
 pub Draft is Json
 pub Edit is Json

@@ -31,8 +31,9 @@ test "one writer reads what another saved" {
       `{"id":1,"type":"edit","scenes":[{"name":"start","choices":[{"label":"Wait","to":"start"}]}]}`
     expect send("ann", edits) == saved(1)
     expect read_story("bo")
-      == `{"type":"story","id":1,"revision":1,"scenes":[`
-        + `{"name":"start","revision":1,"tags":[],"choices":[{"label":"Wait","to":"start"}]}]}`
+      == `{"type":"story","id":1,"revision":1,"variables":[],"scenes":[`
+        + `{"name":"start","revision":1,"tags":[],"choices":[`
+        + `{"label":"Wait","when":"","set":{},"add":{},"to":"start"}]}]}`
   })
 }
 

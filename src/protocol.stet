@@ -28,7 +28,7 @@ pub fn request_id(line: [u8]) -> Int? {
 
 // A misspelled field is refused, since ignoring one would change the story or the question.
 pub fn parse_command(line: [u8]) -> Command {
-  // allow(mass-assignment): a writer decides all of a scene but its revision, which is replaced.
+  // allow(mass-assignment): a writer decides every field but the revision, which is replaced.
   request = json.decode_strict<Request>(line) catch e {
     fail Refusal { code: :bad_request, message: e.public_message() }
   }

@@ -4,39 +4,74 @@ fn State.send(edit self, changes: Str) -> Int { @apply(json.decode_strict<Edit>(
 
 test "writers can change different scenes without seeing each other's edits" {
   var state = State {}
-  expect state.send(`{"scenes":[{"name":"a"},{"name":"b"}]}`) == 1
-  expect state.send(`{"scenes":[{"name":"a","revision":1}]}`) == 2
-  expect state.send(`{"scenes":[{"name":"b","revision":1}]}`) == 3
+  expect state.send(`{"scenes":[{"name":"start"},{"name":"tower"}]}`) == 1
+  expect state.send(`{"scenes":[{"name":"start","revision":1}]}`) == 2
+  expect state.send(`{"scenes":[{"name":"tower","revision":1}]}`) == 3
   expect state.draft().scenes.map(scene => scene.revision) == [2, 3]
 }
 
 test "a scene can't be replaced or removed by a writer who hasn't seen its latest change" {
   var state = State {}
-  _ = state.send(`{"scenes":[{"name":"a"}]}`)
-  _ = state.send(`{"scenes":[{"name":"a","revision":1}]}`)
+  _ = state.send(`{"scenes":[{"name":"start"}]}`)
+  _ = state.send(`{"scenes":[{"name":"start","revision":1}]}`)
   changes = each(
-    `{"scenes":[{"name":"a"}]}`,
-    `{"scenes":[{"name":"a","revision":1}]}`,
-    `{"remove_scenes":[{"name":"a","revision":1}]}`,
+    `{"scenes":[{"name":"start"}]}`,
+    `{"scenes":[{"name":"start","revision":1}]}`,
+    `{"remove_scenes":[{"name":"start","revision":1}]}`,
   )
   expect state.send(changes) fails Refusal {
     code: :conflict,
-    message: "scene 'a' is at revision 2",
+    message: "scene 'start' is at revision 2",
   }
 }
 
 test "a removed scene isn't brought back by a writer who didn't know" {
   var state = State {}
-  _ = state.send(`{"scenes":[{"name":"a"}]}`)
-  _ = state.send(`{"remove_scenes":[{"name":"a","revision":1}]}`)
+  _ = state.send(`{"scenes":[{"name":"start"}]}`)
+  _ = state.send(`{"remove_scenes":[{"name":"start","revision":1}]}`)
   expect state.draft().scenes.is_empty()
-  expect state.send(`{"scenes":[{"name":"a","revision":1}]}`) fails Refusal { code: :conflict, .. }
+  expect state.send(`{"scenes":[{"name":"start","revision":1}]}`) fails Refusal {
+    code: :conflict,
+    ..,
+  }
 }
 
 test "a scene can't be in one edit twice" {
   var state = State {}
-  expect state.send(`{"scenes":[{"name":"a"},{"name":"a"}]}`) fails Refusal {
+  expect state.send(`{"scenes":[{"name":"start"},{"name":"start"}]}`) fails Refusal {
     code: :bad_request,
     ..,
   }
+}
+
+test "variables have revisions too" {
+  var state = State {}
+  _ = state.send(`{"variables":[{"name":"ann"}]}`)
+  _ = state.send(`{"variables":[{"name":"ann","revision":1,"max":9}]}`)
+  changes = each(
+    `{"variables":[{"name":"ann","revision":1}]}`,
+    `{"remove_variables":[{"name":"ann","revision":1}]}`,
+  )
+  expect state.send(changes) fails Refusal { code: :conflict, .. }
+}
+
+test "an edit can't break a scene that it doesn't touch" {
+  var state = State {}
+  _ = state.send(
+    `{"variables":[{"name":"told"}],"scenes":[{"name":"end"},`
+      + `{"name":"start","choices":[{"to":"end","set":{"told":1}}]}]}`
+  )
+  changes = each(
+    `{"remove_scenes":[{"name":"end","revision":1}]}`,
+    `{"remove_scenes":[{"name":"start","revision":1}]}`,
+    `{"remove_variables":[{"name":"told","revision":1}]}`,
+    `{"variables":[{"name":"told","revision":1,"max":0}]}`,
+  )
+  expect state.send(changes) fails Refusal { code: :invalid_story, .. }
+}
+
+test "a story can have the most variables allowed, and no more" {
+  var state = State {}
+  _ = state.apply(Edit { variables: List.filled_by(max_variables, i => Variable { name: "v{i}" }) })
+  expect state.send(`{"variables":[{"name":"more"}]}`) fails Refusal { code: :too_large, .. }
 }
