@@ -1,8 +1,9 @@
-// Turns the writers' draft into a story that can be played, or says what's wrong with it.
-import ./condition { Condition }
+// Turns the writers' draft and questions into ones that can be played, or says what's wrong.
+import bitset { BitSet }
+import ./condition
 import ./draft { Draft }
 import ./refusal { Refusal }
-import ./story { Choice, Effect, Scene, Story }
+import ./story { Choice, Effect, Question, Scene, Story }
 
 const start_name = "start"
 
@@ -25,10 +26,17 @@ pub fn story_of(source: Draft) -> Story fails Refusal {
   for number, scene in ordered { numbers.scenes[scene.name] = number }
   for number, variable in source.variables { numbers.variables[variable.name] = number }
 
+  var scenes_by_tag = Map<Text, List<Size>>()
+  for number, scene in ordered {
+    for tag in scene.tags { scenes_by_tag.get_or_insert(tag, []).push(number) }
+  }
+
   scenes = ordered.map(scene => scene_of(scene, source.variables, numbers))
   Story {
     revision: source.revision,
     variable_numbers: numbers.variables,
+    scene_numbers: numbers.scenes,
+    scenes_by_tag,
     initial: source.variables.map(variable => variable.initial),
     scenes,
   }
@@ -52,7 +60,7 @@ fn scene_of(source: draft.Scene, variables: [draft.Variable], numbers: Numbers) 
     })
   }
 
-  Scene { name: source.name, tags: source.tags.map(tag => Text(tag)), choices }
+  Scene { name: source.name, choices }
 }
 
 fn choice_of(source: draft.Choice, variables: [draft.Variable], numbers: Numbers) -> Choice {
@@ -81,3 +89,33 @@ fn choice_of(source: draft.Choice, variables: [draft.Variable], numbers: Numbers
 fn Numbers.variable(self, name: Str) -> Size {
   @variables.get(name) else fail invalid("there is no variable '{name}'")
 }
+
+// ## Questions
+
+// A name that the story doesn't have is refused, or a typo would be reported as unreachable.
+pub fn question_of(source: draft.Question, compiled: Story) -> Question fails Refusal {
+  targets = scenes_at(source.reach, compiled)
+  barriers = if source.before is some(place) { scenes_at(place, compiled) } else { BitSet.new() }
+  when = condition.parse(source.when, compiled.variable_numbers) catch e {
+    fail invalid_question("{e.message}, at column {e.column} of the condition")
+  }
+
+  Question { targets, when, barriers }
+}
+
+fn scenes_at(place: draft.Place, compiled: Story) -> BitSet {
+  match place {
+    :scene(name) => {
+      number =
+        compiled.scene_numbers.get(name) else fail invalid_question("there is no scene '{name}'")
+      BitSet.of([number])
+    }
+    :tag(tag) => {
+      numbers =
+        compiled.scenes_by_tag.get(tag) else fail invalid_question("no scene has the tag '{tag}'")
+      BitSet.of(numbers)
+    }
+  }
+}
+
+fn invalid_question(message: Str) -> Refusal { Refusal { code: :invalid_question, message } }

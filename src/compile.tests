@@ -1,4 +1,4 @@
-import ./helpers { story_from }
+import ./helpers { question_from, school, story_from }
 
 fn with_choice(choice: Str) -> Story {
   story_from(
@@ -60,4 +60,14 @@ test "a variable needs a usable name, and has to begin inside its range" {
 test "the longest conditions fit on the stack" {
   when = each("(".repeat(498) + "told" + ")".repeat(498), "1 or ".repeat(199) + "1")
   expect problem_with(`{"to":"end","when":"` + when + `"}`) == "none"
+}
+
+test "a question with a misspelled name is refused" {
+  question = each(
+    `{"reach":{"scene":"luve"}}`,
+    `{"reach":{"tag":"love"}}`,
+    `{"reach":{"scene":"love"},"before":{"tag":"reveals"}}`,
+    `{"reach":{"scene":"love"},"when":"anne > 1"}`,
+  )
+  expect question_from(question, story_from(school)) fails Refusal { code: :invalid_question, .. }
 }

@@ -1,5 +1,6 @@
 // Conditions on a story's variables, such as `told and ann >= bo`.
 import scan
+import ./meaning
 
 // What a flag or a score holds.
 pub type Value = i16
@@ -43,6 +44,8 @@ fn Comparison.holds(self, left: Int, right: Int) -> Bool {
 
 // `values` has a value for each of the story's variables.
 pub fn Condition.holds(self, values: [Value]) -> Bool {
+  claim result == meaning.is_true(self, values)
+
   match self {
     :always => true
     :compare(left, comparison, right) => comparison.holds(left.value(values), right.value(values))
@@ -75,6 +78,7 @@ pub fn parse(text: Str, variables: Map<Text, Size>) -> Condition fails scan.Pars
 }
 
 fn parse_or(edit input: scan.Scanner, variables: Map<Text, Size>) -> Condition {
+  // allow(may-not-terminate): each level consumes a `(` or a `not`, and the text's length is limited.
   var condition = parse_and(edit input, variables)
   while input.eat_keyword("or", word_bytes) {
     condition = :either(condition, parse_and(edit input, variables))

@@ -45,7 +45,14 @@ pub data Edit {
   remove_scenes: List<Removal> = [],
 }
 
+// One scene, or all the scenes that have a tag.
+pub type Place = scene(Name) | tag(Name)
+
+// Can a reader be at `reach` while `when` holds, without ever having been at `before`?
+pub data Question { reach: Place, when: ConditionText = "", before: Place? = none }
+
 pub Variable is Json
 pub Scene is Json
 pub Draft is Json
 pub Edit is Json
+pub Question is Json
