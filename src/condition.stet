@@ -1,4 +1,5 @@
 // Conditions on a story's variables, such as `told and ann >= bo`.
+import bitset { BitSet }
 import scan
 import ./meaning
 
@@ -52,6 +53,22 @@ pub fn Condition.holds(self, values: [Value]) -> Bool {
     :negation(inner) => not inner.holds(values)
     :both(first, second) => first.holds(values) and second.holds(values)
     :either(first, second) => first.holds(values) or second.holds(values)
+  }
+}
+
+// Adds the variables that the condition reads.
+pub fn Condition.add_variables_to(self, edit variables: BitSet) {
+  match self {
+    :always => {}
+    :compare(left, _, right) => {
+      if left is :variable(variable) { variables.add(variable) }
+      if right is :variable(variable) { variables.add(variable) }
+    }
+    :negation(inner) => inner.add_variables_to(edit variables)
+    :both(first, second) | :either(first, second) => {
+      first.add_variables_to(edit variables)
+      second.add_variables_to(edit variables)
+    }
   }
 }
 

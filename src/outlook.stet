@@ -1,0 +1,90 @@
+// Works out, for each scene, which questions and which variables still matter once a reader is
+// there. It looks only at where the choices lead, as if every condition could hold.
+import bitset { BitSet }
+import graph { Graph }
+import ./story { Question, Story }
+
+pub data Outlook {
+  asked_here: List<Size>,  // the questions that a reader in this scene may be an example for
+  ahead: BitSet,           // the same, in this scene or a later one
+  live: List<Size>,        // the variables whose values here may decide one of those questions
+}
+
+pub fn for_each_scene(explored: Story, questions: [Question]) -> List<Outlook> {
+  var asked = List.filled(explored.scenes.size, List<Size>())
+  for number, question in questions {
+    for scene in question.targets.iter() {
+      if not question.barriers.has(scene) { asked[scene].push(number) }
+    }
+  }
+
+  ahead = questions_ahead(explored, questions, asked)
+  live = live_variables(explored, questions, asked, ahead)
+  List.filled_by(explored.scenes.size, scene => Outlook {
+    asked_here: asked[scene],
+    ahead: ahead[scene],
+    live: live[scene].list(),
+  })
+}
+
+fn questions_ahead(explored: Story, questions: [Question], asked: [List<Size>]) -> List<BitSet> {
+  var barred = List.filled(explored.scenes.size, BitSet.new())
+  for number, question in questions {
+    for scene in question.barriers.iter() { barred[scene].add(number) }
+  }
+
+  spread_backward(explored, (scene, ahead) => {
+    var found = BitSet.of(asked[scene])
+    for choice in explored.scenes[scene].choices { found.add_all(ahead[choice.to]) }
+    found.remove_all(barred[scene])
+    found
+  })
+}
+
+// A variable is live if a question or a choice may read it before some choice sets it anew. A
+// choice that leads away from every question doesn't count.
+fn live_variables(
+  explored: Story,
+  questions: [Question],
+  asked: [List<Size>],
+  ahead: [BitSet],
+) -> List<BitSet> {
+  spread_backward(explored, (scene, live) => {
+    var found = BitSet.new()
+    if ahead[scene].is_empty() { return found }
+
+    for number in asked[scene] { questions[number].when.add_variables_to(edit found) }
+    for choice in explored.scenes[scene].choices {
+      if ahead[choice.to].is_empty() { continue }
+      var carried = copy live[choice.to]
+      for effect in choice.effects {
+        if effect.change is :set(_) { carried.remove(effect.variable) }
+      }
+
+      found.add_all(carried)
+      choice.when.add_variables_to(edit found)
+    }
+
+    found
+  })
+}
+
+// Returns the smallest sets, one for each scene, such that each has all that `derive` finds for it.
+// `derive` may look at the sets of the scenes that its scene leads to.
+fn spread_backward(explored: Story, derive: fn(Size, [BitSet]) -> BitSet) -> List<BitSet> {
+  count = explored.scenes.size
+  links = Graph.of(explored.scenes, (edges, scene) => {
+    for choice in scene.choices { edges.add(choice.to) }
+  })
+
+  var sets = List.filled(count, BitSet.new())
+  last_scenes_first = links.postorder(List.filled_by(count, scene => scene))
+  links.reversed().iterate_to_fixed_point(last_scenes_first, List.filled(count, true), scene => {
+    found = derive(scene, sets)
+    has_grown = not sets[scene].has_all(found)
+    sets[scene].add_all(found)
+    has_grown
+  })
+
+  sets
+}
