@@ -26,3 +26,27 @@ pub const school = `{"variables":[{"name":"ann","min":-3,"max":3},{"name":"rival
   + `{"name":"roof","tags":["reveals twin"],"choices":[`
   + `{"label":"Confess","to":"love"},{"label":"Duel","when":"rival","to":"duel"}]},`
   + `{"name":"love","tags":["mentions twin"]},{"name":"duel"}]}`
+
+// A line of scenes from start to end. In the scene numbered n, the reader chooses whether to set
+// the flag `fn`.
+pub fn corridor(length: Size) -> Text {
+  variables = List.filled_by(length, i => draft.Variable { name: "f{i}" })
+  names = List.filled_by(length + 1, i => if i == 0 {
+    "start"
+  } else if i == length {
+    "end"
+  } else {
+    "s{i}"
+  })
+
+  var scenes = List.filled_by(length, i => draft.Scene {
+    name: names[i],
+    choices: [
+      draft.Choice { to: names[i + 1] },
+      draft.Choice { to: names[i + 1], set: Map.of_pairs([("f{i}", 1)]) },
+    ],
+  })
+
+  scenes.push(draft.Scene { name: "end" })
+  json.encode(Edit { variables, scenes })
+}
