@@ -81,6 +81,10 @@ pub spec fn is_example(played: Story, question: Question, choices: [ChoiceNumber
     and is_true(question.when, position.values)
 }
 
+pub spec fn is_unreachable(played: Story, question: Question) -> Bool {
+  every choices: List<ChoiceNumber> { not is_example(played, question, choices) }
+}
+
 // If the first `count` choices can't be played, nor can the whole list.
 pub proof fn dead_end_stays(
   played: Story,

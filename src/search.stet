@@ -5,6 +5,7 @@
 // when they passed a question's barrier.
 import bitset { BitSet }
 import ./condition { Value }
+import ./meaning
 import ./outlook { Outlook }
 import ./story { Choice, ChoiceNumber, Question, Story }
 
@@ -152,12 +153,21 @@ pub fn Search.exhausted(self) -> BitSet {
 
 // ## Packing states
 
+pub spec fn is_packing(kept: [Value], live: [Size], values: [Value]) -> Bool {
+  kept.size == live.size
+    and every at, variable in live { variable < values.size and values[variable] == kept[at] }
+}
+
 pub fn packed(live: [Size], values: [Value]) -> List<Value> {
+  claim is_packing(result, live, values)
+
   live.map(variable => values[variable])
 }
 
 // Gives 0 to each variable that isn't live, since nothing that matters will read it.
 pub fn unpacked(live: [Size], kept: [Value], variable_count: Size) -> List<Value> {
+  claim result.size == variable_count
+
   var values = List.filled(variable_count, Value(0))
   for at, variable in live { values[variable] = kept[at] }
   values
@@ -165,6 +175,9 @@ pub fn unpacked(live: [Size], kept: [Value], variable_count: Size) -> List<Value
 
 // `live` is for the scene that the choice leads to.
 pub fn state_after(choice: Choice, values: [Value], live: [Size]) -> State {
+  claim result.scene == choice.to
+  claim is_packing(result.values, live, meaning.values_after(choice, values))
+
   State {
     scene: choice.to,
     values: live.map(variable => choice.value_after(variable, values[variable])),

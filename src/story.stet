@@ -37,8 +37,12 @@ fn Change.applied_to(self, value: Value) -> Value {
 
 // Returns what a variable holds after this choice, given what it held before.
 pub fn Choice.value_after(self, variable: Size, before: Value) -> Value {
+  claim result == meaning.changed(@effects, variable, before)
+
   var value = before
-  for effect in @effects {
+  for at, effect in @effects {
+    invariant value == meaning.changed(@effects[..at], variable, before)
+
     if effect.variable == variable { value = effect.change.applied_to(value) }
   }
 
