@@ -14,9 +14,7 @@ fn passes(
   damage_outlooks(edit outlooks)
 
   var walk = Search.new(explored, questions, outlooks, 1_000)
-  while not walk.is_over() {
-    walk.advance((_, _) => {})
-  }
+  while not walk.is_over() { _ = walk.advance() }
 
   var seen = copy walk.seen
   damage_seen(edit seen)

@@ -16,12 +16,15 @@ pub data State { scene: Size, values: List<Value> }
 // The choice that led to a visit, and the step that led to the visit before.
 data Step { previous: Size, choice: ChoiceNumber }
 
-pub data Visit {
+data Visit {
   state: Size,      // its position in `seen`
   last_step: Size,  // means nothing if `length` is 0
   length: Size,     // the number of choices that led here
   questions: BitSet,
 }
+
+// `Search.choices_to` lists its choices.
+pub type Example { pub readonly question: Size, last_step: Size, length: Size }
 
 pub type Search {
   explored: read Story,
@@ -56,22 +59,20 @@ pub fn Search.new(
     waiting: List.filled(explored.scenes.size, Deque()),
   }
 
-  if not questions.is_empty() {
-    first = State {
-      scene: story.start,
-      values: packed(outlooks[story.start].live, explored.initial),
-    }
-
-    search.arrive(first, outlooks[story.start].ahead, none, 0)
-  }
-
+  here = outlooks[story.start]
+  search.arrive(
+    State { scene: story.start, values: packed(here.live, explored.initial) },
+    here.ahead,
+    none,
+    0,
+  )
   search
 }
 
 pub fn Search.is_over(self) -> Bool { @turns.is_empty() or @open.is_empty() }
 
-// Explores one visit, and calls `found` for each open question that it's an example for.
-pub fn Search.advance(edit self, found: fn(Size, List<ChoiceNumber>)) {
+// Explores one visit, and returns an example for each open question that it answers.
+pub fn Search.advance(edit self) -> List<Example> {
   require not @is_over()
 
   scene = @turns.pop_front() else panic("the search isn't over")
@@ -79,10 +80,11 @@ pub fn Search.advance(edit self, found: fn(Size, List<ChoiceNumber>)) {
   if not @waiting[scene].is_empty() { @turns.push_back(scene) }
 
   values = unpacked(@outlooks[scene].live, @seen.key_at(visit.state).values, @explored.initial.size)
+  var examples = List<Example>()
   for number in @outlooks[scene].asked_here {
     if @open.has(number) and visit.questions.has(number) and @questions[number].when.holds(values) {
       @open.remove(number)
-      found(number, @choices_to(visit))
+      examples.push(Example { question: number, last_step: visit.last_step, length: visit.length })
     }
   }
 
@@ -96,6 +98,8 @@ pub fn Search.advance(edit self, found: fn(Size, List<ChoiceNumber>)) {
     step = Step { previous: visit.last_step, choice: ChoiceNumber(number) }
     @arrive(state_after(choice, values, @outlooks[choice.to].live), carried, step, visit.length + 1)
   }
+
+  examples
 }
 
 // Queues a visit for those of `questions` that haven't been brought to this state before.
@@ -128,9 +132,9 @@ fn Search.arrive(edit self, take state: State, take questions: BitSet, step: Ste
 // The bytes for a visit, its step and its entry in `seen`, apart from their values and sets.
 const overhead_per_visit = 250
 
-fn Search.choices_to(self, visit: Visit) -> List<ChoiceNumber> {
-  var choices = List<ChoiceNumber>(), at = visit.last_step
-  for _ in 0..visit.length {
+pub fn Search.choices_to(self, example: Example) -> List<ChoiceNumber> {
+  var choices = List<ChoiceNumber>(), at = example.last_step
+  for _ in 0..example.length {
     choices.push(@steps[at].choice)
     at = @steps[at].previous
   }

@@ -15,7 +15,7 @@ fn explore(
   var examples = Map<Size, List<ChoiceNumber>>()
   for _ in 0..max_visits {
     if search.is_over() { break }
-    search.advance((number, choices) => examples[number] = choices)
+    for example in search.advance() { examples[example.question] = search.choices_to(example) }
   }
 
   Outcome { examples, exhausted: search.exhausted().list(), states: search.seen.size }

@@ -1,0 +1,89 @@
+// Runs a search within its limits, and decides what each question is told.
+import ./audit { Evidence }
+import ./meaning
+import ./outlook
+import ./search { Search }
+import ./story { ChoiceNumber, Question, Story }
+
+// Why a question wasn't settled.
+pub type Cause = state_limit | time_limit | memory_limit | length_limit | internal_error
+
+pub type Verdict = reachable(List<ChoiceNumber>) | unreachable | unknown(Cause)
+
+pub data Limits {
+  states: Int,
+  memory: Int = 512 << 20,  // in bytes
+  length: Size = 10_000,    // of an example, in choices
+}
+
+// `states` is how many the search had found by then.
+pub data Finding { question: Size, verdict: Verdict, states: Size }
+
+// Calls `report` once for each question: at once if an example turns up, or else when the search
+// ends.
+pub fn decide_all(
+  explored: Story,
+  questions: [Question],
+  limits: Limits,
+  has_time: fn() -> Bool,
+  report: fn(Finding),
+) {
+  // An example plays through to its moment, and nothing plays through to an unreachable one.
+  claim before tell(finding, _) {
+    match finding.verdict {
+      :reachable(choices) => meaning.is_example(explored, questions[finding.question], choices)
+      :unreachable => meaning.is_unreachable(explored, questions[finding.question])
+      :unknown(_) => true
+    }
+  }
+
+  if questions.is_empty() { return }
+  outlooks = outlook.for_each_scene(explored, questions)
+  var walk = Search.new(explored, questions, outlooks, limits.length), stopped_by: Cause? = none
+  while not walk.is_over() {
+    stopped_by = limit_reached(walk, limits, has_time)
+    if stopped_by is not none { break }
+
+    for example in walk.advance() {
+      choices = walk.choices_to(example)
+      if not explored.plays_to(questions[example.question], choices) {
+        panic("an example doesn't play through")
+      }
+
+      tell(
+        Finding {
+          question: example.question,
+          verdict: :reachable(choices),
+          states: walk.seen.size,
+        },
+        report,
+      )
+    }
+  }
+
+  unreachable = walk.exhausted()
+  evidence = Evidence { explored, questions, outlooks, seen: walk.seen, unreachable }
+  if not unreachable.is_empty() and not evidence.is_conclusive() {
+    panic("the search wasn't complete")
+  }
+
+  for question in 0..questions.size {
+    if not walk.open.has(question) { continue }
+    verdict: Verdict = if unreachable.has(question) {
+      :unreachable
+    } else {
+      :unknown(stopped_by else :length_limit)
+    }
+
+    tell(Finding { question, verdict, states: walk.seen.size }, report)
+  }
+}
+
+// A claim can't name the calls of a callback, so every report goes through here.
+fn tell(finding: Finding, report: fn(Finding)) { report(finding) }
+
+fn limit_reached(walk: Search, limits: Limits, has_time: fn() -> Bool) -> Cause? {
+  if walk.seen.size > limits.states { return :state_limit }
+  if walk.memory > limits.memory { return :memory_limit }
+  if has_time() { none } else { :time_limit }
+}

@@ -1,0 +1,52 @@
+import ./helpers { corridor, question_from, story_from }
+
+const roomy = Limits { states: 1_000_000 }
+
+fn verdicts(source: Str, asked: [Str], limits: Limits, has_time: Bool = true) -> List<Verdict> {
+  explored = story_from(source)
+  questions = asked.map(question => question_from(question, explored))
+  var findings = List<Finding>()
+  decide_all(explored, questions, limits, () => has_time, finding => findings.push(finding))
+  findings.sorted_by(finding => finding.question).map(finding => finding.verdict)
+}
+
+// It's unreachable, but showing that takes a state for each combination of the first eight flags.
+const hard =
+  `{"reach":{"scene":"end"},"when":"f0 and f1 and f2 and f3 and f4 and f5 and f6 and f7 > 1"}`
+
+test "each limit gives an unknown answer that names it" {
+  expect verdicts(corridor(8), [hard], roomy) == [:unreachable]
+  expect verdicts(corridor(8), [hard], Limits { states: 100 }) == [:unknown(:state_limit)]
+  expect verdicts(corridor(8), [hard], Limits { ..roomy, memory: 10_000 })
+    == [:unknown(:memory_limit)]
+  expect verdicts(corridor(8), [hard], Limits { ..roomy, length: 7 }) == [:unknown(:length_limit)]
+  expect verdicts(corridor(8), [hard], roomy, has_time: false) == [:unknown(:time_limit)]
+}
+
+test "a search may use exactly its limit of states" {
+  expect verdicts(corridor(8), [hard], Limits { states: 511 }) == [:unreachable]
+  expect verdicts(corridor(8), [hard], Limits { states: 510 }) == [:unknown(:state_limit)]
+}
+
+test "a limit doesn't spoil the questions that were settled before it" {
+  asked = [hard, `{"reach":{"scene":"s1"}}`, `{"reach":{"scene":"s2"},"when":"f5"}`]
+  expect verdicts(corridor(8), asked, Limits { states: 100 })
+    == [:unknown(:state_limit), :reachable([0]), :unreachable]
+}
+
+test "an example is reported without waiting for the search to end" {
+  explored = story_from(corridor(8))
+  questions =
+    [hard, `{"reach":{"scene":"start"}}`].map(question => question_from(question, explored))
+  var order = List<(Size, Size)>()
+  decide_all(
+    explored,
+    questions,
+    roomy,
+    () => true,
+    finding => order.push((finding.question, finding.states)),
+  )
+  expect order == [(1, 3), (0, 511)]
+}
+
+expect verdicts("\{}", [], roomy) == []
