@@ -7,6 +7,7 @@ pub type Code =
   | conflict          // It would overwrite a change that the writer hasn't seen.
   | invalid_story     // The story couldn't be played after this edit.
   | invalid_question  // The question doesn't make sense for the story.
+  | busy              // Too many questions are open.
   | not_saved         // The store couldn't save the edit, and nothing changed.
   | maybe_saved       // The store failed while saving the edit.
 

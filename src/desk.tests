@@ -1,0 +1,65 @@
+const question = draft.Question { reach: :scene("end") }
+const origin = Origin { search: 1, revision: 1 }
+
+fn Trays.collect(edit self, session: SessionId) -> List<(Int, Text)> {
+  var answers = List<(Int, Text)>()
+  while @take_answer(session) is some(answer) {
+    answers.push(
+      (
+        answer.id,
+        match answer.outcome {
+          :found(_, _) => "found"
+          :stopped(cause) => cause.name
+          :invalid(message) => message
+        },
+      )
+    )
+  }
+
+  answers
+}
+
+test "an answer goes only to its asker, even if two editors use the same id" {
+  var trays = Trays {}, tx = Tx.for_test()
+  (ann, bo) = (trays.join(), trays.join())
+  trays.ask(edit tx, ann, 7, question)
+  trays.ask(edit tx, bo, 7, question)
+  expect trays.begin_search().size == 2
+
+  trays.answer(edit tx, 1, origin, :invalid("for bo"))
+  expect not trays.has_answer(ann)
+  expect trays.collect(bo) == [(7, "for bo")]
+}
+
+test "a stopped search answers the rest of its own questions, and leaves later ones waiting" {
+  var trays = Trays {}, tx = Tx.for_test()
+  ann = trays.join()
+  for id in [1, 2] { trays.ask(edit tx, ann, id, question) }
+  _ = trays.begin_search()
+  trays.ask(edit tx, ann, 3, question)
+
+  trays.answer(edit tx, 1, origin, :invalid("early"))
+  trays.abandon_search(edit tx, origin, :memory_limit)
+  expect trays.collect(ann) == [(2, "early"), (1, "memory_limit")]
+  expect trays.begin_search().size == 1
+}
+
+test "an editor that leaves takes its questions with it" {
+  var trays = Trays {}, tx = Tx.for_test()
+  ann = trays.join()
+  trays.ask(edit tx, ann, 1, question)
+  _ = trays.begin_search()
+  trays.ask(edit tx, ann, 2, question)
+  trays.leave(ann)
+
+  bo = trays.join()
+  trays.answer(edit tx, 0, origin, :invalid("for ann"))
+  expect not trays.has_answer(bo) and not trays.has_questions()
+}
+
+test "only so many questions may wait" {
+  var trays = Trays {}, tx = Tx.for_test()
+  ann = trays.join()
+  for id in 0..max_waiting { trays.ask(edit tx, ann, id, question) }
+  expect trays.ask(edit tx, ann, 0, question) fails Refusal { code: :busy, .. }
+}
