@@ -92,12 +92,14 @@ fn Numbers.variable(self, name: Str) -> Size {
 
 // ## Questions
 
+pub data InvalidQuestion { message: Text }
+
 // A name that the story doesn't have is refused, or a typo would be reported as unreachable.
-pub fn question_of(source: draft.Question, compiled: Story) -> Question fails Refusal {
+pub fn question_of(source: draft.Question, compiled: Story) -> Question fails InvalidQuestion {
   targets = scenes_at(source.reach, compiled)
   barriers = if source.before is some(place) { scenes_at(place, compiled) } else { BitSet.new() }
   when = condition.parse(source.when, compiled.variable_numbers) catch e {
-    fail invalid_question("{e.message}, at column {e.column} of the condition")
+    fail InvalidQuestion { message: "{e.message}, at column {e.column} of the condition" }
   }
 
   Question { targets, when, barriers }
@@ -106,16 +108,14 @@ pub fn question_of(source: draft.Question, compiled: Story) -> Question fails Re
 fn scenes_at(place: draft.Place, compiled: Story) -> BitSet {
   match place {
     :scene(name) => {
-      number =
-        compiled.scene_numbers.get(name) else fail invalid_question("there is no scene '{name}'")
+      number = compiled.scene_numbers.get(name)
+        else fail InvalidQuestion { message: "there is no scene '{name}'" }
       BitSet.of([number])
     }
     :tag(tag) => {
-      numbers =
-        compiled.scenes_by_tag.get(tag) else fail invalid_question("no scene has the tag '{tag}'")
+      numbers = compiled.scenes_by_tag.get(tag)
+        else fail InvalidQuestion { message: "no scene has the tag '{tag}'" }
       BitSet.of(numbers)
     }
   }
 }
-
-fn invalid_question(message: Str) -> Refusal { Refusal { code: :invalid_question, message } }

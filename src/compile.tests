@@ -69,5 +69,5 @@ test "a question with a misspelled name is refused" {
     `{"reach":{"scene":"love"},"before":{"tag":"reveals"}}`,
     `{"reach":{"scene":"love"},"when":"anne > 1"}`,
   )
-  expect question_from(question, story_from(school)) fails Refusal { code: :invalid_question, .. }
+  expect question_from(question, story_from(school)) fails InvalidQuestion { .. }
 }

@@ -1,4 +1,4 @@
-// reach --listen HOST:PORT --data FOLDER
+// reach --listen HOST:PORT --data FOLDER [--max-states N] [--max-time DURATION]
 //
 // Keeps a branching story for its writers, and tells them what a reader can reach. README.md
 // describes the protocol.
@@ -9,17 +9,25 @@ import system
 import tasks
 import server/listener
 import server/saved_state
+import ./desk { Desk }
+import ./searcher
 import ./state { database }
 import ./talk
+import ./verdict
+
+type StateCount = Int where it >= 1
 
 data Options {
-  listen: net.Address,  // where editors connect
-  data: cli.File,       // the folder that holds the story
+  listen: net.Address,                 // where editors connect
+  data: cli.File,                      // the folder that holds the story
+  max_states: StateCount = 1_000_000,  // a search stops once it has found more states
+  max_time: Duration = 10s,            // or has run this long
 }
 
 Options is cli.Cli { data as "--data" }
 
-fn serve(address: net.Address) {
+fn serve(options: Options) {
+  address = options.listen
   has_listened = listener.serve(
     address.host,
     address.port,
@@ -27,6 +35,7 @@ fn serve(address: net.Address) {
     port => Console.line("listening on {address.line_with_port(port)}"),
     connection => talk.handle_connection(edit connection),
     talk.send_goodbye,
+    background: () => searcher.run(verdict.Limits { states: options.max_states }, options.max_time),
   )
   if not has_listened { tasks.quit(1) }
 }
@@ -36,7 +45,7 @@ fn serve(address: net.Address) {
 fn main() {
   system.private_file_modes()  // so that this machine's other users can't read what it saves
   options = cli.read<Options>("reach")
-  with saved_state.Store = database.open_in(options.data.path()) {
-    database.upkeep().run(() => serve(options.listen))
+  with saved_state.Store = database.open_in(options.data.path()), Desk = desk.new() {
+    database.upkeep().run(() => serve(options))
   }
 }

@@ -1,12 +1,16 @@
 // These tests run the real main on a simulated network, disk and clock.
 import json
 import tasks
-import server/scenarios { power_loss, set_disk_fault, start, write_bytes }
+import server/scenarios {
+  checkpoint, close, power_loss, set_disk_fault, send_sigterm, start, wait, write_bytes,
+}
+import ./helpers { corridor, school }
 
 with scenarios
 
 fn with_server(scenario: fn()) {
-  scenarios.run(main, settings: ["--listen", "127.0.0.1:8090", "--data", "story"], scenario)
+  settings = ["--listen", "127.0.0.1:8090", "--data", "story", "--max-states", "100"]
+  scenarios.run(main, settings: settings, scenario)
 }
 
 // Sends a line on the named connection, which stays open, and returns the lines that come back.
@@ -118,5 +122,99 @@ test "a line that isn't a request closes the connection, and the lines after it 
     expect reply.bytes().starts_with(`{"type":"refused","code":"bad_request"`)
     expect reply.is_closed()
     expect send("ann", add_scene("start")) == saved(1)
+  })
+}
+
+// ## Questions
+
+// `fields` is a JSON object with the request's other fields.
+fn request(id: Int, kind: Str, fields: Str) -> Text {
+  `{"id":` + "{id}" + `,"type":"` + kind + `",` + fields[1..]
+}
+
+fn reach(id: Int, scene: Str) -> Text { request(id, "ask", `{"reach":{"scene":"` + scene + `"}}`) }
+
+fn load(source: Str) {
+  expect send("loader", request(1, "edit", source)) == saved(1)
+}
+
+// Each answer as its id, its search, its verdict and any reason, in the order that they came.
+fn summaries(replies: Str) -> List<Text> {
+  replies.lines().map(line => {
+    answer = json.parse(line)
+    reason = answer.at("reason").opt_text() else ""
+    "{answer.at("id").int()} search {answer.at("search").int()} {answer.at("verdict").text()} {reason}".trim_end()
+  })
+}
+
+test "a secret that can be mentioned before it's revealed comes with a playthrough" {
+  with_server(() => {
+    load(school)
+    spoiler = `{"reach":{"tag":"mentions twin"},"before":{"tag":"reveals twin"}}`
+    expect send("ann", request(2, "ask", spoiler))
+      == `{"type":"answer","id":2,"revision":1,"stale":false,"verdict":"reachable","playthrough":[`
+        + `{"scene":"start","choice":0,"label":"Walk her home","to":"start"},`
+        + `{"scene":"start","choice":3,"label":"Listen in","to":"hall"}],"search":1,"states":5}`
+  })
+}
+
+test "a burst of questions shares a search, and each is answered when it's settled" {
+  with_server(() => {
+    load(school)
+    replies = send(
+      "ann",
+      [reach(1, "duel"), reach(2, "love"), reach(3, "luve"), reach(4, "start")].join("\n"),
+    )
+    expect summaries(replies) == [
+      "3 search 1 invalid there is no scene 'luve'",
+      "4 search 1 reachable",
+      "2 search 1 reachable",
+      "1 search 1 unreachable",
+    ]
+  })
+}
+
+test "writers who ask at once share a search, and each gets only their own answer" {
+  with_server(() => {
+    load(school)
+    scenes = ["duel", "love", "hall"]
+    replies =
+      simulate(only: [], () => tasks.map_index(3, i => send("writer-{i}", reach(i, scenes[i]))))
+    expect replies.map(reply => summaries(reply))
+      == [["0 search 1 unreachable"], ["1 search 1 reachable"], ["2 search 1 reachable"]]
+  })
+}
+
+test "a search that hits its limit answers unknown" {
+  with_server(() => {
+    load(corridor(7))
+    hard = `{"reach":{"scene":"end"},"when":"f0 and f1 and f2 and f3 and f4 and f5 and f6 > 1"}`
+    expect summaries(send("ann", request(2, "ask", hard))) == ["2 search 1 unknown state_limit"]
+  })
+}
+
+test "a question about an empty story is invalid" {
+  with_server(() => {
+    expect summaries(send("ann", reach(2, "start")))
+      == ["2 search 1 invalid there is no scene 'start'"]
+  })
+}
+
+test "an editor that disconnects with a question open doesn't disturb the others" {
+  with_server(() => {
+    load(school)
+    _ = write_bytes("gone", "{reach(1, "love")}\n", 10ms)
+    close("gone")
+    expect summaries(send("ann", reach(2, "duel"))) == ["2 search 1 unreachable"]
+  })
+}
+
+test "a shutdown doesn't wait for an idle editor" {
+  with_server(() => {
+    load(school)
+    since = checkpoint()
+    send_sigterm()
+    expect since.exit_codes() == [0]
+    expect checkpoint().at - since.at < 1000
   })
 }

@@ -1,14 +1,32 @@
 // The messages. Each one is a JSON object on a line of its own.
 import format { Flat }
 import json { Json }
+import ./desk
 import ./draft
 import ./refusal { Refusal }
+import ./story { ChoiceNumber, Story }
 
 pub const max_request_size = 8 << 20
 
-pub type Command = read | change(draft.Edit)
+pub type Command = read | change(draft.Edit) | ask(draft.Question)
 pub data Saved { revision: Int }
-pub type Reply = story(draft.Draft) | saved(Saved) | refused(Refusal)
+
+// `choice` is a position among the choices of `scene`, and `to` is where it leads.
+pub data Move { scene: Text, choice: ChoiceNumber, label: Text, to: Text }
+
+pub type VerdictName = reachable | unreachable | unknown | invalid
+
+pub data Answer {
+  revision: Int,
+  stale: Bool,
+  verdict: VerdictName,
+  reason: Text? = none,
+  playthrough: List<Move>? = none,
+  search: Int,
+  states: Int? = none,
+}
+
+pub type Reply = story(draft.Draft) | saved(Saved) | answer(Answer) | refused(Refusal)
 
 Command is Json {
   tag = :member("type")
@@ -38,4 +56,60 @@ pub fn parse_command(line: [u8]) -> Command {
 
 pub fn line_for(id: Int?, take reply: Reply) -> Text {
   json.encode(Message { id, reply: Flat { value: reply } }) + "\n"
+}
+
+// `latest_revision` is the story's, now that the answer is about to be sent.
+pub fn labeled(answer: desk.Answer, latest_revision: Int) -> Answer {
+  // An answer says which revision was explored, and is never passed off as being about a later one.
+  claim result.revision == answer.origin.revision
+  claim result.stale == (answer.origin.revision != latest_revision)
+
+  // Only the search's own verdict is ever sent as reachable or unreachable.
+  claim (result.verdict is :reachable)
+    == (answer.outcome is :found(finding, _) and finding.verdict is :reachable(_))
+  claim (result.verdict is :unreachable)
+    == (answer.outcome is :found(finding, _) and finding.verdict is :unreachable)
+
+  revision = answer.origin.revision
+  unknown = Answer {
+    revision,
+    stale: revision != latest_revision,
+    verdict: :unknown,
+    search: answer.origin.search,
+  }
+
+  match answer.outcome {
+    :invalid(message) => Answer { ..unknown, verdict: :invalid, reason: message }
+    :stopped(cause) => Answer { ..unknown, reason: cause.name }
+    :found(finding, explored) => {
+      searched = Answer { ..unknown, states: finding.states }
+      match finding.verdict {
+        :reachable(choices) => Answer {
+          ..searched,
+          verdict: :reachable,
+          playthrough: moves(explored.value, choices),
+        }
+        :unreachable => Answer { ..searched, verdict: :unreachable }
+        :unknown(cause) => Answer { ..searched, reason: cause.name }
+      }
+    }
+  }
+}
+
+fn moves(explored: Story, choices: [ChoiceNumber]) -> List<Move> {
+  var at = story.start, taken = List<Move>()
+  for number in choices {
+    scene = explored.scenes[at]
+    choice = scene.choices[number]
+    taken.push(Move {
+      scene: scene.name,
+      choice: number,
+      label: choice.label,
+      to: explored.scenes[choice.to].name,
+    })
+
+    at = choice.to
+  }
+
+  taken
 }

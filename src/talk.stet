@@ -1,9 +1,11 @@
 // Handles one editor's connection.
 import error
 import net
+import shared_state
 import tasks
 import server/listener
 import server/rules
+import ./desk { Desk, SessionId }
 import ./draft
 import ./protocol { Reply, Saved }
 import ./refusal { Refusal }
@@ -18,10 +20,26 @@ pub const options: listener.Options = listener.Options {
   limits: tasks.Limits { cpu: :per_slice(10s), memory: 64 * protocol.max_request_size },
 }
 
+const max_open_questions = 4_096  // for each connection
+
+// However the connection ends, its Member is dropped, and that withdraws its questions.
+unique type Member { id: SessionId } cleanup leave(id)
+
+fn leave(id: SessionId) { shared_state.change(Desk, (trays, _) => trays.leave(id)) }
+
+type Session {
+  id: SessionId,
+  open_questions: Size = 0,  // those whose answers haven't been sent
+}
+
 pub fn handle_connection(edit connection: listener.Connection) {
+  member = Member { id: shared_state.change(Desk, (trays, _) => trays.join()) }
+  var session = Session { id: member.id }
   loop {
+    session.send_news(edit connection)
     connection.mark_idle()
-    line = connection.read_line(protocol.max_request_size)
+    line = connection.read_line_or(protocol.max_request_size, desk.news, () => session.has_news())
+      else continue
 
     // The client may be speaking another protocol, so its later lines mustn't run as commands.
     id = protocol.request_id(line) else {
@@ -29,16 +47,44 @@ pub fn handle_connection(edit connection: listener.Connection) {
       return connection.send(protocol.line_for(none, :refused(refusal)))
     }
 
-    reply = respond(line) catch Refusal(refusal) { :refused(refusal) }
-    connection.send(protocol.line_for(id, reply))
+    reply = session.respond(id, line) catch Refusal(refusal) { :refused(refusal) }
+    connection.send(protocol.line_for(id, reply else continue))
   }
 }
 
-fn respond(line: [u8]) -> Reply {
+fn Session.has_news(self) -> Bool { shared_state.read(Desk, trays => trays.has_answer(@id)) }
+
+fn Session.send_news(edit self, edit connection: listener.Connection) {
+  while shared_state.change(Desk, (trays, _) => trays.take_answer(@id)) is some(answer) {
+    @open_questions -= 1
+
+    // The label is decided last, since the story may change while an answer waits for a slow
+    // editor.
+    reply = protocol.labeled(answer, database.state().revision)
+    connection.send(protocol.line_for(answer.id, :answer(reply)))
+    connection.flush()
+  }
+}
+
+// Returns none for a question, whose answer comes later.
+fn Session.respond(edit self, id: Int, line: [u8]) -> Reply? {
   match protocol.parse_command(line) {
     :read => :story(database.state().draft())
     :change(changes) => :saved(Saved { revision: save(changes) })
+    :ask(question) => {
+      @ask(id, question)
+      none
+    }
   }
+}
+
+fn Session.ask(edit self, id: Int, question: draft.Question) {
+  if @open_questions >= max_open_questions {
+    fail Refusal { code: :busy, message: "this connection has {max_open_questions} questions open" }
+  }
+
+  shared_state.change(Desk, (trays, tx) => trays.ask(edit tx, @id, id, question))
+  @open_questions += 1
 }
 
 // Returns the new revision, once it's on disk.

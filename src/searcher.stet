@@ -1,0 +1,105 @@
+// The background task that answers questions. It runs one search at a time, for all the questions
+// that were waiting when it began.
+import shared_state
+import tasks
+import ./compile { InvalidQuestion }
+import ./desk { Desk, Origin, Outcome }
+import ./draft
+import ./state { database, State }
+import ./story { Question }
+import ./verdict { Cause, Limits }
+
+// An editor sends its questions in a burst, and this lets all of them share the first search.
+const gathering_time = 50ms
+
+pub fn run(limits: Limits, max_time: Duration) {
+  var search_count = 0
+  while desk.question_added.wait_until(
+    forever,
+    () => shared_state.read(Desk, trays => trays.has_questions()),
+  ) {
+    if tasks.sleep(gathering_time) is not :woke { return }
+    search_count += 1
+
+    // The story is read after the questions are taken, so it has every edit that was confirmed
+    // before one of them was asked.
+    asked = shared_state.change(Desk, (trays, _) => trays.begin_search())
+    snapshot = database.state()
+    origin = Origin { search: search_count, revision: snapshot.revision }
+    search_in_isolation(snapshot.draft(), asked, origin, limits, max_time)
+  }
+}
+
+// A search can be paused anywhere to let the connections run, so it can reach the Desk and the
+// Clock only through a port whose operations may wait.
+port Supervisor {
+  post(position: Size, outcome: Outcome) within forever -> posted
+  check_time() within forever -> go_on | stop
+}
+
+type Round { origin: Origin, deadline: MonotonicTime }
+
+Round is Supervisor {
+  fn post(self, position: Size, outcome: Outcome) -> Supervisor.post {
+    shared_state.change(Desk, (trays, tx) => trays.answer(edit tx, position, @origin, outcome))
+    :posted
+  }
+
+  fn check_time(self) -> Supervisor.check_time {
+    if Clock.monotonic() < @deadline { :go_on } else { :stop }
+  }
+}
+
+// A search normally stops itself at its limits, and can then still settle some questions. The wider
+// limits here are for one that doesn't, or that panics.
+fn search_in_isolation(
+  source: draft.Draft,
+  asked: [draft.Question],
+  origin: Origin,
+  limits: Limits,
+  max_time: Duration,
+) {
+  backstop = tasks.Limits { cpu: :total(max_time * 3 + 30s), memory: 3 * limits.memory }
+  with Supervisor = Round { origin, deadline: Clock.monotonic() + max_time } {
+    tasks.isolated_yielding(
+      backstop,
+      forever,
+      () => search(source, asked, limits),
+    ) catch tasks.StopReport(report) {
+      Log.line("search {origin.search} was stopped: {report}")
+      cause: Cause = match report.reason {
+        :memory => :memory_limit
+        :cpu => :time_limit
+        :panic => :internal_error
+        :canceled | :shutdown => return  // The connections have already ended.
+      }
+
+      shared_state.change(Desk, (trays, tx) => trays.abandon_search(edit tx, origin, cause))
+    }
+  }
+}
+
+fn search(source: draft.Draft, asked: [draft.Question], limits: Limits) {
+  explored =
+    Frozen.of(compile.story_of(source) catch _ { panic("only playable stories are saved") })
+
+  var questions = List<Question>(), positions = List<Size>()
+  for position, question in asked {
+    questions.push(compile.question_of(question, explored.value) catch InvalidQuestion(problem) {
+      _ = Supervisor.post(position, :invalid(problem.message))
+      continue
+    })
+
+    positions.push(position)
+  }
+
+  verdict.decide_all(
+    explored.value,
+    questions,
+    limits,
+    () => Supervisor.check_time() is :go_on,
+    finding => {
+      _ = Supervisor.post(positions[finding.question], :found(finding, explored))
+    },
+  )
+}
