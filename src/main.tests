@@ -22,6 +22,12 @@ fn add_scene(name: Str) -> Text { `{"id":1,"type":"edit","scenes":[{"name":"` + 
 
 fn saved(revision: Int) -> Text { `{"type":"saved","id":1,"revision":` + "{revision}}" }
 
+fn changed(revision: Int) -> Text { `{"type":"changed","revision":` + "{revision}}" }
+
+fn receive(connection: Str) -> Text {
+  write_bytes(connection, "", 1s).bytes().utf8_lossy().trim_end()
+}
+
 fn read_story(connection: Str) -> Text { send(connection, `{"id":1,"type":"read"}`) }
 
 fn scene_names(connection: Str) -> List<Text> {
@@ -54,7 +60,9 @@ test "of the writers who change one scene at once, only one succeeds" {
     }))
 
     expect replies.count(reply => reply.contains(`"code":"conflict"`)) == 2
+    expect replies.count(reply => reply.contains(changed(2))) == 2
     winner = replies.find(saved(2)) else panic("nobody succeeded")
+    expect receive("ann") == changed(2)
     expect read_story("ann").contains("by {winner}")
   })
 }
@@ -216,5 +224,78 @@ test "a shutdown doesn't wait for an idle editor" {
     send_sigterm()
     expect since.exit_codes() == [0]
     expect checkpoint().at - since.at < 1000
+  })
+}
+
+// ## Editing while questions are open
+
+// After this, nobody can get past the roof.
+const close_the_roof = `{"id":1,"type":"edit","scenes":[{"name":"roof","revision":1}]}`
+
+test "an editor hears when its answers have gone stale, and then gets new ones" {
+  with_server(() => {
+    load(school)
+    expect summaries(send("ann", reach(2, "love"))) == ["2 search 1 reachable"]
+    expect send("bo", close_the_roof) == saved(2)
+    expect receive("ann") == changed(2)
+    expect send("ann", reach(3, "love"))
+      .contains(`"revision":2,"stale":false,"verdict":"unreachable"`)
+  })
+}
+
+test "a question that follows an edit is about the edited story" {
+  with_server(() => {
+    load(school)
+    replies = send("ann", "{close_the_roof}\n{reach(2, "love")}").lines()
+    expect replies.size == 2 and replies[0] == saved(2)
+    expect replies[1].contains(`"revision":2,"stale":false,"verdict":"unreachable"`)
+  })
+}
+
+test "answers that wait for a slow editor are labeled stale once the story is edited" {
+  with_server(() => {
+    load(school)
+    questions = List.filled_by(600, id => reach(id, "love"))
+    _ = write_bytes("slow", questions.join("\n") + "\n", 10ms)
+    wait(1s)
+    expect send("bo", close_the_roof) == saved(2)
+
+    replies = receive("slow").lines()
+    notice = replies.find(changed(2)) else panic("no notice")
+    expect replies.size == 601 and 0 < notice < 600
+    expect replies[..notice].all(
+      line => line.contains(`"revision":1,"stale":false,"verdict":"reachable"`)
+    )
+    expect replies[notice + 1..].all(
+      line => line.contains(`"revision":1,"stale":true,"verdict":"reachable"`)
+    )
+  })
+}
+
+test "however an edit races with a question, the answer is true of the revision that it names" {
+  delay = Duration.from_ms(each(0, 45, 49, 50, 51, 60))
+  with_server(() => {
+    load(school)
+    (first, _) = simulate(
+      only: [],
+      () => tasks.all(
+        () => send("ann", reach(2, "love")),
+        () => {
+          wait(delay)
+          send("bo", close_the_roof)
+        },
+      ),
+    )
+
+    replies = "{first}\n{receive("ann")}".trim().lines()
+    answer = replies.find_where(line => line.contains(`"type":"answer"`)) else panic("no answer")
+    if replies[answer].contains(`"revision":2`) {
+      expect replies[answer].contains(`"stale":false,"verdict":"unreachable"`)
+    } else {
+      notice = replies.find(changed(2)) else panic("no notice")
+      expect replies[answer].contains(
+        `"revision":1,"stale":` + "{notice < answer}" + `,"verdict":"reachable"`
+      )
+    }
   })
 }

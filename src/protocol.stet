@@ -9,7 +9,7 @@ import ./story { ChoiceNumber, Story }
 pub const max_request_size = 8 << 20
 
 pub type Command = read | change(draft.Edit) | ask(draft.Question)
-pub data Saved { revision: Int }
+pub data Revision { revision: Int }
 
 // `choice` is a position among the choices of `scene`, and `to` is where it leads.
 pub data Move { scene: Text, choice: ChoiceNumber, label: Text, to: Text }
@@ -26,7 +26,12 @@ pub data Answer {
   states: Int? = none,
 }
 
-pub type Reply = story(draft.Draft) | saved(Saved) | answer(Answer) | refused(Refusal)
+pub type Reply =
+  | story(draft.Draft)
+  | saved(Revision)
+  | changed(Revision)
+  | answer(Answer)
+  | refused(Refusal)
 
 Command is Json {
   tag = :member("type")

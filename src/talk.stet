@@ -7,7 +7,7 @@ import server/listener
 import server/rules
 import ./desk { Desk, SessionId }
 import ./draft
-import ./protocol { Reply, Saved }
+import ./protocol { Reply, Revision }
 import ./refusal { Refusal }
 import ./state { database }
 
@@ -29,12 +29,13 @@ fn leave(id: SessionId) { shared_state.change(Desk, (trays, _) => trays.leave(id
 
 type Session {
   id: SessionId,
+  known_revision: Int,       // The editor has been told of every edit up to this one.
   open_questions: Size = 0,  // those whose answers haven't been sent
 }
 
 pub fn handle_connection(edit connection: listener.Connection) {
   member = Member { id: shared_state.change(Desk, (trays, _) => trays.join()) }
-  var session = Session { id: member.id }
+  var session = Session { id: member.id, known_revision: database.state().revision }
   loop {
     session.send_news(edit connection)
     connection.mark_idle()
@@ -52,16 +53,26 @@ pub fn handle_connection(edit connection: listener.Connection) {
   }
 }
 
-fn Session.has_news(self) -> Bool { shared_state.read(Desk, trays => trays.has_answer(@id)) }
+fn Session.has_news(self) -> Bool {
+  database.state().revision != @known_revision
+    or shared_state.read(Desk, trays => trays.has_answer(@id))
+}
 
+// Sends the answers that are ready, and a notice whenever the story has changed, since that makes
+// the answers that the editor already has stale.
 fn Session.send_news(edit self, edit connection: listener.Connection) {
-  while shared_state.change(Desk, (trays, _) => trays.take_answer(@id)) is some(answer) {
-    @open_questions -= 1
+  loop {
+    // The story may change while a send waits for a slow editor, so this is read again each time.
+    revision = database.state().revision
+    if revision != @known_revision {
+      @known_revision = revision
+      connection.send(protocol.line_for(none, :changed(Revision { revision })))
+    } else {
+      answer = shared_state.change(Desk, (trays, _) => trays.take_answer(@id)) else return
+      @open_questions -= 1
+      connection.send(protocol.line_for(answer.id, :answer(protocol.labeled(answer, revision))))
+    }
 
-    // The label is decided last, since the story may change while an answer waits for a slow
-    // editor.
-    reply = protocol.labeled(answer, database.state().revision)
-    connection.send(protocol.line_for(answer.id, :answer(reply)))
     connection.flush()
   }
 }
@@ -70,7 +81,13 @@ fn Session.send_news(edit self, edit connection: listener.Connection) {
 fn Session.respond(edit self, id: Int, line: [u8]) -> Reply? {
   match protocol.parse_command(line) {
     :read => :story(database.state().draft())
-    :change(changes) => :saved(Saved { revision: save(changes) })
+    :change(changes) => {
+      revision = save(changes)
+
+      // If someone else's edit came in between, the editor still needs a notice.
+      if revision == @known_revision + 1 { @known_revision = revision }
+      :saved(Revision { revision })
+    }
     :ask(question) => {
       @ask(id, question)
       none
@@ -89,7 +106,12 @@ fn Session.ask(edit self, id: Int, question: draft.Question) {
 
 // Returns the new revision, once it's on disk.
 fn save(changes: draft.Edit) -> Int {
-  database.change(rules.no_caller(), (state, _) => state.apply(changes)) catch error.Error(e) {
+  // Even a change that fails may have been saved, so the other editors are woken either way.
+  revision = database.change(
+    rules.no_caller(),
+    (state, _) => state.apply(changes),
+  ) catch error.Error(e) {
+    desk.news.wake_all()
     Log.line("can't save an edit: {e}")
     if e.had_no_effect() {
       fail Refusal { code: :not_saved, message: "try again later" }
@@ -97,6 +119,9 @@ fn save(changes: draft.Edit) -> Int {
 
     fail Refusal { code: :maybe_saved, message: "read the story to see whether it was saved" }
   }
+
+  desk.news.wake_all()
+  revision
 }
 
 pub fn send_goodbye(socket: net.Conn, reason: listener.EndReason) {
