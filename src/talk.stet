@@ -39,8 +39,15 @@ pub fn handle_connection(edit connection: listener.Connection) {
   loop {
     session.send_news(edit connection)
     connection.mark_idle()
-    line = connection.read_line_or(protocol.max_request_size, desk.news, () => session.has_news())
-      else continue
+    input = connection.read_line_or(
+      protocol.max_request_size,
+      desk.news,
+      () => session.has_news(),
+    ) catch :closed {
+      return session.finish(edit connection)
+    }
+
+    line = input else continue
 
     // The client may be speaking another protocol, so its later lines mustn't run as commands.
     id = protocol.request_id(line) else {
@@ -74,6 +81,14 @@ fn Session.send_news(edit self, edit connection: listener.Connection) {
     }
 
     connection.flush()
+  }
+}
+
+// A client that has closed its sending side, as a shell pipeline does, may still be reading.
+fn Session.finish(edit self, edit connection: listener.Connection) {
+  while @open_questions > 0 and not listener.is_draining() {
+    _ = connection.wait_for(desk.news, 1s, () => @has_news())
+    @send_news(edit connection)
   }
 }
 
