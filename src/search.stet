@@ -38,10 +38,20 @@ pub type Search {
   pub readonly memory: Int = 0,  // an estimate, in bytes
   steps: List<Step> = [],
 
-  // Scenes take turns. Going strictly by length would use up the limits on the first chapters of a
-  // large story, and never see an ending that almost any choices lead to.
-  waiting: List<Deque<Visit>>,   // for each scene
-  turns: Deque<Size> = Deque(),  // the scenes that have a visit waiting
+  // The next turn goes to the scene that has had the fewest. Going by length would use up the
+  // limits on the first chapters of a large story, and never see an ending that almost any choices
+  // lead to.
+  waiting: List<Deque<Visit>>,  // for each scene
+  turns_taken: List<Int>,       // for each scene
+  turns: Heap<Turn> = Heap(),   // one for each scene that has a visit waiting
+}
+
+data Turn { taken: Int, scene: Size }
+
+fn goes_before(a: Turn, b: Turn) -> Bool { (a.taken, a.scene) < (b.taken, b.scene) }
+
+fn Search.line_up(edit self, scene: Size) {
+  @turns.push(Turn { taken: @turns_taken[scene], scene }, goes_before)
 }
 
 pub fn Search.new(
@@ -57,6 +67,7 @@ pub fn Search.new(
     max_length,
     open: BitSet.new().complement(questions.size),
     waiting: List.filled(explored.scenes.size, Deque()),
+    turns_taken: List.filled(explored.scenes.size, 0),
   }
 
   here = outlooks[story.start]
@@ -75,9 +86,10 @@ pub fn Search.is_over(self) -> Bool { @turns.is_empty() or @open.is_empty() }
 pub fn Search.advance(edit self) -> List<Example> {
   require not @is_over()
 
-  scene = @turns.pop_front() else panic("the search isn't over")
+  Turn { scene, .. } = @turns.pop(goes_before) else panic("the search isn't over")
   var visit = @waiting[scene].pop_front() else panic("a scene gets a turn only if it has a visit")
-  if not @waiting[scene].is_empty() { @turns.push_back(scene) }
+  @turns_taken[scene] += 1
+  if not @waiting[scene].is_empty() { @line_up(scene) }
 
   values = unpacked(@outlooks[scene].live, @seen.key_at(visit.state).values, @explored.initial.size)
   var examples = List<Example>()
@@ -120,7 +132,7 @@ fn Search.arrive(edit self, take state: State, take questions: BitSet, step: Ste
 
   last_step = @steps.size
   if step is some(taken) { @steps.push(taken) }
-  if @waiting[scene].is_empty() { @turns.push_back(scene) }
+  if @waiting[scene].is_empty() { @line_up(scene) }
   @waiting[scene].push_back(Visit {
     state: known else @seen.size - 1,
     last_step,
@@ -148,8 +160,8 @@ pub fn Search.choices_to(self, example: Example) -> List<ChoiceNumber> {
 pub fn Search.exhausted(self) -> BitSet {
   var numbers = copy @open
   numbers.remove_all(@too_long)
-  for scene in @turns {
-    for visit in @waiting[scene] { numbers.remove_all(visit.questions) }
+  for visits in @waiting {
+    for visit in visits { numbers.remove_all(visit.questions) }
   }
 
   numbers

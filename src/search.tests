@@ -52,11 +52,8 @@ test "flags that nothing will read again don't multiply the states" {
 
 test "an ending is found even though a trillion states come before it" {
   all_flags = List.filled_by(40, i => "f{i}").join(" or ")
-  outcome = explore(
-    corridor(40),
-    [`{"reach":{"scene":"end"},"when":"` + all_flags + `"}`],
-    max_visits: 2_000,
-  )
+  outcome =
+    explore(corridor(40), [`{"reach":{"scene":"end"},"when":"` + all_flags + `"}`], max_visits: 200)
   expect outcome.examples.has(0)
 }
 
