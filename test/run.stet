@@ -1,0 +1,165 @@
+// Tries the built server on what a simulation can't show: the largest sizes, searches that take
+// real time, and memory. It's run with the program's path in PROGRAM and a free port in PORT.
+import exec
+import json
+import net
+import settings
+import server/listener
+
+fn check(is_true: Bool, what: Literal) {
+  if not is_true { panic("wrong: {what}") }
+}
+
+// ## Requests
+
+fn scene_name(number: Int) -> Text {
+  if number == 0 { "start" } else { "s{number}" }
+}
+
+// A line of scenes. Each has `width` choices, of which one sets a flag, and all lead to the next.
+fn corridor(scene_count: Size, flag_count: Size, width: Size) -> Text {
+  flags = List.filled_by(flag_count, i => `{"name":"f` + "{i}" + `"}`)
+  scenes = List.filled_by(scene_count, i => {
+    to = `"to":"` + scene_name(min(i + 1, scene_count - 1)) + `"}`
+    setter = `{"set":{"f` + "{i % flag_count}" + `":1},` + to
+    choices = (`{"label":"Go on",` + to + ",").repeat(width - 1) + setter
+    `{"name":"` + scene_name(i) + `","choices":[` + choices + "]}"
+  })
+
+  `{"id":0,"type":"edit","variables":[`
+    + flags.join(",")
+    + `],"scenes":[`
+    + scenes.join(",")
+    + "]}\n"
+}
+
+fn ask(id: Int, scene: Int, when: Str = "") -> Text {
+  `{"id":`
+    + "{id}"
+    + `,"type":"ask","reach":{"scene":"`
+    + scene_name(scene)
+    + `"},"when":"`
+    + when
+    + "\"}\n"
+}
+
+// It has no example, and keeps 40 flags alive.
+fn endless_question(id: Int) -> Text {
+  ask(id, 40, List.filled_by(40, i => "f{i}").join(" and ") + " > 1")
+}
+
+// ## Running the server
+
+fn with_server<E>(port: net.Port, flags: [Str], memory: Literal, scenario: fn() fails E) {
+  program = Env.get("PROGRAM") else panic("PROGRAM isn't set")
+  var arguments: List<Text> = ["--listen", "127.0.0.1:{port}", "--data", "story-{port}"]
+  for flag in flags { arguments.push(flag) }
+  start = exec.Start {
+    output: :pipe,
+    error: :inherit,
+    env: [exec.Variable { name: "STET_MEMORY", value: memory }],
+  }
+
+  :started(server) =
+    exec.start(exec.any_program(program, arguments), start) else panic("the server didn't start")
+  if Exec.stream(server, :output)?.next() is none { panic("the server didn't start") }
+
+  scenario()
+  check(exec.stop(server, :term, 3s) is :exited(0), "the server stops cleanly")
+}
+
+type Editor { socket: net.Conn, lines: listener.Connection }
+
+fn Editor.new(port: net.Port) -> Editor {
+  socket = net.connect("127.0.0.1", port)
+  lines = listener.wrap_outgoing(socket.id(), 60s)
+  Editor { socket, lines }
+}
+
+fn Editor.send(self, requests: Str) { @socket.add(requests.bytes) }
+
+fn Editor.receive(edit self) -> Text { @lines.read_line(16 << 20).utf8_lossy() }
+
+fn Editor.call(edit self, request: Str) -> Text {
+  @send(request)
+  @receive()
+}
+
+// ## Scenarios
+
+fn largest_story(port: net.Port) {
+  var ann = Editor(port)
+  check(ann.call(corridor(10_000, 1_000, 10)).contains(`"saved"`), "the largest story is saved")
+  check(ann.call(`{"id":0,"type":"read"}` + "\n").size > 6_000_000, "it can be read back")
+  one_more = `{"id":0,"type":"edit","scenes":[{"name":"more"}]}` + "\n"
+  check(ann.call(one_more).contains(`"too_large"`), "one more scene is refused")
+
+  // The client closes its sending side, and still gets every answer.
+  ann.send(ask(0, 9_999) + List.filled_by(4_095, i => ask(i + 1, i + 1, "f0 > 1")).join(""))
+  _ = Net.shutdown(ann.socket)
+  var answered = Set<Int>()
+  for _ in 0..4_096 {
+    answer = json.parse(ann.receive())
+    id = answer.at("id").int()
+    check(answered.add(id), "no question is answered twice")
+    if id == 0 {
+      check(answer.at("playthrough").items().count() == 9_999, "the last scene is reached")
+    } else {
+      check(answer.at("verdict").text() == "unreachable", "a flag is never above 1")
+    }
+  }
+
+  var bo = Editor(port)
+  check(
+    bo.call("x".repeat((8 << 20) + 1) + "\n").contains(`"too_large"`),
+    "a longer line is refused",
+  )
+}
+
+// Loads a story, and returns once a search is under way that will run until its time is up.
+fn begin_endless_search(edit editor: Editor) {
+  check(editor.call(corridor(41, 40, 256)).contains(`"saved"`), "the story is saved")
+  first = editor.call(endless_question(0) + ask(-1, 0))
+  check(
+    first.contains(`"id":-1,"revision":1,"stale":false`),
+    "an example comes before the search ends",
+  )
+}
+
+fn edit_during_search(port: net.Port) {
+  var ann = Editor(port), bo = Editor(port)
+  check(bo.call(`{"id":0,"type":"read"}` + "\n").contains(`"revision":0`), "the story begins empty")
+  begin_endless_search(edit ann)
+  check(bo.receive().contains(`"changed","revision":1`), "an edit is announced")
+  check(bo.call(`{"id":0,"type":"edit"}` + "\n").contains(`"saved"`), "another edit is saved")
+  check(ann.receive().contains(`"changed","revision":2`), "it didn't wait for the search")
+
+  ann.send(ask(1, 0))
+  stale = `"id":0,"revision":1,"stale":true,"verdict":"unknown","reason":"time_limit"`
+  check(ann.receive().contains(stale), "the search's answer is labeled stale")
+  check(ann.receive().contains(`"id":1,"revision":2,"stale":false`), "a later question isn't")
+}
+
+// This leaves a search running, which mustn't hold up the shutdown.
+fn too_many_questions(port: net.Port) {
+  var ann = Editor(port)
+  begin_endless_search(edit ann)
+  reply = ann.call(List.filled_by(4_096, i => ask(i + 1, 0)).join(""))
+  check(reply.contains(`"id":4096,"code":"busy"`), "only 4,096 questions may be open")
+}
+
+// The process runs out of memory before the search reaches a limit of its own.
+fn out_of_memory(port: net.Port) {
+  var ann = Editor(port)
+  _ = ann.call(corridor(41, 40, 2))
+  check(ann.call(endless_question(1)).contains(`"unknown","reason":"memory_limit"`), "it's unknown")
+  check(ann.call(ask(2, 40)).contains(`"verdict":"reachable"`), "the next search works")
+}
+
+fn main() {
+  port = settings.port("PORT") else panic("PORT isn't set")
+  with_server(port, ["--max-time", "1m"], "2G", () => largest_story(port))
+  with_server(port + 1, ["--max-time", "3s"], "2G", () => edit_during_search(port + 1))
+  with_server(port + 2, [], "2G", () => too_many_questions(port + 2))
+  with_server(port + 3, [], "100M", () => out_of_memory(port + 3))
+}
