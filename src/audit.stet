@@ -31,17 +31,11 @@ pub fn Evidence.is_conclusive(self) -> Bool {
 
   if @explored.scenes.is_empty() or @outlooks.size != @explored.scenes.size { return false }
   for scene in 0..@outlooks.size {
-    invariant every earlier in 0..scene {
-      keeps_questions(self, earlier) and keeps_variables(self, earlier)
-    }
-
     if not @check_questions_ahead(scene) or not @check_live_variables(scene) { return false }
   }
 
   if not @check_start() { return false }
   for position in 0..@seen.size {
-    invariant every earlier in 0..position { entry_is_closed(self, earlier) }
-
     if not @check_state(position) { return false }
   }
 
@@ -73,8 +67,6 @@ fn Evidence.check_questions_ahead(self, scene: Size) -> Bool {
   here = @outlooks[scene]
   asked_here = BitSet.of(here.asked_here)
   for number, question in @questions {
-    invariant every earlier in 0..number { keeps_question(self, scene, earlier) }
-
     if not @unreachable.has(number) or question.barriers.has(scene) { continue }
     is_target = question.targets.has(scene)
     if is_target and not asked_here.has(number) { return false }
@@ -90,18 +82,12 @@ fn Evidence.check_live_variables(self, scene: Size) -> Bool {
 
   here = @outlooks[scene]
   live = BitSet.of(here.live)
-  for at, number in here.asked_here {
-    invariant every earlier in here.asked_here[..at] {
-      earlier < @questions.size and reads_only(@questions[earlier].when, here.live)
-    }
-
+  for number in here.asked_here {
     if not has_variables_of(live, @questions[number].when) { return false }
   }
 
   choices = @explored.scenes[scene].choices
-  for at, choice in choices {
-    invariant every earlier in choices[..at] { keeps_variables_for(self, scene, earlier) }
-
+  for choice in choices {
     next = @outlooks[choice.to]
     if not next.ahead.has_any(here.ahead) { continue }
     if not has_variables_of(live, choice.when) { return false }

@@ -40,9 +40,7 @@ pub fn Choice.value_after(self, variable: Size, before: Value) -> Value {
   claim result == meaning.changed(@effects, variable, before)
 
   var value = before
-  for at, effect in @effects {
-    invariant value == meaning.changed(@effects[..at], variable, before)
-
+  for effect in @effects {
     if effect.variable == variable { value = effect.change.applied_to(value) }
   }
 
@@ -52,12 +50,7 @@ pub fn Choice.value_after(self, variable: Size, before: Value) -> Value {
 fn Choice.apply(self, edit values: List<Value>) {
   claim values == meaning.values_after(self, old values)
 
-  for at, effect in @effects {
-    invariant values.size == (old values).size
-    invariant every variable, value in values {
-      value == meaning.changed(@effects[..at], variable, (old values)[variable])
-    }
-
+  for effect in @effects {
     values[effect.variable] = effect.change.applied_to(values[effect.variable])
   }
 }

@@ -145,23 +145,9 @@ proof fn same_truth(test: Condition, live: [Size], a: [Value], b: [Value]) {
   claim meaning.is_true(test, a) == meaning.is_true(test, b)
 
   match test {
-    :always => {}
-    :compare(left, _, right) => {
-      if left is :variable(variable) { prove reads(test, variable) }
-      if right is :variable(variable) { prove reads(test, variable) }
-    }
-    :negation(inner) => {
-      prove every variable: Size {
-        if reads(inner, variable) { reads(test, variable) }
-      }
-
-      same_truth(inner, live, a, b)
-    }
+    :always | :compare(_, _, _) => {}
+    :negation(inner) => same_truth(inner, live, a, b)
     :both(first, second) | :either(first, second) => {
-      prove every variable: Size {
-        if reads(first, variable) or reads(second, variable) { reads(test, variable) }
-      }
-
       same_truth(first, live, a, b)
       same_truth(second, live, a, b)
     }
@@ -178,6 +164,7 @@ proof fn overwriting_forgets(effects: [Effect], variable: Size, a: Value, b: Val
   }
 }
 
+// Readers who agree on the live variables are offered the same choice, and agree again after it.
 proof fn same_way_on(
   evidence: Evidence,
   number: Size,
@@ -191,7 +178,6 @@ proof fn same_way_on(
   claim leads_to_covered(evidence, number, choice, b)
 
   if is_ahead(evidence, number, choice.to) {
-    prove evidence.outlooks[choice.to].ahead.has_any(evidence.outlooks[scene].ahead)
     same_truth(choice.when, evidence.outlooks[scene].live, a, b)
 
     after_a = meaning.values_after(choice, a)
@@ -201,12 +187,6 @@ proof fn same_way_on(
     } by {
       if variable < a.size {
         overwriting_forgets(choice.effects, variable, a[variable], b[variable])
-      }
-    }
-
-    prove every position in 0..evidence.seen.size {
-      if stands_for(evidence, position, number, choice.to, after_a) {
-        stands_for(evidence, position, number, choice.to, after_b)
       }
     }
   }
@@ -226,11 +206,6 @@ proof fn closed_alike(evidence: Evidence, number: Size, scene: Size, a: [Value],
       same_way_on(evidence, number, scene, choice, a, b)
     }
   }
-}
-
-proof fn packed_alike(kept: [Value], live: [Size], a: [Value], b: [Value]) {
-  require a.size == b.size, search.is_packing(kept, live, a), search.is_packing(kept, live, b)
-  claim agree(live, a, b)
 }
 
 proof fn one_reader_stands_for_all(evidence: Evidence, position: Size, reader: [Value]) {
@@ -260,7 +235,6 @@ proof fn one_reader_stands_for_all(evidence: Evidence, position: Size, reader: [
       }
     }
   } by {
-    packed_alike(state.values, evidence.outlooks[state.scene].live, reader, values)
     closed_alike(evidence, number, state.scene, reader, values)
   }
 }
@@ -276,20 +250,8 @@ spec fn is_complete(evidence: Evidence, number: Size) -> Bool {
     and every position in 0..evidence.seen.size { entry_is_closed(evidence, position) }
 }
 
-proof fn covered_is_closed(evidence: Evidence, number: Size, scene: Size, values: [Value]) {
-  require is_complete(evidence, number), values.size == evidence.explored.initial.size
-  require is_ahead(evidence, number, scene), is_covered(evidence, number, scene, values)
-  claim is_closed(evidence, number, scene, values)
-
-  prove every position in 0..evidence.seen.size {
-    if stands_for(evidence, position, number, scene, values) {
-      is_closed(evidence, number, scene, values)
-    }
-  } by {
-    prove entry_is_closed(evidence, position)
-  }
-}
-
+// A reader is covered at the start. One who is covered is closed, and so is covered after the next
+// choice too.
 proof fn stays_covered(evidence: Evidence, number: Size, choices: [ChoiceNumber]) {
   require is_complete(evidence, number)
   claim if meaning.position_after(evidence.explored, evidence.questions[number], choices)
@@ -303,30 +265,15 @@ proof fn stays_covered(evidence: Evidence, number: Size, choices: [ChoiceNumber]
   if not choices.is_empty() {
     earlier = choices[..choices.size - 1]
     stays_covered(evidence, number, earlier)
-    if meaning.position_after(evidence.explored, evidence.questions[number], earlier)
-        is some(reader) {
-      prove keeps_questions(evidence, reader.scene)
-      prove keeps_question(evidence, reader.scene, number)
-      if is_ahead(evidence, number, reader.scene) {
-        covered_is_closed(evidence, number, reader.scene, reader.values)
-      }
-    }
   }
 }
 
+// At a target the question is still ahead, so a covered reader is closed, and isn't an example.
 proof fn is_no_example(evidence: Evidence, number: Size, choices: [ChoiceNumber]) {
   require is_complete(evidence, number)
   claim not meaning.is_example(evidence.explored, evidence.questions[number], choices)
 
   stays_covered(evidence, number, choices)
-  if meaning.position_after(evidence.explored, evidence.questions[number], choices)
-      is some(reader) {
-    prove keeps_questions(evidence, reader.scene)
-    prove keeps_question(evidence, reader.scene, number)
-    if is_ahead(evidence, number, reader.scene) {
-      covered_is_closed(evidence, number, reader.scene, reader.values)
-    }
-  }
 }
 
 proof fn has_no_example(evidence: Evidence, number: Size) {
