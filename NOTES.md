@@ -16,3 +16,25 @@
    edited since.
 5. While I stay connected, each of my questions gets exactly one answer, and nobody else gets it.
 6. An edit that was confirmed is never lost, in a crash or to a writer who hadn't seen it.
+
+## Other rules
+- A search begins 50 ms after a question arrives, and takes all that are waiting. A question that
+  arrives during a search waits for the next one.
+- An answer's revision has every edit that was confirmed before the question was asked.
+- A scene that is both `reach` and `before` doesn't count, so the scene that reveals a secret may
+  mention it. A question's `when` is tested after the effects of the choice that led there.
+- An example isn't always the shortest one, and has at most 10,000 choices.
+- A search that hits a limit still calls a question unreachable if nothing that was left unexplored
+  could lead to it. The audit comes after the search, and isn't counted in `--max-time`.
+- An edit is refused if it would leave a choice with a missing scene or variable, or a story that has
+  scenes but no `start`. So send an empty scene in place of one that isn't written yet.
+- Every saved edit makes a new revision, even one that changes nothing.
+- A variable's name is ASCII letters, digits and underscores. It can't begin with a digit, or be
+  `and`, `or` or `not`. One choice can't both set a variable and add to it.
+- A story may have 10,000 scenes, 1,000 variables and 8,000,000 bytes of JSON, as `read` writes it.
+  A scene may have 256 choices, a name or a tag 200 bytes, and a label or a condition 1,000 bytes.
+- A connection may have 4,096 questions open, and the server 8,192 waiting for a search.
+- A field that the protocol doesn't have is refused. A line that's over 8 MiB, or that isn't a JSON
+  object with an integer `id`, also closes the connection.
+- A client that closes only its sending side still gets its answers. Questions aren't saved, so ask
+  again after a disconnection or a restart.
