@@ -50,6 +50,8 @@ test "one writer reads what another saved" {
 test "of the writers who change one scene at once, only one succeeds" {
   with_server(() => {
     expect send("ann", add_scene("start")) == saved(1)
+    for i in 0..3 { expect scene_names("writer-{i}") == ["start"] }
+
     replies = simulate(only: [], () => tasks.map_index(3, i => {
       send(
         "writer-{i}",
