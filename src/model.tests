@@ -1,170 +1,306 @@
 // Compares verdicts on random stories with a plain model. The model has its own conditions and
 // effects, merges nothing, and searches again for each question.
 import random { Rng }
-import ./compile
+import ./compile { InvalidQuestion }
 import ./draft { Draft }
 import ./verdict { Finding, Limits }
 
-const variable_count = 4
-const lowest = -1
-const highest = 2
+// Variables, scenes and tags are numbers here. Readers begin at scene 0.
+data Score { lowest: Int, highest: Int, initial: Int }
+type Term = constant(Int) | score(Int)
 
-// `variable` is at least `bound`, or if `is_below`, less than it.
-data Test { variable: Int, bound: Int, is_below: Bool }
-data Guard { tests: List<Test>, needs_all: Bool }
-data Update { variable: Int, amount: Int, is_set: Bool }
-data Link { guard: Guard, updates: List<Update>, to: Int }
-data Query { target: Int, guard: Guard, barrier: Int? }
-data Reader { scene: Int, values: List<Int> }
+type Guard =
+  | is_on(Term)
+  | test(Term, Text, Term)
+  | opposite(Guard)
+  | all_of(List<Guard>)
+  | one_of(List<Guard>)
 
-// Each scene's choices.
-type Plot = List<List<Link>>
+data Update { score: Int, amount: Int, is_set: Bool }
+data Link { label: Text, guard: Guard?, updates: List<Update>, to: Int }
+data Room { tags: List<Int>, links: List<Link> }
+data Plot { scores: List<Score>, rooms: List<Room> }
+
+type Spot = room(Int) | tag(Int)
+data Query { target: Spot, guard: Guard?, barrier: Spot? }
+data Reader { room: Int, values: List<Int> }
 
 // ## The model
 
-fn Guard.allows(self, values: [Int]) -> Bool {
-  passed = @tests.count(test => (values[test.variable] < test.bound) == test.is_below)
-  passed == @tests.size or (passed > 0 and not @needs_all)
+fn Reader.value_of(self, term: Term) -> Int {
+  match term {
+    :constant(number) => number
+    :score(score) => @values[score]
+  }
 }
 
-fn Reader.follow(self, link: Link) -> Reader {
-  var values = copy @values
+fn Reader.passes(self, guard: Guard) -> Bool {
+  match guard {
+    :is_on(term) => @value_of(term) != 0
+    :test(left, symbol, right) => {
+      (a, b) = (@value_of(left), @value_of(right))
+      if a == b {
+        symbol is "==" | "<=" | ">="
+      } else {
+        symbol == "!=" or symbol.starts_with(if a < b { "<" } else { ">" })
+      }
+    }
+    :opposite(inner) => not @passes(inner)
+    :all_of(parts) => parts.all(part => @passes(part))
+    :one_of(parts) => parts.any(part => @passes(part))
+  }
+}
+
+fn Reader.is_allowed(self, guard: Guard?) -> Bool { @passes(guard else return true) }
+
+fn Plot.new_reader(self) -> Reader {
+  Reader { room: 0, values: @scores.map(score => score.initial) }
+}
+
+fn Plot.follow(self, reader: Reader, link: Link) -> Reader {
+  var values = copy reader.values
   for update in link.updates {
-    value = if update.is_set { update.amount } else { values[update.variable] + update.amount }
-    values[update.variable] = min(max(value, lowest), highest)
+    score = @scores[update.score]
+    value = if update.is_set { update.amount } else { values[update.score] + update.amount }
+    values[update.score] = min(max(value, score.lowest), score.highest)
   }
 
-  Reader { scene: link.to, values }
+  Reader { room: link.to, values }
 }
 
-fn new_reader() -> Reader { Reader { scene: 0, values: List.filled(variable_count, 0) } }
+fn Plot.is_at(self, reader: Reader, spot: Spot?) -> Bool {
+  match spot else return false {
+    :room(room) => reader.room == room
+    :tag(tag) => @rooms[reader.room].tags.has(tag)
+  }
+}
 
-fn is_reachable(plot: Plot, query: Query) -> Bool {
-  var seen = Set<Reader>(), to_do: List<Reader> = [new_reader()]
+fn Plot.is_example(self, reader: Reader, query: Query) -> Bool {
+  @is_at(reader, query.target)
+    and not @is_at(reader, query.barrier)
+    and reader.is_allowed(query.guard)
+}
+
+fn Plot.is_invalid(self, query: Query) -> Bool {
+  [some(query.target), query.barrier].any(
+    spot => spot is some(:tag(tag)) and not @rooms.any(room => room.tags.has(tag))
+  )
+}
+
+fn Plot.is_reachable(self, query: Query) -> Bool {
+  var seen = Set<Reader>(), to_do: List<Reader> = [@new_reader()]
   while to_do.pop() is some(reader) {
-    if query.barrier == reader.scene or not seen.add(reader) { continue }
-    if reader.scene == query.target and query.guard.allows(reader.values) { return true }
-    for link in plot[reader.scene] {
-      if link.guard.allows(reader.values) { to_do.push(reader.follow(link)) }
+    if @is_at(reader, query.barrier) or not seen.add(reader) { continue }
+    if @is_example(reader, query) { return true }
+    for link in @rooms[reader.room].links {
+      if reader.is_allowed(link.guard) { to_do.push(@follow(reader, link)) }
     }
   }
 
   false
 }
 
-fn plays_through(plot: Plot, query: Query, choices: [u8]) -> Bool {
-  var reader = new_reader()
+fn Plot.plays_through(self, query: Query, choices: [u8]) -> Bool {
+  var reader = @new_reader()
   for choice in choices {
-    link = plot[reader.scene][choice]
-    if query.barrier == reader.scene or not link.guard.allows(reader.values) { return false }
-    reader = reader.follow(link)
+    link = @rooms[reader.room].links[choice]
+    if @is_at(reader, query.barrier) or not reader.is_allowed(link.guard) { return false }
+    reader = @follow(reader, link)
   }
 
-  query.barrier != reader.scene
-    and reader.scene == query.target
-    and query.guard.allows(reader.values)
+  @is_example(reader, query)
 }
 
 // ## Random stories
 
-fn random_guard(edit rng: Rng) -> Guard {
-  tests = List.filled_by(rng.below(3), _ => Test {
-    variable: rng.below(variable_count),
-    bound: rng.below(3),
-    is_below: rng.below(2) == 0,
-  })
+const tag_count = 3
+const symbols: List<Text> = ["==", "!=", "<", "<=", ">", ">="]
 
-  Guard { tests, needs_all: rng.below(2) == 0 }
+fn between(edit rng: Rng, low: Int, high: Int) -> Int { low + rng.below(high - low + 1) }
+
+fn random_score(edit rng: Rng) -> Score {
+  lowest = between(edit rng, -2, 1)
+  highest = lowest + rng.below(4)
+  Score { lowest, highest, initial: between(edit rng, lowest, highest) }
 }
 
-fn random_link(edit rng: Rng, scene_count: Size) -> Link {
+fn random_term(edit rng: Rng, score_count: Size) -> Term {
+  if rng.below(3) == 0 {
+    :constant(between(edit rng, -2, 2))
+  } else {
+    :score(rng.below(score_count))
+  }
+}
+
+fn random_guard(edit rng: Rng, score_count: Size, depth: Int) -> Guard {
+  kind = rng.below(if depth > 0 { 7 } else { 4 })
+  if kind == 0 { return :is_on(random_term(edit rng, score_count)) }
+  if kind < 4 {
+    left = random_term(edit rng, score_count)
+    symbol = symbols[rng.below(symbols.size)]
+    return :test(left, symbol, random_term(edit rng, score_count))
+  }
+
+  if kind == 4 {
+    return :opposite(random_guard(edit rng, score_count, depth - 1))
+  }
+
+  parts = List.filled_by(2 + rng.below(2), _ => random_guard(edit rng, score_count, depth - 1))
+  if kind == 5 { :all_of(parts) } else { :one_of(parts) }
+}
+
+fn optional_guard(edit rng: Rng, score_count: Size) -> Guard? {
+  if rng.below(2) == 0 { none } else { random_guard(edit rng, score_count, 2) }
+}
+
+fn random_link(edit rng: Rng, scores: [Score], room_count: Size) -> Link {
   var updates = List<Update>()
-  for variable in 0..variable_count {
-    if rng.below(3) == 0 {
-      updates.push(Update { variable, amount: rng.below(4) - 1, is_set: rng.below(2) == 0 })
+  for number, score in scores {
+    match rng.below(5) {
+      0 => {
+        amount = between(edit rng, score.lowest, score.highest)
+        updates.push(Update { score: number, amount, is_set: true })
+      }
+      1 => updates.push(Update { score: number, amount: between(edit rng, -2, 2), is_set: false })
+      else => {}
     }
   }
 
-  Link { guard: random_guard(edit rng), updates, to: rng.below(scene_count) }
+  Link {
+    label: "Choice {rng.below(1_000)}",
+    guard: optional_guard(edit rng, scores.size),
+    updates,
+    to: rng.below(room_count),
+  }
 }
 
-fn random_query(edit rng: Rng, scene_count: Size) -> Query {
-  barrier: Int? = if rng.below(2) == 0 { rng.below(scene_count) } else { none }
-  Query { target: rng.below(scene_count), guard: random_guard(edit rng), barrier }
+// A scene may have several tags, or the same one twice.
+fn random_room(edit rng: Rng, scores: [Score], room_count: Size) -> Room {
+  Room {
+    tags: List.filled_by(rng.below(3), _ => rng.below(tag_count)),
+    links: List.filled_by(rng.below(5), _ => random_link(edit rng, scores, room_count)),
+  }
+}
+
+fn random_plot(edit rng: Rng) -> Plot {
+  scores = List.filled_by(1 + rng.below(score_names.size), _ => random_score(edit rng))
+  room_count = 1 + rng.below(8)
+  rooms = List.filled_by(room_count, _ => random_room(edit rng, scores, room_count))
+  Plot { scores, rooms }
+}
+
+fn Plot.random_spot(self, edit rng: Rng) -> Spot {
+  if rng.below(2) == 0 { :room(rng.below(@rooms.size)) } else { :tag(rng.below(tag_count)) }
+}
+
+fn Plot.random_query(self, edit rng: Rng) -> Query {
+  barrier: Spot? = if rng.below(2) == 0 { @random_spot(edit rng) } else { none }
+  Query { target: @random_spot(edit rng), guard: optional_guard(edit rng, @scores.size), barrier }
 }
 
 // ## The same, as an editor would send it
 
-fn scene_name(scene: Int) -> Text {
-  if scene == 0 { "start" } else { "s{scene}" }
+// Three of these begin with a keyword.
+const score_names: List<Text> = ["order", "notes", "_bo2", "android"]
+
+// Tags have these names too, so that mixing up the two would show.
+fn name_of(room: Int) -> Text {
+  if room == 0 { "start" } else { "s{room}" }
 }
 
+fn Term.written(self) -> Text {
+  match self {
+    :constant(number) => "{number}"
+    :score(score) => score_names[score]
+  }
+}
+
+// It has only the parentheses that it needs, so the parser has to know what binds more tightly.
 fn Guard.written(self) -> Text {
-  tests =
-    @tests.map(test => "{if test.is_below { "not " } else { "" }}v{test.variable} >= {test.bound}")
-  tests.join(if @needs_all { " and " } else { " or " })
+  match self {
+    :is_on(term) => term.written()
+    :test(left, symbol, right) => "{left.written()} {symbol} {right.written()}"
+    :opposite(inner) => "not " + inner.enclosed_if(inner is :all_of(_) | :one_of(_))
+    :all_of(parts) => parts.map(part => part.enclosed_if(part is :one_of(_))).join(" and ")
+    :one_of(parts) => parts.map(part => part.written()).join(" or ")
+  }
+}
+
+fn Guard.enclosed_if(self, is_needed: Bool) -> Text {
+  if is_needed { "({@written()})" } else { @written() }
 }
 
 fn Link.written(self) -> draft.Choice {
-  var choice = draft.Choice { when: @guard.written(), to: scene_name(@to) }
+  var choice = draft.Choice { label: @label, when: @guard?.written() else "", to: name_of(@to) }
   for update in @updates {
     edit effects = if update.is_set { choice.set } else { choice.add }
-    effects["v{update.variable}"] = i16(update.amount)
+    effects[score_names[update.score]] = i16(update.amount)
   }
 
   choice
 }
 
-fn Query.written(self) -> draft.Question {
-  draft.Question {
-    reach: :scene(scene_name(@target)),
-    when: @guard.written(),
-    before: @barrier.map(scene => draft.Place.scene(scene_name(scene))),
+fn Plot.written(self) -> Draft {
+  Draft {
+    revision: 1,
+    variables: List.filled_by(@scores.size, i => draft.Variable {
+      name: score_names[i],
+      min: i16(@scores[i].lowest),
+      max: i16(@scores[i].highest),
+      initial: i16(@scores[i].initial),
+    }),
+    scenes: List.filled_by(@rooms.size, i => draft.Scene {
+      name: name_of(i),
+      tags: @rooms[i].tags.map(tag => name_of(tag)),
+      choices: @rooms[i].links.map(link => link.written()),
+    }),
   }
 }
 
-fn findings_for(plot: Plot, queries: [Query], limits: Limits) -> List<Finding> {
-  explored = compile.story_of(Draft {
-    revision: 1,
-    variables: List.filled_by(variable_count, i => draft.Variable {
-      name: "v{i}",
-      min: lowest,
-      max: highest,
-    }),
-    scenes: List.filled_by(plot.size, i => draft.Scene {
-      name: scene_name(i),
-      choices: plot[i].map(link => link.written()),
-    }),
-  })
+fn Spot.written(self) -> draft.Place {
+  match self {
+    :room(room) => :scene(name_of(room))
+    :tag(tag) => :tag(name_of(tag))
+  }
+}
 
-  questions = queries.map(query => compile.question_of(query.written(), explored))
-
-  var findings = List<Finding>()
-  verdict.decide_all(explored, questions, limits, () => true, finding => findings.push(finding))
-  findings
+fn Query.written(self) -> draft.Question {
+  draft.Question {
+    reach: @target.written(),
+    when: @guard?.written() else "",
+    before: @barrier?.written(),
+  }
 }
 
 test "each question gets one verdict, which the model agrees with" (seed: u64, is_limited: Bool) {
   var rng = random.new(seed)
-  scene_count = 1 + rng.below(8)
-  plot = List.filled_by(
-    scene_count,
-    _ => List.filled_by(rng.below(5), _ => random_link(edit rng, scene_count)),
-  )
-  queries = List.filled_by(1 + rng.below(each(4, 70)), _ => random_query(edit rng, scene_count))
+  plot = random_plot(edit rng)
+  var source = plot.written()
+  rng.shuffle(edit source.scenes)
+  rng.shuffle(edit source.variables)
+  explored = compile.story_of(source)
+
+  var queries = List.filled_by(1 + rng.below(each(4, 100)), _ => plot.random_query(edit rng))
+  for query in queries.filter(query => plot.is_invalid(query)) {
+    expect compile.question_of(query.written(), explored) fails InvalidQuestion { .. }
+  }
+
+  queries.retain(query => not plot.is_invalid(query))
+  questions = queries.map(query => compile.question_of(query.written(), explored))
   limits = if is_limited {
     Limits { states: rng.below(40), length: rng.below(8) }
   } else {
     Limits { states: 1_000_000 }
   }
 
-  findings = findings_for(plot, queries, limits)
+  var findings = List<Finding>()
+  verdict.decide_all(explored, questions, limits, () => true, finding => findings.push(finding))
   expect findings.map(finding => finding.question).sorted() == List.filled_by(queries.size, i => i)
   for finding in findings {
     query = queries[finding.question]
     match finding.verdict {
-      :reachable(choices) => expect plays_through(plot, query, choices)
-      :unreachable => expect not is_reachable(plot, query)
+      :reachable(choices) => expect plot.plays_through(query, choices)
+      :unreachable => expect not plot.is_reachable(query)
       :unknown(_) => expect is_limited
     }
   }
