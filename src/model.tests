@@ -3,6 +3,7 @@
 import random { Rng }
 import ./compile { InvalidQuestion }
 import ./draft { Draft }
+import ./protocol { Move }
 import ./verdict { Finding, Limits }
 
 // Variables, scenes and tags are numbers here. Readers begin at scene 0.
@@ -19,10 +20,10 @@ type Guard =
 data Update { score: Int, amount: Int, is_set: Bool }
 data Link { label: Text, guard: Guard?, updates: List<Update>, to: Int }
 data Room { tags: List<Int>, links: List<Link> }
-data Plot { scores: List<Score>, rooms: List<Room> }
+pub type Plot { scores: List<Score>, rooms: List<Room> }
 
 type Spot = room(Int) | tag(Int)
-data Query { target: Spot, guard: Guard?, barrier: Spot? }
+pub type Query { target: Spot, guard: Guard?, barrier: Spot? }
 data Reader { room: Int, values: List<Int> }
 
 // ## The model
@@ -81,13 +82,13 @@ fn Plot.is_example(self, reader: Reader, query: Query) -> Bool {
     and reader.is_allowed(query.guard)
 }
 
-fn Plot.is_invalid(self, query: Query) -> Bool {
+pub fn Plot.is_invalid(self, query: Query) -> Bool {
   [some(query.target), query.barrier].any(
     spot => spot is some(:tag(tag)) and not @rooms.any(room => room.tags.has(tag))
   )
 }
 
-fn Plot.is_reachable(self, query: Query) -> Bool {
+pub fn Plot.is_reachable(self, query: Query) -> Bool {
   var seen = Set<Reader>(), to_do: List<Reader> = [@new_reader()]
   while to_do.pop() is some(reader) {
     if @is_at(reader, query.barrier) or not seen.add(reader) { continue }
@@ -100,7 +101,7 @@ fn Plot.is_reachable(self, query: Query) -> Bool {
   false
 }
 
-fn Plot.plays_through(self, query: Query, choices: [u8]) -> Bool {
+pub fn Plot.plays_through(self, query: Query, choices: [u8]) -> Bool {
   var reader = @new_reader()
   for choice in choices {
     link = @rooms[reader.room].links[choice]
@@ -182,18 +183,48 @@ fn random_room(edit rng: Rng, scores: [Score], room_count: Size) -> Room {
   }
 }
 
-fn random_plot(edit rng: Rng) -> Plot {
+pub fn random_plot(edit rng: Rng) -> Plot {
   scores = List.filled_by(1 + rng.below(score_names.size), _ => random_score(edit rng))
   room_count = 1 + rng.below(8)
   rooms = List.filled_by(room_count, _ => random_room(edit rng, scores, room_count))
   Plot { scores, rooms }
 }
 
+// Keeps some of the variables and scenes, so that an edit leaves those alone.
+pub fn Plot.rewritten(self, edit rng: Rng) -> Plot {
+  scores = List.filled_by(1 + rng.below(score_names.size), i => {
+    if i < @scores.size and rng.below(2) == 0 { @scores[i] } else { random_score(edit rng) }
+  })
+
+  room_count = 1 + rng.below(8)
+  rooms = List.filled_by(room_count, i => {
+    if @rooms.get(i) is some(room) and room.fits(scores, room_count) and rng.below(4) > 0 {
+      return room
+    }
+
+    random_room(edit rng, scores, room_count)
+  })
+
+  Plot { scores, rooms }
+}
+
+fn Room.fits(self, scores: [Score], room_count: Size) -> Bool {
+  @links.all(link => {
+    when = link.guard?.written() else ""
+    link.to < room_count
+      and not score_names[scores.size..].any(name => when.contains(name))
+      and link.updates.all(update => {
+        score = scores.get(update.score) else return false
+        not update.is_set or score.lowest <= update.amount <= score.highest
+      })
+  })
+}
+
 fn Plot.random_spot(self, edit rng: Rng) -> Spot {
   if rng.below(2) == 0 { :room(rng.below(@rooms.size)) } else { :tag(rng.below(tag_count)) }
 }
 
-fn Plot.random_query(self, edit rng: Rng) -> Query {
+pub fn Plot.random_query(self, edit rng: Rng) -> Query {
   barrier: Spot? = if rng.below(2) == 0 { @random_spot(edit rng) } else { none }
   Query { target: @random_spot(edit rng), guard: optional_guard(edit rng, @scores.size), barrier }
 }
@@ -240,7 +271,7 @@ fn Link.written(self) -> draft.Choice {
   choice
 }
 
-fn Plot.written(self) -> Draft {
+pub fn Plot.written(self) -> Draft {
   Draft {
     revision: 1,
     variables: List.filled_by(@scores.size, i => draft.Variable {
@@ -264,12 +295,24 @@ fn Spot.written(self) -> draft.Place {
   }
 }
 
-fn Query.written(self) -> draft.Question {
+pub fn Query.written(self) -> draft.Question {
   draft.Question {
     reach: @target.written(),
     when: @guard?.written() else "",
     before: @barrier?.written(),
   }
+}
+
+// The playthrough that an editor should be sent for these choices.
+pub fn Plot.moves(self, choices: [u8]) -> List<Move> {
+  var room = 0, moves = List<Move>()
+  for choice in choices {
+    link = @rooms[room].links[choice]
+    moves.push(Move { scene: name_of(room), choice, label: link.label, to: name_of(link.to) })
+    room = link.to
+  }
+
+  moves
 }
 
 test "each question gets one verdict, which the model agrees with" (seed: u64, is_limited: Bool) {
