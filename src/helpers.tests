@@ -5,10 +5,12 @@ import ./draft { Draft, Edit }
 import ./story { Question, Story }
 
 // `source` has the fields of an edit.
-pub fn story_from(source: Str) -> Story {
+pub fn draft_from(source: Str) -> Draft {
   parts = json.decode_strict<Edit>(source)
-  compile.story_of(Draft { revision: 1, variables: parts.variables, scenes: parts.scenes })
+  Draft { revision: 1, variables: parts.variables, scenes: parts.scenes }
 }
+
+pub fn story_from(source: Str) -> Story { compile.story_of(draft_from(source)) }
 
 pub fn question_from(source: Str, compiled: Story) -> Question {
   compile.question_of(json.decode_strict<draft.Question>(source), compiled)

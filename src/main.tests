@@ -209,6 +209,13 @@ test "a search that hits its limit answers unknown" {
   })
 }
 
+test "a search that runs out of time answers unknown" {
+  with_limit("--max-time", "0s", () => {
+    load(school)
+    expect summaries(send("ann", reach(2, "duel"))) == ["2 search 1 unknown time_limit"]
+  })
+}
+
 test "a question about an empty story is invalid" {
   with_server(() => {
     expect summaries(send("ann", reach(2, "start")))

@@ -59,24 +59,32 @@ fn search_in_isolation(
   limits: Limits,
   max_time: Duration,
 ) {
+  // However the search ends, the questions that it left behind are answered.
+  claim desk.Trays.abandon_search called
+
   backstop = tasks.Limits { cpu: :total(max_time * 3 + 30s), memory: 3 * limits.memory }
+  var cause = Cause.internal_error
   with Supervisor = Round { origin, deadline: Clock.monotonic() + max_time } {
     tasks.isolated_yielding(
       backstop,
       forever,
       () => search(source, asked, limits),
     ) catch tasks.StopReport(report) {
-      Log.line("search {origin.search} was stopped: {report}")
-      cause: Cause = match report.reason {
-        :memory => :memory_limit
-        :cpu => :time_limit
-        :panic => :internal_error
-        :canceled | :shutdown => return  // The connections have already ended.
+      if report.reason is not :canceled | :shutdown {
+        Log.line("search {origin.search} was stopped: {report}")
       }
 
-      shared_state.change(Desk, (trays, tx) => trays.abandon_search(edit tx, origin, cause))
+      cause = cause_of(report.reason)
     }
   }
+
+  shared_state.change(Desk, (trays, tx) => trays.abandon_search(edit tx, origin, cause))
+}
+
+table cause_of(reason: tasks.StopReason) -> Cause {
+  :memory                          => :memory_limit
+  :cpu                             => :time_limit
+  :panic or :canceled or :shutdown => :internal_error
 }
 
 fn search(source: draft.Draft, asked: [draft.Question], limits: Limits) {

@@ -1,0 +1,75 @@
+import json
+import sim
+import ./desk { SessionId }
+import ./helpers { corridor, school }
+import ./protocol
+
+with Desk = desk.new()
+
+const roomy = Limits { states: 1_000_000 }
+
+fn join() -> SessionId { shared_state.change(Desk, (trays, _) => trays.join()) }
+
+// Runs one search, and returns each answer's id, verdict and reason, as the editor is sent them.
+fn answers(
+  session: SessionId,
+  source: Str,
+  questions: [Str],
+  limits: Limits = roomy,
+) -> List<Text> {
+  for id, text in questions {
+    question = json.decode_strict<draft.Question>(text)
+    shared_state.change(Desk, (trays, tx) => trays.ask(edit tx, session, id, question))
+  }
+
+  asked = shared_state.change(Desk, (trays, _) => trays.begin_search())
+  origin = Origin { search: 1, revision: 1 }
+  search_in_isolation(helpers.draft_from(source), asked, origin, limits, 10s)
+
+  var summaries = List<Text>()
+  while shared_state.change(Desk, (trays, _) => trays.take_answer(session)) is some(answer) {
+    sent = protocol.labeled(answer, 1)
+    summaries.push("{answer.id} {sent.verdict.name} {sent.reason else ""}".trim_end())
+  }
+
+  summaries
+}
+
+const love = `{"reach":{"scene":"love"}}`
+const duel = `{"reach":{"scene":"duel"}}`
+
+test "a search that panics answers unknown, and the next one works" {
+  sim.allow_panics(1)
+  ann = join()
+  unplayable = `{"scenes":[{"name":"love"}]}`  // The store would have refused it.
+  expect answers(ann, unplayable, [love, duel])
+    == ["0 unknown internal_error", "1 unknown internal_error"]
+  expect answers(ann, school, [love, duel]) == ["0 reachable", "1 unreachable"]
+}
+
+test "a search that's stopped for its memory answers unknown, and the next one works" {
+  sim.allow_panics(1)
+  ann = join()
+  expect answers(ann, corridor(1_000), [`{"reach":{"scene":"end"}}`], Limits {
+    ..roomy,
+    memory: 10_000,
+  }) == ["0 unknown memory_limit"]
+
+  expect answers(ann, school, [love]) == ["0 reachable"]
+}
+
+test "whatever stops a search, each question gets one answer, which is right or unknown" {
+  ann = join()
+
+  // A Round runs on the search's own task, so none of its calls can arrive after the search ends.
+  found = simulate(except: [:late_request], () => answers(ann, school, [love, duel])).sorted()
+  expect found.size == 2
+  expect found[0] == "0 reachable" or found[0].starts_with("0 unknown")
+  expect found[1] == "1 unreachable" or found[1].starts_with("1 unknown")
+}
+
+test cause_of {
+  :cpu    => :time_limit
+  :memory => :memory_limit
+  :panic  => :internal_error
+}
