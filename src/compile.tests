@@ -57,6 +57,14 @@ test "a variable needs a usable name, and has to begin inside its range" {
   expect story_from(`{"variables":[` + variable + "]}") fails Refusal { code: :invalid_story, .. }
 }
 
+test "two scenes or two variables can't share a name" {
+  source = each(
+    `{"scenes":[{"name":"start"},{"name":"end"},{"name":"end"}]}`,
+    `{"variables":[{"name":"ann"},{"name":"ann","max":5}]}`,
+  )
+  expect story_from(source) fails Refusal { code: :invalid_story, .. }
+}
+
 test "the longest conditions fit on the stack" {
   when = each("(".repeat(498) + "told" + ")".repeat(498), "1 or ".repeat(199) + "1")
   expect problem_with(`{"to":"end","when":"` + when + `"}`) == "none"

@@ -35,6 +35,17 @@ pub data Scene { name: Name, revision: Int = 0, tags: List<Name> = [], choices: 
 
 pub data Draft { revision: Int, variables: List<Variable>, scenes: List<Scene> }
 
+pub fn Draft.variable_numbers(self) -> Map<Text, Size> {
+  claim every variable in @variables { result.has(variable.name) }
+  claim every name, number in result {
+    number < @variables.size and @variables[number].name == name
+  }
+
+  var numbers = Map<Text, Size>()
+  for number, variable in @variables { numbers[variable.name] = number }
+  numbers
+}
+
 pub data Removal { name: Name, revision: Int }
 
 // Changes that are saved together or not at all.
