@@ -110,6 +110,7 @@ fn number_scenes(scenes: [draft.Scene]) -> Map<Text, Size> {
 }
 
 fn index_tags(scenes: [draft.Scene]) -> Map<Text, List<Size>> {
+  claim if scenes.is_empty() { result.is_empty() }
   claim every tag: draft.Name {
     every number, scene in scenes {
       translation.is_listed(result, tag, number) == scene.tags.has(tag)
@@ -234,6 +235,14 @@ pub data InvalidQuestion { message: Text }
 
 // A name that the story doesn't have is refused, or a typo would be reported as unreachable.
 pub fn question_of(source: draft.Question, compiled: Story) -> Question fails InvalidQuestion {
+  claim if succeeds {
+    every whole: Draft {
+      if translation.is_story_of(compiled, whole) {
+        translation.is_question_of(result, source, compiled, whole)
+      }
+    }
+  }
+
   targets = scenes_at(source.reach, compiled)
   barriers = if source.before is some(place) { scenes_at(place, compiled) } else { BitSet.new() }
   when = condition.parse(source.when, compiled.variable_numbers) catch e {
@@ -244,6 +253,15 @@ pub fn question_of(source: draft.Question, compiled: Story) -> Question fails In
 }
 
 fn scenes_at(place: draft.Place, compiled: Story) -> BitSet {
+  claim if succeeds {
+    every source: Draft {
+      if translation.is_story_of(compiled, source) {
+        not compiled.scenes.is_empty()
+          and translation.are_scenes_at(result, place, compiled, source)
+      }
+    }
+  }
+
   match place {
     :scene(name) => {
       number = compiled.scene_numbers.get(name)

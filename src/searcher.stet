@@ -5,8 +5,10 @@ import tasks
 import ./compile { InvalidQuestion }
 import ./desk { Desk, Origin, Outcome }
 import ./draft
+import ./draft_meaning
 import ./state { database, State }
 import ./story { Question }
+import ./translation
 import ./verdict { Cause, Limits }
 
 // An editor sends its questions in a burst, and this lets all of them share the first search.
@@ -88,11 +90,30 @@ table cause_of(reason: tasks.StopReason) -> Cause {
 }
 
 fn search(source: draft.Draft, asked: [draft.Question], limits: Limits) {
+  // A verdict is true of the draft and the question as their writers sent them.
+  claim before Supervisor.post(position, outcome) {
+    if outcome is :found(finding, explored) {
+      translation.is_story_of(explored.value, source)
+        and position < asked.size
+        and match finding.verdict {
+          :reachable(choices) => draft_meaning.is_example(source, asked[position], choices)
+          :unreachable => draft_meaning.is_unreachable(source, asked[position])
+          :unknown(_) => true
+        }
+    }
+  }
+
   explored =
     Frozen.of(compile.story_of(source) catch _ { panic("only playable stories are saved") })
 
   var questions = List<Question>(), positions = List<Size>()
   for position, question in asked {
+    invariant positions.size == questions.size
+    invariant every at, earlier in positions {
+      earlier < asked.size
+        and translation.is_question_of(questions[at], asked[earlier], explored.value, source)
+    }
+
     questions.push(compile.question_of(question, explored.value) catch InvalidQuestion(problem) {
       _ = Supervisor.post(position, :invalid(problem.message))
       continue
@@ -107,6 +128,12 @@ fn search(source: draft.Draft, asked: [draft.Question], limits: Limits) {
     limits,
     () => Supervisor.check_time() is :go_on,
     finding => {
+      proof translation.same_examples(
+        explored.value,
+        source,
+        questions[finding.question],
+        asked[positions[finding.question]],
+      )
       _ = Supervisor.post(positions[finding.question], :found(finding, explored))
     },
   )
