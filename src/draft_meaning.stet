@@ -3,6 +3,7 @@
 import ./condition { Condition, Value }
 import ./draft { Choice, Draft, Place, Question, Scene, Variable }
 import ./meaning
+import ./protocol { Move }
 import ./story { ChoiceNumber }
 
 pub spec fn scene_named(source: Draft, name: Text) -> Scene? {
@@ -83,4 +84,17 @@ pub spec fn is_example(source: Draft, question: Question, choices: [ChoiceNumber
 
 pub spec fn is_unreachable(source: Draft, question: Question) -> Bool {
   every choices: List<ChoiceNumber> { not is_example(source, question, choices) }
+}
+
+// Whether the moves are these choices, each with the scene that it's made in, its label and where
+// it leads.
+pub spec fn is_playthrough(source: Draft, moves: [Move], choices: [ChoiceNumber]) -> Bool {
+  moves.size == choices.size and every at, move in moves {
+    move.choice == choices[at]
+      and move.scene == (if at == 0 { "start" } else { moves[at - 1].to })
+      and scene_named(source, move.scene) is some(scene)
+      and scene.choices.get(move.choice) is some(choice)
+      and move.label == choice.label
+      and move.to == choice.to
+  }
 }

@@ -3,8 +3,10 @@ import format { Flat }
 import json { Json }
 import ./desk
 import ./draft
+import ./draft_meaning
 import ./refusal { Refusal }
 import ./story { ChoiceNumber, Story }
+import ./translation
 
 pub const max_request_size = 8 << 20
 
@@ -75,6 +77,18 @@ pub fn labeled(answer: desk.Answer, latest_revision: Int) -> Answer {
   claim (result.verdict is :unreachable)
     == (answer.outcome is :found(finding, _) and finding.verdict is :unreachable)
 
+  // So a search that was stopped, or that hit a limit, is sent as unknown.
+  claim (result.verdict is :invalid) == (answer.outcome is :invalid(_))
+
+  // An example is sent with the names that its writers gave it.
+  claim if answer.outcome is :found(finding, explored) and finding.verdict is :reachable(choices) {
+    result.playthrough is some(sent) and every source: draft.Draft {
+      if translation.is_story_of(explored.value, source) {
+        draft_meaning.is_playthrough(source, sent, choices)
+      }
+    }
+  }
+
   revision = answer.origin.revision
   unknown = Answer {
     revision,
@@ -102,8 +116,27 @@ pub fn labeled(answer: desk.Answer, latest_revision: Int) -> Answer {
 }
 
 fn moves(explored: Story, choices: [ChoiceNumber]) -> List<Move> {
+  claim every source: draft.Draft {
+    if translation.is_story_of(explored, source) {
+      draft_meaning.is_playthrough(source, result, choices)
+    }
+  }
+
   var at = story.start, taken = List<Move>()
-  for number in choices {
+  for done, number in choices {
+    invariant taken.size == done
+    invariant if taken.last() is some(last) {
+      at < explored.scenes.size and explored.scenes[at].name == last.to
+    } else {
+      at == story.start
+    }
+
+    invariant every source: draft.Draft {
+      if translation.is_story_of(explored, source) {
+        draft_meaning.is_playthrough(source, taken, choices[..done])
+      }
+    }
+
     scene = explored.scenes[at]
     choice = scene.choices[number]
     taken.push(Move {
