@@ -102,7 +102,7 @@ fn Evidence.check_live_variables(self, scene: Size) -> Bool {
 fn has_variables_of(live: BitSet, test: Condition) -> Bool {
   claim if result {
     every variable: Size {
-      if reads(test, variable) { live.has(variable) }
+      if meaning.reads(test, variable) { live.has(variable) }
     }
   }
 

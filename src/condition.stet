@@ -58,6 +58,10 @@ pub fn Condition.holds(self, values: [Value]) -> Bool {
 
 // Adds the variables that the condition reads.
 pub fn Condition.add_variables_to(self, edit variables: BitSet) {
+  claim every variable: Size {
+    variables.has(variable) == ((old variables).has(variable) or meaning.reads(self, variable))
+  }
+
   match self {
     :always => {}
     :compare(left, _, right) => {

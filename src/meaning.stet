@@ -30,6 +30,16 @@ pub spec fn is_true(test: Condition, values: [Value]) -> Bool {
   }
 }
 
+pub spec fn reads(test: Condition, variable: Size) -> Bool {
+  match test {
+    :always => false
+    :compare(left, _, right) => left == :variable(variable) or right == :variable(variable)
+    :negation(inner) => reads(inner, variable)
+    :both(first, second) | :either(first, second) =>
+      reads(first, variable) or reads(second, variable)
+  }
+}
+
 // What a variable holds after these effects. A score stops at the ends of its range.
 pub spec fn changed(effects: [Effect], variable: Int, before: Value) -> Value {
   last = effects.last() else return before

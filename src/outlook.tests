@@ -21,6 +21,11 @@ test "a score that a question reads matters all the way back" {
   expect live([`{"reach":{"scene":"room"},"when":"mood > 0"}`]) == [[1], [0, 1], [1], []]
 }
 
+test "both sides of a comparison matter" {
+  expect live([`{"reach":{"scene":"room"},"when":"mood >= hat"}`])
+    == [[1, 2], [0, 1, 2], [1, 2], []]
+}
+
 test "a variable matters if it does for any of the questions" {
   expect live([`{"reach":{"scene":"room"}}`, `{"reach":{"scene":"garden"}}`]) == [[2], [0], [], []]
 }

@@ -28,19 +28,9 @@ spec fn keeps_questions(evidence: Evidence, scene: Size) -> Bool {
     and every number in 0..evidence.questions.size { keeps_question(evidence, scene, number) }
 }
 
-spec fn reads(test: Condition, variable: Size) -> Bool {
-  match test {
-    :always => false
-    :compare(left, _, right) => left == :variable(variable) or right == :variable(variable)
-    :negation(inner) => reads(inner, variable)
-    :both(first, second) | :either(first, second) =>
-      reads(first, variable) or reads(second, variable)
-  }
-}
-
 spec fn reads_only(test: Condition, live: [Size]) -> Bool {
   every variable: Size {
-    if reads(test, variable) { live.has(variable) }
+    if meaning.reads(test, variable) { live.has(variable) }
   }
 }
 
