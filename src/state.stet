@@ -3,7 +3,7 @@ import json
 import server/saved_state
 import server/store
 import ./compile
-import ./draft { Draft, Edit, Name, Scene, Variable }
+import ./draft { Draft, Edit, Name, Removal, Scene, Variable }
 import ./refusal { Refusal }
 
 const max_variables = 1_000
@@ -23,10 +23,24 @@ pub State is saved_state.Stored {
     // Answers are labeled by revision, so two different stories must never share one.
     is_same_story = after.scenes.all_changes(before.scenes, (_, _, _) => false)
       and after.variables.all_changes(before.variables, (_, _, _) => false)
-    tx.guard_rule(
+    kept_new_revision = tx.keeps_rule(
       "each change to the story has a new revision",
       after.revision > before.revision or (after.revision == before.revision and is_same_story),
     )
+    proved require kept_new_revision
+
+    // Otherwise a writer who hadn't seen this change could overwrite it.
+    is_stamped = after.scenes.all_changes(
+      before.scenes,
+      (name, _, row) => row is none or (row?.name == name and row?.revision == after.revision),
+    )
+      and after.variables.all_changes(
+        before.variables,
+        (name, _, row) => row is none or (row?.name == name and row?.revision == after.revision),
+      )
+    kept_stamped =
+      tx.keeps_rule("whatever is changed has its own name and the new revision", is_stamped)
+    proved require kept_stamped
   }
 }
 
@@ -42,6 +56,17 @@ pub fn State.draft(self) -> Draft {
 
 // Returns the new revision. If this fails, the State may be half changed, and the store drops it.
 pub fn State.apply(edit self, changes: Edit) -> Int fails Refusal {
+  claim if succeeds { result == @revision and @revision == old @revision + 1 }
+
+  // The whole edit is made and nothing else is, and its writer had seen whatever it replaces.
+  claim if succeeds {
+    has_scene_changes(self, old self, changes.remove_scenes, changes.scenes)
+  }
+
+  claim if succeeds {
+    has_variable_changes(self, old self, changes.remove_variables, changes.variables)
+  }
+
   @revision += 1
   @apply_to_variables(changes)
   @apply_to_scenes(changes)
@@ -54,12 +79,26 @@ pub fn State.apply(edit self, changes: Edit) -> Int fails Refusal {
 }
 
 fn State.apply_to_variables(edit self, changes: Edit) {
-  for removal in changes.remove_variables {
+  claim @revision == old @revision and identical(@scenes, old @scenes)
+  claim if succeeds {
+    has_variable_changes(self, old self, changes.remove_variables, changes.variables)
+  }
+
+  for done, removal in changes.remove_variables {
+    invariant has_variable_changes(self, old self, changes.remove_variables[..done], [])
+
     @check_seen("variable", removal.name, removal.revision, @variables.get(removal.name)?.revision)
     @variables.remove(removal.name)
   }
 
-  for variable in changes.variables {
+  for done, variable in changes.variables {
+    invariant has_variable_changes(
+      self,
+      old self,
+      changes.remove_variables,
+      changes.variables[..done],
+    )
+
     name = variable.name
     @check_seen("variable", name, variable.revision, @variables.get(name)?.revision)
     @variables.put(name, Variable { ..variable, revision: @revision })
@@ -67,12 +106,21 @@ fn State.apply_to_variables(edit self, changes: Edit) {
 }
 
 fn State.apply_to_scenes(edit self, changes: Edit) {
-  for removal in changes.remove_scenes {
+  claim @revision == old @revision and identical(@variables, old @variables)
+  claim if succeeds {
+    has_scene_changes(self, old self, changes.remove_scenes, changes.scenes)
+  }
+
+  for done, removal in changes.remove_scenes {
+    invariant has_scene_changes(self, old self, changes.remove_scenes[..done], [])
+
     @check_seen("scene", removal.name, removal.revision, @scenes.get(removal.name)?.revision)
     @scenes.remove(removal.name)
   }
 
-  for scene in changes.scenes {
+  for done, scene in changes.scenes {
+    invariant has_scene_changes(self, old self, changes.remove_scenes, changes.scenes[..done])
+
     @check_seen("scene", scene.name, scene.revision, @scenes.get(scene.name)?.revision)
     @scenes.put(scene.name, Scene { ..scene, revision: @revision })
   }
@@ -107,4 +155,58 @@ fn check_size(story: Draft) {
   }
 
   fail Refusal { code: :too_large, message: "a story may have at most {limit}" }
+}
+
+// ## What an edit does
+
+// Whatever was sent is there, with the new revision, and whatever was only removed is gone. If one
+// of those replaced something, the edit gave that thing's revision. The rest is as it was.
+spec fn has_scene_changes(after: State, before: State, removed: [Removal], sent: [Scene]) -> Bool {
+  (every scene in sent {
+    after.scenes.row(scene.name) is some(row)
+      and identical(row, Scene { ..scene, revision: after.revision })
+  })
+    and every name: Name {
+      is_sent = any scene in sent { scene.name == name }
+      is_removed = any removal in removed { removal.name == name }
+      if not is_sent and not is_removed {
+        identical(after.scenes.row(name), before.scenes.row(name))
+      } else {
+        (is_sent or after.scenes.row(name) is none)
+          and if before.scenes.row(name) is some(row) {
+            (any scene in sent { scene.name == name and scene.revision == row.revision })
+              or any removal in removed {
+                removal.name == name and removal.revision == row.revision
+              }
+          }
+      }
+    }
+}
+
+// The same, for variables.
+spec fn has_variable_changes(
+  after: State,
+  before: State,
+  removed: [Removal],
+  sent: [Variable],
+) -> Bool {
+  (every variable in sent {
+    after.variables.row(variable.name) is some(row)
+      and identical(row, Variable { ..variable, revision: after.revision })
+  })
+    and every name: Name {
+      is_sent = any variable in sent { variable.name == name }
+      is_removed = any removal in removed { removal.name == name }
+      if not is_sent and not is_removed {
+        identical(after.variables.row(name), before.variables.row(name))
+      } else {
+        (is_sent or after.variables.row(name) is none)
+          and if before.variables.row(name) is some(row) {
+            (any variable in sent { variable.name == name and variable.revision == row.revision })
+              or any removal in removed {
+                removal.name == name and removal.revision == row.revision
+              }
+          }
+      }
+    }
 }

@@ -75,3 +75,42 @@ test "a story can have the most variables allowed, and no more" {
   _ = state.apply(Edit { variables: List.filled_by(max_variables, i => Variable { name: "v{i}" }) })
   expect state.send(`{"variables":[{"name":"more"}]}`) fails Refusal { code: :too_large, .. }
 }
+
+test "one edit can remove a scene and add it anew" {
+  var state = State {}
+  _ = state.send(`{"scenes":[{"name":"start","tags":["old"]}]}`)
+  _ = state.send(`{"remove_scenes":[{"name":"start","revision":1}],"scenes":[{"name":"start"}]}`)
+  expect state.draft().scenes == [Scene { name: "start", revision: 2 }]
+}
+
+// ## The store's rules. No edit breaks them, so only these would notice if one were weakened.
+
+fn is_allowed(change: fn(edit State)) -> Bool {
+  var before = State {}
+  _ = before.send(`{"variables":[{"name":"ann"}],"scenes":[{"name":"start"}]}`)
+  var after = copy before, tx = saved_state.fake_tx("", Moment.epoch())
+  change(edit after)
+  saved_state.run_rules(before, after, edit tx)
+  tx.broken_rule is none
+}
+
+test "the story can't change without a new revision" {
+  expect is_allowed(_ => {})
+  expect not is_allowed(state => state.revision = 0)
+  expect not is_allowed(state => { state.scenes.remove("start") })
+  expect not is_allowed(state => { state.variables.remove("ann") })
+}
+
+test "a changed scene or variable has its own name and the new revision" {
+  (name, revision) = (each("bo", "cy"), each(1, 2, 3))
+  is_right = name == "bo" and revision == 2
+  expect is_right == is_allowed(state => {
+    state.revision = 2
+    state.scenes.put("bo", Scene { name, revision })
+  })
+
+  expect is_right == is_allowed(state => {
+    state.revision = 2
+    state.variables.put("bo", Variable { name, revision })
+  })
+}

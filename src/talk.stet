@@ -5,11 +5,12 @@ import shared_state
 import tasks
 import server/listener
 import server/rules
+import server/saved_state
 import ./desk { Desk, SessionId }
 import ./draft
 import ./protocol { Reply, Revision }
 import ./refusal { Refusal }
-import ./state { database }
+import ./state { database, State }
 
 pub const options: listener.Options = listener.Options {
   idle_timeout: forever,  // An editor stays open all day. TCP keepalive drops a dead one.
@@ -94,6 +95,13 @@ fn Session.finish(edit self, edit connection: listener.Connection) {
 
 // Returns none for a question, whose answer comes later.
 fn Session.respond(edit self, id: Int, line: [u8]) -> Reply? {
+  // An edit is confirmed only once the store has it, and with the revision that it got.
+  claim if succeeds and result is some(:saved(confirmed)) {
+    any saved_state.Database<State>.change<Int>(_, _) returned revision {
+      revision == confirmed.revision
+    }
+  }
+
   match protocol.parse_command(line) {
     :read => :story(database.state().draft())
     :change(changes) => {
