@@ -75,6 +75,27 @@ test "of the writers who change one scene at once, only one succeeds" {
   })
 }
 
+test "writers who add different scenes at once all succeed, and hear of each other's edits" {
+  with_server(() => {
+    expect send("ann", add_scene("start")) == saved(1)
+    for i in 0..3 { expect scene_names("writer-{i}") == ["start"] }
+
+    replies =
+      simulate(only: [], () => tasks.map_index(3, i => send("writer-{i}", add_scene("s{i}"))))
+    heard = List.filled_by(3, i => "{replies[i]}\n{receive("writer-{i}")}")
+    for revision in 2..=4 {
+      expect heard.count(lines => lines.contains(saved(revision))) == 1
+    }
+
+    // The last writer may need no notice, but only if it was told of the edit before its own.
+    for lines in heard {
+      expect lines.contains(changed(4)) or (lines.contains(saved(4)) and lines.contains(changed(3)))
+    }
+
+    expect scene_names("bo") == ["s0", "s1", "s2", "start"]
+  })
+}
+
 test "whatever fails, a confirmed edit is kept, and no edit is half saved" {
   with_server(() => {
     edits = `{"id":1,"type":"edit","scenes":[{"name":"roof"},{"name":"start"}]}`
@@ -119,6 +140,14 @@ test "an edit that can't be saved is refused, and doesn't use up a revision" {
     expect send("ann", add_scene("roof")).contains(`"code":"not_saved"`)
     set_disk_fault(:ok)
     expect send("ann", add_scene("roof")) == saved(2)
+  })
+}
+
+test "an edit whose sync fails isn't said to be saved, or to be unsaved" {
+  with_server(() => {
+    expect send("ann", add_scene("start")) == saved(1)
+    set_disk_fault(:error)
+    expect send("ann", add_scene("roof")).contains(`"code":"maybe_saved"`)
   })
 }
 
@@ -264,6 +293,26 @@ test "a question that follows an edit is about the edited story" {
     replies = send("ann", "{close_the_roof}\n{reach(2, "love")}").lines()
     expect replies.size == 2 and replies[0] == saved(2)
     expect replies[1].contains(`"revision":2,"stale":false,"verdict":"unreachable"`)
+  })
+}
+
+test "a question that follows an edit is about it, even if an earlier question began the search" {
+  with_server(() => {
+    load(school)
+    replies = send("ann", [reach(2, "hall"), close_the_roof, reach(3, "love")].join("\n")).lines()
+    expect replies.size == 3 and replies[0] == saved(2)
+    expect replies[2].contains(
+      `"id":3,"revision":2,"stale":false,"verdict":"unreachable","search":1`
+    )
+  })
+}
+
+test "a story that isn't edited keeps giving fresh answers" {
+  with_server(() => {
+    load(school)
+    for id in 2..5 {
+      expect send("ann", reach(id, "love")).contains(`"revision":1,"stale":false`)
+    }
   })
 }
 

@@ -61,6 +61,9 @@ fn search_in_isolation(
   limits: Limits,
   max_time: Duration,
 ) {
+  // Answers are filed under the revision that's explored.
+  proved require origin.revision == source.revision
+
   // However the search ends, the questions that it left behind are answered.
   claim desk.Trays.abandon_search called
 

@@ -69,6 +69,12 @@ fn Session.has_news(self) -> Bool {
 // Sends the answers that are ready, and a notice whenever the story has changed, since that makes
 // the answers that the editor already has stale.
 fn Session.send_news(edit self, edit connection: listener.Connection) {
+  // An answer is labeled against the saved story's revision, which is read anew for each message.
+  claim before protocol.labeled(_, latest) {
+    (last saved_state.Database<State>.state returned saved and saved.value.revision == latest)
+      and saved_state.Database<State>.state.calls.size == listener.Connection.send.calls.size + 1
+  }
+
   loop {
     // The story may change while a send waits for a slow editor, so this is read again each time.
     revision = database.state().revision
