@@ -63,3 +63,53 @@ test "only so many questions may wait" {
   for id in 0..max_waiting { trays.ask(edit tx, ann, id, question) }
   expect trays.ask(edit tx, ann, 0, question) fails Refusal { code: :busy, .. }
 }
+
+// ## Against a plain list of what's owed
+
+type Editor = ann | bo | cy
+type Step = ask(Editor) | reconnect(Editor) | begin | answer(u8) | abandon
+
+test "whoever comes and goes, each question gets one answer, and only its asker does" (
+  steps: List<Step>,
+) {
+  var trays = Trays {}, tx = Tx.for_test()
+  var sessions = Editor.all.map(_ => trays.join()), owed = Editor.all.map(_ => List<Int>())
+
+  // Each question is about a scene that's named for its id, and its answer repeats that name.
+  var unanswered = List<(Size, draft.Question)>()
+  for id, step in steps + [:abandon, :begin, :abandon] {
+    match step {
+      :ask(editor) => {
+        trays.ask(edit tx, sessions[Int(editor)], id, draft.Question { reach: :scene("{id}") })
+        owed[Int(editor)].push(id)
+      }
+      :reconnect(editor) => {
+        trays.leave(sessions[Int(editor)])
+        sessions[Int(editor)] = trays.join()
+        owed[Int(editor)].clear()
+      }
+      :begin => if unanswered.is_empty() {
+        for position, asked in trays.begin_search() { unanswered.push((position, asked)) }
+      }
+      :answer(pick) => if not unanswered.is_empty() {
+        (position, asked) = unanswered.remove(Int(pick) % unanswered.size)
+        :scene(name) = asked.reach else panic("no question names a tag")
+        trays.answer(edit tx, position, origin, :invalid(name))
+      }
+      :abandon => {
+        trays.abandon_search(edit tx, origin, :internal_error)
+        unanswered.clear()
+      }
+    }
+
+    for editor, session in sessions {
+      for (answered, text) in trays.collect(session) {
+        expect text == if step is :abandon { "internal_error" } else { "{answered}" }
+        expect owed[editor].has(answered)
+        owed[editor].retain(other => other != answered)
+      }
+    }
+  }
+
+  expect owed.all(ids => ids.is_empty())
+}

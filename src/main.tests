@@ -230,6 +230,16 @@ test "writers who ask at once share a search, and each gets only their own answe
   })
 }
 
+test "answered questions don't count toward a connection's limit" {
+  with_server(() => {
+    load(school)
+    burst = List.filled_by(2_100, id => reach(id, "start")).join("\n")
+    for _ in 0..2 {
+      expect send("ann", burst).count(`"verdict":"reachable"`) == 2_100
+    }
+  })
+}
+
 test "a search that hits its limit answers unknown" {
   with_server(() => {
     load(corridor(7))

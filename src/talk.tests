@@ -1,0 +1,28 @@
+with Desk = desk.new()
+
+const question = draft.Question { reach: :scene("end") }
+
+fn new_session() -> Session {
+  Session { id: shared_state.change(Desk, (trays, _) => trays.join()), known_revision: 0 }
+}
+
+test "a question that's refused as busy isn't counted as open" {
+  for _ in 0..2 {
+    var greedy = new_session()
+    for id in 0..max_open_questions { greedy.ask(id, question) }
+    expect greedy.ask(0, question) fails Refusal { code: :busy, .. }
+    expect greedy.open_questions == max_open_questions
+  }
+
+  // Those two have filled the server.
+  var late = new_session()
+  expect late.ask(0, question) fails Refusal { code: :busy, .. }
+  expect late.open_questions == 0
+}
+
+test "a connection that ends withdraws its waiting questions" {
+  var session = new_session()
+  session.ask(1, question)
+  _ = Member { id: session.id }
+  expect not shared_state.read(Desk, trays => trays.has_questions())
+}
