@@ -76,6 +76,22 @@ test "a story can have the most variables allowed, and no more" {
   expect state.send(`{"variables":[{"name":"more"}]}`) fails Refusal { code: :too_large, .. }
 }
 
+test "a story can have 8,000,000 bytes of JSON, and no more" {
+  // Each of these tags takes 100 bytes, with its quotes and a comma.
+  var scene = Scene { name: "start", revision: 1, tags: List.filled(79_998, "t".repeat(97)) }
+  room = 8_000_000 - json.encode(Draft { revision: 1, variables: [], scenes: [scene] }).size
+  extra = each(0, 1)
+  scene.tags.push("t".repeat(room - 3 + extra))
+
+  var state = State {}
+  changes = Edit { scenes: [Scene { ..scene, revision: 0 }] }
+  if extra == 0 {
+    expect state.apply(changes) == 1
+  } else {
+    expect state.apply(changes) fails Refusal { code: :too_large, .. }
+  }
+}
+
 test "one edit can remove a scene and add it anew" {
   var state = State {}
   _ = state.send(`{"scenes":[{"name":"start","tags":["old"]}]}`)

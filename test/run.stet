@@ -78,7 +78,7 @@ fn Editor.new(port: net.Port) -> Editor {
 
 fn Editor.send(self, requests: Str) { @socket.add(requests.bytes) }
 
-fn Editor.receive(edit self) -> Text { @lines.read_line(16 << 20).utf8_lossy() }
+fn Editor.receive(edit self) -> Text { @lines.read_line(64 << 20).utf8_lossy() }
 
 fn Editor.call(edit self, request: Str) -> Text {
   @send(request)
@@ -113,6 +113,34 @@ fn largest_story(port: net.Port) {
   check(
     bo.call("x".repeat((8 << 20) + 1) + "\n").contains(`"too_large"`),
     "a longer line is refused",
+  )
+}
+
+// A counter, with the longest label, behind a condition that nests as deeply as one can.
+fn longest_playthrough(port: net.Port) {
+  var ann = Editor(port)
+  deep = "(".repeat(499) + "1" + ")".repeat(499)
+  story = `{"id":0,"type":"edit","variables":[{"name":"n","max":20000}],"scenes":[`
+    + `{"name":"start","choices":[{"to":"start","add":{"n":1},"label":"`
+    + `\u0001`.repeat(1_000)
+    + `","when":"`
+    + deep
+    + "\"}]}]}\n"
+  check(ann.call(story).contains(`"saved"`), "the story is saved")
+  check(
+    ann.call(ask(1, 0, "(".repeat(1_000))).contains(`"invalid"`),
+    "a broken condition is invalid",
+  )
+  check(
+    ann.call(ask(2, 0, "not ".repeat(249) + "1")).contains(`"unreachable"`),
+    "a deep one is settled",
+  )
+
+  answer = ann.call(ask(3, 0, "n == 10000"))
+  check(answer.count(`"choice":0`) == 10_000, "an example may have 10,000 choices")
+  check(
+    ann.call(ask(4, 0, "n == 10001")).contains(`"unknown","reason":"length_limit"`),
+    "and no more",
   )
 }
 
@@ -162,4 +190,5 @@ fn main() {
   with_server(port + 1, ["--max-time", "3s"], "2G", () => edit_during_search(port + 1))
   with_server(port + 2, [], "2G", () => too_many_questions(port + 2))
   with_server(port + 3, [], "100M", () => out_of_memory(port + 3))
+  with_server(port + 4, [], "2G", () => longest_playthrough(port + 4))
 }
