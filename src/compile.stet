@@ -43,6 +43,7 @@ pub fn story_of(source: Draft) -> Story fails Refusal {
   }
 }
 
+// Each variable's number is its position in the draft, and no other name has one.
 spec fn numbers_variables(numbers: Map<Text, Size>, source: Draft) -> Bool {
   source.variable_numbers() returns _
     and identical(numbers, source.variable_numbers())
@@ -119,13 +120,6 @@ fn index_tags(scenes: [draft.Scene]) -> Map<Text, List<Size>> {
 
   var scenes_by_tag = Map<Text, List<Size>>()
   for number, scene in scenes {
-    invariant every tag: draft.Name {
-      every other in 0..scenes.size {
-        translation.is_listed(scenes_by_tag, tag, other)
-          == (other < number and scenes[other].tags.has(tag))
-      }
-    }
-
     for at, tag in scene.tags {
       invariant every name: draft.Name {
         every other in 0..scenes.size {

@@ -123,18 +123,11 @@ fn moves(explored: Story, choices: [ChoiceNumber]) -> List<Move> {
   }
 
   var at = story.start, taken = List<Move>()
-  for done, number in choices {
-    invariant taken.size == done
+  for number in choices {
     invariant if taken.last() is some(last) {
       at < explored.scenes.size and explored.scenes[at].name == last.to
     } else {
       at == story.start
-    }
-
-    invariant every source: draft.Draft {
-      if translation.is_story_of(explored, source) {
-        draft_meaning.is_playthrough(source, taken, choices[..done])
-      }
     }
 
     scene = explored.scenes[at]

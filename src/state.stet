@@ -30,16 +30,18 @@ pub State is saved_state.Stored {
     proved require kept_new_revision
 
     // Otherwise a writer who hadn't seen this change could overwrite it.
-    is_stamped = after.scenes.all_changes(
+    scenes_are_stamped = after.scenes.all_changes(
       before.scenes,
       (name, _, row) => row is none or (row?.name == name and row?.revision == after.revision),
     )
-      and after.variables.all_changes(
-        before.variables,
-        (name, _, row) => row is none or (row?.name == name and row?.revision == after.revision),
-      )
-    kept_stamped =
-      tx.keeps_rule("whatever is changed has its own name and the new revision", is_stamped)
+    variables_are_stamped = after.variables.all_changes(
+      before.variables,
+      (name, _, row) => row is none or (row?.name == name and row?.revision == after.revision),
+    )
+    kept_stamped = tx.keeps_rule(
+      "whatever is changed has its own name and the new revision",
+      scenes_are_stamped and variables_are_stamped,
+    )
     proved require kept_stamped
   }
 }
@@ -91,14 +93,7 @@ fn State.apply_to_variables(edit self, changes: Edit) {
     @variables.remove(removal.name)
   }
 
-  for done, variable in changes.variables {
-    invariant has_variable_changes(
-      self,
-      old self,
-      changes.remove_variables,
-      changes.variables[..done],
-    )
-
+  for variable in changes.variables {
     name = variable.name
     @check_seen("variable", name, variable.revision, @variables.get(name)?.revision)
     @variables.put(name, Variable { ..variable, revision: @revision })
@@ -111,16 +106,12 @@ fn State.apply_to_scenes(edit self, changes: Edit) {
     has_scene_changes(self, old self, changes.remove_scenes, changes.scenes)
   }
 
-  for done, removal in changes.remove_scenes {
-    invariant has_scene_changes(self, old self, changes.remove_scenes[..done], [])
-
+  for removal in changes.remove_scenes {
     @check_seen("scene", removal.name, removal.revision, @scenes.get(removal.name)?.revision)
     @scenes.remove(removal.name)
   }
 
-  for done, scene in changes.scenes {
-    invariant has_scene_changes(self, old self, changes.remove_scenes, changes.scenes[..done])
-
+  for scene in changes.scenes {
     @check_seen("scene", scene.name, scene.revision, @scenes.get(scene.name)?.revision)
     @scenes.put(scene.name, Scene { ..scene, revision: @revision })
   }

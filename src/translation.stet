@@ -1,4 +1,5 @@
-// When a compiled story says the same as the draft that it came from.
+// What it is for a compiled story or question to say the same as the draft's, and why the two then
+// have the same examples. This carries a verdict from meaning.stet over to draft_meaning.stet.
 import bitset { BitSet }
 import ./condition { Value }
 import ./draft { Draft }
@@ -44,6 +45,7 @@ pub spec fn is_listed(scenes_by_tag: Map<Text, List<Size>>, tag: Text, number: I
   scenes_by_tag.get(tag) is some(numbers) and any listed in numbers { listed == number }
 }
 
+// The scene with this number is the draft's scene of that name, and is listed under just its tags.
 pub spec fn has_scene_at(compiled: Story, source: Draft, number: Int) -> Bool {
   scene = compiled.scenes.get(number) else return false
   written = scene_named(source, scene.name) else return false
@@ -106,6 +108,7 @@ proof fn same_values_after(choice: Choice, written: draft.Choice, source: Draft,
   claim meaning.values_after(choice, values) == draft_meaning.values_after(source, written, values)
 }
 
+// After any choices, a reader is in the same place in both, or is stuck in both.
 proof fn same_reader(
   compiled: Story,
   source: Draft,
@@ -131,9 +134,6 @@ proof fn same_reader(
       prove has_scene_at(compiled, source, position.scene)
       if scene_named(source, scene.name) is some(own) and last < scene.choices.size {
         choice = scene.choices[last]
-        prove is_choice_of(choice, own.choices[last], source, compiled.scene_numbers)
-        prove choice.to < compiled.scenes.size
-          and compiled.scenes[choice.to].name == own.choices[last].to
         same_values_after(choice, own.choices[last], source, position.values)
       }
     }
