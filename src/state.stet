@@ -49,6 +49,11 @@ pub State is saved_state.Stored {
 pub const database = saved_state.Database<State>.new()
 
 pub fn State.draft(self) -> Draft {
+  // What's searched, and what writers read, is all that's saved.
+  claim result.revision == @revision
+  claim identical(result.variables, @variables.entries().map(entry => entry.1))
+  claim identical(result.scenes, @scenes.entries().map(entry => entry.1))
+
   Draft {
     revision: @revision,
     variables: @variables.all().values(),
