@@ -88,21 +88,43 @@ story.
 - `audit` goes over the states again before anything is called unreachable.
 - `talk` handles a connection, and trades questions for answers with `searcher` through `desk`.
 - `state` saves the writers' `draft`, and `compile` turns that into a `story` that can be played.
+- `draft_meaning` and `meaning` give the rules of play for those two, and `translation` proves that
+  they agree. They're only for proofs.
 
 ## What's proved
-These are stated against the rules of play in src/meaning.stet, which share no code with the search.
+Verdicts are stated against the rules of play in src/draft_meaning.stet, which are about the story
+and the question as their writers sent them. Those rules share no code with the search, and with the
+compiler only the numbering of variables, which is proved, and the parser of conditions, which isn't.
 - **Every example plays through** from the start to the moment that was asked about. This is checked
-  on every call, by a replay that's proved to follow those rules.
+  on every call, by a replay that's proved to follow those rules. Each move is proved to be given
+  the right scene, label and destination.
 - **No list of choices reaches a moment that's called unreachable,** however states were merged and
   whatever limit was hit. This too is checked on every call, by an audit that's proved to rule out
   every playthrough. If either check failed, the search's open questions would be answered `unknown`.
-- **A reply says reachable or unreachable only if the search did.** It has the revision that the
-  answer was filed under, and is labeled stale exactly when that isn't the latest one it's given.
+- **Compiling changes no answer.** A draft has just what's saved, and its compiled story has the same
+  start, scenes, tags, choices, effects, ranges and initial values. A compiled question's places are
+  just the scenes that it names.
+- **A reply says reachable or unreachable only if the search did.** Unless the question was invalid,
+  any other outcome is sent as `unknown`.
+- **An answer is labeled stale exactly when its revision isn't the saved story's,** which is read
+  again for each message. A search is given the revision of the draft that it explores, and no change
+  to the story keeps its revision.
+- **An edit that succeeds is made whole, and changes nothing else.** It replaces or removes only what
+  it gave the latest revision of. It's confirmed only after the store's change has returned.
+
+The store also checks, on every change, that the story and whatever was changed have a new revision.
+The proofs about edits and revisions take the store's word for how its tables work.
 
 The rest is only tested:
-- That the search settles a question at all when it has room, and that names, conditions and effects
-  are compiled as they were written. Random stories are compared with a plain model.
-- That the right revisions are passed to that labeling, that a playthrough is given the right names,
-  and that each question gets one answer, which goes to its asker.
-- That confirmed edits survive crashes and aren't overwritten. The store also checks, on every
-  change, that a changed story has a new revision.
+- That a condition's text is parsed as it was written, and that JSON is read and written correctly.
+- That a valid edit or question is accepted, and that the search settles a question when it has room.
+  Random stories are compared with a plain model, both directly and through edits, power failures and
+  the protocol.
+- That the proved parts are passed the right values: a request's edit or question, the saved draft,
+  and a search's verdicts and revision on their way through the desk.
+- That each question gets one answer, which goes to its asker, even if the search panics. It's proved
+  only that, however a search ends, the desk is told to answer the questions that it left.
+- That an answer has the edits that were confirmed before its question, and that editors are sent
+  `changed`.
+- That a refused edit changes nothing, and that a confirmed one survives crashes.
+- The limits on sizes, time and memory.
