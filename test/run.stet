@@ -116,6 +116,23 @@ fn largest_story(port: net.Port) {
   )
 }
 
+// Every scene has a way back to the one before it, and thousands of them are asked about.
+fn ways_back(port: net.Port) {
+  var ann = Editor(port)
+  scenes = List.filled_by(10_000, i => {
+    onward = `{"to":"` + scene_name(min(i + 1, 9_999)) + `"},`
+    back = `{"to":"` + scene_name(max(i - 1, 0)) + `"}`
+    `{"name":"` + scene_name(i) + `","choices":[` + onward.repeat(12) + back + "]}"
+  })
+
+  story = `{"id":0,"type":"edit","scenes":[` + scenes.join(",") + "]}\n"
+  check(ann.call(story).contains(`"saved"`), "the story is saved")
+  ann.send(List.filled_by(4_096, i => ask(i, 2 * i, "0")).join(""))
+  for _ in 0..4_096 {
+    check(ann.receive().contains(`"unreachable"`), "10,000 states are explored in time")
+  }
+}
+
 // A counter, with the longest label, behind a condition that nests as deeply as one can.
 fn longest_playthrough(port: net.Port) {
   var ann = Editor(port)
@@ -191,4 +208,5 @@ fn main() {
   with_server(port + 2, [], "2G", () => too_many_questions(port + 2))
   with_server(port + 3, [], "100M", () => out_of_memory(port + 3))
   with_server(port + 4, [], "2G", () => longest_playthrough(port + 4))
+  with_server(port + 5, [], "2G", () => ways_back(port + 5))
 }
