@@ -1,3 +1,6 @@
+import random { Rng }
+import ./compile
+import ./draft
 import ./helpers { question_from, story_from }
 
 // The scenes are numbered in this order. `key` is variable 0, `mood` is 1 and `hat` is 2.
@@ -34,4 +37,32 @@ test "a question isn't ahead of a reader who has to pass its barrier" {
   found =
     outlooks([`{"reach":{"scene":"room"},"before":{"scene":"door"}}`, `{"reach":{"scene":"door"}}`])
   expect found.map(outlook => outlook.ahead.list()) == [[1], [1], [0], []]
+}
+
+// A chain of scenes, each of which may also lead a little way back or ahead.
+fn winding_story(count: Size, edit rng: Rng) -> Story {
+  names = List.filled_by(count, i => if i == 0 { "start" } else { "s{i}" })
+  reach = 1 + rng.below(6)
+  var scenes = List.filled_by(count, i => {
+    var steps = List.filled_by(rng.below(4), _ => rng.below(reach + 3) - reach)
+    steps.insert(rng.below(steps.size + 1), 1)
+    choices = steps.map(step => draft.Choice { to: names[(i + step).clamp(0, count - 1)] })
+    draft.Scene { name: names[i], choices }
+  })
+
+  rng.shuffle(edit scenes)
+  compile.story_of(draft.Draft { revision: 1, variables: [], scenes })
+}
+
+test "however the choices wind, each scene is looked at only a few times" (seed: u64) {
+  var rng = random.new(seed), looks = 0
+  winding = winding_story(300, edit rng)
+  _ = spread_backward(winding, (scene, sets) => {
+    looks += 1
+    var found = BitSet.of([scene])
+    for choice in winding.scenes[scene].choices { found.add_all(sets[choice.to]) }
+    found
+  })
+
+  expect looks <= 6 * 300
 }
