@@ -77,9 +77,14 @@ fn spread_backward(explored: Story, derive: fn(Size, [BitSet]) -> BitSet) -> Lis
     for choice in scene.choices { edges.add(choice.to) }
   })
 
+  // Where scenes lead back to earlier ones, `inward` gathers what they all find at the first of
+  // them, and `outward` hands it on to the rest. Either alone would need a sweep for each step.
+  sources = links.reversed()
+  inward = links.postorder(List.filled_by(count, scene => scene))
+  outward = sources.postorder(inward.reversed().map(scene => Int(scene))).reversed()
+
   var sets = List.filled(count, BitSet.new())
-  last_scenes_first = links.postorder(List.filled_by(count, scene => scene))
-  links.reversed().iterate_to_fixed_point(last_scenes_first, List.filled(count, true), scene => {
+  sources.iterate_to_fixed_point(inward + outward, List.filled(count, true), scene => {
     found = derive(scene, sets)
     has_grown = not sets[scene].has_all(found)
     sets[scene].add_all(found)
