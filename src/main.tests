@@ -248,6 +248,28 @@ test "a search that hits its limit answers unknown" {
   })
 }
 
+test "a question that has been answered doesn't cost another its answer" {
+  with_server(() => {
+    load(corridor(20))
+    any_flag = List.filled_by(20, i => "f{i}").join(" or ")
+    easy = request(2, "ask", `{"reach":{"scene":"end"},"when":"` + any_flag + `"}`)
+    impossible = request(3, "ask", `{"reach":{"scene":"end"},"when":"f0 > 1"}`)
+    expect summaries(send("ann", "{easy}\n{impossible}"))
+      == ["2 search 1 reachable", "3 search 1 unreachable"]
+  })
+}
+
+test "one search finds an epilogue for each of forty flags" {
+  with_limit("--max-states", "1000000", () => {
+    load(corridor(40))
+    burst = List.filled_by(40, i => {
+      request(i, "ask", `{"reach":{"scene":"end"},"when":"f` + "{i}" + `"}`)
+    })
+
+    expect send("ann", burst.join("\n")).count(`"verdict":"reachable"`) == 40
+  })
+}
+
 test "a search that runs out of time answers unknown" {
   with_limit("--max-time", "0s", () => {
     load(school)
