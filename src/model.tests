@@ -4,6 +4,7 @@ import random { Rng }
 import ./compile { InvalidQuestion }
 import ./draft { Draft }
 import ./protocol { Move }
+import ./story { Story }
 import ./verdict { Finding, Limits }
 
 // Variables, scenes and tags are numbers here. Readers begin at scene 0.
@@ -315,6 +316,14 @@ pub fn Plot.moves(self, choices: [u8]) -> List<Move> {
   moves
 }
 
+// Returns the findings in the order of their queries.
+fn decide(explored: Story, queries: [Query], limits: Limits) -> List<Finding> {
+  questions = queries.map(query => compile.question_of(query.written(), explored))
+  var findings = List<Finding>()
+  verdict.decide_all(explored, questions, limits, () => true, finding => findings.push(finding))
+  findings.sorted_by(finding => finding.question)
+}
+
 test "each question gets one verdict, which the model agrees with" (seed: u64, is_limited: Bool) {
   var rng = random.new(seed)
   plot = random_plot(edit rng)
@@ -329,22 +338,44 @@ test "each question gets one verdict, which the model agrees with" (seed: u64, i
   }
 
   queries.retain(query => not plot.is_invalid(query))
-  questions = queries.map(query => compile.question_of(query.written(), explored))
   limits = if is_limited {
     Limits { states: rng.below(40), length: rng.below(8) }
   } else {
     Limits { states: 1_000_000 }
   }
 
-  var findings = List<Finding>()
-  verdict.decide_all(explored, questions, limits, () => true, finding => findings.push(finding))
-  expect findings.map(finding => finding.question).sorted() == List.filled_by(queries.size, i => i)
+  findings = decide(explored, queries, limits)
+  expect findings.map(finding => finding.question) == List.filled_by(queries.size, i => i)
   for finding in findings {
     query = queries[finding.question]
     match finding.verdict {
       :reachable(choices) => expect plot.plays_through(query, choices)
       :unreachable => expect not plot.is_reachable(query)
       :unknown(_) => expect is_limited
+    }
+  }
+}
+
+fn Plot.valid_queries(self, edit rng: Rng) -> List<Query> {
+  List
+    .filled_by(1 + rng.below(8), _ => @random_query(edit rng))
+    .filter(query => not @is_invalid(query))
+}
+
+test "the limit on states is hit only if the questions left unknown need that many" (seed: u64) {
+  var rng = random.new(seed)
+  plot = random_plot(edit rng)
+  explored = compile.story_of(plot.written())
+  queries = plot.valid_queries(edit rng)
+  for states in 1..30 {
+    left = decide(explored, queries, Limits { states })
+      .filter(finding => finding.verdict is :unknown(_))
+      .map(finding => queries[finding.question])
+
+    // With no example to end it early, their own search counts all the states that they need.
+    if left.any(query => plot.is_reachable(query)) { continue }
+    for alone in decide(explored, left, Limits { states: 1_000_000 }) {
+      expect alone.states > states
     }
   }
 }
