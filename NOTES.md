@@ -24,8 +24,10 @@
 - A scene that is both `reach` and `before` doesn't count, so the scene that reveals a secret may
   mention it. A question's `when` is tested after the effects of the choice that led there.
 - An example isn't always the shortest one, and has at most 10,000 choices.
-- A search that hits a limit still calls a question unreachable if nothing that was left unexplored
-  could lead to it. The audit comes after the search, and isn't counted in `--max-time`.
+- A question is called unreachable once nothing that's left unexplored could lead to it, even if the
+  search goes on for others, or hits a limit.
+- States that only a settled question needed don't count toward `--max-states`.
+- A search may run past `--max-time`, to finish a merge and to audit what it calls unreachable.
 - An edit is refused if it would leave a choice with a missing scene or variable, or a story that has
   scenes but no `start`. So send an empty scene in place of one that isn't written yet.
 - Every saved edit makes a new revision, even one that changes nothing.

@@ -8,8 +8,8 @@ all the questions that are waiting, and each "yes" comes with a playthrough.
     tmp/main --listen 127.0.0.1:7000 --data data
 
 It keeps one story, in the folder that `--data` names. Anyone who can connect can read and edit it.
-A search stops once it has found more than `--max-states` states (1000000), has run for `--max-time`
-(10s), or holds about 512 MB. Give the server 2 GB.
+A search stops once it holds more than `--max-states` states (1000000) or about 512 MB, or has run
+for `--max-time` (10s). Merging states can take over twice that memory, so give the server 2 GB.
 
 ## An example
 Each message is a JSON object on one line. With the server running, paste this into bash:
@@ -75,7 +75,7 @@ at `before`. Each place is `{"scene":…}`, or `{"tag":…}` for any scene with 
 
 An answer is about its `revision`, and `stale` is true if the story had been edited by the time it
 was sent. Any message with a later revision makes it stale too. `search` numbers the search that it
-came from, and `states` is how many states that had found.
+came from, and `states` is how many states that held, after merging.
 
 **A refusal** has the type `refused`, a `message`, and a `code`: `bad_request`, `too_large`,
 `conflict`, `invalid_story`, `busy`, `not_saved` or `maybe_saved`. Only the last may have changed the
@@ -84,7 +84,8 @@ story.
 ## How it works
 - `outlook` finds, for each scene, the questions that are still ahead and the variables that may
   still decide them. A state has only those variables, which is what merges states.
-- `search` explores the states. `verdict` runs it within its limits, and replays each example.
+- `search` explores the states, and merges them further as questions are settled. `verdict` runs it
+  within its limits, and replays each example.
 - `audit` goes over the states again before anything is called unreachable.
 - `talk` handles a connection, and trades questions for answers with `searcher` through `desk`.
 - `state` saves the writers' `draft`, and `compile` turns that into a `story` that can be played.

@@ -20,7 +20,7 @@ type StateCount = Int where it >= 1
 data Options {
   listen: net.Address,                 // where editors connect
   data: cli.File,                      // the folder that holds the story
-  max_states: StateCount = 1_000_000,  // a search stops once it has found more states
+  max_states: StateCount = 1_000_000,  // a search stops once it holds more states
   max_time: Duration = 10s,            // or has run this long
 }
 

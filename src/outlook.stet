@@ -10,9 +10,15 @@ pub data Outlook {
   live: List<Size>,        // the variables whose values here may decide one of those questions
 }
 
-pub fn for_each_scene(explored: Story, questions: [Question]) -> List<Outlook> {
+// The questions in `settled` don't count.
+pub fn for_each_scene(
+  explored: Story,
+  questions: [Question],
+  settled: BitSet = BitSet.new(),
+) -> List<Outlook> {
   var asked = List.filled(explored.scenes.size, List<Size>())
   for number, question in questions {
+    if settled.has(number) { continue }
     for scene in question.targets.iter() {
       if not question.barriers.has(scene) { asked[scene].push(number) }
     }

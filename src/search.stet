@@ -2,7 +2,8 @@
 //
 // Each visit to a state carries the questions that the way there might still answer. A state is
 // explored again only if a later way brings questions that the earlier ones didn't, which happens
-// when they passed a question's barrier.
+// when they passed a question's barrier. As questions are settled, fewer variables matter, and
+// `merge_states` merges the states that differed only in those.
 import bitset { BitSet }
 import ./condition { Value }
 import ./meaning
@@ -29,11 +30,13 @@ pub type Example { pub readonly question: Size, last_step: Size, length: Size }
 pub type Search {
   explored: read Story,
   questions: [Question],
-  outlooks: [Outlook],
   max_length: Size,
 
+  pub readonly outlooks: List<Outlook>,
+  outlooks_cover: Size,  // how many questions were open when the outlooks were worked out
+
   pub readonly seen: Map<State, BitSet> = Map(),  // every question that was brought to each state
-  pub readonly open: BitSet,  // the questions that have no example yet
+  pub readonly open: BitSet,  // the questions that aren't settled yet
   pub readonly too_long: BitSet = BitSet.new(),  // those whose visits were dropped for their length
   pub readonly memory: Int = 0,  // an estimate, in bytes
   steps: List<Step> = [],
@@ -57,26 +60,23 @@ fn Search.line_up(edit self, scene: Size) {
 pub fn Search.new(
   explored: Story,
   questions: [Question],
-  outlooks: [Outlook],
+  take outlooks: List<Outlook>,
   max_length: Size,
 ) -> Search {
   var search = Search {
     explored,
     questions,
-    outlooks,
     max_length,
+    outlooks,
+    outlooks_cover: questions.size,
     open: BitSet.new().complement(questions.size),
     waiting: List.filled(explored.scenes.size, Deque()),
     turns_taken: List.filled(explored.scenes.size, 0),
   }
 
-  here = outlooks[story.start]
-  search.arrive(
-    State { scene: story.start, values: packed(here.live, explored.initial) },
-    here.ahead,
-    none,
-    0,
-  )
+  here = search.outlooks[story.start]
+  first = State { scene: story.start, values: packed(here.live, explored.initial) }
+  _ = search.arrive(first, here.ahead, 0, 0)
   search
 }
 
@@ -107,31 +107,41 @@ pub fn Search.advance(edit self) -> List<Example> {
 
     var carried = copy visit.questions
     carried.retain_all(ahead)
-    step = Step { previous: visit.last_step, choice: ChoiceNumber(number) }
-    @arrive(state_after(choice, values, @outlooks[choice.to].live), carried, step, visit.length + 1)
+    next = state_after(choice, values, @outlooks[choice.to].live)
+    if @arrive(next, carried, @steps.size, visit.length + 1) {
+      @steps.push(Step { previous: visit.last_step, choice: ChoiceNumber(number) })
+    }
   }
 
   examples
 }
 
-// Queues a visit for those of `questions` that haven't been brought to this state before.
-fn Search.arrive(edit self, take state: State, take questions: BitSet, step: Step?, length: Size) {
+// Queues a visit for those of `questions` that haven't been brought to this state before, and
+// returns whether there were any.
+fn Search.arrive(
+  edit self,
+  take state: State,
+  take questions: BitSet,
+  last_step: Size,
+  length: Size,
+) -> Bool {
   var fresh = questions
   known = @seen.position(state)
   if known is some(position) { fresh.remove_all(@seen.value_at(position)) }
-  if fresh.is_empty() { return }
-  if length > @max_length { return @too_long.add_all(fresh) }
+  if fresh.is_empty() { return false }
+  if length > @max_length {
+    @too_long.add_all(fresh)
+    return false
+  }
 
   scene = state.scene
-  @memory += overhead_per_visit + 2 * state.values.size + 16 * fresh.key().size
+  @memory += bytes_for(state, fresh)
   if known is some(position) {
     @seen.value_at(position).add_all(fresh)
   } else {
     @seen.put(state, fresh)
   }
 
-  last_step = @steps.size
-  if step is some(taken) { @steps.push(taken) }
   if @waiting[scene].is_empty() { @line_up(scene) }
   @waiting[scene].push_back(Visit {
     state: known else @seen.size - 1,
@@ -139,10 +149,14 @@ fn Search.arrive(edit self, take state: State, take questions: BitSet, step: Ste
     length,
     questions: fresh,
   })
+
+  true
 }
 
-// The bytes for a visit, its step and its entry in `seen`, apart from their values and sets.
-const overhead_per_visit = 250
+// About what a visit, its step and its entry in `seen` take.
+fn bytes_for(state: State, questions: BitSet) -> Int {
+  250 + 2 * state.values.size + 16 * questions.key().size
+}
 
 pub fn Search.choices_to(self, example: Example) -> List<ChoiceNumber> {
   var choices = List<ChoiceNumber>(), at = example.last_step
@@ -165,6 +179,67 @@ pub fn Search.exhausted(self) -> BitSet {
   }
 
   numbers
+}
+
+pub fn Search.close(edit self, questions: BitSet) { @open.remove_all(questions) }
+
+// ## Merging states
+
+pub fn Search.can_merge(self) -> Bool { @open.count() < @outlooks_cover }
+
+// Forgets what only the settled questions needed. Nothing that was explored is explored again.
+pub fn Search.merge_states(edit self) {
+  was_live = @outlooks.map(here => here.live)
+  @outlooks.clear()
+  @outlooks = outlook.for_each_scene(@explored, @questions, @open.complement(@questions.size))
+  @outlooks_cover = @open.count()
+
+  var entries = replace(edit @seen, Map()).into_list()
+  waiting = replace(edit @waiting, List.filled(@explored.scenes.size, Deque()))
+  @turns = Heap()
+  @memory = 16 * @steps.size
+
+  // A merged state begins with the questions that its states were explored for.
+  is_needed = entries.map(((_, questions)) => questions.has_any(@open))
+  for visits in waiting {
+    for visit in visits { entries[visit.state].1.remove_all(visit.questions) }
+  }
+
+  // Each old state is freed as it's passed, so that they aren't all held twice.
+  var moved_to = List<Size?>()
+  for at, (state, questions) in take entries {
+    if is_needed[at] {
+      moved_to.push(@keep(@narrowed(state, was_live[state.scene]), questions))
+    } else {
+      moved_to.push(none)
+    }
+  }
+
+  // The waiting visits arrive again, which drops those that no longer bring anything new.
+  for visits in take waiting {
+    for visit in visits {
+      position = moved_to[visit.state] else continue
+      var carried = copy visit.questions
+      carried.retain_all(@open)
+      _ = @arrive(@seen.key_at(position), carried, visit.last_step, visit.length)
+    }
+  }
+}
+
+// Records that a state was explored for these questions, and returns its position in `seen`.
+fn Search.keep(edit self, state: State, questions: BitSet) -> Size {
+  position = @seen.position_or_insert(state, BitSet.new())
+  if @seen.value_at(position).is_empty() and not questions.is_empty() {
+    @memory += bytes_for(state, questions)
+  }
+
+  @seen.value_at(position).add_all(questions)
+  position
+}
+
+fn Search.narrowed(self, state: State, was_live: [Size]) -> State {
+  values = unpacked(was_live, state.values, @explored.initial.size)
+  State { scene: state.scene, values: packed(@outlooks[state.scene].live, values) }
 }
 
 // ## Packing states

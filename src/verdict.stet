@@ -16,11 +16,11 @@ pub data Limits {
   length: Size = 10_000,    // of an example, in choices
 }
 
-// `states` is how many the search had found by then.
+// `states` is how many the search held by then.
 pub data Finding { question: Size, verdict: Verdict, states: Size }
 
-// Calls `report` once for each question: at once if an example turns up, or else when the search
-// ends.
+// Calls `report` once for each question: at once if an example turns up, or else when there's
+// nothing left to explore for it, or the search hits a limit.
 pub fn decide_all(
   explored: Story,
   questions: [Question],
@@ -40,43 +40,63 @@ pub fn decide_all(
   if questions.is_empty() { return }
   outlooks = outlook.for_each_scene(explored, questions)
   var walk = Search.new(explored, questions, outlooks, limits.length), stopped_by: Cause? = none
-  while not walk.is_over() {
-    stopped_by = limit_reached(walk, limits, has_time)
-    if stopped_by is not none { break }
-
-    for example in walk.advance() {
-      choices = walk.choices_to(example)
-      if not explored.plays_to(questions[example.question], choices) {
-        panic("an example doesn't play through")
-      }
-
-      tell(
-        Finding {
-          question: example.question,
-          verdict: :reachable(choices),
-          states: walk.seen.size,
-        },
-        report,
-      )
+  loop {
+    // A pause goes over every scene and state, so the next one waits for many more states.
+    pause_at = 4 * max(walk.seen.size, explored.scenes.size) + 1_000
+    while not walk.is_over() and walk.seen.size < pause_at {
+      stopped_by = limit_reached(walk, limits, has_time)
+      if stopped_by is not none { break }
+      report_examples(edit walk, explored, questions, report)
     }
+
+    report_unreachable(edit walk, explored, questions, report)
+    if walk.is_over() { break }
+    if walk.can_merge() and has_time() {
+      walk.merge_states()
+      stopped_by = none  // There may be room again.
+    }
+
+    if stopped_by is not none { break }
   }
 
-  unreachable = walk.exhausted()
-  evidence = Evidence { explored, questions, outlooks, seen: walk.seen, unreachable }
-  if not unreachable.is_empty() and not evidence.is_conclusive() {
-    panic("the search wasn't complete")
-  }
-
+  cause = stopped_by else :length_limit
   for question in 0..questions.size {
     if not walk.open.has(question) { continue }
-    verdict: Verdict = if unreachable.has(question) {
-      :unreachable
-    } else {
-      :unknown(stopped_by else :length_limit)
+    tell(Finding { question, verdict: :unknown(cause), states: walk.seen.size }, report)
+  }
+}
+
+// Explores one more visit, and replays each example that turns up.
+fn report_examples(edit walk: Search, explored: Story, questions: [Question], report: fn(Finding)) {
+  for example in walk.advance() {
+    question = example.question
+    choices = walk.choices_to(example)
+    if not explored.plays_to(questions[question], choices) {
+      panic("an example doesn't play through")
     }
 
-    tell(Finding { question, verdict, states: walk.seen.size }, report)
+    tell(Finding { question, verdict: :reachable(choices), states: walk.seen.size }, report)
   }
+}
+
+// Audits and closes the questions that have nothing left to explore.
+fn report_unreachable(
+  edit walk: Search,
+  explored: Story,
+  questions: [Question],
+  report: fn(Finding),
+) {
+  unreachable = walk.exhausted()
+  if unreachable.is_empty() { return }
+
+  evidence = Evidence { explored, questions, outlooks: walk.outlooks, seen: walk.seen, unreachable }
+  if not evidence.is_conclusive() { panic("the search wasn't complete") }
+  for question in 0..questions.size {
+    if not unreachable.has(question) { continue }
+    tell(Finding { question, verdict: :unreachable, states: walk.seen.size }, report)
+  }
+
+  walk.close(unreachable)
 }
 
 // A claim can't name the calls of a callback, so every report goes through here.
