@@ -1,3 +1,5 @@
+import json
+import ./draft
 import ./helpers { corridor, question_from, story_from }
 
 const roomy = Limits { states: 1_000_000 }
@@ -32,6 +34,38 @@ test "a limit doesn't spoil the questions that were settled before it" {
   asked = [hard, `{"reach":{"scene":"s1"}}`, `{"reach":{"scene":"s2"},"when":"f5"}`]
   expect verdicts(corridor(8), asked, Limits { states: 100 })
     == [:unknown(:state_limit), :reachable([0]), :unreachable]
+}
+
+// A route of 1,000 scenes that may be read twenty times over, where a recap can stand in for each
+// chapter of 100. Every scene of every reading is within 600 choices of the start.
+fn route_with_recaps() -> Text {
+  names = List.filled_by(1_000, i => if i == 0 { "start" } else { "s{i}" }) + ["credits"]
+  var scenes = List.filled_by(1_000, i => draft.Scene {
+    name: names[i],
+    choices: [draft.Choice { to: names[i + 1] }],
+  })
+
+  again = draft.Choice { to: "start", add: Map.of_pairs([("readings", 1)]) }
+  scenes.push(draft.Scene { name: "credits", choices: [again] })
+  for i in 0..1_000 by 100 {
+    scenes[i].choices.push(draft.Choice { to: "recap {i}" })
+    scenes.push(draft.Scene { name: "recap {i}", choices: [draft.Choice { to: names[i + 100] }] })
+  }
+
+  json.encode(draft.Edit { variables: [draft.Variable { name: "readings", max: 20 }], scenes })
+}
+
+test "a long way round doesn't hide a short one" {
+  found = verdicts(
+    route_with_recaps(),
+    [
+      `{"reach":{"scene":"s999"},"when":"readings == 20"}`,
+      `{"reach":{"scene":"s999"},"when":"readings > 20"}`,
+    ],
+    roomy,
+  )
+  expect found[0] is :reachable(_)
+  expect found[1] == :unreachable
 }
 
 test "an example is reported without waiting for the search to end" {
