@@ -102,6 +102,21 @@ pub fn Plot.is_reachable(self, query: Query) -> Bool {
   false
 }
 
+// The readers who haven't been at the barrier, by the fewest choices that lead to them.
+fn Plot.readers_by_distance(self, query: Query) -> List<List<Reader>> {
+  var seen = Set<Reader>(), levels = List<List<Reader>>(), arriving: List<Reader> = [@new_reader()]
+  loop {
+    level = arriving.filter(reader => not @is_at(reader, query.barrier) and seen.add(reader))
+    if level.is_empty() { return levels }
+    arriving = level.flat_map(reader => {
+      offered = @rooms[reader.room].links.filter(link => reader.is_allowed(link.guard))
+      offered.map(link => @follow(reader, link))
+    })
+
+    levels.push(level)
+  }
+}
+
 pub fn Plot.plays_through(self, query: Query, choices: [u8]) -> Bool {
   var reader = @new_reader()
   for choice in choices {
@@ -376,6 +391,26 @@ test "the limit on states is hit only if the questions left unknown need that ma
     if left.any(query => plot.is_reachable(query)) { continue }
     for alone in decide(explored, left, Limits { states: 1_000_000 }) {
       expect alone.states > states
+    }
+  }
+}
+
+test "the limit on length is hit only if no short enough way exists" (seed: u64) {
+  var rng = random.new(seed)
+  plot = random_plot(edit rng)
+  explored = compile.story_of(plot.written())
+  queries = plot.valid_queries(edit rng)
+  for length in 0..10 {
+    for finding in decide(explored, queries, Limits { states: 1_000_000, length }) {
+      if finding.verdict is :reachable(choices) { expect choices.size <= length }
+      if finding.verdict is not :unknown(_) { continue }
+
+      query = queries[finding.question]
+      levels = plot.readers_by_distance(query)
+      expect levels.size > length + 1
+      for level in levels[..length + 1] {
+        expect not level.any(reader => plot.is_example(reader, query))
+      }
     }
   }
 }
