@@ -23,7 +23,9 @@
 - An answer's revision has every edit that was confirmed before the question was asked.
 - A scene that is both `reach` and `before` doesn't count, so the scene that reveals a secret may
   mention it. A question's `when` is tested after the effects of the choice that led there.
-- An example isn't always the shortest one, and has at most 10,000 choices.
+- An example isn't always the shortest one, and has at most 10,000 choices. If a search gets that far
+  from the start, it goes over the story a second time by the shortest ways. So `length_limit` means
+  that there's no example within 10,000 choices, and that a reader can go further.
 - A question is called unreachable once nothing that's left unexplored could lead to it, even if the
   search goes on for others, or hits a limit.
 - States that only a settled question needed don't count toward `--max-states`.

@@ -43,18 +43,20 @@ pub type Search {
 
   // The next turn goes to the scene that has had the fewest. Going by length would use up the
   // limits on the first chapters of a large story, and never see an ending that almost any choices
-  // lead to.
+  // lead to. So that's only done after `start_over`.
+  pub readonly goes_by_length: Bool = false,
   waiting: List<Deque<Visit>>,  // for each scene
   turns_taken: List<Int>,       // for each scene
   turns: Heap<Turn> = Heap(),   // one for each scene that has a visit waiting
 }
 
-data Turn { taken: Int, scene: Size }
+data Turn { rank: Int, scene: Size }
 
-fn goes_before(a: Turn, b: Turn) -> Bool { (a.taken, a.scene) < (b.taken, b.scene) }
+fn goes_before(a: Turn, b: Turn) -> Bool { (a.rank, a.scene) < (b.rank, b.scene) }
 
 fn Search.line_up(edit self, scene: Size) {
-  @turns.push(Turn { taken: @turns_taken[scene], scene }, goes_before)
+  rank = if @goes_by_length { @waiting[scene][0].length } else { @turns_taken[scene] }
+  @turns.push(Turn { rank, scene }, goes_before)
 }
 
 pub fn Search.new(
@@ -74,10 +76,34 @@ pub fn Search.new(
     turns_taken: List.filled(explored.scenes.size, 0),
   }
 
-  here = search.outlooks[story.start]
-  first = State { scene: story.start, values: packed(here.live, explored.initial) }
-  _ = search.arrive(first, here.ahead, 0, 0)
+  search.begin()
   search
+}
+
+fn Search.begin(edit self) {
+  here = @outlooks[story.start]
+  first = State { scene: story.start, values: packed(here.live, @explored.initial) }
+  _ = @arrive(first, here.ahead, 0, 0)
+}
+
+// A search may have dropped a visit for its length only because it took a long way there. This
+// explores again for the questions that are still open, and takes the shortest ways first.
+pub fn Search.start_over(edit self) {
+  require @turns.is_empty()
+
+  @goes_by_length = true
+  @seen.clear()
+  @steps.clear()
+  @too_long.clear()
+  @memory = 0
+  @update_outlooks()
+  @begin()
+}
+
+fn Search.update_outlooks(edit self) {
+  @outlooks.clear()  // so that they aren't held twice
+  @outlooks = outlook.for_each_scene(@explored, @questions, @open.complement(@questions.size))
+  @outlooks_cover = @open.count()
 }
 
 pub fn Search.is_over(self) -> Bool { @turns.is_empty() or @open.is_empty() }
@@ -142,7 +168,6 @@ fn Search.arrive(
     @seen.put(state, fresh)
   }
 
-  if @waiting[scene].is_empty() { @line_up(scene) }
   @waiting[scene].push_back(Visit {
     state: known else @seen.size - 1,
     last_step,
@@ -150,6 +175,7 @@ fn Search.arrive(
     questions: fresh,
   })
 
+  if @waiting[scene].size == 1 { @line_up(scene) }
   true
 }
 
@@ -190,9 +216,7 @@ pub fn Search.can_merge(self) -> Bool { @open.count() < @outlooks_cover }
 // Forgets what only the settled questions needed. Nothing that was explored is explored again.
 pub fn Search.merge_states(edit self) {
   was_live = @outlooks.map(here => here.live)
-  @outlooks.clear()
-  @outlooks = outlook.for_each_scene(@explored, @questions, @open.complement(@questions.size))
-  @outlooks_cover = @open.count()
+  @update_outlooks()
 
   var entries = replace(edit @seen, Map()).into_list()
   waiting = replace(edit @waiting, List.filled(@explored.scenes.size, Deque()))

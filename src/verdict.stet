@@ -50,8 +50,11 @@ pub fn decide_all(
     }
 
     report_unreachable(edit walk, explored, questions, report)
-    if walk.is_over() { break }
-    if walk.can_merge() and has_time() {
+    if walk.is_over() {
+      // Whatever is still open had a way that was too long.
+      if walk.open.is_empty() or walk.goes_by_length { break }
+      walk.start_over()
+    } else if walk.can_merge() and has_time() {
       walk.merge_states()
       stopped_by = none  // There may be room again.
     }
