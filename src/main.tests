@@ -319,6 +319,16 @@ test "an editor hears when its answers have gone stale, and then gets new ones" 
   })
 }
 
+test "an editor hears of an edit whose writer's connection was stopped while it was saved" {
+  with_server(() => {
+    load(school)
+    expect summaries(send("ann", reach(2, "love"))) == ["2 search 1 reachable"]
+    _ = simulate(replay: "task_panic(Disk.sync_yielding, 1)", () => send("bo", close_the_roof))
+    expect read_story("cy").contains(`"id":1,"revision":2`)
+    expect receive("ann") == changed(2)
+  })
+}
+
 test "a question that follows an edit is about the edited story" {
   with_server(() => {
     load(school)
