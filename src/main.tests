@@ -329,6 +329,20 @@ test "an editor hears of an edit whose writer's connection was stopped while it 
   })
 }
 
+test "whatever fails, an editor that's still connected hears of an edit just if it was saved" {
+  with_server(() => {
+    load(school)
+    expect summaries(send("ann", reach(2, "love"))) == ["2 search 1 reachable"]
+    _ = simulate(() => send("bo", close_the_roof))
+    wait(1m)
+
+    heard = write_bytes("ann", "", 1s)
+    if heard.is_closed() { return }
+    was_saved = json.parse(read_story("cy")).at("revision").int() == 2
+    expect heard.bytes().utf8_lossy() == if was_saved { "{changed(2)}\n" } else { "" }
+  })
+}
+
 test "a question that follows an edit is about the edited story" {
   with_server(() => {
     load(school)
