@@ -28,6 +28,7 @@ Options is cli.Cli { data as "--data" }
 
 fn serve(options: Options) {
   address = options.listen
+  limits = verdict.Limits { states: options.max_states }
   has_listened = listener.serve(
     address.host,
     address.port,
@@ -35,7 +36,9 @@ fn serve(options: Options) {
     port => Console.line("listening on {address.line_with_port(port)}"),
     connection => talk.handle_connection(edit connection),
     talk.send_goodbye,
-    background: () => searcher.run(verdict.Limits { states: options.max_states }, options.max_time),
+    background: () => {
+      _ = tasks.all(() => searcher.run(limits, options.max_time), talk.announce_edits)
+    },
   )
   if not has_listened { tasks.quit(1) }
 }

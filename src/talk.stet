@@ -135,12 +135,7 @@ fn Session.ask(edit self, id: Int, question: draft.Question) {
 
 // Returns the new revision, once it's on disk.
 fn save(changes: draft.Edit) -> Int {
-  // Even a change that fails may have been saved, so the other editors are woken either way.
-  revision = database.change(
-    rules.no_caller(),
-    (state, _) => state.apply(changes),
-  ) catch error.Error(e) {
-    desk.news.wake_all()
+  database.change(rules.no_caller(), (state, _) => state.apply(changes)) catch error.Error(e) {
     Log.line("can't save an edit: {e}")
     if e.had_no_effect() {
       fail Refusal { code: :not_saved, message: "try again later" }
@@ -148,9 +143,22 @@ fn save(changes: draft.Edit) -> Int {
 
     fail Refusal { code: :maybe_saved, message: "read the story to see whether it was saved" }
   }
+}
 
-  desk.news.wake_all()
-  revision
+// Wakes the connections after each edit. It watches the store, since the connection that sent an
+// edit may be stopped while that's being saved.
+pub fn announce_edits() {
+  loop {
+    revision = database.state().revision
+    desk.news.wake_all()
+    edited = database.watch(state => state.revision != revision) catch e {
+      if tasks.sleep(1s) is not :woke { return }
+      Log.line("can't watch for edits, so trying again: {e}")
+      continue
+    }
+
+    if not edited.key.wait_until(forever, () => edited.is_due()) { return }
+  }
 }
 
 pub fn send_goodbye(socket: net.Conn, reason: listener.EndReason) {
