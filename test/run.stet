@@ -116,6 +116,22 @@ fn largest_story(port: net.Port) {
   )
 }
 
+// The editor sends all that it has before it reads anything, as a simple script does.
+fn long_pipeline(port: net.Port) {
+  var ann = Editor(port)
+  story = corridor(10_000, 1_000, 10)
+  read = `{"id":1,"type":"read"}` + "\n"
+  ann.send(story + read + read + story.repeat(5))
+  check(ann.receive().contains(`"saved"`), "the story is saved")
+  for _ in 0..2 {
+    check(ann.receive().contains(`"type":"story"`), "it's read back")
+  }
+
+  for _ in 0..5 {
+    check(ann.receive().contains(`"conflict"`), "later requests get their replies")
+  }
+}
+
 // Every scene has a way back to the one before it, and thousands of them are asked about.
 fn ways_back(port: net.Port) {
   var ann = Editor(port)
@@ -209,4 +225,5 @@ fn main() {
   with_server(port + 3, [], "100M", () => out_of_memory(port + 3))
   with_server(port + 4, [], "2G", () => longest_playthrough(port + 4))
   with_server(port + 5, [], "2G", () => ways_back(port + 5))
+  with_server(port + 6, [], "2G", () => long_pipeline(port + 6))
 }
