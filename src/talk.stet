@@ -35,6 +35,9 @@ type Session {
 }
 
 pub fn handle_connection(edit connection: listener.Connection) {
+  // A plain `send` doesn't read while it waits, so it can deadlock with an editor that's sending.
+  claim never uses listener.Connection.send except [listener.Connection.send_while_reading]
+
   member = Member { id: shared_state.change(Desk, (trays, _) => trays.join()) }
   var session = Session { id: member.id, known_revision: database.state().revision }
   loop {
