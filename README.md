@@ -41,7 +41,8 @@ head -n 3 <&3
 
 ## Requests
 Each has an integer `id` of your choosing, which its one reply repeats. You needn't wait for a reply
-before you send the next request. Answers come in the order that they're settled.
+before you send the next request, but don't get more than 32 MiB ahead of what you've read. Answers
+come in the order that they're settled.
 
 | `type` | Fields | Reply |
 |-|-|-|

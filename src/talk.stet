@@ -22,6 +22,7 @@ pub const options: listener.Options = listener.Options {
 }
 
 const max_open_questions = 4_096  // for each connection
+const max_queued_input = 4 * protocol.max_request_size
 
 // However the connection ends, its Member is dropped, and that withdraws its questions.
 unique type Member { id: SessionId } cleanup leave(id)
@@ -56,12 +57,17 @@ pub fn handle_connection(edit connection: listener.Connection) {
     // The client may be speaking another protocol, so its later lines mustn't run as commands.
     id = protocol.request_id(line) else {
       refusal = Refusal { code: :bad_request, message: "expected a JSON object with an integer id" }
-      return connection.send(protocol.line_for(none, :refused(refusal)))
+      return send(edit connection, none, :refused(refusal))
     }
 
     reply = session.respond(id, line) catch Refusal(refusal) { :refused(refusal) }
-    connection.send(protocol.line_for(id, reply else continue))
+    send(edit connection, id, reply else continue)
   }
+}
+
+// An editor may not read until it has finished sending, so its requests are taken in meanwhile.
+fn send(edit connection: listener.Connection, id: Int?, take reply: Reply) {
+  connection.send_while_reading(protocol.line_for(id, reply), max_queued_input)
 }
 
 fn Session.has_news(self) -> Bool {
@@ -75,7 +81,8 @@ fn Session.send_news(edit self, edit connection: listener.Connection) {
   // An answer is labeled against the saved story's revision, which is read anew for each message.
   claim before protocol.labeled(_, latest) {
     (last saved_state.Database<State>.state returned saved and saved.value.revision == latest)
-      and saved_state.Database<State>.state.calls.size == listener.Connection.send.calls.size + 1
+      and saved_state.Database<State>.state.calls.size
+        == listener.Connection.send_while_reading.calls.size + 1
   }
 
   loop {
@@ -83,14 +90,12 @@ fn Session.send_news(edit self, edit connection: listener.Connection) {
     revision = database.state().revision
     if revision != @known_revision {
       @known_revision = revision
-      connection.send(protocol.line_for(none, :changed(Revision { revision })))
+      send(edit connection, none, :changed(Revision { revision }))
     } else {
       answer = shared_state.change(Desk, (trays, _) => trays.take_answer(@id)) else return
       @open_questions -= 1
-      connection.send(protocol.line_for(answer.id, :answer(protocol.labeled(answer, revision))))
+      send(edit connection, answer.id, :answer(protocol.labeled(answer, revision)))
     }
-
-    connection.flush()
   }
 }
 
