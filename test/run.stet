@@ -132,6 +132,22 @@ fn long_pipeline(port: net.Port) {
   }
 }
 
+// Sends the text as a shell pipeline would, and returns the type of each reply.
+fn pipe_in(port: net.Port, requests: Str) -> List<Text> {
+  var editor = Editor(port), types = List<Text>()
+  editor.send(requests)
+  _ = Net.shutdown(editor.socket)
+  loop {
+    reply = editor.receive() catch :closed { return types }
+    types.push(json.parse(reply).at("type").text())
+  }
+}
+
+fn ends_of_input(port: net.Port) {
+  story = `{"id":0,"type":"edit","scenes":[{"name":"start"}]}`
+  check(pipe_in(port, story) == ["saved"], "the last line needs no newline")
+}
+
 // Every scene has a way back to the one before it, and thousands of them are asked about.
 fn ways_back(port: net.Port) {
   var ann = Editor(port)
@@ -226,4 +242,5 @@ fn main() {
   with_server(port + 4, [], "2G", () => longest_playthrough(port + 4))
   with_server(port + 5, [], "2G", () => ways_back(port + 5))
   with_server(port + 6, [], "2G", () => long_pipeline(port + 6))
+  with_server(port + 7, [], "2G", () => ends_of_input(port + 7))
 }
