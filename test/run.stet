@@ -146,6 +146,27 @@ fn pipe_in(port: net.Port, requests: Str) -> List<Text> {
 fn ends_of_input(port: net.Port) {
   story = `{"id":0,"type":"edit","scenes":[{"name":"start"}]}`
   check(pipe_in(port, story) == ["saved"], "the last line needs no newline")
+
+  // Wherever the input is cut off, a whole request is carried out and part of one is refused.
+  requests: List<(Text, Text)> = [
+    (`{"id":1,"type":"read"}`, "story"),
+    (`{"id":2,"type":"edit"}`, "saved"),
+    (`{"id":3,"type":"ask","reach":{"scene":"start"}}`, "answer"),
+    (`{"id":4,"type":"read"}`, "story"),
+  ]
+
+  var sent = "", owed = List<Text>()
+  for (request, reply) in requests {
+    line = request + "\r\n"
+    for size in 1..=line.size {
+      expected = owed + [if size < request.size { "refused" } else { reply }]
+      replies = pipe_in(port, sent + line[..size])
+      check(replies.sorted() == expected.sorted(), "each request gets one reply")
+    }
+
+    sent.add(line)
+    owed.push(reply)
+  }
 }
 
 // Every scene has a way back to the one before it, and thousands of them are asked about.
