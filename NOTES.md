@@ -40,5 +40,5 @@
 - A connection may have 4,096 questions open, and the server 8,192 waiting for a search.
 - A field that the protocol doesn't have is refused. A line that's over 8 MiB, or that isn't a JSON
   object with an integer `id`, also closes the connection.
-- A client that closes only its sending side still gets its answers. Questions aren't saved, so ask
-  again after a disconnection or a restart.
+- A client that closes only its sending side still gets its answers, and its last line needs no
+  newline. Questions aren't saved, so ask again after a disconnection or a restart.

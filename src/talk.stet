@@ -55,14 +55,21 @@ pub fn handle_connection(edit connection: listener.Connection) {
     line = input else continue
 
     // The client may be speaking another protocol, so its later lines mustn't run as commands.
-    id = protocol.request_id(line) else {
-      refusal = Refusal { code: :bad_request, message: "expected a JSON object with an integer id" }
-      return send(edit connection, none, :refused(refusal))
-    }
-
-    reply = session.respond(id, line) catch Refusal(refusal) { :refused(refusal) }
-    send(edit connection, id, reply else continue)
+    if not session.handle_line(edit connection, line) { return }
   }
+}
+
+// Returns false if the line isn't in this protocol.
+fn Session.handle_line(edit self, edit connection: listener.Connection, line: [u8]) -> Bool {
+  id = protocol.request_id(line) else {
+    refusal = Refusal { code: :bad_request, message: "expected a JSON object with an integer id" }
+    send(edit connection, none, :refused(refusal))
+    return false
+  }
+
+  reply = @respond(id, line) catch Refusal(refusal) { :refused(refusal) }
+  send(edit connection, id, reply else return true)
+  true
 }
 
 // An editor may not read until it has finished sending, so its requests are taken in meanwhile.
@@ -101,6 +108,10 @@ fn Session.send_news(edit self, edit connection: listener.Connection) {
 
 // A client that has closed its sending side, as a shell pipeline does, may still be reading.
 fn Session.finish(edit self, edit connection: listener.Connection) {
+  // The last line needs no newline. One that was cut short isn't JSON, so it's refused.
+  last_line = copy connection.buffered()
+  if not last_line.trim().is_empty() { _ = @handle_line(edit connection, last_line) }
+
   while @open_questions > 0 and not listener.is_draining() {
     _ = connection.wait_for(desk.news, 1s, () => @has_news())
     @send_news(edit connection)
