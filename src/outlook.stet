@@ -90,6 +90,8 @@ fn spread_backward(explored: Story, derive: fn(Size, [BitSet]) -> BitSet) -> Lis
   outward = sources.postorder(inward.reversed().map(scene => Int(scene))).reversed()
 
   var sets = List.filled(count, BitSet.new())
+
+  // allow(slow-guard): it goes over the order once, as each sweep does.
   sources.iterate_to_fixed_point(inward + outward, List.filled(count, true), scene => {
     found = derive(scene, sets)
     has_grown = not sets[scene].has_all(found)
