@@ -112,7 +112,8 @@ compiler only the numbering of variables, which is proved, and the parser of con
   again for each message. A search is given the revision of the draft that it explores, and no change
   to the story keeps its revision.
 - **An edit that succeeds is made whole, and changes nothing else.** It replaces or removes only what
-  it gave the latest revision of. It's confirmed only after the store's change has returned.
+  it gave the latest revision of, and brings back something that was removed only if it's sent as
+  new. It's confirmed only after the store's change has returned.
 
 The store also checks, on every change, that the story and whatever was changed have a new revision.
 The proofs about edits and revisions take the store's word for how its tables work.

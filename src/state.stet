@@ -156,7 +156,8 @@ fn check_size(story: Draft) {
 // ## What an edit does
 
 // Whatever was sent is there, with the new revision, and whatever was only removed is gone. If one
-// of those replaced something, the edit gave that thing's revision. The rest is as it was.
+// of those replaced something, the edit gave that thing's revision, and otherwise it was sent as
+// new. The rest is as it was.
 spec fn has_scene_changes(after: State, before: State, removed: [Removal], sent: [Scene]) -> Bool {
   (every scene in sent {
     after.scenes.row(scene.name) is some(row)
@@ -174,6 +175,10 @@ spec fn has_scene_changes(after: State, before: State, removed: [Removal], sent:
               or any removal in removed {
                 removal.name == name and removal.revision == row.revision
               }
+          } else {
+            every scene in sent {
+              if scene.name == name { scene.revision == 0 }
+            }
           }
       }
     }
@@ -202,6 +207,10 @@ spec fn has_variable_changes(
               or any removal in removed {
                 removal.name == name and removal.revision == row.revision
               }
+          } else {
+            every variable in sent {
+              if variable.name == name { variable.revision == 0 }
+            }
           }
       }
     }
