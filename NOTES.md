@@ -6,6 +6,15 @@
 - **Should an edit restart the questions that are open?** It doesn't, because steady editing would
   then keep every answer from arriving. A search finishes on the revision that it began with, and
   its answers are labeled stale.
+- **May one writer's hard question cost another's?** It can. Open questions share a search's limits,
+  so one that needs 42 states can be `unknown` beside one that needs a trillion. And a question that
+  arrives during a search waits for it, which can take all of `--max-time`. Searching again for each
+  question alone would help, but SPEC.md asks for one search.
+- **May a question be called unreachable while the search goes on for others?** It is, once nothing
+  that's left unexplored could lead to it, and even if the search hits a limit. SPEC.md's "only after
+  exploration is complete" could instead mean the whole search, which would make those `unknown`.
+- **Will editors import a story one scene at a time?** Each edit checks the whole story, so 10,000
+  scenes take about a minute that way, and under a second in one edit.
 
 ## Rules that must always hold
 1. If I'm shown an example, its choices really play from the start to the moment that I asked about.
@@ -23,11 +32,9 @@
 - An answer's revision has every edit that was confirmed before the question was asked.
 - A scene that is both `reach` and `before` doesn't count, so the scene that reveals a secret may
   mention it. A question's `when` is tested after the effects of the choice that led there.
-- An example isn't always the shortest one, and has at most 10,000 choices. If a search gets that far
-  from the start, it goes over the story a second time by the shortest ways. So `length_limit` means
-  that there's no example within 10,000 choices, and that a reader can go further.
-- A question is called unreachable once nothing that's left unexplored could lead to it, even if the
-  search goes on for others, or hits a limit.
+- An example isn't always the shortest one, and has at most 10,000 choices. `length_limit` means that
+  there's no example that short, and that a reader can go further. To find that out, a search may go
+  over the story a second time.
 - States that only a settled question needed don't count toward `--max-states`.
 - A search may run past `--max-time`, to finish a merge and to audit what it calls unreachable.
 - An edit is refused if it would leave a choice with a missing scene or variable, or a story that has
@@ -39,6 +46,8 @@
   A scene may have 256 choices, a name or a tag 200 bytes, and a label or a condition 1,000 bytes.
 - A connection may have 4,096 questions open, and the server 8,192 waiting for a search.
 - A field that the protocol doesn't have is refused. A line that's over 8 MiB, or that isn't a JSON
-  object with an integer `id`, also closes the connection.
+  object with an integer `id`, also closes the connection. So does a blank line, or one that gives
+  the same field twice.
+- An editor that sends more than 32 MiB without reading its replies may be disconnected.
 - A client that closes only its sending side still gets its answers, and its last line needs no
   newline. Questions aren't saved, so ask again after a disconnection or a restart.

@@ -122,12 +122,13 @@ The rest is only tested:
 - That a condition's text is parsed as it was written, and that JSON is read and written correctly.
 - That a valid edit or question is accepted, and that the search settles a question when it has room.
   Random stories are compared with a plain model, both directly and through edits, power failures and
-  the protocol.
+  the protocol. The claims would let every answer be `unknown`, so it's these tests that check that
+  the limit on states or on length was really reached.
 - That the proved parts are passed the right values: a request's edit or question, the saved draft,
   and a search's verdicts and revision on their way through the desk.
 - That each question gets one answer, which goes to its asker, even if the search panics. It's proved
   only that, however a search ends, the desk is told to answer the questions that it left.
 - That an answer has the edits that were confirmed before its question, and that editors are sent
-  `changed`.
+  `changed`, whatever happens to the writer's connection.
 - That a refused edit changes nothing, and that a confirmed one survives crashes.
 - The limits on sizes, time and memory.
