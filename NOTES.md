@@ -1,20 +1,10 @@
 # Notes
 
 ## Open questions
-- **Who may edit?** SPEC.md has no accounts, so the server has none. Anyone who can connect can read
-  and edit the story.
-- **Should an edit restart the questions that are open?** It doesn't, because steady editing would
-  then keep every answer from arriving. A search finishes on the revision that it began with, and
-  its answers are labeled stale.
 - **May one writer's hard question cost another's?** It can. Open questions share a search's limits,
   so one that needs 42 states can be `unknown` beside one that needs a trillion. And a question that
   arrives during a search waits for it, which can take all of `--max-time`. Searching again for each
   question alone would help, but SPEC.md asks for one search.
-- **May a question be called unreachable while the search goes on for others?** It is, once nothing
-  that's left unexplored could lead to it, and even if the search hits a limit. SPEC.md's "only after
-  exploration is complete" could instead mean the whole search, which would make those `unknown`.
-- **Will editors import a story one scene at a time?** Each edit checks the whole story, so 10,000
-  scenes take about a minute that way, and under a second in one edit.
 
 ## Rules that must always hold
 1. If I'm shown an example, its choices really play from the start to the moment that I asked about.
@@ -27,16 +17,20 @@
 6. An edit that was confirmed is never lost, in a crash or to a writer who hadn't seen it.
 
 ## Other rules
+- There are no accounts. Anyone who can connect can read and edit the story.
 - A search begins 50 ms after a question arrives, and takes all that are waiting. A question that
   arrives during a search waits for the next one.
 - An answer's revision has every edit that was confirmed before the question was asked.
+- An edit doesn't restart open questions. Their answers are about the revision that their search
+  began with, and are labeled stale.
+- A question may be called unreachable once its own exploration is complete, while others go on.
 - A scene that is both `reach` and `before` doesn't count, so the scene that reveals a secret may
   mention it. A question's `when` is tested after the effects of the choice that led there.
 - An example isn't always the shortest one, and has at most 10,000 choices. `length_limit` means that
   there's no example that short, and that a reader can go further. To find that out, a search may go
   over the story a second time.
 - States that only a settled question needed don't count toward `--max-states`.
-- A search may run past `--max-time`, to finish a merge and to audit what it calls unreachable.
+- A search may run past `--max-time` only to finish a merge or an audit.
 - An edit is refused if it would leave a choice with a missing scene or variable, or a story that has
   scenes but no `start`. So send an empty scene in place of one that isn't written yet.
 - Every saved edit makes a new revision, even one that changes nothing.

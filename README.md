@@ -64,6 +64,9 @@ scene and variable has the `revision` that last changed it. Send that back to re
 `{"name":…,"revision":…}` to remove it. If someone else has changed it since, the edit is refused.
 Other editors are sent `{"type":"changed","revision":…}`.
 
+A large import belongs in one edit. Each edit checks the whole story, so 10,000 scenes take under a
+second that way, and about a minute one at a time.
+
 **A question** asks whether a reader can be at `reach` while `when` holds, without ever having been
 at `before`. Each place is `{"scene":…}`, or `{"tag":…}` for any scene with that tag.
 
