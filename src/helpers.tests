@@ -29,6 +29,12 @@ pub const school = `{"variables":[{"name":"ann","min":-3,"max":3},{"name":"rival
   + `{"label":"Confess","to":"love"},{"label":"Duel","when":"rival","to":"duel"}]},`
   + `{"name":"love","tags":["mentions twin"]},{"name":"duel"}]}`
 
+// Three scores that a reader can raise in any order, which makes 27 billion states.
+pub const scores = `{"variables":[`
+  + `{"name":"a","max":3000},{"name":"b","max":3000},{"name":"c","max":3000}],`
+  + `"scenes":[{"name":"start","choices":[`
+  + `{"add":{"a":1},"to":"start"},{"add":{"b":1},"to":"start"},{"add":{"c":1},"to":"start"}]}]}`
+
 // A line of scenes from start to end. In the scene numbered n, the reader chooses whether to set
 // the flag `fn`.
 pub fn corridor(length: Size) -> Text {

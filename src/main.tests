@@ -6,7 +6,7 @@ import server/scenarios {
   checkpoint, close, power_loss, set_disk_fault, send_sigterm, start, wait, write_bytes,
 }
 import ./draft { Draft, Edit, Removal }
-import ./helpers { corridor, school }
+import ./helpers { corridor, school, scores }
 import ./model { Plot, Query }
 import ./protocol { Move }
 
@@ -302,6 +302,36 @@ test "a shutdown doesn't wait for an idle editor" {
     expect checkpoint().at - since.at < 1000
   })
 }
+
+// ## Stray lines
+
+// A question about the scores story.
+fn score(id: Int, when: Str) -> Text {
+  request(id, "ask", `{"reach":{"scene":"start"},"when":"` + when + `"}`)
+}
+
+test "blank lines are skipped" {
+  with_server(() => {
+    load(scores)
+    lines = [score(1, "a == 2"), "", " \t\r", `{"id":2,"type":"read"}`]
+    replies = send("ann", lines.join("\n")).lines()
+    expect replies.size == 2 and replies[0].starts_with(`{"type":"story","id":2,`)
+    expect summaries(replies[1]) == ["1 search 1 reachable"]
+    expect scene_names("ann") == ["start"]
+  })
+}
+
+test "a blank line doesn't let another protocol in" {
+  with_server(() => {
+    load(scores)
+    reply = write_bytes("stranger", "\nGET / HTTP/1.1\n{add_scene("roof")}\n", 1s)
+    expect reply.bytes().utf8_lossy() == "{not_a_request}\n" and reply.is_closed()
+    expect scene_names("ann") == ["start"]
+  })
+}
+
+const not_a_request =
+  `{"type":"refused","code":"bad_request","message":"expected a JSON object with an integer id"}`
 
 // ## Editing while questions are open
 
