@@ -333,6 +333,39 @@ test "a blank line doesn't let another protocol in" {
 const not_a_request =
   `{"type":"refused","code":"bad_request","message":"expected a JSON object with an integer id"}`
 
+// Sends the line between a question and a read, and returns what comes back besides their replies.
+fn replies_to_stray(line: Str) -> List<Text> {
+  lines = [score(-1, "a == 2"), line, `{"id":-2,"type":"read"}`]
+  var replies = send("ann", lines.join("\n")).lines().map(reply => copy reply)
+  for owed in [`{"type":"answer","id":-1,"revision":1,`, `{"type":"story","id":-2,"revision":1,`] {
+    expect replies.count(reply => reply.starts_with(owed)) == 1
+    replies.retain(reply => not reply.starts_with(owed))
+  }
+
+  replies
+}
+
+fn expect_to_close(line: Str) {
+  reply = write_bytes("stranger", "{line}\n{add_scene("roof")}\n", 1s)
+  expect reply.bytes().utf8_lossy() == "{not_a_request}\n" and reply.is_closed()
+  close("stranger")
+}
+
+test "a line of spaces, tabs and carriage returns costs nothing, and no other is blank" (
+  seed: u64,
+) {
+  with_server(() => {
+    var rng = random.new(seed)
+    load(scores)
+    blanks = [" ", "\t", "\r"]
+    blank = List.filled_by(rng.below(5), _ => blanks[rng.below(3)]).join("")
+    expect replies_to_stray(blank) == []
+
+    others = ["\u{0}", "\u{b}", "\u{c}", "\u{a0}", "\u{feff}", "x"]
+    expect_to_close(blank + others[rng.below(others.size)] + blank)
+  })
+}
+
 // ## Editing while questions are open
 
 // After this, nobody can get past the roof.
