@@ -40,8 +40,9 @@
   A scene may have 256 choices, a name or a tag 200 bytes, and a label or a condition 1,000 bytes.
 - A connection may have 4,096 questions open, and the server 8,192 waiting for a search.
 - A field that the protocol doesn't have is refused. A line that's over 8 MiB, or that isn't a JSON
-  object with an integer `id`, also closes the connection. So does a blank line, or one that gives
-  the same field twice.
+  object with an integer `id`, also closes the connection. So does one that gives the same field
+  twice.
+- A line that's empty, or has only spaces, tabs and carriage returns, is skipped with no reply.
 - An editor that sends more than 32 MiB without reading its replies may be disconnected.
 - A client that closes only its sending side still gets its answers, and its last line needs no
   newline. Questions aren't saved, so ask again after a disconnection or a restart.

@@ -45,6 +45,8 @@ Reply is Json { tag = :member("type") }
 data Request is Json { id: Int, command: Flat<Command> }
 data Message is Json { id: Int?, reply: Flat<Reply> }
 
+pub fn is_blank(line: [u8]) -> Bool { line.all(byte => byte is ' ' | '\t' | '\r') }
+
 // Returns none if the line isn't a JSON object with an id, and so isn't in this protocol at all.
 pub fn request_id(line: [u8]) -> Int? {
   document = json.parse(line) catch _ { return none }

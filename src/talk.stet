@@ -61,6 +61,7 @@ pub fn handle_connection(edit connection: listener.Connection) {
 
 // Returns false if the line isn't in this protocol.
 fn Session.handle_line(edit self, edit connection: listener.Connection, line: [u8]) -> Bool {
+  if protocol.is_blank(line) { return true }
   id = protocol.request_id(line) else {
     refusal = Refusal { code: :bad_request, message: "expected a JSON object with an integer id" }
     send(edit connection, none, :refused(refusal))
