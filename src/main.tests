@@ -366,6 +366,30 @@ test "a line of spaces, tabs and carriage returns costs nothing, and no other is
   })
 }
 
+test "a repeated field is refused with its id, but a repeated id closes the connection" {
+  with_server(() => {
+    load(scores)
+    lines = [
+      score(1, "a == 2"),
+      `{"id":2,"type":"edit","scenes":[{"name":"k","choices":[{"add":{"a":1,"a":2},"to":"k"}]}]}`,
+      `{"id":3,"type":"read","type":"read"}`,
+    ]
+
+    replies = send("ann", lines.join("\n")).lines()
+    expect replies.size == 3
+    expect replies[0].starts_with(repeated(2)) and replies[1].starts_with(repeated(3))
+    expect summaries(replies[2]) == ["1 search 1 reachable"]
+    expect read_story("ann").starts_with(`{"type":"story","id":1,"revision":1,`)
+
+    last = write_bytes("ann", `{"id":4,"id":5,"type":"read"}` + "\n", 1s)
+    expect last.bytes().utf8_lossy() == "{not_a_request}\n" and last.is_closed()
+  })
+}
+
+fn repeated(id: Int) -> Text {
+  `{"type":"refused","id":` + "{id}" + `,"code":"bad_request","message":"a field was repeated`
+}
+
 // ## Editing while questions are open
 
 // After this, nobody can get past the roof.
