@@ -390,6 +390,59 @@ fn repeated(id: Int) -> Text {
   `{"type":"refused","id":` + "{id}" + `,"code":"bad_request","message":"a field was repeated`
 }
 
+test "whichever field is repeated, and however, only the id costs more than its own line" {
+  line = each(
+    `{"type":"read","id":7}`,
+    `{"id":7,"type":"ask","reach":{"scene":"start"},"when":"a","before":{"tag":"t"}}`,
+    `{"id":7,"type":"edit","variables":[{"name":"d","max":2}],"scenes":[{"name":"k","choices":[`
+      + `{"set":{"a":1},"add":{"b":1},"to":"k"}]}],"remove_scenes":[{"name":"j","revision":1}]}`,
+    `{"id":7,"type":"dance","steps":[{"left":1}]}`,
+  )
+  value = each("1", "7", "null", `"read"`)
+  is_escaped = each(false, true)
+  with_server(() => {
+    load(scores)
+    for end in 0..line.size {
+      if not line[end..].starts_with(`":`) { continue }
+      (head, rest) = line[..end].cut_last('"')
+      name = rest else panic("a name has two quotes")
+      spelled = if is_escaped { `\u` + Int(name[0]).hex(4) + name[1..] } else { copy name }
+      twice = "{head}\"{spelled}\":{value},{line[head.size..]}"
+      if name == "id" {
+        expect_to_close(twice)
+      } else {
+        replies = replies_to_stray(twice)
+        expect replies.size == 1 and replies[0].starts_with(repeated(7))
+      }
+    }
+  })
+}
+
+test "a repeated field is noticed deep in a line, and may be named id there" {
+  depth = each(0, 99, 100, 9_000)
+  with_server(() => {
+    load(scores)
+    nested = "[".repeat(depth) + `{"id":1,"id":2}` + "]".repeat(depth)
+    replies = replies_to_stray(`{"id":7,"type":"read","more":` + nested + "}")
+    expect replies.size == 1 and replies[0].starts_with(repeated(7))
+  })
+}
+
+test "a repeated field doesn't excuse a line that isn't an object with an integer id" {
+  with_server(
+    () => expect_to_close(
+      each(
+        `{"type":"read","type":"read"}`,
+        `{"id":"7","type":"read","type":"read"}`,
+        `{"id":7.5,"type":"read","type":"read"}`,
+        `{"id":7,"type":"read","type":"read"`,
+        `{"id":7,"type":"read","type":"read"} 1`,
+        `[{"id":7,"type":"read","type":"read"}]`,
+      )
+    )
+  )
+}
+
 // ## Editing while questions are open
 
 // After this, nobody can get past the roof.
