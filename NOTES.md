@@ -15,6 +15,7 @@
    edited since.
 5. While I stay connected, each of my questions gets exactly one answer, and nobody else gets it.
 6. An edit that was confirmed is never lost, in a crash or to a writer who hadn't seen it.
+7. A line that's skipped, or refused with its `id`, costs me none of my other replies.
 
 ## Other rules
 - There are no accounts. Anyone who can connect can read and edit the story.
@@ -39,9 +40,9 @@
 - A story may have 10,000 scenes, 1,000 variables and 8,000,000 bytes of JSON, as `read` writes it.
   A scene may have 256 choices, a name or a tag 200 bytes, and a label or a condition 1,000 bytes.
 - A connection may have 4,096 questions open, and the server 8,192 waiting for a search.
-- A field that the protocol doesn't have is refused. A line that's over 8 MiB, or that isn't a JSON
-  object with an integer `id`, also closes the connection. So does one that gives the same field
-  twice.
+- A field that the protocol doesn't have is refused, and so is one that's given twice. The message
+  says that a field was repeated, unless that's nested over 10,000 levels deep. A line that's over
+  8 MiB, or that isn't a JSON object with exactly one integer `id`, also closes the connection.
 - A line that's empty, or has only spaces, tabs and carriage returns, is skipped with no reply.
 - An editor that sends more than 32 MiB without reading its replies may be disconnected.
 - A client that closes only its sending side still gets its answers, and its last line needs no

@@ -47,17 +47,27 @@ data Message is Json { id: Int?, reply: Flat<Reply> }
 
 pub fn is_blank(line: [u8]) -> Bool { line.all(byte => byte is ' ' | '\t' | '\r') }
 
-// Returns none if the line isn't a JSON object with an id, and so isn't in this protocol at all.
+// Returns none if the line isn't a JSON object with one id, and so isn't in this protocol at all.
 pub fn request_id(line: [u8]) -> Int? {
-  document = json.parse(line) catch _ { return none }
-  document.at("id").as_int()
+  lenient = json.Options { allow_duplicates: true, keep_deeper_raw: true }
+  document = json.parse_with(line, lenient) catch _ { return none }
+  var id_count = 0
+  for field in try document.root().as_object() {
+    if field.name == "id" { id_count += 1 }
+  }
+
+  if id_count == 1 { document.at("id").as_int() } else { none }
 }
 
-// A misspelled field is refused, since ignoring one would change the story or the question.
+// A misspelled or repeated field is refused, since ignoring one would change the story or the
+// question.
 pub fn parse_command(line: [u8]) -> Command {
   // allow(mass-assignment): a writer decides every field but the revision, which is replaced.
   request = json.decode_strict<Request>(line) catch e {
-    fail Refusal { code: :bad_request, message: e.public_message() }
+    // Decoding stops at the first mistake, which may come before the repeat.
+    is_repeat = json.find_error(line, from_request: false)?.cause is some(:duplicate_name)
+    message: Text = if is_repeat { "a field was repeated" } else { e.public_message() }
+    fail Refusal { code: :bad_request, message }
   }
 
   request.command.value
