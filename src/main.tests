@@ -303,12 +303,47 @@ test "a shutdown doesn't wait for an idle editor" {
   })
 }
 
-// ## Stray lines
+// ## Questions that sharing leaves unsettled
 
 // A question about the scores story.
 fn score(id: Int, when: Str) -> Text {
   request(id, "ask", `{"reach":{"scene":"start"},"when":"` + when + `"}`)
 }
+
+// Each one's id is its position.
+fn ask_scores(conditions: [Str]) -> Text {
+  send("ann", List.filled_by(conditions.size, id => score(id, conditions[id])).join("\n"))
+}
+
+test "questions that are easy alone are settled together, under one search's number" {
+  with_limit("--max-states", "10000", () => {
+    load(scores)
+    replies = ask_scores(["a == 500", "b == 500", "c == 500"])
+    expect summaries(replies) == List.filled_by(3, id => "{id} search 1 reachable")
+    for id, reply in replies.lines() {
+      expect reply.count(`"choice":`) == 500 and reply.count(`"choice":` + "{id}") == 500
+      expect json.parse(reply).at("states").int() == 501
+    }
+  })
+}
+
+test "a hard question doesn't cost easy ones their answers" {
+  with_limit("--max-states", "10000", () => {
+    load(scores)
+    expect summaries(ask_scores(["a < -1 or b < 0 or c < 0", "a == 500", "b < 0"]))
+      == ["0 search 1 unknown state_limit", "1 search 1 reachable", "2 search 1 unreachable"]
+  })
+}
+
+test "each question may have all of --max-states, and no more" {
+  with_limit("--max-states", "1000", () => {
+    load(scores)
+    expect summaries(ask_scores(["a == 500", "b == 500", "c == 2000"]))
+      == ["0 search 1 reachable", "1 search 1 reachable", "2 search 1 unknown state_limit"]
+  })
+}
+
+// ## Stray lines
 
 test "blank lines are skipped" {
   with_server(() => {
