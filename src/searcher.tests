@@ -1,7 +1,9 @@
 import json
+import random
 import sim
 import ./desk { SessionId }
 import ./helpers { corridor, school }
+import ./model
 import ./protocol
 
 with Desk = desk.new()
@@ -72,4 +74,30 @@ test cause_of {
   :cpu    => :time_limit
   :memory => :memory_limit
   :panic  => :internal_error
+}
+
+// ## Questions that are asked together
+
+test "with time to spare, company costs no question its answer" (seed: u64) {
+  var rng = random.new(seed)
+  plot = model.random_plot(edit rng)
+  written = plot.written()
+  source = json.encode(draft.Edit { variables: written.variables, scenes: written.scenes })
+  questions =
+    List.filled_by(2 + rng.below(8), _ => json.encode(plot.random_query(edit rng).written()))
+
+  ann = join()
+  for size in 1..12 {
+    for limits in [Limits { states: 2 * size }, Limits { ..roomy, length: size - 1 }] {
+      together = answers(ann, source, questions.map(question => question[..]), limits).sorted()
+      expect together.size == questions.size
+      for id, question in questions {
+        alone = answers(ann, source, [question], limits)[0].trim_prefix("0 ")
+
+        // Sharing may be lucky, and settle what a question's own search can't.
+        if alone.starts_with("unknown") and not together[id].contains("unknown") { continue }
+        expect together[id] == "{id} {alone}"
+      }
+    }
+  }
 }
