@@ -1,10 +1,7 @@
 # Notes
 
 ## Open questions
-- **May one writer's hard question cost another's?** It can. Open questions share a search's limits,
-  so one that needs 42 states can be `unknown` beside one that needs a trillion. And a question that
-  arrives during a search waits for it, which can take all of `--max-time`. Searching again for each
-  question alone would help, but SPEC.md asks for one search.
+None.
 
 ## Rules that must always hold
 1. If I'm shown an example, its choices really play from the start to the moment that I asked about.
@@ -13,9 +10,11 @@
    guess.
 4. Every answer names the revision that it's about, and is labeled stale if the story has been
    edited since.
-5. While I stay connected, each of my questions gets exactly one answer, and nobody else gets it.
+5. While I stay connected, each of my questions gets exactly one answer, however often it's tried,
+   and nobody else gets it.
 6. An edit that was confirmed is never lost, in a crash or to a writer who hadn't seen it.
-7. A line that's skipped, or refused with its `id`, costs me none of my other replies.
+7. If I'm told `state_limit` or `memory_limit`, asking that question alone wouldn't have helped.
+8. A line that's skipped, or refused with its `id`, costs me none of my other replies.
 
 ## Other rules
 - There are no accounts. Anyone who can connect can read and edit the story.

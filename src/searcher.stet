@@ -6,6 +6,7 @@ import ./compile { InvalidQuestion }
 import ./desk { Desk, Origin, Outcome }
 import ./draft
 import ./draft_meaning
+import ./schedule { Batch, Supervisor }
 import ./state { database, State }
 import ./story { Question }
 import ./translation
@@ -30,13 +31,6 @@ pub fn run(limits: Limits, max_time: Duration) {
     origin = Origin { search: search_count, revision: snapshot.revision }
     search_in_isolation(snapshot.draft(), asked, origin, limits, max_time)
   }
-}
-
-// A search can be paused anywhere to let the connections run, so it can reach the Desk and the
-// Clock only through a port whose operations may wait.
-port Supervisor {
-  post(position: Size, outcome: Outcome) within forever -> posted
-  check_time() within forever -> go_on | stop
 }
 
 type Round { origin: Origin, deadline: MonotonicTime }
@@ -125,19 +119,5 @@ fn search(source: draft.Draft, asked: [draft.Question], limits: Limits) {
     positions.push(position)
   }
 
-  verdict.decide_all(
-    explored.value,
-    questions,
-    limits,
-    () => Supervisor.check_time() is :go_on,
-    finding => {
-      proof translation.same_examples(
-        explored.value,
-        source,
-        questions[finding.question],
-        asked[positions[finding.question]],
-      )
-      _ = Supervisor.post(positions[finding.question], :found(finding, explored))
-    },
-  )
+  Batch { explored, questions, positions, limits }.decide_all()
 }
