@@ -252,6 +252,14 @@ fn out_of_memory(port: net.Port) {
   _ = ann.call(corridor(41, 40, 2))
   check(ann.call(endless_question(1)).contains(`"unknown","reason":"memory_limit"`), "it's unknown")
   check(ann.call(ask(2, 40)).contains(`"verdict":"reachable"`), "the next search works")
+
+  ann.send(endless_question(3) + ask(4, 40, "f0 > 1"))
+  replies = "{ann.receive()}\n{ann.receive()}"
+  check(replies.count(`"reason":"memory_limit"`) == 1, "only the hard question is unknown")
+  check(
+    replies.contains(`"id":4,"revision":1,"stale":false,"verdict":"unreachable"`),
+    "one that shared its search is settled",
+  )
 }
 
 fn main() {
