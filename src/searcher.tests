@@ -101,3 +101,29 @@ test "with time to spare, company costs no question its answer" (seed: u64) {
     }
   }
 }
+
+// The outlooks of these questions take far more memory together than apart, and the search's own
+// estimate leaves them out. So over this range the runtime stops the compiler, every search, just
+// the shared one, or nothing.
+test "whatever is stopped for its memory, memory_limit is true of the question alone" {
+  sim.allow_panics(1_000)
+  limits = Limits { ..roomy, memory: 1 << each(13..24) }
+  scenes = List.filled_by(200, i => draft.Scene {
+    name: if i == 0 { "start" } else { "s{i}" },
+    tags: ["any"],
+  })
+
+  source = json.encode(draft.Edit { scenes })
+  question = `{"reach":{"tag":"any"}}`
+  ann = join()
+  alone = answers(ann, source, [question], limits)
+  together = answers(ann, source, List.filled(500, question[..]), limits)
+  expect together.size == 500
+  if together.any(answer => answer.ends_with("memory_limit")) {
+    expect alone == ["0 unknown memory_limit"]
+  }
+
+  if limits.memory >= 1 << 18 {
+    expect together.all(answer => answer.ends_with(" reachable"))
+  }
+}
