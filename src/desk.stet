@@ -94,6 +94,8 @@ pub fn Trays.begin_search(edit self) -> List<draft.Question> {
   questions
 }
 
+pub fn Trays.is_open(self, position: Size) -> Bool { @searching.has(position) }
+
 pub fn Trays.answer(edit self, edit tx: Tx, position: Size, origin: Origin, outcome: Outcome) {
   ticket = @searching.get(position) else panic("a question was answered twice")
   @searching.remove(position)

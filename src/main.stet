@@ -28,7 +28,7 @@ Options is cli.Cli { data as "--data" }
 
 fn serve(options: Options) {
   address = options.listen
-  limits = verdict.Limits { states: options.max_states }
+  limits = verdict.Limits { states: options.max_states, time: options.max_time }
   has_listened = listener.serve(
     address.host,
     address.port,
@@ -37,7 +37,7 @@ fn serve(options: Options) {
     connection => talk.handle_connection(edit connection),
     talk.send_goodbye,
     background: () => {
-      _ = tasks.all(() => searcher.run(limits, options.max_time), talk.announce_edits)
+      _ = tasks.all(() => searcher.run(limits), talk.announce_edits)
     },
   )
   if not has_listened { tasks.quit(1) }

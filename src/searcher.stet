@@ -6,7 +6,7 @@ import ./compile { InvalidQuestion }
 import ./desk { Desk, Origin, Outcome }
 import ./draft
 import ./draft_meaning
-import ./schedule { Batch, Supervisor }
+import ./schedule { Batch, Supervisor, cause_of }
 import ./state { database, State }
 import ./story { Question }
 import ./translation
@@ -15,7 +15,7 @@ import ./verdict { Cause, Limits }
 // An editor sends its questions in a burst, and this lets all of them share the first search.
 const gathering_time = 50ms
 
-pub fn run(limits: Limits, max_time: Duration) {
+pub fn run(limits: Limits) {
   var search_count = 0
   while desk.question_added.wait_until(
     forever,
@@ -29,7 +29,7 @@ pub fn run(limits: Limits, max_time: Duration) {
     asked = shared_state.change(Desk, (trays, _) => trays.begin_search())
     snapshot = database.state()
     origin = Origin { search: search_count, revision: snapshot.revision }
-    search_in_isolation(snapshot.draft(), asked, origin, limits, max_time)
+    search_in_isolation(snapshot.draft(), asked, origin, limits)
   }
 }
 
@@ -41,19 +41,28 @@ Round is Supervisor {
     :posted
   }
 
+  fn look_up(self, position: Size) -> Supervisor.look_up {
+    if shared_state.read(Desk, trays => trays.is_open(position)) { :open } else { :answered }
+  }
+
   fn check_time(self) -> Supervisor.check_time {
     if Clock.monotonic() < @deadline { :go_on } else { :stop }
   }
+
+  fn log_stop(self, report: tasks.StopReport) -> Supervisor.log_stop {
+    if report.reason is not :canceled | :shutdown {
+      Log.line("search {@origin.search} was stopped: {report}")
+    }
+
+    :logged
+  }
 }
 
-// A search normally stops itself at its limits, and can then still settle some questions. The wider
-// limits here are for one that doesn't, or that panics.
 fn search_in_isolation(
   source: draft.Draft,
   asked: [draft.Question],
   origin: Origin,
   limits: Limits,
-  max_time: Duration,
 ) {
   // Answers are filed under the revision that's explored.
   proved require origin.revision == source.revision
@@ -61,29 +70,17 @@ fn search_in_isolation(
   // However the search ends, the questions that it left behind are answered.
   claim desk.Trays.abandon_search called
 
-  backstop = tasks.Limits { cpu: :total(max_time * 3 + 30s), memory: 3 * limits.memory }
   var cause = Cause.internal_error
-  with Supervisor = Round { origin, deadline: Clock.monotonic() + max_time } {
-    tasks.isolated_yielding(
-      backstop,
-      forever,
-      () => search(source, asked, limits),
-    ) catch tasks.StopReport(report) {
-      if report.reason is not :canceled | :shutdown {
-        Log.line("search {origin.search} was stopped: {report}")
-      }
+  with Supervisor = Round { origin, deadline: Clock.monotonic() + limits.time } {
+    search(source, asked, limits) catch tasks.StopReport(report) {
+      _ = Supervisor.log_stop(report)
 
-      cause = cause_of(report.reason)
+      // Memory that several questions used up together may have been enough for each alone.
+      if asked.size == 1 or report.reason is not :memory { cause = cause_of(report.reason) }
     }
   }
 
   shared_state.change(Desk, (trays, tx) => trays.abandon_search(edit tx, origin, cause))
-}
-
-table cause_of(reason: tasks.StopReason) -> Cause {
-  :memory                          => :memory_limit
-  :cpu                             => :time_limit
-  :panic or :canceled or :shutdown => :internal_error
 }
 
 fn search(source: draft.Draft, asked: [draft.Question], limits: Limits) {
@@ -100,6 +97,15 @@ fn search(source: draft.Draft, asked: [draft.Question], limits: Limits) {
     }
   }
 
+  backstop = schedule.backstop(limits)
+  tasks.isolated(backstop, count_nested: false, f: () => {
+    batch = tasks.isolated_yielding(backstop, forever, () => batch_of(source, asked, limits))
+    batch.decide_all()
+  })
+}
+
+// Answers the invalid questions, and compiles the rest.
+fn batch_of(source: draft.Draft, asked: [draft.Question], limits: Limits) -> Batch {
   explored =
     Frozen.of(compile.story_of(source) catch _ { panic("only playable stories are saved") })
 
@@ -119,5 +125,5 @@ fn search(source: draft.Draft, asked: [draft.Question], limits: Limits) {
     positions.push(position)
   }
 
-  Batch { explored, questions, positions, limits }.decide_all()
+  Batch { explored, questions, positions, limits }
 }

@@ -26,7 +26,7 @@ fn answers(
 
   asked = shared_state.change(Desk, (trays, _) => trays.begin_search())
   origin = Origin { search: 1, revision: 1 }
-  search_in_isolation(helpers.draft_from(source), asked, origin, limits, 10s)
+  search_in_isolation(helpers.draft_from(source), asked, origin, limits)
 
   var summaries = List<Text>()
   while shared_state.change(Desk, (trays, _) => trays.take_answer(session)) is some(answer) {
@@ -102,28 +102,39 @@ test "with time to spare, company costs no question its answer" (seed: u64) {
   }
 }
 
-// The outlooks of these questions take far more memory together than apart, and the search's own
-// estimate leaves them out. So over this range the runtime stops the compiler, every search, just
-// the shared one, or nothing.
+// The search's own estimate leaves out the outlooks, which here are large for the first question,
+// and for the others only when they're together. So over this range the runtime stops the compiler,
+// the shared search and the first question's, just the shared one, or nothing.
 test "whatever is stopped for its memory, memory_limit is true of the question alone" {
   sim.allow_panics(1_000)
   limits = Limits { ..roomy, memory: 1 << each(13..24) }
-  scenes = List.filled_by(200, i => draft.Scene {
-    name: if i == 0 { "start" } else { "s{i}" },
-    tags: ["any"],
+  names = List.filled_by(500, i => if i == 0 { "start" } else { "s{i}" })
+  source = json.encode(draft.Edit {
+    variables: List.filled_by(120, i => draft.Variable { name: "f{i}" }),
+    scenes: List.filled_by(500, i => draft.Scene {
+      name: names[i],
+      tags: ["any"],
+      choices: [draft.Choice { to: names[(i + 1) % 500] }],
+    }),
   })
 
-  source = json.encode(draft.Edit { scenes })
-  question = `{"reach":{"tag":"any"}}`
+  any_flag = List.filled_by(120, i => "f{i}").join(" or ")
+  heavy = `{"reach":{"scene":"start"},"when":"` + any_flag + `"}`
+  light = `{"reach":{"tag":"any"}}`
   ann = join()
-  alone = answers(ann, source, [question], limits)
-  together = answers(ann, source, List.filled(500, question[..]), limits)
-  expect together.size == 500
-  if together.any(answer => answer.ends_with("memory_limit")) {
-    expect alone == ["0 unknown memory_limit"]
+  together = answers(
+    ann,
+    source,
+    List.filled_by(301, id => if id == 0 { heavy[..] } else { light[..] }),
+    limits,
+  )
+  expect together.size == 301
+  for answer in together.filter(answer => answer.ends_with("memory_limit")) {
+    question = if answer.starts_with("0 ") { heavy[..] } else { light[..] }
+    expect answers(ann, source, [question], limits) == ["0 unknown memory_limit"]
   }
 
   if limits.memory >= 1 << 18 {
-    expect together.all(answer => answer.ends_with(" reachable"))
+    expect together.count(answer => answer.ends_with(" reachable")) == 300
   }
 }

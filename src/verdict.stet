@@ -14,6 +14,7 @@ pub data Limits {
   states: Int,
   memory: Int = 512 << 20,  // in bytes
   length: Size = 10_000,    // of an example, in choices
+  time: Duration = 10s,     // for a shared search and all the tries that follow it
 }
 
 // `states` is how many the search held by then.
