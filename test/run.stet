@@ -262,6 +262,79 @@ fn out_of_memory(port: net.Port) {
   )
 }
 
+// ## Questions that are asked together
+
+const scores = `{"id":0,"type":"edit","variables":[`
+  + `{"name":"a","max":3000},{"name":"b","max":3000},{"name":"c","max":3000}],`
+  + `"scenes":[{"name":"start","choices":[`
+  + `{"add":{"a":1},"to":"start"},{"add":{"b":1},"to":"start"},{"add":{"c":1},"to":"start"}]}]}`
+  + "\n"
+
+fn hard(id: Int) -> Text { ask(id, 0, "a < -{id} or b < 0 or c < 0") }
+
+// The next answers, by their ids.
+fn Editor.answers(edit self, count: Size) -> Map<Int, Text> {
+  var answers = Map<Int, Text>()
+  for _ in 0..count {
+    answer = @receive()
+    id = json.parse(answer).at("id").int()
+    check(not answers.has(id), "no question is answered twice")
+    answers[id] = answer
+  }
+
+  answers
+}
+
+fn hard_company(port: net.Port) {
+  var ann = Editor(port), bo = Editor(port)
+  check(ann.call(scores).contains(`"saved"`), "the story is saved")
+  ann.send(ask(0, 0, "a == 500") + ask(1, 0, "b == 500") + ask(2, 0, "c == 500"))
+  for id, answer in ann.answers(3) {
+    check(answer.count(`"choice":` + "{id}") == 500, "each score is raised to 500")
+  }
+
+  began = Clock.monotonic()
+  ann.send(List.filled_by(30, i => hard(i + 1)).join("") + ask(31, 0, "a == 500"))
+  for id, answer in ann.answers(31) {
+    verdict = if id == 31 { `"reachable"` } else { `"unknown"` }
+    check(answer.contains(verdict), "thirty hard questions don't cost a cheap one its answer")
+  }
+
+  check(Clock.monotonic() - began < 12s, "--max-time covers all the tries")
+
+  // An invalid question is answered as soon as the search has begun.
+  first = ann.call(hard(1) + ask(2, 0, "a == 500") + ask(3, 0, "b < 0") + ask(4, 1))
+  check(first.contains(`"invalid"`), "the search has begun")
+  bo.send(`{"id":0,"type":"edit","scenes":[{"name":"start","revision":1}]}` + "\n")
+  check(ann.receive().contains(`"changed","revision":2`), "the edit comes before the answers")
+  verdicts = [`"unknown","reason":"state_limit"`, `"reachable"`, `"unreachable"`]
+  for id, answer in ann.answers(3) {
+    expected = `"revision":1,"stale":true,"verdict":` + verdicts[id - 1]
+    check(answer.contains(expected), "every try is on the revision that the search began with")
+  }
+}
+
+// Each of 250 flags opens an ending, and sharing a search for those would take all the time.
+fn many_endings(port: net.Port) {
+  flags = List.filled_by(250, i => `{"name":"f` + "{i}" + `"}`)
+  chain = List.filled_by(250, i => {
+    to = `"to":"` + scene_name(i + 1) + `"}`
+    setter = `{"set":{"f` + "{i}" + `":1},` + to
+    `{"name":"` + scene_name(i) + `","choices":[{` + to + "," + setter + "]}"
+  })
+
+  doors = List.filled_by(250, i => `{"when":"f` + "{i}" + `","to":"` + scene_name(251 + i) + `"}`)
+  finale = `{"name":"s250","choices":[` + doors.join(",") + "]}"
+  endings = List.filled_by(250, i => `{"name":"` + scene_name(251 + i) + `"}`)
+  scenes = [chain.join(","), finale, endings.join(",")].join(",")
+  story = `{"id":0,"type":"edit","variables":[` + flags.join(",") + `],"scenes":[` + scenes + "]}\n"
+
+  var ann = Editor(port)
+  check(ann.call(story).contains(`"saved"`), "the story is saved")
+  ann.send(List.filled_by(250, i => ask(i, 251 + i)).join(""))
+  for _, answer in ann.answers(250) { check(answer.contains(`"reachable"`), "each is reached") }
+}
+
 fn main() {
   port = settings.port("PORT") else panic("PORT isn't set")
   with_server(port, ["--max-time", "1m"], "2G", () => largest_story(port))
@@ -272,4 +345,6 @@ fn main() {
   with_server(port + 5, [], "2G", () => ways_back(port + 5))
   with_server(port + 6, [], "2G", () => long_pipeline(port + 6))
   with_server(port + 7, [], "2G", () => ends_of_input(port + 7))
+  with_server(port + 8, [], "2G", () => hard_company(port + 8))
+  with_server(port + 9, [], "2G", () => many_endings(port + 9))
 }
