@@ -2,7 +2,7 @@ import json
 import random
 import sim
 import ./desk { SessionId }
-import ./helpers { corridor, school }
+import ./helpers { corridor, school, scores }
 import ./model
 import ./protocol
 
@@ -137,4 +137,74 @@ test "whatever is stopped for its memory, memory_limit is true of the question a
   if limits.memory >= 1 << 18 {
     expect together.count(answer => answer.ends_with(" reachable")) == 300
   }
+}
+
+// ## Sharing out the time
+
+// Work takes no time in a test, but a search reads the clock once for each visit.
+shared type TickingClock { ticks: Int = 0 }
+
+TickingClock is Clock {
+  fn now(self) -> Moment { Moment.epoch() }
+
+  fn monotonic_micros(self) -> Int { @ticks }
+
+  fn monotonic(edit self) -> MonotonicTime {
+    @ticks += 1
+    MonotonicTime.distant_past() + @ticks * 1us
+  }
+}
+
+fn score(when: Str) -> Text { `{"reach":{"scene":"start"},"when":"` + when + `"}` }
+
+const hard = "a < 0 or b < 0 or c < 0"
+
+// Returns the answers in the order of their questions, and how long they took.
+fn timed(source: Str, conditions: [Text], limits: Limits) -> (List<Text>, Duration) {
+  questions = conditions.map(when => score(when))
+  with Clock = TickingClock {} {
+    found = answers(join(), source, questions.map(question => question[..]), limits)
+      .sorted_by(answer => answer.cut(' ').0.to_int() else panic("it begins with its id"))
+      .map(answer => answer.cut(' ').1.map(rest => copy rest) else panic("it has a verdict"))
+    (found, Clock.monotonic() - MonotonicTime.distant_past())
+  }
+}
+
+// The shared search may end for its time or its states, and may leave any amount of room.
+test "in any order, cheap questions are settled, and all within the time" (seed: u64) {
+  var rng = random.new(seed)
+  limits = Limits { states: 300 + rng.below(30_000), time: 20ms }
+  var conditions = List.filled(1 + rng.below(30), copy hard)
+  cheap_count = 1 + rng.below(3)
+
+  // A cheap one needs at most a twentieth of an equal share.
+  most = min(1_000 / (conditions.size + cheap_count), 299)
+  for name in ["a", "b", "c"][..cheap_count] { conditions.push("{name} == {rng.below(most)}") }
+  rng.shuffle(edit conditions)
+
+  (found, took) = timed(scores, conditions, limits)
+  expect found.size == conditions.size
+  for id, answer in found {
+    if conditions[id] != hard {
+      expect answer == "reachable"
+    } else if answer == "unknown time_limit" {
+      expect took >= limits.time
+    } else {
+      expect answer == "unknown state_limit"
+    }
+  }
+
+  expect took <= limits.time + 200us
+}
+
+test "a question that's asked alone may use all of the time" {
+  limits = Limits { ..roomy, time: 3ms }
+  expect timed(scores, ["a == 2950"], limits).0 == ["reachable"]
+  expect timed(scores, ["a == 3000"], limits).0 == ["unknown time_limit"]
+}
+
+test "a small batch whose shared search needs most of the time is still settled" {
+  small = scores.replace("3000", "24")  // 15,625 states
+  expect timed(small, [hard, hard], Limits { states: 15_625 * 2, time: 20ms }).0
+    == ["unreachable", "unreachable"]
 }
