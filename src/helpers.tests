@@ -3,6 +3,7 @@ import json
 import ./compile
 import ./draft { Draft, Edit }
 import ./story { Question, Story }
+import ./verdict { Finding, Limits }
 
 // `source` has the fields of an edit.
 pub fn draft_from(source: Str) -> Draft {
@@ -14,6 +15,35 @@ pub fn story_from(source: Str) -> Story { compile.story_of(draft_from(source)) }
 
 pub fn question_from(source: Str, compiled: Story) -> Question {
   compile.question_of(json.decode_strict<draft.Question>(source), compiled)
+}
+
+// Runs one search for all the questions, and returns a finding for each, in the order that they
+// were settled.
+pub fn search_once(
+  explored: Story,
+  questions: [Question],
+  limits: Limits,
+  has_time: Bool = true,
+) -> List<Finding> {
+  var findings = List<Finding>()
+  if questions.is_empty() { return findings }
+  var walk = verdict.begin(explored, questions, limits)
+  stopped_by = verdict.explore(
+    edit walk,
+    explored,
+    questions,
+    limits,
+    () => has_time,
+    finding => { findings.push(finding) },
+  )
+
+  expect (stopped_by is none) == walk.open.is_empty()
+  cause = stopped_by else return findings
+  for question in walk.open.iter() {
+    findings.push(Finding { question, verdict: :unknown(cause), states: walk.seen.size })
+  }
+
+  findings
 }
 
 // Ann tells her secret on the roof, to a reader who has walked her home twice. The gossip in the

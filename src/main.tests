@@ -330,7 +330,7 @@ test "questions that are easy alone are settled together, under one search's num
 test "a hard question doesn't cost easy ones their answers" {
   with_limit("--max-states", "10000", () => {
     load(scores)
-    expect summaries(ask_scores(["a < -1 or b < 0 or c < 0", "a == 500", "b < 0"]))
+    expect summaries(ask_scores(["a < -1 or b < 0 or c < 0", "a == 500", "b < 0"])).sorted()
       == ["0 search 1 unknown state_limit", "1 search 1 reachable", "2 search 1 unreachable"]
   })
 }

@@ -3,6 +3,7 @@
 import random { Rng }
 import ./compile { InvalidQuestion }
 import ./draft { Draft }
+import ./helpers
 import ./protocol { Move }
 import ./story { Story }
 import ./verdict { Finding, Limits }
@@ -334,9 +335,7 @@ pub fn Plot.moves(self, choices: [u8]) -> List<Move> {
 // Returns the findings in the order of their queries.
 fn decide(explored: Story, queries: [Query], limits: Limits) -> List<Finding> {
   questions = queries.map(query => compile.question_of(query.written(), explored))
-  var findings = List<Finding>()
-  verdict.decide_all(explored, questions, limits, () => true, finding => findings.push(finding))
-  findings.sorted_by(finding => finding.question)
+  helpers.search_once(explored, questions, limits).sorted_by(finding => finding.question)
 }
 
 test "each question gets one verdict, which the model agrees with" (seed: u64, is_limited: Bool) {

@@ -1,8 +1,12 @@
-// Decides which searches to run for the questions that were waiting. They share one first, and any
-// that it leaves open is then tried alone, since sharing keeps every variable that one of them
-// needs.
+// Decides which searches to run for the questions that were waiting, and for how long.
+//
+// They share one search first. That keeps every variable that any of them needs, so a question that
+// it leaves open is then tried alone. Nobody knows which are cheap, so each gets a short try before
+// any gets a longer one.
+import bitset { BitSet }
 import tasks
 import ./desk { Outcome }
+import ./search { Search }
 import ./story { Question, Story }
 import ./verdict { Cause, Finding, Limits }
 
@@ -11,7 +15,7 @@ import ./verdict { Cause, Finding, Limits }
 pub port Supervisor {
   post(position: Size, outcome: Outcome) within forever -> posted
   look_up(position: Size) within forever -> open | answered
-  check_time() within forever -> go_on | stop
+  time_left() within forever -> left(Duration)
   log_stop(report: tasks.StopReport) within forever -> logged
 }
 
@@ -22,31 +26,127 @@ pub data Batch {
   limits: Limits,
 }
 
+// A question's next try. `states` is how many its last one held.
+data Turn { question: Size, time: Duration, states: Size = 0 }
+
+fn goes_before(a: Turn, b: Turn) -> Bool { (a.time, a.question) < (b.time, b.question) }
+
+const growth = 4                 // Each try may take this many times as long as the one before.
+const shortest_try = 65_536      // as a fraction of the whole time, so 150 microseconds in 10 s
+const longest_try_in_pause = 16  // likewise
+
 // Posts one outcome for each question.
 pub fn Batch.decide_all(self) {
-  if @questions.size > 1 { _ = @isolate(() => @share()) }
-  for question in 0..@questions.size {
-    if not @is_open(question) { continue }
-    if @isolate(() => @try_alone(question)) is some(cause) and @is_open(question) {
-      _ = Supervisor.post(@positions[question], :stopped(cause))
+  first = max(@limits.time / shortest_try, 1us)
+  var turns = List.filled_by(@questions.size, question => Turn { question, time: first })
+  if turns.size > 1 {
+    fresh = copy turns
+    turns = @isolate(() => @share(fresh)) catch _ { turns }
+  }
+
+  var line = Heap.of(turns.filter(turn => @is_open(turn.question)), goes_before)
+  while line.pop(goes_before) is some(turn) {
+    if turns.size > 1 and time_left() <= 0s {
+      @give_up(turn, :time_limit)
+      continue
+    }
+
+    // The last one has nobody to make way for.
+    time = if line.is_empty() { @limits.time } else { turn.time }
+    ending = @isolate(() => @try_alone(Turn { ..turn, time }, @limits)) catch cause {
+      if @is_open(turn.question) {
+        _ = Supervisor.post(@positions[turn.question], :stopped(cause))
+      }
+
+      continue
+    }
+
+    (cause, next) = ending else continue
+    if cause is :time_limit and time_left() > 0s {
+      line.push(next, goes_before)
+    } else {
+      @give_up(next, cause)
     }
   }
 }
 
-// A limit that's hit here says nothing about any one question, unless the time is up.
-fn Batch.share(self) {
-  verdict.decide_all(@explored.value, @questions, @limits, has_time, finding => {
-    if finding.verdict is :unknown(cause) and cause is not :time_limit { return }
-    @post(finding)
-  })
+// Runs the shared search, and returns each question's next turn. Halfway through the time it's
+// paused, and not dropped, since it may be nearly done.
+fn Batch.share(self, take fresh: List<Turn>) -> List<Turn> {
+  var turns = fresh, walk = verdict.begin(@explored.value, @questions, @limits)
+  is_slow = @explore(edit walk, @limits.time / 2) is some(:time_limit)
+  for edit turn in turns { turn.states = walk.seen.size }
+  if is_slow and @try_in_pause(edit walk, edit turns) {
+    _ = @explore(edit walk, 0s)
+    for edit turn in turns { turn.states = walk.seen.size }
+  }
+
+  turns
 }
 
-// This is the very search that the question gets when it's asked by itself.
-fn Batch.try_alone(self, question: Size) {
+fn Batch.explore(self, edit walk: Search, reserve: Duration) -> Cause? {
+  verdict.explore(
+    edit walk,
+    @explored.value,
+    @questions,
+    @limits,
+    () => time_left() > reserve,
+    finding => @post(finding),
+  )
+}
+
+// Gives the open questions their short tries, in the room that the paused search leaves. Returns
+// false if one needs more, so that the search has to be dropped.
+fn Batch.try_in_pause(self, edit walk: Search, edit turns: List<Turn>) -> Bool {
+  room = Limits {
+    ..@limits,
+    states: @limits.states - walk.seen.size,
+    memory: @limits.memory - walk.memory,
+  }
+
+  var line = Heap.of(turns.filter(turn => walk.open.has(turn.question)), goes_before)
+  while line.pop(goes_before) is some(turn) {
+    if turn.time > @limits.time / longest_try_in_pause or time_left() <= 0s { break }
+    match @try_alone(turn, room) {
+      none => walk.close(BitSet.of([turn.question]))
+      some((:time_limit, next)) => {
+        turns[turn.question] = next
+        line.push(next, goes_before)
+      }
+      some(_) => return false
+    }
+  }
+
+  true
+}
+
+// Until it's stopped, this is the very search that the question gets when it's asked by itself.
+// Returns none if it posted a verdict, or else the limit that it hit and the question's next turn.
+fn Batch.try_alone(self, turn: Turn, room: Limits) -> (Cause, Turn)? {
+  question = turn.question
   alone = @questions[question..question + 1]
-  verdict.decide_all(@explored.value, alone, @limits, has_time, finding => {
-    @post(Finding { ..finding, question })
-  })
+  at_first = time_left()
+  var walk = verdict.begin(@explored.value, alone, room)
+  when_ready = time_left()
+
+  // In a large story, a short try would cost more to set up than it was given to explore.
+  var time = turn.time
+  while time < 2 * (at_first - when_ready) { time = time * growth }
+  reserve = max(when_ready - time, 0s)
+  cause = try verdict.explore(
+    edit walk,
+    @explored.value,
+    alone,
+    room,
+    () => time_left() > reserve,
+    finding => @post(Finding { ..finding, question }),
+  )
+
+  (cause, Turn { question, time: time * growth, states: walk.seen.size })
+}
+
+fn Batch.give_up(self, turn: Turn, cause: Cause) {
+  @post(Finding { question: turn.question, verdict: :unknown(cause), states: turn.states })
 }
 
 fn Batch.post(self, finding: Finding) {
@@ -55,18 +155,18 @@ fn Batch.post(self, finding: Finding) {
 
 fn Batch.is_open(self, question: Size) -> Bool { Supervisor.look_up(@positions[question]) is :open }
 
-fn has_time() -> Bool { Supervisor.check_time() is :go_on }
+fn time_left() -> Duration {
+  if Supervisor.time_left() is :left(time) { time } else { 0s }
+}
 
 // ## Searches that are stopped
 
-// Returns why the runtime stopped the search, if it did.
-fn Batch.isolate(self, search: concurrent fn()) -> Cause? {
-  tasks.isolated_yielding(backstop(@limits), forever, search) catch tasks.StopReport(report) {
+// Fails with the reason if the runtime stops the search.
+fn Batch.isolate<R: Copy + Owned>(self, work: concurrent fn() -> R) -> R fails Cause {
+  tasks.isolated_yielding(backstop(@limits), forever, work) catch tasks.StopReport(report) {
     _ = Supervisor.log_stop(report)
-    return cause_of(report.reason)
+    fail cause_of(report.reason)
   }
-
-  none
 }
 
 // A search normally stops itself at its limits, and can then still settle some questions. The wider

@@ -45,9 +45,7 @@ Round is Supervisor {
     if shared_state.read(Desk, trays => trays.is_open(position)) { :open } else { :answered }
   }
 
-  fn check_time(self) -> Supervisor.check_time {
-    if Clock.monotonic() < @deadline { :go_on } else { :stop }
-  }
+  fn time_left(self) -> Supervisor.time_left { :left(@deadline - Clock.monotonic()) }
 
   fn log_stop(self, report: tasks.StopReport) -> Supervisor.log_stop {
     if report.reason is not :canceled | :shutdown {

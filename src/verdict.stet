@@ -20,15 +20,21 @@ pub data Limits {
 // `states` is how many the search held by then.
 pub data Finding { question: Size, verdict: Verdict, states: Size }
 
-// Calls `report` once for each question: at once if an example turns up, or else when there's
-// nothing left to explore for it, or the search hits a limit.
-pub fn decide_all(
+pub fn begin(explored: Story, questions: [Question], limits: Limits) -> Search {
+  Search.new(explored, questions, outlook.for_each_scene(explored, questions), limits.length)
+}
+
+// Reports and closes each question that it settles: at once if an example turns up, or else when
+// there's nothing left to explore for it. If any is still open, it returns the limit that was hit.
+// After `:time_limit`, it can be called again to go on.
+pub fn explore(
+  edit walk: Search,
   explored: Story,
   questions: [Question],
   limits: Limits,
   has_time: fn() -> Bool,
   report: fn(Finding),
-) {
+) -> Cause? {
   // An example plays through to its moment, and nothing plays through to an unreachable one.
   claim before tell(finding, _) {
     match finding.verdict {
@@ -38,10 +44,16 @@ pub fn decide_all(
     }
   }
 
-  if questions.is_empty() { return }
-  outlooks = outlook.for_each_scene(explored, questions)
-  var walk = Search.new(explored, questions, outlooks, limits.length), stopped_by: Cause? = none
+  var stopped_by: Cause? = none
   loop {
+    if not walk.is_over() and walk.can_merge() {
+      if not has_time() { return :time_limit }
+      walk.merge_states()
+      stopped_by = none  // There may be room again.
+    }
+
+    if stopped_by is not none { return stopped_by }
+
     // A pause goes over every scene and state, so the next one waits for many more states.
     pause_at = 4 * max(walk.seen.size, explored.scenes.size) + 1_000
     while not walk.is_over() and walk.seen.size < pause_at {
@@ -51,22 +63,12 @@ pub fn decide_all(
     }
 
     report_unreachable(edit walk, explored, questions, report)
+    if walk.open.is_empty() { return none }
     if walk.is_over() {
       // Whatever is still open had a way that was too long.
-      if walk.open.is_empty() or walk.goes_by_length { break }
+      if walk.goes_by_length { return :length_limit }
       walk.start_over()
-    } else if walk.can_merge() and has_time() {
-      walk.merge_states()
-      stopped_by = none  // There may be room again.
     }
-
-    if stopped_by is not none { break }
-  }
-
-  cause = stopped_by else :length_limit
-  for question in 0..questions.size {
-    if not walk.open.has(question) { continue }
-    tell(Finding { question, verdict: :unknown(cause), states: walk.seen.size }, report)
   }
 }
 

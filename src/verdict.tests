@@ -1,14 +1,13 @@
 import json
 import ./draft
-import ./helpers { corridor, question_from, story_from }
+import ./helpers { corridor, question_from, search_once, story_from }
 
 const roomy = Limits { states: 1_000_000 }
 
 fn verdicts(source: Str, asked: [Str], limits: Limits, has_time: Bool = true) -> List<Verdict> {
   explored = story_from(source)
   questions = asked.map(question => question_from(question, explored))
-  var findings = List<Finding>()
-  decide_all(explored, questions, limits, () => has_time, finding => findings.push(finding))
+  findings = search_once(explored, questions, limits, has_time)
   findings.sorted_by(finding => finding.question).map(finding => finding.verdict)
 }
 
@@ -72,14 +71,7 @@ test "an example is reported without waiting for the search to end" {
   explored = story_from(corridor(8))
   questions =
     [hard, `{"reach":{"scene":"start"}}`].map(question => question_from(question, explored))
-  var order = List<(Size, Size)>()
-  decide_all(
-    explored,
-    questions,
-    roomy,
-    () => true,
-    finding => order.push((finding.question, finding.states)),
-  )
+  order = search_once(explored, questions, roomy).map(finding => (finding.question, finding.states))
   expect order == [(1, 3), (0, 511)]
 }
 
