@@ -208,3 +208,23 @@ test "a small batch whose shared search needs most of the time is still settled"
   expect timed(small, [hard, hard], Limits { states: 15_625 * 2, time: 20ms }).0
     == ["unreachable", "unreachable"]
 }
+
+// By half time, the shared search holds about 11,000 states.
+test "a try has all of the room, however little a paused search leaves" {
+  limits = Limits { states: 250 * each(40..52), time: 20ms }
+  expect timed(scores, [hard, "a == 1200"], limits).0[1] == "reachable"
+}
+
+test "whatever stops a try, each question gets one answer, which is right or unknown" {
+  ann = join()
+  questions = [score(hard), score("a == 4"), score("b == 3 and b == 4")]
+  found = simulate(except: [:late_request], () => {
+    answers(ann, scores.replace("3000", "5"), questions.map(text => text[..]), Limits { states: 9 })
+  }).sorted()
+
+  expect found.size == 3
+  expect found[0].starts_with("0 unknown")
+  expect found[1] == "1 reachable" or found[1].starts_with("1 unknown")
+  expect found[2] == "2 unreachable" or found[2].starts_with("2 unknown")
+  expect not found[1..].any(answer => answer.ends_with("state_limit"))
+}
