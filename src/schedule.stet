@@ -6,6 +6,7 @@
 import bitset { BitSet }
 import tasks
 import ./desk { Outcome }
+import ./meaning
 import ./search { Search }
 import ./story { Question, Story }
 import ./verdict { Cause, Finding, Limits }
@@ -35,8 +36,24 @@ const growth = 4                 // Each try may take this many times as long as
 const shortest_try = 65_536      // as a fraction of the whole time, so 150 microseconds in 10 s
 const longest_try_in_pause = 16  // likewise
 
+// Whether any verdict in the outcome is true of the question that has this position.
+pub spec fn Batch.bears_out(self, position: Size, outcome: Outcome) -> Bool {
+  :found(finding, explored) = outcome else return true
+  question = @questions.get(finding.question) else return false
+  identical(explored.value, @explored.value)
+    and @positions.get(finding.question) == position
+    and match finding.verdict {
+      :reachable(choices) => meaning.is_example(@explored.value, question, choices)
+      :unreachable => meaning.is_unreachable(@explored.value, question)
+      :unknown(_) => true
+    }
+}
+
 // Posts one outcome for each question.
 pub fn Batch.decide_all(self) {
+  proved require @positions.size == @questions.size
+  claim before Supervisor.post(position, outcome) { @bears_out(position, outcome) }
+
   first = max(@limits.time / shortest_try, 1us)
   var turns = List.filled_by(@questions.size, question => Turn { question, time: first })
   if turns.size > 1 {

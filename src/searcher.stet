@@ -1,14 +1,16 @@
 // The background task that answers questions. It runs one search at a time, for all the questions
 // that were waiting when it began.
+import cores
 import shared_state
 import tasks
 import ./compile { InvalidQuestion }
 import ./desk { Desk, Origin, Outcome }
 import ./draft
 import ./draft_meaning
+import ./meaning
 import ./schedule { Batch, Supervisor, cause_of }
 import ./state { database, State }
-import ./story { Question }
+import ./story { ChoiceNumber, Question }
 import ./translation
 import ./verdict { Cause, Limits }
 
@@ -70,7 +72,11 @@ fn search_in_isolation(
 
   var cause = Cause.internal_error
   with Supervisor = Round { origin, deadline: Clock.monotonic() + limits.time } {
-    search(source, asked, limits) catch tasks.StopReport(report) {
+    tasks.isolated(
+      schedule.backstop(limits),
+      count_nested: false,
+      f: () => search(source, asked, limits),
+    ) catch tasks.StopReport(report) {
       _ = Supervisor.log_stop(report)
 
       // Memory that several questions used up together may have been enough for each alone.
@@ -95,17 +101,9 @@ fn search(source: draft.Draft, asked: [draft.Question], limits: Limits) {
     }
   }
 
-  backstop = schedule.backstop(limits)
-  tasks.isolated(backstop, count_nested: false, f: () => {
-    batch = tasks.isolated_yielding(backstop, forever, () => batch_of(source, asked, limits))
-    batch.decide_all()
-  })
-}
-
-// Answers the invalid questions, and compiles the rest.
-fn batch_of(source: draft.Draft, asked: [draft.Question], limits: Limits) -> Batch {
-  explored =
+  explored = cores.compute(() => {
     Frozen.of(compile.story_of(source) catch _ { panic("only playable stories are saved") })
+  }) else return
 
   var questions = List<Question>(), positions = List<Size>()
   for position, question in asked {
@@ -115,6 +113,7 @@ fn batch_of(source: draft.Draft, asked: [draft.Question], limits: Limits) -> Bat
         and translation.is_question_of(questions[at], asked[earlier], explored.value, source)
     }
 
+    if not tasks.yield_now() { return }
     questions.push(compile.question_of(question, explored.value) catch InvalidQuestion(problem) {
       _ = Supervisor.post(position, :invalid(problem.message))
       continue
@@ -123,5 +122,14 @@ fn batch_of(source: draft.Draft, asked: [draft.Question], limits: Limits) -> Bat
     positions.push(position)
   }
 
-  Batch { explored, questions, positions, limits }
+  prove every at, question in questions {
+    every choices: List<ChoiceNumber> {
+      meaning.is_example(explored.value, question, choices)
+        == draft_meaning.is_example(source, asked[positions[at]], choices)
+    }
+  } by {
+    translation.same_examples(explored.value, source, question, asked[positions[at]])
+  }
+
+  Batch { explored, questions, positions, limits }.decide_all()
 }
