@@ -335,6 +335,24 @@ fn many_endings(port: net.Port) {
   for _, answer in ann.answers(250) { check(answer.contains(`"reachable"`), "each is reached") }
 }
 
+// Thousands of long questions about every scene take many seconds just to set up together.
+fn slow_to_set_up(port: net.Port) {
+  var ann = Editor(port)
+  story = corridor(4_000, 40, 2).replace(`"choices"`, `"tags":["any"],"choices"`)
+  check(ann.call(story).contains(`"saved"`), "the story is saved")
+
+  began = Clock.monotonic()
+  slow = List.filled_by(4_000, i => endless_question(i + 1)).join("")
+  ann.send(ask(0, 3, "f0 > 1") + slow.replace(`"scene":"s40"`, `"tag":"any"`))
+  for id, answer in ann.answers(4_001) {
+    if id == 0 {
+      check(answer.contains(`"unreachable"`), "a cheap question is still tried")
+    }
+  }
+
+  check(Clock.monotonic() - began < 5s, "--max-time covers setting up")
+}
+
 fn main() {
   port = settings.port("PORT") else panic("PORT isn't set")
   with_server(port, ["--max-time", "1m"], "2G", () => largest_story(port))
@@ -347,4 +365,5 @@ fn main() {
   with_server(port + 7, [], "2G", () => ends_of_input(port + 7))
   with_server(port + 8, [], "2G", () => hard_company(port + 8))
   with_server(port + 9, [], "2G", () => many_endings(port + 9))
+  with_server(port + 10, ["--max-time", "3s"], "2G", () => slow_to_set_up(port + 10))
 }
