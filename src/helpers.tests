@@ -2,6 +2,8 @@
 import json
 import ./compile
 import ./draft { Draft, Edit }
+import ./outlook
+import ./search { Search }
 import ./story { Question, Story }
 import ./verdict { Finding, Limits }
 
@@ -27,7 +29,8 @@ pub fn search_once(
 ) -> List<Finding> {
   var findings = List<Finding>()
   if questions.is_empty() { return findings }
-  var walk = verdict.begin(explored, questions, limits)
+  var walk =
+    Search.new(explored, questions, outlook.for_each_scene(explored, questions), limits.length)
   stopped_by = verdict.explore(
     edit walk,
     explored,

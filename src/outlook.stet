@@ -16,16 +16,27 @@ pub fn for_each_scene(
   questions: [Question],
   settled: BitSet = BitSet.new(),
 ) -> List<Outlook> {
+  for_each_scene_checking(explored, questions, settled, () => {})
+}
+
+// Many questions about many scenes take long, so this calls `check` often, and stops if that fails.
+pub fn for_each_scene_checking<E>(
+  explored: Story,
+  questions: [Question],
+  settled: BitSet,
+  check: fn() fails E,
+) -> List<Outlook> fails E {
   var asked = List.filled(explored.scenes.size, List<Size>())
   for number, question in questions {
     if settled.has(number) { continue }
+    check()
     for scene in question.targets.iter() {
       if not question.barriers.has(scene) { asked[scene].push(number) }
     }
   }
 
   ahead = questions_ahead(explored, questions, asked)
-  live = live_variables(explored, questions, asked, ahead)
+  live = live_variables(explored, questions, asked, ahead, check)
   List.filled_by(explored.scenes.size, scene => Outlook {
     asked_here: asked[scene],
     ahead: ahead[scene],
@@ -49,16 +60,18 @@ fn questions_ahead(explored: Story, questions: [Question], asked: [List<Size>]) 
 
 // A variable is live if a question or a choice may read it before some choice sets it anew. A
 // choice that leads away from every question doesn't count.
-fn live_variables(
+fn live_variables<E>(
   explored: Story,
   questions: [Question],
   asked: [List<Size>],
   ahead: [BitSet],
-) -> List<BitSet> {
+  check: fn() fails E,
+) -> List<BitSet> fails E {
   spread_backward(explored, (scene, live) => {
     var found = BitSet.new()
     if ahead[scene].is_empty() { return found }
 
+    check()
     for number in asked[scene] { questions[number].when.add_variables_to(edit found) }
     for choice in explored.scenes[scene].choices {
       if ahead[choice.to].is_empty() { continue }
@@ -77,7 +90,8 @@ fn live_variables(
 
 // Returns the smallest sets, one for each scene, such that each has all that `derive` finds for it.
 // `derive` may look at the sets of the scenes that its scene leads to.
-fn spread_backward(explored: Story, derive: fn(Size, [BitSet]) -> BitSet) -> List<BitSet> {
+fn spread_backward<E>(explored: Story, derive: fn(Size, [BitSet]) -> BitSet fails E) -> List<BitSet>
+    fails E {
   count = explored.scenes.size
   links = Graph.of(explored.scenes, (edges, scene) => {
     for choice in scene.choices { edges.add(choice.to) }

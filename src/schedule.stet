@@ -7,6 +7,7 @@ import bitset { BitSet }
 import tasks
 import ./desk { Outcome }
 import ./meaning
+import ./outlook
 import ./search { Search }
 import ./story { Question, Story }
 import ./verdict { Cause, Finding, Limits }
@@ -57,8 +58,7 @@ pub fn Batch.decide_all(self) {
   first = max(@limits.time / shortest_try, 1us)
   var turns = List.filled_by(@questions.size, question => Turn { question, time: first })
   if turns.size > 1 {
-    fresh = copy turns
-    turns = @isolate(() => @share(fresh)) catch _ { turns }
+    turns = @isolate(() => @share(turns)) catch _ { turns }
   }
 
   var line = Heap.of(turns.filter(turn => @is_open(turn.question)), goes_before)
@@ -90,8 +90,15 @@ pub fn Batch.decide_all(self) {
 // Runs the shared search, and returns each question's next turn. Halfway through the time it's
 // paused, and not dropped, since it may be nearly done.
 fn Batch.share(self, take fresh: List<Turn>) -> List<Turn> {
-  var turns = fresh, walk = verdict.begin(@explored.value, @questions, @limits)
-  is_slow = @explore(edit walk, @limits.time / 2) is some(:time_limit)
+  half = @limits.time / 2
+  outlooks = outlook.for_each_scene_checking(@explored.value, @questions, BitSet.new(), () => {
+    if time_left() <= half { fail Cause.time_limit }
+  }) catch _ {
+    return fresh
+  }
+
+  var turns = fresh, walk = Search.new(@explored.value, @questions, outlooks, @limits.length)
+  is_slow = @explore(edit walk, half) is some(:time_limit)
   for edit turn in turns { turn.states = walk.seen.size }
   if is_slow and @try_in_pause(edit walk, edit turns) {
     _ = @explore(edit walk, 0s)
@@ -143,7 +150,8 @@ fn Batch.try_alone(self, turn: Turn, room: Limits) -> (Cause, Turn)? {
   question = turn.question
   alone = @questions[question..question + 1]
   at_first = time_left()
-  var walk = verdict.begin(@explored.value, alone, room)
+  outlooks = outlook.for_each_scene(@explored.value, alone)
+  var walk = Search.new(@explored.value, alone, outlooks, room.length)
   when_ready = time_left()
 
   // In a large story, a short try would cost more to set up than it was given to explore.

@@ -1,7 +1,6 @@
 // Runs a search within its limits, and decides what each question is told.
 import ./audit { Evidence }
 import ./meaning
-import ./outlook
 import ./search { Search }
 import ./story { ChoiceNumber, Question, Story }
 
@@ -19,10 +18,6 @@ pub data Limits {
 
 // `states` is how many the search held by then.
 pub data Finding { question: Size, verdict: Verdict, states: Size }
-
-pub fn begin(explored: Story, questions: [Question], limits: Limits) -> Search {
-  Search.new(explored, questions, outlook.for_each_scene(explored, questions), limits.length)
-}
 
 // Reports and closes each question that it settles: at once if an example turns up, or else when
 // there's nothing left to explore for it. If any is still open, it returns the limit that was hit.
