@@ -1,7 +1,12 @@
 # Notes
 
 ## Open questions
-None.
+- **How much time may a slow shared search keep?** Until it ends, nobody knows whether it will, so
+  "small batches behave as today" and "cheap questions get their own try" compete for the same time.
+  It runs for half of `--max-time`, and is then paused for tries of up to a sixteenth each. So a
+  batch that needs more than half is settled later than before, or not at all if those tries use up
+  the rest. And a question that needs more than a sixteenth alone can still be told `time_limit`
+  beside a slow one.
 
 ## Rules that must always hold
 1. If I'm shown an example, its choices really play from the start to the moment that I asked about.
@@ -20,6 +25,12 @@ None.
 - There are no accounts. Anyone who can connect can read and edit the story.
 - A search begins 50 ms after a question arrives, and takes all that are waiting. A question that
   arrives during a search waits for the next one.
+- Tries go in turns, the shortest first. A question's first is 1/65,536 of `--max-time`, or longer in
+  a large story, and each later one four times as long. The last question left gets all the time that
+  remains, and so does one that's asked alone.
+- The tries begin when the shared search hits a limit, or at half time. Then it's only paused, and
+  goes on after the tries of up to a sixteenth of `--max-time`, unless one of them needs its room.
+- If the server runs out of memory just compiling a batch, its questions are told `internal_error`.
 - An answer's revision has every edit that was confirmed before the question was asked.
 - An edit doesn't restart open questions. Their answers are about the revision that their search
   began with, and are labeled stale.

@@ -8,8 +8,9 @@ all the questions that are waiting, and each "yes" comes with a playthrough.
     tmp/main --listen 127.0.0.1:7000 --data data
 
 It keeps one story, in the folder that `--data` names. Anyone who can connect can read and edit it.
-A search stops once it holds more than `--max-states` states (1000000) or about 512 MB, or has run
-for `--max-time` (10s). Merging states can take over twice that memory, so give the server 2 GB.
+Questions that a shared search leaves unsettled are tried again, each alone, and `--max-time` (10s)
+covers all of that. At any one time it holds up to `--max-states` states (1000000) or about 512 MB.
+Merging states can take over twice that memory, so give the server 2 GB.
 
 ## An example
 Each message is a JSON object on one line. With the server running, paste this into bash:
@@ -42,7 +43,7 @@ head -n 3 <&3
 ## Requests
 Each has an integer `id` of your choosing, which its one reply repeats. You needn't wait for a reply
 before you send the next request, but don't get more than 32 MiB ahead of what you've read. Answers
-come in the order that they're settled.
+come in the order that they're settled. Blank lines are skipped.
 
 | `type` | Fields | Reply |
 |-|-|-|
@@ -74,12 +75,13 @@ at `before`. Each place is `{"scene":…}`, or `{"tag":…}` for any scene with 
 |-|-|
 | `reachable` | `playthrough` lists the choices. `choice` counts from 0 within its `scene`. |
 | `unreachable` | Everything that could lead there was explored. |
-| `unknown` | `reason` is `state_limit`, `time_limit`, `memory_limit`, `length_limit` or `internal_error`. Asking it apart from other questions may settle it. |
+| `unknown` | `reason` is `state_limit`, `time_limit`, `memory_limit`, `length_limit` or `internal_error`. A limit on states, memory or length is one that it hits even alone. If time ran out before that was known, it's `time_limit`. |
 | `invalid` | `reason` says which name the story doesn't have, or what's wrong with the condition. |
 
 An answer is about its `revision`, and `stale` is true if the story had been edited by the time it
 was sent. Any message with a later revision makes it stale too. `search` numbers the search that it
-came from, and `states` is how many states that held, after merging.
+came from, whose further tries share its number and revision. `states` is how many states were held,
+after merging, by the try that gave the verdict.
 
 **A refusal** has the type `refused`, a `message`, and a `code`: `bad_request`, `too_large`,
 `conflict`, `invalid_story`, `busy`, `not_saved` or `maybe_saved`. Only the last may have changed the
@@ -90,6 +92,7 @@ story.
   still decide them. A state has only those variables, which is what merges states.
 - `search` explores the states, and merges them further as questions are settled. `verdict` runs it
   within its limits, and replays each example.
+- `schedule` runs the shared search and then the tries, and shares out the time among them.
 - `audit` goes over the states again before anything is called unreachable.
 - `talk` handles a connection, and trades questions for answers with `searcher` through `desk`.
 - `state` saves the writers' `draft`, and `compile` turns that into a `story` that can be played.
@@ -105,7 +108,8 @@ compiler only the numbering of variables, which is proved, and the parser of con
   the right scene, label and destination.
 - **No list of choices reaches a moment that's called unreachable,** however states were merged and
   whatever limit was hit. This too is checked on every call, by an audit that's proved to rule out
-  every playthrough. If either check failed, the search's open questions would be answered `unknown`.
+  every playthrough. If either check failed, that search would be dropped, and a question whose own
+  try failed one would be answered `unknown`.
 - **Compiling changes no answer.** A draft has just what's saved, and its compiled story has the same
   start, scenes, tags, choices, effects, ranges and initial values. A compiled question's places are
   just the scenes that it names.
@@ -127,9 +131,13 @@ The rest is only tested:
   Random stories are compared with a plain model, both directly and through edits, power failures and
   the protocol. The claims would let every answer be `unknown`, so it's these tests that check that
   the limit on states or on length was really reached.
+- That a question hits a limit that it's told of even when it's asked alone, and that cheap questions
+  are tried in time, in any order.
+- That a blank line or a repeated field costs no other reply.
 - That the proved parts are passed the right values: a request's edit or question, the saved draft,
   and a search's verdicts and revision on their way through the desk.
-- That each question gets one answer, which goes to its asker, even if the search panics. It's proved
+- That each question gets one answer, which goes to its asker, however often it's tried and even if a
+  search panics. It's proved
   only that, however a search ends, the desk is told to answer the questions that it left.
 - That an answer has the edits that were confirmed before its question, and that editors are sent
   `changed`, whatever happens to the writer's connection.
