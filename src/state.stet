@@ -91,9 +91,7 @@ fn State.apply_to_variables(edit self, changes: Edit) {
     has_variable_changes(self, old self, changes.remove_variables, changes.variables)
   }
 
-  for done, removal in changes.remove_variables {
-    invariant has_variable_changes(self, old self, changes.remove_variables[..done], [])
-
+  for removal in changes.remove_variables {
     @check_seen("variable", removal.name, removal.revision, @variables.get(removal.name)?.revision)
     @variables.remove(removal.name)
   }
