@@ -131,14 +131,14 @@ The rest is only tested:
   Random stories are compared with a plain model, both directly and through edits, power failures and
   the protocol. The claims would let every answer be `unknown`, so it's these tests that check that
   the limit on states or on length was really reached.
-- That a question hits a limit that it's told of even when it's asked alone, and that cheap questions
-  are tried in time, in any order.
+- That a question told `state_limit` or `memory_limit` hits that limit alone too, and that cheap
+  questions are tried in time, in any order.
 - That a blank line or a repeated field costs no other reply.
 - That the proved parts are passed the right values: a request's edit or question, the saved draft,
   and a search's verdicts and revision on their way through the desk.
-- That each question gets one answer, which goes to its asker, however often it's tried and even if a
-  search panics. It's proved
-  only that, however a search ends, the desk is told to answer the questions that it left.
+- That each question gets one answer, which goes to its asker, however often it's tried and even if
+  a search panics. It's proved only that, however a search ends, the desk is told to answer the
+  questions that it left.
 - That an answer has the edits that were confirmed before its question, and that editors are sent
   `changed`, whatever happens to the writer's connection.
 - That a refused edit changes nothing, and that a confirmed one survives crashes.
