@@ -7,6 +7,9 @@
   batch that needs more than half is settled later than before, or not at all if those tries use up
   the rest. And a question that needs more than a sixteenth alone can still be told `time_limit`
   beside a slow one.
+- **What if there isn't time for even one try each?** A try in a story of 10,000 scenes takes some
+  tens of milliseconds, so only a hundred or two fit in the default time. They go in the order asked,
+  and the rest are told `time_limit`, however cheap.
 
 ## Rules that must always hold
 1. If I'm shown an example, its choices really play from the start to the moment that I asked about.
