@@ -1,16 +1,5 @@
 # Notes
 
-## Open questions
-- **How much time may a slow shared search keep?** Until it ends, nobody knows whether it will, so
-  "small batches behave as today" and "cheap questions get their own try" compete for the same time.
-  It runs for half of `--max-time`, and is then paused for tries of up to a sixteenth each. So a
-  batch that needs more than half is settled later than before, or not at all if those tries use up
-  the rest. And a question that needs more than a sixteenth alone can still be told `time_limit`
-  beside a slow one.
-- **What if there isn't time for even one try each?** A try in a story of 10,000 scenes takes some
-  tens of milliseconds, so only a hundred or two fit in the default time. They go in the order asked,
-  and the rest are told `time_limit`, however cheap.
-
 ## Rules that must always hold
 1. If I'm shown an example, its choices really play from the start to the moment that I asked about.
 2. If I'm told that a moment is unreachable, no reader can get there, whatever they choose.
@@ -21,20 +10,40 @@
 5. While I stay connected, each of my questions gets exactly one answer, however often it's tried,
    and nobody else gets it.
 6. An edit that was confirmed is never lost, in a crash or to a writer who hadn't seen it.
-7. If I'm told `state_limit` or `memory_limit`, asking that question alone wouldn't have helped.
+7. If I'm told `state_limit` or `memory_limit`, asking that question alone wouldn't have helped. That
+   goes for a report too, wherever I could have asked the same thing as a question.
 8. A line that's skipped, or refused with its `id`, costs me none of my other replies.
+9. All that a report says is true of the revision that it names, and it's labeled stale if the story
+   has been edited since.
+10. A report hides nothing. Every dead scene, dead choice and scene where a reader can be stuck or
+    trapped is in its list, or under `unknown`.
+11. A check gets exactly one reply, changes nothing, and never costs a question its answer.
 
 ## Other rules
 - There are no accounts. Anyone who can connect can read and edit the story.
-- A search begins 50 ms after a question arrives, and takes all that are waiting. A question that
+- A search begins 50 ms after a question or a check arrives, and takes all that are waiting. One that
   arrives during a search waits for the next one.
+- Checks that wait together share a search of their own, with one `--max-time` for all its work.
+  Questions that wait with them are answered first, and anything that arrives after those have begun
+  waits for the checks.
 - Tries go in turns, the shortest first. A question's first is 1/65,536 of `--max-time`, or longer in
   a large story, and each later one four times as long. The last question left gets all the time that
   remains, and so does one that's asked alone.
 - The tries begin when the shared search hits a limit, or at half time. Then it's only paused, and
   goes on after the tries of up to a sixteenth of `--max-time`, unless one of them needs its room.
+- So a batch that needs more than half of `--max-time` waits for those tries, and isn't settled if
+  they use up the rest. A question that needs more than a sixteenth alone can be told `time_limit`
+  beside a slow one.
+- If there isn't time for even one try each, they go in the order asked, and the rest are told
+  `time_limit`, however cheap. In a story of 10,000 scenes, a hundred or two fit in the default time.
+- In a check, hard parts of a story don't use up the time before easy parts are tried.
+- Whatever the limits, these are never under a report's `unknown`: a choice with no condition; being
+  stuck in an ending, or in a scene that has such a choice; and being trapped in a scene that leads
+  to no loop of scenes, or that leads to an ending by such choices alone.
+- A report's playthroughs total at most 10,000 choices. Going through `stuck` and then `trapped`, an
+  entry leaves out its own if that wouldn't fit.
 - If the server runs out of memory just compiling a batch, its questions are told `internal_error`.
-- An answer's revision has every edit that was confirmed before the question was asked.
+- An answer's or a report's revision has every edit that was confirmed before it was requested.
 - An edit doesn't restart open questions. Their answers are about the revision that their search
   began with, and are labeled stale.
 - A question may be called unreachable once its own exploration is complete, while others go on.
@@ -52,7 +61,8 @@
   `and`, `or` or `not`. One choice can't both set a variable and add to it.
 - A story may have 10,000 scenes, 1,000 variables and 8,000,000 bytes of JSON, as `read` writes it.
   A scene may have 256 choices, a name or a tag 200 bytes, and a label or a condition 1,000 bytes.
-- A connection may have 4,096 questions open, and the server 8,192 waiting for a search.
+- A connection may have 4,096 questions open, and the server 8,192 waiting for a search. A check
+  counts as one question.
 - A field that the protocol doesn't have is refused, and so is one that's given twice. The message
   says that a field was repeated, unless that's nested over 10,000 levels deep. A line that's over
   8 MiB, or that isn't a JSON object with exactly one integer `id`, also closes the connection.
