@@ -68,6 +68,12 @@ pub const scores = `{"variables":[`
   + `"scenes":[{"name":"start","choices":[`
   + `{"add":{"a":1},"to":"start"},{"add":{"b":1},"to":"start"},{"add":{"c":1},"to":"start"}]}]}`
 
+// A reader who doesn't take the key goes back and forth between the hall and the garden for ever.
+pub const key_story = `{"variables":[{"name":"key"}],"scenes":[`
+  + `{"name":"start","choices":[{"set":{"key":1},"to":"hall"},{"to":"hall"}]},`
+  + `{"name":"hall","choices":[{"to":"garden"},{"when":"key","to":"end"}]},`
+  + `{"name":"garden","choices":[{"to":"hall"}]},{"name":"end"}]}`
+
 // A line of scenes from start to end. In the scene numbered n, the reader chooses whether to set
 // the flag `fn`.
 pub fn corridor(length: Size) -> Text {

@@ -1,7 +1,6 @@
 // Works out, for each scene, which questions and which variables still matter once a reader is
 // there. It looks only at where the choices lead, as if every condition could hold.
 import bitset { BitSet }
-import graph { Graph }
 import ./story { Question, Story }
 
 pub data Outlook {
@@ -93,9 +92,7 @@ fn live_variables<E>(
 fn spread_backward<E>(explored: Story, derive: fn(Size, [BitSet]) -> BitSet fails E) -> List<BitSet>
     fails E {
   count = explored.scenes.size
-  links = Graph.of(explored.scenes, (edges, scene) => {
-    for choice in scene.choices { edges.add(choice.to) }
-  })
+  links = explored.links()
 
   // Where scenes lead back to earlier ones, `inward` gathers what they all find at the first of
   // them, and `outward` hands it on to the rest. Either alone would need a sweep for each step.

@@ -1,5 +1,6 @@
 // One revision of the story, ready to be played. Scenes and variables are numbered.
 import bitset { BitSet }
+import graph { Graph }
 import ./condition { Condition, Value }
 import ./meaning
 
@@ -27,6 +28,16 @@ pub data Story {
 // Can a reader be at one of `targets` while `when` holds, without ever having been at one of
 // `barriers`?
 pub data Question { targets: BitSet, when: Condition, barriers: BitSet }
+
+// Which scenes lead to which, with an edge for each choice.
+pub fn Story.links(self) -> Graph {
+  Graph.of(@scenes, (edges, scene) => {
+    for choice in scene.choices { edges.add(choice.to) }
+  })
+}
+
+// Whether it has a choice with no condition.
+pub fn Scene.always_has_choice(self) -> Bool { @choices.any(choice => choice.when is :always) }
 
 fn Change.applied_to(self, value: Value) -> Value {
   match self {

@@ -1,0 +1,43 @@
+// What a check has to settle. A suspect is something that may belong in one of a report's lists.
+import json { Json }
+import ./condition { Condition, Value }
+import ./prospect { Prospect }
+import ./story { ChoiceNumber, Question, Story }
+import ./verdict { Cause }
+
+pub type ListName = dead_scenes | dead_choices | stuck | trapped
+
+pub ListName is Json
+
+// `choice` is 0 unless the list is `dead_choices`.
+pub data Suspect { list: ListName, scene: Size, choice: Size = 0 }
+
+// The least and the greatest value that a reader can have in some scene.
+pub data Range { variable: Size, least: Value, greatest: Value }
+
+pub type Ruling =
+  | cleared                       // It doesn't belong in its list.
+  | dead(List<Range>)             // A choice has a range for each variable in its condition.
+  | happens(List<ChoiceNumber>?)  // These choices leave a reader stuck or trapped, if not too many.
+  | unknown(Cause)
+
+// Lists them in a report's order, leaving out what's ruled out without playing the story.
+pub fn all(explored: Story, prospects: [Prospect]) -> List<Suspect> {
+  var suspects = List<Suspect>()
+  for scene, here in explored.scenes {
+    if scene != story.start { suspects.push(Suspect { list: :dead_scenes, scene }) }
+    for choice in 0..here.choices.size {
+      if here.choices[choice].when is not :always {
+        suspects.push(Suspect { list: :dead_choices, scene, choice })
+      }
+    }
+
+    if not here.choices.is_empty() and not here.always_has_choice() {
+      suspects.push(Suspect { list: :stuck, scene })
+    }
+
+    if prospects[scene] is not :safe(_) { suspects.push(Suspect { list: :trapped, scene }) }
+  }
+
+  suspects.sorted_by(suspect => (Int(suspect.list), explored.scenes[suspect.scene].name[..]))
+}
