@@ -1,7 +1,7 @@
 // Works out, for each scene, which questions and which variables still matter once a reader is
 // there. It looks only at where the choices lead, as if every condition could hold.
 import bitset { BitSet }
-import ./story { Question, Story }
+import ./story { Choice, Question, Story }
 
 pub data Outlook {
   asked_here: List<Size>,  // the questions that a reader in this scene may be an example for
@@ -74,12 +74,7 @@ fn live_variables<E>(
     for number in asked[scene] { questions[number].when.add_variables_to(edit found) }
     for choice in explored.scenes[scene].choices {
       if ahead[choice.to].is_empty() { continue }
-      var carried = copy live[choice.to]
-      for effect in choice.effects {
-        if effect.change is :set(_) { carried.remove(effect.variable) }
-      }
-
-      found.add_all(carried)
+      found.add_all(carried_back(choice, live[choice.to]))
       choice.when.add_variables_to(edit found)
     }
 
@@ -87,10 +82,22 @@ fn live_variables<E>(
   })
 }
 
+// Of the variables that are live after a choice, returns those that it doesn't set anew.
+pub fn carried_back(choice: Choice, live: BitSet) -> BitSet {
+  var carried = copy live
+  for effect in choice.effects {
+    if effect.change is :set(_) { carried.remove(effect.variable) }
+  }
+
+  carried
+}
+
 // Returns the smallest sets, one for each scene, such that each has all that `derive` finds for it.
 // `derive` may look at the sets of the scenes that its scene leads to.
-fn spread_backward<E>(explored: Story, derive: fn(Size, [BitSet]) -> BitSet fails E) -> List<BitSet>
-    fails E {
+pub fn spread_backward<E>(
+  explored: Story,
+  derive: fn(Size, [BitSet]) -> BitSet fails E,
+) -> List<BitSet> fails E {
   count = explored.scenes.size
   links = explored.links()
 

@@ -1,4 +1,5 @@
 // What a check has to settle. A suspect is something that may belong in one of a report's lists.
+import bitset { BitSet }
 import json { Json }
 import ./condition { Condition, Value }
 import ./prospect { Prospect }
@@ -40,4 +41,15 @@ pub fn all(explored: Story, prospects: [Prospect]) -> List<Suspect> {
   }
 
   suspects.sorted_by(suspect => (Int(suspect.list), explored.scenes[suspect.scene].name[..]))
+}
+
+// Adds the variables that have to be known in its scene. Being trapped depends on later scenes too,
+// so that's left to the caller.
+pub fn Suspect.add_variables_to(self, explored: Story, edit variables: BitSet) {
+  choices = explored.scenes[@scene].choices
+  match @list {
+    :dead_scenes | :trapped => {}
+    :dead_choices => choices[@choice].when.add_variables_to(edit variables)
+    :stuck => for choice in choices { choice.when.add_variables_to(edit variables) }
+  }
 }

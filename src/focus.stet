@@ -1,0 +1,57 @@
+// Works out, for each scene, which choices a survey has to follow and which variables it has to
+// keep, to settle some suspects.
+import bitset { BitSet }
+import ./outlook
+import ./prospect { Prospect }
+import ./story { Story }
+import ./suspect { Suspect }
+
+pub data Focus {
+  is_ahead: Bool,    // One of the suspects is in this scene or a later one.
+  is_watched: Bool,  // Whether a reader is trapped may depend on what's on offer here.
+  live: List<Size>,  // the variables whose values here may decide one of the suspects
+}
+
+// Whether a choice that leads from this scene to the next one matters.
+pub fn Focus.follows(self, next: Focus) -> Bool {
+  next.is_ahead or (@is_watched and next.is_watched)
+}
+
+pub fn for_each_scene(explored: Story, prospects: [Prospect], suspects: [Suspect]) -> List<Focus> {
+  count = explored.scenes.size
+  links = explored.links()
+  var is_suspected = List.filled(count, false), may_trap = List<Int>()
+  var needed = List.filled(count, BitSet.new())
+  for suspect in suspects {
+    is_suspected[suspect.scene] = true
+    suspect.add_variables_to(explored, edit needed[suspect.scene])
+    if suspect.list is :trapped and prospects[suspect.scene] is :mixed {
+      may_trap.push(suspect.scene)
+    }
+  }
+
+  is_ahead = links.ancestors(is_suspected)
+  is_watched = links.reached_along(may_trap, (_, to) => prospects[to] is :mixed)
+  var focuses = List.filled_by(count, scene => Focus {
+    is_ahead: is_ahead[scene],
+    is_watched: is_watched[scene],
+    live: [],
+  })
+
+  live = outlook.spread_backward(explored, (scene, later) => {
+    var found = copy needed[scene]
+    for choice in explored.scenes[scene].choices {
+      is_followed = focuses[scene].follows(focuses[choice.to])
+      if is_followed {
+        found.add_all(outlook.carried_back(choice, later[choice.to]))
+      }
+
+      if is_followed or is_watched[scene] { choice.when.add_variables_to(edit found) }
+    }
+
+    found
+  })
+
+  for scene in 0..count { focuses[scene].live = live[scene].list() }
+  focuses
+}
