@@ -68,6 +68,14 @@ pub const scores = `{"variables":[`
   + `"scenes":[{"name":"start","choices":[`
   + `{"add":{"a":1},"to":"start"},{"add":{"b":1},"to":"start"},{"add":{"c":1},"to":"start"}]}]}`
 
+// The same, with a door to the end that opens only when all three are full. Nothing leads to
+// `lost`.
+pub const door_story = scores.replace(
+  `"to":"start"}]}]}`,
+  `"to":"start"},{"when":"a == 3000 and b == 3000 and c == 3000","to":"end"}]},`
+    + `{"name":"end"},{"name":"lost"}]}`,
+)
+
 // A reader who doesn't take the key goes back and forth between the hall and the garden for ever.
 pub const key_story = `{"variables":[{"name":"key"}],"scenes":[`
   + `{"name":"start","choices":[{"set":{"key":1},"to":"hall"},{"to":"hall"}]},`

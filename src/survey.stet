@@ -1,0 +1,105 @@
+// Explores a story's states for a check. Unlike a search, it keeps the choices that link them,
+// since whether a reader is trapped depends on all that can still happen.
+import ./condition { Value }
+import ./focus { Focus }
+import ./prospect { Prospect }
+import ./search { State }
+import ./story { ChoiceNumber, Story }
+import ./verdict { Cause, Limits }
+
+// A state, by its position among those of its scene.
+pub data Spot { scene: u32, at: u32 }
+
+data Link { choice: ChoiceNumber, to: Spot }
+
+// A reader has a way out if no choice is on offer, or if one leads to a safe scene.
+data Exits { links: List<Link>, has_way_out: Bool }
+
+pub type Survey {
+  explored: read Story,
+  prospects: [Prospect],
+  focuses: [Focus],
+
+  // For each scene, the values of its live variables. These are explored in the order that they
+  // were found, and those that have been explored have their exits.
+  pub readonly states: List<Set<List<Value>>>,
+  exits: List<List<Exits>>,
+
+  state_count: Int = 0,
+  memory: Int = 0,  // an estimate, in bytes
+
+  // As in a search, the next turn goes to the scene that has had the fewest.
+  turns: Heap<(Size, Size)> = Heap(),  // each waiting scene's count of turns, and its number
+}
+
+pub fn Survey.new(explored: Story, prospects: [Prospect], focuses: [Focus]) -> Survey {
+  var survey = Survey {
+    explored,
+    prospects,
+    focuses,
+    states: List.filled(explored.scenes.size, Set()),
+    exits: List.filled(explored.scenes.size, []),
+  }
+
+  values = search.packed(focuses[story.start].live, explored.initial)
+  _ = survey.arrive(State { scene: story.start, values })
+  survey
+}
+
+// Returns the limit that it hit, or none if there's nothing left to explore.
+pub fn Survey.explore(edit self, limits: Limits, has_time: fn() -> Bool) -> Cause? {
+  while @turns.pop((a, b) => a < b) is some((_, scene)) {
+    if @state_count > limits.states { return :state_limit }
+    if @memory > limits.memory { return :memory_limit }
+    if not has_time() { return :time_limit }
+
+    exits = @follow_choices(scene)
+    @memory += 20 * exits.links.size
+    @exits[scene].push(exits)
+    if @waiting_in(scene) > 0 { @line_up(scene) }
+  }
+
+  none
+}
+
+fn Survey.waiting_in(self, scene: Size) -> Int { @states[scene].size - @exits[scene].size }
+
+fn Survey.line_up(edit self, scene: Size) {
+  @turns.push((@exits[scene].size, scene), (a, b) => a < b)
+}
+
+// Explores the next state of this scene.
+fn Survey.follow_choices(edit self, scene: Size) -> Exits {
+  kept = @states[scene].key_at(@exits[scene].size)
+  values = search.unpacked(@focuses[scene].live, kept, @explored.initial.size)
+  var links = List<Link>(), is_any_offered = false, leads_to_safety = false
+  for number, choice in @explored.scenes[scene].choices {
+    if not choice.when.holds(values) { continue }
+    is_any_offered = true
+    if @prospects[choice.to] is :safe(_) { leads_to_safety = true }
+    if not @focuses[scene].follows(@focuses[choice.to]) { continue }
+
+    to = @arrive(search.state_after(choice, values, @focuses[choice.to].live))
+    if links.last()?.to != to { links.push(Link { choice: ChoiceNumber(number), to }) }
+  }
+
+  Exits { links, has_way_out: leads_to_safety or not is_any_offered }
+}
+
+fn Survey.arrive(edit self, take state: State) -> Spot {
+  State { scene, values } = take state
+  if @states[scene].position(values) is some(at) { return Spot { scene: u32(scene), at: u32(at) } }
+
+  @state_count += 1
+  @memory += 200 + 2 * values.size
+  @states[scene].put(values)
+  if @waiting_in(scene) == 1 { @line_up(scene) }
+  Spot { scene: u32(scene), at: u32(@states[scene].size - 1) }
+}
+
+// For each scene, whether every reader who can be there is in a state that was explored.
+pub fn Survey.complete_scenes(self) -> List<Bool> {
+  has_gap =
+    List.filled_by(@states.size, scene => @waiting_in(scene) > 0 or not @focuses[scene].is_ahead)
+  @explored.links().descendants(has_gap).map(is_after_gap => not is_after_gap)
+}

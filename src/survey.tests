@@ -1,0 +1,41 @@
+import ./helpers { corridor, door_story, key_story, story_from }
+import ./suspect
+
+const roomy = Limits { states: 1_000_000 }
+
+// Surveys the story for all its suspects.
+fn surveyed<R: Owned>(
+  source: Str,
+  limits: Limits,
+  has_time: Bool,
+  look: fn(Survey, Cause?) -> R,
+) -> R {
+  explored = story_from(source)
+  prospects = prospect.for_each_scene(explored)
+  focuses = focus.for_each_scene(explored, prospects, suspect.all(explored, prospects))
+  var survey = Survey.new(explored, prospects, focuses)
+  cause = survey.explore(limits, () => has_time)
+  look(survey, cause)
+}
+
+fn stop_for(source: Str, limits: Limits, has_time: Bool = true) -> Cause? {
+  surveyed(source, limits, has_time, (_, cause) => cause)
+}
+
+test "each limit stops a survey, which may use exactly its limit of states" {
+  expect stop_for(key_story, Limits { states: 6 }) is none
+  expect stop_for(key_story, Limits { states: 5 }) == :state_limit
+  expect stop_for(key_story, Limits { ..roomy, memory: 500 }) == :memory_limit
+  expect stop_for(key_story, roomy, has_time: false) == :time_limit
+}
+
+test "flags that nothing reads don't multiply the states" {
+  expect surveyed(corridor(40), roomy, true, (survey, _) => survey.state_count) == 41
+}
+
+test "a scene is complete unless a state that's still waiting may lead to it" {
+  expect surveyed(door_story, Limits { states: 100 }, true, (survey, _) => survey.complete_scenes())
+    == [false, false, true]
+  expect surveyed(key_story, roomy, true, (survey, _) => survey.complete_scenes())
+    == [true, true, true, true]
+}
