@@ -127,7 +127,7 @@ pub fn labeled(answer: desk.Answer, latest_revision: Int) -> Answer {
   }
 }
 
-fn moves(explored: Story, choices: [ChoiceNumber]) -> List<Move> {
+pub fn moves(explored: Story, choices: [ChoiceNumber]) -> List<Move> {
   claim every source: draft.Draft {
     if translation.is_story_of(explored, source) {
       draft_meaning.is_playthrough(source, result, choices)

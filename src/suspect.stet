@@ -16,10 +16,15 @@ pub data Suspect { list: ListName, scene: Size, choice: Size = 0 }
 // The least and the greatest value that a reader can have in some scene.
 pub data Range { variable: Size, least: Value, greatest: Value }
 
+// The choices that leave a reader stuck or trapped, unless there are too many for a playthrough.
+pub type Way = List<ChoiceNumber>?
+
 pub type Ruling =
-  | cleared                       // It doesn't belong in its list.
-  | dead(List<Range>)             // A choice has a range for each variable in its condition.
-  | happens(List<ChoiceNumber>?)  // These choices leave a reader stuck or trapped, if not too many.
+  | cleared  // It doesn't belong in its list.
+  | dead_scene
+  | dead_choice(List<Range>)  // one for each variable that its condition names
+  | stuck(Way)
+  | trapped(Way)
   | unknown(Cause)
 
 // Lists them in a report's order, leaving out what's ruled out without playing the story.
