@@ -99,7 +99,7 @@ fn Evidence.check_live_variables(self, scene: Size) -> Bool {
   true
 }
 
-fn has_variables_of(live: BitSet, test: Condition) -> Bool {
+pub fn has_variables_of(live: BitSet, test: Condition) -> Bool {
   claim if result {
     every variable: Size {
       if meaning.reads(test, variable) { live.has(variable) }
@@ -119,7 +119,7 @@ fn has_variable_of(live: BitSet, operand: Operand) -> Bool {
   if operand is :variable(variable) { live.has(variable) } else { true }
 }
 
-fn is_set_by(effects: [Effect], variable: Size) -> Bool {
+pub fn is_set_by(effects: [Effect], variable: Size) -> Bool {
   claim result == overwrites(effects, variable)
 
   effects.any(effect => effect.variable == variable and effect.change is :set(_))

@@ -1,14 +1,12 @@
 // Explores a story's states for a check. Unlike a search, it keeps the choices that link them,
 // since whether a reader is trapped depends on all that can still happen.
+import ./chart { Chart, Spot, Step }
 import ./condition { Value }
 import ./focus { Focus }
 import ./prospect { Prospect }
 import ./search { State }
 import ./story { ChoiceNumber, Story }
 import ./verdict { Cause, Limits }
-
-// A state, by its position among those of its scene.
-pub data Spot { scene: u32, at: u32 }
 
 data Link { choice: ChoiceNumber, to: Spot }
 
@@ -22,7 +20,7 @@ pub type Survey {
 
   // For each scene, the values of its live variables. These are explored in the order that they
   // were found, and those that have been explored have their exits.
-  pub readonly states: List<Set<List<Value>>>,
+  states: List<Set<List<Value>>>,
   exits: List<List<Exits>>,
 
   state_count: Int = 0,
@@ -46,7 +44,7 @@ pub fn Survey.new(explored: Story, prospects: [Prospect], focuses: [Focus]) -> S
   survey
 }
 
-// Returns the limit that it hit, or none if there's nothing left to explore.
+// Returns the limit that it hit, or none if there's nothing left to explore. It can't be resumed.
 pub fn Survey.explore(edit self, limits: Limits, has_time: fn() -> Bool) -> Cause? {
   while @turns.pop((a, b) => a < b) is some((_, scene)) {
     if @state_count > limits.states { return :state_limit }
@@ -97,8 +95,42 @@ fn Survey.arrive(edit self, take state: State) -> Spot {
   Spot { scene: u32(scene), at: u32(@states[scene].size - 1) }
 }
 
+// ## Charting what was explored
+
+pub fn Survey.chart(self) -> Chart {
+  Chart {
+    explored: @explored,
+    prospects: @prospects,
+    focuses: @focuses,
+    states: @states,
+    steps: @shortest_steps(),
+    is_complete: @complete_scenes(),
+  }
+}
+
+fn Survey.is_explored(self, spot: Spot) -> Bool { spot.at < @exits[spot.scene].size }
+
+// The turns may have taken a long way to a state, and a report has little room for playthroughs.
+fn Survey.shortest_steps(self) -> List<List<Step>> {
+  first = Spot { scene: u32(story.start), at: 0 }
+  no_step = Step { from: first, choice: 0, length: 0 }
+  var steps = @exits.map(explored => List.filled(explored.size, no_step)), line = Deque<Spot>()
+  if @is_explored(first) { line.push_back(first) }
+  while line.pop_front() is some(from) {
+    length = steps[from.scene][from.at].length + 1
+    for link in @exits[from.scene][from.at].links {
+      to = link.to
+      if to == first or not @is_explored(to) or steps[to.scene][to.at].length > 0 { continue }
+      steps[to.scene][to.at] = Step { from, choice: link.choice, length }
+      line.push_back(to)
+    }
+  }
+
+  steps
+}
+
 // For each scene, whether every reader who can be there is in a state that was explored.
-pub fn Survey.complete_scenes(self) -> List<Bool> {
+fn Survey.complete_scenes(self) -> List<Bool> {
   has_gap =
     List.filled_by(@states.size, scene => @waiting_in(scene) > 0 or not @focuses[scene].is_ahead)
   @explored.links().descendants(has_gap).map(is_after_gap => not is_after_gap)

@@ -39,3 +39,14 @@ test "a scene is complete unless a state that's still waiting may lead to it" {
   expect surveyed(key_story, roomy, true, (survey, _) => survey.complete_scenes())
     == [true, true, true, true]
 }
+
+test "a state is charted by its shortest way, though a longer one found it first" {
+  // The count is 1 in `middle` only on the fourth turn there, and by then the detour has led to it.
+  source = `{"variables":[{"name":"n","max":9}],"scenes":[{"name":"start","choices":[`
+    + `{"set":{"n":5},"to":"middle"},{"set":{"n":6},"to":"middle"},{"set":{"n":7},"to":"middle"},`
+    + `{"set":{"n":1},"to":"middle"},{"to":"detour"}]},`
+    + `{"name":"middle","choices":[{"when":"n == 1","to":"end"}]},`
+    + `{"name":"detour","choices":[{"to":"further"}]},{"name":"further","choices":[{"to":"end"}]},`
+    + `{"name":"end"}]}`
+  expect surveyed(source, roomy, true, (survey, _) => survey.chart().way_to(4, 0)) == [3, 0]
+}
