@@ -1,11 +1,14 @@
 // Compares verdicts on random stories with a plain model. The model has its own conditions and
 // effects, merges nothing, and searches again for each question.
+import graph
 import random { Rng }
 import ./compile { InvalidQuestion }
 import ./draft { Draft }
 import ./helpers
 import ./protocol { Move }
+import ./report { DeadChoice, Mishap, Report }
 import ./story { Story }
+import ./suspect { ListName }
 import ./verdict { Finding, Limits }
 
 // Variables, scenes and tags are numbers here. Readers begin at scene 0.
@@ -127,6 +130,143 @@ pub fn Plot.plays_through(self, query: Query, choices: [u8]) -> Bool {
   }
 
   @is_example(reader, query)
+}
+
+// ## The model of a check
+
+fn Plot.next_readers(self, reader: Reader) -> List<Reader> {
+  offered = @rooms[reader.room].links.filter(link => reader.is_allowed(link.guard))
+  offered.map(link => @follow(reader, link))
+}
+
+// Whether the reader can come to one who passes the test, or is one.
+fn Plot.can_become(self, first: Reader, passes: fn(Reader) -> Bool) -> Bool {
+  var seen = Set<Reader>(), to_do: List<Reader> = [first]
+  while to_do.pop() is some(reader) {
+    if not seen.add(reader) { continue }
+    if passes(reader) { return true }
+    to_do.append(@next_readers(reader))
+  }
+
+  false
+}
+
+fn Plot.is_at_ending(self, reader: Reader) -> Bool { @rooms[reader.room].links.is_empty() }
+
+fn Plot.is_stuck(self, reader: Reader) -> Bool {
+  not @is_at_ending(reader) and @next_readers(reader).is_empty()
+}
+
+fn Plot.is_trapped(self, reader: Reader) -> Bool {
+  not @can_become(reader, later => @is_at_ending(later) or @is_stuck(later))
+}
+
+fn Guard.scores_named(self) -> List<Int> {
+  match self {
+    :is_on(term) => if term is :score(score) { [score] } else { [] }
+    :test(left, _, right) => Guard.is_on(left).scores_named() + Guard.is_on(right).scores_named()
+    :opposite(inner) => inner.scores_named()
+    :all_of(parts) | :one_of(parts) => parts.flat_map(part => part.scores_named())
+  }
+}
+
+// The report that has everything, apart from playthroughs.
+fn Plot.full_report(self) -> Report {
+  var everyone = List<Reader>(), lists = Report {}
+  _ = @can_become(@new_reader(), reader => {
+    everyone.push(reader)
+    false
+  })
+
+  for room in List.filled_by(@rooms.size, room => room).sorted_by(room => name_of(room)) {
+    scene = name_of(room)
+    readers = everyone.filter(reader => reader.room == room)
+    if readers.is_empty() {
+      lists.dead_scenes.push(scene)
+      continue
+    }
+
+    for choice, link in @rooms[room].links {
+      if readers.any(reader => reader.is_allowed(link.guard)) { continue }
+      ranges = Map.of(link.guard?.scores_named() else [], score => {
+        values = readers.map(reader => i16(reader.values[score])).sorted()
+        (score_names[score], (values[0], values[values.size - 1]))
+      })
+
+      lists.dead_choices.push(DeadChoice { scene, choice, label: link.label, ranges })
+    }
+
+    if readers.any(reader => @is_stuck(reader)) { lists.stuck.push(Mishap { scene }) }
+    if readers.any(reader => @is_trapped(reader)) { lists.trapped.push(Mishap { scene }) }
+  }
+
+  lists
+}
+
+// The report has just the true entries, in order, apart from those that it says are unknown.
+pub fn Plot.expect_true(self, lists: Report) {
+  var wanted = @full_report()
+  for entry in lists.unknown {
+    room = List.filled_by(@rooms.size, room => name_of(room)).find(entry.scene)
+    expect @may_be_unknown(entry.list, room else panic("it names a scene"), entry.choice)
+    match entry.list {
+      :dead_scenes => wanted.dead_scenes.retain(scene => scene != entry.scene)
+      :dead_choices =>
+        wanted.dead_choices.retain(dead => dead.scene != entry.scene or dead.choice != entry.choice)
+      :stuck => wanted.stuck.retain(mishap => mishap.scene != entry.scene)
+      :trapped => wanted.trapped.retain(mishap => mishap.scene != entry.scene)
+    }
+
+    // Nothing else can be wrong with a scene that's known to be dead.
+    expect not lists.dead_scenes.has(entry.scene)
+  }
+
+  expect lists.dead_scenes == wanted.dead_scenes and lists.dead_choices == wanted.dead_choices
+  expect lists.stuck.map(mishap => Mishap { scene: mishap.scene }) == wanted.stuck
+  expect lists.trapped.map(mishap => Mishap { scene: mishap.scene }) == wanted.trapped
+  for mishap in lists.stuck { @expect_to_end(mishap, reader => @is_stuck(reader)) }
+  for mishap in lists.trapped { @expect_to_end(mishap, reader => @is_trapped(reader)) }
+
+  order = lists.unknown.map(entry => (Int(entry.list), entry.scene, entry.choice else 0))
+  expect order.is_sorted() and Set.of(order).size == order.size
+}
+
+// These stories are small, so every playthrough fits.
+fn Plot.expect_to_end(self, mishap: Mishap, passes: fn(Reader) -> Bool) {
+  moves = mishap.playthrough else panic("the playthrough was left out")
+  expect moves == @moves(moves.map(move => move.choice))
+  var reader = @new_reader()
+  for move in moves {
+    link = @rooms[reader.room].links[move.choice]
+    expect reader.is_allowed(link.guard)
+    reader = @follow(reader, link)
+  }
+
+  expect name_of(reader.room) == mishap.scene and passes(reader)
+}
+
+// Some things have to be settled whatever the limits.
+fn Plot.may_be_unknown(self, list: ListName, room: Int, choice: Size?) -> Bool {
+  if (choice is not none) != (list is :dead_choices) { return false }
+  links = @rooms[room].links
+  match list {
+    :dead_scenes => true
+    :dead_choices => links[choice else return false].guard is not none
+    :stuck => not links.is_empty() and links.all(link => link.guard is not none)
+    :trapped => {
+      onward = @rooms_after([room], _ => true)
+      has_loop = onward.any(
+        other => @rooms_after(@rooms[other].links.map(link => link.to), _ => true).has(other)
+      )
+      sure = @rooms_after([room], link => link.guard is none)
+      has_loop and not sure.any(other => @rooms[other].links.is_empty())
+    }
+  }
+}
+
+// These rooms, and all that they lead to by links that pass the test.
+fn Plot.rooms_after(self, first: [Int], passes: fn(Link) -> Bool) -> Set<Int> {
+  graph.reachable(first, room => @rooms[room].links.filter(passes).map(link => link.to))
 }
 
 // ## Random stories

@@ -1,0 +1,99 @@
+// Rules on suspects from a chart. One state is enough to show that something can happen, but only a
+// complete scene shows that it can't.
+import bitset { BitSet }
+import ./audit { has_variables_of }
+import ./chart { Chart }
+import ./suspect { Range, Ruling, Suspect, Way }
+
+// What the states of one scene have between them.
+data Tally {
+  is_decided: List<Bool>,  // For each choice, whether its condition reads only live variables,
+  is_offered: List<Bool>,  // and if so, whether it holds in any of the states.
+  ranges: List<Range>,     // of the live variables
+}
+
+// Returns none for each suspect that the chart doesn't settle. A way may have `max_length` choices.
+pub fn for_each(found: Chart, suspects: [Suspect], max_length: Size) -> List<Ruling?> {
+  if not found.is_sound() { panic("a survey's chart is wrong") }
+  tallies = List.filled_by(found.steps.size, scene => tally_of(found, scene))
+  suspects.map(suspect => {
+    scene = suspect.scene
+    tally = tallies[scene] else return on_empty_scene(found, suspect)
+    match suspect.list {
+      :dead_scenes => :cleared
+      :dead_choices => on_choice(found, suspect, tally)
+      :stuck => on_stuck(found, scene, tally, max_length)
+      :trapped => none
+    }
+  })
+}
+
+// Returns none if the scene has no states.
+fn tally_of(found: Chart, scene: Size) -> Tally? {
+  if found.steps[scene].is_empty() { return none }
+  choices = found.explored.scenes[scene].choices
+  live = found.focuses[scene].live
+  first = found.reader(scene, 0)
+  var is_offered = List.filled(choices.size, false)
+  var ranges =
+    live.map(variable => Range { variable, least: first[variable], greatest: first[variable] })
+
+  for at in 0..found.steps[scene].size {
+    values = found.reader(scene, at)
+    for number, choice in choices {
+      if not is_offered[number] and choice.when.holds(values) { is_offered[number] = true }
+    }
+
+    for edit range in ranges {
+      range.least = min(range.least, values[range.variable])
+      range.greatest = max(range.greatest, values[range.variable])
+    }
+  }
+
+  live_set = BitSet.of(live)
+  is_decided = choices.map(choice => has_variables_of(live_set, choice.when))
+  Tally { is_decided, is_offered, ranges }
+}
+
+fn on_empty_scene(found: Chart, suspect: Suspect) -> Ruling? {
+  if not found.is_complete[suspect.scene] { return none }
+  if suspect.list is :dead_scenes { :dead_scene } else { :cleared }
+}
+
+fn on_choice(found: Chart, suspect: Suspect, tally: Tally) -> Ruling? {
+  if not tally.is_decided[suspect.choice] { return none }
+  if tally.is_offered[suspect.choice] { return :cleared }
+  if not found.is_complete[suspect.scene] { return none }
+
+  var named = BitSet.new()
+  found.explored.scenes[suspect.scene].choices[suspect.choice].when.add_variables_to(edit named)
+  :dead_choice(tally.ranges.filter(range => named.has(range.variable)))
+}
+
+fn on_stuck(found: Chart, scene: Size, tally: Tally, max_length: Size) -> Ruling? {
+  choices = found.explored.scenes[scene].choices
+  if choices.is_empty() or tally.is_decided.has(false) { return none }
+  stuck_at = nearest(found, scene, at => {
+    values = found.reader(scene, at)
+    not choices.any(choice => choice.when.holds(values))
+  })
+
+  if stuck_at is some(at) { return :stuck(way_to(found, scene, at, max_length)) }
+  if found.is_complete[scene] { :cleared } else { none }
+}
+
+// Of the scene's states that pass the test, returns the one that has the shortest way.
+fn nearest(found: Chart, scene: Size, passes: fn(Size) -> Bool) -> Size? {
+  steps = found.steps[scene]
+  var best: Size? = none
+  for at in 0..steps.size {
+    if best is some(other) and steps[other].length <= steps[at].length { continue }
+    if passes(at) { best = at }
+  }
+
+  best
+}
+
+fn way_to(found: Chart, scene: Size, at: Size, max_length: Size) -> Way {
+  if found.steps[scene][at].length <= max_length { found.way_to(scene, at) } else { none }
+}
