@@ -15,6 +15,12 @@ pub data Spot { scene: u32, at: u32 }
 // there's none, and `length` is 0.
 pub data Step { from: Spot, choice: ChoiceNumber, length: Size }
 
+// What can become of the readers in a state.
+pub type Fate =
+  | escapes(Size)  // They can get out, by way of states that have lower numbers.
+  | trapped
+  | unsettled
+
 // Each list has an item for each scene. A state counts only if it has a step.
 pub data Chart {
   explored: read Story,
@@ -22,10 +28,12 @@ pub data Chart {
   focuses: [Focus],
   states: [Set<List<Value>>],  // the values of the scene's live variables
   steps: List<List<Step>>,
+  fates: List<List<Fate>>,
   is_complete: List<Bool>,  // Every reader who can be there is in one of those states.
 }
 
-// Whether a reader can be in each state, and no reader is missing from a complete scene.
+// Whether a reader can be in each state and has its fate, and no reader is missing from a complete
+// scene.
 pub fn Chart.is_sound(self) -> Bool {
   for scene in 0..@explored.scenes.size {
     if not @check_focus(scene) { return false }
@@ -34,7 +42,7 @@ pub fn Chart.is_sound(self) -> Bool {
   if @is_complete[story.start] and @find(story.start, @first_values()) is none { return false }
   for scene in 0..@explored.scenes.size {
     for at in 0..@steps[scene].size {
-      if not @check_step(scene, at) { return false }
+      if not @check_step(scene, at) or not @check_fate(scene, at) { return false }
       if @is_complete[scene] and not @check_closed(scene, at) { return false }
     }
   }
@@ -67,18 +75,19 @@ fn Chart.find(self, scene: Size, kept: [Value]) -> Size? {
   if at < @steps[scene].size { at } else { none }
 }
 
-// The live variables decide each choice that's followed, and every way into a complete scene is
-// followed from another.
+// The live variables decide each choice that's followed or watched, and every way into a complete
+// scene is followed from another.
 fn Chart.check_focus(self, scene: Size) -> Bool {
   live = BitSet.of(@focuses[scene].live)
   for choice in @explored.scenes[scene].choices {
     is_followed = @follows(scene, choice)
     if @is_complete[choice.to] and not (is_followed and @is_complete[scene]) { return false }
-    if not is_followed { continue }
+    if not is_followed and not @focuses[scene].is_watched { continue }
     if not has_variables_of(live, choice.when) { return false }
-    if not @focuses[choice.to].live.all(
-      variable => live.has(variable) or is_set_by(choice.effects, variable)
-    ) {
+    if is_followed
+        and not @focuses[choice.to].live.all(
+          variable => live.has(variable) or is_set_by(choice.effects, variable)
+        ) {
       return false
     }
   }
@@ -111,6 +120,41 @@ fn Chart.check_closed(self, scene: Size, at: Size) -> Bool {
   }
 
   true
+}
+
+// A reader escapes if no choice is on offer, or by one that leads nearer to that. A trapped one has
+// some choice, and each leaves them trapped.
+fn Chart.check_fate(self, scene: Size, at: Size) -> Bool {
+  fate = @fates[scene][at]
+  if fate is :unsettled { return true }
+  if not @focuses[scene].is_watched { return false }
+
+  values = @reader(scene, at)
+  var is_any_offered = false
+  for choice in @explored.scenes[scene].choices {
+    if not choice.when.holds(values) { continue }
+    is_any_offered = true
+    next = @fate_after(scene, choice, values)
+    if fate is :escapes(distance) {
+      if next is :escapes(nearer) and nearer < distance { return true }
+    } else if next is not :trapped {
+      return false
+    }
+  }
+
+  is_any_offered == (fate is :trapped)
+}
+
+fn Chart.fate_after(self, scene: Size, choice: Choice, values: [Value]) -> Fate {
+  match @prospects[choice.to] {
+    :safe(_) => :escapes(0)
+    :doomed => :trapped
+    :mixed => {
+      if not @follows(scene, choice) { return :unsettled }
+      at = @find(choice.to, @values_after(choice, values)) else return :unsettled
+      @fates[choice.to][at]
+    }
+  }
 }
 
 // The choices that lead to a state.

@@ -58,3 +58,16 @@ test "a state doesn't pass unless its step leads to it" {
     },
   )
 }
+
+test "a wrong fate doesn't pass" {
+  scene = each(hall, garden)
+  expect not passes(_ => {}, found => found.fates[scene][0] = :trapped)
+  expect not passes(_ => {}, found => found.fates[scene][1] = :escapes(9))
+
+  // Going round the loop is no escape, and the door is a way out.
+  expect not passes(
+    _ => {},
+    found => for both in [hall, garden] { found.fates[both][1] = :escapes(9) },
+  )
+  expect not passes(_ => {}, found => for edit fates in found.fates[..3] { fates.fill(:trapped) })
+}

@@ -23,7 +23,7 @@ pub fn for_each(found: Chart, suspects: [Suspect], max_length: Size) -> List<Rul
       :dead_scenes => :cleared
       :dead_choices => on_choice(found, suspect, tally)
       :stuck => on_stuck(found, scene, tally, max_length)
-      :trapped => none
+      :trapped => on_trapped(found, scene, max_length)
     }
   })
 }
@@ -80,6 +80,14 @@ fn on_stuck(found: Chart, scene: Size, tally: Tally, max_length: Size) -> Ruling
 
   if stuck_at is some(at) { return :stuck(way_to(found, scene, at, max_length)) }
   if found.is_complete[scene] { :cleared } else { none }
+}
+
+fn on_trapped(found: Chart, scene: Size, max_length: Size) -> Ruling? {
+  fates = found.fates[scene]
+  trapped_at =
+    nearest(found, scene, at => found.prospects[scene] is :doomed or fates[at] is :trapped)
+  if trapped_at is some(at) { return :trapped(way_to(found, scene, at, max_length)) }
+  if found.is_complete[scene] and fates.all(fate => fate is :escapes(_)) { :cleared } else { none }
 }
 
 // Of the scene's states that pass the test, returns the one that has the shortest way.

@@ -1,6 +1,7 @@
 import random
 import ./compile
 import ./focus
+import ./helpers { door_story, story_from }
 import ./model
 import ./prospect
 import ./report { Report }
@@ -34,7 +35,7 @@ test "a survey settles what it was for, and the model agrees with all that it ru
     })
 
     plot.expect_true(lists)
-    for entry in lists.unknown.filter(entry => entry.list is not :trapped) {
+    for entry in lists.unknown {
       scene = explored.scene_numbers.get(entry.scene) else panic("it names a scene")
       expect not sought.has(Suspect { list: entry.list, scene, choice: entry.choice else 0 })
     }
@@ -48,4 +49,15 @@ test "wherever a survey is stopped, the model agrees with all that it rules" (se
   for states in 0..40 {
     plot.expect_true(report_from_survey(explored, Limits { states }, _ => true))
   }
+}
+
+test "a trap is found among more states than can be explored" {
+  explored = story_from(
+    door_story.replace(
+      `"to":"end"}]},`,
+      `"to":"end"},{"to":"pit"}]},{"name":"pit","choices":[{"to":"pit"},{"when":"a > 2","to":"start"}]},`,
+    )
+  )
+  lists = report_from_survey(explored, Limits { states: 50 }, _ => true)
+  expect lists.trapped.map(mishap => (mishap.scene, mishap.playthrough?.size)) == [("pit", 1)]
 }

@@ -1,6 +1,7 @@
 // Explores a story's states for a check. Unlike a search, it keeps the choices that link them,
 // since whether a reader is trapped depends on all that can still happen.
-import ./chart { Chart, Spot, Step }
+import graph { Graph }
+import ./chart { Chart, Fate, Spot, Step }
 import ./condition { Value }
 import ./focus { Focus }
 import ./prospect { Prospect }
@@ -104,6 +105,7 @@ pub fn Survey.chart(self) -> Chart {
     focuses: @focuses,
     states: @states,
     steps: @shortest_steps(),
+    fates: @fates(),
     is_complete: @complete_scenes(),
   }
 }
@@ -127,6 +129,63 @@ fn Survey.shortest_steps(self) -> List<List<Step>> {
   }
 
   steps
+}
+
+// Only the states of watched scenes are settled. Those are trapped if they lead neither to a way
+// out, nor to a state that wasn't explored and so might have one.
+fn Survey.fates(self) -> List<List<Fate>> {
+  var spots = List<Spot>(), first_nodes = List<Size>()
+  for scene, here in @focuses {
+    first_nodes.push(spots.size)
+    if not here.is_watched { continue }
+    for at in 0..@states[scene].size { spots.push(Spot { scene: u32(scene), at: u32(at) }) }
+  }
+
+  sources = Graph
+    .of(spots, (edges, spot) => {
+      exits = @exits[spot.scene].get(spot.at) else return
+      for link in exits.links {
+        if @focuses[link.to.scene].is_watched { edges.add(first_nodes[link.to.scene] + link.to.at) }
+      }
+    })
+    .reversed()
+
+  distances = distances_from(
+    sources,
+    node => @exits[spots[node].scene].get(spots[node].at)?.has_way_out == true,
+  )
+  is_in_doubt = sources.descendants(spots.map(spot => not @is_explored(spot)))
+  var fates = @exits.map(explored => List.filled(explored.size, Fate.unsettled))
+  for node, spot in spots {
+    if distances[node] is some(distance) {
+      fates[spot.scene][spot.at] = :escapes(distance)
+    } else if not is_in_doubt[node] {
+      fates[spot.scene][spot.at] = :trapped
+    }
+  }
+
+  fates
+}
+
+// For each node, the fewest nodes on a path to it from one that passes the test, if there's a path.
+fn distances_from(links: Graph, passes: fn(Size) -> Bool) -> List<Size?> {
+  var distances = List<Size?>.filled(links.node_count, none), line = Deque<(Size, Size)>()
+  for node in 0..links.node_count {
+    if passes(node) {
+      distances[node] = 1
+      line.push_back((node, 1))
+    }
+  }
+
+  while line.pop_front() is some((node, distance)) {
+    for next in links.successors(node) {
+      if distances[next] is not none { continue }
+      distances[next] = distance + 1
+      line.push_back((next, distance + 1))
+    }
+  }
+
+  distances
 }
 
 // For each scene, whether every reader who can be there is in a state that was explored.
