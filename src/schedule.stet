@@ -37,6 +37,8 @@ const growth = 4                 // Each try may take this many times as long as
 const shortest_try = 65_536      // as a fraction of the whole time, so 150 microseconds in 10 s
 const longest_try_in_pause = 16  // likewise
 
+pub fn first_try(limits: Limits) -> Duration { max(limits.time / shortest_try, 1us) }
+
 // Whether any verdict in the outcome is true of the question that has this position.
 pub spec fn Batch.bears_out(self, position: Size, outcome: Outcome) -> Bool {
   :found(finding, explored) = outcome else return true
@@ -55,10 +57,10 @@ pub fn Batch.decide_all(self) {
   proved require @positions.size == @questions.size
   claim before Supervisor.post(position, outcome) { @bears_out(position, outcome) }
 
-  first = max(@limits.time / shortest_try, 1us)
+  first = first_try(@limits)
   var turns = List.filled_by(@questions.size, question => Turn { question, time: first })
   if turns.size > 1 {
-    turns = @isolate(() => @share(turns)) catch _ { turns }
+    turns = isolate(@limits, () => @share(turns)) catch _ { turns }
   }
 
   var line = Heap.of(turns.filter(turn => @is_open(turn.question)), goes_before)
@@ -70,7 +72,7 @@ pub fn Batch.decide_all(self) {
 
     // The last one has nobody to make way for.
     time = if line.is_empty() { @limits.time } else { turn.time }
-    ending = @isolate(() => @try_alone(Turn { ..turn, time }, @limits)) catch cause {
+    ending = isolate(@limits, () => @try_alone(Turn { ..turn, time }, @limits)) catch cause {
       if @is_open(turn.question) {
         _ = Supervisor.post(@positions[turn.question], :stopped(cause))
       }
@@ -154,9 +156,7 @@ fn Batch.try_alone(self, turn: Turn, room: Limits) -> (Cause, Turn)? {
   var walk = Search.new(@explored.value, alone, outlooks, room.length)
   when_ready = time_left()
 
-  // In a large story, a short try would cost more to set up than it was given to explore.
-  var time = turn.time
-  while time < 2 * (at_first - when_ready) { time = time * growth }
+  time = worth_setting_up(turn.time, at_first - when_ready)
   reserve = max(when_ready - time, 0s)
   cause = try verdict.explore(
     edit walk,
@@ -170,6 +170,13 @@ fn Batch.try_alone(self, turn: Turn, room: Limits) -> (Cause, Turn)? {
   (cause, Turn { question, time: time * growth, states: walk.seen.size })
 }
 
+// In a large story, a short try would cost more to set up than it was given to explore.
+pub fn worth_setting_up(least: Duration, setup: Duration) -> Duration {
+  var time = least
+  while time < 2 * setup { time = time * growth }
+  time
+}
+
 fn Batch.give_up(self, turn: Turn, cause: Cause) {
   @post(Finding { question: turn.question, verdict: :unknown(cause), states: turn.states })
 }
@@ -180,15 +187,15 @@ fn Batch.post(self, finding: Finding) {
 
 fn Batch.is_open(self, question: Size) -> Bool { Supervisor.look_up(@positions[question]) is :open }
 
-fn time_left() -> Duration {
+pub fn time_left() -> Duration {
   if Supervisor.time_left() is :left(time) { time } else { 0s }
 }
 
 // ## Searches that are stopped
 
 // Fails with the reason if the runtime stops the search.
-fn Batch.isolate<R: Copy + Owned>(self, work: concurrent fn() -> R) -> R fails Cause {
-  tasks.isolated_yielding(backstop(@limits), forever, work) catch tasks.StopReport(report) {
+pub fn isolate<R: Copy + Owned>(limits: Limits, work: concurrent fn() -> R) -> R fails Cause {
+  tasks.isolated_yielding(backstop(limits), forever, work) catch tasks.StopReport(report) {
     _ = Supervisor.log_stop(report)
     fail cause_of(report.reason)
   }
