@@ -3,7 +3,15 @@ const origin = Origin { search: 1, revision: 1 }
 
 fn Trays.collect(edit self, session: SessionId) -> List<(Int, Text)> {
   var answers = List<(Int, Text)>()
-  while @take_answer(session) is some(answer) {
+  while @take_answer(session) is some(mail) {
+    answer = match mail {
+      :answer(sent) => sent
+      :checked(checked) => {
+        answers.push((checked.id, "report"))
+        continue
+      }
+    }
+
     answers.push(
       (
         answer.id,
@@ -64,10 +72,33 @@ test "only so many questions may wait" {
   expect trays.ask(edit tx, ann, 0, question) fails Refusal { code: :busy, .. }
 }
 
+test "a check counts as one of them" {
+  var trays = Trays {}, tx = Tx.for_test()
+  ann = trays.join()
+  trays.ask(edit tx, ann, 0, question)
+  for id in 1..max_waiting { trays.check(edit tx, ann, id) }
+  expect trays.ask(edit tx, ann, 0, question) fails Refusal { code: :busy, .. }
+  expect trays.check(edit tx, ann, 0) fails Refusal { code: :busy, .. }
+}
+
+test "a check that comes once the questions have begun waits for the next search" {
+  var trays = Trays {}, tx = Tx.for_test()
+  ann = trays.join()
+  trays.check(edit tx, ann, 1)
+  trays.ask(edit tx, ann, 2, question)
+  _ = trays.begin_search()
+  trays.check(edit tx, ann, 3)
+
+  trays.abandon_search(edit tx, origin, :time_limit)
+  trays.finish_checks(edit tx, origin, none)
+  expect trays.collect(ann) == [(2, "time_limit"), (1, "report")]
+  expect trays.has_questions() and not trays.has_checks()
+}
+
 // ## Against a plain list of what's owed
 
 type Editor = ann | bo | cy
-type Step = ask(Editor) | reconnect(Editor) | begin | answer(u8) | abandon
+type Step = ask(Editor) | check(Editor) | reconnect(Editor) | begin | answer(u8) | abandon | report
 
 test "whoever comes and goes, each question gets one answer, and only its asker does" (
   steps: List<Step>,
@@ -77,12 +108,17 @@ test "whoever comes and goes, each question gets one answer, and only its asker 
 
   // Each question is about a scene that's named for its id, and its answer repeats that name.
   var unanswered = List<(Size, draft.Question)>()
-  for id, step in steps + [:abandon, :begin, :abandon] {
+  for id, step in steps + [:abandon, :begin, :abandon, :report] {
     match step {
       :ask(editor) => {
         trays.ask(edit tx, sessions[Int(editor)], id, draft.Question { reach: :scene("{id}") })
         owed[Int(editor)].push(id)
       }
+      :check(editor) => {
+        trays.check(edit tx, sessions[Int(editor)], id)
+        owed[Int(editor)].push(id)
+      }
+      :report => trays.finish_checks(edit tx, origin, none)
       :reconnect(editor) => {
         trays.leave(sessions[Int(editor)])
         sessions[Int(editor)] = trays.join()
@@ -104,7 +140,13 @@ test "whoever comes and goes, each question gets one answer, and only its asker 
 
     for editor, session in sessions {
       for (answered, text) in trays.collect(session) {
-        expect text == if step is :abandon { "internal_error" } else { "{answered}" }
+        expect (step is :report) == (steps[answered] is :check(_))
+        expect text == match step {
+          :abandon => "internal_error"
+          :report => "report"
+          else => "{answered}"
+        }
+
         expect owed[editor].has(answered)
         owed[editor].retain(other => other != answered)
       }

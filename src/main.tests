@@ -6,9 +6,10 @@ import server/scenarios {
   checkpoint, close, power_loss, set_disk_fault, send_sigterm, start, wait, write_bytes,
 }
 import ./draft { Draft, Edit, Removal }
-import ./helpers { corridor, school, scores }
+import ./helpers { corridor, door_story, key_story, school, scores }
 import ./model { Plot, Query }
 import ./protocol { Move }
+import ./report { Mishap, Report }
 
 with scenarios
 
@@ -678,7 +679,7 @@ fn ask_about(plot: Plot, revision: Int, edit rng: Rng) {
   }
 }
 
-test "through edits and power failures, every answer agrees with the model" (seed: u64) {
+test "through edits and power failures, every answer and report agrees with the model" (seed: u64) {
   with_limit("--max-states", "1000000", () => {
     var rng = random.new(seed)
     var plot = model.random_plot(edit rng)
@@ -693,7 +694,177 @@ test "through edits and power failures, every answer agrees with the model" (see
 
       expect read_story("loader") == `{"type":"story","id":1,` + json.encode(current)[1..]
       ask_about(plot, current.revision, edit rng)
+      lists = lists_in(send("loader", check(1)))
+      expect lists.unknown == []
+      plot.expect_true(lists)
       plot = plot.rewritten(edit rng)
+    }
+  })
+}
+
+// ## Checks
+
+fn check(id: Int) -> Text { `{"id":` + "{id}" + `,"type":"check"}` }
+
+fn lists_in(line: Str) -> Report { json.decode<Report>(line) }
+
+fn check_story() -> Report { lists_in(send("ann", check(1))) }
+
+// Each entry as its scene and the choices of its playthrough.
+fn ways(mishaps: [Mishap]) -> List<Text> {
+  mishaps.map(mishap => {
+    moves = mishap.playthrough else panic("the playthrough was left out")
+    "{mishap.scene} {moves.map(move => Int(move.choice))}"
+  })
+}
+
+test "an empty story has nothing wrong with it, and a check has no fields" {
+  with_server(() => {
+    expect send("ann", check(1))
+      == `{"type":"report","id":1,"revision":0,"stale":false,"search":1,`
+        + `"dead_scenes":[],"dead_choices":[],"stuck":[],"trapped":[],"unknown":[]}`
+    expect send("ann", `{"id":2,"type":"check","scene":"start"}`)
+      .starts_with(`{"type":"refused","id":2,"code":"bad_request"`)
+  })
+}
+
+test "the README's story has a dead scene, a dead choice and a stuck reader" {
+  with_server(() => {
+    load(
+      `{"variables":[{"name":"ann","min":0,"max":5}],"scenes":[{"name":"start","choices":[`
+        + `{"label":"Walk her home","add":{"ann":1},"to":"start"},`
+        + `{"label":"Listen in","when":"ann >= 1","to":"hall"},`
+        + `{"label":"Go up","when":"ann >= 2","to":"roof"}]},{"name":"hall","tags":["mentions twin"]},`
+        + `{"name":"roof","tags":["reveals twin"],"choices":[`
+        + `{"label":"Duel","when":"ann < 2","to":"duel"}]},{"name":"duel"}]}`
+    )
+
+    before = read_story("ann")
+    walk = `{"scene":"start","choice":0,"label":"Walk her home","to":"start"},`
+    expect send("ann", check(4))
+      == `{"type":"report","id":4,"revision":1,"stale":false,"search":1,"dead_scenes":["duel"],`
+        + `"dead_choices":[{"scene":"roof","choice":0,"label":"Duel","ranges":{"ann":[2,5]}}],`
+        + `"stuck":[{"scene":"roof","playthrough":[`
+        + walk.repeat(2)
+        + `{"scene":"start","choice":2,"label":"Go up","to":"roof"}]}],"trapped":[],"unknown":[]}`
+    expect read_story("ann") == before
+  })
+}
+
+test "a reader without the key is trapped, until the garden has one too" {
+  with_server(() => {
+    load(key_story)
+    lists = check_story()
+    expect ways(lists.trapped) == ["garden [1, 0]", "hall [1]"]
+    expect Report { ..lists, trapped: [] } == Report {}
+
+    garden =
+      `{"name":"garden","revision":1,"choices":[{"to":"hall"},{"set":{"key":1},"to":"hall"}]}`
+    expect send("ann", request(1, "edit", `{"scenes":[` + garden + "]}")) == saved(2)
+    expect check_story() == Report {}
+  })
+}
+
+test "a reader who can get stuck isn't trapped" {
+  with_server(() => {
+    load(
+      key_story.replace(
+        `"to":"end"}]},`,
+        `"to":"end"},{"to":"cellar"}]},{"name":"cellar","choices":[{"when":"key","to":"end"}]},`,
+      )
+    )
+
+    lists = check_story()
+    expect ways(lists.stuck) == ["cellar [1, 2]"]
+    expect Report { ..lists, stuck: [] } == Report {}
+  })
+}
+
+test "a choice is dead though each half of its condition can hold, and a dead scene's aren't listed" {
+  with_server(() => {
+    day = `[{"add":{"ann":2},"to":"next"},{"add":{"bo":3},"to":"next"}]`
+    load(
+      `{"variables":[{"name":"ann","max":10},{"name":"bo","max":10}],"scenes":[`
+        + `{"name":"start","choices":`
+        + day.replace("next", "day2")
+        + `},{"name":"day2","choices":`
+        + day.replace("next", "finale")
+        + `},{"name":"finale","choices":[{"when":"ann >= 4","to":"end"},`
+        + `{"label":"Both","when":"ann >= 2 and bo >= 6","to":"both"},{"to":"end"}]},`
+        + `{"name":"both","choices":[{"when":"ann == 9","to":"after"}]},{"name":"after"},{"name":"end"}]}`
+    )
+
+    expect send("ann", check(1)).ends_with(
+      `"dead_scenes":["after","both"],"dead_choices":[`
+        + `{"scene":"finale","choice":1,"label":"Both","ranges":{"ann":[0,4],"bo":[0,6]}}],`
+        + `"stuck":[],"trapped":[],"unknown":[]}`
+    )
+  })
+}
+
+const door_lists = `"dead_scenes":["lost"],"dead_choices":[],"stuck":[],"trapped":[],"unknown":[`
+  + `{"list":"dead_scenes","scene":"end","reason":"state_limit"},`
+  + `{"list":"dead_choices","scene":"start","choice":3,"reason":"state_limit"},`
+  + `{"list":"trapped","scene":"start","reason":"state_limit"}]}`
+
+test "what a check can't settle is unknown" {
+  with_limit("--max-states", "1000", () => {
+    load(door_story)
+    expect send("ann", check(1)).ends_with(door_lists)
+  })
+}
+
+test "questions are answered first, and the checks that waited with them share the next search" {
+  with_limit("--max-states", "1000", () => {
+    load(door_story)
+    replies = send("ann", [check(1), score(2, "a == 500"), check(3)].join("\n")).lines()
+    expect replies.size == 3 and summaries(replies[0]) == ["2 search 1 reachable"]
+    expect replies[1]
+      == `{"type":"report","id":1,"revision":1,"stale":false,"search":2,` + door_lists
+    expect replies[2] == replies[1].replace(`"id":1`, `"id":3`)
+    expect summaries(send("ann", score(4, "a == 1"))) == ["4 search 3 reachable"]
+  })
+}
+
+test "writers who check at once share a search, whoever leaves, and each gets one report" {
+  with_server(() => {
+    load(school)
+    _ = write_bytes("gone", "{check(9)}\n", 10ms)
+    close("gone")
+    replies = simulate(only: [], () => tasks.map_index(3, i => send("writer-{i}", check(i))))
+    for i, reply in replies {
+      expect reply.starts_with(
+        `{"type":"report","id":` + "{i}" + `,"revision":1,"stale":false,"search":1,`
+      )
+      expect lists_in(reply).dead_scenes == ["duel"]
+    }
+  })
+}
+
+test "a check that follows an edit is about it, even if an earlier one began the search" {
+  with_server(() => {
+    load(school)
+    replies = send("ann", [check(2), close_the_roof, check(3)].join("\n")).lines()
+    expect replies.size == 3 and replies[0] == saved(2)
+    expect replies[2].contains(
+      `"id":3,"revision":2,"stale":false,"search":1,"dead_scenes":["duel","love"]`
+    )
+  })
+}
+
+test "reports that wait for a slow editor are labeled stale once the story is edited" {
+  with_server(() => {
+    load(school)
+    _ = write_bytes("slow", List.filled_by(600, id => check(id)).join("\n") + "\n", 10ms)
+    wait(1s)
+    expect send("bo", close_the_roof) == saved(2)
+
+    replies = receive("slow").lines()
+    notice = replies.find(changed(2)) else panic("no notice")
+    expect replies.size == 601 and 0 < notice < 600
+    for at, line in replies {
+      labeled = `"revision":1,"stale":` + "{at > notice}" + `,"search":1,"dead_scenes":["duel"]`
+      expect at == notice or line.contains(labeled)
     }
   })
 }

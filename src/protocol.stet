@@ -5,12 +5,13 @@ import ./desk
 import ./draft
 import ./draft_meaning
 import ./refusal { Refusal }
+import ./report { Report }
 import ./story { ChoiceNumber, Story }
 import ./translation
 
 pub const max_request_size = 8 << 20
 
-pub type Command = read | change(draft.Edit) | ask(draft.Question)
+pub type Command = read | change(draft.Edit) | ask(draft.Question) | check
 pub data Revision { revision: Int }
 
 // `choice` is a position among the choices of `scene`, and `to` is where it leads.
@@ -28,11 +29,14 @@ pub data Answer {
   states: Int? = none,
 }
 
+pub data LabeledReport { revision: Int, stale: Bool, search: Int, lists: Flat<Report> }
+
 pub type Reply =
   | story(draft.Draft)
   | saved(Revision)
   | changed(Revision)
   | answer(Answer)
+  | report(LabeledReport)
   | refused(Refusal)
 
 Command is Json {
@@ -125,6 +129,32 @@ pub fn labeled(answer: desk.Answer, latest_revision: Int) -> Answer {
       }
     }
   }
+}
+
+// The same, for a check.
+pub fn labeled_report(checked: desk.Checked, latest_revision: Int) -> Reply {
+  // A report has the search's own lists, and is never passed off as being about a later revision.
+  claim if checked.lists is some(lists) {
+    result is :report(sent)
+      and identical(sent.lists.value, lists.value)
+      and sent.revision == checked.origin.revision
+      and sent.stale == (checked.origin.revision != latest_revision)
+  } else {
+    result is :refused(_)
+  }
+
+  lists = checked.lists else return :refused(Refusal {
+    code: :busy,
+    message: "the check couldn't be run, so try again",
+  })
+
+  revision = checked.origin.revision
+  :report(LabeledReport {
+    revision,
+    stale: revision != latest_revision,
+    search: checked.origin.search,
+    lists: Flat { value: lists.value },
+  })
 }
 
 pub fn moves(explored: Story, choices: [ChoiceNumber]) -> List<Move> {

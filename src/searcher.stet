@@ -1,16 +1,19 @@
-// The background task that answers questions. It runs one search at a time, for all the questions
-// that were waiting when it began.
+// The background task that answers questions and checks. It runs one search at a time: for all the
+// questions that were waiting when it began, and then for the checks that waited with them.
 import cores
 import shared_state
 import tasks
+import ./agenda
 import ./compile { InvalidQuestion }
 import ./desk { Desk, Origin, Outcome }
 import ./draft
 import ./draft_meaning
+import ./inquiry { Inquiry }
 import ./meaning
+import ./report { Report }
 import ./schedule { Batch, Supervisor, cause_of }
 import ./state { database, State }
-import ./story { ChoiceNumber, Question }
+import ./story { ChoiceNumber, Question, Story }
 import ./translation
 import ./verdict { Cause, Limits }
 
@@ -29,9 +32,18 @@ pub fn run(limits: Limits) {
     // The story is read after the questions are taken, so it has every edit that was confirmed
     // before one of them was asked.
     asked = shared_state.change(Desk, (trays, _) => trays.begin_search())
-    snapshot = database.state()
-    origin = Origin { search: search_count, revision: snapshot.revision }
-    search_in_isolation(snapshot.draft(), asked, origin, limits)
+    if not asked.is_empty() {
+      snapshot = database.state()
+      origin = Origin { search: search_count, revision: snapshot.revision }
+      search_in_isolation(snapshot.draft(), asked, origin, limits)
+    }
+
+    if shared_state.read(Desk, trays => trays.has_checks()) {
+      if not asked.is_empty() { search_count += 1 }
+      snapshot = database.state()
+      origin = Origin { search: search_count, revision: snapshot.revision }
+      check_in_isolation(snapshot.draft(), origin, limits)
+    }
   }
 }
 
@@ -101,9 +113,7 @@ fn search(source: draft.Draft, asked: [draft.Question], limits: Limits) {
     }
   }
 
-  explored = cores.compute(() => {
-    Frozen.of(compile.story_of(source) catch _ { panic("only playable stories are saved") })
-  }) else return
+  explored = cores.compute(() => playable(source)) else return
 
   var questions = List<Question>(), positions = List<Size>()
   for position, question in asked {
@@ -132,4 +142,46 @@ fn search(source: draft.Draft, asked: [draft.Question], limits: Limits) {
   }
 
   Batch { explored, questions, positions, limits }.decide_all()
+}
+
+fn playable(source: draft.Draft) -> Frozen<Story> {
+  Frozen.of(compile.story_of(source) catch _ { panic("only playable stories are saved") })
+}
+
+// ## Checks
+
+fn check_in_isolation(source: draft.Draft, origin: Origin, limits: Limits) {
+  // Reports are filed under the revision that's explored.
+  proved require origin.revision == source.revision
+
+  // However the search ends, the checks get their replies.
+  claim desk.Trays.finish_checks called
+
+  var lists: Frozen<Report>? = none
+  with Supervisor = Round { origin, deadline: Clock.monotonic() + limits.time } {
+    lists = tasks.isolated(
+      schedule.backstop(limits),
+      count_nested: false,
+      f: () => check(source, limits),
+    ) catch tasks.StopReport(stop) {
+      _ = Supervisor.log_stop(stop)
+      tasks.isolated(() => unsearched(source, limits)) catch tasks.StopReport(again) {
+        _ = Supervisor.log_stop(again)
+        none
+      }
+    }
+  }
+
+  shared_state.change(Desk, (trays, tx) => trays.finish_checks(edit tx, origin, lists))
+}
+
+fn check(source: draft.Draft, limits: Limits) -> Frozen<Report>? {
+  var found = try cores.compute(() => Inquiry.new(playable(source), limits, :time_limit))
+  agenda.settle(edit found)
+  cores.compute(() => Frozen.of(found.report()))
+}
+
+// The report for a check whose search was lost.
+fn unsearched(source: draft.Draft, limits: Limits) -> Frozen<Report>? {
+  cores.compute(() => Frozen.of(Inquiry.new(playable(source), limits, :internal_error).report()))
 }

@@ -5,6 +5,7 @@ import ./desk { SessionId }
 import ./helpers { corridor, school, scores }
 import ./model
 import ./protocol
+import ./refusal { Refusal }
 
 with Desk = desk.new()
 
@@ -29,7 +30,8 @@ fn answers(
   search_in_isolation(helpers.draft_from(source), asked, origin, limits)
 
   var summaries = List<Text>()
-  while shared_state.change(Desk, (trays, _) => trays.take_answer(session)) is some(answer) {
+  while shared_state.change(Desk, (trays, _) => trays.take_answer(session)) is some(mail) {
+    :answer(answer) = mail else panic("nobody asked for a check")
     sent = protocol.labeled(answer, 1)
     summaries.push("{answer.id} {sent.verdict.name} {sent.reason else ""}".trim_end())
   }
@@ -227,4 +229,47 @@ test "whatever stops a try, each question gets one answer, which is right or unk
   expect found[1] == "1 reachable" or found[1].starts_with("1 unknown")
   expect found[2] == "2 unreachable" or found[2].starts_with("2 unknown")
   expect not found[1..].any(answer => answer.ends_with("state_limit"))
+}
+
+// ## Checks
+
+// Runs the search for one check, and returns its one reply.
+fn checked(session: SessionId, source: Str, limits: Limits = roomy) -> protocol.Reply {
+  shared_state.change(Desk, (trays, tx) => trays.check(edit tx, session, 1))
+  _ = shared_state.change(Desk, (trays, _) => trays.begin_search())
+  check_in_isolation(helpers.draft_from(source), Origin { search: 1, revision: 1 }, limits)
+
+  mail = shared_state.change(Desk, (trays, _) => trays.take_answer(session))
+  expect not shared_state.read(Desk, trays => trays.has_answer(session))
+  some(:checked(reply)) = mail else panic("the check got no reply")
+  protocol.labeled_report(reply, 1)
+}
+
+fn lists_in(reply: protocol.Reply) -> Report {
+  :report(sent) = reply else panic("it isn't a report")
+  sent.lists.value
+}
+
+test "a check whose search is lost reports all that it suspected as unknown" {
+  sim.allow_panics(1)
+  lists = lists_in(checked(join(), corridor(1_000), Limits { ..roomy, memory: 10_000 }))
+  expect lists.unknown.size == 1_000
+  expect lists.unknown.all(entry => entry.list is :dead_scenes and entry.reason == "internal_error")
+}
+
+test "a check that can't even list its suspects is refused, and the next one works" {
+  sim.allow_panics(2)
+  ann = join()
+  unplayable = `{"scenes":[{"name":"love"}]}`  // The store would have refused it.
+  expect checked(ann, unplayable) is :refused(Refusal { code: :busy, .. })
+  expect lists_in(checked(ann, school)).dead_scenes == ["duel"]
+}
+
+test "whatever stops a check, it gets one reply, and a report hides nothing" {
+  ann = join()
+  reply = simulate(except: [:late_request], () => checked(ann, school, Limits { states: 8 }))
+  if reply is :refused(Refusal { code: :busy, .. }) { return }
+  lists = lists_in(reply)
+  unknown = lists.unknown.filter(entry => entry.list is :dead_scenes).map(entry => entry.scene)
+  expect lists.dead_scenes == if unknown.has("duel") { [] } else { ["duel"] }
 }

@@ -32,7 +32,7 @@ fn leave(id: SessionId) { shared_state.change(Desk, (trays, _) => trays.leave(id
 type Session {
   id: SessionId,
   known_revision: Int,       // The editor has been told of every edit up to this one.
-  open_questions: Size = 0,  // those whose answers haven't been sent
+  open_questions: Size = 0,  // questions and checks whose replies haven't been sent
 }
 
 pub fn handle_connection(edit connection: listener.Connection) {
@@ -93,6 +93,13 @@ fn Session.send_news(edit self, edit connection: listener.Connection) {
         == listener.Connection.send_while_reading.calls.size + 1
   }
 
+  // So is a report.
+  claim before protocol.labeled_report(_, latest) {
+    (last saved_state.Database<State>.state returned saved and saved.value.revision == latest)
+      and saved_state.Database<State>.state.calls.size
+        == listener.Connection.send_while_reading.calls.size + 1
+  }
+
   loop {
     // The story may change while a send waits for a slow editor, so this is read again each time.
     revision = database.state().revision
@@ -100,9 +107,14 @@ fn Session.send_news(edit self, edit connection: listener.Connection) {
       @known_revision = revision
       send(edit connection, none, :changed(Revision { revision }))
     } else {
-      answer = shared_state.change(Desk, (trays, _) => trays.take_answer(@id)) else return
+      mail = shared_state.change(Desk, (trays, _) => trays.take_answer(@id)) else return
       @open_questions -= 1
-      send(edit connection, answer.id, :answer(protocol.labeled(answer, revision)))
+      match mail {
+        :answer(answer) =>
+          send(edit connection, answer.id, :answer(protocol.labeled(answer, revision)))
+        :checked(checked) =>
+          send(edit connection, checked.id, protocol.labeled_report(checked, revision))
+      }
     }
   }
 }
@@ -119,7 +131,7 @@ fn Session.finish(edit self, edit connection: listener.Connection) {
   }
 }
 
-// Returns none for a question, whose answer comes later.
+// Returns none for a question or a check, whose reply comes later.
 fn Session.respond(edit self, id: Int, line: [u8]) -> Reply? {
   // An edit is confirmed only once the store has it, and with the revision that it got.
   claim if succeeds and result is some(:saved(confirmed)) {
@@ -141,16 +153,29 @@ fn Session.respond(edit self, id: Int, line: [u8]) -> Reply? {
       @ask(id, question)
       none
     }
+    :check => {
+      @check(id)
+      none
+    }
   }
 }
 
 fn Session.ask(edit self, id: Int, question: draft.Question) {
+  @need_room()
+  shared_state.change(Desk, (trays, tx) => trays.ask(edit tx, @id, id, question))
+  @open_questions += 1
+}
+
+fn Session.check(edit self, id: Int) {
+  @need_room()
+  shared_state.change(Desk, (trays, tx) => trays.check(edit tx, @id, id))
+  @open_questions += 1
+}
+
+fn Session.need_room(self) {
   if @open_questions >= max_open_questions {
     fail Refusal { code: :busy, message: "this connection has {max_open_questions} questions open" }
   }
-
-  shared_state.change(Desk, (trays, tx) => trays.ask(edit tx, @id, id, question))
-  @open_questions += 1
 }
 
 // Returns the new revision, once it's on disk.

@@ -26,3 +26,12 @@ test "a connection that ends withdraws its waiting questions" {
   _ = Member { id: session.id }
   expect not shared_state.read(Desk, trays => trays.has_questions())
 }
+
+test "a check counts as an open question" {
+  var session = new_session()
+  session.ask(0, question)
+  for id in 1..max_open_questions { session.check(id) }
+  expect session.ask(0, question) fails Refusal { code: :busy, .. }
+  expect session.check(0) fails Refusal { code: :busy, .. }
+  expect session.open_questions == max_open_questions
+}
