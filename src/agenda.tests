@@ -2,9 +2,10 @@ import random
 import tasks
 import ./compile
 import ./desk { Outcome }
+import ./draft { Draft }
 import ./helpers { door_story, story_from }
 import ./model
-import ./report { Report }
+import ./report { Report, Unknown }
 import ./schedule { Supervisor }
 import ./story { Story }
 import ./verdict { Limits }
@@ -68,4 +69,89 @@ test "a reader who gets stuck too far in for a playthrough is still reported" {
   expect timed(story_from(source), Limits { ..roomy, length: 9 }).0.stuck[0].playthrough?.size == 9
   expect timed(story_from(source), Limits { ..roomy, length: 8 }).0.stuck
     == [report.Mishap { scene: "start" }]
+}
+
+// ## Suspects that one survey leaves unsettled
+
+// The question that a writer would ask about an unknown entry, or none if it's about being trapped.
+fn question_about(entry: Unknown, source: Draft) -> draft.Question? {
+  scene = source.scenes.first_where(scene => scene.name == entry.scene) else panic("it's a scene")
+  when: Text = match entry.list {
+    :dead_scenes => ""
+    :dead_choices => scene.choices[entry.choice else panic("it's a choice")].when
+    :stuck => scene.choices.map(choice => "not ({choice.when})").join(" and ")
+    :trapped => return none
+  }
+
+  draft.Question { reach: :scene(entry.scene), when }
+}
+
+test "a limit is given as the reason only if the question would hit it alone" (seed: u64) {
+  var rng = random.new(seed)
+  plot = model.random_plot(edit rng)
+  source = plot.written()
+  explored = compile.story_of(source)
+  for size in 1..12 {
+    for limits in [Limits { states: size }, Limits { states: 2 * size, length: size / 2 }] {
+      (lists, _) = timed(explored, limits)
+      plot.expect_true(lists, limits.length)
+      for entry in lists.unknown {
+        question = compile.question_of(question_about(entry, source) else continue, explored)
+        alone = helpers.search_once(explored, [question], limits)[0].verdict
+        expect alone is :unknown(cause) and cause.name == entry.reason
+      }
+    }
+  }
+}
+
+// Beside the three scores, the start has doors to endings. A hard one needs all three to settle.
+fn doors(conditions: [Text]) -> Story {
+  var source = helpers.draft_from(helpers.scores)
+  source.scenes[0].choices.push(draft.Choice { to: "way out" })
+  source.scenes.push(draft.Scene { name: "way out" })
+  for number, when in conditions {
+    source.scenes[0].choices.push(draft.Choice { when, to: "e{number}" })
+    source.scenes.push(draft.Scene { name: "e{number}" })
+  }
+
+  compile.story_of(source)
+}
+
+const hard = "a < 0 or b < 0 or c < 0"
+
+test "in any order, cheap suspects are settled, and all within the time" (seed: u64) {
+  var rng = random.new(seed)
+  limits = Limits { states: 300 + rng.below(30_000), time: 40ms }
+  var conditions = List.filled(1 + rng.below(20), copy hard)
+  for name in ["a", "b", "c"][..1 + rng.below(3)] { conditions.push("{name} == {rng.below(60)}") }
+  rng.shuffle(edit conditions)
+
+  (lists, left) = timed(doors(conditions), limits)
+  expect lists.unknown.size == 2 * conditions.count(when => when == hard)
+  for entry in lists.unknown {
+    door = entry.choice.map(choice => choice - 4) else entry.scene[1..].to_int()
+    expect conditions[door else panic("it's an ending")] == hard
+    expect entry.reason == "state_limit" or (entry.reason == "time_limit" and left <= 0s)
+  }
+
+  expect left >= -20us
+}
+
+// The cheap door's question has just enough of each. The choices that a survey keeps take more
+// memory.
+test "a dead choice that's settled alone has its ranges, and a hard one names the limit" {
+  (limits, reason) = each(
+    (Limits { states: 3_001 }, "state_limit"),
+    (Limits { ..roomy, memory: 3_001 * 268 }, "memory_limit"),
+  )
+  var explored = doors([hard, "a < 0"])
+  for _ in 0..3 {
+    explored.scenes[0].choices.append(copy explored.scenes[0].choices[..2])
+  }
+
+  (lists, _) = timed(explored, limits)
+  expect lists.unknown.map(entry => entry.reason) == [reason, reason]
+  expect lists.dead_scenes == ["e1"]
+  expect lists.dead_choices.map(dead => (dead.choice, dead.ranges))
+    == [(5, Map.of_pairs([("a", (0, 3_000))]))]
 }

@@ -1,14 +1,16 @@
 // What a check has found out so far, and the tries by which it finds out more.
 import bitset { BitSet }
 import ./focus
+import ./outlook
 import ./prospect { Prospect }
 import ./report { Report }
 import ./ruling
 import ./schedule { time_left }
-import ./story { Story }
+import ./search { Search }
+import ./story { Question, Story }
 import ./survey { Survey }
 import ./suspect { Ruling, Suspect }
-import ./verdict { Cause, Limits }
+import ./verdict { Cause, Limits, Verdict }
 
 pub type Inquiry {
   pub readonly explored: Frozen<Story>,
@@ -48,7 +50,7 @@ pub fn Inquiry.give_up(edit self, number: Size, cause: Cause) {
 
 // Explores for about this long for some of the suspects, and settles any that it can.
 pub fn Inquiry.try_for(edit self, sought: [Size], time: Duration) -> Ending {
-  (findings, ending) = schedule.isolate(@limits, () => @survey(sought, time)) catch cause {
+  (findings, ending) = schedule.isolate(@limits, () => @explore(sought, time)) catch cause {
     return Ending { stopped_by: cause, time }
   }
 
@@ -60,7 +62,55 @@ pub fn Inquiry.try_for(edit self, sought: [Size], time: Duration) -> Ending {
   ending
 }
 
-fn Inquiry.survey(self, sought: [Size], least_time: Duration) -> (List<Finding>, Ending) {
+fn Inquiry.explore(self, sought: [Size], time: Duration) -> (List<Finding>, Ending) {
+  [number] = sought else return @survey(sought, @limits, time)
+  asked = @suspects[number]
+  question = asked.question(@explored.value, @prospects) else return @survey(sought, @limits, time)
+  (answer, ending) = @ask(question, time)
+  if answer is :unreachable and asked.list is :dead_choices {
+    // Its ranges take a survey. That has the same states, so it mustn't fail for want of memory.
+    room = Limits { ..@limits, memory: schedule.backstop(@limits).memory }
+    return @survey(sought, room, ending.time)
+  }
+
+  var findings = List<Finding>()
+  for other in @unsettled() {
+    found = ruling.from_verdict(asked, answer, @suspects[other]) else continue
+    findings.push(Finding { suspect: other, ruling: found })
+  }
+
+  (findings, ending)
+}
+
+// Until it's stopped, this is the very search that the question gets when it's asked by itself.
+fn Inquiry.ask(self, take question: Question, least_time: Duration) -> (Verdict, Ending) {
+  at_first = time_left()
+  alone = [question]
+  outlooks = outlook.for_each_scene(@explored.value, alone)
+  var walk = Search.new(@explored.value, alone, outlooks, @limits.length)
+  when_ready = time_left()
+
+  time = schedule.worth_setting_up(least_time, at_first - when_ready)
+  reserve = max(when_ready - time, 0s)
+  var answer = Verdict.unknown(:time_limit)
+  stopped_by = verdict.explore(
+    edit walk,
+    @explored.value,
+    alone,
+    @limits,
+    () => time_left() > reserve,
+    finding => { answer = finding.verdict },
+  )
+
+  (answer, Ending { stopped_by, time })
+}
+
+fn Inquiry.survey(
+  self,
+  sought: [Size],
+  room: Limits,
+  least_time: Duration,
+) -> (List<Finding>, Ending) {
   at_first = time_left()
   focuses =
     focus.for_each_scene(@explored.value, @prospects, sought.map(number => @suspects[number]))
@@ -70,7 +120,7 @@ fn Inquiry.survey(self, sought: [Size], least_time: Duration) -> (List<Finding>,
   // Ruling on what was explored may take as long again.
   time = schedule.worth_setting_up(least_time, at_first - when_ready)
   reserve = max(when_ready - min(time, when_ready / 2), 0s)
-  stopped_by = walk.explore(@limits, () => time_left() > reserve)
+  stopped_by = walk.explore(room, () => time_left() > reserve)
 
   unsettled = @unsettled()
   rulings =

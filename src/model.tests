@@ -204,7 +204,7 @@ fn Plot.full_report(self) -> Report {
 }
 
 // The report has just the true entries, in order, apart from those that it says are unknown.
-pub fn Plot.expect_true(self, lists: Report) {
+pub fn Plot.expect_true(self, lists: Report, max_choices: Size = 10_000) {
   var wanted = @full_report()
   for entry in lists.unknown {
     room = List.filled_by(@rooms.size, room => name_of(room)).find(entry.scene)
@@ -224,6 +224,11 @@ pub fn Plot.expect_true(self, lists: Report) {
   expect lists.dead_scenes == wanted.dead_scenes and lists.dead_choices == wanted.dead_choices
   expect lists.stuck.map(mishap => Mishap { scene: mishap.scene }) == wanted.stuck
   expect lists.trapped.map(mishap => Mishap { scene: mishap.scene }) == wanted.trapped
+
+  // These stories are small, so all their playthroughs fit in the usual room.
+  mishaps = lists.stuck + lists.trapped
+  expect max_choices < 10_000 or mishaps.all(mishap => mishap.playthrough is not none)
+  expect mishaps.sum(mishap => mishap.playthrough?.size else 0) <= max_choices
   for mishap in lists.stuck { @expect_to_end(mishap, reader => @is_stuck(reader)) }
   for mishap in lists.trapped { @expect_to_end(mishap, reader => @is_trapped(reader)) }
 
@@ -231,9 +236,8 @@ pub fn Plot.expect_true(self, lists: Report) {
   expect order.is_sorted() and Set.of(order).size == order.size
 }
 
-// These stories are small, so every playthrough fits.
 fn Plot.expect_to_end(self, mishap: Mishap, passes: fn(Reader) -> Bool) {
-  moves = mishap.playthrough else panic("the playthrough was left out")
+  moves = mishap.playthrough else return
   expect moves == @moves(moves.map(move => move.choice))
   var reader = @new_reader()
   for move in moves {

@@ -1,9 +1,37 @@
-// Rules on suspects from a chart. One state is enough to show that something can happen, but only a
-// complete scene shows that it can't.
+// Rules on suspects from a verdict or a chart. One of a chart's states is enough to show that
+// something can happen, but only a complete scene shows that it can't.
 import bitset { BitSet }
 import ./audit { has_variables_of }
 import ./chart { Chart }
 import ./suspect { Range, Ruling, Suspect, Way }
+import ./verdict { Verdict }
+
+// What the verdict on one suspect's question says about that suspect, or another.
+pub fn from_verdict(asked: Suspect, answer: Verdict, suspect: Suspect) -> Ruling? {
+  if suspect.scene != asked.scene { return none }
+  match answer {
+    :reachable(choices) => {
+      if suspect != asked and suspect.list is not :dead_scenes { return none }
+      match suspect.list {
+        :dead_scenes | :dead_choices => :cleared
+        :stuck => :stuck(choices)
+        :trapped => :trapped(choices)
+      }
+    }
+    :unreachable => match asked.list {
+      :dead_scenes | :trapped => in_dead_scene(suspect)
+      :dead_choices => none  // It would need its ranges.
+      :stuck => if suspect == asked { :cleared } else { none }
+    }
+    :unknown(_) => none
+  }
+}
+
+fn in_dead_scene(suspect: Suspect) -> Ruling {
+  if suspect.list is :dead_scenes { :dead_scene } else { :cleared }
+}
+
+// ## Charts
 
 // What the states of one scene have between them.
 data Tally {
@@ -56,8 +84,7 @@ fn tally_of(found: Chart, scene: Size) -> Tally? {
 }
 
 fn on_empty_scene(found: Chart, suspect: Suspect) -> Ruling? {
-  if not found.is_complete[suspect.scene] { return none }
-  if suspect.list is :dead_scenes { :dead_scene } else { :cleared }
+  if found.is_complete[suspect.scene] { in_dead_scene(suspect) } else { none }
 }
 
 fn on_choice(found: Chart, suspect: Suspect, tally: Tally) -> Ruling? {

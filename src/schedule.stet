@@ -33,7 +33,7 @@ data Turn { question: Size, time: Duration, states: Size = 0 }
 
 fn goes_before(a: Turn, b: Turn) -> Bool { (a.time, a.question) < (b.time, b.question) }
 
-const growth = 4                 // Each try may take this many times as long as the one before.
+pub const growth = 4             // Each try may take this many times as long as the one before.
 const shortest_try = 65_536      // as a fraction of the whole time, so 150 microseconds in 10 s
 const longest_try_in_pause = 16  // likewise
 

@@ -3,7 +3,7 @@ import bitset { BitSet }
 import json { Json }
 import ./condition { Condition, Value }
 import ./prospect { Prospect }
-import ./story { ChoiceNumber, Question, Story }
+import ./story { Choice, ChoiceNumber, Question, Story }
 import ./verdict { Cause }
 
 pub type ListName = dead_scenes | dead_choices | stuck | trapped
@@ -57,4 +57,24 @@ pub fn Suspect.add_variables_to(self, explored: Story, edit variables: BitSet) {
     :dead_choices => choices[@choice].when.add_variables_to(edit variables)
     :stuck => for choice in choices { choice.when.add_variables_to(edit variables) }
   }
+}
+
+// The question that a writer could ask to settle it, if there's one. An example shows that a scene
+// or a choice isn't dead, or that a reader can be stuck or trapped.
+pub fn Suspect.question(self, explored: Story, prospects: [Prospect]) -> Question? {
+  choices = explored.scenes[@scene].choices
+  when: Condition = match @list {
+    :dead_scenes => :always
+    :dead_choices => choices[@choice].when
+    :stuck => none_on_offer(choices)
+    :trapped => if prospects[@scene] is :doomed { :always } else { return none }
+  }
+
+  Question { targets: BitSet.of([@scene]), when, barriers: BitSet.new() }
+}
+
+fn none_on_offer(choices: [Choice]) -> Condition {
+  var test = Condition.always
+  for choice in choices { test = :both(test, :negation(choice.when)) }
+  test
 }
