@@ -1,9 +1,10 @@
 // Works out, for each scene, which choices a survey has to follow and which variables it has to
 // keep, to settle some suspects.
 import bitset { BitSet }
+import ./audit
 import ./outlook
 import ./prospect { Prospect }
-import ./story { Story }
+import ./story { Scene, Story }
 import ./suspect { Suspect }
 
 pub data Focus {
@@ -15,6 +16,17 @@ pub data Focus {
 // Whether a choice that leads from this scene to the next one matters.
 pub fn Focus.follows(self, next: Focus) -> Bool {
   next.is_ahead or (@is_watched and next.is_watched)
+}
+
+// The numbers of the scene's choices whose conditions read only live variables.
+pub fn Focus.decided_choices(self, scene: Scene) -> List<Size> {
+  live = BitSet.of(@live)
+  var decided = List<Size>()
+  for number, choice in scene.choices {
+    if audit.has_variables_of(live, choice.when) { decided.push(number) }
+  }
+
+  decided
 }
 
 pub fn for_each_scene(explored: Story, prospects: [Prospect], suspects: [Suspect]) -> List<Focus> {

@@ -1,7 +1,6 @@
 // Rules on suspects from a verdict or a chart. One of a chart's states is enough to show that
 // something can happen, but only a complete scene shows that it can't.
 import bitset { BitSet }
-import ./audit { has_variables_of }
 import ./chart { Chart }
 import ./suspect { Range, Ruling, Suspect, Way }
 import ./verdict { Verdict }
@@ -35,9 +34,9 @@ fn in_dead_scene(suspect: Suspect) -> Ruling {
 
 // What the states of one scene have between them.
 data Tally {
-  is_decided: List<Bool>,  // For each choice, whether its condition reads only live variables,
-  is_offered: List<Bool>,  // and if so, whether it holds in any of the states.
-  ranges: List<Range>,     // of the live variables
+  decided: List<Size>,    // the choices whose conditions read only live variables
+  unoffered: List<Size>,  // those of them that none of the states has on offer
+  ranges: List<Range>,    // of the live variables
 }
 
 // Returns none for each suspect that the chart doesn't settle. A way may have `max_length` choices.
@@ -60,27 +59,23 @@ pub fn for_each(found: Chart, suspects: [Suspect], max_length: Size) -> List<Rul
 fn tally_of(found: Chart, scene: Size) -> Tally? {
   if found.steps[scene].is_empty() { return none }
   choices = found.explored.scenes[scene].choices
+  decided = found.focuses[scene].decided_choices(found.explored.scenes[scene])
   live = found.focuses[scene].live
   first = found.reader(scene, 0)
-  var is_offered = List.filled(choices.size, false)
+  var unoffered = copy decided
   var ranges =
     live.map(variable => Range { variable, least: first[variable], greatest: first[variable] })
 
   for at in 0..found.steps[scene].size {
     values = found.reader(scene, at)
-    for number, choice in choices {
-      if not is_offered[number] and choice.when.holds(values) { is_offered[number] = true }
-    }
-
+    unoffered.retain(number => not choices[number].when.holds(values))
     for edit range in ranges {
       range.least = min(range.least, values[range.variable])
       range.greatest = max(range.greatest, values[range.variable])
     }
   }
 
-  live_set = BitSet.of(live)
-  is_decided = choices.map(choice => has_variables_of(live_set, choice.when))
-  Tally { is_decided, is_offered, ranges }
+  Tally { decided, unoffered, ranges }
 }
 
 fn on_empty_scene(found: Chart, suspect: Suspect) -> Ruling? {
@@ -88,8 +83,8 @@ fn on_empty_scene(found: Chart, suspect: Suspect) -> Ruling? {
 }
 
 fn on_choice(found: Chart, suspect: Suspect, tally: Tally) -> Ruling? {
-  if not tally.is_decided[suspect.choice] { return none }
-  if tally.is_offered[suspect.choice] { return :cleared }
+  if not tally.decided.has(suspect.choice) { return none }
+  if not tally.unoffered.has(suspect.choice) { return :cleared }
   if not found.is_complete[suspect.scene] { return none }
 
   var named = BitSet.new()
@@ -99,7 +94,11 @@ fn on_choice(found: Chart, suspect: Suspect, tally: Tally) -> Ruling? {
 
 fn on_stuck(found: Chart, scene: Size, tally: Tally, max_length: Size) -> Ruling? {
   choices = found.explored.scenes[scene].choices
-  if choices.is_empty() or tally.is_decided.has(false) { return none }
+  if choices.is_empty() { return none }
+  for number in 0..choices.size {
+    if not tally.decided.has(number) { return none }
+  }
+
   stuck_at = nearest(found, scene, at => {
     values = found.reader(scene, at)
     not choices.any(choice => choice.when.holds(values))

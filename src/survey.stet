@@ -18,6 +18,7 @@ pub type Survey {
   explored: read Story,
   prospects: [Prospect],
   focuses: [Focus],
+  decided: List<List<Size>>,  // for each scene, the only choices that can matter
 
   // For each scene, the values of its live variables. These are explored in the order that they
   // were found, and those that have been explored have their exits.
@@ -36,6 +37,10 @@ pub fn Survey.new(explored: Story, prospects: [Prospect], focuses: [Focus]) -> S
     explored,
     prospects,
     focuses,
+    decided: List.filled_by(
+      focuses.size,
+      scene => focuses[scene].decided_choices(explored.scenes[scene]),
+    ),
     states: List.filled(explored.scenes.size, Set()),
     exits: List.filled(explored.scenes.size, []),
   }
@@ -71,18 +76,19 @@ fn Survey.line_up(edit self, scene: Size) {
 fn Survey.follow_choices(edit self, scene: Size) -> Exits {
   kept = @states[scene].key_at(@exits[scene].size)
   values = search.unpacked(@focuses[scene].live, kept, @explored.initial.size)
-  var links = List<Link>(), is_any_offered = false, leads_to_safety = false
-  for number, choice in @explored.scenes[scene].choices {
-    if not choice.when.holds(values) { continue }
-    is_any_offered = true
-    if @prospects[choice.to] is :safe(_) { leads_to_safety = true }
+  choices = @explored.scenes[scene].choices
+  offered = @decided[scene].filter(number => choices[number].when.holds(values))
+  var links = List<Link>(), has_way_out = offered.is_empty()
+  for number in offered {
+    choice = choices[number]
+    if @prospects[choice.to] is :safe(_) { has_way_out = true }
     if not @focuses[scene].follows(@focuses[choice.to]) { continue }
 
     to = @arrive(search.state_after(choice, values, @focuses[choice.to].live))
     if links.last()?.to != to { links.push(Link { choice: ChoiceNumber(number), to }) }
   }
 
-  Exits { links, has_way_out: leads_to_safety or not is_any_offered }
+  Exits { links, has_way_out }
 }
 
 fn Survey.arrive(edit self, take state: State) -> Spot {
