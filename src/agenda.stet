@@ -3,11 +3,17 @@
 // A survey for all the open suspects settles most stories at once. But it keeps every variable that
 // any of them needs, so they're tried apart as well, and each gets a short try before any gets a
 // longer one. Nobody knows which way will work, so the two take turns, and get equal time.
+//
+// A large story may have too many suspects for a try each. So they're parted in two, down to a
+// family, and only those of a family that one survey doesn't settle are tried alone.
+import cores
 import tasks
+import ./family { Family }
 import ./inquiry { Inquiry }
 import ./schedule { growth, time_left }
 
 const first_whole_try = 256  // as a fraction of the whole time
+const max_weight = 1_024     // A survey for more suspects than this gets no more time for them.
 
 // The surveys for all the open suspects.
 type Sharing {
@@ -16,10 +22,19 @@ type Sharing {
   too_many: Size? = none,  // how many were open when one last ran out of room
 }
 
-// A suspect's next try.
-data Turn { suspect: Size, time: Duration }
+// The next try for some of the suspects.
+data Turn {
+  families: List<Family>,
+  time: Duration,           // for each suspect
+  offset: Size,             // how many families came before these
+  is_parted: Bool = false,  // Its parts have turns of their own.
+}
 
-fn goes_before(a: Turn, b: Turn) -> Bool { (a.time, a.suspect) < (b.time, b.suspect) }
+// The first parts of every size go before the second ones. So neither a large easy part nor the
+// first families wait for all the rest.
+fn goes_before(a: Turn, b: Turn) -> Bool {
+  (a.time, a.offset / a.families.size) < (b.time, b.offset / b.families.size)
+}
 
 pub fn settle(edit check: Inquiry) {
   if check.open.is_empty() { return }
@@ -27,7 +42,12 @@ pub fn settle(edit check: Inquiry) {
   var sharing = Sharing { time: max(check.limits.time / first_whole_try, first) }
   sharing.try_all(edit check)
 
-  var line = Heap.of(check.open.list().map(suspect => Turn { suspect, time: first }), goes_before)
+  if check.open.is_empty() { return }
+  families = cores.compute(() => {
+    family.all(check.explored.value, check.prospects, check.suspects, check.open.list())
+  }) else return
+
+  var line = Heap.of(Turn { families, time: first, offset: 0 }.parts(), goes_before)
   var spent_apart = 0s
   while not check.open.is_empty() and not tasks.is_canceled() {
     at_first = time_left()
@@ -61,13 +81,47 @@ fn Sharing.try_all(edit self, edit check: Inquiry) {
 
 // Returns the turns that follow from this one.
 fn Turn.take_in(self, edit check: Inquiry) -> List<Turn> {
-  if not check.open.has(@suspect) { return [] }
-  ending = check.try_for([@suspect], @time)
-  match ending.stopped_by {
-    some(:time_limit) => return [Turn { ..self, time: ending.time * growth }]
-    some(cause) => check.give_up(@suspect, cause)
-    none => if check.open.has(@suspect) { panic("a try that ends by itself settles its suspect") }
+  sought = @still_open(check).families.flat_map(family => family.members)
+  if sought.is_empty() { return [] }
+  weight = min(sought.size, max_weight)
+  ending = check.try_for(sought, @time * weight)
+  cause = ending.stopped_by else return []
+  if sought.size == 1 and cause is not :time_limit {
+    check.give_up(sought[0], cause)
+    return []
   }
 
-  []
+  rest = @still_open(check)
+  if rest.families.is_empty() { return [] }
+  var turns = if @is_parted or sought.size == 1 { [] } else { rest.parts() }
+  if cause is :time_limit and rest.families.size == 1 {
+    turns.push(Turn { ..rest, time: ending.time * growth / weight, is_parted: true })
+  }
+
+  turns
+}
+
+fn Turn.still_open(self, check: Inquiry) -> Turn {
+  families = @families.map(family => {
+    Family { ..family, members: family.members.filter(number => check.open.has(number)) }
+  })
+
+  Turn { ..self, families: families.filter(family => not family.members.is_empty()) }
+}
+
+fn Turn.parts(self) -> List<Turn> {
+  if @families is [only] {
+    // They've had a short try together, so they wait until every other family has too.
+    return List.filled_by(only.members.size, at => Turn {
+      families: [Family { members: [only.members[at]] }],
+      time: @time * growth,
+      offset: at,
+    })
+  }
+
+  at = family.boundary(@families)
+  [
+    Turn { families: @families[..at], time: @time, offset: @offset },
+    Turn { families: @families[at..], time: @time, offset: @offset + at },
+  ]
 }

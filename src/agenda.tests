@@ -155,3 +155,56 @@ test "a dead choice that's settled alone has its ranges, and a hard one names th
   expect lists.dead_choices.map(dead => (dead.choice, dead.ranges))
     == [(5, Map.of_pairs([("a", (0, 3_000))]))]
 }
+
+// A line of scenes behind a door of the start. Each has a choice that's dead, and one that isn't.
+fn add_wing(edit source: Draft, name: Str, length: Size, door: Str, flag_count: Size) {
+  for flag in 0..flag_count {
+    source.variables.push(draft.Variable { name: "{name}{flag}" })
+  }
+
+  source.scenes[0].choices.push(draft.Choice { when: door, to: "{name} 0" })
+  for at in 0..length {
+    (flag, to) = ("{name}{at % flag_count}", "{name} {at + 1}")
+    choices = [draft.Choice { when: "{flag} > 1", to }, draft.Choice { when: "not {flag}", to }]
+    source.scenes.push(draft.Scene { name: "{name} {at}", choices })
+  }
+
+  source.scenes.push(draft.Scene { name: "{name} {length}" })
+}
+
+// A try for each of the easy wing's 400 dead choices and stuck readers would take twice the time.
+test "an easy part with many suspects is settled, beside a hard part with many more" {
+  (easy, difficult) = each(("x", "y"), ("y", "x"))
+  var source = helpers.draft_from(helpers.scores)
+  source.scenes[0].choices.push(draft.Choice { to: "way out" })
+  source.scenes.push(draft.Scene { name: "way out" })
+  add_wing(edit source, easy, 200, "", flag_count: each(1, 200))
+  add_wing(edit source, difficult, 400, hard, flag_count: each(1, 400))
+
+  (lists, _) = timed(compile.story_of(source), Limits { ..roomy, time: 20ms })
+  expect lists.dead_choices.size == 200
+  expect not lists.unknown.any(entry => entry.scene.starts_with(easy))
+}
+
+test "a survey that settles all its suspects needs no more turns, though it never came to an end" {
+  with Supervisor = Hourglass { left: 1s } {
+    var check =
+      Inquiry.new(Frozen.of(doors(["a == 1 and b < 9 and c < 9", "b == 1"])), roomy, :time_limit)
+    families = check.open.list().map(number => Family { members: [number] })
+    expect Turn { families, time: 100us, offset: 0 }.take_in(edit check).is_empty()
+    expect check.report() == Report {}
+  }
+}
+
+test "each of many flags opens an ending, and a reader with none is stuck" {
+  count = each(12, 20, 60)
+  var source = helpers.draft_from(helpers.corridor(count))
+  source.scenes[count].choices =
+    List.filled_by(count, flag => draft.Choice { when: "f{flag}", to: "e{flag}" })
+  for flag in 0..count { source.scenes.push(draft.Scene { name: "e{flag}" }) }
+
+  (lists, _) = timed(compile.story_of(source), Limits { states: 2_000, time: each(200ms, 2s) })
+  expect Report { ..lists, stuck: [] } == Report {}
+  expect lists.stuck.map(mishap => mishap.scene) == ["end"]
+  expect lists.stuck[0].playthrough.map(moves => moves.count(move => move.choice == 0)) == count
+}

@@ -1,6 +1,7 @@
 // Works out, for each scene, which questions and which variables still matter once a reader is
 // there. It looks only at where the choices lead, as if every condition could hold.
 import bitset { BitSet }
+import graph { Graph }
 import ./story { Choice, Question, Story }
 
 pub data Outlook {
@@ -98,8 +99,13 @@ pub fn spread_backward<E>(
   explored: Story,
   derive: fn(Size, [BitSet]) -> BitSet fails E,
 ) -> List<BitSet> fails E {
-  count = explored.scenes.size
-  links = explored.links()
+  spread_against(explored.links(), derive)
+}
+
+// The same, where `links` says which scenes lead to which.
+pub fn spread_against<E>(links: Graph, derive: fn(Size, [BitSet]) -> BitSet fails E) -> List<BitSet>
+    fails E {
+  count = links.node_count
 
   // Where scenes lead back to earlier ones, `inward` gathers what they all find at the first of
   // them, and `outward` hands it on to the rest. Either alone would need a sweep for each step.
