@@ -1,20 +1,11 @@
 // Tries the built server on what a simulation can't show: the largest sizes, searches that take
-// real time, and memory. It's run with the program's path in PROGRAM and a free port in PORT.
-import exec
+// real time, and memory.
 import json
 import net
 import settings
-import server/listener
-
-fn check(is_true: Bool, what: Literal) {
-  if not is_true { panic("wrong: {what}") }
-}
+import ./harness { Editor, ask, check, check_request, scene_name, sizes, with_server }
 
 // ## Requests
-
-fn scene_name(number: Int) -> Text {
-  if number == 0 { "start" } else { "s{number}" }
-}
 
 // A line of scenes. Each has `width` choices, of which one sets a flag, and all lead to the next.
 fn corridor(scene_count: Size, flag_count: Size, width: Size) -> Text {
@@ -33,56 +24,9 @@ fn corridor(scene_count: Size, flag_count: Size, width: Size) -> Text {
     + "]}\n"
 }
 
-fn ask(id: Int, scene: Int, when: Str = "") -> Text {
-  `{"id":`
-    + "{id}"
-    + `,"type":"ask","reach":{"scene":"`
-    + scene_name(scene)
-    + `"},"when":"`
-    + when
-    + "\"}\n"
-}
-
 // It has no example, and keeps 40 flags alive.
 fn endless_question(id: Int) -> Text {
   ask(id, 40, List.filled_by(40, i => "f{i}").join(" and ") + " > 1")
-}
-
-// ## Running the server
-
-fn with_server<E>(port: net.Port, flags: [Str], memory: Literal, scenario: fn() fails E) {
-  program = Env.get("PROGRAM") else panic("PROGRAM isn't set")
-  var arguments: List<Text> = ["--listen", "127.0.0.1:{port}", "--data", "story-{port}"]
-  for flag in flags { arguments.push(flag) }
-  start = exec.Start {
-    output: :pipe,
-    error: :inherit,
-    env: [exec.Variable { name: "STET_MEMORY", value: memory }],
-  }
-
-  :started(server) =
-    exec.start(exec.any_program(program, arguments), start) else panic("the server didn't start")
-  if Exec.stream(server, :output)?.next() is none { panic("the server didn't start") }
-
-  scenario()
-  check(exec.stop(server, :term, 3s) is :exited(0), "the server stops cleanly")
-}
-
-type Editor { socket: net.Conn, lines: listener.Connection }
-
-fn Editor.new(port: net.Port) -> Editor {
-  socket = net.connect("127.0.0.1", port)
-  lines = listener.wrap_outgoing(socket.id(), 60s)
-  Editor { socket, lines }
-}
-
-fn Editor.send(self, requests: Str) { @socket.add(requests.bytes) }
-
-fn Editor.receive(edit self) -> Text { @lines.read_line(64 << 20).utf8_lossy() }
-
-fn Editor.call(edit self, request: Str) -> Text {
-  @send(request)
-  @receive()
 }
 
 // ## Scenarios
@@ -153,6 +97,7 @@ fn ends_of_input(port: net.Port) {
     (`{"id":2,"type":"edit"}`, "saved"),
     (`{"id":3,"type":"ask","reach":{"scene":"start"}}`, "answer"),
     (`{"id":4,"type":"read"}`, "story"),
+    (`{"id":5,"type":"check"}`, "report"),
   ]
 
   var sent = "", owed = List<Text>()
@@ -272,19 +217,6 @@ const scores = `{"id":0,"type":"edit","variables":[`
 
 fn hard(id: Int) -> Text { ask(id, 0, "a < -{id} or b < 0 or c < 0") }
 
-// The next answers, by their ids.
-fn Editor.answers(edit self, count: Size) -> Map<Int, Text> {
-  var answers = Map<Int, Text>()
-  for _ in 0..count {
-    answer = @receive()
-    id = json.parse(answer).at("id").int()
-    check(not answers.has(id), "no question is answered twice")
-    answers[id] = answer
-  }
-
-  answers
-}
-
 fn hard_company(port: net.Port) {
   var ann = Editor(port), bo = Editor(port)
   check(ann.call(scores).contains(`"saved"`), "the story is saved")
@@ -333,6 +265,11 @@ fn many_endings(port: net.Port) {
   check(ann.call(story).contains(`"saved"`), "the story is saved")
   ann.send(List.filled_by(250, i => ask(i, 251 + i)).join(""))
   for _, answer in ann.answers(250) { check(answer.contains(`"reachable"`), "each is reached") }
+
+  report = ann.call(check_request(1))
+  check(sizes(report) == [0, 0, 1, 0, 0], "a check settles all the endings and their choices")
+  check(report.contains(`"stuck":[{"scene":"s250",`), "a reader with no flag is stuck")
+  check(report.count(`"choice":0`) == 250 and report.count(`"choice":`) == 250, "by setting none")
 }
 
 // Thousands of long questions about every scene take many seconds just to set up together.

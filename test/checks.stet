@@ -1,0 +1,147 @@
+// Tries checks on the built server: the largest stories and reports, and those that take real time.
+import json
+import net
+import settings
+import ./harness { Editor, ask, check, check_request, sizes, with_server }
+
+// ## Stories
+
+fn scene(name: Str, choices: [Text]) -> Text {
+  `{"name":"` + name + `","choices":[` + choices.join(",") + "]}"
+}
+
+fn choice(to: Str, when: Str, effects: Str = "") -> Text {
+  "\{" + effects + `"when":"` + when + `","to":"` + to + `"}`
+}
+
+fn load(edit editor: Editor, variables: [Text], scenes: [Text]) {
+  story = `{"id":0,"type":"edit","variables":[`
+    + variables.join(",")
+    + `],"scenes":[`
+    + scenes.join(",")
+    + "]}\n"
+  check(editor.call(story).contains(`"saved"`), "the story is saved")
+}
+
+// The start raises three scores, and has a door to `end` that opens when they're full.
+fn load_door_story(edit editor: Editor, more_choices: [Text], flags: [Text], more_scenes: [Text]) {
+  names = ["a", "b", "c"]
+  var choices = names.map(name => choice("start", "", `"add":{"` + name + `":1},`))
+  choices.push(choice("end", "a == 3000 and b == 3000 and c == 3000"))
+  variables = names.map(name => `{"name":"` + name + `","max":3000}`)
+    + flags.map(name => `{"name":"` + name + `"}`)
+  load(edit editor, variables, [scene("start", choices + more_choices)] + more_scenes)
+}
+
+// ## Scenarios
+
+fn edit_during_check(port: net.Port) {
+  var ann = Editor(port)
+  load_door_story(edit ann, [], [], [scene("end", []), scene("lost", [])])
+  var bo = Editor(port)
+  answer = ann.call(check_request(1) + ask(2, 0, "a == 500") + check_request(3))
+  check(
+    answer.contains(`"id":2,"revision":1,"stale":false,"verdict":"reachable"`),
+    "the question is first",
+  )
+  check(answer.contains(`"search":1,`), "it has the first search")
+
+  bo.send(`{"id":0,"type":"edit","remove_scenes":[{"name":"lost","revision":1}]}` + "\n")
+  check(ann.receive().contains(`"changed","revision":2`), "the edit doesn't wait for the check")
+  ann.send(ask(4, 0))
+  for id in [1, 3] {
+    report = ann.receive()
+    labeled = `"id":` + "{id}" + `,"revision":1,"stale":true,"search":2,"dead_scenes":["lost"]`
+    check(report.contains(labeled), "the checks share a search, whose report is labeled stale")
+    check(sizes(report) == [1, 0, 0, 0, 3], "three things are unknown")
+    for entry in [
+      `"dead_scenes","scene":"end",`,
+      `"dead_choices","scene":"start","choice":3,`,
+      `"trapped","scene":"start",`,
+    ] {
+      check(report.contains(`{"list":` + entry), "they're the door's")
+    }
+  }
+
+  check(ann.receive().contains(`"id":4,"revision":2,"stale":false`), "a later question waited")
+
+  // This leaves a check running, which mustn't hold up the shutdown.
+  check(ann.call(ask(5, 0) + check_request(6)).contains(`"id":5`), "the check has begun")
+}
+
+fn stuck_everywhere(port: net.Port) {
+  var ann = Editor(port)
+  names = List.filled_by(10_000, i => if i == 0 { "start" } else { "s{i.zero_pad(4)}" })
+  load(edit ann, [`{"name":"hurt"}`], List.filled_by(10_000, i => {
+    next = names.get(i + 1) else return scene(names[i], [])
+    scene(names[i], [choice(next, "not hurt"), choice(next, "not hurt", `"set":{"hurt":1},`)])
+  }))
+
+  report = ann.call(check_request(1))
+  check(sizes(report) == [0, 0, 9_998, 0, 0], "a reader can be stuck in all but two scenes")
+  var number = 0
+  for entry in json.parse(report).at("stuck").items() {
+    number += 1
+    check(entry.at("scene").text() == names[number], "they're in order")
+    length = entry.json().count(`"choice":`)
+    check(length == if number <= 140 { number } else { 0 }, "playthroughs are sent while they fit")
+  }
+
+  check(report.count(`"playthrough"`) == 140, "the rest have none")
+}
+
+// A line of scenes, in which every tenth reads another flag. Each has one dead choice.
+fn wing(name: Str, length: Size) -> List<Text> {
+  List.filled_by(length + 1, i => {
+    (flag, to) = ("{name}{i / 10}", "{name} {i + 1}")
+    scene(
+      "{name} {i}",
+      if i == length { [] } else { [choice(to, "{flag} > 1"), choice(to, "not {flag}")] },
+    )
+  })
+}
+
+// There's no time for a try each, so the easy wing has to be told from the hard one.
+fn easy_beside_hard(port: net.Port) {
+  var ann = Editor(port)
+  load_door_story(
+    edit ann,
+    [choice("easy 0", ""), choice("door 0", "a < 0 or b < 0 or c < 0")],
+    List.filled_by(300, i => "easy{i}") + List.filled_by(600, i => "door{i}"),
+    wing("easy", 3_000) + wing("door", 6_000) + [scene("end", [])],
+  )
+
+  began = Clock.monotonic()
+  report = ann.call(check_request(1))
+  check(Clock.monotonic() - began < 12s, "--max-time covers all of a check's work")
+  check(sizes(report)[1] == 3_000, "the easy wing's dead choices are found")
+  check(report.count(`"scene":"easy`) == 3_000, "and nothing else in it is unknown")
+}
+
+// Nearly as many choices as a story can hold are unknown, in scenes whose names are the longest.
+fn largest_report(port: net.Port) {
+  var ann = Editor(port)
+  names = List.filled_by(490, i => `\u0001`.repeat(196) + i.zero_pad(4))
+  load_door_story(
+    edit ann,
+    [],
+    [],
+    names.map(name => scene(name, List.filled(256, choice("end", "a")))) + [
+      scene("end", names[..250].map(name => choice(name, "")) + [choice("more", "")]),
+      scene("more", names[250..].map(name => choice(name, ""))),
+    ],
+  )
+
+  ann.send(check_request(1))
+  report = ann.lines.read_line(256 << 20)
+  check(report.utf8_lossy().count(`{"list":"dead_choices"`) == 490 * 256 + 1, "it hides nothing")
+  check(ann.call(ask(2, 0)).contains(`"reachable"`), "the connection still works")
+}
+
+fn main() {
+  port = settings.port("PORT") else panic("PORT isn't set")
+  with_server(port, [], "2G", () => edit_during_check(port))
+  with_server(port + 1, [], "2G", () => stuck_everywhere(port + 1))
+  with_server(port + 2, [], "2G", () => easy_beside_hard(port + 2))
+  with_server(port + 3, ["--max-time", "1s"], "2G", () => largest_report(port + 3))
+}
