@@ -17,7 +17,7 @@ pub data Step { from: Spot, choice: ChoiceNumber, length: Size }
 
 // What can become of the readers in a state.
 pub type Fate =
-  | escapes(Size)  // They can get out, by way of states that have lower numbers.
+  | escapes(Size)  // They can get out within this many choices.
   | trapped
   | unsettled
 
@@ -147,7 +147,7 @@ fn Chart.check_fate(self, scene: Size, at: Size) -> Bool {
 
 fn Chart.fate_after(self, scene: Size, choice: Choice, values: [Value]) -> Fate {
   match @prospects[choice.to] {
-    :safe(_) => :escapes(0)
+    :safe(number) => :escapes(number)
     :doomed => :trapped
     :mixed => {
       if not @follows(scene, choice) { return :unsettled }

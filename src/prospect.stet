@@ -1,6 +1,10 @@
 // Works out where no reader can be trapped, and where every reader is, from just where the choices
 // lead and which of them have no condition.
+part proofs/prospect
+
 import graph { Graph }
+import ./check_meaning { can_stop_within }
+import ./meaning { Position }
 import ./story { Story }
 
 pub type Prospect =
@@ -8,7 +12,63 @@ pub type Prospect =
   | doomed      // Some choice is always on offer, and all of them lead to doomed scenes.
   | mixed       // It may depend on the reader's values.
 
+pub spec fn is_true_for(
+  played: Story,
+  prospects: [Prospect],
+  reader: Position,
+  count: Size,
+) -> Bool {
+  prospect = prospects.get(reader.scene) else return true
+  match prospect {
+    :safe(number) => count < number or can_stop_within(played, reader, count)
+    :doomed => not can_stop_within(played, reader, count)
+    :mixed => true
+  }
+}
+
+// A reader in a safe scene can get out within its number of choices, and one in a doomed scene
+// never.
+pub spec fn are_true(played: Story, prospects: [Prospect]) -> Bool {
+  every count: Size {
+    every reader: Position { is_true_for(played, prospects, reader, count) }
+  }
+}
+
 pub fn for_each_scene(explored: Story) -> List<Prospect> {
+  claim are_true(explored, result)
+
+  prospects = propose(explored)
+  for scene in 0..prospects.size {
+    if not check(explored, prospects, scene) { panic("a scene's prospect is wrong") }
+  }
+
+  prove every count: Size {
+    every reader: Position { is_true_for(explored, prospects, reader, count) }
+  } by {
+    hold_for(explored, prospects, count)
+  }
+
+  prospects
+}
+
+fn check(explored: Story, prospects: [Prospect], scene: Size) -> Bool {
+  claim if result { fits(explored, prospects, scene) }
+
+  here = explored.scenes[scene]
+  match prospects[scene] {
+    :safe(number) => here.choices.all(choice => is_safer(prospects[choice.to], number))
+      or here.choices.any(
+        choice => choice.when is :always and is_safer(prospects[choice.to], number)
+      )
+    :doomed =>
+      here.always_has_choice() and here.choices.all(choice => prospects[choice.to] is :doomed)
+    :mixed => true
+  }
+}
+
+fn is_safer(next: Prospect, number: Size) -> Bool { next is :safe(other) and other < number }
+
+fn propose(explored: Story) -> List<Prospect> {
   links = explored.links()
   may_stop = links.ancestors(explored.scenes.map(scene => not scene.always_has_choice()))
   var prospects = may_stop.map(may => if may { Prospect.mixed } else { Prospect.doomed })

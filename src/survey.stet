@@ -164,7 +164,8 @@ fn Survey.fates(self) -> List<List<Fate>> {
   var fates = @exits.map(explored => List.filled(explored.size, Fate.unsettled))
   for node, spot in spots {
     if distances[node] is some(distance) {
-      fates[spot.scene][spot.at] = :escapes(distance)
+      // From a safe scene, it takes fewer choices than there are scenes.
+      fates[spot.scene][spot.at] = :escapes(distance + @explored.scenes.size)
     } else if not is_in_doubt[node] {
       fates[spot.scene][spot.at] = :trapped
     }
@@ -173,13 +174,13 @@ fn Survey.fates(self) -> List<List<Fate>> {
   fates
 }
 
-// For each node, the fewest nodes on a path to it from one that passes the test, if there's a path.
+// For each node, the fewest edges on a path to it from one that passes the test, if there's a path.
 fn distances_from(links: Graph, passes: fn(Size) -> Bool) -> List<Size?> {
   var distances = List<Size?>.filled(links.node_count, none), line = Deque<(Size, Size)>()
   for node in 0..links.node_count {
     if passes(node) {
-      distances[node] = 1
-      line.push_back((node, 1))
+      distances[node] = 0
+      line.push_back((node, 0))
     }
   }
 

@@ -1,7 +1,9 @@
 // What a check has to settle. A suspect is something that may belong in one of a report's lists.
 import bitset { BitSet }
 import json { Json }
+import ./check_meaning { has_every_fault, is_fault, is_in_story, is_witness }
 import ./condition { Condition, Value }
+import ./meaning
 import ./prospect { Prospect }
 import ./story { Choice, ChoiceNumber, Question, Story }
 import ./verdict { Cause }
@@ -29,23 +31,56 @@ pub type Ruling =
 
 // Lists them in a report's order, leaving out what's ruled out without playing the story.
 pub fn all(explored: Story, prospects: [Prospect]) -> List<Suspect> {
+  proved require prospect.are_true(explored, prospects)
+  claim has_every_fault(explored, result)
+  claim every suspect in result { is_in_story(explored, suspect) }
+
   var suspects = List<Suspect>()
-  for scene, here in explored.scenes {
-    if scene != story.start { suspects.push(Suspect { list: :dead_scenes, scene }) }
-    for choice in 0..here.choices.size {
-      if here.choices[choice].when is not :always {
-        suspects.push(Suspect { list: :dead_choices, scene, choice })
+  for scene in 0..explored.scenes.size {
+    invariant every suspect in suspects { is_in_story(explored, suspect) }
+    invariant every suspect: Suspect {
+      if suspect.scene < scene and is_in_story(explored, suspect) and is_fault(explored, suspect) {
+        suspects.has(suspect)
       }
     }
 
-    if not here.choices.is_empty() and not here.always_has_choice() {
-      suspects.push(Suspect { list: :stuck, scene })
-    }
-
-    if prospects[scene] is not :safe(_) { suspects.push(Suspect { list: :trapped, scene }) }
+    suspects.append(in_scene(explored, prospects, scene))
   }
 
   suspects.sorted_by(suspect => (Int(suspect.list), explored.scenes[suspect.scene].name[..]))
+}
+
+fn in_scene(explored: Story, prospects: [Prospect], scene: Size) -> List<Suspect> {
+  proved require prospect.are_true(explored, prospects)
+  claim every suspect in result { is_in_story(explored, suspect) }
+  claim every suspect: Suspect {
+    if suspect.scene == scene and is_in_story(explored, suspect) and is_fault(explored, suspect) {
+      result.has(suspect)
+    }
+  }
+
+  here = explored.scenes[scene]
+  var suspects = List<Suspect>()
+  for number, choice in here.choices {
+    invariant every suspect in suspects { is_in_story(explored, suspect) }
+    invariant every earlier in 0..number {
+      here.choices[earlier].when is :always
+        or suspects.has(Suspect { list: :dead_choices, scene, choice: Size(earlier) })
+    }
+
+    if choice.when is not :always {
+      suspects.push(Suspect { list: :dead_choices, scene, choice: number })
+    }
+  }
+
+  prove check_meaning.leads_to(explored, [], story.start)
+  if scene != story.start { suspects.push(Suspect { list: :dead_scenes, scene }) }
+  if not here.choices.is_empty() and not here.always_has_choice() {
+    suspects.push(Suspect { list: :stuck, scene })
+  }
+
+  if prospects[scene] is not :safe(_) { suspects.push(Suspect { list: :trapped, scene }) }
+  suspects
 }
 
 // Adds the variables that have to be known in its scene. Being trapped depends on later scenes too,
