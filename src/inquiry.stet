@@ -20,6 +20,7 @@ pub type Inquiry {
   rulings: List<Ruling>,      // one for each suspect
   pub readonly open: BitSet,  // the suspects that are unknown, and may be worth another try
 }
+  claim prospect.are_true(@explored.value, @prospects)
 
 // How a try ended. `time` is how long it was given, and `stopped_by` is the limit that it hit.
 pub data Ending { stopped_by: Cause?, time: Duration }

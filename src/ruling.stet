@@ -2,6 +2,7 @@
 // something can happen, but only a complete scene shows that it can't.
 import bitset { BitSet }
 import ./chart { Chart }
+import ./prospect
 import ./suspect { Range, Ruling, Suspect, Way }
 import ./verdict { Verdict }
 
@@ -41,6 +42,8 @@ data Tally {
 
 // Returns none for each suspect that the chart doesn't settle. A way may have `max_length` choices.
 pub fn for_each(found: Chart, suspects: [Suspect], max_length: Size) -> List<Ruling?> {
+  proved require prospect.are_true(found.explored, found.prospects)
+
   if not found.is_sound() { panic("a survey's chart is wrong") }
   tallies = List.filled_by(found.steps.size, scene => tally_of(found, scene))
   suspects.map(suspect => {

@@ -28,13 +28,13 @@ spec fn keeps_questions(evidence: Evidence, scene: Size) -> Bool {
     and every number in 0..evidence.questions.size { keeps_question(evidence, scene, number) }
 }
 
-spec fn reads_only(test: Condition, live: [Size]) -> Bool {
+pub spec fn reads_only(test: Condition, live: [Size]) -> Bool {
   every variable: Size {
     if meaning.reads(test, variable) { live.has(variable) }
   }
 }
 
-spec fn overwrites(effects: [Effect], variable: Size) -> Bool {
+pub spec fn overwrites(effects: [Effect], variable: Size) -> Bool {
   any effect in effects { effect.variable == variable and effect.change is :set(_) }
 }
 
@@ -126,11 +126,11 @@ spec fn entry_is_closed(evidence: Evidence, position: Size) -> Bool {
 
 // ## Merging states is safe
 
-spec fn agree(live: [Size], a: [Value], b: [Value]) -> Bool {
+pub spec fn agree(live: [Size], a: [Value], b: [Value]) -> Bool {
   a.size == b.size and every variable in live { a.get(variable) == b.get(variable) }
 }
 
-proof fn same_truth(test: Condition, live: [Size], a: [Value], b: [Value]) {
+pub proof fn same_truth(test: Condition, live: [Size], a: [Value], b: [Value]) {
   require reads_only(test, live), agree(live, a, b)
   claim meaning.is_true(test, a) == meaning.is_true(test, b)
 
@@ -144,7 +144,7 @@ proof fn same_truth(test: Condition, live: [Size], a: [Value], b: [Value]) {
   }
 }
 
-proof fn overwriting_forgets(effects: [Effect], variable: Size, a: Value, b: Value) {
+pub proof fn overwriting_forgets(effects: [Effect], variable: Size, a: Value, b: Value) {
   claim if overwrites(effects, variable) {
     meaning.changed(effects, variable, a) == meaning.changed(effects, variable, b)
   }
