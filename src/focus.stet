@@ -4,7 +4,7 @@ import bitset { BitSet }
 import ./audit
 import ./outlook
 import ./prospect { Prospect }
-import ./story { Scene, Story }
+import ./story { Choice, Scene, Story }
 import ./suspect { Suspect }
 
 pub data Focus {
@@ -18,8 +18,14 @@ pub fn Focus.follows(self, next: Focus) -> Bool {
   next.is_ahead or (@is_watched and next.is_watched)
 }
 
+pub spec fn Focus.decides(self, choices: [Choice], number: Size) -> Bool {
+  choices.get(number) is some(choice) and audit.reads_only(choice.when, @live)
+}
+
 // The numbers of the scene's choices whose conditions read only live variables.
 pub fn Focus.decided_choices(self, scene: Scene) -> List<Size> {
+  claim every number in result { @decides(scene.choices, number) }
+
   live = BitSet.of(@live)
   var decided = List<Size>()
   for number, choice in scene.choices {

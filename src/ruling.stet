@@ -1,8 +1,15 @@
 // Rules on suspects from a verdict or a chart. One of a chart's states is enough to show that
 // something can happen, but only a complete scene shows that it can't.
 import bitset { BitSet }
-import ./chart { Chart }
+import ./audit { reads_only }
+import ./chart { Chart, has_all_readers, is_faithful, stands_for, state_count, way }
+import ./check_meaning {
+  choices_in, has_witness, is_dead, is_exact, is_true_of, is_witness, reader_after,
+}
+import ./condition { Condition }
+import ./meaning { Position, is_true }
 import ./prospect
+import ./story { ChoiceNumber, Story }
 import ./suspect { Range, Ruling, Suspect, Way }
 import ./verdict { Verdict }
 
@@ -28,109 +35,284 @@ pub fn from_verdict(asked: Suspect, answer: Verdict, suspect: Suspect) -> Ruling
 }
 
 fn in_dead_scene(suspect: Suspect) -> Ruling {
+  claim every played: Story {
+    if is_dead(played, suspect.scene) { is_true_of(played, suspect, result) }
+  }
+
   if suspect.list is :dead_scenes { :dead_scene } else { :cleared }
 }
 
 // ## Charts
 
-// What the states of one scene have between them.
-data Tally {
-  decided: List<Size>,    // the choices whose conditions read only live variables
-  unoffered: List<Size>,  // those of them that none of the states has on offer
-  ranges: List<Range>,    // of the live variables
-}
-
 // Returns none for each suspect that the chart doesn't settle. A way may have `max_length` choices.
 pub fn for_each(found: Chart, suspects: [Suspect], max_length: Size) -> List<Ruling?> {
   proved require prospect.are_true(found.explored, found.prospects)
-
-  if not found.is_sound() { panic("a survey's chart is wrong") }
-  tallies = List.filled_by(found.steps.size, scene => tally_of(found, scene))
-  suspects.map(suspect => {
-    scene = suspect.scene
-    tally = tallies[scene] else return on_empty_scene(found, suspect)
-    match suspect.list {
-      :dead_scenes => :cleared
-      :dead_choices => on_choice(found, suspect, tally)
-      :stuck => on_stuck(found, scene, tally, max_length)
-      :trapped => on_trapped(found, scene, max_length)
-    }
-  })
-}
-
-// Returns none if the scene has no states.
-fn tally_of(found: Chart, scene: Size) -> Tally? {
-  if found.steps[scene].is_empty() { return none }
-  choices = found.explored.scenes[scene].choices
-  decided = found.focuses[scene].decided_choices(found.explored.scenes[scene])
-  live = found.focuses[scene].live
-  first = found.reader(scene, 0)
-  var unoffered = copy decided
-  var ranges =
-    live.map(variable => Range { variable, least: first[variable], greatest: first[variable] })
-
-  for at in 0..found.steps[scene].size {
-    values = found.reader(scene, at)
-    unoffered.retain(number => not choices[number].when.holds(values))
-    for edit range in ranges {
-      range.least = min(range.least, values[range.variable])
-      range.greatest = max(range.greatest, values[range.variable])
-    }
+  claim result.size == suspects.size
+  claim every at, ruling in result {
+    if ruling is some(made) { is_true_of(found.explored, suspects[at], made) }
   }
 
-  Tally { decided, unoffered, ranges }
+  if not found.is_sound() { panic("a survey's chart is wrong") }
+  tallies = List.filled_by(found.explored.scenes.size, scene => tally_of(found, scene))
+  suspects.map(suspect => on_suspect(found, suspect, tallies[suspect.scene], max_length))
 }
 
-fn on_empty_scene(found: Chart, suspect: Suspect) -> Ruling? {
-  if found.is_complete[suspect.scene] { in_dead_scene(suspect) } else { none }
+fn on_suspect(found: Chart, suspect: Suspect, tally: Tally, max_length: Size) -> Ruling? {
+  proved require is_faithful(found), prospect.are_true(found.explored, found.prospects)
+  proved require is_tally_of(tally, found, suspect.scene)
+  claim if result is some(made) { is_true_of(found.explored, suspect, made) }
+
+  scene = suspect.scene
+  if found.steps[scene].is_empty() {
+    return if found.is_complete[scene] { in_dead_scene(suspect) } else { none }
+  }
+
+  prove check_meaning.leads_to(found.explored, way(found, scene, 0), scene)
+  prove not is_dead(found.explored, scene)
+  match suspect.list {
+    :dead_scenes => :cleared
+    :dead_choices => on_choice(found, suspect, tally)
+    :stuck => on_stuck(found, suspect, tally, max_length)
+    :trapped => on_trapped(found, suspect, max_length)
+  }
 }
 
 fn on_choice(found: Chart, suspect: Suspect, tally: Tally) -> Ruling? {
+  proved require is_faithful(found), is_tally_of(tally, found, suspect.scene)
+  proved require suspect.list is :dead_choices, not is_dead(found.explored, suspect.scene)
+  claim if result is some(made) { is_true_of(found.explored, suspect, made) }
+
   if not tally.decided.has(suspect.choice) { return none }
   if not tally.unoffered.has(suspect.choice) { return :cleared }
   if not found.is_complete[suspect.scene] { return none }
 
   var named = BitSet.new()
   found.explored.scenes[suspect.scene].choices[suspect.choice].when.add_variables_to(edit named)
-  :dead_choice(tally.ranges.filter(range => named.has(range.variable)))
+  ranges = tally.ranges.filter(range => named.has(range.variable))
+  prove not has_witness(found.explored, suspect)
+  prove check_meaning.are_ranges_for(found.explored, suspect, ranges)
+  :dead_choice(ranges)
 }
 
-fn on_stuck(found: Chart, scene: Size, tally: Tally, max_length: Size) -> Ruling? {
+fn on_stuck(found: Chart, suspect: Suspect, tally: Tally, max_length: Size) -> Ruling? {
+  proved require is_faithful(found),
+    is_tally_of(tally, found, suspect.scene),
+    suspect.list is :stuck
+  claim if result is some(made) { is_true_of(found.explored, suspect, made) }
+
+  scene = suspect.scene
   choices = found.explored.scenes[scene].choices
   if choices.is_empty() { return none }
   for number in 0..choices.size {
     if not tally.decided.has(number) { return none }
   }
 
-  stuck_at = nearest(found, scene, at => {
-    values = found.reader(scene, at)
-    not choices.any(choice => choice.when.holds(values))
-  })
+  prove every choice in choices { reads_only(choice.when, found.focuses[scene].live) }
+  is_stuck = List.filled_by(found.steps[scene].size, at => is_stuck_in(found, scene, at))
+  if nearest(found, scene, is_stuck) is some(at) {
+    prove is_witness(found.explored, suspect, way(found, scene, at))
+    return :stuck(way_to(found, scene, at, max_length))
+  }
 
-  if stuck_at is some(at) { return :stuck(way_to(found, scene, at, max_length)) }
   if found.is_complete[scene] { :cleared } else { none }
 }
 
-fn on_trapped(found: Chart, scene: Size, max_length: Size) -> Ruling? {
-  fates = found.fates[scene]
-  trapped_at =
-    nearest(found, scene, at => found.prospects[scene] is :doomed or fates[at] is :trapped)
-  if trapped_at is some(at) { return :trapped(way_to(found, scene, at, max_length)) }
-  if found.is_complete[scene] and fates.all(fate => fate is :escapes(_)) { :cleared } else { none }
+fn is_stuck_in(found: Chart, scene: Size, at: Size) -> Bool {
+  proved require scene < found.focuses.size
+  proved require every choice in choices_in(found.explored, scene) {
+    reads_only(choice.when, found.focuses[scene].live)
+  }
+
+  claim every reader: Position {
+    if stands_for(found, scene, at, reader) {
+      result == not check_meaning.can_go_on(found.explored, reader)
+    }
+  }
+
+  values = found.reader(scene, at)
+  choices = found.explored.scenes[scene].choices
+  for number, choice in choices {
+    invariant every reader: Position {
+      every earlier in choices[..number] {
+        if stands_for(found, scene, at, reader) { not is_true(earlier.when, reader.values) }
+      }
+    }
+
+    proof chart.same_offer(found, scene, at, choice.when, Position { scene, values })
+    if choice.when.holds(values) { return false }
+  }
+
+  true
 }
 
-// Of the scene's states that pass the test, returns the one that has the shortest way.
-fn nearest(found: Chart, scene: Size, passes: fn(Size) -> Bool) -> Size? {
+fn on_trapped(found: Chart, suspect: Suspect, max_length: Size) -> Ruling? {
+  proved require is_faithful(found), prospect.are_true(found.explored, found.prospects)
+  proved require suspect.list is :trapped, suspect.scene < found.explored.scenes.size
+  claim if result is some(made) { is_true_of(found.explored, suspect, made) }
+
+  scene = suspect.scene
+  fates = List.filled_by(found.steps[scene].size, at => found.fates[scene][at])
+  is_doomed = found.prospects[scene] is :doomed
+  if nearest(found, scene, fates.map(fate => is_doomed or fate is :trapped)) is some(at) {
+    prove chart.is_reached(found, scene, at)
+    prove is_witness(found.explored, suspect, way(found, scene, at))
+    return :trapped(way_to(found, scene, at, max_length))
+  }
+
+  if not found.is_complete[scene] or not fates.all(fate => fate is :escapes(_)) { return none }
+  prove every reader: Position {
+    every at, fate in fates {
+      if stands_for(found, scene, at, reader) {
+        not check_meaning.is_trapped(found.explored, reader)
+      }
+    }
+  } by {
+    if fate is :escapes(distance) { prove chart.is_true_for(found, reader, distance) }
+  }
+
+  :cleared
+}
+
+// Of the scene's states that are flagged, returns the one that has the shortest way.
+fn nearest(found: Chart, scene: Size, is_wanted: [Bool]) -> Size? {
+  claim if result is some(at) {
+    at < is_wanted.size and is_wanted[at]
+  } else {
+    not is_wanted.has(true)
+  }
+
   steps = found.steps[scene]
   var best: Size? = none
-  for at in 0..steps.size {
+  for at, wanted in is_wanted {
+    invariant if best is some(other) {
+      other < at and is_wanted[other]
+    } else {
+      not is_wanted[..at].has(true)
+    }
+
     if best is some(other) and steps[other].length <= steps[at].length { continue }
-    if passes(at) { best = at }
+    if wanted { best = at }
   }
 
   best
 }
 
 fn way_to(found: Chart, scene: Size, at: Size, max_length: Size) -> Way {
+  claim if result is some(choices) { choices == way(found, scene, at) }
+
   if found.steps[scene][at].length <= max_length { found.way_to(scene, at) } else { none }
+}
+
+// ## What the states of one scene have between them
+
+data Tally {
+  decided: List<Size>,    // the choices whose conditions read only live variables
+  unoffered: List<Size>,  // those of them that none of the states has on offer
+  ranges: List<Range>,    // of the live variables, if the scene is complete and has such a choice
+}
+
+// No reader in one of the scene's first `count` states is offered this choice.
+spec fn is_unoffered(found: Chart, scene: Size, number: Size, count: Int) -> Bool {
+  choice = choices_in(found.explored, scene).get(number) else return false
+  every reader: Position {
+    every at in 0..count {
+      if stands_for(found, scene, Size(at), reader) { not is_true(choice.when, reader.values) }
+    }
+  }
+}
+
+spec fn is_offered(found: Chart, scene: Size, number: Size) -> Bool {
+  has_witness(found.explored, Suspect { list: :dead_choices, scene, choice: number })
+}
+
+spec fn is_tally_of(tally: Tally, found: Chart, scene: Size) -> Bool {
+  here = found.focuses.get(scene) else return false
+  scene < found.explored.scenes.size
+    and (every number in tally.decided {
+      here.decides(choices_in(found.explored, scene), number)
+        and if tally.unoffered.has(number) {
+          is_unoffered(found, scene, number, state_count(found, scene))
+        } else {
+          is_offered(found, scene, number)
+        }
+    })
+    and (every range in tally.ranges { is_exact(found.explored, scene, range) })
+    and (tally.unoffered.is_empty()
+      or not has_all_readers(found, scene)
+      or every variable in here.live {
+        any range in tally.ranges { range.variable == variable }
+      })
+}
+
+fn tally_of(found: Chart, scene: Size) -> Tally {
+  proved require is_faithful(found)
+  claim is_tally_of(result, found, scene)
+
+  here = found.focuses[scene]
+  played = found.explored.scenes[scene]
+  if found.steps[scene].is_empty() { return Tally { decided: [], unoffered: [], ranges: [] } }
+
+  decided = here.decided_choices(played)
+  var unoffered = copy decided
+  for at in 0..found.steps[scene].size {
+    invariant every number in unoffered {
+      decided.has(number) and is_unoffered(found, scene, number, at)
+    }
+
+    invariant every number in decided { unoffered.has(number) or is_offered(found, scene, number) }
+
+    if unoffered.is_empty() { break }
+    values = found.reader(scene, at)
+    prove every number in decided {
+      if is_true(played.choices[number].when, values) {
+        is_offered(found, scene, number)
+      } else {
+        not is_unoffered(found, scene, number, at) or is_unoffered(found, scene, number, at + 1)
+      }
+    } by {
+      chart.same_offer(found, scene, at, played.choices[number].when, Position { scene, values })
+      prove chart.is_reached(found, scene, at)
+      prove if is_true(played.choices[number].when, values) {
+        is_witness(
+          found.explored,
+          Suspect { list: :dead_choices, scene, choice: number },
+          way(found, scene, at),
+        )
+      }
+    }
+
+    unoffered.retain(number => not played.choices[number].when.holds(values))
+  }
+
+  if unoffered.is_empty() or not found.is_complete[scene] {
+    return Tally { decided, unoffered, ranges: [] }
+  }
+
+  ranges = List.filled_by(here.live.size, slot => range_of(found, scene, slot))
+  Tally { decided, unoffered, ranges }
+}
+
+// `slot` is a position among the scene's live variables.
+fn range_of(found: Chart, scene: Size, slot: Size) -> Range {
+  proved require is_faithful(found), has_all_readers(found, scene), state_count(found, scene) > 0
+  claim is_exact(found.explored, scene, result)
+  claim scene < found.focuses.size and found.focuses[scene].live.get(slot) == result.variable
+
+  variable = found.focuses[scene].live[slot]
+  values = List.filled_by(found.steps[scene].size, at => found.states[scene].key_at(at)[slot])
+  least = values.min() else panic("the scene has a state")
+  greatest = values.max() else panic("the scene has a state")
+  prove every at, value in values {
+    check_meaning.value_at(found.explored, way(found, scene, at), scene, variable) == value
+  } by {
+    prove chart.is_reached(found, scene, at)
+  }
+
+  prove every choices: List<ChoiceNumber> {
+    if check_meaning.value_at(found.explored, choices, scene, variable) is some(value) {
+      values.has(value)
+    }
+  }
+
+  Range { variable, least, greatest }
 }
