@@ -1,5 +1,6 @@
 // What a check has found out so far, and the tries by which it finds out more.
 import bitset { BitSet }
+import ./check_meaning { has_every_fault, is_true_of }
 import ./focus
 import ./outlook
 import ./prospect { Prospect }
@@ -7,7 +8,7 @@ import ./report { Report }
 import ./ruling
 import ./schedule { time_left }
 import ./search { Search }
-import ./story { Question, Story }
+import ./story { ChoiceNumber, Question, Story }
 import ./survey { Survey }
 import ./suspect { Ruling, Suspect }
 import ./verdict { Cause, Limits, Verdict }
@@ -21,11 +22,19 @@ pub type Inquiry {
   pub readonly open: BitSet,  // the suspects that are unknown, and may be worth another try
 }
   claim prospect.are_true(@explored.value, @prospects)
+  claim has_every_fault(@explored.value, @suspects)
+  claim @rulings.size == @suspects.size
+  claim every number, made in @rulings { is_true_of(@explored.value, @suspects[number], made) }
 
 // How a try ended. `time` is how long it was given, and `stopped_by` is the limit that it hit.
 pub data Ending { stopped_by: Cause?, time: Duration }
 
 data Finding { suspect: Size, ruling: Ruling }
+
+spec fn Inquiry.bears_out(self, finding: Finding) -> Bool {
+  @suspects.get(finding.suspect) is some(suspect)
+    and is_true_of(@explored.value, suspect, finding.ruling)
+}
 
 // Each suspect is unknown for this reason, until it's settled or given up on.
 pub fn Inquiry.new(take explored: Frozen<Story>, limits: Limits, cause: Cause) -> Inquiry {
@@ -64,27 +73,31 @@ pub fn Inquiry.try_for(edit self, sought: [Size], time: Duration) -> Ending {
 }
 
 fn Inquiry.explore(self, sought: [Size], time: Duration) -> (List<Finding>, Ending) {
+  claim every finding in result.0 { @bears_out(finding) }
+
   [number] = sought else return @survey(sought, @limits, time)
   asked = @suspects[number]
   question = asked.question(@explored.value, @prospects) else return @survey(sought, @limits, time)
   (answer, ending) = @ask(question, time)
-  if answer is :unreachable and asked.list is :dead_choices {
-    // Its ranges take a survey. That has the same states, so it mustn't fail for want of memory.
-    room = Limits { ..@limits, memory: schedule.backstop(@limits).memory }
-    return @survey(sought, room, ending.time)
-  }
+  match answer {
+    :reachable(choices) => {
+      if not @explored.value.plays_to(question, choices) {
+        panic("an example doesn't play through")
+      }
 
-  var findings = List<Finding>()
-  for other in @unsettled() {
-    found = ruling.from_verdict(asked, answer, @suspects[other]) else continue
-    findings.push(Finding { suspect: other, ruling: found })
-  }
+      (@findings_from(asked, choices), ending)
+    }
 
-  (findings, ending)
+    // A verdict has no ranges, so this is ruled from a survey. That has the same states, and
+    // mustn't fail just because it also keeps their links.
+    :unreachable =>
+      @survey(sought, Limits { ..@limits, memory: schedule.backstop(@limits).memory }, ending.time)
+    :unknown(_) => ([], ending)
+  }
 }
 
 // Until it's stopped, this is the very search that the question gets when it's asked by itself.
-fn Inquiry.ask(self, take question: Question, least_time: Duration) -> (Verdict, Ending) {
+fn Inquiry.ask(self, question: Question, least_time: Duration) -> (Verdict, Ending) {
   at_first = time_left()
   alone = [question]
   outlooks = outlook.for_each_scene(@explored.value, alone)
@@ -106,12 +119,27 @@ fn Inquiry.ask(self, take question: Question, least_time: Duration) -> (Verdict,
   (answer, Ending { stopped_by, time })
 }
 
+fn Inquiry.findings_from(self, asked: Suspect, example: [ChoiceNumber]) -> List<Finding> {
+  proved require check_meaning.is_witness(@explored.value, asked, example)
+  claim every finding in result { @bears_out(finding) }
+
+  var findings = List<Finding>()
+  for number in @unsettled() {
+    made = ruling.from_example(asked, example, @suspects[number]) else continue
+    findings.push(Finding { suspect: number, ruling: made })
+  }
+
+  findings
+}
+
 fn Inquiry.survey(
   self,
   sought: [Size],
   room: Limits,
   least_time: Duration,
 ) -> (List<Finding>, Ending) {
+  claim every finding in result.0 { @bears_out(finding) }
+
   at_first = time_left()
   focuses =
     focus.for_each_scene(@explored.value, @prospects, sought.map(number => @suspects[number]))

@@ -1,4 +1,4 @@
-// Rules on suspects from a verdict or a chart. One of a chart's states is enough to show that
+// Rules on suspects from an example or a chart. One of a chart's states is enough to show that
 // something can happen, but only a complete scene shows that it can't.
 import bitset { BitSet }
 import ./audit { reads_only }
@@ -11,35 +11,24 @@ import ./meaning { Position, is_true }
 import ./prospect
 import ./story { ChoiceNumber, Story }
 import ./suspect { Range, Ruling, Suspect, Way }
-import ./verdict { Verdict }
 
-// What the verdict on one suspect's question says about that suspect, or another.
-pub fn from_verdict(asked: Suspect, answer: Verdict, suspect: Suspect) -> Ruling? {
-  if suspect.scene != asked.scene { return none }
-  match answer {
-    :reachable(choices) => {
-      if suspect != asked and suspect.list is not :dead_scenes { return none }
-      match suspect.list {
-        :dead_scenes | :dead_choices => :cleared
-        :stuck => :stuck(choices)
-        :trapped => :trapped(choices)
-      }
-    }
-    :unreachable => match asked.list {
-      :dead_scenes | :trapped => in_dead_scene(suspect)
-      :dead_choices => none  // It would need its ranges.
-      :stuck => if suspect == asked { :cleared } else { none }
-    }
-    :unknown(_) => none
-  }
-}
-
-fn in_dead_scene(suspect: Suspect) -> Ruling {
+// What an example for one suspect's question says about that suspect, or about its scene.
+pub fn from_example(asked: Suspect, choices: [ChoiceNumber], suspect: Suspect) -> Ruling? {
   claim every played: Story {
-    if is_dead(played, suspect.scene) { is_true_of(played, suspect, result) }
+    if is_witness(played, asked, choices) and result is some(made) {
+      is_true_of(played, suspect, made)
+    }
   }
 
-  if suspect.list is :dead_scenes { :dead_scene } else { :cleared }
+  if suspect != asked and suspect != Suspect { list: :dead_scenes, scene: asked.scene } {
+    return none
+  }
+
+  match suspect.list {
+    :dead_scenes | :dead_choices => :cleared
+    :stuck => :stuck(copy choices)
+    :trapped => :trapped(copy choices)
+  }
 }
 
 // ## Charts
@@ -64,7 +53,9 @@ fn on_suspect(found: Chart, suspect: Suspect, tally: Tally, max_length: Size) ->
 
   scene = suspect.scene
   if found.steps[scene].is_empty() {
-    return if found.is_complete[scene] { in_dead_scene(suspect) } else { none }
+    if not found.is_complete[scene] { return none }
+    prove is_dead(found.explored, scene)
+    return if suspect.list is :dead_scenes { :dead_scene } else { :cleared }
   }
 
   prove check_meaning.leads_to(found.explored, way(found, scene, 0), scene)

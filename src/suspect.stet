@@ -97,19 +97,46 @@ pub fn Suspect.add_variables_to(self, explored: Story, edit variables: BitSet) {
 // The question that a writer could ask to settle it, if there's one. An example shows that a scene
 // or a choice isn't dead, or that a reader can be stuck or trapped.
 pub fn Suspect.question(self, explored: Story, prospects: [Prospect]) -> Question? {
+  proved require prospect.are_true(explored, prospects)
+  claim if result is some(question) {
+    every choices: List<ChoiceNumber> {
+      meaning.is_example(explored, question, choices) == is_witness(explored, self, choices)
+    }
+  }
+
   choices = explored.scenes[@scene].choices
   when: Condition = match @list {
     :dead_scenes => :always
     :dead_choices => choices[@choice].when
-    :stuck => none_on_offer(choices)
+    :stuck => if choices.is_empty() { return none } else { none_on_offer(choices) }
     :trapped => if prospects[@scene] is :doomed { :always } else { return none }
   }
 
-  Question { targets: BitSet.of([@scene]), when, barriers: BitSet.new() }
+  question = Question { targets: BitSet.of([@scene]), when, barriers: BitSet.new() }
+  prove every made: List<ChoiceNumber> {
+    meaning.is_example(explored, question, made) == is_witness(explored, self, made)
+  } by {
+    check_meaning.plays_as_question(explored, question, made)
+  }
+
+  question
 }
 
 fn none_on_offer(choices: [Choice]) -> Condition {
+  claim every reader: meaning.Position {
+    meaning.is_true(result, reader.values)
+      == every choice in choices { not meaning.is_true(choice.when, reader.values) }
+  }
+
   var test = Condition.always
-  for choice in choices { test = :both(test, :negation(choice.when)) }
+  for at, choice in choices {
+    invariant every reader: meaning.Position {
+      meaning.is_true(test, reader.values)
+        == every earlier in choices[..at] { not meaning.is_true(earlier.when, reader.values) }
+    }
+
+    test = :both(test, :negation(choice.when))
+  }
+
   test
 }
