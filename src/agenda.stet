@@ -37,6 +37,8 @@ fn goes_before(a: Turn, b: Turn) -> Bool {
 }
 
 pub fn settle(edit check: Inquiry) {
+  claim identical(check.explored, old check.explored)
+
   if check.open.is_empty() { return }
   first = schedule.first_try(check.limits)
   var sharing = Sharing { time: max(check.limits.time / first_whole_try, first) }

@@ -1,9 +1,14 @@
 // What a report's entries mean. The claims about checks are stated in these terms, so nothing here
 // may call the code that those claims judge.
-import ./condition { Value }
+import ./condition { Condition, Value }
+import ./draft { Draft }
+import ./draft_meaning
 import ./meaning { Position, is_true }
+import ./protocol { Move }
+import ./report { DeadChoice, Mishap, Report }
 import ./story { Choice, ChoiceNumber, Question, Story }
 import ./suspect { Range, Ruling, Suspect }
+import ./translation
 
 // ## Readers
 
@@ -153,6 +158,112 @@ pub spec fn has_every_fault(played: Story, suspects: [Suspect]) -> Bool {
     if is_in_story(played, suspect) and is_fault(played, suspect) { suspects.has(suspect) }
   }
 }
+
+// ## Reports
+
+pub spec fn is_named(played: Story, scene: Size, name: Text) -> Bool {
+  played.scenes.get(scene) is some(here) and here.name == name
+}
+
+pub spec fn is_true_range(
+  played: Story,
+  scene: Size,
+  test: Condition,
+  name: Text,
+  ends: (Value, Value),
+) -> Bool {
+  variable = played.variable_numbers.get(name) else return false
+  meaning.reads(test, variable)
+    and is_exact(played, scene, Range { variable, least: ends.0, greatest: ends.1 })
+}
+
+pub spec fn is_dead_choice_in(played: Story, scene: Size, entry: DeadChoice) -> Bool {
+  choice = choices_in(played, scene).get(entry.choice) else return false
+  is_named(played, scene, entry.scene)
+    and is_fault(played, Suspect { list: :dead_choices, scene, choice: entry.choice })
+    and entry.label == choice.label
+    and (every name, ends in entry.ranges { is_true_range(played, scene, choice.when, name, ends) })
+    and every variable: Size {
+      if meaning.reads(choice.when, variable) {
+        any name, _ in entry.ranges { played.variable_numbers.get(name) == variable }
+      }
+    }
+}
+
+// The moves are these choices, with the names that the story's writers gave them.
+pub spec fn are_moves_for(played: Story, moves: [Move], choices: [ChoiceNumber]) -> Bool {
+  every source: Draft {
+    if translation.is_story_of(played, source) {
+      draft_meaning.is_playthrough(source, moves, choices)
+    }
+  }
+}
+
+pub spec fn is_mishap_of(played: Story, suspect: Suspect, entry: Mishap) -> Bool {
+  if not is_named(played, suspect.scene, entry.scene) or not is_fault(played, suspect) {
+    return false
+  }
+
+  moves = entry.playthrough else return true
+  any choices: List<ChoiceNumber> {
+    is_witness(played, suspect, choices) and are_moves_for(played, moves, choices)
+  }
+}
+
+pub spec fn says_only_truth(played: Story, lists: Report) -> Bool {
+  (every name in lists.dead_scenes {
+    any scene: Size { is_named(played, scene, name) and is_dead(played, scene) }
+  })
+    and (every entry in lists.dead_choices {
+      any scene: Size { is_dead_choice_in(played, scene, entry) }
+    })
+    and (every entry in lists.stuck {
+      any suspect: Suspect {
+        suspect.list is :stuck and is_mishap_of(played, suspect, entry)
+      }
+    })
+    and every entry in lists.trapped {
+      any suspect: Suspect {
+        suspect.list is :trapped and is_mishap_of(played, suspect, entry)
+      }
+    }
+}
+
+// It's in its list, or under `unknown`.
+pub spec fn is_mentioned(played: Story, lists: Report, suspect: Suspect) -> Bool {
+  here = played.scenes.get(suspect.scene) else return false
+  (any entry in lists.unknown {
+    entry.list == suspect.list
+      and entry.scene == here.name
+      and (suspect.list is not :dead_choices or entry.choice == suspect.choice)
+  })
+    or match suspect.list {
+      :dead_scenes => lists.dead_scenes.has(here.name)
+      :dead_choices => any entry in lists.dead_choices {
+        entry.scene == here.name and entry.choice == suspect.choice
+      }
+      :stuck => any entry in lists.stuck { entry.scene == here.name }
+      :trapped => any entry in lists.trapped { entry.scene == here.name }
+    }
+}
+
+pub spec fn hides_nothing(played: Story, lists: Report) -> Bool {
+  every suspect: Suspect {
+    if is_in_story(played, suspect) and is_fault(played, suspect) {
+      is_mentioned(played, lists, suspect)
+    }
+  }
+}
+
+pub spec fn is_report_on(source: Draft, lists: Report) -> Bool {
+  any played: Story {
+    translation.is_story_of(played, source)
+      and says_only_truth(played, lists)
+      and hides_nothing(played, lists)
+  }
+}
+
+// ## Lemmas
 
 // A question that has no barriers is about the same readers.
 pub proof fn plays_as_question(played: Story, question: Question, choices: [ChoiceNumber]) {

@@ -51,6 +51,9 @@ pub fn Inquiry.new(take explored: Frozen<Story>, limits: Limits, cause: Cause) -
 }
 
 pub fn Inquiry.report(self) -> Report {
+  claim check_meaning.says_only_truth(@explored.value, result)
+  claim check_meaning.hides_nothing(@explored.value, result)
+
   report.of(@explored.value, @suspects, @rulings, @limits.length)
 }
 

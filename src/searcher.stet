@@ -4,6 +4,7 @@ import cores
 import shared_state
 import tasks
 import ./agenda
+import ./check_meaning { is_report_on }
 import ./compile { InvalidQuestion }
 import ./desk { Desk, Origin, Outcome }
 import ./draft
@@ -157,6 +158,11 @@ fn check_in_isolation(source: draft.Draft, origin: Origin, limits: Limits) {
   // However the search ends, the checks get their replies.
   claim desk.Trays.finish_checks called
 
+  // All that a report says is true of the draft, and it hides nothing.
+  claim before desk.Trays.finish_checks(_, _, _, sent) {
+    if sent is some(whole) { is_report_on(source, whole.value) }
+  }
+
   var lists: Frozen<Report>? = none
   with Supervisor = Round { origin, deadline: Clock.monotonic() + limits.time } {
     lists = tasks.isolated(
@@ -176,6 +182,8 @@ fn check_in_isolation(source: draft.Draft, origin: Origin, limits: Limits) {
 }
 
 fn check(source: draft.Draft, limits: Limits) -> Frozen<Report>? {
+  claim if result is some(lists) { is_report_on(source, lists.value) }
+
   var found = try cores.compute(() => Inquiry.new(playable(source), limits, :time_limit))
   agenda.settle(edit found)
   cores.compute(() => Frozen.of(found.report()))
@@ -183,5 +191,7 @@ fn check(source: draft.Draft, limits: Limits) -> Frozen<Report>? {
 
 // The report for a check whose search was lost.
 fn unsearched(source: draft.Draft, limits: Limits) -> Frozen<Report>? {
+  claim if result is some(lists) { is_report_on(source, lists.value) }
+
   cores.compute(() => Frozen.of(Inquiry.new(playable(source), limits, :internal_error).report()))
 }
