@@ -139,10 +139,6 @@ pub fn Chart.is_sound(self) -> Bool {
 
   if @is_complete[story.start] and @find_first() is none { return false }
   for scene in 0..@explored.scenes.size {
-    invariant every earlier in 0..scene {
-      every at in 0..state_count(self, earlier) { state_holds(self, earlier, at) }
-    }
-
     for at in 0..@steps[scene].size {
       invariant every earlier in 0..at { state_holds(self, scene, earlier) }
 
@@ -151,7 +147,6 @@ pub fn Chart.is_sound(self) -> Bool {
     }
   }
 
-  prove has_passed(self)
   prove every scene in 0..@explored.scenes.size {
     every at in 0..state_count(self, scene) { is_reached(self, scene, at) }
   } by {
@@ -210,7 +205,6 @@ fn Chart.find_next(self, scene: Size, at: Size, values: [Value], choice: Choice)
 
   if not @focuses[scene].follows(@focuses[choice.to]) { return none }
   next = try @find(choice.to, search.state_after(choice, values, @focuses[choice.to].live).values)
-  prove stands_for(self, choice.to, next, after_choice(Position { scene, values }, choice))
   prove every reader: Position {
     if stands_for(self, scene, at, reader) {
       is_true(choice.when, reader.values) == is_true(choice.when, values)
@@ -363,7 +357,6 @@ pub fn Chart.way_to(self, scene: Size, at: Size) -> List<ChoiceNumber> {
   length = Int(@steps[scene][at].length)
   var choices = List.filled(length, ChoiceNumber(0)), spot = Spot { scene: u32(scene), at: u32(at) }
   for left in reverse 0..length {
-    invariant choices.size == length
     invariant way(self, scene, at)
       == last_choices(self, spot.scene, spot.at, left) + choices[left..]
 

@@ -33,7 +33,6 @@ pub fn of(explored: Story, suspects: [Suspect], rulings: [Ruling], max_choices: 
 
   var lists = Report {}, room = max_choices
   for number, suspect in suspects {
-    invariant says_only_truth(explored, lists)
     invariant every earlier in suspects[..number] {
       if is_fault(explored, earlier) { is_mentioned(explored, lists, earlier) }
     }
@@ -77,10 +76,6 @@ fn dead_choice(explored: Story, suspect: Suspect, ranges: [Range]) -> DeadChoice
   choice = scene.choices[suspect.choice]
   var named = Map<Text, (Value, Value)>()
   for at, range in ranges {
-    invariant every name, ends in named {
-      check_meaning.is_true_range(explored, suspect.scene, choice.when, name, ends)
-    }
-
     invariant every earlier in ranges[..at] {
       any name, _ in named { explored.variable_numbers.get(name) == earlier.variable }
     }

@@ -54,12 +54,9 @@ fn on_suspect(found: Chart, suspect: Suspect, tally: Tally, max_length: Size) ->
   scene = suspect.scene
   if found.steps[scene].is_empty() {
     if not found.is_complete[scene] { return none }
-    prove is_dead(found.explored, scene)
     return if suspect.list is :dead_scenes { :dead_scene } else { :cleared }
   }
 
-  prove check_meaning.leads_to(found.explored, way(found, scene, 0), scene)
-  prove not is_dead(found.explored, scene)
   match suspect.list {
     :dead_scenes => :cleared
     :dead_choices => on_choice(found, suspect, tally)
@@ -122,13 +119,7 @@ fn is_stuck_in(found: Chart, scene: Size, at: Size) -> Bool {
 
   values = found.reader(scene, at)
   choices = found.explored.scenes[scene].choices
-  for number, choice in choices {
-    invariant every reader: Position {
-      every earlier in choices[..number] {
-        if stands_for(found, scene, at, reader) { not is_true(earlier.when, reader.values) }
-      }
-    }
-
+  for choice in choices {
     proof chart.same_offer(found, scene, at, choice.when, Position { scene, values })
     if choice.when.holds(values) { return false }
   }
@@ -145,21 +136,11 @@ fn on_trapped(found: Chart, suspect: Suspect, max_length: Size) -> Ruling? {
   fates = List.filled_by(found.steps[scene].size, at => found.fates[scene][at])
   is_doomed = found.prospects[scene] is :doomed
   if nearest(found, scene, fates.map(fate => is_doomed or fate is :trapped)) is some(at) {
-    prove chart.is_reached(found, scene, at)
     prove is_witness(found.explored, suspect, way(found, scene, at))
     return :trapped(way_to(found, scene, at, max_length))
   }
 
   if not found.is_complete[scene] or not fates.all(fate => fate is :escapes(_)) { return none }
-  prove every reader: Position {
-    every at, fate in fates {
-      if stands_for(found, scene, at, reader) {
-        not check_meaning.is_trapped(found.explored, reader)
-      }
-    }
-  } by {
-    if fate is :escapes(distance) { prove chart.is_true_for(found, reader, distance) }
-  }
 
   :cleared
 }
@@ -175,12 +156,6 @@ fn nearest(found: Chart, scene: Size, is_wanted: [Bool]) -> Size? {
   steps = found.steps[scene]
   var best: Size? = none
   for at, wanted in is_wanted {
-    invariant if best is some(other) {
-      other < at and is_wanted[other]
-    } else {
-      not is_wanted[..at].has(true)
-    }
-
     if best is some(other) and steps[other].length <= steps[at].length { continue }
     if wanted { best = at }
   }
@@ -262,14 +237,6 @@ fn tally_of(found: Chart, scene: Size) -> Tally {
       }
     } by {
       chart.same_offer(found, scene, at, played.choices[number].when, Position { scene, values })
-      prove chart.is_reached(found, scene, at)
-      prove if is_true(played.choices[number].when, values) {
-        is_witness(
-          found.explored,
-          Suspect { list: :dead_choices, scene, choice: number },
-          way(found, scene, at),
-        )
-      }
     }
 
     unoffered.retain(number => not played.choices[number].when.holds(values))
@@ -293,11 +260,6 @@ fn range_of(found: Chart, scene: Size, slot: Size) -> Range {
   values = List.filled_by(found.steps[scene].size, at => found.states[scene].key_at(at)[slot])
   least = values.min() else panic("the scene has a state")
   greatest = values.max() else panic("the scene has a state")
-  prove every at, value in values {
-    check_meaning.value_at(found.explored, way(found, scene, at), scene, variable) == value
-  } by {
-    prove chart.is_reached(found, scene, at)
-  }
 
   prove every choices: List<ChoiceNumber> {
     if check_meaning.value_at(found.explored, choices, scene, variable) is some(value) {

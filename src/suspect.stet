@@ -37,7 +37,6 @@ pub fn all(explored: Story, prospects: [Prospect]) -> List<Suspect> {
 
   var suspects = List<Suspect>()
   for scene in 0..explored.scenes.size {
-    invariant every suspect in suspects { is_in_story(explored, suspect) }
     invariant every suspect: Suspect {
       if suspect.scene < scene and is_in_story(explored, suspect) and is_fault(explored, suspect) {
         suspects.has(suspect)
@@ -129,14 +128,7 @@ fn none_on_offer(choices: [Choice]) -> Condition {
   }
 
   var test = Condition.always
-  for at, choice in choices {
-    invariant every reader: meaning.Position {
-      meaning.is_true(test, reader.values)
-        == every earlier in choices[..at] { not meaning.is_true(earlier.when, reader.values) }
-    }
-
-    test = :both(test, :negation(choice.when))
-  }
+  for choice in choices { test = :both(test, :negation(choice.when)) }
 
   test
 }

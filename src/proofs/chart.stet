@@ -127,6 +127,7 @@ pub proof fn same_offer(found: Chart, scene: Size, at: Size, test: Condition, on
       is_true(test, other.values) == is_true(test, one.values)
     }
   } by {
+    // Two readers in one state agree on its live variables, which are all that the test reads.
     if stands_for(found, scene, at, other) {
       audit.same_truth(test, found.focuses[scene].live, one.values, other.values)
     }
@@ -151,7 +152,6 @@ proof fn same_state_after(
   }
 
   same_offer(found, scene, at, choice.when, one)
-  prove audit.agree(found.focuses[scene].live, one.values, other.values)
   after_one = meaning.values_after(choice, one.values)
   after_other = meaning.values_after(choice, other.values)
   prove every variable in found.focuses[choice.to].live {
@@ -174,8 +174,6 @@ proof fn way_leads(found: Chart, scene: Size, at: Size) {
   require has_passed(found), at < state_count(found, scene)
   claim is_reached(found, scene, at)
   decreases step_at(found, scene, at)?.length else 0
-
-  prove state_holds(found, scene, at)
 
   if step_at(found, scene, at) is some(step) and step.length > 0 {
     way_leads(found, step.from.scene, step.from.at)
@@ -202,31 +200,6 @@ proof fn fates_hold_for(found: Chart, count: Size) {
       if stands_for(found, reader.scene, at, reader) {
         allows(found, reader, fate_at(found, reader.scene, at), count)
       }
-    }
-  } by {
-    if stands_for(found, reader.scene, at, reader) {
-      prove state_holds(found, reader.scene, at)
-      fate_follows(found, reader, fate_at(found, reader.scene, at), count)
-    }
-  }
-}
-
-proof fn fate_follows(found: Chart, reader: Position, fate: Fate, count: Size) {
-  require prospect.are_true(found.explored, found.prospects), bears_out(found, reader, fate)
-  require if count > 0 {
-    every later: Position { is_true_for(found, later, count - 1) }
-  }
-
-  claim allows(found, reader, fate, count)
-
-  if count > 0 {
-    prove every later: Position {
-      every its: Fate {
-        if has_fate(found, later, its) { allows(found, later, its, count - 1) }
-      }
-    } by {
-      prove prospect.is_true_for(found.explored, found.prospects, later, count - 1)
-      prove is_true_for(found, later, count - 1)
     }
   }
 }
