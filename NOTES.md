@@ -36,7 +36,18 @@
   beside a slow one.
 - If there isn't time for even one try each, they go in the order asked, and the rest are told
   `time_limit`, however cheap. In a story of 10,000 scenes, a hundred or two fit in the default time.
-- In a check, hard parts of a story don't use up the time before easy parts are tried.
+- In a check, hard parts of a story don't use up the time before easy parts are tried. Half of it goes
+  to ever longer tries for all that's still open, and half to tries for its parts, the shortest first.
+  Entries that depend on the same variables are tried together before any of them is tried alone.
+- A check explores for at most half of the time that it has left, to leave time for the audit. So a
+  story that needs over about a quarter of `--max-time` in one piece may be left with `time_limit`.
+- A check's revision is the story's when its own search begins, which may be later than that of the
+  questions that waited with it. Once those have begun, it no longer counts as waiting.
+- A check can follow a reader for more than 10,000 choices, so it may settle what a question would be
+  told `length_limit` about. A report's playthrough isn't always the shortest one.
+- `unknown` never has `start` as a dead scene, or any entry for a scene that's listed as dead.
+- If a check's search is lost, all that it might have found is `unknown`, with `internal_error`. If
+  the server can't even list that, the check is refused as `busy`.
 - Whatever the limits, these are never under a report's `unknown`: a choice with no condition; being
   stuck in an ending, or in a scene that has such a choice; and being trapped in a scene that leads
   to no loop of scenes, or that leads to an ending by such choices alone.

@@ -2,7 +2,8 @@
 
 A TCP server for the writers of a visual novel. Their editors send it scenes, and ask whether an
 ending can be reached, or whether a secret can be mentioned before it's revealed. One search answers
-all the questions that are waiting, and each "yes" comes with a playthrough.
+all the questions that are waiting, and each "yes" comes with a playthrough. Before a release, one
+check reports what's broken anywhere in the story.
 
     stet build
     tmp/main --listen 127.0.0.1:7000 --data data
@@ -40,6 +41,17 @@ head -n 3 <&3
 {"type":"answer","id":2,"revision":1,"stale":false,"verdict":"unreachable","search":1,"states":11}
 ```
 
+Then check the whole story:
+
+```bash
+echo '{"id":4,"type":"check"}' >&3
+head -n 1 <&3
+```
+```json
+{"type":"report","id":4,"revision":1,"stale":false,"search":2,"dead_scenes":["duel"],"dead_choices":[{"scene":"roof","choice":0,"label":"Duel","ranges":{"ann":[2,5]}}],"stuck":[{"scene":"roof","playthrough":[{"scene":"start","choice":0,"label":"Walk her home","to":"start"},{"scene":"start","choice":0,"label":"Walk her home","to":"start"},{"scene":"start","choice":2,"label":"Go up","to":"roof"}]}],"trapped":[],"unknown":[]}
+```
+The duel needs `ann < 2`, but everyone on the roof has from 2 to 5, and so is stuck there.
+
 ## Requests
 Each has an integer `id` of your choosing, which its one reply repeats. You needn't wait for a reply
 before you send the next request, but don't get more than 32 MiB ahead of what you've read. Answers
@@ -50,6 +62,7 @@ come in the order that they're settled. Blank lines are skipped.
 | `read` | | `story`, with `revision`, `variables` and `scenes` |
 | `edit` | any of `variables`, `scenes`, `remove_variables` and `remove_scenes` | `saved`, with the new `revision` |
 | `ask` | `reach`, and optionally `when` and `before` | `answer` |
+| `check` | | `report` |
 
 **The story**
 - A *variable* has a `name`, and whole numbers from -32768 to 32767 for `min` (0), `max` (1) and
@@ -83,6 +96,28 @@ was sent. Any message with a later revision makes it stale too. `search` numbers
 came from, whose further tries share its number and revision. `states` is how many states were held,
 after merging, by the try that gave the verdict.
 
+**A check** gets a report, which has `revision`, `stale` and `search` as an answer does, and five
+lists. An *ending* is a scene with no choices. A reader is *stuck* in a scene that has choices, when
+none is on offer. A reader is *trapped* when no further choices can bring them to an ending, or leave
+them stuck.
+
+| List | Has an entry for each | Entry |
+|-|-|-|
+| `dead_scenes` | scene that no reader can be at | its name |
+| `dead_choices` | choice that's never on offer, in a scene that isn't dead | `scene`, `choice`, `label`, `ranges` |
+| `stuck` | scene where a reader can be stuck | `scene`, `playthrough` |
+| `trapped` | scene where a reader can be trapped | `scene`, `playthrough` |
+| `unknown` | possible entry of those four that wasn't settled | `list`, `scene`, `reason`, and `choice` for a choice |
+
+- Lists are sorted by the bytes of the scene's name, and then by choice. `unknown` is first grouped by
+  `list`, in the table's order, and its `reason` is as in an answer.
+- `ranges` gives each variable that the choice's condition names, with the least and the greatest
+  value that a reader can have in that scene.
+- A `playthrough` ends with the reader stuck or trapped in that scene. A report's playthroughs total
+  at most 10,000 choices, so an entry leaves out one that wouldn't fit.
+- Questions that are waiting are answered first. Then the checks that waited with them share a search
+  of their own, under the same limits, with one `--max-time` for all its work.
+
 **A refusal** has the type `refused`, a `message`, and a `code`: `bad_request`, `too_large`,
 `conflict`, `invalid_story`, `busy`, `not_saved` or `maybe_saved`. Only the last may have changed the
 story.
@@ -94,10 +129,16 @@ story.
   within its limits, and replays each example.
 - `schedule` runs the shared search and then the tries, and shares out the time among them.
 - `audit` goes over the states again before anything is called unreachable.
+- For a check, `prospect` finds the scenes whose shape settles whether readers are trapped, and
+  `suspect` lists what may still belong in the report.
+- `survey` explores the states that `focus` says may decide some suspects. `chart` audits what it
+  found, `ruling` rules from that, and `report` writes the lists.
+- `inquiry` keeps the rulings, and tries a lone suspect by the search that its question would get.
+  `agenda` shares the time between the whole story and its parts, which `family` tells apart.
 - `talk` handles a connection, and trades questions for answers with `searcher` through `desk`.
 - `state` saves the writers' `draft`, and `compile` turns that into a `story` that can be played.
 - `draft_meaning` and `meaning` give the rules of play for those two, and `translation` proves that
-  they agree. They're only for proofs.
+  they agree. `check_meaning` says what a report's entries mean. They're only for proofs.
 
 ## What's proved
 Verdicts are stated against the rules of play in src/draft_meaning.stet, which are about the story
@@ -118,6 +159,15 @@ compiler only the numbering of variables, which is proved, and the parser of con
 - **An answer is labeled stale exactly when its revision isn't the saved story's,** which is read
   again for each message. A search is given the revision of the draft that it explores, and no change
   to the story keeps its revision.
+- **Every entry in a report's first four lists is true.** No reader gets to a dead scene. Some get
+  to a dead choice's scene, but none is offered it, and its ranges are exact, for just the variables
+  that its condition names. A reader can be stuck or trapped where the report says so, and each
+  playthrough ends that way.
+- **A report hides nothing.** Every dead scene, dead choice and scene where a reader can be stuck or
+  trapped is in its list or under `unknown`, whatever limit was hit. This and the last are checked on
+  every call, by audits and replays that are proved to be enough. A try that failed one would be
+  dropped. They're stated in src/check_meaning.stet, of the story that's compiled from the draft.
+- **A report is labeled as an answer is,** and is sent with the lists that it was given.
 - **An edit that succeeds is made whole, and changes nothing else.** It replaces or removes only what
   it gave the latest revision of, and brings back something that was removed only if it's sent as
   new. It's confirmed only after the store's change has returned.
@@ -133,13 +183,19 @@ The rest is only tested:
   the limit on states or on length was really reached.
 - That a question told `state_limit` or `memory_limit` hits that limit alone too, and that cheap
   questions are tried in time, in any order.
+- That a check settles what it has room and time for, since the claims would let everything be
+  `unknown`. Random stories are compared with the model here too. So it's only tested what's never
+  under `unknown`, that its reasons are right, and that easy parts of a story are tried in time.
+- The order of a report's lists, that nothing is in them twice, and which playthroughs are left out.
 - That a blank line or a repeated field costs no other reply.
 - That the proved parts are passed the right values: a request's edit or question, the saved draft,
-  and a search's verdicts and revision on their way through the desk.
+  and a search's verdicts, report and revision on their way through the desk.
 - That each question gets one answer, which goes to its asker, however often it's tried and even if
   a search panics. It's proved only that, however a search ends, the desk is told to answer the
   questions that it left.
-- That an answer has the edits that were confirmed before its question, and that editors are sent
-  `changed`, whatever happens to the writer's connection.
+- That each check gets one reply, after the questions that waited with it, and changes nothing. It's
+  proved only that, however its search ends, the desk is told to reply.
+- That an answer or a report has the edits that were confirmed before its request, and that editors
+  are sent `changed`, whatever happens to the writer's connection.
 - That a refused edit changes nothing, and that a confirmed one survives crashes.
 - The limits on sizes, time and memory.

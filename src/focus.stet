@@ -49,6 +49,8 @@ pub fn for_each_scene(explored: Story, prospects: [Prospect], suspects: [Suspect
   }
 
   is_ahead = links.ancestors(is_suspected)
+
+  // allow(slow-guard): it goes over the starting scenes once, as the search does.
   is_watched = links.reached_along(may_trap, (_, to) => prospects[to] is :mixed)
   var focuses = List.filled_by(count, scene => Focus {
     is_ahead: is_ahead[scene],
