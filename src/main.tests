@@ -826,18 +826,31 @@ test "questions are answered first, and the checks that waited with them share t
   })
 }
 
+// Three writers check just after a fourth has checked and left. Returns the search that each was
+// told of.
+fn searches_for_writers(check_together: fn() -> List<Text>) -> List<Int> {
+  load(school)
+  _ = write_bytes("gone", "{check(9)}\n", 10ms)
+  close("gone")
+  replies = check_together()
+  for i, reply in replies {
+    expect reply.starts_with(`{"type":"report","id":` + "{i}" + `,"revision":1,"stale":false,`)
+    expect lists_in(reply).dead_scenes == ["duel"]
+  }
+
+  replies.map(reply => json.parse(reply).at("search").int())
+}
+
+fn check_at_once() -> List<Text> { tasks.map_index(3, i => send("writer-{i}", check(i))) }
+
 test "writers who check at once share a search, whoever leaves, and each gets one report" {
+  with_server(() => { expect searches_for_writers(check_at_once) == [1, 1, 1] })
+}
+
+// A simulation may start a writer after the search has begun, and that one waits for the next.
+test "in whatever order writers check, each gets one report, which is their own" {
   with_server(() => {
-    load(school)
-    _ = write_bytes("gone", "{check(9)}\n", 10ms)
-    close("gone")
-    replies = simulate(only: [], () => tasks.map_index(3, i => send("writer-{i}", check(i))))
-    for i, reply in replies {
-      expect reply.starts_with(
-        `{"type":"report","id":` + "{i}" + `,"revision":1,"stale":false,"search":1,`
-      )
-      expect lists_in(reply).dead_scenes == ["duel"]
-    }
+    expect searches_for_writers(() => simulate(only: [], check_at_once)).size == 3
   })
 }
 
