@@ -1,5 +1,11 @@
 # Notes
 
+## Open questions
+- Should an undo go through once another writer has undone their own later change to the same scene?
+  Today it's a `conflict`, since that scene has a revision which this connection didn't make.
+- Should an undo bring back a scene that it removed, if another writer has since added one of that
+  name and removed it again? Today it does, as an edit would: the story keeps no trace of what's gone.
+
 ## Rules that must always hold
 1. If I'm shown an example, its choices really play from the start to the moment that I asked about.
 2. If I'm told that a moment is unreachable, no reader can get there, whatever they choose.
@@ -18,6 +24,9 @@
 10. A report hides nothing. Every dead scene, dead choice and scene where a reader can be stuck or
     trapped is in its list, or under `unknown`.
 11. A check gets exactly one reply, changes nothing, and never costs a question its answer.
+12. Once an undo is confirmed, all that its edit touched is as it was before that edit, apart from
+    revisions, and the rest of the story is unchanged.
+13. An undo is made completely or not at all.
 
 ## Other rules
 - There are no accounts. Anyone who can connect can read and edit the story.
@@ -68,6 +77,17 @@
 - An edit is refused if it would leave a choice with a missing scene or variable, or a story that has
   scenes but no `start`. So send an empty scene in place of one that isn't written yet.
 - Every saved edit makes a new revision, even one that changes nothing.
+- An undo takes back the latest of its connection's last 10 confirmed edits that hasn't been undone.
+  With none, it's refused as `nothing_to_undo`. After any other refusal, that edit is still the next.
+- An undo counts as an edit in all these rules, except that it can't be undone. So it's refused as
+  `invalid_story` or `too_large` if the story that it would leave is, even by a revision's extra digit.
+- By rule 6, an undo is refused as `conflict` if anything that its edit touched has since been
+  replaced, removed or added again, even with the same contents, and even if its writer has read that.
+  Only the connection's own later edits don't count, once it has undone them.
+- An edit touches whatever it sends, even unchanged, but not a name that it removes and that wasn't
+  there.
+- An edit that's refused as `maybe_saved` can't be undone. If such an edit or undo was in fact saved,
+  it stands in the way of an undo as another writer's would.
 - A variable's name is ASCII letters, digits and underscores. It can't begin with a digit, or be
   `and`, `or` or `not`. One choice can't both set a variable and add to it.
 - A story may have 10,000 scenes, 1,000 variables and 8,000,000 bytes of JSON, as `read` writes it.
