@@ -5,6 +5,7 @@ import server/store
 import ./compile
 import ./draft { Draft, Edit, Name, Removal, Scene, Variable }
 import ./refusal { Refusal }
+import ./undo { Touched, Undo }
 
 const max_variables = 1_000
 const max_scenes = 10_000
@@ -149,6 +150,60 @@ fn check_size(story: Draft) {
   }
 
   fail Refusal { code: :too_large, message: "a story may have at most {limit}" }
+}
+
+// ## Undoing
+
+// The same as `apply`, but returns what it takes to undo the edit.
+pub fn State.apply_undoably(edit self, changes: Edit) -> Undo fails Refusal {
+  before = copy self
+  revision = @apply(changes)
+  Undo {
+    revision,
+    variables: @touched_variables(before, changes),
+    scenes: @touched_scenes(before, changes),
+  }
+}
+
+// Returns the new revision, and fails as `apply` does.
+pub fn State.take_back(edit self, last: Undo) -> Int fails Refusal { @apply(last.as_edit()) }
+
+fn State.touched_variables(self, before: State, changes: Edit) -> Map<Name, Touched> {
+  var names = Set.of(changes.variables.map(variable => variable.name))
+  for removal in changes.remove_variables {
+    if before.variables.has(removal.name) { names.add(removal.name) }
+  }
+
+  var touched = Map<Name, Touched>()
+  for name in names {
+    former = before.variables.get(name)
+    touched[name] = Touched {
+      former: former.map(variable => json.encode(variable)),
+      former_revision: former?.revision else 0,
+      revision: if @variables.has(name) { @revision } else { 0 },
+    }
+  }
+
+  touched
+}
+
+fn State.touched_scenes(self, before: State, changes: Edit) -> Map<Name, Touched> {
+  var names = Set.of(changes.scenes.map(scene => scene.name))
+  for removal in changes.remove_scenes {
+    if before.scenes.has(removal.name) { names.add(removal.name) }
+  }
+
+  var touched = Map<Name, Touched>()
+  for name in names {
+    former = before.scenes.get(name)
+    touched[name] = Touched {
+      former: former.map(scene => json.encode(scene)),
+      former_revision: former?.revision else 0,
+      revision: if @scenes.has(name) { @revision } else { 0 },
+    }
+  }
+
+  touched
 }
 
 // ## What an edit does

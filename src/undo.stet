@@ -1,0 +1,42 @@
+// What it takes to undo an edit.
+import json { Json }
+import ./draft { Edit, Name, Removal, Scene, Variable }
+
+// A scene or a variable that an edit added, replaced or removed. As in an edit, a revision of 0
+// means that the story has no such thing.
+pub data Touched {
+  // What it was before. That's kept as JSON, since a scene can take ten times the memory.
+  former: Text?,
+  former_revision: Int,
+
+  // Any other revision means that it has been changed since.
+  revision: Int,
+}
+
+// `revision` is the one that the edit made.
+pub data Undo { revision: Int, variables: Map<Name, Touched>, scenes: Map<Name, Touched> }
+
+// Removes all that the edit touched, and sends anew whatever was there before. The removals give
+// the revisions that the edit left, so this is a conflict if it would lose a later change.
+pub fn Undo.as_edit(self) -> Edit {
+  Edit {
+    remove_variables: removals(@variables),
+    remove_scenes: removals(@scenes),
+    variables: @variables.filter_map((_, touched) => Variable {
+      ..unpacked<Variable>(try touched.former),
+      revision: 0,
+    }),
+    scenes: @scenes.filter_map((_, touched) => Scene {
+      ..unpacked<Scene>(try touched.former),
+      revision: 0,
+    }),
+  }
+}
+
+fn removals(all_touched: Map<Name, Touched>) -> List<Removal> {
+  all_touched.map((name, touched) => Removal { name, revision: touched.revision })
+}
+
+fn unpacked<T: Json + Owned>(former: Str) -> T {
+  json.try_decode<T>(former) else panic("what was written as JSON can be read back")
+}
