@@ -1,5 +1,7 @@
 import json
 
+pub fn empty() -> State { State {} }
+
 fn State.send(edit self, changes: Str) -> Int { @apply(json.decode_strict<Edit>(changes)) }
 
 test "writers can change different scenes without seeing each other's edits" {

@@ -1,4 +1,4 @@
-// What it takes to undo an edit.
+// What it takes to undo an edit, and the edits that a connection remembers.
 import json { Json }
 import ./draft { Edit, Name, Removal, Scene, Variable }
 
@@ -19,6 +19,7 @@ pub data Undo { revision: Int, variables: Map<Name, Touched>, scenes: Map<Name, 
 // Removes all that the edit touched, and sends anew whatever was there before. The removals give
 // the revisions that the edit left, so this is a conflict if it would lose a later change.
 pub fn Undo.as_edit(self) -> Edit {
+  // allow(mass-assignment): the server wrote this JSON itself.
   Edit {
     remove_variables: removals(@variables),
     remove_scenes: removals(@scenes),
@@ -39,4 +40,37 @@ fn removals(all_touched: Map<Name, Touched>) -> List<Removal> {
 
 fn unpacked<T: Json + Owned>(former: Str) -> T {
   json.try_decode<T>(former) else panic("what was written as JSON can be read back")
+}
+
+// ## A connection's edits
+
+const max_edits = 10
+
+pub type History { undos: List<Undo> = [] }  // the oldest first
+
+pub fn History.remember(edit self, take latest: Undo) {
+  if @undos.size == max_edits { _ = @undos.remove(0) }
+  @undos.push(latest)
+}
+
+pub fn History.next(self) -> read Undo? { @undos.last() }
+
+// Call this once the next undo has been saved, with the revision that it made.
+pub fn History.mark_undone(edit self, revision: Int) {
+  undone = @undos.pop() else panic("there was an edit to undo")
+  for edit earlier in @undos {
+    follow(edit earlier.variables, undone.variables, revision)
+    follow(edit earlier.scenes, undone.scenes, revision)
+  }
+}
+
+// What an undo puts back has a new revision. If that's the very thing that an earlier edit left, it
+// still counts as unchanged since that edit. If another writer's change came between, it doesn't.
+fn follow(edit earlier: Map<Name, Touched>, undone: Map<Name, Touched>, revision: Int) {
+  for name, restored in undone {
+    edit touched = earlier.get(name) else continue
+    if restored.former is not none and touched.revision == restored.former_revision {
+      touched.revision = revision
+    }
+  }
 }
