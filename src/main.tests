@@ -3,7 +3,7 @@ import json
 import random { Rng }
 import tasks
 import server/scenarios {
-  checkpoint, close, power_loss, set_disk_fault, send_sigterm, start, wait, write_bytes,
+  checkpoint, close, kill, power_loss, set_disk_fault, send_sigterm, start, wait, write_bytes,
 }
 import ./draft { Draft, Edit, Removal }
 import ./helpers { corridor, door_story, key_story, school, scores }
@@ -728,17 +728,17 @@ test "an empty story has nothing wrong with it, and a check has no fields" {
   })
 }
 
+const readme_story =
+  `{"variables":[{"name":"ann","min":0,"max":5}],"scenes":[{"name":"start","choices":[`
+    + `{"label":"Walk her home","add":{"ann":1},"to":"start"},`
+    + `{"label":"Listen in","when":"ann >= 1","to":"hall"},`
+    + `{"label":"Go up","when":"ann >= 2","to":"roof"}]},{"name":"hall","tags":["mentions twin"]},`
+    + `{"name":"roof","tags":["reveals twin"],"choices":[`
+    + `{"label":"Duel","when":"ann < 2","to":"duel"}]},{"name":"duel"}]}`
+
 test "the README's story has a dead scene, a dead choice and a stuck reader" {
   with_server(() => {
-    load(
-      `{"variables":[{"name":"ann","min":0,"max":5}],"scenes":[{"name":"start","choices":[`
-        + `{"label":"Walk her home","add":{"ann":1},"to":"start"},`
-        + `{"label":"Listen in","when":"ann >= 1","to":"hall"},`
-        + `{"label":"Go up","when":"ann >= 2","to":"roof"}]},{"name":"hall","tags":["mentions twin"]},`
-        + `{"name":"roof","tags":["reveals twin"],"choices":[`
-        + `{"label":"Duel","when":"ann < 2","to":"duel"}]},{"name":"duel"}]}`
-    )
-
+    load(readme_story)
     before = read_story("ann")
     walk = `{"scene":"start","choice":0,"label":"Walk her home","to":"start"},`
     expect send("ann", check(4))
@@ -879,5 +879,147 @@ test "reports that wait for a slow editor are labeled stale once the story is ed
       labeled = `"revision":1,"stale":` + "{at > notice}" + `,"search":1,"dead_scenes":["duel"]`
       expect at == notice or line.contains(labeled)
     }
+  })
+}
+
+// ## Undoing
+
+const undo = `{"id":1,"type":"undo"}`
+
+fn undone(revision: Int, edit_revision: Int) -> Text {
+  `{"type":"saved","id":1,"revision":` + "{revision}" + `,"undone":` + "{edit_revision}}"
+}
+
+fn is_refused(reply: Str, code: Str) -> Bool {
+  reply.starts_with(`{"type":"refused","id":1,"code":"` + code + `","message":`)
+}
+
+fn send_edit(connection: Str, fields: Str) -> Text { send(connection, request(1, "edit", fields)) }
+
+fn tag_hall(connection: Str, seen: Int, tag: Str) -> Text {
+  hall = draft.Scene { name: "hall", revision: seen, tags: [tag] }
+  send_edit(connection, json.encode(Edit { scenes: [hall] }))
+}
+
+// Ann has sent the README's story. The scenario is given that story as it was read back.
+fn with_anns_story(scenario: fn(Draft)) {
+  with_server(() => {
+    expect send_edit("ann", readme_story) == saved(1)
+    scenario(story_now())
+  })
+}
+
+fn story_now() -> Draft {
+  reply = read_story("reader")
+  close("reader")
+  json.decode<Draft>(reply)
+}
+
+// The story at a later revision, which only these scenes and variables share.
+fn stamped(story: Draft, revision: Int, names: [Str]) -> Draft {
+  var later = Draft { ..story, revision }
+  for edit variable in later.variables {
+    if names.has(variable.name) { variable.revision = revision }
+  }
+
+  for edit scene in later.scenes {
+    if names.has(scene.name) { scene.revision = revision }
+  }
+
+  later
+}
+
+fn hall_now() -> draft.Scene {
+  story_now().scenes.first_where(scene => scene.name == "hall") else panic("there's no hall")
+}
+
+test "an undo needs an edit, has no fields, and can't itself be undone" {
+  with_server(() => {
+    expect is_refused(send("ann", undo), "nothing_to_undo")
+    expect send("ann", `{"id":2,"type":"undo","revision":1}`)
+      .starts_with(`{"type":"refused","id":2,"code":"bad_request"`)
+    expect send_edit("ann", readme_story) == saved(1)
+    expect send("ann", `{"id":3,"type":"undo"}`)
+      == `{"type":"saved","id":3,"revision":2,"undone":1}`
+    expect story_now() == Draft { revision: 2, variables: [], scenes: [] }
+    expect is_refused(send("ann", undo), "nothing_to_undo")
+  })
+}
+
+test "a writer tries a change and undoes it, and other editors are told" {
+  with_anns_story(first => {
+    roof = `{"scenes":[{"name":"roof","revision":1,"tags":["reveals twin"],"choices":[`
+      + `{"label":"Duel","when":"ann >= 2","to":"duel"}]}]}`
+    expect send_edit("ann", roof) == saved(2)
+    expect summaries(send("ann", reach(2, "duel"))) == ["2 search 1 reachable"]
+    expect read_story("bo").contains(`"when":"ann >= 2","set":{},"add":{},"to":"duel"`)
+
+    expect send("ann", undo) == undone(3, 2)
+    expect receive("bo") == changed(3)
+    expect story_now() == stamped(first, 3, ["roof"])
+    expect send("ann", check(1))
+      .contains(`"revision":3,"stale":false,"search":2,"dead_scenes":["duel"]`)
+  })
+}
+
+test "one undo takes back all that an edit added, replaced and removed" {
+  with_anns_story(first => {
+    changes = `{"remove_scenes":[{"name":"duel","revision":1}],`
+      + `"scenes":[{"name":"roof","revision":1},{"name":"attic"}],`
+      + `"variables":[{"name":"key"},{"name":"ann","revision":1,"max":9}]}`
+    expect send_edit("ann", changes) == saved(2)
+    expect send("ann", undo) == undone(3, 2)
+    expect story_now() == stamped(first, 3, ["duel", "roof", "ann"])
+  })
+}
+
+test "each undo goes back one more edit of the same scene" {
+  with_anns_story(first => {
+    for at, tag in ["a", "b", "c"] { expect tag_hall("ann", at + 1, tag) == saved(at + 2) }
+    expect send("ann", "{undo}\n{undo}") == "{undone(5, 4)}\n{undone(6, 3)}"
+    expect hall_now().tags == ["a"]
+
+    expect tag_hall("ann", 6, "d") == saved(7)
+    expect send("ann", undo) == undone(8, 7)
+    expect send("ann", undo) == undone(9, 2)
+    expect story_now() == stamped(first, 9, ["hall"])
+  })
+}
+
+test "a connection remembers its last ten edits" {
+  with_anns_story(_ => {
+    for i in 1..=11 { expect send("ann", add_scene("x{i}")) == saved(i + 1) }
+    for i in 0..10 { expect send("ann", undo) == undone(13 + i, 12 - i) }
+    expect is_refused(send("ann", undo), "nothing_to_undo")
+    expect scene_names("ann") == ["duel", "hall", "roof", "start", "x1"]
+  })
+}
+
+test "an edit that changed nothing can be undone, and one that was refused doesn't count" {
+  with_anns_story(first => {
+    expect send("ann", `{"id":2,"type":"edit"}`) == `{"type":"saved","id":2,"revision":2}`
+    removal = `{"remove_scenes":[{"name":"duel","revision":1}]}`
+    expect is_refused(send_edit("ann", removal), "invalid_story")
+    expect send("ann", undo) == undone(3, 2)
+    expect story_now() == stamped(first, 3, [])
+  })
+}
+
+test "an undo takes back only its own connection's edit, and outlasts the server" {
+  with_anns_story(first => {
+    expect tag_hall("ann", 1, "a") == saved(2)
+    expect send("bo", add_scene("attic")) == saved(3)
+    expect is_refused(send("cy", undo), "nothing_to_undo")
+    expect send("ann", undo) == "{changed(3)}\n{undone(4, 2)}"
+
+    var expected = stamped(first, 4, ["hall"])
+    expected.scenes.insert(0, draft.Scene { name: "attic", revision: 3 })
+    expect story_now() == expected
+
+    kill()
+    start([])
+    close("ann")
+    expect story_now() == expected
+    expect is_refused(send("ann", undo), "nothing_to_undo")
   })
 }

@@ -11,8 +11,11 @@ import ./translation
 
 pub const max_request_size = 8 << 20
 
-pub type Command = read | change(draft.Edit) | ask(draft.Question) | check
+pub type Command = read | change(draft.Edit) | undo | ask(draft.Question) | check
 pub data Revision { revision: Int }
+
+// After an undo, `undone` is the revision that its edit had made.
+pub data Saved { revision: Int, undone: Int? = none }
 
 // `choice` is a position among the choices of `scene`, and `to` is where it leads.
 pub data Move { scene: Text, choice: ChoiceNumber, label: Text, to: Text }
@@ -33,7 +36,7 @@ pub data LabeledReport { revision: Int, stale: Bool, search: Int, lists: Flat<Re
 
 pub type Reply =
   | story(draft.Draft)
-  | saved(Revision)
+  | saved(Saved)
   | changed(Revision)
   | answer(Answer)
   | report(LabeledReport)

@@ -8,9 +8,10 @@ import server/rules
 import server/saved_state
 import ./desk { Desk, SessionId }
 import ./draft
-import ./protocol { Reply, Revision }
+import ./protocol { Reply, Revision, Saved }
 import ./refusal { Refusal }
 import ./state { database, State }
+import ./undo { History, Undo }
 
 pub const options: listener.Options = listener.Options {
   idle_timeout: forever,  // An editor stays open all day. TCP keepalive drops a dead one.
@@ -33,6 +34,7 @@ type Session {
   id: SessionId,
   known_revision: Int,       // The editor has been told of every edit up to this one.
   open_questions: Size = 0,  // questions and checks whose replies haven't been sent
+  history: History = History.new(),
 }
 
 pub fn handle_connection(edit connection: listener.Connection) {
@@ -133,21 +135,36 @@ fn Session.finish(edit self, edit connection: listener.Connection) {
 
 // Returns none for a question or a check, whose reply comes later.
 fn Session.respond(edit self, id: Int, line: [u8]) -> Reply? {
-  // An edit is confirmed only once the store has it, and with the revision that it got.
+  // An edit or an undo is confirmed only once the store has it, and with the revision that it got.
   claim if succeeds and result is some(:saved(confirmed)) {
-    any saved_state.Database<State>.change<Int>(_, _) returned revision {
-      revision == confirmed.revision
+    if confirmed.undone is none {
+      any saved_state.Database<State>.change<Undo>(_, _) returned made {
+        made.revision == confirmed.revision
+      }
+    } else {
+      any saved_state.Database<State>.change<Int>(_, _) returned revision {
+        revision == confirmed.revision
+      }
     }
   }
 
   match protocol.parse_command(line) {
     :read => :story(database.state().draft())
     :change(changes) => {
-      revision = save(changes)
+      made = save(state => state.apply_undoably(changes))
+      revision = made.revision
+      @history.remember(made)
+      @confirm(Saved { revision })
+    }
+    :undo => {
+      last = @history.next() else fail Refusal {
+        code: :nothing_to_undo,
+        message: "this connection has no edit to take back",
+      }
 
-      // If someone else's edit came in between, the editor still needs a notice.
-      if revision == @known_revision + 1 { @known_revision = revision }
-      :saved(Revision { revision })
+      saved = Saved { revision: save(state => state.take_back(last)), undone: last.revision }
+      @history.mark_undone(saved.revision)
+      @confirm(saved)
     }
     :ask(question) => {
       @ask(id, question)
@@ -158,6 +175,12 @@ fn Session.respond(edit self, id: Int, line: [u8]) -> Reply? {
       none
     }
   }
+}
+
+fn Session.confirm(edit self, saved: Saved) -> Reply {
+  // If someone else's edit came in between, the editor still needs a notice.
+  if saved.revision == @known_revision + 1 { @known_revision = saved.revision }
+  :saved(saved)
 }
 
 fn Session.ask(edit self, id: Int, question: draft.Question) {
@@ -178,9 +201,9 @@ fn Session.need_room(self) {
   }
 }
 
-// Returns the new revision, once it's on disk.
-fn save(changes: draft.Edit) -> Int {
-  database.change(rules.no_caller(), (state, _) => state.apply(changes)) catch error.Error(e) {
+// Returns what `change` did, once that's on disk.
+fn save<T: Copy + Owned>(change: fn(edit State) -> T fails Refusal) -> T {
+  database.change(rules.no_caller(), (state, _) => change(edit state)) catch error.Error(e) {
     Log.line("can't save an edit: {e}")
     if e.had_no_effect() {
       fail Refusal { code: :not_saved, message: "try again later" }

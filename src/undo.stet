@@ -48,6 +48,8 @@ const max_edits = 10
 
 pub type History { undos: List<Undo> = [] }  // the oldest first
 
+pub fn History.new() -> History { History {} }
+
 pub fn History.remember(edit self, take latest: Undo) {
   if @undos.size == max_edits { _ = @undos.remove(0) }
   @undos.push(latest)
