@@ -1023,3 +1023,137 @@ test "an undo takes back only its own connection's edit, and outlasts the server
     expect is_refused(send("ann", undo), "nothing_to_undo")
   })
 }
+
+test "a connection forgets its edits when it closes" {
+  with_anns_story(first => {
+    close("ann")
+    expect is_refused(send("ann", undo), "nothing_to_undo")
+    expect story_now() == first
+  })
+}
+
+test "an answer that came before an undo goes stale" {
+  with_anns_story(_ => {
+    expect send("bo", reach(2, "hall")).contains(`"revision":1,"stale":false,"verdict":"reachable"`)
+    expect send("ann", undo) == undone(2, 1)
+    expect receive("bo") == changed(2)
+    expect summaries(send("bo", reach(3, "hall")))
+      == ["3 search 2 invalid there is no scene 'hall'"]
+  })
+}
+
+test "undos go back as far as another writer's change, and no further" {
+  with_anns_story(_ => {
+    expect tag_hall("ann", 1, "a") == saved(2)
+    expect tag_hall("bo", 2, "b") == saved(3)
+    expect tag_hall("ann", 3, "c") == "{changed(3)}\n{saved(4)}"
+    expect send("ann", undo) == undone(5, 4)
+    for _ in 0..2 { expect is_refused(send("ann", undo), "conflict") }
+    expect hall_now() == draft.Scene { name: "hall", revision: 5, tags: ["b"] }
+  })
+}
+
+test "a writer who hadn't seen an undo can't overwrite it" {
+  with_anns_story(_ => {
+    expect tag_hall("ann", 1, "a") == saved(2)
+    expect send("ann", undo) == undone(3, 2)
+    expect is_refused(tag_hall("bo", each(1, 2), "b"), "conflict")
+  })
+}
+
+test "an undo that's refused changes nothing, and can be made once the way is clear" {
+  (obstacle, code) = each(
+    (`{"scenes":[{"name":"stairs","choices":[{"to":"attic"}]}]}`, "invalid_story"),
+    (`{"scenes":[{"name":"duel"}]}`, "conflict"),
+  )
+
+  with_anns_story(first => {
+    changes = `{"remove_scenes":[{"name":"duel","revision":1}],`
+      + `"scenes":[{"name":"roof","revision":1},{"name":"attic"}],"variables":[{"name":"key"}]}`
+    expect send_edit("ann", changes) == saved(2)
+    expect send_edit("bo", obstacle) == saved(3)
+    expect receive("ann") == changed(3)
+
+    before = story_now()
+    expect is_refused(send("ann", undo), code)
+    expect story_now() == before
+
+    expect send("bo", undo) == undone(4, 3)
+    expect send("ann", undo) == "{changed(4)}\n{undone(5, 2)}"
+    expect story_now() == stamped(first, 5, ["duel", "roof"])
+  })
+}
+
+test "an edit that can't be saved isn't remembered, and an undo that can't be is still next" {
+  with_anns_story(first => {
+    expect tag_hall("ann", 1, "a") == saved(2)
+    set_disk_fault(:full)
+    expect is_refused(tag_hall("ann", 2, "b"), "not_saved")
+    expect is_refused(send("ann", undo), "not_saved")
+    set_disk_fault(:ok)
+    expect send("ann", undo) == undone(3, 2)
+    expect story_now() == stamped(first, 3, ["hall"])
+  })
+}
+
+test "an undo whose sync fails isn't said to be saved, or to be unsaved" {
+  with_anns_story(_ => {
+    set_disk_fault(:error)
+    expect is_refused(send("ann", undo), "maybe_saved")
+  })
+}
+
+test "whatever fails, a confirmed undo is kept, and no undo is half made" {
+  with_anns_story(first => {
+    changes =
+      `{"scenes":[{"name":"roof","revision":1},{"name":"attic"}],"variables":[{"name":"key"}]}`
+    expect send_edit("ann", changes) == saved(2)
+    edited = story_now()
+    reply = simulate(() => send("ann", undo))
+    power_loss()
+    start([])
+
+    after = story_now()
+    restored = stamped(first, 3, ["roof"])
+    if reply == undone(3, 2) {
+      expect after == restored
+    } else if is_refused(reply, "not_saved") {
+      expect after == edited
+    } else {
+      expect after == edited or after == restored
+    }
+  })
+}
+
+test "of an undo and an edit of the same scene at once, only one succeeds" {
+  with_anns_story(_ => {
+    expect tag_hall("ann", 1, "a") == saved(2)
+    expect scene_names("bo").size == 4
+    (anns, bos) =
+      simulate(only: [], () => tasks.all(() => send("ann", undo), () => tag_hall("bo", 2, "b")))
+    if anns == undone(3, 2) {
+      expect bos.contains(`"code":"conflict"`) and hall_now().tags == ["mentions twin"]
+    } else {
+      expect anns.contains(`"code":"conflict"`) and bos == saved(3) and hall_now().tags == ["b"]
+    }
+  })
+}
+
+test "writers who edit and undo at once each take back their own edits" {
+  with_anns_story(first => {
+    replies = simulate(only: [], () => tasks.map_index(3, i => {
+      send("writer-{i}", [add_scene("s{i}"), add_scene("t{i}"), undo, undo].join("\n"))
+    }))
+
+    for i, reply in replies {
+      heard = "{reply}\n{receive("writer-{i}")}"
+      own = heard.lines().filter(line => line.contains(`"saved"`))
+      made = own.map(line => json.parse(line).at("revision").int())
+      expect own
+        == [saved(made[0]), saved(made[1]), undone(made[2], made[1]), undone(made[3], made[0])]
+      expect made[3] == 13 or heard.contains(changed(13))
+    }
+
+    expect story_now() == stamped(first, 13, [])
+  })
+}
