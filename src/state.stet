@@ -75,6 +75,11 @@ pub fn State.apply(edit self, changes: Edit) -> Int fails Refusal {
     has_variable_changes(self, old self, changes.remove_variables, changes.variables)
   }
 
+  claim if succeeds { has_seen_removed_scenes(old self, changes.remove_scenes) }
+  claim if succeeds {
+    has_seen_removed_variables(old self, changes.remove_variables)
+  }
+
   @revision += 1
   @apply_to_variables(changes)
   @apply_to_scenes(changes)
@@ -90,6 +95,10 @@ fn State.apply_to_variables(edit self, changes: Edit) {
   claim @revision == old @revision and identical(@scenes, old @scenes)
   claim if succeeds {
     has_variable_changes(self, old self, changes.remove_variables, changes.variables)
+  }
+
+  claim if succeeds {
+    has_seen_removed_variables(old self, changes.remove_variables)
   }
 
   for removal in changes.remove_variables {
@@ -109,6 +118,8 @@ fn State.apply_to_scenes(edit self, changes: Edit) {
   claim if succeeds {
     has_scene_changes(self, old self, changes.remove_scenes, changes.scenes)
   }
+
+  claim if succeeds { has_seen_removed_scenes(old self, changes.remove_scenes) }
 
   for removal in changes.remove_scenes {
     @check_seen("scene", removal.name, removal.revision, @scenes.get(removal.name)?.revision)
@@ -156,6 +167,21 @@ fn check_size(story: Draft) {
 
 // The same as `apply`, but returns what it takes to undo the edit.
 pub fn State.apply_undoably(edit self, changes: Edit) -> Undo fails Refusal {
+  claim if succeeds {
+    result.revision == @revision and @revision == old @revision + 1
+  }
+
+  claim if succeeds {
+    has_scene_changes(self, old self, changes.remove_scenes, changes.scenes)
+  }
+
+  claim if succeeds {
+    has_variable_changes(self, old self, changes.remove_variables, changes.variables)
+  }
+
+  claim if succeeds { records_scenes(result.scenes, self, old self, changes) }
+  claim if succeeds { records_variables(result.variables, self, old self, changes) }
+
   before = copy self
   revision = @apply(changes)
   Undo {
@@ -166,44 +192,72 @@ pub fn State.apply_undoably(edit self, changes: Edit) -> Undo fails Refusal {
 }
 
 // Returns the new revision, and fails as `apply` does.
-pub fn State.take_back(edit self, last: Undo) -> Int fails Refusal { @apply(last.as_edit()) }
+pub fn State.take_back(edit self, last: Undo) -> Int fails Refusal {
+  claim if succeeds { result == @revision and @revision == old @revision + 1 }
+
+  // The whole undo is made and nothing else is, and it overwrites no later change.
+  claim if succeeds { has_scenes_back(self, old self, last.scenes) }
+  claim if succeeds { has_variables_back(self, old self, last.variables) }
+
+  @apply(last.as_edit())
+}
 
 fn State.touched_variables(self, before: State, changes: Edit) -> Map<Name, Touched> {
+  claim records_variables(result, self, before, changes)
+
   var names = Set.of(changes.variables.map(variable => variable.name))
   for removal in changes.remove_variables {
     if before.variables.has(removal.name) { names.add(removal.name) }
   }
 
-  var touched = Map<Name, Touched>()
+  prove every name: Name { names.has(name) == touches_variable(changes, before, name) }
+
+  var all_touched = Map<Name, Touched>()
   for name in names {
+    invariant every other: Name {
+      all_touched.has(other) == (names.has(other) and not _rest.has(other))
+    }
+
+    invariant every other, touched in all_touched { records_variable(touched, self, before, other) }
+
     former = before.variables.get(name)
-    touched[name] = Touched {
+    all_touched[name] = Touched {
       former: former.map(variable => json.encode(variable)),
       former_revision: former?.revision else 0,
-      revision: if @variables.has(name) { @revision } else { 0 },
+      revision: @variables.read(name, variable => variable.revision) else 0,
     }
   }
 
-  touched
+  all_touched
 }
 
 fn State.touched_scenes(self, before: State, changes: Edit) -> Map<Name, Touched> {
+  claim records_scenes(result, self, before, changes)
+
   var names = Set.of(changes.scenes.map(scene => scene.name))
   for removal in changes.remove_scenes {
     if before.scenes.has(removal.name) { names.add(removal.name) }
   }
 
-  var touched = Map<Name, Touched>()
+  prove every name: Name { names.has(name) == touches_scene(changes, before, name) }
+
+  var all_touched = Map<Name, Touched>()
   for name in names {
+    invariant every other: Name {
+      all_touched.has(other) == (names.has(other) and not _rest.has(other))
+    }
+
+    invariant every other, touched in all_touched { records_scene(touched, self, before, other) }
+
     former = before.scenes.get(name)
-    touched[name] = Touched {
+    all_touched[name] = Touched {
       former: former.map(scene => json.encode(scene)),
       former_revision: former?.revision else 0,
-      revision: if @scenes.has(name) { @revision } else { 0 },
+      revision: @scenes.read(name, scene => scene.revision) else 0,
     }
   }
 
-  touched
+  all_touched
 }
 
 // ## What an edit does
@@ -267,4 +321,114 @@ spec fn has_variable_changes(
           }
       }
     }
+}
+
+// Whatever was removed was at the revision that was given, which is 0 if it wasn't there.
+spec fn has_seen_removed_scenes(before: State, removed: [Removal]) -> Bool {
+  every removal in removed {
+    any first in removed {
+      first.name == removal.name
+        and first.revision == (before.scenes.row(first.name)?.revision else 0)
+    }
+  }
+}
+
+// The same, for variables.
+spec fn has_seen_removed_variables(before: State, removed: [Removal]) -> Bool {
+  every removal in removed {
+    any first in removed {
+      first.name == removal.name
+        and first.revision == (before.variables.row(first.name)?.revision else 0)
+    }
+  }
+}
+
+// ## What an undo does
+
+// `all_touched` has just what the edit sent or really removed, with what that was before and the
+// revision that it was left at.
+spec fn records_scenes(
+  all_touched: Map<Name, Touched>,
+  after: State,
+  before: State,
+  changes: Edit,
+) -> Bool {
+  (every name: Name {
+    all_touched.has(name) == touches_scene(changes, before, name)
+  }) and every name, touched in all_touched { records_scene(touched, after, before, name) }
+}
+
+spec fn touches_scene(changes: Edit, before: State, name: Name) -> Bool {
+  (any scene in changes.scenes { scene.name == name })
+    or (before.scenes.row(name) is not none
+      and any removal in changes.remove_scenes { removal.name == name })
+}
+
+spec fn records_scene(touched: Touched, after: State, before: State, name: Name) -> Bool {
+  undo.holds(touched.former, before.scenes.row(name))
+    and touched.former_revision == (before.scenes.row(name)?.revision else 0)
+    and touched.revision == (after.scenes.row(name)?.revision else 0)
+}
+
+// The same, for variables.
+spec fn records_variables(
+  all_touched: Map<Name, Touched>,
+  after: State,
+  before: State,
+  changes: Edit,
+) -> Bool {
+  (every name: Name {
+    all_touched.has(name) == touches_variable(changes, before, name)
+  }) and every name, touched in all_touched { records_variable(touched, after, before, name) }
+}
+
+spec fn touches_variable(changes: Edit, before: State, name: Name) -> Bool {
+  (any variable in changes.variables { variable.name == name })
+    or (before.variables.row(name) is not none
+      and any removal in changes.remove_variables { removal.name == name })
+}
+
+spec fn records_variable(touched: Touched, after: State, before: State, name: Name) -> Bool {
+  undo.holds(touched.former, before.variables.row(name))
+    and touched.former_revision == (before.variables.row(name)?.revision else 0)
+    and touched.revision == (after.variables.row(name)?.revision else 0)
+}
+
+// Whatever the edit touched was still at the revision that's expected, and is now what was
+// recorded, with the new revision. The rest is as it was.
+spec fn has_scenes_back(after: State, before: State, all_touched: Map<Name, Touched>) -> Bool {
+  every name: Name {
+    if all_touched.get(name) is some(touched) {
+      touched.revision == (before.scenes.row(name)?.revision else 0)
+        and (after.scenes.row(name) is none) == (touched.former is none)
+        and every former: Scene {
+          if touched.former is some(text) and json.spells(text, former) {
+            json.is_copy(after.scenes.row(name), Scene { ..former, name, revision: after.revision })
+          }
+        }
+    } else {
+      identical(after.scenes.row(name), before.scenes.row(name))
+    }
+  }
+}
+
+// The same, for variables.
+spec fn has_variables_back(after: State, before: State, all_touched: Map<Name, Touched>) -> Bool {
+  every name: Name {
+    if all_touched.get(name) is some(touched) {
+      touched.revision == (before.variables.row(name)?.revision else 0)
+        and (after.variables.row(name) is none) == (touched.former is none)
+        and every former: Variable {
+          if touched.former is some(text) and json.spells(text, former) {
+            json.is_copy(after.variables.row(name), Variable {
+              ..former,
+              name,
+              revision: after.revision,
+            })
+          }
+        }
+    } else {
+      identical(after.variables.row(name), before.variables.row(name))
+    }
+  }
 }
