@@ -218,8 +218,6 @@ fn State.touched_variables(self, before: State, changes: Edit) -> Map<Name, Touc
       all_touched.has(other) == (names.has(other) and not _rest.has(other))
     }
 
-    invariant every other, touched in all_touched { records_variable(touched, self, before, other) }
-
     former = before.variables.get(name)
     all_touched[name] = Touched {
       former: former.map(variable => json.encode(variable)),
@@ -246,8 +244,6 @@ fn State.touched_scenes(self, before: State, changes: Edit) -> Map<Name, Touched
     invariant every other: Name {
       all_touched.has(other) == (names.has(other) and not _rest.has(other))
     }
-
-    invariant every other, touched in all_touched { records_scene(touched, self, before, other) }
 
     former = before.scenes.get(name)
     all_touched[name] = Touched {

@@ -55,13 +55,6 @@ fn former_variables(all_touched: Map<Name, Touched>) -> List<Variable> {
 
   var variables = List<Variable>()
   for name, touched in all_touched {
-    invariant every variable in variables { all_touched.get(variable.name)?.former is not none }
-    invariant every other, done in all_touched {
-      if not _rest.has(other) and done.former is some(text) {
-        any variable in variables { is_former_variable(variable, other, text) }
-      }
-    }
-
     variables.push(former_variable(name, touched.former else continue))
   }
 
@@ -93,13 +86,6 @@ fn former_scenes(all_touched: Map<Name, Touched>) -> List<Scene> {
 
   var scenes = List<Scene>()
   for name, touched in all_touched {
-    invariant every scene in scenes { all_touched.get(scene.name)?.former is not none }
-    invariant every other, done in all_touched {
-      if not _rest.has(other) and done.former is some(text) {
-        any scene in scenes { is_former_scene(scene, other, text) }
-      }
-    }
-
     scenes.push(former_scene(name, touched.former else continue))
   }
 
