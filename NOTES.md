@@ -77,8 +77,6 @@
 - An edit is refused if it would leave a choice with a missing scene or variable, or a story that has
   scenes but no `start`. So send an empty scene in place of one that isn't written yet.
 - Every saved edit makes a new revision, even one that changes nothing.
-- An undo takes back the latest of its connection's last 10 confirmed edits that hasn't been undone.
-  With none, it's refused as `nothing_to_undo`. After any other refusal, that edit is still the next.
 - An undo counts as an edit in all these rules, except that it can't be undone. So it's refused as
   `invalid_story` or `too_large` if the story that it would leave is, even by a revision's extra digit.
 - By rule 6, an undo is refused as `conflict` if anything that its edit touched has since been

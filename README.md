@@ -11,7 +11,8 @@ check reports what's broken anywhere in the story.
 It keeps one story, in the folder that `--data` names. Anyone who can connect can read and edit it.
 Questions that a shared search leaves unsettled are tried again, each alone, and `--max-time` (10s)
 covers all of that. At any one time it holds up to `--max-states` states (1000000) or about 512 MB.
-Merging states can take over twice that memory, so give the server 2 GB.
+Merging states can take over twice that memory, so give the server 2 GB. Each connection also keeps
+what its last 10 edits replaced or removed, which is about 80 MB if each rewrote the largest story.
 
 ## An example
 Each message is a JSON object on one line. With the server running, paste this into bash:
@@ -52,6 +53,16 @@ head -n 1 <&3
 ```
 The duel needs `ann < 2`, but everyone on the roof has from 2 to 5, and so is stuck there.
 
+Take the edit back, which leaves the story empty again:
+
+```bash
+echo '{"id":5,"type":"undo"}' >&3
+head -n 1 <&3
+```
+```json
+{"type":"saved","id":5,"revision":2,"undone":1}
+```
+
 ## Requests
 Each has an integer `id` of your choosing, which its one reply repeats. You needn't wait for a reply
 before you send the next request, but don't get more than 32 MiB ahead of what you've read. Answers
@@ -61,6 +72,7 @@ come in the order that they're settled. Blank lines are skipped.
 |-|-|-|
 | `read` | | `story`, with `revision`, `variables` and `scenes` |
 | `edit` | any of `variables`, `scenes`, `remove_variables` and `remove_scenes` | `saved`, with the new `revision` |
+| `undo` | | `saved`, with the new `revision`, and `undone` |
 | `ask` | `reach`, and optionally `when` and `before` | `answer` |
 | `check` | | `report` |
 
@@ -80,6 +92,19 @@ Other editors are sent `{"type":"changed","revision":…}`.
 
 A large import belongs in one edit. Each edit checks the whole story, so 10,000 scenes take under a
 second that way, and about a minute one at a time.
+
+**An undo** takes back the latest edit from this connection that hasn't been undone yet. What that
+edit added is removed, and what it replaced or removed is put back as it was. `undone` is the revision
+that the edit had made.
+- It's saved as an edit is, completely or not at all. It makes a new revision, whatever it puts back
+  has that revision, and other editors are sent `changed`.
+- Each further undo goes back one more edit. An undo can't itself be undone.
+- A connection remembers up to 10 edits that were confirmed with `saved`, even ones that changed
+  nothing. It forgets the oldest to make room, and all of them when it closes. With none left, an undo
+  is refused as `nothing_to_undo`.
+- It never overwrites someone else's work. If they've changed something that the edit touched, it's
+  refused as `conflict`, and if their scenes need what it would take away, as `invalid_story`. After
+  any refusal, the same edit is still the next to undo.
 
 **A question** asks whether a reader can be at `reach` while `when` holds, without ever having been
 at `before`. Each place is `{"scene":…}`, or `{"tag":…}` for any scene with that tag.
@@ -119,8 +144,8 @@ them stuck.
   of their own, under the same limits, with one `--max-time` for all its work.
 
 **A refusal** has the type `refused`, a `message`, and a `code`: `bad_request`, `too_large`,
-`conflict`, `invalid_story`, `busy`, `not_saved` or `maybe_saved`. Only the last may have changed the
-story.
+`conflict`, `invalid_story`, `nothing_to_undo`, `busy`, `not_saved` or `maybe_saved`. Only the last
+may have changed the story.
 
 ## How it works
 - `outlook` finds, for each scene, the questions that are still ahead and the variables that may
@@ -137,6 +162,7 @@ story.
   `agenda` shares the time between the whole story and its parts, which `family` tells apart.
 - `talk` handles a connection, and trades questions for answers with `searcher` through `desk`.
 - `state` saves the writers' `draft`, and `compile` turns that into a `story` that can be played.
+- `undo` keeps what a connection's edits touched, and turns that into the edit that takes one back.
 - `draft_meaning` and `meaning` give the rules of play for those two, and `translation` proves that
   they agree. `check_meaning` says what a report's entries mean. They're only for proofs.
 
@@ -171,6 +197,12 @@ compiler only the numbering of variables, which is proved, and the parser of con
 - **An edit that succeeds is made whole, and changes nothing else.** It replaces or removes only what
   it gave the latest revision of, and brings back something that was removed only if it's sent as
   new. It's confirmed only after the store's change has returned.
+- **An undo that succeeds puts back all that its edit touched, and changes nothing else.** An edit is
+  proved to record just what it touched, as that was before, and an undo to restore that record whole,
+  apart from revisions. It's confirmed as an edit is.
+- **An undo overwrites no later change.** It succeeds only if each thing is at the revision that its
+  edit left, or is still missing if the edit removed it. The one exception is the revision that the
+  same connection's undo gave it, in putting back the very revision that was expected.
 
 The store also checks, on every change, that the story and whatever was changed have a new revision.
 The proofs about edits and revisions take the store's word for how its tables work.
@@ -197,5 +229,8 @@ The rest is only tested:
   proved only that, however its search ends, the desk is told to reply.
 - That an answer or a report has the edits that were confirmed before its request, and that editors
   are sent `changed`, whatever happens to the writer's connection.
-- That a refused edit changes nothing, and that a confirmed one survives crashes.
+- That a connection keeps the records of its last 10 confirmed edits, that an undo is given the right
+  one and names it in `undone`, and that it's accepted when nothing is in its way. Several writers'
+  random edits and undos are compared with a plain model.
+- That a refused edit or undo changes nothing, and that a confirmed one survives crashes.
 - The limits on sizes, time and memory.
