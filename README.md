@@ -201,7 +201,7 @@ compiler only the numbering of variables, which is proved, and the parser of con
   proved to record just what it touched, as that was before, and an undo to restore that record whole,
   apart from revisions. It's confirmed as an edit is.
 - **An undo overwrites no later change.** It succeeds only if each thing is at the revision that its
-  edit left, or is still missing if the edit removed it. The one exception is the revision that the
+  edit left, or is missing if the edit removed it. The one exception is the revision that the
   same connection's undo gave it, in putting back the very revision that was expected.
 
 The store also checks, on every change, that the story and whatever was changed have a new revision.
@@ -221,7 +221,8 @@ The rest is only tested:
 - The order of a report's lists, that nothing is in them twice, and which playthroughs are left out.
 - That a blank line or a repeated field costs no other reply.
 - That the proved parts are passed the right values: a request's edit or question, the saved draft,
-  and a search's verdicts, report and revision on their way through the desk.
+  the revision that an undo made, and a search's verdicts, report and revision on their way through
+  the desk.
 - That each question gets one answer, which goes to its asker, however often it's tried and even if
   a search panics. It's proved only that, however a search ends, the desk is told to answer the
   questions that it left.
