@@ -102,9 +102,10 @@ that the edit had made.
 - A connection remembers up to 10 edits that were confirmed with `saved`, even ones that changed
   nothing. It forgets the oldest to make room, and all of them when it closes. With none left, an undo
   is refused as `nothing_to_undo`.
-- It never overwrites someone else's work. If they've changed something that the edit touched, it's
-  refused as `conflict`, and if their scenes need what it would take away, as `invalid_story`. After
-  any refusal, the same edit is still the next to undo.
+- It never overwrites what someone else has written. If they've changed something that the edit
+  touched, it's refused as `conflict`, unless the edit removed that thing and it's gone again. If
+  their scenes would be left invalid, it's refused as `invalid_story`, but not if they'd only become
+  unreachable. After any refusal, the same edit is still the next to undo.
 
 **A question** asks whether a reader can be at `reach` while `when` holds, without ever having been
 at `before`. Each place is `{"scene":…}`, or `{"tag":…}` for any scene with that tag.
@@ -167,45 +168,49 @@ may have changed the story.
   they agree. `check_meaning` says what a report's entries mean. They're only for proofs.
 
 ## What's proved
-Verdicts are stated against the rules of play in src/draft_meaning.stet, which are about the story
-and the question as their writers sent them. Those rules share no code with the search, and with the
-compiler only the numbering of variables, which is proved, and the parser of conditions, which isn't.
-- **Every example plays through** from the start to the moment that was asked about. This is checked
-  on every call, by a replay that's proved to follow those rules. Each move is proved to be given
+The proofs say that what you're told is true. They'd allow a server that refused every edit and
+answered everything `unknown`, so it's only tested that you get a useful reply, and in time. It's also
+only tested that conditions and JSON are read as you wrote them, and that the proved parts are passed
+the right values.
+
+**Answers and reports.** The first four rules are checked on every call, by replays and audits that
+are proved to be enough. A search that failed one would be dropped, and whatever no other search
+settled would be `unknown`.
+- **Every example plays through** from the start to the moment that was asked about. Each move has
   the right scene, label and destination.
 - **No list of choices reaches a moment that's called unreachable,** however states were merged and
-  whatever limit was hit. This too is checked on every call, by an audit that's proved to rule out
-  every playthrough. If either check failed, that search would be dropped, and a question whose own
-  try failed one would be answered `unknown`.
-- **Compiling changes no answer.** A draft has just what's saved, and its compiled story has the same
-  start, scenes, tags, choices, effects, ranges and initial values. A compiled question's places are
-  just the scenes that it names.
-- **A reply says reachable or unreachable only if the search did.** Unless the question was invalid,
-  any other outcome is sent as `unknown`.
-- **An answer is labeled stale exactly when its revision isn't the saved story's,** which is read
-  again for each message. A search is given the revision of the draft that it explores, and no change
-  to the story keeps its revision.
+  whatever limit was hit.
 - **Every entry in a report's first four lists is true.** No reader gets to a dead scene. Some get
   to a dead choice's scene, but none is offered it, and its ranges are exact, for just the variables
   that its condition names. A reader can be stuck or trapped where the report says so, and each
   playthrough ends that way.
 - **A report hides nothing.** Every dead scene, dead choice and scene where a reader can be stuck or
-  trapped is in its list or under `unknown`, whatever limit was hit. This and the last are checked on
-  every call, by audits and replays that are proved to be enough. A try that failed one would be
-  dropped. They're stated in src/check_meaning.stet, of the story that's compiled from the draft.
-- **A report is labeled as an answer is,** and is sent with the lists that it was given.
+  trapped is in its list or under `unknown`, whatever limit was hit.
+- **The story that's searched is the one that's saved,** with the same start, scenes, tags, choices,
+  effects, ranges and initial values. A question's places are just the scenes that it names.
+- **A reply says what the search found.** It says reachable or unreachable only if the search did,
+  and any other outcome of a valid question is sent as `unknown`. A report's lists are sent unchanged.
+- **An answer or a report is labeled stale exactly when its revision isn't the saved story's,** which
+  is read again for each message. A search is given the revision that it explores, and every change to
+  the story makes a new revision.
+
+The rules of play behind these are in src/draft_meaning.stet and src/check_meaning.stet. They share no
+code with the search. With the compiler they share only the numbering of variables, which is proved,
+and the parser of conditions, which isn't.
+
+**Edits and undos.** These proofs, and those about revisions, take the store's word for how its tables
+work. An edit or an undo is confirmed only after the store says that it's saved.
 - **An edit that succeeds is made whole, and changes nothing else.** It replaces or removes only what
-  it gave the latest revision of, and brings back something that was removed only if it's sent as
-  new. It's confirmed only after the store's change has returned.
-- **An undo that succeeds puts back all that its edit touched, and changes nothing else.** An edit is
-  proved to record just what it touched, as that was before, and an undo to restore that record whole,
-  apart from revisions. It's confirmed as an edit is.
-- **An undo overwrites no later change.** It succeeds only if each thing is at the revision that its
-  edit left, or is missing if the edit removed it. The one exception is the revision that the
-  same connection's undo gave it, in putting back the very revision that was expected.
+  it gave the latest revision of, and brings back something that was removed only if it's sent as new.
+- **An undo that succeeds puts back all that its edit touched, and changes nothing else.** It's proved
+  that an edit records just what it touched, as that was before, and that an undo restores such a
+  record whole, apart from revisions. Keeping the records, and picking the right one, is only tested.
+- **An undo overwrites nothing that was written since its edit.** All that the edit wrote must still
+  be at the revision that it made, unless this connection has changed it and undone that. All that
+  the edit removed must be missing. So if someone has added such a thing and removed it again, the
+  undo still brings it back.
 
 The store also checks, on every change, that the story and whatever was changed have a new revision.
-The proofs about edits and revisions take the store's word for how its tables work.
 
 The rest is only tested:
 - That a condition's text is parsed as it was written, and that JSON is read and written correctly.
@@ -234,4 +239,4 @@ The rest is only tested:
   one and names it in `undone`, and that it's accepted when nothing is in its way. Several writers'
   random edits and undos are compared with a plain model.
 - That a refused edit or undo changes nothing, and that a confirmed one survives crashes.
-- The limits on sizes, time and memory.
+- The limits on sizes, time and memory. REVIEWS.md has a story whose search runs far past `--max-time`.
