@@ -69,3 +69,74 @@ I saw each of these. They're known gaps or fair choices, but could hurt a writer
    is cut short after a kill, the server starts at an earlier revision, and says so only in its log.
    After a clean stop, it refuses to start without those edits.
 7. **Anyone who can connect can remove the whole story,** and only that connection can undo it.
+
+## 2027-01-09, a second review, of 9240b18
+Two bugs, both of which need a `--max-time` other than the default. I saw no wrong verdict, false
+entry or stale label, no lost edit and no panic. The code hasn't changed, so the review above stands.
+
+### What I tried
+All of it was on the built server, and mostly where the first review hadn't looked.
+- About 9,000 random stories of up to 300 scenes, with scores of every range, each with a batch of
+  questions and a check, at `--max-time` from 1 ms to 1 s. I looked for panics, missing or repeated
+  replies, and limits that asking alone would have beaten. I had no model for these verdicts.
+- `--max-time` from 0 to a million hours, and stories with few states but many ways between them.
+- Checks of a dozen hard shapes, most with 1,000 flags. None ran more than 3 s past its time.
+- 300,000 random conditions against a parser of my own, which differed only on unusual spaces.
+- Broken Unicode, odd ids, 8 MiB requests made of tiny items, and a report with 113,000 entries.
+- Questions and checks beside nonstop edits and reads, also in 2 GB, and a shutdown while busy.
+- 2,000 listening editors, editors that stall, and 6,000 connections that edit, undo, ask and check,
+  of which half leave without their answers. Memory, disk and open files didn't grow.
+
+### Bug 1: a report says `memory_limit` where the question alone is settled
+**Input.** Start the server with `--max-time 2m`. A town has 100 places, with a way from each to every
+other, and 13 items to pick up. The vault needs them all, and a key that nobody gets. Ask about the
+vault, and check the story. This prints the requests:
+
+```python
+import json
+name = lambda i: f"p{i}" if i else "start"
+items = [f"i{k}" for k in range(13)]
+scenes = [{"name": name(i), "choices": [{"to": name(k)} for k in range(100) if k != i]} for i in range(100)]
+for k, item in enumerate(items, 1):
+    scenes[k]["choices"].append({"set": {item: 1}, "to": name(k)})
+scenes[0]["choices"] += [{"when": " and ".join(items + ["key"]), "to": "vault"}, {"to": "end"}]
+print(json.dumps({"id": 1, "type": "edit", "variables": [{"name": v} for v in items + ["key"]],
+                  "scenes": scenes + [{"name": "vault"}, {"name": "end"}]}))
+print(json.dumps({"id": 2, "type": "ask", "reach": {"scene": "vault"}}))
+print(json.dumps({"id": 3, "type": "check"}))
+```
+
+**Right answer.** `vault` is a dead scene, and choice 99 of `start` is a dead choice. If time ran out,
+they could be `unknown` with `time_limit`, but never with `memory_limit`. Rule 7 in NOTES.md says that
+asking alone then wouldn't have helped, and "that goes for a report too". README.md says the same.
+
+**What it did.** The question was `unreachable` in 10 s, with 819,200 states and about 120 MB. The check
+gave up after 70 s of its 120, with both entries under `unknown` as `memory_limit`. The server had
+reached 1 GB, on a machine with 24. So the writer is told that more time won't help, and that asking
+is no use. A question about the choice's condition is `unreachable` too.
+
+It also happens at `1m`, and at `10m` in a single scene whose 240 choices each set one of three scores
+to one of 80 values.
+
+### Bug 2 (minor): with `--max-time 0`, a question keeps a core busy for 30 s
+**Input.** Start the server with `--max-time 0` or `0s`, as someone might who wants no limit. Save a
+story in which `start` leads to `e`, and ask only `{"id":1,"type":"ask","reach":{"scene":"e"}}`.
+
+**Right answer.** Either the option is refused, as `-1s` is, or the answer comes at once, as it does
+with `1us`. NOTES.md lets a search run past its time "only to finish a merge or an audit".
+
+**What it did.** It took 30 s to answer `time_limit`, and logged "the work used up its CPU time". A check
+of the same story took 0.05 s.
+
+### For the owner to decide
+These are new, and I saw each. They're fair choices, but could hurt a writer.
+1. **An edit, a check and an undo that are sent together don't check the edit.** That's the ticket's
+   own use of undo, and README.md says that you needn't wait for replies. The edit cut off the only
+   ending, but the report was clean and not stale, since it was about the story after the undo. Only
+   its `revision` shows that. A question does the same.
+2. **A check can't clear an ordinary epilogue.** Thirty chapters each may set a flag. Then 30 scenes
+   each offer one choice if their flag is set, and another if it isn't, so nobody can be stuck. After
+   the full 10 s, about half of those scenes were under `unknown` as possibly `stuck`.
+3. **An editor that stalls is disconnected, with no message, and loses its undos.** That happened
+   after 30 s in the middle of a line, and when the reply to a `read` of 7 MB was left unread for 80 s.
+   Neither README.md nor NOTES.md gives these limits.
