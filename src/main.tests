@@ -1157,3 +1157,30 @@ test "writers who edit and undo at once each take back their own edits" {
     expect story_now() == stamped(first, 13, [])
   })
 }
+
+// ## Edits that are sent after a question or a check
+
+const short_story = `{"scenes":[{"name":"start","choices":[{"to":"end"}]},{"name":"end"}]}`
+const cut_off_the_end = `{"id":1,"type":"edit","scenes":[{"name":"start","revision":1}]}`
+
+test "an edit, a question, a check and an undo that are sent together try out the edit" {
+  with_server(() => {
+    load(short_story)
+    lines = [cut_off_the_end, reach(2, "end"), check(3), undo, check(4)]
+    replies = send("ann", lines.join("\n")).lines()
+    expect replies.size == 5 and replies[0] == saved(2)
+    undone_at = replies.find(undone(3, 2)) else panic("the undo wasn't saved")
+
+    (answer, first, second) = (position_of(2, replies), position_of(3, replies), replies[4])
+    expect replies[answer].contains(
+      `"revision":2,"stale":` + "{answer > undone_at}" + `,"verdict":"unreachable"`
+    )
+    expect replies[first].contains(`"revision":2,"stale":` + "{first > undone_at}")
+    expect lists_in(replies[first]) == Report { dead_scenes: ["end"] }
+    expect second.contains(`"id":4,"revision":3,"stale":false`) and lists_in(second) == Report {}
+  })
+}
+
+fn position_of(id: Int, replies: [Str]) -> Size {
+  replies.find_where(line => line.contains(`"id":` + "{id},")) else panic("there's no reply")
+}

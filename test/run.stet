@@ -3,6 +3,7 @@
 import json
 import net
 import settings
+import tasks
 import ./harness { Editor, ask, check, check_request, scene_name, sizes, with_server }
 
 // ## Requests
@@ -246,6 +247,28 @@ fn hard_company(port: net.Port) {
   }
 }
 
+// Bo's question has to wait for Ann's search. His edit waits with it, but Cy's doesn't.
+fn edit_behind_question(port: net.Port) {
+  var ann = Editor(port)
+  with_end = scores.replace(`"to":"start"}]}]}`, `"to":"start"},{"to":"s1"}]},{"name":"s1"}]}`)
+  check(ann.call(with_end).contains(`"saved"`), "the story is saved")
+  first = ann.call(List.filled_by(30, i => hard(i + 1)).join("") + ask(31, 2))
+  check(first.contains(`"invalid"`), "the search has begun")
+
+  var bo = Editor(port), cy = Editor(port)
+  bo.send(ask(1, 1) + `{"id":2,"type":"edit","scenes":[{"name":"start","revision":1}]}` + "\n")
+  _ = tasks.sleep(200ms)
+  began = Clock.monotonic()
+  attic = cy.call(`{"id":0,"type":"edit","scenes":[{"name":"attic"}]}` + "\n")
+  check(attic.contains(`"saved","id":0,"revision":2`), "another writer's edit is saved first")
+  check(Clock.monotonic() - began < 1s, "it doesn't wait")
+
+  check(bo.receive().contains(`"changed","revision":2`), "the writer who waits hears of it")
+  replies = bo.answers(2)
+  check(replies[1].contains(`"verdict":"reachable"`), "the question is about the story as it was")
+  check(replies[2].contains(`"saved","id":2,"revision":3`), "the edit after it is saved")
+}
+
 // Each of 250 flags opens an ending, and sharing a search for those would take all the time.
 fn many_endings(port: net.Port) {
   flags = List.filled_by(250, i => `{"name":"f` + "{i}" + `"}`)
@@ -303,4 +326,5 @@ fn main() {
   with_server(port + 8, [], "2G", () => hard_company(port + 8))
   with_server(port + 9, [], "2G", () => many_endings(port + 9))
   with_server(port + 10, ["--max-time", "3s"], "2G", () => slow_to_set_up(port + 10))
+  with_server(port + 11, ["--max-time", "3s"], "2G", () => edit_behind_question(port + 11))
 }
