@@ -27,6 +27,7 @@
 12. Once an undo is confirmed, all that its edit touched is as it was before that edit, apart from
     revisions, and the rest of the story is unchanged.
 13. An undo is made completely or not at all.
+14. Nothing that I send after a question or a check changes the story that it's about.
 
 ## Other rules
 - There are no accounts. Anyone who can connect can read and edit the story.
@@ -64,6 +65,8 @@
   entry leaves out its own if that wouldn't fit.
 - If the server runs out of memory just compiling a batch, its questions are told `internal_error`.
 - An answer's or a report's revision has every edit that was confirmed before it was requested.
+- An edit that's waiting for a search to begin is still made if its connection breaks, but the requests
+  behind it are dropped. At a shutdown it stops waiting, and what it waited for gets no reply.
 - An edit doesn't restart open questions. Their answers are about the revision that their search
   began with, and are labeled stale.
 - A question may be called unreachable once its own exploration is complete, while others go on.

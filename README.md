@@ -68,6 +68,11 @@ Each has an integer `id` of your choosing, which its one reply repeats. You need
 before you send the next request, but don't get more than 32 MiB ahead of what you've read. Answers
 come in the order that they're settled. Blank lines are skipped.
 
+So you can try a change by sending an edit, a check and an undo together. An answer or a report has
+none of the edits and undos that your connection sent after asking for it, though it may have other
+writers'. For that, an edit or an undo waits until the searches for your earlier questions and checks
+have begun, and your later requests wait behind it. Nobody else's edits wait.
+
 | `type` | Fields | Reply |
 |-|-|-|
 | `read` | | `story`, with `revision`, `variables` and `scenes` |
@@ -233,8 +238,9 @@ The rest is only tested:
   questions that it left.
 - That each check gets one reply, after the questions that waited with it, and changes nothing. It's
   proved only that, however its search ends, the desk is told to reply.
-- That an answer or a report has the edits that were confirmed before its request, and that editors
-  are sent `changed`, whatever happens to the writer's connection.
+- That an answer or a report has the edits that were confirmed before its request, and none that its
+  connection sent later.
+- That editors are sent `changed`, whatever happens to the writer's connection.
 - That a connection keeps the records of its last 10 confirmed edits, that an undo is given the right
   one and names it in `undone`, and that it's accepted when nothing is in its way. Several writers'
   random edits and undos are compared with a plain model.

@@ -1,8 +1,8 @@
 // Where connections leave questions and checks for the searcher, and collect its replies.
 //
 // A question moves from `waiting` to `searching` to its asker's outbox, and a check from
-// `waiting_checks` to `checking` to the outbox. Each move is one change, so it's never in two
-// places, and can't be answered twice.
+// `waiting_checks` to `next_checks` to `checking` to the outbox. Each move is one change, so it's
+// never in two places, and can't be answered twice.
 import shared_state { Queue, SharedState, Table, Tx, Visitor }
 import tasks
 import ./draft
@@ -15,7 +15,7 @@ const max_waiting = 8_192
 
 pub const question_added = tasks.Notify.new()
 
-// wakes every connection, to see whether it has anything to send
+// wakes every connection, to see whether it has anything to send, or an edit that can go ahead
 pub const news = tasks.Notify.new()
 
 pub type SessionId = distinct Int
@@ -43,7 +43,9 @@ pub type Trays {
   waiting: Queue<Asked> = Queue(),
   searching: Table<Size, Ticket> = Table(),  // by position in what `begin_search` returned
   waiting_checks: Queue<Ticket> = Queue(),
+  next_checks: Queue<Ticket> = Queue(),  // Their search begins when the questions' has ended.
   checking: Queue<Ticket> = Queue(),
+  pending: Table<SessionId, Size> = Table(),  // how many of each one's requests await their search
   outboxes: Table<SessionId, Queue<Mail>> = Table(),
 }
 
@@ -51,7 +53,9 @@ fn Trays.visit_tables(edit self, edit visitor: Visitor) {
   @waiting.visit(edit visitor)
   @searching.visit(edit visitor)
   @waiting_checks.visit(edit visitor)
+  @next_checks.visit(edit visitor)
   @checking.visit(edit visitor)
+  @pending.visit(edit visitor)
   @outboxes.visit_with_rows(edit visitor, (outbox, inner) => outbox.visit(edit inner))
 }
 
@@ -65,25 +69,38 @@ pub fn Trays.join(edit self) -> SessionId {
   @session_count += 1
   session = SessionId(@session_count)
   @outboxes.put(session, Queue())
+  @pending.put(session, 0)
   session
 }
 
 pub fn Trays.leave(edit self, session: SessionId) {
+  @withdraw_pending(session)
+  @checking.retain(ticket => ticket.session != session)
   @outboxes.remove(session)
+  @pending.remove(session)
+}
+
+// Whether it has a question or a check whose search hasn't begun, and so would see its next edit.
+pub fn Trays.has_pending(self, session: SessionId) -> Bool { @pending.at(session) > 0 }
+
+pub fn Trays.withdraw_pending(edit self, session: SessionId) {
   @waiting.retain(asked => asked.ticket.session != session)
   @waiting_checks.retain(ticket => ticket.session != session)
-  @checking.retain(ticket => ticket.session != session)
+  @next_checks.retain(ticket => ticket.session != session)
+  @pending.put(session, 0)
 }
 
 pub fn Trays.ask(edit self, edit tx: Tx, session: SessionId, id: Int, question: draft.Question) {
   @need_room()
   @waiting.push_back(Asked { ticket: Ticket { session, id }, question })
+  @pending.at_to_edit(session) += 1
   tx.wake_all(question_added)
 }
 
 pub fn Trays.check(edit self, edit tx: Tx, session: SessionId, id: Int) {
   @need_room()
   @waiting_checks.push_back(Ticket { session, id })
+  @pending.at_to_edit(session) += 1
   tx.wake_all(question_added)
 }
 
@@ -107,17 +124,19 @@ pub fn Trays.has_questions(self) -> Bool {
 }
 
 // Takes every question that's waiting, and sets aside the checks that waited with them.
-pub fn Trays.begin_search(edit self) -> List<draft.Question> {
+pub fn Trays.begin_search(edit self, edit tx: Tx) -> List<draft.Question> {
   require @searching.is_empty()
 
-  while @waiting_checks.pop_front() is some(ticket) { @checking.push_back(ticket) }
+  while @waiting_checks.pop_front() is some(ticket) { @next_checks.push_back(ticket) }
 
   var questions = List<draft.Question>()
   while @waiting.pop_front() is some(asked) {
     @searching.put(questions.size, asked.ticket)
+    @pending.at_to_edit(asked.ticket.session) -= 1
     questions.push(asked.question)
   }
 
+  tx.wake_all(news)
   questions
 }
 
@@ -137,9 +156,18 @@ pub fn Trays.abandon_search(edit self, edit tx: Tx, origin: Origin, cause: Cause
   for position in @searching.keys().sorted() { @answer(edit tx, position, origin, :stopped(cause)) }
 }
 
-pub fn Trays.has_checks(self) -> Bool { not @checking.is_empty() }
+// Takes the checks that `begin_search` set aside, and returns whether there were any.
+pub fn Trays.begin_checks(edit self, edit tx: Tx) -> Bool {
+  while @next_checks.pop_front() is some(ticket) {
+    @pending.at_to_edit(ticket.session) -= 1
+    @checking.push_back(ticket)
+  }
 
-// Replies to the checks that `begin_search` set aside.
+  tx.wake_all(news)
+  not @checking.is_empty()
+}
+
+// Replies to the checks that `begin_checks` took.
 pub fn Trays.finish_checks(edit self, edit tx: Tx, origin: Origin, lists: Frozen<Report>?) {
   while @checking.pop_front() is some(ticket) {
     @outboxes.at_to_edit(ticket.session)

@@ -32,7 +32,7 @@ test "an answer goes only to its asker, even if two editors use the same id" {
   (ann, bo) = (trays.join(), trays.join())
   trays.ask(edit tx, ann, 7, question)
   trays.ask(edit tx, bo, 7, question)
-  expect trays.begin_search().size == 2
+  expect trays.begin_search(edit tx).size == 2
 
   trays.answer(edit tx, 1, origin, :invalid("for bo"))
   expect not trays.has_answer(ann)
@@ -43,20 +43,20 @@ test "a stopped search answers the rest of its own questions, and leaves later o
   var trays = Trays {}, tx = Tx.for_test()
   ann = trays.join()
   for id in [1, 2] { trays.ask(edit tx, ann, id, question) }
-  _ = trays.begin_search()
+  _ = trays.begin_search(edit tx)
   trays.ask(edit tx, ann, 3, question)
 
   trays.answer(edit tx, 1, origin, :invalid("early"))
   trays.abandon_search(edit tx, origin, :memory_limit)
   expect trays.collect(ann) == [(2, "early"), (1, "memory_limit")]
-  expect trays.begin_search().size == 1
+  expect trays.begin_search(edit tx).size == 1
 }
 
 test "an editor that leaves takes its questions with it" {
   var trays = Trays {}, tx = Tx.for_test()
   ann = trays.join()
   trays.ask(edit tx, ann, 1, question)
-  _ = trays.begin_search()
+  _ = trays.begin_search(edit tx)
   trays.ask(edit tx, ann, 2, question)
   trays.leave(ann)
 
@@ -86,13 +86,40 @@ test "a check that comes once the questions have begun waits for the next search
   ann = trays.join()
   trays.check(edit tx, ann, 1)
   trays.ask(edit tx, ann, 2, question)
-  _ = trays.begin_search()
+  _ = trays.begin_search(edit tx)
   trays.check(edit tx, ann, 3)
 
   trays.abandon_search(edit tx, origin, :time_limit)
+  expect trays.begin_checks(edit tx)
   trays.finish_checks(edit tx, origin, none)
   expect trays.collect(ann) == [(2, "time_limit"), (1, "report")]
-  expect trays.has_questions() and not trays.has_checks()
+  expect trays.has_questions() and not trays.begin_checks(edit tx)
+}
+
+test "a check is pending until its own search begins, and only for its own connection" {
+  var trays = Trays {}, tx = Tx.for_test()
+  (ann, bo, cy) = (trays.join(), trays.join(), trays.join())
+  trays.ask(edit tx, ann, 1, question)
+  trays.check(edit tx, bo, 1)
+  expect [ann, bo, cy].map(session => trays.has_pending(session)) == [true, true, false]
+  _ = trays.begin_search(edit tx)
+  expect [ann, bo, cy].map(session => trays.has_pending(session)) == [false, true, false]
+  expect trays.begin_checks(edit tx) and not trays.has_pending(bo)
+}
+
+test "what's withdrawn is never searched, and what had begun still gets its answer" {
+  var trays = Trays {}, tx = Tx.for_test()
+  ann = trays.join()
+  trays.ask(edit tx, ann, 1, question)
+  trays.check(edit tx, ann, 2)
+  _ = trays.begin_search(edit tx)
+  trays.ask(edit tx, ann, 3, question)
+  trays.check(edit tx, ann, 4)
+
+  trays.withdraw_pending(ann)
+  expect not trays.has_pending(ann) and not trays.has_questions()
+  trays.abandon_search(edit tx, origin, :time_limit)
+  expect not trays.begin_checks(edit tx) and trays.collect(ann) == [(1, "time_limit")]
 }
 
 // ## Against a plain list of what's owed
@@ -118,14 +145,14 @@ test "whoever comes and goes, each question gets one answer, and only its asker 
         trays.check(edit tx, sessions[Int(editor)], id)
         owed[Int(editor)].push(id)
       }
-      :report => trays.finish_checks(edit tx, origin, none)
+      :report => if trays.begin_checks(edit tx) { trays.finish_checks(edit tx, origin, none) }
       :reconnect(editor) => {
         trays.leave(sessions[Int(editor)])
         sessions[Int(editor)] = trays.join()
         owed[Int(editor)].clear()
       }
       :begin => if unanswered.is_empty() {
-        for position, asked in trays.begin_search() { unanswered.push((position, asked)) }
+        for position, asked in trays.begin_search(edit tx) { unanswered.push((position, asked)) }
       }
       :answer(pick) => if not unanswered.is_empty() {
         (position, asked) = unanswered.remove(Int(pick) % unanswered.size)
@@ -153,5 +180,5 @@ test "whoever comes and goes, each question gets one answer, and only its asker 
     }
   }
 
-  expect owed.all(ids => ids.is_empty())
+  expect owed.all(ids => ids.is_empty()) and not sessions.any(session => trays.has_pending(session))
 }

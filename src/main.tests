@@ -531,9 +531,10 @@ test "a question that follows an edit is about the edited story" {
 test "a question that follows an edit is about it, even if an earlier question began the search" {
   with_server(() => {
     load(school)
-    replies = send("ann", [reach(2, "hall"), close_the_roof, reach(3, "love")].join("\n")).lines()
-    expect replies.size == 3 and replies[0] == saved(2)
-    expect replies[2].contains(
+    _ = write_bytes("bo", "{reach(2, "hall")}\n", 10ms)
+    replies = send("ann", [close_the_roof, reach(3, "love")].join("\n")).lines()
+    expect replies.size == 2 and replies[0] == saved(2)
+    expect replies[1].contains(
       `"id":3,"revision":2,"stale":false,"verdict":"unreachable","search":1`
     )
   })
@@ -857,9 +858,10 @@ test "in whatever order writers check, each gets one report, which is their own"
 test "a check that follows an edit is about it, even if an earlier one began the search" {
   with_server(() => {
     load(school)
-    replies = send("ann", [check(2), close_the_roof, check(3)].join("\n")).lines()
-    expect replies.size == 3 and replies[0] == saved(2)
-    expect replies[2].contains(
+    _ = write_bytes("bo", "{check(2)}\n", 10ms)
+    replies = send("ann", [close_the_roof, check(3)].join("\n")).lines()
+    expect replies.size == 2 and replies[0] == saved(2)
+    expect replies[1].contains(
       `"id":3,"revision":2,"stale":false,"search":1,"dead_scenes":["duel","love"]`
     )
   })
@@ -1183,6 +1185,38 @@ test "an edit, a question, a check and an undo that are sent together try out th
 
 fn position_of(id: Int, replies: [Str]) -> Size {
   replies.find_where(line => line.contains(`"id":` + "{id},")) else panic("there's no reply")
+}
+
+test "questions share a search unless their own connection's edit comes between them" {
+  with_server(() => {
+    load(short_story)
+    lines = [reach(2, "end"), reach(3, "end"), cut_off_the_end, reach(4, "end"), reach(5, "end")]
+    replies = send("ann", lines.join("\n")).lines().filter(line => line != saved(2))
+    expect summaries(replies.join("\n")) == [
+      "2 search 1 reachable",
+      "3 search 1 reachable",
+      "4 search 2 unreachable",
+      "5 search 2 unreachable",
+    ]
+  })
+}
+
+test "an undo that's waiting for a check is made even if its editor leaves, or the server stops" {
+  is_shutdown = each(false, true)
+  with_server(() => {
+    load(short_story)
+    expect send("ann", cut_off_the_end) == saved(2)
+    _ = write_bytes("ann", "{check(2)}\n{undo}\n", 10ms)
+    if is_shutdown {
+      send_sigterm()
+      start([])
+    } else {
+      close("ann")
+      wait(1s)
+    }
+
+    expect send("bo", reach(3, "end")).contains(`"revision":3,"stale":false,"verdict":"reachable"`)
+  })
 }
 
 type Action = ask | check | add | undo

@@ -30,16 +30,16 @@ pub fn run(limits: Limits) {
     if tasks.sleep(gathering_time) is not :woke { return }
     search_count += 1
 
-    // The story is read after the questions are taken, so it has every edit that was confirmed
-    // before one of them was asked.
-    asked = shared_state.change(Desk, (trays, _) => trays.begin_search())
+    // Nothing may wait between taking the requests and reading the story. Then it has every edit
+    // that was confirmed before one of them, and none that has been held back for them.
+    asked = shared_state.change(Desk, (trays, tx) => trays.begin_search(edit tx))
     if not asked.is_empty() {
       snapshot = database.state()
       origin = Origin { search: search_count, revision: snapshot.revision }
       search_in_isolation(snapshot.draft(), asked, origin, limits)
     }
 
-    if shared_state.read(Desk, trays => trays.has_checks()) {
+    if shared_state.change(Desk, (trays, tx) => trays.begin_checks(edit tx)) {
       if not asked.is_empty() { search_count += 1 }
       snapshot = database.state()
       origin = Origin { search: search_count, revision: snapshot.revision }

@@ -25,7 +25,7 @@ fn answers(
     shared_state.change(Desk, (trays, tx) => trays.ask(edit tx, session, id, question))
   }
 
-  asked = shared_state.change(Desk, (trays, _) => trays.begin_search())
+  asked = shared_state.change(Desk, (trays, tx) => trays.begin_search(edit tx))
   origin = Origin { search: 1, revision: 1 }
   search_in_isolation(helpers.draft_from(source), asked, origin, limits)
 
@@ -236,7 +236,8 @@ test "whatever stops a try, each question gets one answer, which is right or unk
 // Runs the search for one check, and returns its one reply.
 fn checked(session: SessionId, source: Str, limits: Limits = roomy) -> protocol.Reply {
   shared_state.change(Desk, (trays, tx) => trays.check(edit tx, session, 1))
-  _ = shared_state.change(Desk, (trays, _) => trays.begin_search())
+  _ = shared_state.change(Desk, (trays, tx) => trays.begin_search(edit tx))
+  expect shared_state.change(Desk, (trays, tx) => trays.begin_checks(edit tx))
   check_in_isolation(helpers.draft_from(source), Origin { search: 1, revision: 1 }, limits)
 
   mail = shared_state.change(Desk, (trays, _) => trays.take_answer(session))

@@ -8,7 +8,7 @@ import server/rules
 import server/saved_state
 import ./desk { Desk, SessionId }
 import ./draft
-import ./protocol { Reply, Revision, Saved }
+import ./protocol { Command, Reply, Revision, Saved }
 import ./refusal { Refusal }
 import ./state { database, State }
 import ./undo { History, Undo }
@@ -70,10 +70,44 @@ fn Session.handle_line(edit self, edit connection: listener.Connection, line: [u
     return false
   }
 
-  reply = @respond(id, line) catch Refusal(refusal) { :refused(refusal) }
+  reply = @respond_in_turn(edit connection, id, line) catch Refusal(refusal) { :refused(refusal) }
   send(edit connection, id, reply else return true)
   true
 }
+
+// An edit or an undo mustn't change the story that this connection's earlier requests are about.
+fn Session.respond_in_turn(
+  edit self,
+  edit connection: listener.Connection,
+  id: Int,
+  line: [u8],
+) -> Reply? {
+  command = protocol.parse_command(line)
+  if command is :change(_) | :undo {
+    @wait_for_searches(edit connection) catch reason {
+      // No answer can be sent now. Dropping an undo here would leave a trial edit in for good.
+      _ = @respond(id, command) catch Refusal(_) { none }
+      fail reason
+    }
+  }
+
+  @respond(id, command)
+}
+
+// Waits until each of this connection's questions and checks has been given its revision.
+fn Session.wait_for_searches(edit self, edit connection: listener.Connection) {
+  while @has_pending() {
+    if listener.is_draining() {
+      // A shutdown drops open questions anyway, but it saves the edits that have arrived.
+      return shared_state.change(Desk, (trays, _) => trays.withdraw_pending(@id))
+    }
+
+    _ = connection.wait_for(desk.news, 1s, () => @has_news() or not @has_pending())
+    @send_news(edit connection)
+  }
+}
+
+fn Session.has_pending(self) -> Bool { shared_state.read(Desk, trays => trays.has_pending(@id)) }
 
 // An editor may not read until it has finished sending, so its requests are taken in meanwhile.
 fn send(edit connection: listener.Connection, id: Int?, take reply: Reply) {
@@ -134,7 +168,7 @@ fn Session.finish(edit self, edit connection: listener.Connection) {
 }
 
 // Returns none for a question or a check, whose reply comes later.
-fn Session.respond(edit self, id: Int, line: [u8]) -> Reply? {
+fn Session.respond(edit self, id: Int, command: Command) -> Reply? {
   // An edit or an undo is confirmed only once the store has it, and with the revision that it got.
   claim if succeeds and result is some(:saved(confirmed)) {
     if confirmed.undone is none {
@@ -148,7 +182,7 @@ fn Session.respond(edit self, id: Int, line: [u8]) -> Reply? {
     }
   }
 
-  match protocol.parse_command(line) {
+  match command {
     :read => :story(database.state().draft())
     :change(changes) => {
       made = save(state => state.apply_undoably(changes))

@@ -113,6 +113,12 @@ fn ends_of_input(port: net.Port) {
     sent.add(line)
     owed.push(reply)
   }
+
+  trial = `{"id":1,"type":"edit"}` + "\n" + check_request(2) + `{"id":3,"type":"undo"}`
+  for ending in ["", "\n"] {
+    replies = pipe_in(port, trial + ending).sorted()
+    check(replies == ["report", "saved", "saved"], "an undo can wait at the end of the input")
+  }
 }
 
 // Every scene has a way back to the one before it, and thousands of them are asked about.
