@@ -2,26 +2,9 @@
 import json
 import net
 import settings
-import ./harness { Editor, ask, check, check_request, sizes, with_server }
+import ./harness { Editor, ask, check, check_request, choice, load, scene, sizes, with_server }
 
 // ## Stories
-
-fn scene(name: Str, choices: [Text]) -> Text {
-  `{"name":"` + name + `","choices":[` + choices.join(",") + "]}"
-}
-
-fn choice(to: Str, when: Str, effects: Str = "") -> Text {
-  "\{" + effects + `"when":"` + when + `","to":"` + to + `"}`
-}
-
-fn load(edit editor: Editor, variables: [Text], scenes: [Text]) {
-  story = `{"id":0,"type":"edit","variables":[`
-    + variables.join(",")
-    + `],"scenes":[`
-    + scenes.join(",")
-    + "]}\n"
-  check(editor.call(story).contains(`"saved"`), "the story is saved")
-}
 
 // The start raises three scores, and has a door to `end` that opens when they're full.
 fn load_door_story(edit editor: Editor, more_choices: [Text], flags: [Text], more_scenes: [Text]) {

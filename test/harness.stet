@@ -35,6 +35,25 @@ pub fn sizes(report: Str) -> List<Int> {
   )
 }
 
+// ## Stories
+
+pub fn scene(name: Str, choices: [Text]) -> Text {
+  `{"name":"` + name + `","choices":[` + choices.join(",") + "]}"
+}
+
+pub fn choice(to: Str, when: Str, effects: Str = "") -> Text {
+  "\{" + effects + `"when":"` + when + `","to":"` + to + `"}`
+}
+
+pub fn load(edit editor: Editor, variables: [Text], scenes: [Text]) {
+  story = `{"id":0,"type":"edit","variables":[`
+    + variables.join(",")
+    + `],"scenes":[`
+    + scenes.join(",")
+    + "]}\n"
+  check(editor.call(story).contains(`"saved"`), "the story is saved")
+}
+
 // ## Running the server
 
 pub fn with_server<E>(port: net.Port, flags: [Str], memory: Literal, scenario: fn() fails E) {

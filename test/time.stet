@@ -1,0 +1,88 @@
+// Tries --max-time on the built server, with stories that are slow in other ways than by having
+// many states.
+import net
+import settings
+import ./harness { Editor, ask, check, choice, load, scene, scene_name, with_server }
+
+// ## Stories
+
+fn flags(count: Size) -> List<Text> { List.filled_by(count, i => `{"name":"f` + "{i}" + `"}`) }
+
+// 9,000 scenes, each of which leads to a side scene, and then to its neighbors. With flags, the
+// latter choices read one.
+fn road(side: Str, side_count: Size, has_flags: Bool) -> List<Text> {
+  List.filled_by(9_000, i => {
+    when = if has_flags { "not f{i / 9}" } else { "" }
+    neighbors = [i - 1, i + 1].filter(k => 0 <= k < 9_000).map(k => choice(scene_name(k), when))
+    scene(scene_name(i), [choice("{side}{i % side_count}", "")] + neighbors)
+  })
+}
+
+// Fast travel, to all over the road.
+fn maps(count: Size, width: Size) -> List<Text> {
+  List.filled_by(count, j => {
+    choices = List.filled_by(width, k => choice(scene_name((9 * j + 91 * k) % 9_000), ""))
+    scene("map{j}", choices).replace(`"choices"`, `"tags":["map"],"choices"`)
+  })
+}
+
+fn load_road_story(edit editor: Editor, has_flags: Bool) {
+  variables = flags(if has_flags { 1_000 } else { 0 })
+  load(edit editor, variables, road("map", 1_000, has_flags) + maps(1_000, 100))
+}
+
+// ## Requests
+
+fn on_foot(id: Int, to: Int) -> Text { ask(id, to).replace(`"when":""`, `"before":{"tag":"map"}`) }
+
+// Sends the requests together, and returns how many were `reachable`. The last reply has to come
+// within the time, and each question has to be `reachable` or `time_limit`.
+fn count_reached(edit editor: Editor, requests: [Text], time: Duration) -> Int {
+  began = Clock.monotonic()
+  editor.send(requests.join(""))
+  var count = 0
+  for _ in requests {
+    reply = editor.receive()
+    head = reply.first_bytes(200)
+    if head.contains(`"verdict":"reachable"`) {
+      count += 1
+    } else {
+      check(head.contains(`"reason":"time_limit"`), "time is the only limit")
+    }
+  }
+
+  took = Clock.monotonic() - began
+  if took > time {
+    panic("wrong: {requests.size} replies took {took}, and not under {time}")
+  }
+
+  count
+}
+
+// ## Scenarios
+
+fn fast_travel(port: net.Port) {
+  var ann = Editor(port)
+  load_road_story(edit ann, has_flags: false)
+  reached = count_reached(edit ann, List.filled_by(4_096, i => on_foot(i, 2 * i)), 13s)
+  check(reached >= 10, "cheap questions still get their tries")
+}
+
+fn fast_travel_in_a_second(port: net.Port) {
+  var ann = Editor(port)
+  load_road_story(edit ann, has_flags: false)
+  _ = count_reached(edit ann, List.filled_by(1_000, i => on_foot(i, 9 * i)), 3s)
+}
+
+fn one_question_in_a_second(port: net.Port) {
+  var ann = Editor(port)
+  load_road_story(edit ann, has_flags: true)
+  _ = count_reached(edit ann, [on_foot(0, 1)], 1.5s)
+}
+
+fn main() {
+  port = settings.port("PORT") else panic("PORT isn't set")
+  with_server(port, [], "2G", () => fast_travel(port))
+  with_server(port + 1, ["--max-time", "1s"], "2G", () => fast_travel_in_a_second(port + 1))
+  with_server(port + 2, ["--max-time", "1s"], "2G", () => one_question_in_a_second(port + 2))
+}
