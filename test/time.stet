@@ -2,7 +2,7 @@
 // many states.
 import net
 import settings
-import ./harness { Editor, ask, check, choice, load, scene, scene_name, with_server }
+import ./harness { Editor, ask, check, check_request, choice, load, scene, scene_name, with_server }
 
 // ## Stories
 
@@ -31,6 +31,31 @@ fn load_road_story(edit editor: Editor, has_flags: Bool) {
   load(edit editor, variables, road("map", 1_000, has_flags) + maps(1_000, 100))
 }
 
+// The way to each map clears every flag, so what a flag decides has to be traced along the road.
+fn load_forgetful_story(edit editor: Editor) {
+  clear_all = `"set":{` + List.filled_by(1_000, i => `"f` + "{i}" + `":0`).join(",") + "},"
+  gates = List.filled_by(200, j => scene("gate{j}", [choice("map{j}", "", clear_all)]))
+  load(edit editor, flags(1_000), road("gate", 200, has_flags: true) + gates + maps(200, 250))
+}
+
+// Every example has 9,000 choices with a long condition, and they all turn up at once.
+fn load_long_story(edit editor: Editor) {
+  step = choice("start", "n < 0 or ".repeat(110) + "1", `"add":{"n":1},`)
+  scenes = [scene("start", [step, choice("s1", "n == 9000")]), scene("s1", [])]
+  load(edit editor, [`{"name":"n","max":9000}`], scenes + maps(1, 0))
+}
+
+// Just finding the scenes that a question names takes long.
+fn load_tagged_story(edit editor: Editor) {
+  tags = List.filled(1_200_000, `"map"`).join(",")
+  scenes = [
+    scene("start", [choice("s1", "")]),
+    scene("s1", []),
+    `{"name":"map","tags":[` + tags + "]}",
+  ]
+  load(edit editor, [], scenes)
+}
+
 // ## Requests
 
 fn on_foot(id: Int, to: Int) -> Text { ask(id, to).replace(`"when":""`, `"before":{"tag":"map"}`) }
@@ -46,7 +71,7 @@ fn count_reached(edit editor: Editor, requests: [Text], time: Duration) -> Int {
     head = reply.first_bytes(200)
     if head.contains(`"verdict":"reachable"`) {
       count += 1
-    } else {
+    } else if not head.starts_with(`{"type":"report"`) {
       check(head.contains(`"reason":"time_limit"`), "time is the only limit")
     }
   }
@@ -80,9 +105,33 @@ fn one_question_in_a_second(port: net.Port) {
   _ = count_reached(edit ann, [on_foot(0, 1)], 1.5s)
 }
 
+// Each of these stories makes a different part of the work slow.
+type Shape = road | forgetful | long | tagged
+
+// The server has 300 ms, and the second to spare is for a slow machine.
+fn any_requests(port: net.Port, shape: Shape) {
+  var ann = Editor(port)
+  match shape {
+    :road => load_road_story(edit ann, has_flags: true)
+    :forgetful => load_forgetful_story(edit ann)
+    :long => load_long_story(edit ann)
+    :tagged => load_tagged_story(edit ann)
+  }
+
+  for count in [1, 2, 4_096] {
+    _ = count_reached(edit ann, List.filled_by(count, id => on_foot(id, 1)), 1.3s)
+  }
+
+  _ = count_reached(edit ann, [check_request(0)], 1.3s)
+}
+
 fn main() {
   port = settings.port("PORT") else panic("PORT isn't set")
   with_server(port, [], "2G", () => fast_travel(port))
   with_server(port + 1, ["--max-time", "1s"], "2G", () => fast_travel_in_a_second(port + 1))
   with_server(port + 2, ["--max-time", "1s"], "2G", () => one_question_in_a_second(port + 2))
+  for at, shape in Shape.all {
+    own = port + net.Port(3 + at)
+    with_server(own, ["--max-time", "300ms"], "2G", () => any_requests(own, shape))
+  }
 }
