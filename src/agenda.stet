@@ -6,7 +6,6 @@
 //
 // A large story may have too many suspects for a try each. So they're parted in two, down to a
 // family, and only those of a family that one survey doesn't settle are tried alone.
-import cores
 import tasks
 import ./family { Family }
 import ./inquiry { Inquiry }
@@ -44,11 +43,8 @@ pub fn settle(edit check: Inquiry) {
   var sharing = Sharing { time: max(check.limits.time / first_whole_try, first) }
   sharing.try_all(edit check)
 
-  if check.open.is_empty() { return }
-  families = cores.compute(() => {
-    family.all(check.explored.value, check.prospects, check.suspects, check.open.list())
-  }) else return
-
+  if check.open.is_empty() or time_left() <= 0s { return }
+  families = families_in(check)
   var line = Heap.of(Turn { families, time: first, offset: 0 }.parts(), goes_before)
   var spent_apart = 0s
   while not check.open.is_empty() and not tasks.is_canceled() {
@@ -61,6 +57,22 @@ pub fn settle(edit check: Inquiry) {
       for next in turn.take_in(edit check) { line.push(next, goes_before) }
       spent_apart += at_first - time_left()
     }
+  }
+}
+
+// If sorting the open suspects takes over half of the time that's left, they count as one family.
+fn families_in(check: Inquiry) -> List<Family> {
+  (open, reserve) = (check.open.list(), time_left() / 2)
+  schedule.isolate(check.limits, () => {
+    family.all(
+      check.explored.value,
+      check.prospects,
+      check.suspects,
+      open,
+      () => time_left() > reserve,
+    )
+  }) catch _ {
+    [Family { members: open }]
   }
 }
 

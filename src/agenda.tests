@@ -137,6 +137,13 @@ test "in any order, cheap suspects are settled, and all within the time" (seed: 
   expect left >= -20us
 }
 
+test "a check that's slow to set up keeps to the time, and still tries what's cheap" {
+  (lists, left) =
+    timed(story_from(helpers.forgetful_road()), Limits { ..roomy, time: each(2ms, 8ms) })
+  expect left >= -20us and lists.unknown.any(entry => entry.scene == "s250")
+  expect not lists.unknown.any(entry => entry.scene == "foyer")
+}
+
 // The cheap door's question has just enough of each. The choices that a survey keeps take more
 // memory.
 test "a dead choice that's settled alone has its ranges, and a hard one names the limit" {

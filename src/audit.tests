@@ -10,7 +10,7 @@ fn passes(
 ) -> Bool {
   explored = story_from(school)
   questions = [question_from(question, explored)]
-  var outlooks = outlook.for_each_scene(explored, questions)
+  var outlooks = outlook.for_each_scene(explored, questions, () => true)
   damage_outlooks(edit outlooks)
 
   var walk = Search.new(explored, questions, outlooks, 1_000)

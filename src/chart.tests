@@ -16,7 +16,8 @@ fn passes(
 ) -> Bool {
   explored = story_from(key_story)
   prospects = prospect.for_each_scene(explored)
-  var focuses = focus.for_each_scene(explored, prospects, suspect.all(explored, prospects))
+  var focuses =
+    focus.for_each_scene(explored, prospects, suspect.all(explored, prospects), () => true)
   damage_focuses(edit focuses)
 
   var walk = Survey.new(explored, prospects, focuses)

@@ -16,9 +16,10 @@ pub fn all(
   prospects: [Prospect],
   suspects: [Suspect],
   numbers: [Size],
+  has_time: fn() -> Bool,
 ) -> List<Family> {
-  before = read_before(explored)
-  after = read_while_in_doubt(explored, prospects)
+  before = read_before(explored, has_time)
+  after = read_while_in_doubt(explored, prospects, has_time)
   groups = numbers.group_by(number => {
     suspect = suspects[number]
     var variables = copy before[suspect.scene]
@@ -28,16 +29,21 @@ pub fn all(
   })
 
   families = groups.map((words, members) => Family { members, variables: BitSet.of_words(words) })
-  weights = weigh_variables(families, explored.initial.size)
-  var keyed = families.map(family => (as_number(family.variables, weights), family))
+  weights = weigh_variables(families, explored.initial.size, has_time)
+  var keyed = families.map(family => {
+    outlook.need_time(has_time)
+    (as_number(family.variables, weights), family)
+  })
+
   keyed.sort_with((a, b) => a.0 < b.0)
   keyed.map(((_, family)) => family)
 }
 
 // For each variable, its position in the order from the rarest to the commonest.
-fn weigh_variables(families: [Family], variable_count: Size) -> List<Size> {
+fn weigh_variables(families: [Family], variable_count: Size, has_time: fn() -> Bool) -> List<Size> {
   var counts = List.filled(variable_count, 0), weights = List.filled(variable_count, Size(0))
   for family in families {
+    outlook.need_time(has_time)
     for variable in family.variables.iter() { counts[variable] += 1 }
   }
 
@@ -66,14 +72,14 @@ pub fn boundary(families: [Family]) -> Size {
 }
 
 // For each scene, the variables in the conditions of the choices that may lead there.
-fn read_before(explored: Story) -> List<BitSet> {
+fn read_before(explored: Story, has_time: fn() -> Bool) -> List<BitSet> {
   var on_entry = List.filled(explored.scenes.size, BitSet.new())
   for scene in explored.scenes {
     for choice in scene.choices { choice.when.add_variables_to(edit on_entry[choice.to]) }
   }
 
   sources = explored.links().reversed()
-  outlook.spread_against(sources, (scene, before) => {
+  outlook.spread_backward(sources, has_time, outlook.usual_looks, (scene, before) => {
     var found = copy on_entry[scene]
     for source in sources.successors(scene) { found.add_all(before[source]) }
     found
@@ -81,8 +87,12 @@ fn read_before(explored: Story) -> List<BitSet> {
 }
 
 // For each scene, the variables in the conditions from there to the safe and the doomed scenes.
-fn read_while_in_doubt(explored: Story, prospects: [Prospect]) -> List<BitSet> {
-  outlook.spread_backward(explored, (scene, after) => {
+fn read_while_in_doubt(
+  explored: Story,
+  prospects: [Prospect],
+  has_time: fn() -> Bool,
+) -> List<BitSet> {
+  outlook.spread_backward(explored.links(), has_time, outlook.usual_looks, (scene, after) => {
     var found = BitSet.new()
     if prospects[scene] is not :mixed { return found }
     for choice in explored.scenes[scene].choices {

@@ -11,7 +11,8 @@ test "suspects that the same variables may decide are a family, in order of the 
 
   prospects = prospect.for_each_scene(explored)
   suspects = suspect.all(explored, prospects)
-  families = all(explored, prospects, suspects, List.filled_by(suspects.size, number => number))
+  families =
+    all(explored, prospects, suspects, List.filled_by(suspects.size, number => number), () => true)
   names = suspects.map(one => "{one.list.name} {explored.scenes[one.scene].name}")
   described = families.map(family => family.members.map(number => names[number]).join(", "))
   expect described == [

@@ -35,7 +35,12 @@ pub fn Focus.decided_choices(self, scene: Scene) -> List<Size> {
   decided
 }
 
-pub fn for_each_scene(explored: Story, prospects: [Prospect], suspects: [Suspect]) -> List<Focus> {
+pub fn for_each_scene(
+  explored: Story,
+  prospects: [Prospect],
+  suspects: [Suspect],
+  has_time: fn() -> Bool,
+) -> List<Focus> {
   count = explored.scenes.size
   links = explored.links()
   var is_suspected = List.filled(count, false), may_trap = List<Int>()
@@ -58,7 +63,7 @@ pub fn for_each_scene(explored: Story, prospects: [Prospect], suspects: [Suspect
     live: [],
   })
 
-  live = outlook.spread_backward(explored, (scene, later) => {
+  live = outlook.spread_backward(links, has_time, outlook.usual_looks, (scene, later) => {
     var found = copy needed[scene]
     for choice in explored.scenes[scene].choices {
       is_followed = focuses[scene].follows(focuses[choice.to])

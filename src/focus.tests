@@ -9,7 +9,8 @@ const house = `{"variables":[{"name":"key"},{"name":"hat"},{"name":"rope"}],"sce
 
 fn live(suspects: [Suspect]) -> List<List<Size>> {
   explored = story_from(house)
-  for_each_scene(explored, prospect.for_each_scene(explored), suspects).map(here => here.live)
+  for_each_scene(explored, prospect.for_each_scene(explored), suspects, () => true)
+    .map(here => here.live)
 }
 
 test "a scene needs only the conditions on the way to it" {

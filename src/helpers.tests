@@ -29,8 +29,12 @@ pub fn search_once(
 ) -> List<Finding> {
   var findings = List<Finding>()
   if questions.is_empty() { return findings }
-  var walk =
-    Search.new(explored, questions, outlook.for_each_scene(explored, questions), limits.length)
+  var walk = Search.new(
+    explored,
+    questions,
+    outlook.for_each_scene(explored, questions, () => true),
+    limits.length,
+  )
   stopped_by = verdict.explore(
     edit walk,
     explored,
@@ -104,4 +108,22 @@ pub fn corridor(length: Size) -> Text {
 
   scenes.push(draft.Scene { name: "end" })
   json.encode(Edit { variables, scenes })
+}
+
+// Beyond a foyer, a road of 500 scenes whose choices read 20 flags. Each has a shortcut to another
+// that clears them all, so working out where they matter takes many looks at each scene.
+pub fn forgetful_road() -> Text {
+  clear_all = Map.of_pairs(List.filled_by(20, i => ("f{i}", i16(0))))
+  road = List.filled_by(500, i => {
+    shortcut = draft.Choice { to: "s{(i + 91) % 500}", set: clear_all }
+    neighbors = [i - 1, i + 1].filter(k => 0 <= k < 500)
+    steps = neighbors.map(k => draft.Choice { to: "s{k}", when: "not f{i / 25}" })
+    draft.Scene { name: "s{i}", choices: [shortcut] + steps }
+  })
+
+  doors: List<draft.Choice> = [draft.Choice { to: "foyer" }, draft.Choice { to: "s0" }]
+  json.encode(Edit {
+    variables: List.filled_by(20, i => draft.Variable { name: "f{i}" }),
+    scenes: road + [draft.Scene { name: "start", choices: doors }, draft.Scene { name: "foyer" }],
+  })
 }

@@ -6,7 +6,7 @@ import ./outlook
 import ./prospect { Prospect }
 import ./report { Report }
 import ./ruling
-import ./schedule { time_left }
+import ./schedule { Timer }
 import ./search { Search }
 import ./story { ChoiceNumber, Question, Story }
 import ./survey { Survey }
@@ -101,25 +101,23 @@ fn Inquiry.explore(self, sought: [Size], time: Duration) -> (List<Finding>, Endi
 
 // Until it's stopped, this is the very search that the question gets when it's asked by itself.
 fn Inquiry.ask(self, question: Question, least_time: Duration) -> (Verdict, Ending) {
-  at_first = time_left()
   alone = [question]
-  outlooks = outlook.for_each_scene(@explored.value, alone)
-  var walk = Search.new(@explored.value, alone, outlooks, @limits.length)
-  when_ready = time_left()
+  var timer = Timer.new(least_time), answer = Verdict.unknown(:time_limit)
+  outlooks = outlook.for_each_scene(@explored.value, alone, () => timer.has_time()) catch _ {
+    return (answer, Ending { stopped_by: :time_limit, time: timer.time })
+  }
 
-  time = schedule.worth_setting_up(least_time, at_first - when_ready)
-  reserve = max(when_ready - time, 0s)
-  var answer = Verdict.unknown(:time_limit)
+  var walk = Search.new(@explored.value, alone, outlooks, @limits.length)
   stopped_by = verdict.explore(
     edit walk,
     @explored.value,
     alone,
     @limits,
-    () => time_left() > reserve,
+    () => timer.has_time(),
     finding => { answer = finding.verdict },
   )
 
-  (answer, Ending { stopped_by, time })
+  (answer, Ending { stopped_by, time: timer.time })
 }
 
 fn Inquiry.findings_from(self, asked: Suspect, example: [ChoiceNumber]) -> List<Finding> {
@@ -143,16 +141,19 @@ fn Inquiry.survey(
 ) -> (List<Finding>, Ending) {
   claim every finding in result.0 { @bears_out(finding) }
 
-  at_first = time_left()
-  focuses =
-    focus.for_each_scene(@explored.value, @prospects, sought.map(number => @suspects[number]))
-  var walk = Survey.new(@explored.value, @prospects, focuses)
-  when_ready = time_left()
+  var timer = Timer.new(least_time, share: 2)  // Ruling on what's explored may take as long again.
+  suspects = sought.map(number => @suspects[number])
+  focuses = focus.for_each_scene(
+    @explored.value,
+    @prospects,
+    suspects,
+    () => timer.has_time(),
+  ) catch _ {
+    return ([], Ending { stopped_by: :time_limit, time: timer.time })
+  }
 
-  // Ruling on what was explored may take as long again.
-  time = schedule.worth_setting_up(least_time, at_first - when_ready)
-  reserve = max(when_ready - min(time, when_ready / 2), 0s)
-  stopped_by = walk.explore(room, () => time_left() > reserve)
+  var walk = Survey.new(@explored.value, @prospects, focuses)
+  stopped_by = walk.explore(room, () => timer.has_time())
 
   unsettled = @unsettled()
   rulings =
@@ -162,7 +163,7 @@ fn Inquiry.survey(
     findings.push(Finding { suspect: unsettled[at], ruling: found else continue })
   }
 
-  (findings, Ending { stopped_by, time })
+  (findings, Ending { stopped_by, time: timer.time })
 }
 
 // A try for one suspect may settle another, even one that was given up on.

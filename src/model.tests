@@ -5,8 +5,10 @@ import random { Rng }
 import ./compile { InvalidQuestion }
 import ./draft { Draft }
 import ./helpers
+import ./outlook
 import ./protocol { Move }
 import ./report { DeadChoice, Mishap, Report }
+import ./search { Search }
 import ./story { Story }
 import ./suspect { ListName }
 import ./verdict { Finding, Limits }
@@ -518,6 +520,38 @@ fn Plot.valid_queries(self, edit rng: Rng) -> List<Query> {
   List
     .filled_by(1 + rng.below(8), _ => @random_query(edit rng))
     .filter(query => not @is_invalid(query))
+}
+
+test "wherever a search runs out of time, it can go on to the model's verdicts" (seed: u64) {
+  var rng = random.new(seed)
+  plot = random_plot(edit rng)
+  explored = compile.story_of(plot.written())
+  queries = plot.valid_queries(edit rng)
+  if queries.is_empty() { return }
+  questions = queries.map(query => compile.question_of(query.written(), explored))
+  outlooks = outlook.for_each_scene(explored, questions, () => true)
+  var walk = Search.new(explored, questions, outlooks, 10_000), findings = List<Finding>()
+  var stopped_by: verdict.Cause? = :time_limit
+  while stopped_by is some(:time_limit) {
+    var steps_left = rng.below(1 << rng.below(8))
+    stopped_by = verdict.explore(
+      edit walk,
+      explored,
+      questions,
+      Limits { states: 1_000_000 },
+      () => {
+        steps_left -= 1
+        steps_left >= 0
+      },
+      finding => { findings.push(finding) },
+    )
+  }
+
+  findings.sort_by(finding => finding.question)
+  expect findings.map(finding => finding.question) == List.filled_by(queries.size, i => i)
+  for finding in findings {
+    expect (finding.verdict is :reachable(_)) == plot.is_reachable(queries[finding.question])
+  }
 }
 
 test "the limit on states is hit only if the questions left unknown need that many" (seed: u64) {

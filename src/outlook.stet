@@ -10,47 +10,53 @@ pub data Outlook {
   live: List<Size>,        // the variables whose values here may decide one of those questions
 }
 
-// The questions in `settled` don't count.
+pub data OutOfTime {}
+
+pub fn need_time(has_time: fn() -> Bool) {
+  if not has_time() { fail OutOfTime {} }
+}
+
+// The questions in `settled` don't count. One question normally takes a few passes over the story.
+// Anything more than that goes on only while `has_time` holds.
 pub fn for_each_scene(
   explored: Story,
   questions: [Question],
+  has_time: fn() -> Bool,
   settled: BitSet = BitSet.new(),
 ) -> List<Outlook> {
-  for_each_scene_checking(explored, questions, settled, () => {})
-}
-
-// Many questions about many scenes take long, so this calls `check` often, and stops if that fails.
-pub fn for_each_scene_checking<E>(
-  explored: Story,
-  questions: [Question],
-  settled: BitSet,
-  check: fn() fails E,
-) -> List<Outlook> fails E {
   var asked = List.filled(explored.scenes.size, List<Size>())
   for number, question in questions {
     if settled.has(number) { continue }
-    check()
+    if questions.size > 1 { need_time(has_time) }
     for scene in question.targets.iter() {
       if not question.barriers.has(scene) { asked[scene].push(number) }
     }
   }
 
-  ahead = questions_ahead(explored, questions, asked)
-  live = live_variables(explored, questions, asked, ahead, check)
+  ahead = questions_ahead(explored, questions, asked, has_time)
+  live = live_variables(explored, questions, asked, ahead, has_time)
   List.filled_by(explored.scenes.size, scene => Outlook {
-    asked_here: asked[scene],
+    asked_here: replace(edit asked[scene], []),
     ahead: ahead[scene],
     live: live[scene].list(),
   })
 }
 
-fn questions_ahead(explored: Story, questions: [Question], asked: [List<Size>]) -> List<BitSet> {
+fn questions_ahead(
+  explored: Story,
+  questions: [Question],
+  asked: [List<Size>],
+  has_time: fn() -> Bool,
+) -> List<BitSet> {
+  if questions is [only] { return lone_question_ahead(explored, only, asked) }
+
   var barred = List.filled(explored.scenes.size, BitSet.new())
   for number, question in questions {
+    need_time(has_time)
     for scene in question.barriers.iter() { barred[scene].add(number) }
   }
 
-  spread_backward(explored, (scene, ahead) => {
+  spread_backward(explored.links(), has_time, free_looks: 0, derive: (scene, ahead) => {
     var found = BitSet.of(asked[scene])
     for choice in explored.scenes[scene].choices { found.add_all(ahead[choice.to]) }
     found.remove_all(barred[scene])
@@ -58,20 +64,29 @@ fn questions_ahead(explored: Story, questions: [Question], asked: [List<Size>]) 
   })
 }
 
+// This takes one pass, wherever the barriers are, which leaves time for many more tries.
+fn lone_question_ahead(explored: Story, question: Question, asked: [List<Size>]) -> List<BitSet> {
+  explored.links()
+    .filter_edges((from, _) => not question.barriers.has(from))
+    .ancestors(asked.map(numbers => not numbers.is_empty()))
+    .map(is_ahead => if is_ahead { BitSet.of([0]) } else { BitSet.new() })
+}
+
 // A variable is live if a question or a choice may read it before some choice sets it anew. A
 // choice that leads away from every question doesn't count.
-fn live_variables<E>(
+fn live_variables(
   explored: Story,
   questions: [Question],
   asked: [List<Size>],
   ahead: [BitSet],
-  check: fn() fails E,
-) -> List<BitSet> fails E {
-  spread_backward(explored, (scene, live) => {
+  has_time: fn() -> Bool,
+) -> List<BitSet> {
+  links = explored.links().filter_edges((_, link) => not ahead[link.target].is_empty())
+  free_looks = if questions.size == 1 { usual_looks } else { 0 }
+  spread_backward(links, has_time, free_looks, (scene, live) => {
     var found = BitSet.new()
     if ahead[scene].is_empty() { return found }
 
-    check()
     for number in asked[scene] { questions[number].when.add_variables_to(edit found) }
     for choice in explored.scenes[scene].choices {
       if ahead[choice.to].is_empty() { continue }
@@ -93,18 +108,19 @@ pub fn carried_back(choice: Choice, live: BitSet) -> BitSet {
   carried
 }
 
-// Returns the smallest sets, one for each scene, such that each has all that `derive` finds for it.
-// `derive` may look at the sets of the scenes that its scene leads to.
-pub fn spread_backward<E>(
-  explored: Story,
-  derive: fn(Size, [BitSet]) -> BitSet fails E,
-) -> List<BitSet> fails E {
-  spread_against(explored.links(), derive)
-}
+pub const usual_looks = 6
 
-// The same, where `links` says which scenes lead to which.
-pub fn spread_against<E>(links: Graph, derive: fn(Size, [BitSet]) -> BitSet fails E) -> List<BitSet>
-    fails E {
+// Returns the smallest sets, one for each scene, such that each has all that `derive` finds for it.
+// `derive` may look at the sets of the scenes that its scene links to.
+//
+// That takes a few looks at each scene, unless `derive` passes nothing along the shortcuts. Then it
+// may take thousands, so beyond `free_looks` at a scene it goes on only while `has_time` holds.
+pub fn spread_backward(
+  links: Graph,
+  has_time: fn() -> Bool,
+  free_looks: Int,
+  derive: fn(Size, [BitSet]) -> BitSet,
+) -> List<BitSet> {
   count = links.node_count
 
   // Where scenes lead back to earlier ones, `inward` gathers what they all find at the first of
@@ -113,10 +129,12 @@ pub fn spread_against<E>(links: Graph, derive: fn(Size, [BitSet]) -> BitSet fail
   inward = links.postorder(List.filled_by(count, scene => scene))
   outward = sources.postorder(inward.reversed().map(scene => Int(scene))).reversed()
 
-  var sets = List.filled(count, BitSet.new())
+  var sets = List.filled(count, BitSet.new()), looks = List.filled(count, 0)
 
   // allow(slow-guard): it goes over the order once, as each sweep does.
   sources.iterate_to_fixed_point(inward + outward, List.filled(count, true), scene => {
+    looks[scene] += 1
+    if looks[scene] > free_looks { need_time(has_time) }
     found = derive(scene, sets)
     has_grown = not sets[scene].has_all(found)
     sets[scene].add_all(found)

@@ -1,7 +1,8 @@
 import random { Rng }
 import ./compile
 import ./draft
-import ./helpers { question_from, story_from }
+import ./helpers { forgetful_road, question_from, story_from }
+import ./model
 
 // The scenes are numbered in this order. `key` is variable 0, `mood` is 1 and `hat` is 2.
 const house = `{"variables":[{"name":"key"},{"name":"mood","max":9},{"name":"hat"}],"scenes":[`
@@ -11,7 +12,7 @@ const house = `{"variables":[{"name":"key"},{"name":"mood","max":9},{"name":"hat
 
 fn outlooks(questions: [Str]) -> List<Outlook> {
   compiled = story_from(house)
-  for_each_scene(compiled, questions.map(question => question_from(question, compiled)))
+  for_each_scene(compiled, questions.map(question => question_from(question, compiled)), () => true)
 }
 
 fn live(questions: [Str]) -> List<List<Size>> { outlooks(questions).map(outlook => outlook.live) }
@@ -39,6 +40,26 @@ test "a question isn't ahead of a reader who has to pass its barrier" {
   expect found.map(outlook => outlook.ahead.list()) == [[1], [1], [0], []]
 }
 
+test "a question is ahead in the same scenes, alone or in company" (seed: u64) {
+  var rng = random.new(seed)
+  plot = model.random_plot(edit rng)
+  query = plot.random_query(edit rng)
+  if plot.is_invalid(query) { return }
+  compiled = compile.story_of(plot.written())
+  question = compile.question_of(query.written(), compiled)
+  expect for_each_scene(compiled, [question], () => true)
+    == for_each_scene(compiled, [question, question], () => true, settled: BitSet.of([1]))
+}
+
+test "with no time, only one question's usual work is done" {
+  road = story_from(forgetful_road())
+  foyer = question_from(`{"reach":{"scene":"foyer"}}`, road)
+  far = question_from(`{"reach":{"scene":"s250"}}`, road)
+  expect for_each_scene(road, [foyer], () => false).count(here => here.ahead.has(0)) == 2
+  expect for_each_scene(road, [foyer, foyer], () => false) fails OutOfTime {}
+  expect for_each_scene(road, [far], () => false) fails OutOfTime {}
+}
+
 // A chain of scenes, each of which may also lead a little way back or ahead.
 fn winding_story(count: Size, edit rng: Rng) -> Story {
   names = List.filled_by(count, i => if i == 0 { "start" } else { "s{i}" })
@@ -57,7 +78,7 @@ fn winding_story(count: Size, edit rng: Rng) -> Story {
 test "however the choices wind, each scene is looked at only a few times" (seed: u64) {
   var rng = random.new(seed), looks = 0
   winding = winding_story(300, edit rng)
-  _ = spread_backward(winding, (scene, sets) => {
+  _ = spread_backward(winding.links(), () => true, usual_looks, (scene, sets) => {
     looks += 1
     var found = BitSet.of([scene])
     for choice in winding.scenes[scene].choices { found.add_all(sets[choice.to]) }

@@ -13,7 +13,7 @@ import ./verdict { Limits }
 fn report_from_survey(explored: Story, limits: Limits, is_sought: fn(Suspect) -> Bool) -> Report {
   prospects = prospect.for_each_scene(explored)
   suspects = suspect.all(explored, prospects)
-  focuses = focus.for_each_scene(explored, prospects, suspects.filter(is_sought))
+  focuses = focus.for_each_scene(explored, prospects, suspects.filter(is_sought), () => true)
   var walk = Survey.new(explored, prospects, focuses)
   cause = walk.explore(limits, () => true) else :time_limit
   rulings =

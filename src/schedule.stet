@@ -93,9 +93,7 @@ pub fn Batch.decide_all(self) {
 // paused, and not dropped, since it may be nearly done.
 fn Batch.share(self, take fresh: List<Turn>) -> List<Turn> {
   half = @limits.time / 2
-  outlooks = outlook.for_each_scene_checking(@explored.value, @questions, BitSet.new(), () => {
-    if time_left() <= half { fail Cause.time_limit }
-  }) catch _ {
+  outlooks = outlook.for_each_scene(@explored.value, @questions, () => time_left() > half) catch _ {
     return fresh
   }
 
@@ -151,30 +149,22 @@ fn Batch.try_in_pause(self, edit walk: Search, edit turns: List<Turn>) -> Bool {
 fn Batch.try_alone(self, turn: Turn, room: Limits) -> (Cause, Turn)? {
   question = turn.question
   alone = @questions[question..question + 1]
-  at_first = time_left()
-  outlooks = outlook.for_each_scene(@explored.value, alone)
-  var walk = Search.new(@explored.value, alone, outlooks, room.length)
-  when_ready = time_left()
+  var timer = Timer.new(turn.time)
+  outlooks = outlook.for_each_scene(@explored.value, alone, () => timer.has_time()) catch _ {
+    return (Cause.time_limit, Turn { ..turn, time: timer.time * growth })
+  }
 
-  time = worth_setting_up(turn.time, at_first - when_ready)
-  reserve = max(when_ready - time, 0s)
+  var walk = Search.new(@explored.value, alone, outlooks, room.length)
   cause = try verdict.explore(
     edit walk,
     @explored.value,
     alone,
     room,
-    () => time_left() > reserve,
+    () => timer.has_time(),
     finding => @post(Finding { ..finding, question }),
   )
 
-  (cause, Turn { question, time: time * growth, states: walk.seen.size })
-}
-
-// In a large story, a short try would cost more to set up than it was given to explore.
-pub fn worth_setting_up(least: Duration, setup: Duration) -> Duration {
-  var time = least
-  while time < 2 * setup { time = time * growth }
-  time
+  (cause, Turn { question, time: timer.time * growth, states: walk.seen.size })
 }
 
 fn Batch.give_up(self, turn: Turn, cause: Cause) {
@@ -187,6 +177,38 @@ fn Batch.post(self, finding: Finding) {
 
 fn Batch.is_open(self, question: Size) -> Bool { Supervisor.look_up(@positions[question]) is :open }
 
+// ## Timing a try
+
+// A try's time runs from when it first asks whether it has any. That's after the usual work of
+// setting up, so a try that's unusually slow to set up pays for the rest out of its own time.
+pub type Timer {
+  pub readonly time: Duration,
+  share: Int,  // It takes at most 1/share of all the time that's left.
+  left_at_first: Duration,
+  reserve: Duration? = none,  // how much it leaves, once it's running
+}
+
+pub fn Timer.new(least: Duration, share: Int = 1) -> Timer {
+  Timer { time: least, share, left_at_first: time_left() }
+}
+
+pub fn Timer.has_time(edit self) -> Bool {
+  if @reserve is none {
+    left = time_left()
+    @time = worth_setting_up(@time, @left_at_first - left)
+    @reserve = max(left - min(@time, left / @share), 0s)
+  }
+
+  @reserve is some(reserve) and time_left() > reserve
+}
+
+// In a large story, a short try would cost more to set up than it was given to explore.
+fn worth_setting_up(least: Duration, setup: Duration) -> Duration {
+  var time = least
+  while time < 2 * setup { time = time * growth }
+  time
+}
+
 pub fn time_left() -> Duration {
   if Supervisor.time_left() is :left(time) { time } else { 0s }
 }
@@ -194,7 +216,8 @@ pub fn time_left() -> Duration {
 // ## Searches that are stopped
 
 // Fails with the reason if the runtime stops the search.
-pub fn isolate<R: Copy + Owned>(limits: Limits, work: concurrent fn() -> R) -> R fails Cause {
+pub fn isolate<R: Copy + Owned, E: Copy>(limits: Limits, work: concurrent fn() -> R fails E) -> R
+    fails Cause | E {
   tasks.isolated_yielding(backstop(limits), forever, work) catch tasks.StopReport(report) {
     _ = Supervisor.log_stop(report)
     fail cause_of(report.reason)

@@ -96,14 +96,7 @@ pub fn Search.start_over(edit self) {
   @steps.clear()
   @too_long.clear()
   @memory = 0
-  @update_outlooks()
   @begin()
-}
-
-fn Search.update_outlooks(edit self) {
-  @outlooks.clear()  // so that they aren't held twice
-  @outlooks = outlook.for_each_scene(@explored, @questions, @open.complement(@questions.size))
-  @outlooks_cover = @open.count()
 }
 
 pub fn Search.is_over(self) -> Bool { @turns.is_empty() or @open.is_empty() }
@@ -213,10 +206,13 @@ pub fn Search.close(edit self, questions: BitSet) { @open.remove_all(questions) 
 
 pub fn Search.can_merge(self) -> Bool { @open.count() < @outlooks_cover }
 
-// Forgets what only the settled questions needed. Nothing that was explored is explored again.
-pub fn Search.merge_states(edit self) {
-  was_live = @outlooks.map(here => here.live)
-  @update_outlooks()
+// Forgets what only the settled questions needed. Nothing that was explored is explored again. If
+// there's no time to work out what that is, this fails and changes nothing.
+pub fn Search.merge_states(edit self, has_time: fn() -> Bool) {
+  settled = @open.complement(@questions.size)
+  narrower = outlook.for_each_scene(@explored, @questions, has_time, settled)
+  was_live = replace(edit @outlooks, narrower).map(here => here.live)
+  @outlooks_cover = @open.count()
 
   var entries = replace(edit @seen, Map()).into_list()
   waiting = replace(edit @waiting, List.filled(@explored.scenes.size, Deque()))

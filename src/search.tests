@@ -10,7 +10,7 @@ fn explore(
 ) -> Outcome {
   compiled = story_from(source)
   questions = asked.map(question => question_from(question, compiled))
-  outlooks = outlook.for_each_scene(compiled, questions)
+  outlooks = outlook.for_each_scene(compiled, questions, () => true)
   var search = Search.new(compiled, questions, outlooks, max_length)
   var examples = Map<Size, List<ChoiceNumber>>()
   for _ in 0..max_visits {

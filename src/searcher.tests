@@ -199,6 +199,18 @@ test "in any order, cheap questions are settled, and all within the time" (seed:
   expect took <= limits.time + 200us
 }
 
+test "questions that are slow to set up keep to the time, and don't cost a cheap one its try" {
+  (slow, cheap) = (`{"reach":{"scene":"s250"},"when":"0"}`, `{"reach":{"scene":"foyer"}}`)
+  (count, time) = (each(1, 20), each(1ms, 3ms))
+  with Clock = TickingClock {} {
+    questions = List.filled(count, slow[..]) + [cheap[..]]
+    found = answers(join(), helpers.forgetful_road(), questions, Limits { ..roomy, time })
+    expect found.count(answer => answer.ends_with(" unknown time_limit")) == count
+    expect found.has("{count} reachable")
+    expect Clock.monotonic() - MonotonicTime.distant_past() <= time + 200us
+  }
+}
+
 test "a question that's asked alone may use all of the time" {
   limits = Limits { ..roomy, time: 3ms }
   expect timed(scores, ["a == 2950"], limits).0 == ["reachable"]

@@ -12,7 +12,7 @@ fn surveyed<R: Owned>(
 ) -> R {
   explored = story_from(source)
   prospects = prospect.for_each_scene(explored)
-  focuses = focus.for_each_scene(explored, prospects, suspect.all(explored, prospects))
+  focuses = focus.for_each_scene(explored, prospects, suspect.all(explored, prospects), () => true)
   var survey = Survey.new(explored, prospects, focuses)
   cause = survey.explore(limits, () => has_time)
   look(survey, cause)

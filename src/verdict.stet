@@ -43,7 +43,7 @@ pub fn explore(
   loop {
     if not walk.is_over() and walk.can_merge() {
       if not has_time() { return :time_limit }
-      walk.merge_states()
+      walk.merge_states(has_time) catch _ { return :time_limit }
       stopped_by = none  // There may be room again.
     }
 
