@@ -40,6 +40,7 @@ pub type Search {
   pub readonly too_long: BitSet = BitSet.new(),  // those whose visits were dropped for their length
   pub readonly memory: Int = 0,  // an estimate, in bytes
   steps: List<Step> = [],
+  examples: Deque<Example> = Deque(),  // found, but not taken yet. Their questions aren't open.
 
   // The next turn goes to the scene that has had the fewest. Going by length would use up the
   // limits on the first chapters of a large story, and never see an ending that almost any choices
@@ -89,7 +90,7 @@ fn Search.begin(edit self) {
 // A search may have dropped a visit for its length only because it took a long way there. This
 // explores again for the questions that are still open, and takes the shortest ways first.
 pub fn Search.start_over(edit self) {
-  require @turns.is_empty()
+  require @turns.is_empty(), not @has_example()
 
   @goes_by_length = true
   @seen.clear()
@@ -101,8 +102,12 @@ pub fn Search.start_over(edit self) {
 
 pub fn Search.is_over(self) -> Bool { @turns.is_empty() or @open.is_empty() }
 
-// Explores one visit, and returns an example for each open question that it answers.
-pub fn Search.advance(edit self) -> List<Example> {
+pub fn Search.has_example(self) -> Bool { not @examples.is_empty() }
+
+pub fn Search.take_example(edit self) -> Example? { @examples.pop_front() }
+
+// Explores one visit, and keeps an example for each open question that it answers.
+pub fn Search.advance(edit self) {
   require not @is_over()
 
   Turn { scene, .. } = @turns.pop(goes_before) else panic("the search isn't over")
@@ -111,11 +116,14 @@ pub fn Search.advance(edit self) -> List<Example> {
   if not @waiting[scene].is_empty() { @line_up(scene) }
 
   values = unpacked(@outlooks[scene].live, @seen.key_at(visit.state).values, @explored.initial.size)
-  var examples = List<Example>()
   for number in @outlooks[scene].asked_here {
     if @open.has(number) and visit.questions.has(number) and @questions[number].when.holds(values) {
       @open.remove(number)
-      examples.push(Example { question: number, last_step: visit.last_step, length: visit.length })
+      @examples.push_back(Example {
+        question: number,
+        last_step: visit.last_step,
+        length: visit.length,
+      })
     }
   }
 
@@ -131,8 +139,6 @@ pub fn Search.advance(edit self) -> List<Example> {
       @steps.push(Step { previous: visit.last_step, choice: ChoiceNumber(number) })
     }
   }
-
-  examples
 }
 
 // Queues a visit for those of `questions` that haven't been brought to this state before, and

@@ -15,7 +15,10 @@ fn explore(
   var examples = Map<Size, List<ChoiceNumber>>()
   for _ in 0..max_visits {
     if search.is_over() { break }
-    for example in search.advance() { examples[example.question] = search.choices_to(example) }
+    search.advance()
+    while search.take_example() is some(example) {
+      examples[example.question] = search.choices_to(example)
+    }
   }
 
   Outcome { examples, exhausted: search.exhausted().list(), states: search.seen.size }

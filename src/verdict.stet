@@ -39,6 +39,8 @@ pub fn explore(
     }
   }
 
+  if not report_examples(edit walk, explored, questions, has_time, report) { return :time_limit }
+
   var stopped_by: Cause? = none
   loop {
     if not walk.is_over() and walk.can_merge() {
@@ -54,7 +56,10 @@ pub fn explore(
     while not walk.is_over() and walk.seen.size < pause_at {
       stopped_by = limit_reached(walk, limits, has_time)
       if stopped_by is not none { break }
-      report_examples(edit walk, explored, questions, report)
+      walk.advance()
+      if not report_examples(edit walk, explored, questions, has_time, report) {
+        return :time_limit
+      }
     }
 
     report_unreachable(edit walk, explored, questions, report)
@@ -67,9 +72,16 @@ pub fn explore(
   }
 }
 
-// Explores one more visit, and replays each example that turns up.
-fn report_examples(edit walk: Search, explored: Story, questions: [Question], report: fn(Finding)) {
-  for example in walk.advance() {
+// Replays the examples that have turned up. One visit may have thousands, so this returns false if
+// the time runs out between them.
+fn report_examples(
+  edit walk: Search,
+  explored: Story,
+  questions: [Question],
+  has_time: fn() -> Bool,
+  report: fn(Finding),
+) -> Bool {
+  while walk.take_example() is some(example) {
     question = example.question
     choices = walk.choices_to(example)
     if not explored.plays_to(questions[question], choices) {
@@ -77,7 +89,10 @@ fn report_examples(edit walk: Search, explored: Story, questions: [Question], re
     }
 
     tell(Finding { question, verdict: :reachable(choices), states: walk.seen.size }, report)
+    if walk.has_example() and not has_time() { return false }
   }
+
+  true
 }
 
 // Audits and closes the questions that have nothing left to explore.

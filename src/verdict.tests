@@ -1,5 +1,6 @@
 import json
 import ./draft
+import ./outlook
 import ./helpers { corridor, question_from, search_once, story_from }
 
 const roomy = Limits { states: 1_000_000 }
@@ -73,6 +74,28 @@ test "an example is reported without waiting for the search to end" {
     [hard, `{"reach":{"scene":"start"}}`].map(question => question_from(question, explored))
   order = search_once(explored, questions, roomy).map(finding => (finding.question, finding.states))
   expect order == [(1, 3), (0, 511)]
+}
+
+test "examples that turn up together are replayed only while there's time, and the rest later" {
+  explored = story_from(corridor(8))
+  questions = List.filled(5, question_from(`{"reach":{"scene":"start"}}`, explored))
+  outlooks = outlook.for_each_scene(explored, questions, () => true)
+  var walk = Search.new(explored, questions, outlooks, roomy.length), told = List<Size>()
+  for (steps, cause, count) in [(2, some(Cause.time_limit), 2), (9, none, 5)] {
+    var left = steps
+    stopped_by = explore(
+      edit walk,
+      explored,
+      questions,
+      roomy,
+      () => {
+        left -= 1
+        left >= 0
+      },
+      finding => { told.push(finding.question) },
+    )
+    expect stopped_by == cause and told == List.filled_by(count, question => question)
+  }
 }
 
 expect verdicts("\{}", [], roomy) == []
