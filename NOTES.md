@@ -38,14 +38,16 @@
   waits for the checks.
 - Tries go in turns, the shortest first. A question's first is 1/65,536 of `--max-time`, or longer in
   a large story, and each later one four times as long. The last question left gets all the time that
-  remains, and so does one that's asked alone.
+  remains, and so does one that's asked alone. Setting a try up counts toward its time once that takes
+  more than a few passes over the story.
 - The tries begin when the shared search hits a limit, or at half time. Then it's only paused, and
   goes on after the tries of up to a sixteenth of `--max-time`, unless one of them needs its room.
 - So a batch that needs more than half of `--max-time` waits for those tries, and isn't settled if
   they use up the rest. A question that needs more than a sixteenth alone can be told `time_limit`
   beside a slow one.
 - If there isn't time for even one try each, they go in the order asked, and the rest are told
-  `time_limit`, however cheap. In a story of 10,000 scenes, a hundred or two fit in the default time.
+  `time_limit`, however cheap. In a story of 10,000 scenes, from a hundred to a thousand fit in the
+  default time.
 - In a check, hard parts of a story don't use up the time before easy parts are tried. Half of it goes
   to ever longer tries for all that's still open, and half to tries for its parts, the shortest first.
   Entries that depend on the same variables are tried together before any of them is tried alone.
@@ -76,7 +78,10 @@
   there's no example that short, and that a reader can go further. To find that out, a search may go
   over the story a second time.
 - States that only a settled question needed don't count toward `--max-states`.
-- A search may run past `--max-time` only to finish a merge or an audit.
+- A search may run past `--max-time` only to finish a merge or an audit, or the few passes over the
+  story that it takes to begin a try or write a report.
+- Questions are compiled in order, for at least 0.1 s. Any that are left when the time is up are told
+  `time_limit`, even if they're invalid.
 - An edit is refused if it would leave a choice with a missing scene or variable, or a story that has
   scenes but no `start`. So send an empty scene in place of one that isn't written yet.
 - Every saved edit makes a new revision, even one that changes nothing.

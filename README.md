@@ -245,4 +245,4 @@ The rest is only tested:
   one and names it in `undone`, and that it's accepted when nothing is in its way. Several writers'
   random edits and undos are compared with a plain model.
 - That a refused edit or undo changes nothing, and that a confirmed one survives crashes.
-- The limits on sizes, time and memory. REVIEWS.md has a story whose search runs far past `--max-time`.
+- The limits on sizes, time and memory.

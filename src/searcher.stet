@@ -12,7 +12,7 @@ import ./draft_meaning
 import ./inquiry { Inquiry }
 import ./meaning
 import ./report { Report }
-import ./schedule { Batch, Supervisor, cause_of }
+import ./schedule { Batch, Supervisor, cause_of, time_left }
 import ./state { database, State }
 import ./story { ChoiceNumber, Question, Story }
 import ./translation
@@ -20,6 +20,9 @@ import ./verdict { Cause, Limits }
 
 // An editor sends its questions in a burst, and this lets all of them share the first search.
 const gathering_time = 50ms
+
+// However little time there is, this much may go to compiling questions, which finds invalid ones.
+const least_compiling_time = 100ms
 
 pub fn run(limits: Limits) {
   var search_count = 0
@@ -116,12 +119,18 @@ fn search(source: draft.Draft, asked: [draft.Question], limits: Limits) {
 
   explored = cores.compute(() => playable(source)) else return
 
+  reserve = min(time_left() - least_compiling_time, 0s)
   var questions = List<Question>(), positions = List<Size>()
   for position, question in asked {
     invariant positions.size == questions.size
     invariant every at, earlier in positions {
       earlier < asked.size
         and translation.is_question_of(questions[at], asked[earlier], explored.value, source)
+    }
+
+    if time_left() <= reserve {
+      _ = Supervisor.post(position, :stopped(:time_limit))
+      continue
     }
 
     if not tasks.yield_now() { return }

@@ -211,6 +211,11 @@ test "questions that are slow to set up keep to the time, and don't cost a cheap
   }
 }
 
+test "with next to no time, an invalid question is still told what's wrong" {
+  found = timed(scores, ["a == 1", "d"], Limits { ..roomy, time: 1us }).0
+  expect found[0] == "unknown time_limit" and found[1].starts_with("invalid")
+}
+
 test "a question that's asked alone may use all of the time" {
   limits = Limits { ..roomy, time: 3ms }
   expect timed(scores, ["a == 2950"], limits).0 == ["reachable"]
