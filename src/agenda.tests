@@ -163,6 +163,44 @@ test "a dead choice that's settled alone has its ranges, and a hard one names th
     == [(5, Map.of_pairs([("a", (0, 3_000))]))]
 }
 
+// Each place leads to the next `width`, and some have an item. The vault needs them all, and a key
+// that nobody gets.
+fn town(place_count: Size, width: Size, item_count: Size) -> Draft {
+  names = List.filled_by(place_count, i => if i == 0 { "start" } else { "p{i}" })
+  items = List.filled_by(item_count, k => "i{k}")
+  var scenes = List.filled_by(place_count, i => draft.Scene {
+    name: names[i],
+    choices: List.filled_by(width, k => draft.Choice { to: names[(i + k + 1) % place_count] }),
+  })
+
+  for k, item in items {
+    scenes[k + 1].choices.push(draft.Choice { to: names[k + 1], set: Map.of_pairs([(item, 1)]) })
+  }
+
+  needed = items + ["key"]
+  scenes[0].choices.push(draft.Choice { when: needed.join(" and "), to: "vault" })
+  scenes[0].choices.push(draft.Choice { to: "end" })
+  Draft {
+    revision: 1,
+    variables: needed.map(name => draft.Variable { name }),
+    scenes: scenes + [draft.Scene { name: "vault" }, draft.Scene { name: "end" }],
+  }
+}
+
+test "a locked vault is dead, though the ways through the town take far more room than its states" {
+  explored = compile.story_of(town(60, 59, 5))
+  limits = Limits { ..roomy, memory: 600_000 }
+  question = helpers.question_from(`{"reach":{"scene":"vault"}}`, explored)
+  expect helpers.search_once(explored, [question], limits)[0].verdict == :unreachable
+
+  var ranges = Map.of_pairs(List.filled_by(5, k => ("i{k}", (i16(0), i16(1)))))
+  ranges["key"] = (0, 0)
+  expect timed(explored, limits).0 == Report {
+    dead_scenes: ["vault"],
+    dead_choices: [report.DeadChoice { scene: "start", choice: 59, label: "", ranges }],
+  }
+}
+
 // A line of scenes behind a door of the start. Each has a choice that's dead, and one that isn't.
 fn add_wing(edit source: Draft, name: Str, length: Size, door: Str, flag_count: Size) {
   for flag in 0..flag_count {
