@@ -86,6 +86,14 @@ fn question_about(entry: Unknown, source: Draft) -> draft.Question? {
   draft.Question { reach: :scene(entry.scene), when }
 }
 
+fn expect_true_reasons(lists: Report, source: Draft, explored: Story, limits: Limits) {
+  for entry in lists.unknown {
+    question = compile.question_of(question_about(entry, source) else continue, explored)
+    alone = helpers.search_once(explored, [question], limits)[0].verdict
+    expect alone is :unknown(cause) and cause.name == entry.reason
+  }
+}
+
 test "a limit is given as the reason only if the question would hit it alone" (seed: u64) {
   var rng = random.new(seed)
   plot = model.random_plot(edit rng)
@@ -95,11 +103,7 @@ test "a limit is given as the reason only if the question would hit it alone" (s
     for limits in [Limits { states: size }, Limits { states: 2 * size, length: size / 2 }] {
       (lists, _) = timed(explored, limits)
       plot.expect_true(lists, limits.length)
-      for entry in lists.unknown {
-        question = compile.question_of(question_about(entry, source) else continue, explored)
-        alone = helpers.search_once(explored, [question], limits)[0].verdict
-        expect alone is :unknown(cause) and cause.name == entry.reason
-      }
+      expect_true_reasons(lists, source, explored, limits)
     }
   }
 }
@@ -199,6 +203,26 @@ test "a locked vault is dead, though the ways through the town take far more roo
     dead_scenes: ["vault"],
     dead_choices: [report.DeadChoice { scene: "start", choice: 59, label: "", ranges }],
   }
+}
+
+// The memory is from half of what the vault's question needs, to twice that. Besides the vault,
+// there may be a trap in it, and a scene where nobody is stuck.
+test "however many ways link the states, memory_limit is true of the question alone" (seed: u64) {
+  var rng = random.new(seed)
+  (place_count, item_count) = (40 + rng.below(25), 4 + rng.below(2))
+  var source = town(place_count, 1 + rng.below(150), item_count)
+  if rng.below(2) == 0 {
+    source.scenes[place_count].choices.push(draft.Choice { to: "vault" })
+  }
+
+  if rng.below(2) == 0 {
+    for edit choice in source.scenes[place_count - 1].choices { choice.when = "i0 >= key" }
+  }
+
+  explored = compile.story_of(source)
+  needed = (place_count << item_count) * 280
+  limits = Limits { ..roomy, memory: needed * (5 + rng.below(16)) / 10 }
+  expect_true_reasons(timed(explored, limits).0, source, explored, limits)
 }
 
 // A line of scenes behind a door of the start. Each has a choice that's dead, and one that isn't.
