@@ -148,8 +148,7 @@ test "a check that's slow to set up keeps to the time, and still tries what's ch
   expect not lists.unknown.any(entry => entry.scene == "foyer")
 }
 
-// The cheap door's question has just enough of each. The choices that a survey keeps take more
-// memory.
+// The cheap door's question has just enough of each.
 test "a dead choice that's settled alone has its ranges, and a hard one names the limit" {
   (limits, reason) = each(
     (Limits { states: 3_001 }, "state_limit"),

@@ -9,7 +9,7 @@ import ./ruling
 import ./schedule { Timer }
 import ./search { Search }
 import ./story { ChoiceNumber, Question, Story }
-import ./survey { Survey }
+import ./survey { LinksKept, Survey }
 import ./suspect { Ruling, Suspect }
 import ./verdict { Cause, Limits, Verdict }
 
@@ -63,39 +63,49 @@ pub fn Inquiry.give_up(edit self, number: Size, cause: Cause) {
 
 // Explores for about this long for some of the suspects, and settles any that it can.
 pub fn Inquiry.try_for(edit self, sought: [Size], time: Duration) -> Ending {
-  (findings, ending) = schedule.isolate(@limits, () => @explore(sought, time)) catch cause {
+  [number] = sought else return @try_survey(sought, time, :all)
+  asked = @suspects[number]
+  question = asked.question(@explored.value, @prospects) else return @try_survey(sought, time, :all)
+  (answer, ending) = schedule.isolate(@limits, () => @ask(question, time)) catch cause {
     return Ending { stopped_by: cause, time }
   }
 
-  for finding in take findings {
-    @open.remove(finding.suspect)
-    @rulings[finding.suspect] = finding.ruling
-  }
-
-  ending
-}
-
-fn Inquiry.explore(self, sought: [Size], time: Duration) -> (List<Finding>, Ending) {
-  claim every finding in result.0 { @bears_out(finding) }
-
-  [number] = sought else return @survey(sought, @limits, time)
-  asked = @suspects[number]
-  question = asked.question(@explored.value, @prospects) else return @survey(sought, @limits, time)
-  (answer, ending) = @ask(question, time)
   match answer {
     :reachable(choices) => {
       if not @explored.value.plays_to(question, choices) {
         panic("an example doesn't play through")
       }
 
-      (@findings_from(asked, choices), ending)
+      @record(@findings_from(asked, choices))
+      ending
     }
 
-    // A verdict has no ranges, so this is ruled from a survey. That has the same states, and
-    // mustn't fail just because it also keeps their links.
-    :unreachable =>
-      @survey(sought, Limits { ..@limits, memory: schedule.backstop(@limits).memory }, ending.time)
-    :unknown(_) => ([], ending)
+    // A verdict has no ranges, so this is ruled from a survey, which has the same states. If that's
+    // lost for want of memory even so, the writer mustn't be told that asking is no use.
+    :unreachable => {
+      surveyed = @try_survey(sought, ending.time, :first)
+      if surveyed.stopped_by is not some(:memory_limit) { return surveyed }
+      Ending { ..surveyed, stopped_by: :internal_error }
+    }
+    :unknown(_) => ending
+  }
+}
+
+fn Inquiry.try_survey(edit self, sought: [Size], time: Duration, kept: LinksKept) -> Ending {
+  (findings, ending) = schedule.isolate(@limits, () => @survey(sought, time, kept)) catch cause {
+    return Ending { stopped_by: cause, time }
+  }
+
+  @record(findings)
+  ending
+}
+
+fn Inquiry.record(edit self, take findings: List<Finding>) {
+  proved require every finding in findings { @bears_out(finding) }
+
+  for finding in take findings {
+    @open.remove(finding.suspect)
+    @rulings[finding.suspect] = finding.ruling
   }
 }
 
@@ -136,8 +146,8 @@ fn Inquiry.findings_from(self, asked: Suspect, example: [ChoiceNumber]) -> List<
 fn Inquiry.survey(
   self,
   sought: [Size],
-  room: Limits,
   least_time: Duration,
+  kept: LinksKept,
 ) -> (List<Finding>, Ending) {
   claim every finding in result.0 { @bears_out(finding) }
 
@@ -152,8 +162,8 @@ fn Inquiry.survey(
     return ([], Ending { stopped_by: :time_limit, time: timer.time })
   }
 
-  var walk = Survey.new(@explored.value, @prospects, focuses)
-  stopped_by = walk.explore(room, () => timer.has_time())
+  var walk = Survey.new(@explored.value, @prospects, focuses, kept)
+  stopped_by = walk.explore(@limits, () => timer.has_time())
 
   unsettled = @unsettled()
   rulings =

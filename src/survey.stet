@@ -14,10 +14,16 @@ data Link { choice: ChoiceNumber, to: Spot }
 // A reader has a way out if no choice is on offer, or if one leads to a safe scene.
 data Exits { links: List<Link>, has_way_out: Bool }
 
+// Which of the choices that lead to a state are kept. All of them give the shortest playthroughs,
+// but may take far more memory than the states. With just the first, a survey needs no more than a
+// search does, and can't tell whether readers are trapped in a watched scene.
+pub type LinksKept = all | first
+
 pub type Survey {
   explored: read Story,
   prospects: [Prospect],
   focuses: [Focus],
+  links_kept: LinksKept,
   decided: List<List<Size>>,  // for each scene, the only choices that can matter
 
   // For each scene, the values of its live variables. These are explored in the order that they
@@ -32,11 +38,19 @@ pub type Survey {
   turns: Heap<(Size, Size)> = Heap(),  // each waiting scene's count of turns, and its number
 }
 
-pub fn Survey.new(explored: Story, prospects: [Prospect], focuses: [Focus]) -> Survey {
+pub fn Survey.new(
+  explored: Story,
+  prospects: [Prospect],
+  focuses: [Focus],
+  links_kept: LinksKept = :all,
+) -> Survey {
+  require links_kept is :all or not focuses.any(here => here.is_watched)
+
   var survey = Survey {
     explored,
     prospects,
     focuses,
+    links_kept,
     decided: List.filled_by(
       focuses.size,
       scene => focuses[scene].decided_choices(explored.scenes[scene]),
@@ -84,7 +98,9 @@ fn Survey.follow_choices(edit self, scene: Size) -> Exits {
     if @prospects[choice.to] is :safe(_) { has_way_out = true }
     if not @focuses[scene].follows(@focuses[choice.to]) { continue }
 
+    known_count = @state_count
     to = @arrive(search.state_after(choice, values, @focuses[choice.to].live))
+    if @links_kept is :first and @state_count == known_count { continue }
     if links.last()?.to != to { links.push(Link { choice: ChoiceNumber(number), to }) }
   }
 
