@@ -803,6 +803,53 @@ test "a choice is dead though each half of its condition can hold, and a dead sc
   })
 }
 
+test "nobody is stuck in an epilogue that has a choice for each flag, and one for its opposite" {
+  var story = helpers.draft_from(corridor(30))
+  story.scenes[30].name = "s30"
+  for edit choice in story.scenes[29].choices { choice.to = "s30" }
+  for i in 0..30 {
+    to = "s{31 + i}"
+    story.scenes[30 + i].choices = [
+      draft.Choice { when: "f{i}", to },
+      draft.Choice { when: "not f{i}", to },
+    ]
+    story.scenes.push(draft.Scene { name: to })
+  }
+
+  with_limit("--max-states", "2000", () => {
+    load(json.encode(Edit { variables: story.variables, scenes: story.scenes }))
+    expect check_story() == Report {}
+  })
+}
+
+const fork_story = `{"variables":[{"name":"love","max":10}],"scenes":[{"name":"start","choices":[`
+  + `{"set":{"love":0},"to":"fork"},{"set":{"love":3},"to":"fork"},`
+  + `{"set":{"love":7},"to":"fork"},{"set":{"love":10},"to":"fork"}]},`
+  + `{"name":"fork","choices":[{"when":"love < 3","to":"end"},`
+  + `{"when":"love >= 3 and love < 7","to":"end"},{"when":"love >= 7","to":"end"}]},{"name":"end"}]}`
+
+fn possibly_stuck(lists: Report) -> List<Text> {
+  lists.stuck.map(mishap => mishap.scene)
+    + lists.unknown.filter(entry => entry.list is :stuck).map(entry => entry.scene)
+}
+
+test "nobody is stuck where the choices cover a score's range, whatever the limits" {
+  with_limit("--max-states", "1", () => {
+    load(fork_story)
+    expect possibly_stuck(check_story()) == []
+  })
+}
+
+test "a gap of one value between the choices isn't hidden" {
+  states = each("1", "1000000")
+  with_limit("--max-states", states, () => {
+    load(fork_story.replace("love >= 7", "love > 7"))
+    lists = check_story()
+    expect possibly_stuck(lists) == ["fork"]
+    if states != "1" { expect ways(lists.stuck) == ["fork [2]"] }
+  })
+}
+
 const door_lists = `"dead_scenes":["lost"],"dead_choices":[],"stuck":[],"trapped":[],"unknown":[`
   + `{"list":"dead_scenes","scene":"end","reason":"state_limit"},`
   + `{"list":"dead_choices","scene":"start","choice":3,"reason":"state_limit"},`

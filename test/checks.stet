@@ -2,7 +2,9 @@
 import json
 import net
 import settings
-import ./harness { Editor, ask, check, check_request, choice, load, scene, sizes, with_server }
+import ./harness {
+  Editor, ask, check, check_request, choice, load, scene, scene_name, sizes, with_server,
+}
 
 // ## Stories
 
@@ -121,10 +123,32 @@ fn largest_report(port: net.Port) {
   check(ann.call(ask(2, 0)).contains(`"reachable"`), "the connection still works")
 }
 
+// Thirty scenes may each set a flag, and thirty more each have a choice for either value of one.
+fn epilogue(port: net.Port) {
+  var ann = Editor(port)
+  load(
+    edit ann,
+    List.filled_by(30, i => `{"name":"f` + "{i}" + `"}`),
+    List.filled_by(61, i => {
+      to = scene_name(i + 1)
+      scene(scene_name(i), match i {
+        0..=29 => [choice(to, ""), choice(to, "", `"set":{"f` + "{i}" + `":1},`)]
+        30..=59 => [choice(to, "f{i - 30}"), choice(to, "not f{i - 30}")]
+        else => []
+      })
+    }),
+  )
+
+  began = Clock.monotonic()
+  check(sizes(ann.call(check_request(1))) == [0, 0, 0, 0, 0], "an ordinary epilogue is cleared")
+  check(Clock.monotonic() - began < 2s, "that takes little time")
+}
+
 fn main() {
   port = settings.port("PORT") else panic("PORT isn't set")
   with_server(port, [], "2G", () => edit_during_check(port))
   with_server(port + 1, [], "2G", () => stuck_everywhere(port + 1))
   with_server(port + 2, [], "2G", () => easy_beside_hard(port + 2))
   with_server(port + 3, ["--max-time", "1s"], "2G", () => largest_report(port + 3))
+  with_server(port + 4, [], "2G", () => epilogue(port + 4))
 }
