@@ -59,6 +59,14 @@ test "whenever the time runs out, the model agrees with the report" (seed: u64) 
   }
 }
 
+test "whatever the limits, choices that cover a variable's range clear their scene" (seed: u64) {
+  var rng = random.new(seed)
+  plot = model.random_forks(edit rng)
+  for limits in [Limits { states: 1 }, Limits { ..roomy, time: 1us }, roomy] {
+    plot.expect_true(timed(compile.story_of(plot.written()), limits).0)
+  }
+}
+
 test "a scene that nothing leads to is dead, even with no time" {
   expect timed(story_from(door_story), Limits { ..roomy, time: 0s }).0.dead_scenes == ["lost"]
 }

@@ -258,7 +258,9 @@ fn Plot.may_be_unknown(self, list: ListName, room: Int, choice: Size?) -> Bool {
   match list {
     :dead_scenes => true
     :dead_choices => links[choice else return false].guard is not none
-    :stuck => not links.is_empty() and links.all(link => link.guard is not none)
+    :stuck => not links.is_empty()
+      and links.all(link => link.guard is not none)
+      and not List.filled_by(@scores.size, score => @covers_range(room, score)).has(true)
     :trapped => {
       onward = @rooms_after([room], _ => true)
       has_loop = onward.any(
@@ -268,6 +270,20 @@ fn Plot.may_be_unknown(self, list: ListName, room: Int, choice: Size?) -> Bool {
       has_loop and not sure.any(other => @rooms[other].links.is_empty())
     }
   }
+}
+
+// Whether one of the links that test just this score is on offer, whichever value it has.
+fn Plot.covers_range(self, room: Int, score: Int) -> Bool {
+  guards = @rooms[room].links
+    .filter_map(link => link.guard)
+    .filter(guard => Set.of(guard.scores_named()) == Set.of([score]))
+  for value in @scores[score].lowest..=@scores[score].highest {
+    var reader = @new_reader()
+    reader.values[score] = value
+    if not guards.any(guard => reader.passes(guard)) { return false }
+  }
+
+  true
 }
 
 // These rooms, and all that they lead to by links that pass the test.
@@ -351,6 +367,52 @@ pub fn random_plot(edit rng: Rng) -> Plot {
   room_count = 1 + rng.below(8)
   rooms = List.filled_by(room_count, _ => random_room(edit rng, scores, room_count))
   Plot { scores, rooms }
+}
+
+// The same guard, but about this one score, and with numbers from all over its range and beyond.
+fn Guard.only_about(self, number: Int, score: Score, edit rng: Rng) -> Guard {
+  match self {
+    :is_on(_) => :is_on(:score(number))
+    :test(left, symbol, right) => {
+      terms = [left, right].map(term => match term {
+        :constant(_) => Term.constant(between(edit rng, score.lowest - 2, score.highest + 2))
+        :score(_) => Term.score(number)
+      })
+
+      :test(terms[0], symbol, terms[1])
+    }
+    :opposite(inner) => :opposite(inner.only_about(number, score, edit rng))
+    :all_of(parts) => :all_of(parts.map(part => part.only_about(number, score, edit rng)))
+    :one_of(parts) => :one_of(parts.map(part => part.only_about(number, score, edit rng)))
+  }
+}
+
+// A reader can have any values, and go to any of the forks. Most of a fork's links test one score,
+// and many forks have a link for whoever the others leave out.
+pub fn random_forks(edit rng: Rng) -> Plot {
+  scores = List.filled_by(2, _ => {
+    lowest = between(edit rng, -8, 3)
+    Score { lowest, highest: lowest + rng.below(12), initial: lowest }
+  })
+
+  forks = List.filled_by(8, _ => {
+    number = rng.below(scores.size)
+    var guards = List.filled_by(1 + rng.below(4), _ => {
+      random_guard(edit rng, 1, 2).only_about(number, scores[number], edit rng)
+    })
+
+    if rng.below(2) == 0 { guards.push(:opposite(:one_of(copy guards))) }
+    if rng.below(2) == 0 { guards.push(random_guard(edit rng, scores.size, 1)) }
+    rng.shuffle(edit guards)
+    Room { tags: [], links: guards.map(guard => Link { label: "", guard, updates: [], to: 0 }) }
+  })
+
+  raises = List.filled_by(scores.size, score => {
+    Link { label: "", guard: none, updates: [Update { score, amount: 1, is_set: false }], to: 0 }
+  })
+
+  doors = List.filled_by(forks.size, at => Link { label: "", guard: none, updates: [], to: at + 1 })
+  Plot { scores, rooms: [Room { tags: [], links: raises + doors }] + forks }
 }
 
 // Keeps some of the variables and scenes, so that an edit leaves those alone.
