@@ -146,6 +146,11 @@ them stuck.
   value that a reader can have in that scene.
 - A `playthrough` ends with the reader stuck or trapped in that scene. A report's playthroughs total
   at most 10,000 choices, so an entry leaves out one that wouldn't fit.
+- Whatever the limits, a scene is never under `unknown` as `stuck` if it has a choice with no
+  condition, or if its choices cover one variable's range. For that, take those whose conditions test
+  just that variable, by itself or against numbers: one of them has to be on offer for every value
+  from its `min` to its `max`. So `f` and `not f` will do, and so will `love < 3` and `love >= 3`. Any
+  other scene may be `unknown` though nobody can be stuck, as with `a and b`, `not a` and `not b`.
 - Questions that are waiting are answered first. Then the checks that waited with them share a search
   of their own, under the same limits, with one `--max-time` for all its work.
 
@@ -160,8 +165,9 @@ may have changed the story.
   within its limits, and replays each example.
 - `schedule` runs the shared search and then the tries, and shares out the time among them.
 - `audit` goes over the states again before anything is called unreachable.
-- For a check, `prospect` finds the scenes whose shape settles whether readers are trapped, and
-  `suspect` lists what may still belong in the report.
+- For a check, `prospect` finds the scenes whose shape settles whether readers are trapped, `offer`
+  finds those whose conditions leave nobody stuck, and `suspect` lists what may still belong in the
+  report.
 - `survey` explores the states that `focus` says may decide some suspects. `chart` audits what it
   found, `ruling` rules from that, and `report` writes the lists.
 - `inquiry` keeps the rulings, and tries a lone suspect by the search that its question would get.

@@ -233,6 +233,7 @@ test "however many ways link the states, memory_limit is true of the question al
 }
 
 // A line of scenes behind a door of the start. Each has a choice that's dead, and one that isn't.
+// The dead one would set the flag, so it takes a try to show that nobody is stuck.
 fn add_wing(edit source: Draft, name: Str, length: Size, door: Str, flag_count: Size) {
   for flag in 0..flag_count {
     source.variables.push(draft.Variable { name: "{name}{flag}" })
@@ -241,7 +242,8 @@ fn add_wing(edit source: Draft, name: Str, length: Size, door: Str, flag_count: 
   source.scenes[0].choices.push(draft.Choice { when: door, to: "{name} 0" })
   for at in 0..length {
     (flag, to) = ("{name}{at % flag_count}", "{name} {at + 1}")
-    choices = [draft.Choice { when: "{flag} > 1", to }, draft.Choice { when: "not {flag}", to }]
+    dead = draft.Choice { when: "{flag} > 1", set: Map.of_pairs([(flag, 1)]), to }
+    choices = [dead, draft.Choice { when: "not {flag}", to }]
     source.scenes.push(draft.Scene { name: "{name} {at}", choices })
   }
 

@@ -32,7 +32,7 @@ fn Operand.value(self, values: [Value]) -> Int {
   }
 }
 
-fn Comparison.holds(self, left: Int, right: Int) -> Bool {
+pub fn Comparison.holds(self, left: Int, right: Int) -> Bool {
   match self {
     :equal => left == right
     :different => left != right

@@ -4,6 +4,7 @@ import json { Json }
 import ./check_meaning { has_every_fault, is_fault, is_in_story, is_witness }
 import ./condition { Condition, Value }
 import ./meaning
+import ./offer { Span }
 import ./prospect { Prospect }
 import ./story { Choice, ChoiceNumber, Question, Story }
 import ./verdict { Cause }
@@ -35,6 +36,7 @@ pub fn all(explored: Story, prospects: [Prospect]) -> List<Suspect> {
   claim has_every_fault(explored, result)
   claim every suspect in result { is_in_story(explored, suspect) }
 
+  bounds = offer.bounds_of(explored)
   var suspects = List<Suspect>()
   for scene in 0..explored.scenes.size {
     invariant every suspect: Suspect {
@@ -43,14 +45,14 @@ pub fn all(explored: Story, prospects: [Prospect]) -> List<Suspect> {
       }
     }
 
-    suspects.append(in_scene(explored, prospects, scene))
+    suspects.append(in_scene(explored, prospects, bounds, scene))
   }
 
   suspects.sorted_by(suspect => (Int(suspect.list), explored.scenes[suspect.scene].name[..]))
 }
 
-fn in_scene(explored: Story, prospects: [Prospect], scene: Size) -> List<Suspect> {
-  proved require prospect.are_true(explored, prospects)
+fn in_scene(explored: Story, prospects: [Prospect], bounds: [Span], scene: Size) -> List<Suspect> {
+  proved require prospect.are_true(explored, prospects), offer.are_bounds_of(explored, bounds)
   claim every suspect in result { is_in_story(explored, suspect) }
   claim every suspect: Suspect {
     if suspect.scene == scene and is_in_story(explored, suspect) and is_fault(explored, suspect) {
@@ -74,7 +76,9 @@ fn in_scene(explored: Story, prospects: [Prospect], scene: Size) -> List<Suspect
 
   prove check_meaning.leads_to(explored, [], story.start)
   if scene != story.start { suspects.push(Suspect { list: :dead_scenes, scene }) }
-  if not here.choices.is_empty() and not here.always_has_choice() {
+  if not here.choices.is_empty()
+      and not here.always_has_choice()
+      and not offer.leaves_nobody_out(here.choices, bounds) {
     suspects.push(Suspect { list: :stuck, scene })
   }
 
