@@ -278,6 +278,14 @@ test "a search that runs out of time answers unknown" {
   })
 }
 
+test "a --max-time of zero is a bad option, however it's written" {
+  zero = each("0", "0s", "0ms", "0us", "00h", "0m0s")
+  scenarios.run(main, autostart: false, scene: () => {
+    refusal = scenarios.run_command("--listen 127.0.0.1:8090 --data story --max-time {zero}")
+    expect refusal.exit_code == 2 and refusal.stdout == "" and refusal.stderr.contains("--max-time")
+  })
+}
+
 test "a question about an empty story is invalid" {
   with_server(() => {
     expect summaries(send("ann", reach(2, "start")))

@@ -105,6 +105,12 @@ fn one_question_in_a_second(port: net.Port) {
   _ = count_reached(edit ann, [on_foot(0, 1)], 1.5s)
 }
 
+fn next_to_no_time(port: net.Port) {
+  var ann = Editor(port)
+  load(edit ann, [], [scene("start", [choice("s1", "")]), scene("s1", [])])
+  _ = count_reached(edit ann, [ask(0, 1)], 1s)
+}
+
 // Each of these stories makes a different part of the work slow.
 type Shape = road | forgetful | long | tagged
 
@@ -130,8 +136,9 @@ fn main() {
   with_server(port, [], "2G", () => fast_travel(port))
   with_server(port + 1, ["--max-time", "1s"], "2G", () => fast_travel_in_a_second(port + 1))
   with_server(port + 2, ["--max-time", "1s"], "2G", () => one_question_in_a_second(port + 2))
+  with_server(port + 3, ["--max-time", "1us"], "2G", () => next_to_no_time(port + 3))
   for at, shape in Shape.all {
-    own = port + net.Port(3 + at)
+    own = port + net.Port(4 + at)
     with_server(own, ["--max-time", "300ms"], "2G", () => any_requests(own, shape))
   }
 }
