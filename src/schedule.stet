@@ -179,16 +179,19 @@ fn Batch.is_open(self, question: Size) -> Bool { Supervisor.look_up(@positions[q
 
 // ## Timing a try
 
+// It's multiplied until it's long enough, so it can't be zero.
+pub type TimeLimit = Duration where it > 0s, "has to be longer than 0"
+
 // A try's time runs from when it first asks whether it has any. That's after the usual work of
 // setting up, so a try that's unusually slow to set up pays for the rest out of its own time.
 pub type Timer {
-  pub readonly time: Duration,
+  pub readonly time: TimeLimit,
   share: Int,  // It takes at most 1/share of all the time that's left.
   left_at_first: Duration,
   reserve: Duration? = none,  // how much it leaves, once it's running
 }
 
-pub fn Timer.new(least: Duration, share: Int = 1) -> Timer {
+pub fn Timer.new(least: TimeLimit, share: Int = 1) -> Timer {
   Timer { time: least, share, left_at_first: time_left() }
 }
 
@@ -203,7 +206,9 @@ pub fn Timer.has_time(edit self) -> Bool {
 }
 
 // In a large story, a short try would cost more to set up than it was given to explore.
-fn worth_setting_up(least: Duration, setup: Duration) -> Duration {
+fn worth_setting_up(least: TimeLimit, setup: Duration) -> TimeLimit {
+  claim terminates
+
   var time = least
   while time < 2 * setup { time = time * growth }
   time
