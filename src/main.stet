@@ -10,6 +10,7 @@ import tasks
 import server/listener
 import server/saved_state
 import ./desk { Desk }
+import ./schedule { TimeLimit }
 import ./searcher
 import ./state { database }
 import ./talk
@@ -21,7 +22,7 @@ data Options {
   listen: net.Address,                 // where editors connect
   data: cli.File,                      // the folder that holds the story
   max_states: StateCount = 1_000_000,  // a search stops once it holds more states
-  max_time: Duration = 10s,            // or has run this long
+  max_time: TimeLimit = 10s,           // or has run this long
 }
 
 Options is cli.Cli { data as "--data" }

@@ -271,13 +271,6 @@ test "one search finds an epilogue for each of forty flags" {
   })
 }
 
-test "a search that runs out of time answers unknown" {
-  with_limit("--max-time", "0s", () => {
-    load(school)
-    expect summaries(send("ann", reach(2, "duel"))) == ["2 search 1 unknown time_limit"]
-  })
-}
-
 test "a --max-time of zero is a bad option, however it's written" {
   zero = each("0", "0s", "0ms", "0us", "00h", "0m0s")
   scenarios.run(main, autostart: false, scene: () => {

@@ -211,6 +211,13 @@ test "questions that are slow to set up keep to the time, and don't cost a cheap
   }
 }
 
+test "a search that runs out of time answers unknown" {
+  with Clock = TickingClock {} {
+    expect answers(join(), school, [duel], Limits { ..roomy, time: 1us })
+      == ["0 unknown time_limit"]
+  }
+}
+
 test "with next to no time, an invalid question is still told what's wrong" {
   found = timed(scores, ["a == 1", "d"], Limits { ..roomy, time: 1us }).0
   expect found[0] == "unknown time_limit" and found[1].starts_with("invalid")
