@@ -1,11 +1,5 @@
 # Notes
 
-## Open questions
-- Should an undo go through once another writer has undone their own later change to the same scene?
-  Today it's a `conflict`, since that scene has a revision which this connection didn't make.
-- Should an undo bring back a scene that it removed, if another writer has since added one of that
-  name and removed it again? Today it does, as an edit would: the story keeps no trace of what's gone.
-
 ## Rules that must always hold
 1. If I'm shown an example, its choices really play from the start to the moment that I asked about.
 2. If I'm told that a moment is unreachable, no reader can get there, whatever they choose.
@@ -89,7 +83,10 @@
   `invalid_story` or `too_large` if the story that it would leave is, even by a revision's extra digit.
 - By rule 6, an undo is refused as `conflict` if anything that its edit touched has since been
   replaced, removed or added again, even with the same contents, and even if its writer has read that.
-  Only the connection's own later edits don't count, once it has undone them.
+  That holds even after another writer has undone their own change. Only the connection's own later
+  edits don't count, once it has undone them.
+- The exception is something that the edit removed, and that's missing now. An undo brings it back,
+  even if another writer has added and removed that name meanwhile.
 - An edit touches whatever it sends, even unchanged, but not a name that it removes and that wasn't
   there.
 - An edit that's refused as `maybe_saved` can't be undone. If such an edit or undo was in fact saved,

@@ -1103,6 +1103,28 @@ test "undos go back as far as another writer's change, and no further" {
   })
 }
 
+test "an undo is still a conflict after another writer has undone their own change" {
+  with_anns_story(_ => {
+    expect tag_hall("ann", 1, "a") == saved(2)
+    expect tag_hall("bo", 2, "b") == saved(3)
+    expect send("bo", undo) == undone(4, 3)
+    _ = receive("ann")
+    expect is_refused(send("ann", undo), "conflict")
+  })
+}
+
+test "an undo brings back what its edit removed, though that name has come and gone since" {
+  with_anns_story(_ => {
+    expect send_edit("ann", `{"scenes":[{"name":"attic","tags":["ann's"]}]}`) == saved(2)
+    expect send_edit("ann", `{"remove_scenes":[{"name":"attic","revision":2}]}`) == saved(3)
+    expect send("bo", add_scene("attic")) == saved(4)
+    expect send_edit("bo", `{"remove_scenes":[{"name":"attic","revision":4}]}`) == saved(5)
+    _ = receive("ann")
+    expect send("ann", undo) == undone(6, 3)
+    expect story_now().scenes[0] == draft.Scene { name: "attic", revision: 6, tags: ["ann's"] }
+  })
+}
+
 test "a writer who hadn't seen an undo can't overwrite it" {
   with_anns_story(_ => {
     expect tag_hall("ann", 1, "a") == saved(2)
