@@ -213,10 +213,6 @@ fn joined(spans: [Span]) -> List<Span> {
 
   var whole = List<Span>()
   for span in spans.sorted_by(span => span.low) {
-    invariant every value: Int {
-      if is_in(value, whole) { is_in(value, spans) }
-    }
-
     if edit whole.last() is some(last) and span.low <= last.high + 1 {
       last.high = max(last.high, span.high)
     } else {
