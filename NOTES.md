@@ -54,6 +54,8 @@
 - `unknown` never has `start` as a dead scene, or any entry for a scene that's listed as dead.
 - If a check's search is lost, all that it might have found is `unknown`, with `internal_error`. If
   the server can't even list that, the check is refused as `busy`.
+- An entry is `internal_error` too, and not `memory_limit`, if its question was settled but the
+  process then ran out of memory, as it may with less than README.md asks for.
 - Whatever the limits, these are never under a report's `unknown`: a choice with no condition; being
   stuck in an ending, or in a scene that has such a choice; and being trapped in a scene that leads
   to no loop of scenes, or that leads to an ending by such choices alone.
@@ -61,8 +63,8 @@
   entry leaves out its own if that wouldn't fit.
 - If the server runs out of memory just compiling a batch, its questions are told `internal_error`.
 - An answer's or a report's revision has every edit that was confirmed before it was requested.
-- An edit that's waiting for a search to begin is still made if its connection breaks, but the requests
-  behind it are dropped. At a shutdown it stops waiting, and what it waited for gets no reply.
+- An edit that's waiting for a search to begin is still made if its connection breaks, but the
+  requests behind it are dropped. At a shutdown it stops waiting, and what it waited for gets no reply.
 - An edit doesn't restart open questions. Their answers are about the revision that their search
   began with, and are labeled stale.
 - A question may be called unreachable once its own exploration is complete, while others go on.

@@ -10,10 +10,10 @@ check reports what's broken anywhere in the story.
 
 It keeps one story, in the folder that `--data` names. Anyone who can connect can read and edit it.
 Questions that a shared search leaves unsettled are tried again, each alone, and `--max-time` (10s)
-covers all of that. It has to be more than zero. At any one time it holds up to `--max-states`
-states (1000000) or about 512 MB. Merging states can take over twice that memory, so give the server
-2 GB. Each connection also keeps what its last 10 edits replaced or removed, which is about 80 MB if
-each rewrote the largest story.
+covers all of that, and can't be zero. At any one time it holds up to `--max-states` states (1000000)
+or about 512 MB. Merging states can take over twice that memory, so give the server 2 GB. Each
+connection also keeps what its last 10 edits replaced or removed, which is about 80 MB if each
+rewrote the largest story.
 
 ## An example
 Each message is a JSON object on one line. With the server running, paste this into bash:

@@ -108,7 +108,7 @@ pub fn carried_back(choice: Choice, live: BitSet) -> BitSet {
   carried
 }
 
-pub const usual_looks = 6
+pub const usual_looks = 6  // at each scene, however the choices wind
 
 // Returns the smallest sets, one for each scene, such that each has all that `derive` finds for it.
 // `derive` may look at the sets of the scenes that its scene links to.
