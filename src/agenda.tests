@@ -1,4 +1,5 @@
 import random
+import sim
 import tasks
 import ./compile
 import ./desk { Outcome }
@@ -215,6 +216,7 @@ test "a locked vault is dead, though the ways through the town take far more roo
 // The memory is from half of what the vault's question needs, to twice that. Besides the vault,
 // there may be a trap in it, and a scene where nobody is stuck.
 test "however many ways link the states, memory_limit is true of the question alone" (seed: u64) {
+  sim.allow_panics(1_000)  // A survey that keeps every link may be stopped for its memory.
   var rng = random.new(seed)
   (place_count, item_count) = (40 + rng.below(25), 4 + rng.below(2))
   var source = town(place_count, 1 + rng.below(150), item_count)
