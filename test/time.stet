@@ -126,6 +126,7 @@ fn any_requests(port: net.Port, shape: Shape) {
 
   for count in [1, 2, 4_096] {
     _ = count_reached(edit ann, List.filled_by(count, id => on_foot(id, 1)), 1.3s)
+    _ = count_reached(edit ann, List.filled_by(count, id => ask(id, 1)), 1.3s)
   }
 
   _ = count_reached(edit ann, [check_request(0)], 1.3s)
