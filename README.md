@@ -66,13 +66,15 @@ head -n 1 <&3
 
 ## Requests
 Each has an integer `id` of your choosing, which its one reply repeats. You needn't wait for a reply
-before you send the next request, but don't get more than 32 MiB ahead of what you've read. Answers
-come in the order that they're settled. Blank lines are skipped.
+before you send the next request, but you may be disconnected if you get more than 32 MiB ahead of
+what you've read. Answers come in the order that they're settled. A line that's empty, or has only
+spaces, tabs and carriage returns, is skipped with no reply.
 
 So you can try a change by sending an edit, a check and an undo together. An answer or a report has
-none of the edits and undos that your connection sent after asking for it, though it may have other
-writers'. For that, an edit or an undo waits until the searches for your earlier questions and checks
-have begun, and your later requests wait behind it. Nobody else's edits wait.
+every edit that was confirmed before you asked for it. It has none of the edits and undos that your
+connection sent afterward, though it may have other writers'. For that, an edit or an undo waits until
+the searches for your earlier questions and checks have begun, and your later requests wait behind
+it. Nobody else's edits wait.
 
 | `type` | Fields | Reply |
 |-|-|-|
