@@ -4,7 +4,7 @@ import tasks
 import ./compile
 import ./desk { Outcome }
 import ./draft { Draft }
-import ./helpers { door_story, story_from }
+import ./helpers { door_story, roomy, scene_name, story_from }
 import ./model
 import ./report { Report, Unknown }
 import ./schedule { Supervisor }
@@ -27,8 +27,6 @@ Hourglass is Supervisor {
 
   fn log_stop(self, _report: tasks.StopReport) -> Supervisor.log_stop { :logged }
 }
-
-const roomy = Limits { states: 1_000_000 }
 
 // Returns the report, and the time that was left.
 fn timed(take explored: Story, limits: Limits) -> (Report, Duration) {
@@ -178,7 +176,7 @@ test "a dead choice that's settled alone has its ranges, and a hard one names th
 // Each place leads to the next `width`, and some have an item. The vault needs them all, and a key
 // that nobody gets.
 fn town(place_count: Size, width: Size, item_count: Size) -> Draft {
-  names = List.filled_by(place_count, i => if i == 0 { "start" } else { "p{i}" })
+  names = List.filled_by(place_count, i => scene_name(i))
   items = List.filled_by(item_count, k => "i{k}")
   var scenes = List.filled_by(place_count, i => draft.Scene {
     name: names[i],

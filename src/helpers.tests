@@ -1,4 +1,4 @@
-// Stories for the tests of several modules.
+// Stories, limits and searches for the tests of several modules.
 import json
 import ./compile
 import ./draft { Draft, Edit }
@@ -6,6 +6,14 @@ import ./outlook
 import ./search { Search }
 import ./story { Question, Story }
 import ./verdict { Finding, Limits }
+
+// The server's default limits, which no small story reaches.
+pub const roomy = Limits { states: 1_000_000 }
+
+// In a row of scenes, readers begin at the one numbered 0.
+pub fn scene_name(number: Int) -> Text {
+  if number == 0 { "start" } else { "s{number}" }
+}
 
 // `source` has the fields of an edit.
 pub fn draft_from(source: Str) -> Draft {
@@ -90,14 +98,7 @@ pub const key_story = `{"variables":[{"name":"key"}],"scenes":[`
 // the flag `fn`.
 pub fn corridor(length: Size) -> Text {
   variables = List.filled_by(length, i => draft.Variable { name: "f{i}" })
-  names = List.filled_by(length + 1, i => if i == 0 {
-    "start"
-  } else if i == length {
-    "end"
-  } else {
-    "s{i}"
-  })
-
+  names = List.filled_by(length, i => scene_name(i)) + ["end"]
   var scenes = List.filled_by(length, i => draft.Scene {
     name: names[i],
     choices: [

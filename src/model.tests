@@ -4,7 +4,7 @@ import graph
 import random { Rng }
 import ./compile { InvalidQuestion }
 import ./draft { Draft }
-import ./helpers
+import ./helpers { roomy, scene_name }
 import ./outlook
 import ./protocol { Move }
 import ./report { DeadChoice, Mishap, Report }
@@ -180,8 +180,8 @@ fn Plot.full_report(self) -> Report {
     false
   })
 
-  for room in List.filled_by(@rooms.size, room => room).sorted_by(room => name_of(room)) {
-    scene = name_of(room)
+  for room in List.filled_by(@rooms.size, room => room).sorted_by(room => scene_name(room)) {
+    scene = scene_name(room)
     readers = everyone.filter(reader => reader.room == room)
     if readers.is_empty() {
       lists.dead_scenes.push(scene)
@@ -209,7 +209,7 @@ fn Plot.full_report(self) -> Report {
 pub fn Plot.expect_true(self, lists: Report, max_choices: Size = 10_000) {
   var wanted = @full_report()
   for entry in lists.unknown {
-    room = List.filled_by(@rooms.size, room => name_of(room)).find(entry.scene)
+    room = List.filled_by(@rooms.size, room => scene_name(room)).find(entry.scene)
     expect @may_be_unknown(entry.list, room else panic("it names a scene"), entry.choice)
     match entry.list {
       :dead_scenes => wanted.dead_scenes.retain(scene => scene != entry.scene)
@@ -248,7 +248,7 @@ fn Plot.expect_to_end(self, mishap: Mishap, passes: fn(Reader) -> Bool) {
     reader = @follow(reader, link)
   }
 
-  expect name_of(reader.room) == mishap.scene and passes(reader)
+  expect scene_name(reader.room) == mishap.scene and passes(reader)
 }
 
 // Some things have to be settled whatever the limits.
@@ -459,11 +459,6 @@ pub fn Plot.random_query(self, edit rng: Rng) -> Query {
 // Three of these begin with a keyword.
 const score_names: List<Text> = ["order", "notes", "_bo2", "android"]
 
-// Tags have these names too, so that mixing up the two would show.
-fn name_of(room: Int) -> Text {
-  if room == 0 { "start" } else { "s{room}" }
-}
-
 fn Term.written(self) -> Text {
   match self {
     :constant(number) => "{number}"
@@ -487,7 +482,7 @@ fn Guard.enclosed_if(self, is_needed: Bool) -> Text {
 }
 
 fn Link.written(self) -> draft.Choice {
-  var choice = draft.Choice { label: @label, when: @guard?.written() else "", to: name_of(@to) }
+  var choice = draft.Choice { label: @label, when: @guard?.written() else "", to: scene_name(@to) }
   for update in @updates {
     edit effects = if update.is_set { choice.set } else { choice.add }
     effects[score_names[update.score]] = i16(update.amount)
@@ -496,6 +491,7 @@ fn Link.written(self) -> draft.Choice {
   choice
 }
 
+// Tags are named as scenes are, so that mixing up the two would show.
 pub fn Plot.written(self) -> Draft {
   Draft {
     revision: 1,
@@ -506,8 +502,8 @@ pub fn Plot.written(self) -> Draft {
       initial: i16(@scores[i].initial),
     }),
     scenes: List.filled_by(@rooms.size, i => draft.Scene {
-      name: name_of(i),
-      tags: @rooms[i].tags.map(tag => name_of(tag)),
+      name: scene_name(i),
+      tags: @rooms[i].tags.map(tag => scene_name(tag)),
       choices: @rooms[i].links.map(link => link.written()),
     }),
   }
@@ -515,8 +511,8 @@ pub fn Plot.written(self) -> Draft {
 
 fn Spot.written(self) -> draft.Place {
   match self {
-    :room(room) => :scene(name_of(room))
-    :tag(tag) => :tag(name_of(tag))
+    :room(room) => :scene(scene_name(room))
+    :tag(tag) => :tag(scene_name(tag))
   }
 }
 
@@ -533,7 +529,7 @@ pub fn Plot.moves(self, choices: [u8]) -> List<Move> {
   var room = 0, moves = List<Move>()
   for choice in choices {
     link = @rooms[room].links[choice]
-    moves.push(Move { scene: name_of(room), choice, label: link.label, to: name_of(link.to) })
+    moves.push(Move { scene: scene_name(room), choice, label: link.label, to: scene_name(link.to) })
     room = link.to
   }
 
@@ -560,11 +556,7 @@ test "each question gets one verdict, which the model agrees with" (seed: u64, i
   }
 
   queries.retain(query => not plot.is_invalid(query))
-  limits = if is_limited {
-    Limits { states: rng.below(40), length: rng.below(8) }
-  } else {
-    Limits { states: 1_000_000 }
-  }
+  limits = if is_limited { Limits { states: rng.below(40), length: rng.below(8) } } else { roomy }
 
   findings = decide(explored, queries, limits)
   expect findings.map(finding => finding.question) == List.filled_by(queries.size, i => i)
@@ -600,7 +592,7 @@ test "wherever a search runs out of time, it can go on to the model's verdicts" 
       edit walk,
       explored,
       questions,
-      Limits { states: 1_000_000 },
+      roomy,
       () => {
         steps_left -= 1
         steps_left >= 0
@@ -628,9 +620,7 @@ test "the limit on states is hit only if the questions left unknown need that ma
 
     // With no example to end it early, their own search counts all the states that they need.
     if left.any(query => plot.is_reachable(query)) { continue }
-    for alone in decide(explored, left, Limits { states: 1_000_000 }) {
-      expect alone.states > states
-    }
+    for alone in decide(explored, left, roomy) { expect alone.states > states }
   }
 }
 

@@ -1,7 +1,7 @@
 import random { Rng }
 import ./compile
 import ./draft
-import ./helpers { forgetful_road, question_from, story_from }
+import ./helpers { forgetful_road, question_from, scene_name, story_from }
 import ./model
 
 // The scenes are numbered in this order. `key` is variable 0, `mood` is 1 and `hat` is 2.
@@ -62,7 +62,7 @@ test "with no time, only one question's usual work is done" {
 
 // A chain of scenes, each of which may also lead a little way back or ahead.
 fn winding_story(count: Size, edit rng: Rng) -> Story {
-  names = List.filled_by(count, i => if i == 0 { "start" } else { "s{i}" })
+  names = List.filled_by(count, i => scene_name(i))
   reach = 1 + rng.below(6)
   var scenes = List.filled_by(count, i => {
     var steps = List.filled_by(rng.below(4), _ => rng.below(reach + 3) - reach)

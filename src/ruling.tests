@@ -1,7 +1,7 @@
 import random
 import ./compile
 import ./focus
-import ./helpers { door_story, story_from }
+import ./helpers { door_story, roomy, story_from }
 import ./model
 import ./prospect
 import ./report { Report }
@@ -28,7 +28,7 @@ test "a survey settles what it was for, and the model agrees with all that it ru
     explored = compile.story_of(plot.written())
     var sought = List<Suspect>()
     share = 1 + rng.below(6)
-    lists = report_from_survey(explored, Limits { states: 1_000_000 }, suspect => {
+    lists = report_from_survey(explored, roomy, suspect => {
       is_sought = rng.below(share) == 0
       if is_sought { sought.push(suspect) }
       is_sought

@@ -2,14 +2,12 @@ import json
 import random
 import sim
 import ./desk { SessionId }
-import ./helpers { corridor, school, scores }
+import ./helpers { corridor, roomy, scene_name, school, scores }
 import ./model
 import ./protocol
 import ./refusal { Refusal }
 
 with Desk = desk.new()
-
-const roomy = Limits { states: 1_000_000 }
 
 fn join() -> SessionId { shared_state.change(Desk, (trays, _) => trays.join()) }
 
@@ -110,7 +108,7 @@ test "with time to spare, company costs no question its answer" (seed: u64) {
 test "whatever is stopped for its memory, memory_limit is true of the question alone" {
   sim.allow_panics(1_000)
   limits = Limits { ..roomy, memory: 1 << each(13..24) }
-  names = List.filled_by(500, i => if i == 0 { "start" } else { "s{i}" })
+  names = List.filled_by(500, i => scene_name(i))
   source = json.encode(draft.Edit {
     variables: List.filled_by(120, i => draft.Variable { name: "f{i}" }),
     scenes: List.filled_by(500, i => draft.Scene {

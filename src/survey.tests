@@ -1,7 +1,5 @@
-import ./helpers { corridor, door_story, key_story, story_from }
+import ./helpers { corridor, door_story, key_story, roomy, story_from }
 import ./suspect
-
-const roomy = Limits { states: 1_000_000 }
 
 // Surveys the story for all its suspects.
 fn surveyed<R: Owned>(

@@ -1,9 +1,7 @@
 import json
 import ./draft
 import ./outlook
-import ./helpers { corridor, question_from, search_once, story_from }
-
-const roomy = Limits { states: 1_000_000 }
+import ./helpers { corridor, question_from, roomy, scene_name, search_once, story_from }
 
 fn verdicts(source: Str, asked: [Str], limits: Limits, has_time: Bool = true) -> List<Verdict> {
   explored = story_from(source)
@@ -39,7 +37,7 @@ test "a limit doesn't spoil the questions that were settled before it" {
 // A route of 1,000 scenes that may be read twenty times over, where a recap can stand in for each
 // chapter of 100. Every scene of every reading is within 600 choices of the start.
 fn route_with_recaps() -> Text {
-  names = List.filled_by(1_000, i => if i == 0 { "start" } else { "s{i}" }) + ["credits"]
+  names = List.filled_by(1_000, i => scene_name(i)) + ["credits"]
   var scenes = List.filled_by(1_000, i => draft.Scene {
     name: names[i],
     choices: [draft.Choice { to: names[i + 1] }],
