@@ -61,6 +61,15 @@ pub fn search_once(
   findings
 }
 
+// The story in README.md's example.
+pub const readme_story =
+  `{"variables":[{"name":"ann","min":0,"max":5}],"scenes":[{"name":"start","choices":[`
+    + `{"label":"Walk her home","add":{"ann":1},"to":"start"},`
+    + `{"label":"Listen in","when":"ann >= 1","to":"hall"},`
+    + `{"label":"Go up","when":"ann >= 2","to":"roof"}]},{"name":"hall","tags":["mentions twin"]},`
+    + `{"name":"roof","tags":["reveals twin"],"choices":[`
+    + `{"label":"Duel","when":"ann < 2","to":"duel"}]},{"name":"duel"}]}`
+
 // Ann tells her secret on the roof, to a reader who has walked her home twice. The gossip in the
 // hall gives it away after just one walk. Nobody can win her over and also be her rival.
 pub const school = `{"variables":[{"name":"ann","min":-3,"max":3},{"name":"rival"}],"scenes":[`

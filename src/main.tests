@@ -6,47 +6,22 @@ import server/scenarios {
   checkpoint, close, kill, power_loss, set_disk_fault, send_sigterm, start, wait, write_bytes,
 }
 import ./draft { Draft, Edit, Removal }
-import ./helpers { corridor, door_story, key_story, school, scores }
+import ./end_to_end/editor {
+  add_scene, changed, check, check_story, is_refused, lists_in, load, reach, reach_when, read_story,
+  receive, request, saved, scene_names, send, send_ahead, send_edit, send_together, story_now,
+  summaries, undo, undone, with_options, with_server,
+}
+import ./helpers { corridor, door_story, key_story, readme_story, school, scores }
 import ./model { Plot, Query }
 import ./protocol { Move }
 import ./report { Mishap, Report }
 
 with scenarios
 
-fn with_server(scenario: fn()) { with_limit("--max-states", "100", scenario) }
-
-fn with_limit(flag: Str, value: Str, scenario: fn()) {
-  settings = ["--listen", "127.0.0.1:8090", "--data", "story", flag, value]
-  scenarios.run(main, settings: settings, scenario)
-}
-
-// Sends a line on the named connection, which stays open, and returns the lines that come back.
-fn send(connection: Str, request: Str) -> Text {
-  write_bytes(connection, "{request}\n", 10s).bytes().utf8_lossy().trim_end()
-}
-
-fn add_scene(name: Str) -> Text { `{"id":1,"type":"edit","scenes":[{"name":"` + name + `"}]}` }
-
-fn saved(revision: Int) -> Text { `{"type":"saved","id":1,"revision":` + "{revision}}" }
-
-fn changed(revision: Int) -> Text { `{"type":"changed","revision":` + "{revision}}" }
-
-fn receive(connection: Str) -> Text {
-  write_bytes(connection, "", 1s).bytes().utf8_lossy().trim_end()
-}
-
-fn read_story(connection: Str) -> Text { send(connection, `{"id":1,"type":"read"}`) }
-
-fn scene_names(connection: Str) -> List<Text> {
-  story = json.parse(read_story(connection))
-  story.at("scenes").items().map(scene => scene.at("name").text())
-}
-
 test "one writer reads what another saved" {
   with_server(() => {
-    edits =
-      `{"id":1,"type":"edit","scenes":[{"name":"start","choices":[{"label":"Wait","to":"start"}]}]}`
-    expect send("ann", edits) == saved(1)
+    edits = `{"scenes":[{"name":"start","choices":[{"label":"Wait","to":"start"}]}]}`
+    expect send_edit("ann", edits) == saved(1)
     expect read_story("bo")
       == `{"type":"story","id":1,"revision":1,"variables":[],"scenes":[`
         + `{"name":"start","revision":1,"tags":[],"choices":[`
@@ -60,12 +35,8 @@ test "of the writers who change one scene at once, only one succeeds" {
     for i in 0..3 { expect scene_names("writer-{i}") == ["start"] }
 
     replies = simulate(only: [], () => tasks.map_index(3, i => {
-      send(
-        "writer-{i}",
-        `{"id":1,"type":"edit","scenes":[{"name":"start","revision":1,"tags":["by `
-          + "{i}"
-          + `"]}]}`,
-      )
+      tagged = draft.Scene { name: "start", revision: 1, tags: ["by {i}"] }
+      send_edit("writer-{i}", json.encode(Edit { scenes: [tagged] }))
     }))
 
     expect replies.count(reply => reply.contains(`"code":"conflict"`)) == 2
@@ -99,15 +70,15 @@ test "writers who add different scenes at once all succeed, and hear of each oth
 
 test "whatever fails, a confirmed edit is kept, and no edit is half saved" {
   with_server(() => {
-    edits = `{"id":1,"type":"edit","scenes":[{"name":"roof"},{"name":"start"}]}`
-    reply = simulate(() => send("ann", edits))
+    edits = `{"scenes":[{"name":"roof"},{"name":"start"}]}`
+    reply = simulate(() => send_edit("ann", edits))
     power_loss()
     start([])
 
     names = scene_names("bo")
     if reply == saved(1) {
       expect names == ["roof", "start"]
-    } else if reply.contains(`"code":"not_saved"`) {
+    } else if is_refused(reply, "not_saved") {
       expect names == []
     } else {
       expect names == [] or names == ["roof", "start"]
@@ -118,8 +89,8 @@ test "whatever fails, a confirmed edit is kept, and no edit is half saved" {
 test "a refused edit changes nothing" {
   with_server(() => {
     expect send("ann", add_scene("start")) == saved(1)
-    edits = `{"id":1,"type":"edit","scenes":[{"name":"roof"},{"name":"start"}]}`
-    expect send("ann", edits).contains(`"code":"conflict"`)
+    edits = `{"scenes":[{"name":"roof"},{"name":"start"}]}`
+    expect is_refused(send_edit("ann", edits), "conflict")
     expect scene_names("ann") == ["start"]
     expect send("ann", add_scene("roof")) == saved(2)
   })
@@ -138,7 +109,7 @@ test "an edit that can't be saved is refused, and doesn't use up a revision" {
   with_server(() => {
     expect send("ann", add_scene("start")) == saved(1)
     set_disk_fault(:full)
-    expect send("ann", add_scene("roof")).contains(`"code":"not_saved"`)
+    expect is_refused(send("ann", add_scene("roof")), "not_saved")
     set_disk_fault(:ok)
     expect send("ann", add_scene("roof")) == saved(2)
   })
@@ -148,14 +119,14 @@ test "an edit whose sync fails isn't said to be saved, or to be unsaved" {
   with_server(() => {
     expect send("ann", add_scene("start")) == saved(1)
     set_disk_fault(:error)
-    expect send("ann", add_scene("roof")).contains(`"code":"maybe_saved"`)
+    expect is_refused(send("ann", add_scene("roof")), "maybe_saved")
   })
 }
 
 test "a misspelled field is refused, and the connection stays open" {
   with_server(() => {
     reply = send("ann", `{"id":7,"type":"edit","scenes":[{"name":"start","choises":[]}]}`)
-    expect reply.starts_with(`{"type":"refused","id":7,"code":"bad_request"`)
+    expect is_refused(reply, "bad_request", id: 7)
     expect reply.contains("choises")
     expect send("ann", `{"id":7,"type":"edit","sceens":[]}`).contains("sceens")
     expect send("ann", add_scene("start")) == saved(1)
@@ -173,26 +144,6 @@ test "a line that isn't a request closes the connection, and the lines after it 
 
 // ## Questions
 
-// `fields` is a JSON object with the request's other fields.
-fn request(id: Int, kind: Str, fields: Str) -> Text {
-  `{"id":` + "{id}" + `,"type":"` + kind + `",` + fields[1..]
-}
-
-fn reach(id: Int, scene: Str) -> Text { request(id, "ask", `{"reach":{"scene":"` + scene + `"}}`) }
-
-fn load(source: Str) {
-  expect send("loader", request(1, "edit", source)) == saved(1)
-}
-
-// Each answer as its id, its search, its verdict and any reason, in the order that they came.
-fn summaries(replies: Str) -> List<Text> {
-  replies.lines().map(line => {
-    answer = json.parse(line)
-    reason = answer.at("reason").opt_text() else ""
-    "{answer.at("id").int()} search {answer.at("search").int()} {answer.at("verdict").text()} {reason}".trim_end()
-  })
-}
-
 test "a secret that can be mentioned before it's revealed comes with a playthrough" {
   with_server(() => {
     load(school)
@@ -207,10 +158,12 @@ test "a secret that can be mentioned before it's revealed comes with a playthrou
 test "a burst of questions shares a search, and each is answered when it's settled" {
   with_server(() => {
     load(school)
-    replies = send(
-      "ann",
-      [reach(1, "duel"), reach(2, "love"), reach(3, "luve"), reach(4, "start")].join("\n"),
-    )
+    replies = send_together("ann", [
+      reach(1, "duel"),
+      reach(2, "love"),
+      reach(3, "luve"),
+      reach(4, "start"),
+    ])
     expect summaries(replies) == [
       "3 search 1 invalid there is no scene 'luve'",
       "4 search 1 reachable",
@@ -234,9 +187,9 @@ test "writers who ask at once share a search, and each gets only their own answe
 test "answered questions don't count toward a connection's limit" {
   with_server(() => {
     load(school)
-    burst = List.filled_by(2_100, id => reach(id, "start")).join("\n")
+    burst = List.filled_by(2_100, id => reach(id, "start"))
     for _ in 0..2 {
-      expect send("ann", burst).count(`"verdict":"reachable"`) == 2_100
+      expect send_together("ann", burst).count(`"verdict":"reachable"`) == 2_100
     }
   })
 }
@@ -244,8 +197,8 @@ test "answered questions don't count toward a connection's limit" {
 test "a search that hits its limit answers unknown" {
   with_server(() => {
     load(corridor(7))
-    hard = `{"reach":{"scene":"end"},"when":"f0 and f1 and f2 and f3 and f4 and f5 and f6 > 1"}`
-    expect summaries(send("ann", request(2, "ask", hard))) == ["2 search 1 unknown state_limit"]
+    hard = "f0 and f1 and f2 and f3 and f4 and f5 and f6 > 1"
+    expect summaries(send("ann", reach_when(2, "end", hard))) == ["2 search 1 unknown state_limit"]
   })
 }
 
@@ -253,21 +206,18 @@ test "a question that has been answered doesn't cost another its answer" {
   with_server(() => {
     load(corridor(20))
     any_flag = List.filled_by(20, i => "f{i}").join(" or ")
-    easy = request(2, "ask", `{"reach":{"scene":"end"},"when":"` + any_flag + `"}`)
-    impossible = request(3, "ask", `{"reach":{"scene":"end"},"when":"f0 > 1"}`)
-    expect summaries(send("ann", "{easy}\n{impossible}"))
+    easy = reach_when(2, "end", any_flag)
+    impossible = reach_when(3, "end", "f0 > 1")
+    expect summaries(send_together("ann", [easy, impossible]))
       == ["2 search 1 reachable", "3 search 1 unreachable"]
   })
 }
 
 test "one search finds an epilogue for each of forty flags" {
-  with_limit("--max-states", "1000000", () => {
+  with_options(["--max-states", "1000000"], () => {
     load(corridor(40))
-    burst = List.filled_by(40, i => {
-      request(i, "ask", `{"reach":{"scene":"end"},"when":"f` + "{i}" + `"}`)
-    })
-
-    expect send("ann", burst.join("\n")).count(`"verdict":"reachable"`) == 40
+    burst = List.filled_by(40, i => reach_when(i, "end", "f{i}"))
+    expect send_together("ann", burst).count(`"verdict":"reachable"`) == 40
   })
 }
 
@@ -289,7 +239,7 @@ test "a question about an empty story is invalid" {
 test "an editor that disconnects with a question open doesn't disturb the others" {
   with_server(() => {
     load(school)
-    _ = write_bytes("gone", "{reach(1, "love")}\n", 10ms)
+    send_ahead("gone", [reach(1, "love")])
     close("gone")
     expect summaries(send("ann", reach(2, "duel"))) == ["2 search 1 unreachable"]
   })
@@ -307,18 +257,16 @@ test "a shutdown doesn't wait for an idle editor" {
 
 // ## Questions that sharing leaves unsettled
 
-// A question about the scores story.
-fn score(id: Int, when: Str) -> Text {
-  request(id, "ask", `{"reach":{"scene":"start"},"when":"` + when + `"}`)
-}
-
 // Each one's id is its position.
 fn ask_scores(conditions: [Str]) -> Text {
-  send("ann", List.filled_by(conditions.size, id => score(id, conditions[id])).join("\n"))
+  send_together(
+    "ann",
+    List.filled_by(conditions.size, id => reach_when(id, "start", conditions[id])),
+  )
 }
 
 test "questions that are easy alone are settled together, under one search's number" {
-  with_limit("--max-states", "10000", () => {
+  with_options(["--max-states", "10000"], () => {
     load(scores)
     replies = ask_scores(["a == 500", "b == 500", "c == 500"])
     expect summaries(replies) == List.filled_by(3, id => "{id} search 1 reachable")
@@ -330,7 +278,7 @@ test "questions that are easy alone are settled together, under one search's num
 }
 
 test "a hard question doesn't cost easy ones their answers" {
-  with_limit("--max-states", "10000", () => {
+  with_options(["--max-states", "10000"], () => {
     load(scores)
     expect summaries(ask_scores(["a < -1 or b < 0 or c < 0", "a == 500", "b < 0"])).sorted()
       == ["0 search 1 unknown state_limit", "1 search 1 reachable", "2 search 1 unreachable"]
@@ -338,7 +286,7 @@ test "a hard question doesn't cost easy ones their answers" {
 }
 
 test "each question may have all of --max-states, and no more" {
-  with_limit("--max-states", "1000", () => {
+  with_options(["--max-states", "1000"], () => {
     load(scores)
     expect summaries(ask_scores(["a == 500", "b == 500", "c == 2000"]))
       == ["0 search 1 reachable", "1 search 1 reachable", "2 search 1 unknown state_limit"]
@@ -350,8 +298,8 @@ test "each question may have all of --max-states, and no more" {
 test "blank lines are skipped" {
   with_server(() => {
     load(scores)
-    lines = [score(1, "a == 2"), "", " \t\r", `{"id":2,"type":"read"}`]
-    replies = send("ann", lines.join("\n")).lines()
+    lines = [reach_when(1, "start", "a == 2"), "", " \t\r", `{"id":2,"type":"read"}`]
+    replies = send_together("ann", lines).lines()
     expect replies.size == 2 and replies[0].starts_with(`{"type":"story","id":2,`)
     expect summaries(replies[1]) == ["1 search 1 reachable"]
     expect scene_names("ann") == ["start"]
@@ -372,8 +320,8 @@ const not_a_request =
 
 // Sends the line between a question and a read, and returns what comes back besides their replies.
 fn replies_to_stray(line: Str) -> List<Text> {
-  lines = [score(-1, "a == 2"), line, `{"id":-2,"type":"read"}`]
-  var replies = send("ann", lines.join("\n")).lines().map(reply => copy reply)
+  lines = [reach_when(-1, "start", "a == 2"), line, `{"id":-2,"type":"read"}`]
+  var replies = send_together("ann", lines).lines().map(reply => copy reply)
   for owed in [`{"type":"answer","id":-1,"revision":1,`, `{"type":"story","id":-2,"revision":1,`] {
     expect replies.count(reply => reply.starts_with(owed)) == 1
     replies.retain(reply => not reply.starts_with(owed))
@@ -407,12 +355,12 @@ test "a repeated field is refused with its id, but a repeated id closes the conn
   with_server(() => {
     load(scores)
     lines = [
-      score(1, "a == 2"),
+      reach_when(1, "start", "a == 2"),
       `{"id":2,"type":"edit","scenes":[{"name":"k","choices":[{"add":{"a":1,"a":2},"to":"k"}]}]}`,
       `{"id":3,"type":"read","type":"read"}`,
     ]
 
-    replies = send("ann", lines.join("\n")).lines()
+    replies = send_together("ann", lines).lines()
     expect replies.size == 3
     expect replies[0].starts_with(repeated(2)) and replies[1].starts_with(repeated(3))
     expect summaries(replies[2]) == ["1 search 1 reachable"]
@@ -523,7 +471,7 @@ test "whatever fails, an editor that's still connected hears of an edit just if 
 test "a question that follows an edit is about the edited story" {
   with_server(() => {
     load(school)
-    replies = send("ann", "{close_the_roof}\n{reach(2, "love")}").lines()
+    replies = send_together("ann", [close_the_roof, reach(2, "love")]).lines()
     expect replies.size == 2 and replies[0] == saved(2)
     expect replies[1].contains(`"revision":2,"stale":false,"verdict":"unreachable"`)
   })
@@ -532,8 +480,8 @@ test "a question that follows an edit is about the edited story" {
 test "a question that follows an edit is about it, even if an earlier question began the search" {
   with_server(() => {
     load(school)
-    _ = write_bytes("bo", "{reach(2, "hall")}\n", 10ms)
-    replies = send("ann", [close_the_roof, reach(3, "love")].join("\n")).lines()
+    send_ahead("bo", [reach(2, "hall")])
+    replies = send_together("ann", [close_the_roof, reach(3, "love")]).lines()
     expect replies.size == 2 and replies[0] == saved(2)
     expect replies[1].contains(
       `"id":3,"revision":2,"stale":false,"verdict":"unreachable","search":1`
@@ -554,7 +502,7 @@ test "answers that wait for a slow editor are labeled stale once the story is ed
   with_server(() => {
     load(school)
     questions = List.filled_by(600, id => reach(id, "love"))
-    _ = write_bytes("slow", questions.join("\n") + "\n", 10ms)
+    send_ahead("slow", questions)
     wait(1s)
     expect send("bo", close_the_roof) == saved(2)
 
@@ -634,9 +582,9 @@ fn edit_between(current: Draft, wanted: Draft) -> (Edit, Draft) {
 
 fn save_plot(plot: Plot, edit current: Draft) {
   (changes, after) = edit_between(current, plot.written())
-  line = request(1, "edit", json.encode(changes))
-  expect send("loader", line) == saved(after.revision)
-  if changes != Edit {} { expect send("loader", line).contains(`"code":"conflict"`) }
+  fields = json.encode(changes)
+  expect send_edit("loader", fields) == saved(after.revision)
+  if changes != Edit {} { expect is_refused(send_edit("loader", fields), "conflict") }
   current = after
 }
 
@@ -671,7 +619,7 @@ fn ask_about(plot: Plot, revision: Int, edit rng: Rng) {
   replies = tasks.map_index(2, writer => {
     asked = queries[writer]
     lines = List.filled_by(asked.size, id => request(id, "ask", json.encode(asked[id].written())))
-    send("writer-{writer}-at-{revision}", lines.join("\n"))
+    send_together("writer-{writer}-at-{revision}", lines)
   })
 
   for writer, reply in replies {
@@ -682,7 +630,7 @@ fn ask_about(plot: Plot, revision: Int, edit rng: Rng) {
 }
 
 test "through edits and power failures, every answer and report agrees with the model" (seed: u64) {
-  with_limit("--max-states", "1000000", () => {
+  with_options(["--max-states", "1000000"], () => {
     var rng = random.new(seed)
     var plot = model.random_plot(edit rng)
     var current = Draft { revision: 0, variables: [], scenes: [] }
@@ -706,12 +654,6 @@ test "through edits and power failures, every answer and report agrees with the 
 
 // ## Checks
 
-fn check(id: Int) -> Text { `{"id":` + "{id}" + `,"type":"check"}` }
-
-fn lists_in(line: Str) -> Report { json.decode<Report>(line) }
-
-fn check_story() -> Report { lists_in(send("ann", check(1))) }
-
 // Each entry as its scene and the choices of its playthrough.
 fn ways(mishaps: [Mishap]) -> List<Text> {
   mishaps.map(mishap => {
@@ -725,18 +667,9 @@ test "an empty story has nothing wrong with it, and a check has no fields" {
     expect send("ann", check(1))
       == `{"type":"report","id":1,"revision":0,"stale":false,"search":1,`
         + `"dead_scenes":[],"dead_choices":[],"stuck":[],"trapped":[],"unknown":[]}`
-    expect send("ann", `{"id":2,"type":"check","scene":"start"}`)
-      .starts_with(`{"type":"refused","id":2,"code":"bad_request"`)
+    expect is_refused(send("ann", `{"id":2,"type":"check","scene":"start"}`), "bad_request", id: 2)
   })
 }
-
-const readme_story =
-  `{"variables":[{"name":"ann","min":0,"max":5}],"scenes":[{"name":"start","choices":[`
-    + `{"label":"Walk her home","add":{"ann":1},"to":"start"},`
-    + `{"label":"Listen in","when":"ann >= 1","to":"hall"},`
-    + `{"label":"Go up","when":"ann >= 2","to":"roof"}]},{"name":"hall","tags":["mentions twin"]},`
-    + `{"name":"roof","tags":["reveals twin"],"choices":[`
-    + `{"label":"Duel","when":"ann < 2","to":"duel"}]},{"name":"duel"}]}`
 
 test "the README's story has a dead scene, a dead choice and a stuck reader" {
   with_server(() => {
@@ -762,7 +695,7 @@ test "a reader without the key is trapped, until the garden has one too" {
 
     garden =
       `{"name":"garden","revision":1,"choices":[{"to":"hall"},{"set":{"key":1},"to":"hall"}]}`
-    expect send("ann", request(1, "edit", `{"scenes":[` + garden + "]}")) == saved(2)
+    expect send_edit("ann", `{"scenes":[` + garden + "]}") == saved(2)
     expect check_story() == Report {}
   })
 }
@@ -817,7 +750,7 @@ test "nobody is stuck in an epilogue that has a choice for each flag, and one fo
     story.scenes.push(draft.Scene { name: to })
   }
 
-  with_limit("--max-states", "2000", () => {
+  with_options(["--max-states", "2000"], () => {
     load(json.encode(Edit { variables: story.variables, scenes: story.scenes }))
     expect check_story() == Report {}
   })
@@ -835,7 +768,7 @@ fn possibly_stuck(lists: Report) -> List<Text> {
 }
 
 test "nobody is stuck where the choices cover a score's range, whatever the limits" {
-  with_limit("--max-states", "1", () => {
+  with_options(["--max-states", "1"], () => {
     load(fork_story)
     expect possibly_stuck(check_story()) == []
   })
@@ -843,7 +776,7 @@ test "nobody is stuck where the choices cover a score's range, whatever the limi
 
 test "a gap of one value between the choices isn't hidden" {
   states = each("1", "1000000")
-  with_limit("--max-states", states, () => {
+  with_options(["--max-states", states], () => {
     load(fork_story.replace("love >= 7", "love > 7"))
     lists = check_story()
     expect possibly_stuck(lists) == ["fork"]
@@ -857,21 +790,21 @@ const door_lists = `"dead_scenes":["lost"],"dead_choices":[],"stuck":[],"trapped
   + `{"list":"trapped","scene":"start","reason":"state_limit"}]}`
 
 test "what a check can't settle is unknown" {
-  with_limit("--max-states", "1000", () => {
+  with_options(["--max-states", "1000"], () => {
     load(door_story)
     expect send("ann", check(1)).ends_with(door_lists)
   })
 }
 
 test "questions are answered first, and the checks that waited with them share the next search" {
-  with_limit("--max-states", "1000", () => {
+  with_options(["--max-states", "1000"], () => {
     load(door_story)
-    replies = send("ann", [check(1), score(2, "a == 500"), check(3)].join("\n")).lines()
+    replies = send_together("ann", [check(1), reach_when(2, "start", "a == 500"), check(3)]).lines()
     expect replies.size == 3 and summaries(replies[0]) == ["2 search 1 reachable"]
     expect replies[1]
       == `{"type":"report","id":1,"revision":1,"stale":false,"search":2,` + door_lists
     expect replies[2] == replies[1].replace(`"id":1`, `"id":3`)
-    expect summaries(send("ann", score(4, "a == 1"))) == ["4 search 3 reachable"]
+    expect summaries(send("ann", reach_when(4, "start", "a == 1"))) == ["4 search 3 reachable"]
   })
 }
 
@@ -879,7 +812,7 @@ test "questions are answered first, and the checks that waited with them share t
 // told of.
 fn searches_for_writers(check_together: fn() -> List<Text>) -> List<Int> {
   load(school)
-  _ = write_bytes("gone", "{check(9)}\n", 10ms)
+  send_ahead("gone", [check(9)])
   close("gone")
   replies = check_together()
   for i, reply in replies {
@@ -906,8 +839,8 @@ test "in whatever order writers check, each gets one report, which is their own"
 test "a check that follows an edit is about it, even if an earlier one began the search" {
   with_server(() => {
     load(school)
-    _ = write_bytes("bo", "{check(2)}\n", 10ms)
-    replies = send("ann", [close_the_roof, check(3)].join("\n")).lines()
+    send_ahead("bo", [check(2)])
+    replies = send_together("ann", [close_the_roof, check(3)]).lines()
     expect replies.size == 2 and replies[0] == saved(2)
     expect replies[1].contains(
       `"id":3,"revision":2,"stale":false,"search":1,"dead_scenes":["duel","love"]`
@@ -918,7 +851,7 @@ test "a check that follows an edit is about it, even if an earlier one began the
 test "reports that wait for a slow editor are labeled stale once the story is edited" {
   with_server(() => {
     load(school)
-    _ = write_bytes("slow", List.filled_by(600, id => check(id)).join("\n") + "\n", 10ms)
+    send_ahead("slow", List.filled_by(600, id => check(id)))
     wait(1s)
     expect send("bo", close_the_roof) == saved(2)
 
@@ -934,18 +867,6 @@ test "reports that wait for a slow editor are labeled stale once the story is ed
 
 // ## Undoing
 
-const undo = `{"id":1,"type":"undo"}`
-
-fn undone(revision: Int, edit_revision: Int) -> Text {
-  `{"type":"saved","id":1,"revision":` + "{revision}" + `,"undone":` + "{edit_revision}}"
-}
-
-fn is_refused(reply: Str, code: Str) -> Bool {
-  reply.starts_with(`{"type":"refused","id":1,"code":"` + code + `","message":`)
-}
-
-fn send_edit(connection: Str, fields: Str) -> Text { send(connection, request(1, "edit", fields)) }
-
 fn tag_hall(connection: Str, seen: Int, tag: Str) -> Text {
   hall = draft.Scene { name: "hall", revision: seen, tags: [tag] }
   send_edit(connection, json.encode(Edit { scenes: [hall] }))
@@ -957,12 +878,6 @@ fn with_anns_story(scenario: fn(Draft)) {
     expect send_edit("ann", readme_story) == saved(1)
     scenario(story_now())
   })
-}
-
-fn story_now() -> Draft {
-  reply = read_story("reader")
-  close("reader")
-  json.decode<Draft>(reply)
 }
 
 // The story at a later revision, which only these scenes and variables share.
@@ -986,8 +901,7 @@ fn hall_now() -> draft.Scene {
 test "an undo needs an edit, has no fields, and can't itself be undone" {
   with_server(() => {
     expect is_refused(send("ann", undo), "nothing_to_undo")
-    expect send("ann", `{"id":2,"type":"undo","revision":1}`)
-      .starts_with(`{"type":"refused","id":2,"code":"bad_request"`)
+    expect is_refused(send("ann", `{"id":2,"type":"undo","revision":1}`), "bad_request", id: 2)
     expect send_edit("ann", readme_story) == saved(1)
     expect send("ann", `{"id":3,"type":"undo"}`)
       == `{"type":"saved","id":3,"revision":2,"undone":1}`
@@ -1026,7 +940,7 @@ test "one undo takes back all that an edit added, replaced and removed" {
 test "each undo goes back one more edit of the same scene" {
   with_anns_story(first => {
     for at, tag in ["a", "b", "c"] { expect tag_hall("ann", at + 1, tag) == saved(at + 2) }
-    expect send("ann", "{undo}\n{undo}") == "{undone(5, 4)}\n{undone(6, 3)}"
+    expect send_together("ann", [undo, undo]) == "{undone(5, 4)}\n{undone(6, 3)}"
     expect hall_now().tags == ["a"]
 
     expect tag_hall("ann", 6, "d") == saved(7)
@@ -1214,7 +1128,7 @@ test "of an undo and an edit of the same scene at once, only one succeeds" {
 test "writers who edit and undo at once each take back their own edits" {
   with_anns_story(first => {
     replies = simulate(only: [], () => tasks.map_index(3, i => {
-      send("writer-{i}", [add_scene("s{i}"), add_scene("t{i}"), undo, undo].join("\n"))
+      send_together("writer-{i}", [add_scene("s{i}"), add_scene("t{i}"), undo, undo])
     }))
 
     for i, reply in replies {
@@ -1239,7 +1153,7 @@ test "an edit, a question, a check and an undo that are sent together try out th
   with_server(() => {
     load(short_story)
     lines = [cut_off_the_end, reach(2, "end"), check(3), undo, check(4)]
-    replies = send("ann", lines.join("\n")).lines()
+    replies = send_together("ann", lines).lines()
     expect replies.size == 5 and replies[0] == saved(2)
     undone_at = replies.find(undone(3, 2)) else panic("the undo wasn't saved")
 
@@ -1261,7 +1175,7 @@ test "questions share a search unless their own connection's edit comes between 
   with_server(() => {
     load(short_story)
     lines = [reach(2, "end"), reach(3, "end"), cut_off_the_end, reach(4, "end"), reach(5, "end")]
-    replies = send("ann", lines.join("\n")).lines().filter(line => line != saved(2))
+    replies = send_together("ann", lines).lines().filter(line => line != saved(2))
     expect summaries(replies.join("\n")) == [
       "2 search 1 reachable",
       "3 search 1 reachable",
@@ -1276,7 +1190,7 @@ test "an undo that's waiting for a check is made even if its editor leaves, or t
   with_server(() => {
     load(short_story)
     expect send("ann", cut_off_the_end) == saved(2)
-    _ = write_bytes("ann", "{check(2)}\n{undo}\n", 10ms)
+    send_ahead("ann", [check(2), undo])
     if is_shutdown {
       send_sigterm()
       start([])
