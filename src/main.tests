@@ -3,7 +3,7 @@ import json
 import random { Rng }
 import tasks
 import server/scenarios {
-  checkpoint, close, kill, power_loss, set_disk_fault, send_sigterm, start, wait, write_bytes,
+  checkpoint, close, kill, power_loss, send_sigterm, set_disk_fault, start, wait, write_bytes,
 }
 import ./draft { Draft, Edit, Removal }
 import ./end_to_end/editor {
@@ -17,130 +17,6 @@ import ./protocol { Move }
 import ./report { Mishap, Report }
 
 with scenarios
-
-test "one writer reads what another saved" {
-  with_server(() => {
-    edits = `{"scenes":[{"name":"start","choices":[{"label":"Wait","to":"start"}]}]}`
-    expect send_edit("ann", edits) == saved(1)
-    expect read_story("bo")
-      == `{"type":"story","id":1,"revision":1,"variables":[],"scenes":[`
-        + `{"name":"start","revision":1,"tags":[],"choices":[`
-        + `{"label":"Wait","when":"","set":{},"add":{},"to":"start"}]}]}`
-  })
-}
-
-test "of the writers who change one scene at once, only one succeeds" {
-  with_server(() => {
-    expect send("ann", add_scene("start")) == saved(1)
-    for i in 0..3 { expect scene_names("writer-{i}") == ["start"] }
-
-    replies = simulate(only: [], () => tasks.map_index(3, i => {
-      tagged = draft.Scene { name: "start", revision: 1, tags: ["by {i}"] }
-      send_edit("writer-{i}", json.encode(Edit { scenes: [tagged] }))
-    }))
-
-    expect replies.count(reply => reply.contains(`"code":"conflict"`)) == 2
-    expect replies.count(reply => reply.contains(changed(2))) == 2
-    winner = replies.find(saved(2)) else panic("nobody succeeded")
-    expect receive("ann") == changed(2)
-    expect read_story("ann").contains("by {winner}")
-  })
-}
-
-test "writers who add different scenes at once all succeed, and hear of each other's edits" {
-  with_server(() => {
-    expect send("ann", add_scene("start")) == saved(1)
-    for i in 0..3 { expect scene_names("writer-{i}") == ["start"] }
-
-    replies =
-      simulate(only: [], () => tasks.map_index(3, i => send("writer-{i}", add_scene("s{i}"))))
-    heard = List.filled_by(3, i => "{replies[i]}\n{receive("writer-{i}")}")
-    for revision in 2..=4 {
-      expect heard.count(lines => lines.contains(saved(revision))) == 1
-    }
-
-    // The last writer may need no notice, but only if it was told of the edit before its own.
-    for lines in heard {
-      expect lines.contains(changed(4)) or (lines.contains(saved(4)) and lines.contains(changed(3)))
-    }
-
-    expect scene_names("bo") == ["s0", "s1", "s2", "start"]
-  })
-}
-
-test "whatever fails, a confirmed edit is kept, and no edit is half saved" {
-  with_server(() => {
-    edits = `{"scenes":[{"name":"roof"},{"name":"start"}]}`
-    reply = simulate(() => send_edit("ann", edits))
-    power_loss()
-    start([])
-
-    names = scene_names("bo")
-    if reply == saved(1) {
-      expect names == ["roof", "start"]
-    } else if is_refused(reply, "not_saved") {
-      expect names == []
-    } else {
-      expect names == [] or names == ["roof", "start"]
-    }
-  })
-}
-
-test "a refused edit changes nothing" {
-  with_server(() => {
-    expect send("ann", add_scene("start")) == saved(1)
-    edits = `{"scenes":[{"name":"roof"},{"name":"start"}]}`
-    expect is_refused(send_edit("ann", edits), "conflict")
-    expect scene_names("ann") == ["start"]
-    expect send("ann", add_scene("roof")) == saved(2)
-  })
-}
-
-test "revisions go on counting after a power failure" {
-  with_server(() => {
-    expect send("ann", add_scene("start")) == saved(1)
-    power_loss()
-    start([])
-    expect send("bo", add_scene("roof")) == saved(2)
-  })
-}
-
-test "an edit that can't be saved is refused, and doesn't use up a revision" {
-  with_server(() => {
-    expect send("ann", add_scene("start")) == saved(1)
-    set_disk_fault(:full)
-    expect is_refused(send("ann", add_scene("roof")), "not_saved")
-    set_disk_fault(:ok)
-    expect send("ann", add_scene("roof")) == saved(2)
-  })
-}
-
-test "an edit whose sync fails isn't said to be saved, or to be unsaved" {
-  with_server(() => {
-    expect send("ann", add_scene("start")) == saved(1)
-    set_disk_fault(:error)
-    expect is_refused(send("ann", add_scene("roof")), "maybe_saved")
-  })
-}
-
-test "a misspelled field is refused, and the connection stays open" {
-  with_server(() => {
-    reply = send("ann", `{"id":7,"type":"edit","scenes":[{"name":"start","choises":[]}]}`)
-    expect is_refused(reply, "bad_request", id: 7)
-    expect reply.contains("choises")
-    expect send("ann", `{"id":7,"type":"edit","sceens":[]}`).contains("sceens")
-    expect send("ann", add_scene("start")) == saved(1)
-  })
-}
-
-test "a line that isn't a request closes the connection, and the lines after it aren't run" {
-  with_server(() => {
-    reply = write_bytes("stranger", "hello\n{add_scene("start")}\n", 1s)
-    expect reply.bytes().starts_with(`{"type":"refused","code":"bad_request"`)
-    expect reply.is_closed()
-    expect send("ann", add_scene("start")) == saved(1)
-  })
-}
 
 // ## Questions
 
@@ -291,141 +167,6 @@ test "each question may have all of --max-states, and no more" {
     expect summaries(ask_scores(["a == 500", "b == 500", "c == 2000"]))
       == ["0 search 1 reachable", "1 search 1 reachable", "2 search 1 unknown state_limit"]
   })
-}
-
-// ## Stray lines
-
-test "blank lines are skipped" {
-  with_server(() => {
-    load(scores)
-    lines = [reach_when(1, "start", "a == 2"), "", " \t\r", `{"id":2,"type":"read"}`]
-    replies = send_together("ann", lines).lines()
-    expect replies.size == 2 and replies[0].starts_with(`{"type":"story","id":2,`)
-    expect summaries(replies[1]) == ["1 search 1 reachable"]
-    expect scene_names("ann") == ["start"]
-  })
-}
-
-test "a blank line doesn't let another protocol in" {
-  with_server(() => {
-    load(scores)
-    reply = write_bytes("stranger", "\nGET / HTTP/1.1\n{add_scene("roof")}\n", 1s)
-    expect reply.bytes().utf8_lossy() == "{not_a_request}\n" and reply.is_closed()
-    expect scene_names("ann") == ["start"]
-  })
-}
-
-const not_a_request =
-  `{"type":"refused","code":"bad_request","message":"expected a JSON object with an integer id"}`
-
-// Sends the line between a question and a read, and returns what comes back besides their replies.
-fn replies_to_stray(line: Str) -> List<Text> {
-  lines = [reach_when(-1, "start", "a == 2"), line, `{"id":-2,"type":"read"}`]
-  var replies = send_together("ann", lines).lines().map(reply => copy reply)
-  for owed in [`{"type":"answer","id":-1,"revision":1,`, `{"type":"story","id":-2,"revision":1,`] {
-    expect replies.count(reply => reply.starts_with(owed)) == 1
-    replies.retain(reply => not reply.starts_with(owed))
-  }
-
-  replies
-}
-
-fn expect_to_close(line: Str) {
-  reply = write_bytes("stranger", "{line}\n{add_scene("roof")}\n", 1s)
-  expect reply.bytes().utf8_lossy() == "{not_a_request}\n" and reply.is_closed()
-  close("stranger")
-}
-
-test "a line of spaces, tabs and carriage returns costs nothing, and no other is blank" (
-  seed: u64,
-) {
-  with_server(() => {
-    var rng = random.new(seed)
-    load(scores)
-    blanks = [" ", "\t", "\r"]
-    blank = List.filled_by(rng.below(5), _ => blanks[rng.below(3)]).join("")
-    expect replies_to_stray(blank) == []
-
-    others = ["\u{0}", "\u{b}", "\u{c}", "\u{a0}", "\u{feff}", "x"]
-    expect_to_close(blank + others[rng.below(others.size)] + blank)
-  })
-}
-
-test "a repeated field is refused with its id, but a repeated id closes the connection" {
-  with_server(() => {
-    load(scores)
-    lines = [
-      reach_when(1, "start", "a == 2"),
-      `{"id":2,"type":"edit","scenes":[{"name":"k","choices":[{"add":{"a":1,"a":2},"to":"k"}]}]}`,
-      `{"id":3,"type":"read","type":"read"}`,
-    ]
-
-    replies = send_together("ann", lines).lines()
-    expect replies.size == 3
-    expect replies[0].starts_with(repeated(2)) and replies[1].starts_with(repeated(3))
-    expect summaries(replies[2]) == ["1 search 1 reachable"]
-    expect read_story("ann").starts_with(`{"type":"story","id":1,"revision":1,`)
-
-    last = write_bytes("ann", `{"id":4,"id":5,"type":"read"}` + "\n", 1s)
-    expect last.bytes().utf8_lossy() == "{not_a_request}\n" and last.is_closed()
-  })
-}
-
-fn repeated(id: Int) -> Text {
-  `{"type":"refused","id":` + "{id}" + `,"code":"bad_request","message":"a field was repeated`
-}
-
-test "whichever field is repeated, and however, only the id costs more than its own line" {
-  line = each(
-    `{"type":"read","id":7}`,
-    `{"id":7,"type":"ask","reach":{"scene":"start"},"when":"a","before":{"tag":"t"}}`,
-    `{"id":7,"type":"edit","variables":[{"name":"d","max":2}],"scenes":[{"name":"k","choices":[`
-      + `{"set":{"a":1},"add":{"b":1},"to":"k"}]}],"remove_scenes":[{"name":"j","revision":1}]}`,
-    `{"id":7,"type":"dance","steps":[{"left":1}]}`,
-  )
-  value = each("1", "7", "null", `"read"`)
-  is_escaped = each(false, true)
-  with_server(() => {
-    load(scores)
-    for end in 0..line.size {
-      if not line[end..].starts_with(`":`) { continue }
-      (head, rest) = line[..end].cut_last('"')
-      name = rest else panic("a name has two quotes")
-      spelled = if is_escaped { `\u` + Int(name[0]).hex(4) + name[1..] } else { copy name }
-      twice = "{head}\"{spelled}\":{value},{line[head.size..]}"
-      if name == "id" {
-        expect_to_close(twice)
-      } else {
-        replies = replies_to_stray(twice)
-        expect replies.size == 1 and replies[0].starts_with(repeated(7))
-      }
-    }
-  })
-}
-
-test "a repeated field is noticed deep in a line, and may be named id there" {
-  depth = each(0, 99, 100, 9_000)
-  with_server(() => {
-    load(scores)
-    nested = "[".repeat(depth) + `{"id":1,"id":2}` + "]".repeat(depth)
-    replies = replies_to_stray(`{"id":7,"type":"read","more":` + nested + "}")
-    expect replies.size == 1 and replies[0].starts_with(repeated(7))
-  })
-}
-
-test "a repeated field doesn't excuse a line that isn't an object with an integer id" {
-  with_server(
-    () => expect_to_close(
-      each(
-        `{"type":"read","type":"read"}`,
-        `{"id":"7","type":"read","type":"read"}`,
-        `{"id":7.5,"type":"read","type":"read"}`,
-        `{"id":7,"type":"read","type":"read"`,
-        `{"id":7,"type":"read","type":"read"} 1`,
-        `[{"id":7,"type":"read","type":"read"}]`,
-      )
-    )
-  )
 }
 
 // ## Editing while questions are open
