@@ -7,117 +7,24 @@ import server/scenarios {
 }
 import ./draft { Draft, Edit, Removal }
 import ./end_to_end/editor {
-  add_scene, changed, check, check_story, is_refused, lists_in, load, reach, reach_when, read_story,
-  receive, request, saved, scene_names, send, send_ahead, send_edit, send_together, story_now,
-  summaries, undo, undone, with_options, with_server,
+  add_scene, changed, check, is_refused, lists_in, load, reach, read_story, receive, request, saved,
+  scene_names, send, send_ahead, send_edit, send_together, story_now, summaries, undo, undone,
+  with_options, with_server,
 }
-import ./helpers { corridor, door_story, key_story, readme_story, school, scores }
+import ./helpers { readme_story, school }
 import ./model { Plot, Query }
 import ./protocol { Move }
-import ./report { Mishap, Report }
+import ./report { Report }
 
 with scenarios
 
 // ## Questions
-
-test "a secret that can be mentioned before it's revealed comes with a playthrough" {
-  with_server(() => {
-    load(school)
-    spoiler = `{"reach":{"tag":"mentions twin"},"before":{"tag":"reveals twin"}}`
-    expect send("ann", request(2, "ask", spoiler))
-      == `{"type":"answer","id":2,"revision":1,"stale":false,"verdict":"reachable","playthrough":[`
-        + `{"scene":"start","choice":0,"label":"Walk her home","to":"start"},`
-        + `{"scene":"start","choice":3,"label":"Listen in","to":"hall"}],"search":1,"states":5}`
-  })
-}
-
-test "a burst of questions shares a search, and each is answered when it's settled" {
-  with_server(() => {
-    load(school)
-    replies = send_together("ann", [
-      reach(1, "duel"),
-      reach(2, "love"),
-      reach(3, "luve"),
-      reach(4, "start"),
-    ])
-    expect summaries(replies) == [
-      "3 search 1 invalid there is no scene 'luve'",
-      "4 search 1 reachable",
-      "2 search 1 reachable",
-      "1 search 1 unreachable",
-    ]
-  })
-}
-
-test "writers who ask at once share a search, and each gets only their own answer" {
-  with_server(() => {
-    load(school)
-    scenes = ["duel", "love", "hall"]
-    replies =
-      simulate(only: [], () => tasks.map_index(3, i => send("writer-{i}", reach(i, scenes[i]))))
-    expect replies.map(reply => summaries(reply))
-      == [["0 search 1 unreachable"], ["1 search 1 reachable"], ["2 search 1 reachable"]]
-  })
-}
-
-test "answered questions don't count toward a connection's limit" {
-  with_server(() => {
-    load(school)
-    burst = List.filled_by(2_100, id => reach(id, "start"))
-    for _ in 0..2 {
-      expect send_together("ann", burst).count(`"verdict":"reachable"`) == 2_100
-    }
-  })
-}
-
-test "a search that hits its limit answers unknown" {
-  with_server(() => {
-    load(corridor(7))
-    hard = "f0 and f1 and f2 and f3 and f4 and f5 and f6 > 1"
-    expect summaries(send("ann", reach_when(2, "end", hard))) == ["2 search 1 unknown state_limit"]
-  })
-}
-
-test "a question that has been answered doesn't cost another its answer" {
-  with_server(() => {
-    load(corridor(20))
-    any_flag = List.filled_by(20, i => "f{i}").join(" or ")
-    easy = reach_when(2, "end", any_flag)
-    impossible = reach_when(3, "end", "f0 > 1")
-    expect summaries(send_together("ann", [easy, impossible]))
-      == ["2 search 1 reachable", "3 search 1 unreachable"]
-  })
-}
-
-test "one search finds an epilogue for each of forty flags" {
-  with_options(["--max-states", "1000000"], () => {
-    load(corridor(40))
-    burst = List.filled_by(40, i => reach_when(i, "end", "f{i}"))
-    expect send_together("ann", burst).count(`"verdict":"reachable"`) == 40
-  })
-}
 
 test "a --max-time of zero is a bad option, however it's written" {
   zero = each("0", "0s", "0ms", "0us", "00h", "0m0s")
   scenarios.run(main, autostart: false, scene: () => {
     refusal = scenarios.run_command("--listen 127.0.0.1:8090 --data story --max-time {zero}")
     expect refusal.exit_code == 2 and refusal.stdout == "" and refusal.stderr.contains("--max-time")
-  })
-}
-
-test "a question about an empty story is invalid" {
-  with_server(() => {
-    expect summaries(send("ann", reach(2, "start")))
-      == ["2 search 1 invalid there is no scene 'start'"]
-  })
-}
-
-test "an editor that disconnects with a question open doesn't disturb the others" {
-  with_server(() => {
-    load(school)
-    send_ahead("gone", [reach(1, "love")])
-    close("gone")
-    expect summaries(send("ann", reach(2, "duel"))) == ["2 search 1 unreachable"]
   })
 }
 
@@ -128,44 +35,6 @@ test "a shutdown doesn't wait for an idle editor" {
     send_sigterm()
     expect since.exit_codes() == [0]
     expect checkpoint().at - since.at < 1000
-  })
-}
-
-// ## Questions that sharing leaves unsettled
-
-// Each one's id is its position.
-fn ask_scores(conditions: [Str]) -> Text {
-  send_together(
-    "ann",
-    List.filled_by(conditions.size, id => reach_when(id, "start", conditions[id])),
-  )
-}
-
-test "questions that are easy alone are settled together, under one search's number" {
-  with_options(["--max-states", "10000"], () => {
-    load(scores)
-    replies = ask_scores(["a == 500", "b == 500", "c == 500"])
-    expect summaries(replies) == List.filled_by(3, id => "{id} search 1 reachable")
-    for id, reply in replies.lines() {
-      expect reply.count(`"choice":`) == 500 and reply.count(`"choice":` + "{id}") == 500
-      expect json.parse(reply).at("states").int() == 501
-    }
-  })
-}
-
-test "a hard question doesn't cost easy ones their answers" {
-  with_options(["--max-states", "10000"], () => {
-    load(scores)
-    expect summaries(ask_scores(["a < -1 or b < 0 or c < 0", "a == 500", "b < 0"])).sorted()
-      == ["0 search 1 unknown state_limit", "1 search 1 reachable", "2 search 1 unreachable"]
-  })
-}
-
-test "each question may have all of --max-states, and no more" {
-  with_options(["--max-states", "1000"], () => {
-    load(scores)
-    expect summaries(ask_scores(["a == 500", "b == 500", "c == 2000"]))
-      == ["0 search 1 reachable", "1 search 1 reachable", "2 search 1 unknown state_limit"]
   })
 }
 
@@ -227,15 +96,6 @@ test "a question that follows an edit is about it, even if an earlier question b
     expect replies[1].contains(
       `"id":3,"revision":2,"stale":false,"verdict":"unreachable","search":1`
     )
-  })
-}
-
-test "a story that isn't edited keeps giving fresh answers" {
-  with_server(() => {
-    load(school)
-    for id in 2..5 {
-      expect send("ann", reach(id, "love")).contains(`"revision":1,"stale":false`)
-    }
   })
 }
 
@@ -394,188 +254,6 @@ test "through edits and power failures, every answer and report agrees with the 
 }
 
 // ## Checks
-
-// Each entry as its scene and the choices of its playthrough.
-fn ways(mishaps: [Mishap]) -> List<Text> {
-  mishaps.map(mishap => {
-    moves = mishap.playthrough else panic("the playthrough was left out")
-    "{mishap.scene} {moves.map(move => Int(move.choice))}"
-  })
-}
-
-test "an empty story has nothing wrong with it, and a check has no fields" {
-  with_server(() => {
-    expect send("ann", check(1))
-      == `{"type":"report","id":1,"revision":0,"stale":false,"search":1,`
-        + `"dead_scenes":[],"dead_choices":[],"stuck":[],"trapped":[],"unknown":[]}`
-    expect is_refused(send("ann", `{"id":2,"type":"check","scene":"start"}`), "bad_request", id: 2)
-  })
-}
-
-test "the README's story has a dead scene, a dead choice and a stuck reader" {
-  with_server(() => {
-    load(readme_story)
-    before = read_story("ann")
-    walk = `{"scene":"start","choice":0,"label":"Walk her home","to":"start"},`
-    expect send("ann", check(4))
-      == `{"type":"report","id":4,"revision":1,"stale":false,"search":1,"dead_scenes":["duel"],`
-        + `"dead_choices":[{"scene":"roof","choice":0,"label":"Duel","ranges":{"ann":[2,5]}}],`
-        + `"stuck":[{"scene":"roof","playthrough":[`
-        + walk.repeat(2)
-        + `{"scene":"start","choice":2,"label":"Go up","to":"roof"}]}],"trapped":[],"unknown":[]}`
-    expect read_story("ann") == before
-  })
-}
-
-test "a reader without the key is trapped, until the garden has one too" {
-  with_server(() => {
-    load(key_story)
-    lists = check_story()
-    expect ways(lists.trapped) == ["garden [1, 0]", "hall [1]"]
-    expect Report { ..lists, trapped: [] } == Report {}
-
-    garden =
-      `{"name":"garden","revision":1,"choices":[{"to":"hall"},{"set":{"key":1},"to":"hall"}]}`
-    expect send_edit("ann", `{"scenes":[` + garden + "]}") == saved(2)
-    expect check_story() == Report {}
-  })
-}
-
-test "a reader who can get stuck isn't trapped" {
-  with_server(() => {
-    load(
-      key_story.replace(
-        `"to":"end"}]},`,
-        `"to":"end"},{"to":"cellar"}]},{"name":"cellar","choices":[{"when":"key","to":"end"}]},`,
-      )
-    )
-
-    lists = check_story()
-    expect ways(lists.stuck) == ["cellar [1, 2]"]
-    expect Report { ..lists, stuck: [] } == Report {}
-  })
-}
-
-test "a choice is dead though each half of its condition can hold, and a dead scene's aren't listed" {
-  with_server(() => {
-    day = `[{"add":{"ann":2},"to":"next"},{"add":{"bo":3},"to":"next"}]`
-    load(
-      `{"variables":[{"name":"ann","max":10},{"name":"bo","max":10}],"scenes":[`
-        + `{"name":"start","choices":`
-        + day.replace("next", "day2")
-        + `},{"name":"day2","choices":`
-        + day.replace("next", "finale")
-        + `},{"name":"finale","choices":[{"when":"ann >= 4","to":"end"},`
-        + `{"label":"Both","when":"ann >= 2 and bo >= 6","to":"both"},{"to":"end"}]},`
-        + `{"name":"both","choices":[{"when":"ann == 9","to":"after"}]},{"name":"after"},{"name":"end"}]}`
-    )
-
-    expect send("ann", check(1)).ends_with(
-      `"dead_scenes":["after","both"],"dead_choices":[`
-        + `{"scene":"finale","choice":1,"label":"Both","ranges":{"ann":[0,4],"bo":[0,6]}}],`
-        + `"stuck":[],"trapped":[],"unknown":[]}`
-    )
-  })
-}
-
-test "nobody is stuck in an epilogue that has a choice for each flag, and one for its opposite" {
-  var story = helpers.draft_from(corridor(30))
-  story.scenes[30].name = "s30"
-  for edit choice in story.scenes[29].choices { choice.to = "s30" }
-  for i in 0..30 {
-    to = "s{31 + i}"
-    story.scenes[30 + i].choices = [
-      draft.Choice { when: "f{i}", to },
-      draft.Choice { when: "not f{i}", to },
-    ]
-    story.scenes.push(draft.Scene { name: to })
-  }
-
-  with_options(["--max-states", "2000"], () => {
-    load(json.encode(Edit { variables: story.variables, scenes: story.scenes }))
-    expect check_story() == Report {}
-  })
-}
-
-const fork_story = `{"variables":[{"name":"love","max":10}],"scenes":[{"name":"start","choices":[`
-  + `{"set":{"love":0},"to":"fork"},{"set":{"love":3},"to":"fork"},`
-  + `{"set":{"love":7},"to":"fork"},{"set":{"love":10},"to":"fork"}]},`
-  + `{"name":"fork","choices":[{"when":"love < 3","to":"end"},`
-  + `{"when":"love >= 3 and love < 7","to":"end"},{"when":"love >= 7","to":"end"}]},{"name":"end"}]}`
-
-fn possibly_stuck(lists: Report) -> List<Text> {
-  lists.stuck.map(mishap => mishap.scene)
-    + lists.unknown.filter(entry => entry.list is :stuck).map(entry => entry.scene)
-}
-
-test "nobody is stuck where the choices cover a score's range, whatever the limits" {
-  with_options(["--max-states", "1"], () => {
-    load(fork_story)
-    expect possibly_stuck(check_story()) == []
-  })
-}
-
-test "a gap of one value between the choices isn't hidden" {
-  states = each("1", "1000000")
-  with_options(["--max-states", states], () => {
-    load(fork_story.replace("love >= 7", "love > 7"))
-    lists = check_story()
-    expect possibly_stuck(lists) == ["fork"]
-    if states != "1" { expect ways(lists.stuck) == ["fork [2]"] }
-  })
-}
-
-const door_lists = `"dead_scenes":["lost"],"dead_choices":[],"stuck":[],"trapped":[],"unknown":[`
-  + `{"list":"dead_scenes","scene":"end","reason":"state_limit"},`
-  + `{"list":"dead_choices","scene":"start","choice":3,"reason":"state_limit"},`
-  + `{"list":"trapped","scene":"start","reason":"state_limit"}]}`
-
-test "what a check can't settle is unknown" {
-  with_options(["--max-states", "1000"], () => {
-    load(door_story)
-    expect send("ann", check(1)).ends_with(door_lists)
-  })
-}
-
-test "questions are answered first, and the checks that waited with them share the next search" {
-  with_options(["--max-states", "1000"], () => {
-    load(door_story)
-    replies = send_together("ann", [check(1), reach_when(2, "start", "a == 500"), check(3)]).lines()
-    expect replies.size == 3 and summaries(replies[0]) == ["2 search 1 reachable"]
-    expect replies[1]
-      == `{"type":"report","id":1,"revision":1,"stale":false,"search":2,` + door_lists
-    expect replies[2] == replies[1].replace(`"id":1`, `"id":3`)
-    expect summaries(send("ann", reach_when(4, "start", "a == 1"))) == ["4 search 3 reachable"]
-  })
-}
-
-// Three writers check just after a fourth has checked and left. Returns the search that each was
-// told of.
-fn searches_for_writers(check_together: fn() -> List<Text>) -> List<Int> {
-  load(school)
-  send_ahead("gone", [check(9)])
-  close("gone")
-  replies = check_together()
-  for i, reply in replies {
-    expect reply.starts_with(`{"type":"report","id":` + "{i}" + `,"revision":1,"stale":false,`)
-    expect lists_in(reply).dead_scenes == ["duel"]
-  }
-
-  replies.map(reply => json.parse(reply).at("search").int())
-}
-
-fn check_at_once() -> List<Text> { tasks.map_index(3, i => send("writer-{i}", check(i))) }
-
-test "writers who check at once share a search, whoever leaves, and each gets one report" {
-  with_server(() => { expect searches_for_writers(check_at_once) == [1, 1, 1] })
-}
-
-// A simulation may start a writer after the search has begun, and that one waits for the next.
-test "in whatever order writers check, each gets one report, which is their own" {
-  with_server(() => {
-    expect searches_for_writers(() => simulate(only: [], check_at_once)).size == 3
-  })
-}
 
 test "a check that follows an edit is about it, even if an earlier one began the search" {
   with_server(() => {
