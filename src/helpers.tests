@@ -61,6 +61,8 @@ pub fn search_once(
   findings
 }
 
+pub const short_story = `{"scenes":[{"name":"start","choices":[{"to":"end"}]},{"name":"end"}]}`
+
 // The story in README.md's example.
 pub const readme_story =
   `{"variables":[{"name":"ann","min":0,"max":5}],"scenes":[{"name":"start","choices":[`

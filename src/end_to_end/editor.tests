@@ -78,6 +78,10 @@ pub fn summaries(replies: Str) -> List<Text> {
   })
 }
 
+pub fn position_of(id: Int, replies: [Str]) -> Size {
+  replies.find_where(line => line.contains(`"id":` + "{id},")) else panic("there's no reply")
+}
+
 pub fn lists_in(line: Str) -> Report { json.decode<Report>(line) }
 
 // ## Whole exchanges
