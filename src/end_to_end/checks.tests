@@ -6,8 +6,8 @@ import ../draft { Edit }
 import ../helpers { corridor, door_story, key_story, readme_story, school }
 import ../report { Mishap, Report }
 import ./editor {
-  check, check_story, is_refused, lists_in, load, reach_when, read_story, saved, send, send_ahead,
-  send_edit, send_together, summaries, with_options, with_server,
+  check, check_story, is_refused, lists_in, load, reach, reach_when, read_story, request, saved,
+  send, send_ahead, send_edit, send_together, summaries, with_options, with_server,
 }
 
 with scenarios
@@ -186,6 +186,19 @@ test "questions are answered first, and the checks that waited with them share t
       == `{"type":"report","id":1,"revision":1,"stale":false,"search":2,` + door_lists
     expect replies[2] == replies[1].replace(`"id":1`, `"id":3`)
     expect summaries(send("ann", reach_when(4, "start", "a == 1"))) == ["4 search 3 reachable"]
+  })
+}
+
+test "questions and a check that have the same id each get their own reply" {
+  with_server(() => {
+    load(`{"scenes":[{"name":"start"},{"name":"attic"}]}`)
+    attic = request(7, "ask", `{"reach":{"scene":"attic"},"before":null}`)
+    replies = send_together("ann", [reach(7, "start"), attic, check(7)]).lines()
+    expect replies.size == 3
+    expect summaries(replies[..2].join("\n")) == ["7 search 1 reachable", "7 search 1 unreachable"]
+    expect replies[0].contains(`"playthrough":[]`)
+    expect replies[2].starts_with(`{"type":"report","id":7,`)
+    expect lists_in(replies[2]) == Report { dead_scenes: ["attic"] }
   })
 }
 

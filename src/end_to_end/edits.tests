@@ -10,6 +10,14 @@ import ./editor {
 
 with scenarios
 
+// Sends a new scene whose choices have these labels, and all lead to the start.
+fn send_scene(name: Str, labels: [Text]) -> Text {
+  choices = labels.map(label => `{"label":"` + label + `","to":"start"}`).join(",")
+  send_edit("ann", `{"scenes":[{"name":"` + name + `","choices":[` + choices + "]}]}")
+}
+
+// ## One writer
+
 test "one writer reads what another saved" {
   with_server(() => {
     edits = `{"scenes":[{"name":"start","choices":[{"label":"Wait","to":"start"}]}]}`
@@ -28,6 +36,24 @@ test "a refused edit changes nothing" {
     expect is_refused(send_edit("ann", edits), "conflict")
     expect scene_names("ann") == ["start"]
     expect send("ann", add_scene("roof")) == saved(2)
+  })
+}
+
+test "a name may have 200 bytes, a label 1,000 and a scene 256 choices, and no more" {
+  with_server(() => {
+    expect send("ann", add_scene("start")) == saved(1)
+
+    longest_name = "é".repeat(100)
+    expect send_scene(longest_name, [""]) == saved(2)
+    expect is_refused(send_scene(longest_name + "x", [""]), "bad_request")
+    expect is_refused(send_scene("", [""]), "bad_request")
+
+    expect send_scene("long", ["x".repeat(1_000)]) == saved(3)
+    expect is_refused(send_scene("longer", ["x".repeat(1_001)]), "bad_request")
+
+    expect send_scene("wide", List.filled(256, "")) == saved(4)
+    expect is_refused(send_scene("wider", List.filled(257, "")), "bad_request")
+    expect scene_names("ann") == ["long", "start", "wide", longest_name]
   })
 }
 

@@ -4,9 +4,10 @@ import tasks
 import server/scenarios { close, kill, power_loss, set_disk_fault, start }
 import ../draft { Draft, Edit }
 import ../helpers { readme_story }
+import ../report { Report }
 import ./editor {
-  add_scene, changed, check, is_refused, reach, read_story, receive, saved, scene_names, send,
-  send_edit, send_together, story_now, summaries, undo, undone, with_server,
+  add_scene, changed, check, check_story, is_refused, reach, read_story, receive, saved,
+  scene_names, send, send_edit, send_together, story_now, summaries, undo, undone, with_server,
 }
 
 with scenarios
@@ -141,6 +142,42 @@ test "an undo takes back only its own connection's edit, and outlasts the server
     close("ann")
     expect story_now() == expected
     expect is_refused(send("ann", undo), "nothing_to_undo")
+  })
+}
+
+test "undos that are sent together go back past another writer's scene, and leave it alone" {
+  with_server(() => {
+    expect send("ann", add_scene("start")) == saved(1)
+    for at, tag in ["a", "b"] {
+      tagged = draft.Scene { name: "start", revision: at + 1, tags: [tag] }
+      expect send_edit("ann", json.encode(Edit { scenes: [tagged] })) == saved(at + 2)
+    }
+
+    expect send("bo", add_scene("attic")) == saved(4)
+    expect receive("ann") == changed(4)
+    expect send_together("ann", [undo, undo]).lines() == [undone(5, 3), undone(6, 2)]
+    expect story_now().scenes
+      == [draft.Scene { name: "attic", revision: 4 }, draft.Scene { name: "start", revision: 6 }]
+  })
+}
+
+test "an undo may cut off another writer's scene, and a check then says so" {
+  with_server(() => {
+    first = `{"scenes":[{"name":"start"}],"variables":[{"name":"x","max":5}]}`
+    expect send_edit("ann", first) == saved(1)
+    expect send_edit("ann", `{"variables":[{"name":"x","revision":1,"max":9}]}`) == saved(2)
+    climb = `{"scenes":[{"name":"top"},{"name":"start","revision":1,"choices":[`
+      + `{"add":{"x":1},"to":"start"},{"when":"x >= 8","to":"top"}]}]}`
+    expect send_edit("bo", climb) == saved(3)
+    expect receive("ann") == changed(3)
+    expect check_story() == Report {}
+
+    expect send("ann", undo) == undone(4, 2)
+    expect send("ann", check(1)).ends_with(
+      `"dead_scenes":["top"],`
+        + `"dead_choices":[{"scene":"start","choice":1,"label":"","ranges":{"x":[0,5]}}],`
+        + `"stuck":[],"trapped":[{"scene":"start","playthrough":[]}],"unknown":[]}`
+    )
   })
 }
 
