@@ -1,7 +1,6 @@
 // Tries checks on the built server: the largest stories and reports, and those that take real time.
 import json
 import net
-import settings
 import ./harness {
   Editor, ask, check, check_request, choice, load, scene, scene_name, sizes, with_server,
 }
@@ -145,10 +144,9 @@ fn epilogue(port: net.Port) {
 }
 
 fn main() {
-  port = settings.port("PORT") else panic("PORT isn't set")
-  with_server(port, [], "2G", () => edit_during_check(port))
-  with_server(port + 1, [], "2G", () => stuck_everywhere(port + 1))
-  with_server(port + 2, [], "2G", () => easy_beside_hard(port + 2))
-  with_server(port + 3, ["--max-time", "1s"], "2G", () => largest_report(port + 3))
-  with_server(port + 4, [], "2G", () => epilogue(port + 4))
+  with_server(edit_during_check)
+  with_server(stuck_everywhere)
+  with_server(easy_beside_hard)
+  with_server(largest_report, ["--max-time", "1s"])
+  with_server(epilogue)
 }

@@ -1,6 +1,7 @@
 // Runs the built server for the scripts, and talks to it. They're run with the program's path in
-// PROGRAM and a free port in PORT.
+// PROGRAM, each in an empty folder.
 import exec
+import io
 import json
 import net
 import server/listener
@@ -56,10 +57,14 @@ pub fn load(edit editor: Editor, variables: [Text], scenes: [Text]) {
 
 // ## Running the server
 
-pub fn with_server<E>(port: net.Port, flags: [Str], memory: Literal, scenario: fn() fails E) {
+const data_folder = "story"
+
+// Starts a server with an empty story, and gives the scenario its port. Then it sends SIGTERM.
+pub fn with_server<E>(scenario: fn(net.Port) fails E, options: [Str] = [], memory: Literal = "2G") {
+  io.remove_tree(data_folder)
   program = Env.get("PROGRAM") else panic("PROGRAM isn't set")
-  var arguments: List<Text> = ["--listen", "127.0.0.1:{port}", "--data", "story-{port}"]
-  for flag in flags { arguments.push(flag) }
+  var arguments: List<Text> = ["--listen", "127.0.0.1:0", "--data", data_folder]
+  for option in options { arguments.push(option) }
   start = exec.Start {
     output: :pipe,
     error: :inherit,
@@ -68,10 +73,14 @@ pub fn with_server<E>(port: net.Port, flags: [Str], memory: Literal, scenario: f
 
   :started(server) =
     exec.start(exec.any_program(program, arguments), start) else panic("the server didn't start")
-  if Exec.stream(server, :output)?.next() is none { panic("the server didn't start") }
-
-  scenario()
+  greeting = Exec.stream(server, :output)?.next() else panic("the server didn't start")
+  scenario(port_in(greeting) else panic("the server didn't say where it listens"))
   check(exec.stop(server, :term, 3s) is :exited(0), "the server stops cleanly")
+}
+
+fn port_in(greeting: [u8]) -> net.Port? {
+  number = try greeting.trim().strip_prefix("listening on 127.0.0.1:")
+  net.Port.of(try number.to_int())
 }
 
 pub data Editor { socket: net.Conn, lines: listener.Connection }

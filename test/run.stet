@@ -2,7 +2,6 @@
 // real time, and memory.
 import json
 import net
-import settings
 import tasks
 import ./harness { Editor, ask, check, check_request, scene_name, sizes, with_server }
 
@@ -320,17 +319,16 @@ fn slow_to_set_up(port: net.Port) {
 }
 
 fn main() {
-  port = settings.port("PORT") else panic("PORT isn't set")
-  with_server(port, ["--max-time", "1m"], "2G", () => largest_story(port))
-  with_server(port + 1, ["--max-time", "3s"], "2G", () => edit_during_search(port + 1))
-  with_server(port + 2, [], "2G", () => too_many_questions(port + 2))
-  with_server(port + 3, [], "100M", () => out_of_memory(port + 3))
-  with_server(port + 4, [], "2G", () => longest_playthrough(port + 4))
-  with_server(port + 5, [], "2G", () => ways_back(port + 5))
-  with_server(port + 6, [], "2G", () => long_pipeline(port + 6))
-  with_server(port + 7, [], "2G", () => ends_of_input(port + 7))
-  with_server(port + 8, [], "2G", () => hard_company(port + 8))
-  with_server(port + 9, [], "2G", () => many_endings(port + 9))
-  with_server(port + 10, ["--max-time", "3s"], "2G", () => slow_to_set_up(port + 10))
-  with_server(port + 11, ["--max-time", "3s"], "2G", () => edit_behind_question(port + 11))
+  with_server(largest_story, ["--max-time", "1m"])
+  with_server(edit_during_search, ["--max-time", "3s"])
+  with_server(too_many_questions)
+  with_server(out_of_memory, memory: "100M")
+  with_server(longest_playthrough)
+  with_server(ways_back)
+  with_server(long_pipeline)
+  with_server(ends_of_input)
+  with_server(hard_company)
+  with_server(many_endings)
+  with_server(slow_to_set_up, ["--max-time", "3s"])
+  with_server(edit_behind_question, ["--max-time", "3s"])
 }

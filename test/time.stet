@@ -1,7 +1,6 @@
 // Tries --max-time on the built server, with stories that are slow in other ways than by having
 // many states.
 import net
-import settings
 import ./harness { Editor, ask, check, check_request, choice, load, scene, scene_name, with_server }
 
 // ## Stories
@@ -133,13 +132,11 @@ fn any_requests(port: net.Port, shape: Shape) {
 }
 
 fn main() {
-  port = settings.port("PORT") else panic("PORT isn't set")
-  with_server(port, [], "2G", () => fast_travel(port))
-  with_server(port + 1, ["--max-time", "1s"], "2G", () => fast_travel_in_a_second(port + 1))
-  with_server(port + 2, ["--max-time", "1s"], "2G", () => one_question_in_a_second(port + 2))
-  with_server(port + 3, ["--max-time", "1us"], "2G", () => next_to_no_time(port + 3))
-  for at, shape in Shape.all {
-    own = port + net.Port(4 + at)
-    with_server(own, ["--max-time", "300ms"], "2G", () => any_requests(own, shape))
+  with_server(fast_travel)
+  with_server(fast_travel_in_a_second, ["--max-time", "1s"])
+  with_server(one_question_in_a_second, ["--max-time", "1s"])
+  with_server(next_to_no_time, ["--max-time", "1us"])
+  for shape in Shape.all {
+    with_server(port => any_requests(port, shape), ["--max-time", "300ms"])
   }
 }

@@ -1,6 +1,5 @@
 // Tries undos on the built server, at the largest sizes.
 import net
-import settings
 import ./harness { Editor, check, scene_name, with_server }
 
 const undo = `{"id":0,"type":"undo"}` + "\n"
@@ -56,7 +55,6 @@ fn full_history(port: net.Port) {
 }
 
 fn main() {
-  port = settings.port("PORT") else panic("PORT isn't set")
-  with_server(port, [], "2G", () => whole_story(port))
-  with_server(port + 1, [], "2G", () => full_history(port + 1))
+  with_server(whole_story)
+  with_server(full_history)
 }
