@@ -1,27 +1,17 @@
 // Tries checks on the built server: the largest stories and reports, and those that take real time.
 import json
 import net
-import ./harness {
-  Editor, ask, check, check_request, choice, load, scene, scene_name, sizes, with_server,
-}
-
-// ## Stories
-
-// The start raises three scores, and has a door to `end` that opens when they're full.
-fn load_door_story(edit editor: Editor, more_choices: [Text], flags: [Text], more_scenes: [Text]) {
-  names = ["a", "b", "c"]
-  var choices = names.map(name => choice("start", "", `"add":{"` + name + `":1},`))
-  choices.push(choice("end", "a == 3000 and b == 3000 and c == 3000"))
-  variables = names.map(name => `{"name":"` + name + `","max":3000}`)
-    + flags.map(name => `{"name":"` + name + `"}`)
-  load(edit editor, variables, [scene("start", choices + more_choices)] + more_scenes)
+import ./harness { Editor, check, sizes, with_server }
+import ./stories {
+  ask, check_request, choice, door_to_end, edit_request, flag, flags, load, load_scores, removal,
+  scene, scene_name, set,
 }
 
 // ## Scenarios
 
 fn edit_during_check(port: net.Port) {
   var ann = Editor(port)
-  load_door_story(edit ann, [], [], [scene("end", []), scene("lost", [])])
+  load_scores(edit ann, [door_to_end()], more_scenes: [scene("end"), scene("lost")])
   var bo = Editor(port)
   answer = ann.call(check_request(1) + ask(2, 0, "a == 500") + check_request(3))
   check(
@@ -30,7 +20,7 @@ fn edit_during_check(port: net.Port) {
   )
   check(answer.contains(`"search":1,`), "it has the first search")
 
-  bo.send(`{"id":0,"type":"edit","remove_scenes":[{"name":"lost","revision":1}]}` + "\n")
+  bo.send(edit_request(0, remove_scenes: [removal("lost", 1)]))
   check(ann.receive().contains(`"changed","revision":2`), "the edit doesn't wait for the check")
   ann.send(ask(4, 0))
   for id in [1, 3] {
@@ -56,9 +46,9 @@ fn edit_during_check(port: net.Port) {
 fn stuck_everywhere(port: net.Port) {
   var ann = Editor(port)
   names = List.filled_by(10_000, i => if i == 0 { "start" } else { "s{i.zero_pad(4)}" })
-  load(edit ann, [`{"name":"hurt"}`], List.filled_by(10_000, i => {
-    next = names.get(i + 1) else return scene(names[i], [])
-    scene(names[i], [choice(next, "not hurt"), choice(next, "not hurt", `"set":{"hurt":1},`)])
+  load(edit ann, [flag("hurt")], List.filled_by(10_000, i => {
+    next = names.get(i + 1) else return scene(names[i])
+    scene(names[i], [choice(next, "not hurt"), choice(next, "not hurt", set(["hurt"]))])
   }))
 
   report = ann.call(check_request(1))
@@ -77,10 +67,10 @@ fn stuck_everywhere(port: net.Port) {
 // A line of scenes, in which every tenth reads another flag. Each has one dead choice.
 fn wing(name: Str, length: Size) -> List<Text> {
   List.filled_by(length + 1, i => {
-    (flag, to) = ("{name}{i / 10}", "{name} {i + 1}")
+    (tested, to) = ("{name}{i / 10}", "{name} {i + 1}")
     scene(
       "{name} {i}",
-      if i == length { [] } else { [choice(to, "{flag} > 1"), choice(to, "not {flag}")] },
+      if i == length { [] } else { [choice(to, "{tested} > 1"), choice(to, "not {tested}")] },
     )
   })
 }
@@ -88,11 +78,11 @@ fn wing(name: Str, length: Size) -> List<Text> {
 // There's no time for a try each, so the easy wing has to be told from the hard one.
 fn easy_beside_hard(port: net.Port) {
   var ann = Editor(port)
-  load_door_story(
+  load_scores(
     edit ann,
-    [choice("easy 0", ""), choice("door 0", "a < 0 or b < 0 or c < 0")],
-    List.filled_by(300, i => "easy{i}") + List.filled_by(600, i => "door{i}"),
-    wing("easy", 3_000) + wing("door", 6_000) + [scene("end", [])],
+    [door_to_end(), choice("easy 0"), choice("door 0", "a < 0 or b < 0 or c < 0")],
+    flags(300, "easy") + flags(600, "door"),
+    wing("easy", 3_000) + wing("door", 6_000) + [scene("end")],
   )
 
   began = Clock.monotonic()
@@ -106,13 +96,12 @@ fn easy_beside_hard(port: net.Port) {
 fn largest_report(port: net.Port) {
   var ann = Editor(port)
   names = List.filled_by(490, i => `\u0001`.repeat(196) + i.zero_pad(4))
-  load_door_story(
+  load_scores(
     edit ann,
-    [],
-    [],
-    names.map(name => scene(name, List.filled(256, choice("end", "a")))) + [
-      scene("end", names[..250].map(name => choice(name, "")) + [choice("more", "")]),
-      scene("more", names[250..].map(name => choice(name, ""))),
+    [door_to_end()],
+    more_scenes: names.map(name => scene(name, List.filled(256, choice("end", "a")))) + [
+      scene("end", names[..250].map(name => choice(name)) + [choice("more")]),
+      scene("more", names[250..].map(name => choice(name))),
     ],
   )
 
@@ -122,25 +111,43 @@ fn largest_report(port: net.Port) {
   check(ann.call(ask(2, 0)).contains(`"reachable"`), "the connection still works")
 }
 
+// A row of scenes, in each of which a reader chooses whether to set another flag.
+fn chapters(count: Size) -> List<Text> {
+  List.filled_by(count, i => {
+    to = scene_name(i + 1)
+    scene(scene_name(i), [choice(to), choice(to, effect: set(["f{i}"]))])
+  })
+}
+
 // Thirty scenes may each set a flag, and thirty more each have a choice for either value of one.
 fn epilogue(port: net.Port) {
   var ann = Editor(port)
-  load(
-    edit ann,
-    List.filled_by(30, i => `{"name":"f` + "{i}" + `"}`),
-    List.filled_by(61, i => {
-      to = scene_name(i + 1)
-      scene(scene_name(i), match i {
-        0..=29 => [choice(to, ""), choice(to, "", `"set":{"f` + "{i}" + `":1},`)]
-        30..=59 => [choice(to, "f{i - 30}"), choice(to, "not f{i - 30}")]
-        else => []
-      })
-    }),
-  )
+  readings = List.filled_by(30, i => {
+    to = scene_name(31 + i)
+    scene(scene_name(30 + i), [choice(to, "f{i}"), choice(to, "not f{i}")])
+  })
+
+  load(edit ann, flags(30), chapters(30) + readings + [scene("s60")])
 
   began = Clock.monotonic()
   check(sizes(ann.call(check_request(1))) == [0, 0, 0, 0, 0], "an ordinary epilogue is cleared")
   check(Clock.monotonic() - began < 2s, "that takes little time")
+}
+
+// Each of 250 flags opens an ending, and sharing a search for those would take all the time.
+fn many_endings(port: net.Port) {
+  var ann = Editor(port)
+  finale = scene("s250", List.filled_by(250, i => choice(scene_name(251 + i), "f{i}")))
+  endings = List.filled_by(250, i => scene(scene_name(251 + i)))
+  load(edit ann, flags(250), chapters(250) + [finale] + endings)
+
+  ann.send(List.filled_by(250, i => ask(i, 251 + i)).join(""))
+  for _, answer in ann.answers(250) { check(answer.contains(`"reachable"`), "each is reached") }
+
+  report = ann.call(check_request(1))
+  check(sizes(report) == [0, 0, 1, 0, 0], "a check settles all the endings and their choices")
+  check(report.contains(`"stuck":[{"scene":"s250",`), "a reader with no flag is stuck")
+  check(report.count(`"choice":0`) == 250 and report.count(`"choice":`) == 250, "by setting none")
 }
 
 fn main() {
@@ -149,4 +156,5 @@ fn main() {
   with_server(easy_beside_hard)
   with_server(largest_report, ["--max-time", "1s"])
   with_server(epilogue)
+  with_server(many_endings)
 }

@@ -10,23 +10,7 @@ pub fn check(is_true: Bool, what: Literal) {
   if not is_true { panic("wrong: {what}") }
 }
 
-// ## Requests and replies
-
-pub fn scene_name(number: Int) -> Text {
-  if number == 0 { "start" } else { "s{number}" }
-}
-
-pub fn ask(id: Int, scene: Int, when: Str = "") -> Text {
-  `{"id":`
-    + "{id}"
-    + `,"type":"ask","reach":{"scene":"`
-    + scene_name(scene)
-    + `"},"when":"`
-    + when
-    + "\"}\n"
-}
-
-pub fn check_request(id: Int) -> Text { `{"id":` + "{id}" + `,"type":"check"}` + "\n" }
+// ## Replies
 
 // How many entries each of a report's lists has.
 pub fn sizes(report: Str) -> List<Int> {
@@ -34,25 +18,6 @@ pub fn sizes(report: Str) -> List<Int> {
   ["dead_scenes", "dead_choices", "stuck", "trapped", "unknown"].map(
     name => lists.at(name).items().count()
   )
-}
-
-// ## Stories
-
-pub fn scene(name: Str, choices: [Text]) -> Text {
-  `{"name":"` + name + `","choices":[` + choices.join(",") + "]}"
-}
-
-pub fn choice(to: Str, when: Str, effects: Str = "") -> Text {
-  "\{" + effects + `"when":"` + when + `","to":"` + to + `"}`
-}
-
-pub fn load(edit editor: Editor, variables: [Text], scenes: [Text]) {
-  story = `{"id":0,"type":"edit","variables":[`
-    + variables.join(",")
-    + `],"scenes":[`
-    + scenes.join(",")
-    + "]}\n"
-  check(editor.call(story).contains(`"saved"`), "the story is saved")
 }
 
 // ## Running the server

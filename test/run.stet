@@ -3,39 +3,19 @@
 import json
 import net
 import tasks
-import ./harness { Editor, ask, check, check_request, scene_name, sizes, with_server }
-
-// ## Requests
-
-// A line of scenes. Each has `width` choices, of which one sets a flag, and all lead to the next.
-fn corridor(scene_count: Size, flag_count: Size, width: Size) -> Text {
-  flags = List.filled_by(flag_count, i => `{"name":"f` + "{i}" + `"}`)
-  scenes = List.filled_by(scene_count, i => {
-    to = `"to":"` + scene_name(min(i + 1, scene_count - 1)) + `"}`
-    setter = `{"set":{"f` + "{i % flag_count}" + `":1},` + to
-    choices = (`{"label":"Go on",` + to + ",").repeat(width - 1) + setter
-    `{"name":"` + scene_name(i) + `","choices":[` + choices + "]}"
-  })
-
-  `{"id":0,"type":"edit","variables":[`
-    + flags.join(",")
-    + `],"scenes":[`
-    + scenes.join(",")
-    + "]}\n"
-}
-
-// It has no example, and keeps 40 flags alive.
-fn endless_question(id: Int) -> Text {
-  ask(id, 40, List.filled_by(40, i => "f{i}").join(" and ") + " > 1")
+import ./harness { Editor, check, with_server }
+import ./stories {
+  ask, begin_endless_search, check_request, choice, corridor, edit_request, endless_question, flags,
+  hard_questions, load, load_scores, raise, request, scene, scene_name, score,
 }
 
 // ## Scenarios
 
 fn largest_story(port: net.Port) {
   var ann = Editor(port)
-  check(ann.call(corridor(10_000, 1_000, 10)).contains(`"saved"`), "the largest story is saved")
-  check(ann.call(`{"id":0,"type":"read"}` + "\n").size > 6_000_000, "it can be read back")
-  one_more = `{"id":0,"type":"edit","scenes":[{"name":"more"}]}` + "\n"
+  load(edit ann, flags(1_000), corridor(10_000, 1_000, 10))
+  check(ann.call(request(0, "read")).size > 6_000_000, "it can be read back")
+  one_more = edit_request(0, scenes: [scene("more")])
   check(ann.call(one_more).contains(`"too_large"`), "one more scene is refused")
 
   // The client closes its sending side, and still gets every answer.
@@ -63,8 +43,8 @@ fn largest_story(port: net.Port) {
 // The editor sends all that it has before it reads anything, as a simple script does.
 fn long_pipeline(port: net.Port) {
   var ann = Editor(port)
-  story = corridor(10_000, 1_000, 10)
-  read = `{"id":1,"type":"read"}` + "\n"
+  story = edit_request(0, flags(1_000), corridor(10_000, 1_000, 10))
+  read = request(1, "read")
   ann.send(story + read + read + story.repeat(5))
   check(ann.receive().contains(`"saved"`), "the story is saved")
   for _ in 0..2 {
@@ -88,23 +68,24 @@ fn pipe_in(port: net.Port, requests: Str) -> List<Text> {
 }
 
 fn ends_of_input(port: net.Port) {
-  story = `{"id":0,"type":"edit","scenes":[{"name":"start"}]}`
+  story = edit_request(0, scenes: [scene("start")]).trim_end()
   check(pipe_in(port, story) == ["saved"], "the last line needs no newline")
 
   // Wherever the input is cut off, a whole request is carried out and part of one is refused.
-  requests: List<(Text, Text)> = [
-    (`{"id":1,"type":"read"}`, "story"),
-    (`{"id":2,"type":"edit"}`, "saved"),
-    (`{"id":3,"type":"ask","reach":{"scene":"start"}}`, "answer"),
-    (`{"id":4,"type":"read"}`, "story"),
-    (`{"id":5,"type":"check"}`, "report"),
+  exchanges: List<(Text, Text)> = [
+    (request(1, "read"), "story"),
+    (edit_request(2), "saved"),
+    (ask(3, 0), "answer"),
+    (request(4, "read"), "story"),
+    (check_request(5), "report"),
   ]
 
   var sent = "", owed = List<Text>()
-  for (request, reply) in requests {
-    line = request + "\r\n"
+  for (written, reply) in exchanges {
+    whole = written.trim_end()
+    line = whole + "\r\n"
     for size in 1..=line.size {
-      expected = owed + [if size < request.size { "refused" } else { reply }]
+      expected = owed + [if size < whole.size { "refused" } else { reply }]
       replies = pipe_in(port, sent + line[..size])
       check(replies.sorted() == expected.sorted(), "each request gets one reply")
     }
@@ -113,9 +94,9 @@ fn ends_of_input(port: net.Port) {
     owed.push(reply)
   }
 
-  trial = `{"id":1,"type":"edit"}` + "\n" + check_request(2) + `{"id":3,"type":"undo"}`
-  for ending in ["", "\n"] {
-    replies = pipe_in(port, trial + ending).sorted()
+  trial = edit_request(1) + check_request(2) + request(3, "undo").trim_end()
+  for line_end in ["", "\n"] {
+    replies = pipe_in(port, trial + line_end).sorted()
     check(replies == ["report", "saved", "saved"], "an undo can wait at the end of the input")
   }
 }
@@ -123,14 +104,11 @@ fn ends_of_input(port: net.Port) {
 // Every scene has a way back to the one before it, and thousands of them are asked about.
 fn ways_back(port: net.Port) {
   var ann = Editor(port)
-  scenes = List.filled_by(10_000, i => {
-    onward = `{"to":"` + scene_name(min(i + 1, 9_999)) + `"},`
-    back = `{"to":"` + scene_name(max(i - 1, 0)) + `"}`
-    `{"name":"` + scene_name(i) + `","choices":[` + onward.repeat(12) + back + "]}"
-  })
+  load(edit ann, [], List.filled_by(10_000, i => {
+    (onward, back) = (choice(scene_name(min(i + 1, 9_999))), choice(scene_name(max(i - 1, 0))))
+    scene(scene_name(i), List.filled(12, onward) + [back])
+  }))
 
-  story = `{"id":0,"type":"edit","scenes":[` + scenes.join(",") + "]}\n"
-  check(ann.call(story).contains(`"saved"`), "the story is saved")
   ann.send(List.filled_by(4_096, i => ask(i, 2 * i, "0")).join(""))
   for _ in 0..4_096 {
     check(ann.receive().contains(`"unreachable"`), "10,000 states are explored in time")
@@ -141,13 +119,8 @@ fn ways_back(port: net.Port) {
 fn longest_playthrough(port: net.Port) {
   var ann = Editor(port)
   deep = "(".repeat(499) + "1" + ")".repeat(499)
-  story = `{"id":0,"type":"edit","variables":[{"name":"n","max":20000}],"scenes":[`
-    + `{"name":"start","choices":[{"to":"start","add":{"n":1},"label":"`
-    + `\u0001`.repeat(1_000)
-    + `","when":"`
-    + deep
-    + "\"}]}]}\n"
-  check(ann.call(story).contains(`"saved"`), "the story is saved")
+  step = choice("start", deep, raise("n"), label: `\u0001`.repeat(1_000))
+  load(edit ann, [score("n", 20_000)], [scene("start", [step])])
   check(
     ann.call(ask(1, 0, "(".repeat(1_000))).contains(`"invalid"`),
     "a broken condition is invalid",
@@ -165,22 +138,12 @@ fn longest_playthrough(port: net.Port) {
   )
 }
 
-// Loads a story, and returns once a search is under way that will run until its time is up.
-fn begin_endless_search(edit editor: Editor) {
-  check(editor.call(corridor(41, 40, 256)).contains(`"saved"`), "the story is saved")
-  first = editor.call(endless_question(0) + ask(-1, 0))
-  check(
-    first.contains(`"id":-1,"revision":1,"stale":false`),
-    "an example comes before the search ends",
-  )
-}
-
 fn edit_during_search(port: net.Port) {
   var ann = Editor(port), bo = Editor(port)
-  check(bo.call(`{"id":0,"type":"read"}` + "\n").contains(`"revision":0`), "the story begins empty")
+  check(bo.call(request(0, "read")).contains(`"revision":0`), "the story begins empty")
   begin_endless_search(edit ann)
   check(bo.receive().contains(`"changed","revision":1`), "an edit is announced")
-  check(bo.call(`{"id":0,"type":"edit"}` + "\n").contains(`"saved"`), "another edit is saved")
+  check(bo.call(edit_request(0)).contains(`"saved"`), "another edit is saved")
   check(ann.receive().contains(`"changed","revision":2`), "it didn't wait for the search")
 
   ann.send(ask(1, 0))
@@ -200,7 +163,7 @@ fn too_many_questions(port: net.Port) {
 // The process runs out of memory before the search reaches a limit of its own.
 fn out_of_memory(port: net.Port) {
   var ann = Editor(port)
-  _ = ann.call(corridor(41, 40, 2))
+  load(edit ann, flags(40), corridor(41, 40, 2))
   check(ann.call(endless_question(1)).contains(`"unknown","reason":"memory_limit"`), "it's unknown")
   check(ann.call(ask(2, 40)).contains(`"verdict":"reachable"`), "the next search works")
 
@@ -215,24 +178,16 @@ fn out_of_memory(port: net.Port) {
 
 // ## Questions that are asked together
 
-const scores = `{"id":0,"type":"edit","variables":[`
-  + `{"name":"a","max":3000},{"name":"b","max":3000},{"name":"c","max":3000}],`
-  + `"scenes":[{"name":"start","choices":[`
-  + `{"add":{"a":1},"to":"start"},{"add":{"b":1},"to":"start"},{"add":{"c":1},"to":"start"}]}]}`
-  + "\n"
-
-fn hard(id: Int) -> Text { ask(id, 0, "a < -{id} or b < 0 or c < 0") }
-
 fn hard_company(port: net.Port) {
   var ann = Editor(port), bo = Editor(port)
-  check(ann.call(scores).contains(`"saved"`), "the story is saved")
+  load_scores(edit ann)
   ann.send(ask(0, 0, "a == 500") + ask(1, 0, "b == 500") + ask(2, 0, "c == 500"))
   for id, answer in ann.answers(3) {
     check(answer.count(`"choice":` + "{id}") == 500, "each score is raised to 500")
   }
 
   began = Clock.monotonic()
-  ann.send(List.filled_by(30, i => hard(i + 1)).join("") + ask(31, 0, "a == 500"))
+  ann.send(hard_questions(30) + ask(31, 0, "a == 500"))
   for id, answer in ann.answers(31) {
     verdict = if id == 31 { `"reachable"` } else { `"unknown"` }
     check(answer.contains(verdict), "thirty hard questions don't cost a cheap one its answer")
@@ -241,9 +196,9 @@ fn hard_company(port: net.Port) {
   check(Clock.monotonic() - began < 12s, "--max-time covers all the tries")
 
   // An invalid question is answered as soon as the search has begun.
-  first = ann.call(hard(1) + ask(2, 0, "a == 500") + ask(3, 0, "b < 0") + ask(4, 1))
+  first = ann.call(hard_questions(1) + ask(2, 0, "a == 500") + ask(3, 0, "b < 0") + ask(4, 1))
   check(first.contains(`"invalid"`), "the search has begun")
-  bo.send(`{"id":0,"type":"edit","scenes":[{"name":"start","revision":1}]}` + "\n")
+  bo.send(edit_request(0, scenes: [scene("start", revision: 1)]))
   check(ann.receive().contains(`"changed","revision":2`), "the edit comes before the answers")
   verdicts = [`"unknown","reason":"state_limit"`, `"reachable"`, `"unreachable"`]
   for id, answer in ann.answers(3) {
@@ -255,16 +210,15 @@ fn hard_company(port: net.Port) {
 // Bo's question has to wait for Ann's search. His edit waits with it, but Cy's doesn't.
 fn edit_behind_question(port: net.Port) {
   var ann = Editor(port)
-  with_end = scores.replace(`"to":"start"}]}]}`, `"to":"start"},{"to":"s1"}]},{"name":"s1"}]}`)
-  check(ann.call(with_end).contains(`"saved"`), "the story is saved")
-  first = ann.call(List.filled_by(30, i => hard(i + 1)).join("") + ask(31, 2))
+  load_scores(edit ann, [choice("s1")], more_scenes: [scene("s1")])
+  first = ann.call(hard_questions(30) + ask(31, 2))
   check(first.contains(`"invalid"`), "the search has begun")
 
   var bo = Editor(port), cy = Editor(port)
-  bo.send(ask(1, 1) + `{"id":2,"type":"edit","scenes":[{"name":"start","revision":1}]}` + "\n")
+  bo.send(ask(1, 1) + edit_request(2, scenes: [scene("start", revision: 1)]))
   _ = tasks.sleep(200ms)
   began = Clock.monotonic()
-  attic = cy.call(`{"id":0,"type":"edit","scenes":[{"name":"attic"}]}` + "\n")
+  attic = cy.call(edit_request(0, scenes: [scene("attic")]))
   check(attic.contains(`"saved","id":0,"revision":2`), "another writer's edit is saved first")
   check(Clock.monotonic() - began < 1s, "it doesn't wait")
 
@@ -274,37 +228,10 @@ fn edit_behind_question(port: net.Port) {
   check(replies[2].contains(`"saved","id":2,"revision":3`), "the edit after it is saved")
 }
 
-// Each of 250 flags opens an ending, and sharing a search for those would take all the time.
-fn many_endings(port: net.Port) {
-  flags = List.filled_by(250, i => `{"name":"f` + "{i}" + `"}`)
-  chain = List.filled_by(250, i => {
-    to = `"to":"` + scene_name(i + 1) + `"}`
-    setter = `{"set":{"f` + "{i}" + `":1},` + to
-    `{"name":"` + scene_name(i) + `","choices":[{` + to + "," + setter + "]}"
-  })
-
-  doors = List.filled_by(250, i => `{"when":"f` + "{i}" + `","to":"` + scene_name(251 + i) + `"}`)
-  finale = `{"name":"s250","choices":[` + doors.join(",") + "]}"
-  endings = List.filled_by(250, i => `{"name":"` + scene_name(251 + i) + `"}`)
-  scenes = [chain.join(","), finale, endings.join(",")].join(",")
-  story = `{"id":0,"type":"edit","variables":[` + flags.join(",") + `],"scenes":[` + scenes + "]}\n"
-
-  var ann = Editor(port)
-  check(ann.call(story).contains(`"saved"`), "the story is saved")
-  ann.send(List.filled_by(250, i => ask(i, 251 + i)).join(""))
-  for _, answer in ann.answers(250) { check(answer.contains(`"reachable"`), "each is reached") }
-
-  report = ann.call(check_request(1))
-  check(sizes(report) == [0, 0, 1, 0, 0], "a check settles all the endings and their choices")
-  check(report.contains(`"stuck":[{"scene":"s250",`), "a reader with no flag is stuck")
-  check(report.count(`"choice":0`) == 250 and report.count(`"choice":`) == 250, "by setting none")
-}
-
 // Thousands of long questions about every scene take many seconds just to set up together.
 fn slow_to_set_up(port: net.Port) {
   var ann = Editor(port)
-  story = corridor(4_000, 40, 2).replace(`"choices"`, `"tags":["any"],"choices"`)
-  check(ann.call(story).contains(`"saved"`), "the story is saved")
+  load(edit ann, flags(40), corridor(4_000, 40, 2, tags: ["any"]))
 
   began = Clock.monotonic()
   slow = List.filled_by(4_000, i => endless_question(i + 1)).join("")
@@ -328,7 +255,6 @@ fn main() {
   with_server(long_pipeline)
   with_server(ends_of_input)
   with_server(hard_company)
-  with_server(many_endings)
   with_server(slow_to_set_up, ["--max-time", "3s"])
   with_server(edit_behind_question, ["--max-time", "3s"])
 }

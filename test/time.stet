@@ -1,11 +1,12 @@
 // Tries --max-time on the built server, with stories that are slow in other ways than by having
 // many states.
 import net
-import ./harness { Editor, ask, check, check_request, choice, load, scene, scene_name, with_server }
+import ./harness { Editor, check, with_server }
+import ./stories {
+  ask, check_request, choice, flag_names, flags, load, raise, scene, scene_name, score, set,
+}
 
 // ## Stories
-
-fn flags(count: Size) -> List<Text> { List.filled_by(count, i => `{"name":"f` + "{i}" + `"}`) }
 
 // 9,000 scenes, each of which leads to a side scene, and then to its neighbors. With flags, the
 // latter choices read one.
@@ -13,15 +14,15 @@ fn road(side: Str, side_count: Size, has_flags: Bool) -> List<Text> {
   List.filled_by(9_000, i => {
     when = if has_flags { "not f{i / 9}" } else { "" }
     neighbors = [i - 1, i + 1].filter(k => 0 <= k < 9_000).map(k => choice(scene_name(k), when))
-    scene(scene_name(i), [choice("{side}{i % side_count}", "")] + neighbors)
+    scene(scene_name(i), [choice("{side}{i % side_count}")] + neighbors)
   })
 }
 
 // Fast travel, to all over the road.
 fn maps(count: Size, width: Size) -> List<Text> {
   List.filled_by(count, j => {
-    choices = List.filled_by(width, k => choice(scene_name((9 * j + 91 * k) % 9_000), ""))
-    scene("map{j}", choices).replace(`"choices"`, `"tags":["map"],"choices"`)
+    choices = List.filled_by(width, k => choice(scene_name((9 * j + 91 * k) % 9_000)))
+    scene("map{j}", choices, tags: ["map"])
   })
 }
 
@@ -32,32 +33,27 @@ fn load_road_story(edit editor: Editor, has_flags: Bool) {
 
 // The way to each map clears every flag, so what a flag decides has to be traced along the road.
 fn load_forgetful_story(edit editor: Editor) {
-  clear_all = `"set":{` + List.filled_by(1_000, i => `"f` + "{i}" + `":0`).join(",") + "},"
-  gates = List.filled_by(200, j => scene("gate{j}", [choice("map{j}", "", clear_all)]))
+  clear_all = set(flag_names(1_000), 0)
+  gates = List.filled_by(200, j => scene("gate{j}", [choice("map{j}", effect: clear_all)]))
   load(edit editor, flags(1_000), road("gate", 200, has_flags: true) + gates + maps(200, 250))
 }
 
 // Every example has 9,000 choices with a long condition, and they all turn up at once.
 fn load_long_story(edit editor: Editor) {
-  step = choice("start", "n < 0 or ".repeat(110) + "1", `"add":{"n":1},`)
-  scenes = [scene("start", [step, choice("s1", "n == 9000")]), scene("s1", [])]
-  load(edit editor, [`{"name":"n","max":9000}`], scenes + maps(1, 0))
+  step = choice("start", "n < 0 or ".repeat(110) + "1", raise("n"))
+  scenes = [scene("start", [step, choice("s1", "n == 9000")]), scene("s1")]
+  load(edit editor, [score("n", 9_000)], scenes + maps(1, 0))
 }
 
 // Just finding the scenes that a question names takes long.
 fn load_tagged_story(edit editor: Editor) {
-  tags = List.filled(1_200_000, `"map"`).join(",")
-  scenes = [
-    scene("start", [choice("s1", "")]),
-    scene("s1", []),
-    `{"name":"map","tags":[` + tags + "]}",
-  ]
-  load(edit editor, [], scenes)
+  map = scene("map", tags: List.filled(1_200_000, "map"))
+  load(edit editor, [], [scene("start", [choice("s1")]), scene("s1"), map])
 }
 
 // ## Requests
 
-fn on_foot(id: Int, to: Int) -> Text { ask(id, to).replace(`"when":""`, `"before":{"tag":"map"}`) }
+fn on_foot(id: Int, to: Int) -> Text { ask(id, to, before_tag: "map") }
 
 // Sends the requests together, and returns how many were `reachable`. The last reply has to come
 // within the time, and each question has to be `reachable` or `time_limit`.
@@ -106,7 +102,7 @@ fn one_question_in_a_second(port: net.Port) {
 
 fn next_to_no_time(port: net.Port) {
   var ann = Editor(port)
-  load(edit ann, [], [scene("start", [choice("s1", "")]), scene("s1", [])])
+  load(edit ann, [], [scene("start", [choice("s1")]), scene("s1")])
   _ = count_reached(edit ann, [ask(0, 1)], 1s)
 }
 

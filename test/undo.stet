@@ -1,35 +1,36 @@
 // Tries undos on the built server, at the largest sizes.
 import net
-import ./harness { Editor, check, scene_name, with_server }
+import ./harness { Editor, check, with_server }
+import ./stories { choice, edit_request, flag_names, flags, load, removal, request, scene, set }
 
-const undo = `{"id":0,"type":"undo"}` + "\n"
-const read_story = `{"id":0,"type":"read"}` + "\n"
+const undo = request(0, "undo")
+const read_story = request(0, "read")
 
-fn edit_request(fields: Str) -> Text { `{"id":0,"type":"edit",` + fields + "}\n" }
+// The start, and 9,999 scenes whose names begin with the prefix.
+fn scene_names(prefix: Str) -> List<Text> {
+  List.filled_by(10_000, i => if i == 0 { "start" } else { "{prefix}{i}" })
+}
 
-fn named(name: Str, revision: Int, more: Str = "") -> Text {
-  `{"name":"` + name + `","revision":` + "{revision}{more}}"
+fn full_scenes(prefix: Str, flag_name: Text) -> List<Text> {
+  choices = List.filled(12, choice("start", effect: set([flag_name])))
+  scene_names(prefix).map(name => scene(name, choices))
 }
 
 // One edit replaces all that the largest story has with things of other names.
 fn whole_story(port: net.Port) {
-  choices = `,"choices":[` + List.filled(12, `{"set":{"f0":1},"to":"start"}`).join(",") + "]"
-  flags = List.filled_by(1_000, i => named("f{i}", 0)).join(",")
-  scenes = List.filled_by(10_000, i => named(scene_name(i), 0, choices)).join(",")
-  story = `"variables":[` + flags + `],"scenes":[` + scenes + "]"
-
   var ann = Editor(port)
-  check(ann.call(edit_request(story)).contains(`"saved"`), "the largest story is saved")
+  load(edit ann, flags(1_000), full_scenes("s", "f0"))
   before = ann.call(read_story)
   check(before.size > 7_500_000, "it's nearly as large as a story can be")
 
-  removals = `"remove_variables":[`
-    + List.filled_by(1_000, i => named("f{i}", 1)).join(",")
-    + `],"remove_scenes":[`
-    + List.filled_by(10_000, i => named(scene_name(i), 1)).join(",")
-    + "],"
-  others = story.replace(`"f`, `"g`).replace(`"name":"s`, `"name":"t`).replace("ttart", "start")
-  check(ann.call(edit_request(removals + others)).contains(`"saved"`), "all of it is replaced")
+  replacement = edit_request(
+    0,
+    flags(1_000, "g"),
+    full_scenes("t", "g0"),
+    remove_variables: flag_names(1_000).map(name => removal(name, 1)),
+    remove_scenes: scene_names("s").map(name => removal(name, 1)),
+  )
+  check(ann.call(replacement).contains(`"saved"`), "all of it is replaced")
 
   check(ann.call(undo).contains(`"revision":3,"undone":2`), "that's undone")
   check(ann.call(read_story) == before.replace(`"revision":1`, `"revision":3`), "all of it is back")
@@ -41,8 +42,8 @@ fn whole_story(port: net.Port) {
 fn full_history(port: net.Port) {
   var ann = Editor(port)
   for seen in 0..11 {
-    tags = `,"tags":[` + `"a",`.repeat(1_999_000) + "\"edit {seen + 1}\"]"
-    reply = ann.call(edit_request(`"scenes":[` + named("start", seen, tags) + "]"))
+    tags: List<Text> = List.filled(1_999_000, "a") + ["edit {seen + 1}"]
+    reply = ann.call(edit_request(0, scenes: [scene("start", tags: tags, revision: seen)]))
     check(reply.contains(`"saved"`), "the largest scene is replaced")
   }
 
