@@ -1,12 +1,24 @@
-// Tries --max-time on the built server, with stories that are slow in other ways than by having
-// many states.
+// Tries --max-time on the built server: that it covers all the work, and that what's cheap is still
+// settled within it.
 import net
-import ./harness { Editor, check, with_server }
+import ./harness { Editor, check, sizes, with_server }
 import ./stories {
-  ask, check_request, choice, flag_names, flags, load, raise, scene, scene_name, score, set,
+  ask, check_request, choice, corridor, door_to_end, endless_question, flag_names, flags,
+  hard_questions, load, load_scores, raise, scene, scene_name, score, set,
 }
 
 // ## Stories
+
+// A line of scenes, in which every tenth reads another flag. Each has one dead choice.
+fn wing(name: Str, length: Size) -> List<Text> {
+  List.filled_by(length + 1, i => {
+    (tested, to) = ("{name}{i / 10}", "{name} {i + 1}")
+    scene(
+      "{name} {i}",
+      if i == length { [] } else { [choice(to, "{tested} > 1"), choice(to, "not {tested}")] },
+    )
+  })
+}
 
 // 9,000 scenes, each of which leads to a side scene, and then to its neighbors. With flags, the
 // latter choices read one.
@@ -79,7 +91,61 @@ fn count_reached(edit editor: Editor, requests: [Text], time: Duration) -> Int {
   count
 }
 
-// ## Scenarios
+// ## Stories with too many states
+
+fn hard_company(port: net.Port) {
+  var ann = Editor(port)
+  load_scores(edit ann)
+  ann.send(ask(0, 0, "a == 500") + ask(1, 0, "b == 500") + ask(2, 0, "c == 500"))
+  for id, answer in ann.answers(3) {
+    check(answer.count(`"choice":` + "{id}") == 500, "each score is raised to 500")
+  }
+
+  began = Clock.monotonic()
+  ann.send(hard_questions(30) + ask(31, 0, "a == 500"))
+  for id, answer in ann.answers(31) {
+    verdict = if id == 31 { `"reachable"` } else { `"unknown"` }
+    check(answer.contains(verdict), "thirty hard questions don't cost a cheap one its answer")
+  }
+
+  check(Clock.monotonic() - began < 12s, "--max-time covers all the tries")
+}
+
+// There's no time for a try each, so the easy wing has to be told from the hard one.
+fn easy_beside_hard(port: net.Port) {
+  var ann = Editor(port)
+  load_scores(
+    edit ann,
+    [door_to_end(), choice("easy 0"), choice("door 0", "a < 0 or b < 0 or c < 0")],
+    flags(300, "easy") + flags(600, "door"),
+    wing("easy", 3_000) + wing("door", 6_000) + [scene("end")],
+  )
+
+  began = Clock.monotonic()
+  report = ann.call(check_request(1))
+  check(Clock.monotonic() - began < 12s, "--max-time covers all of a check's work")
+  check(sizes(report)[1] == 3_000, "the easy wing's dead choices are found")
+  check(report.count(`"scene":"easy`) == 3_000, "and nothing else in it is unknown")
+}
+
+// ## Stories that are slow in other ways
+
+// Thousands of long questions about every scene take many seconds just to set up together.
+fn slow_to_set_up(port: net.Port) {
+  var ann = Editor(port)
+  load(edit ann, flags(40), corridor(4_000, 40, 2, tags: ["any"]))
+
+  began = Clock.monotonic()
+  slow = List.filled_by(4_000, i => endless_question(i + 1)).join("")
+  ann.send(ask(0, 3, "f0 > 1") + slow.replace(`"scene":"s40"`, `"tag":"any"`))
+  for id, answer in ann.answers(4_001) {
+    if id == 0 {
+      check(answer.contains(`"unreachable"`), "a cheap question is still tried")
+    }
+  }
+
+  check(Clock.monotonic() - began < 5s, "--max-time covers setting up")
+}
 
 fn fast_travel(port: net.Port) {
   var ann = Editor(port)
@@ -128,6 +194,9 @@ fn any_requests(port: net.Port, shape: Shape) {
 }
 
 fn main() {
+  with_server(hard_company)
+  with_server(easy_beside_hard)
+  with_server(slow_to_set_up, ["--max-time", "3s"])
   with_server(fast_travel)
   with_server(fast_travel_in_a_second, ["--max-time", "1s"])
   with_server(one_question_in_a_second, ["--max-time", "1s"])
