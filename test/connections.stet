@@ -3,7 +3,7 @@
 import json
 import net
 import tasks
-import ./harness { Editor, check, sizes, with_server }
+import ./harness { Editor, after_restart, check, sizes, with_server }
 import ./stories {
   ask, begin_endless_search, check_request, choice, corridor, door_to_end, edit_request, flags,
   hard_questions, load_scores, removal, request, scene,
@@ -13,13 +13,10 @@ import ./stories {
 
 // Sends the text as a shell pipeline would, and returns the type of each reply.
 fn pipe_in(port: net.Port, requests: Str) -> List<Text> {
-  var editor = Editor(port), types = List<Text>()
+  var editor = Editor(port)
   editor.send(requests)
   _ = Net.shutdown(editor.socket)
-  loop {
-    reply = editor.receive() catch :closed { return types }
-    types.push(json.parse(reply).at("type").text())
-  }
+  editor.receive_rest().map(reply => json.parse(reply).at("type").text())
 }
 
 // The editor sends all that it has before it reads anything, as a simple script does.
@@ -159,6 +156,52 @@ fn edit_behind_question(port: net.Port) {
   check(replies[2].contains(`"saved","id":2,"revision":3`), "the edit after it is saved")
 }
 
+// ## Edits that are still waiting when their connection ends
+
+// Returns Ann and Bo, whose check and two edits have waited half a second for her search to end.
+fn leave_edits_waiting(port: net.Port) -> (Editor, Editor) {
+  var ann = Editor(port)
+  load_scores(edit ann)
+  check(ann.call(hard_questions(30) + ask(31, 1)).contains(`"invalid"`), "the search has begun")
+
+  bo = Editor(port)
+  bo.send(
+    check_request(1)
+      + edit_request(2, scenes: [scene("one")])
+      + edit_request(3, scenes: [scene("two")])
+  )
+  _ = tasks.sleep(500ms)
+  (ann, bo)
+}
+
+// Its revision, and the names of its scenes.
+fn story_summary(port: net.Port) -> Text {
+  var reader = Editor(port)
+  story = json.parse(reader.call(request(0, "read")))
+  names = story.at("scenes").items().map(item => item.at("name").text())
+  "{story.at("revision").int()}: {names.join(" ")}"
+}
+
+fn reset_while_waiting(port: net.Port) {
+  var (ann, bo) = leave_edits_waiting(port)
+  net.reset(take bo.socket)
+
+  // By the last of Ann's answers, and then that of a new search, Bo's edits have had their chance.
+  for _ in 0..31 { _ = ann.receive() }
+  check(ann.call(ask(32, 0)).contains(`"id":32,"revision":2`), "just one edit was made")
+  check(story_summary(port) == "2: one start", "it's the one that was waiting")
+}
+
+fn shutdown_while_waiting() {
+  var (_, bo) = with_server(leave_edits_waiting, ["--max-time", "3s"])
+  check(
+    bo.receive_rest()
+      == [`{"type":"saved","id":2,"revision":2}`, `{"type":"saved","id":3,"revision":3}`],
+    "both edits are confirmed, and the check gets no reply",
+  )
+  check(after_restart(story_summary) == "3: one start two", "both were saved")
+}
+
 fn main() {
   with_server(long_pipeline)
   with_server(ends_of_input)
@@ -166,4 +209,6 @@ fn main() {
   with_server(edit_during_tries)
   with_server(edit_during_check)
   with_server(edit_behind_question, ["--max-time", "3s"])
+  with_server(reset_while_waiting, ["--max-time", "3s"])
+  shutdown_while_waiting()
 }

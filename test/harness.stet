@@ -24,9 +24,23 @@ pub fn sizes(report: Str) -> List<Int> {
 
 const data_folder = "story"
 
-// Starts a server with an empty story, and gives the scenario its port. Then it sends SIGTERM.
-pub fn with_server<E>(scenario: fn(net.Port) fails E, options: [Str] = [], memory: Literal = "2G") {
+// Starts a server with an empty story, and gives the scenario its port. Then it sends SIGTERM, and
+// returns the scenario's result once the server has exited.
+pub fn with_server<R: Owned, E>(
+  scenario: fn(net.Port) -> R fails E,
+  options: [Str] = [],
+  memory: Literal = "2G",
+) -> R {
   io.remove_tree(data_folder)
+  after_restart(scenario, options, memory)
+}
+
+// The same, but with the story that the last server left.
+pub fn after_restart<R: Owned, E>(
+  scenario: fn(net.Port) -> R fails E,
+  options: [Str] = [],
+  memory: Literal = "2G",
+) -> R {
   program = Env.get("PROGRAM") else panic("PROGRAM isn't set")
   var arguments: List<Text> = ["--listen", "127.0.0.1:0", "--data", data_folder]
   for option in options { arguments.push(option) }
@@ -39,8 +53,9 @@ pub fn with_server<E>(scenario: fn(net.Port) fails E, options: [Str] = [], memor
   :started(server) =
     exec.start(exec.any_program(program, arguments), start) else panic("the server didn't start")
   greeting = Exec.stream(server, :output)?.next() else panic("the server didn't start")
-  scenario(port_in(greeting) else panic("the server didn't say where it listens"))
+  outcome = scenario(port_in(greeting) else panic("the server didn't say where it listens"))
   check(exec.stop(server, :term, 3s) is :exited(0), "the server stops cleanly")
+  outcome
 }
 
 fn port_in(greeting: [u8]) -> net.Port? {
@@ -63,6 +78,14 @@ pub fn Editor.receive(edit self) -> Text { @lines.read_line(64 << 20).utf8_lossy
 pub fn Editor.call(edit self, request: Str) -> Text {
   @send(request)
   @receive()
+}
+
+// The lines that come before the server closes the connection.
+pub fn Editor.receive_rest(edit self) -> List<Text> {
+  var replies = List<Text>()
+  loop {
+    replies.push(@receive() catch :closed { return replies })
+  }
 }
 
 // The next answers, by their ids.
