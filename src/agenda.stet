@@ -9,7 +9,7 @@
 import tasks
 import ./family { Family }
 import ./inquiry { Inquiry }
-import ./schedule { growth, time_left }
+import ./timing { growth, time_left }
 
 const first_whole_try = 256  // as a fraction of the whole time
 const max_weight = 1_024     // A survey for more suspects than this gets no more time for them.
@@ -39,7 +39,7 @@ pub fn settle(edit check: Inquiry) {
   claim identical(check.explored, old check.explored)
 
   if check.open.is_empty() { return }
-  first = schedule.first_try(check.limits)
+  first = timing.first_try(check.limits)
   var sharing = Sharing { time: max(check.limits.time / first_whole_try, first) }
   sharing.try_all(edit check)
 
@@ -63,7 +63,7 @@ pub fn settle(edit check: Inquiry) {
 // If sorting the open suspects takes over half of the time that's left, they count as one family.
 fn families_in(check: Inquiry) -> List<Family> {
   (open, reserve) = (check.open.list(), time_left() / 2)
-  schedule.isolate(check.limits, () => {
+  timing.isolate(check.limits, () => {
     family.all(
       check.explored.value,
       check.prospects,

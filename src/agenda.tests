@@ -2,38 +2,33 @@ import random
 import sim
 import tasks
 import ./compile
-import ./desk { Outcome }
 import ./draft { Draft }
 import ./helpers { door_story, roomy, scene_name, story_from }
 import ./model
 import ./report { Report, Unknown }
-import ./schedule { Supervisor }
 import ./story { Story }
+import ./timing { Timekeeper }
 import ./verdict { Limits }
 
 // Work takes no time in a test, so a microsecond passes whenever the time is read, which a try does
 // once for each state.
 shared type Hourglass { left: Duration }
 
-Hourglass is Supervisor {
-  fn post(self, _position: Size, _outcome: Outcome) -> Supervisor.post { panic("a check posted") }
-
-  fn look_up(self, _position: Size) -> Supervisor.look_up { panic("a check has no position") }
-
-  fn time_left(edit self) -> Supervisor.time_left {
+Hourglass is Timekeeper {
+  fn time_left(edit self) -> Timekeeper.time_left {
     @left -= 1us
     :left(@left)
   }
 
-  fn log_stop(self, _report: tasks.StopReport) -> Supervisor.log_stop { :logged }
+  fn log_stop(self, _report: tasks.StopReport) -> Timekeeper.log_stop { :logged }
 }
 
 // Returns the report, and the time that was left.
 fn timed(take explored: Story, limits: Limits) -> (Report, Duration) {
-  with Supervisor = Hourglass { left: limits.time } {
+  with Timekeeper = Hourglass { left: limits.time } {
     var check = Inquiry.new(Frozen.of(explored), limits, :time_limit)
     settle(edit check)
-    (check.report(), schedule.time_left())
+    (check.report(), time_left())
   }
 }
 
@@ -265,7 +260,7 @@ test "an easy part with many suspects is settled, beside a hard part with many m
 }
 
 test "a survey that settles all its suspects needs no more turns, though it never came to an end" {
-  with Supervisor = Hourglass { left: 1s } {
+  with Timekeeper = Hourglass { left: 1s } {
     var check =
       Inquiry.new(Frozen.of(doors(["a == 1 and b < 9 and c < 9", "b == 1"])), roomy, :time_limit)
     families = check.open.list().map(number => Family { members: [number] })

@@ -5,6 +5,7 @@ import ./outlook
 import ./prospect { Prospect }
 import ./story { Story }
 import ./suspect { Suspect }
+import ./timing { need_time }
 
 // `members` are suspects' numbers.
 pub data Family { members: List<Size>, variables: BitSet = BitSet.new() }
@@ -31,7 +32,7 @@ pub fn all(
   families = groups.map((words, members) => Family { members, variables: BitSet.of_words(words) })
   weights = weigh_variables(families, explored.initial.size, has_time)
   var keyed = families.map(family => {
-    outlook.need_time(has_time)
+    need_time(has_time)
     (as_number(family.variables, weights), family)
   })
 
@@ -43,7 +44,7 @@ pub fn all(
 fn weigh_variables(families: [Family], variable_count: Size, has_time: fn() -> Bool) -> List<Size> {
   var counts = List.filled(variable_count, 0), weights = List.filled(variable_count, Size(0))
   for family in families {
-    outlook.need_time(has_time)
+    need_time(has_time)
     for variable in family.variables.iter() { counts[variable] += 1 }
   }
 

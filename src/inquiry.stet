@@ -6,11 +6,11 @@ import ./outlook
 import ./prospect { Prospect }
 import ./report { Report }
 import ./ruling
-import ./schedule { Timer }
 import ./search { Search }
 import ./story { ChoiceNumber, Question, Story }
 import ./survey { LinksKept, Survey }
 import ./suspect { Ruling, Suspect }
+import ./timing { Timer }
 import ./verdict { Cause, Limits, Verdict }
 
 pub type Inquiry {
@@ -66,7 +66,7 @@ pub fn Inquiry.try_for(edit self, sought: [Size], time: Duration) -> Ending {
   [number] = sought else return @try_survey(sought, time, :all)
   asked = @suspects[number]
   question = asked.question(@explored.value, @prospects) else return @try_survey(sought, time, :all)
-  (answer, ending) = schedule.isolate(@limits, () => @ask(question, time)) catch cause {
+  (answer, ending) = timing.isolate(@limits, () => @ask(question, time)) catch cause {
     return Ending { stopped_by: cause, time }
   }
 
@@ -92,7 +92,7 @@ pub fn Inquiry.try_for(edit self, sought: [Size], time: Duration) -> Ending {
 }
 
 fn Inquiry.try_survey(edit self, sought: [Size], time: Duration, kept: LinksKept) -> Ending {
-  (findings, ending) = schedule.isolate(@limits, () => @survey(sought, time, kept)) catch cause {
+  (findings, ending) = timing.isolate(@limits, () => @survey(sought, time, kept)) catch cause {
     return Ending { stopped_by: cause, time }
   }
 
@@ -113,7 +113,11 @@ fn Inquiry.record(edit self, take findings: List<Finding>) {
 fn Inquiry.ask(self, question: Question, least_time: Duration) -> (Verdict, Ending) {
   alone = [question]
   var timer = Timer.new(least_time), answer = Verdict.unknown(:time_limit)
-  outlooks = outlook.for_each_scene(@explored.value, alone, () => timer.has_time()) catch _ {
+  outlooks = outlook.for_each_scene(
+    @explored.value,
+    alone,
+    () => timer.start_or_continue(),
+  ) catch _ {
     return (answer, Ending { stopped_by: :time_limit, time: timer.time })
   }
 
@@ -123,7 +127,7 @@ fn Inquiry.ask(self, question: Question, least_time: Duration) -> (Verdict, Endi
     @explored.value,
     alone,
     @limits,
-    () => timer.has_time(),
+    () => timer.start_or_continue(),
     finding => { answer = finding.verdict },
   )
 
@@ -157,13 +161,13 @@ fn Inquiry.survey(
     @explored.value,
     @prospects,
     suspects,
-    () => timer.has_time(),
+    () => timer.start_or_continue(),
   ) catch _ {
     return ([], Ending { stopped_by: :time_limit, time: timer.time })
   }
 
   var walk = Survey.new(@explored.value, @prospects, focuses, kept)
-  stopped_by = walk.explore(@limits, () => timer.has_time())
+  stopped_by = walk.explore(@limits, () => timer.start_or_continue())
 
   unsettled = @unsettled()
   rulings =

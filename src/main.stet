@@ -10,10 +10,10 @@ import tasks
 import server/listener
 import server/saved_state
 import ./desk { Desk }
-import ./schedule { TimeLimit }
 import ./searcher
 import ./state { database }
 import ./talk
+import ./timing { TimeLimit }
 import ./verdict
 
 type StateCount = Int where it >= 1

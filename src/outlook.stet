@@ -3,17 +3,12 @@
 import bitset { BitSet }
 import graph { Graph }
 import ./story { Choice, Question, Story }
+import ./timing { need_time }
 
 pub data Outlook {
   asked_here: List<Size>,  // the questions that a reader in this scene may be an example for
   ahead: BitSet,           // the same, in this scene or a later one
   live: List<Size>,        // the variables whose values here may decide one of those questions
-}
-
-pub data OutOfTime {}
-
-pub fn need_time(has_time: fn() -> Bool) {
-  if not has_time() { fail OutOfTime {} }
 }
 
 // The questions in `settled` don't count. One question normally takes a few passes over the story.

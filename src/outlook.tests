@@ -3,6 +3,7 @@ import ./compile
 import ./draft
 import ./helpers { forgetful_road, question_from, scene_name, story_from }
 import ./model
+import ./timing { OutOfTime }
 
 // The scenes are numbered in this order. `key` is variable 0, `mood` is 1 and `hat` is 2.
 const house = `{"variables":[{"name":"key"},{"name":"mood","max":9},{"name":"hat"}],"scenes":[`

@@ -4,21 +4,19 @@
 // it leaves open is then tried alone. Nobody knows which are cheap, so each gets a short try before
 // any gets a longer one.
 import bitset { BitSet }
-import tasks
 import ./desk { Outcome }
 import ./meaning
 import ./outlook
 import ./search { Search }
 import ./story { Question, Story }
+import ./timing { Timer, growth, isolate, time_left }
 import ./verdict { Cause, Finding, Limits }
 
-// A search can be paused anywhere to let the connections run, so it can reach the Desk and the
-// Clock only through a port whose operations may wait.
-pub port Supervisor {
+// The desk, as a search reaches it. The operations may wait, as the Timekeeper's do, since a search
+// can be paused anywhere.
+pub port Askers {
   post(position: Size, outcome: Outcome) within forever -> posted
   look_up(position: Size) within forever -> open | answered
-  time_left() within forever -> left(Duration)
-  log_stop(report: tasks.StopReport) within forever -> logged
 }
 
 pub data Batch {
@@ -33,11 +31,7 @@ data Turn { question: Size, time: Duration, states: Size = 0 }
 
 fn goes_before(a: Turn, b: Turn) -> Bool { (a.time, a.question) < (b.time, b.question) }
 
-pub const growth = 4             // Each try may take this many times as long as the one before.
-const shortest_try = 65_536      // as a fraction of the whole time, so 150 microseconds in 10 s
-const longest_try_in_pause = 16  // likewise
-
-pub fn first_try(limits: Limits) -> Duration { max(limits.time / shortest_try, 1us) }
+const longest_try_in_pause = 16  // as a fraction of the whole time
 
 // Whether any verdict in the outcome is true of the question that has this position.
 pub spec fn Batch.bears_out(self, position: Size, outcome: Outcome) -> Bool {
@@ -55,9 +49,9 @@ pub spec fn Batch.bears_out(self, position: Size, outcome: Outcome) -> Bool {
 // Posts one outcome for each question.
 pub fn Batch.decide_all(self) {
   proved require @positions.size == @questions.size
-  claim before Supervisor.post(position, outcome) { @bears_out(position, outcome) }
+  claim before Askers.post(position, outcome) { @bears_out(position, outcome) }
 
-  first = first_try(@limits)
+  first = timing.first_try(@limits)
   var turns = List.filled_by(@questions.size, question => Turn { question, time: first })
   if turns.size > 1 {
     turns = isolate(@limits, () => @share(turns)) catch _ { turns }
@@ -73,9 +67,7 @@ pub fn Batch.decide_all(self) {
     // The last one has nobody to make way for.
     time = if line.is_empty() { @limits.time } else { turn.time }
     ending = isolate(@limits, () => @try_alone(Turn { ..turn, time }, @limits)) catch cause {
-      if @is_open(turn.question) {
-        _ = Supervisor.post(@positions[turn.question], :stopped(cause))
-      }
+      if @is_open(turn.question) { _ = Askers.post(@positions[turn.question], :stopped(cause)) }
 
       continue
     }
@@ -150,7 +142,11 @@ fn Batch.try_alone(self, turn: Turn, room: Limits) -> (Cause, Turn)? {
   question = turn.question
   alone = @questions[question..question + 1]
   var timer = Timer.new(turn.time)
-  outlooks = outlook.for_each_scene(@explored.value, alone, () => timer.has_time()) catch _ {
+  outlooks = outlook.for_each_scene(
+    @explored.value,
+    alone,
+    () => timer.start_or_continue(),
+  ) catch _ {
     return (Cause.time_limit, Turn { ..turn, time: timer.time * growth })
   }
 
@@ -160,7 +156,7 @@ fn Batch.try_alone(self, turn: Turn, room: Limits) -> (Cause, Turn)? {
     @explored.value,
     alone,
     room,
-    () => timer.has_time(),
+    () => timer.start_or_continue(),
     finding => @post(Finding { ..finding, question }),
   )
 
@@ -172,71 +168,7 @@ fn Batch.give_up(self, turn: Turn, cause: Cause) {
 }
 
 fn Batch.post(self, finding: Finding) {
-  _ = Supervisor.post(@positions[finding.question], :found(finding, @explored))
+  _ = Askers.post(@positions[finding.question], :found(finding, @explored))
 }
 
-fn Batch.is_open(self, question: Size) -> Bool { Supervisor.look_up(@positions[question]) is :open }
-
-// ## Timing a try
-
-// It's multiplied until it's long enough, so it can't be zero.
-pub type TimeLimit = Duration where it > 0s, "has to be longer than 0"
-
-// A try's time runs from when it first asks whether it has any. That's after the usual work of
-// setting up, so a try that's unusually slow to set up pays for the rest out of its own time.
-pub type Timer {
-  pub readonly time: TimeLimit,
-  share: Int,  // It takes at most 1/share of all the time that's left.
-  left_at_first: Duration,
-  reserve: Duration? = none,  // how much it leaves, once it's running
-}
-
-pub fn Timer.new(least: TimeLimit, share: Int = 1) -> Timer {
-  Timer { time: least, share, left_at_first: time_left() }
-}
-
-pub fn Timer.has_time(edit self) -> Bool {
-  if @reserve is none {
-    left = time_left()
-    @time = worth_setting_up(@time, @left_at_first - left)
-    @reserve = max(left - min(@time, left / @share), 0s)
-  }
-
-  @reserve is some(reserve) and time_left() > reserve
-}
-
-// In a large story, a short try would cost more to set up than it was given to explore.
-fn worth_setting_up(least: TimeLimit, setup: Duration) -> TimeLimit {
-  claim terminates
-
-  var time = least
-  while time < 2 * setup { time = time * growth }
-  time
-}
-
-pub fn time_left() -> Duration {
-  if Supervisor.time_left() is :left(time) { time } else { 0s }
-}
-
-// ## Searches that are stopped
-
-// Fails with the reason if the runtime stops the search.
-pub fn isolate<R: Copy + Owned, E: Copy>(limits: Limits, work: concurrent fn() -> R fails E) -> R
-    fails Cause | E {
-  tasks.isolated_yielding(backstop(limits), forever, work) catch tasks.StopReport(report) {
-    _ = Supervisor.log_stop(report)
-    fail cause_of(report.reason)
-  }
-}
-
-// A search normally stops itself at its limits, and can then still settle some questions. The wider
-// limits here are for one that doesn't.
-pub fn backstop(limits: Limits) -> tasks.Limits {
-  tasks.Limits { cpu: :total(limits.time * 3 + 30s), memory: 3 * limits.memory }
-}
-
-pub table cause_of(reason: tasks.StopReason) -> Cause {
-  :memory                          => :memory_limit
-  :cpu                             => :time_limit
-  :panic or :canceled or :shutdown => :internal_error
-}
+fn Batch.is_open(self, question: Size) -> Bool { Askers.look_up(@positions[question]) is :open }

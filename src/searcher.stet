@@ -12,9 +12,10 @@ import ./draft_meaning
 import ./inquiry { Inquiry }
 import ./meaning
 import ./report { Report }
-import ./schedule { Batch, Supervisor, cause_of, time_left }
+import ./schedule { Askers, Batch }
 import ./state { database, State }
 import ./story { ChoiceNumber, Question, Story }
+import ./timing { Deadline, Timekeeper, cause_of, time_left }
 import ./translation
 import ./verdict { Cause, Limits }
 
@@ -51,26 +52,17 @@ pub fn run(limits: Limits) {
   }
 }
 
-type Round { origin: Origin, deadline: MonotonicTime }
+// Files the outcomes of one search on the desk.
+type Clerk { origin: Origin }
 
-Round is Supervisor {
-  fn post(self, position: Size, outcome: Outcome) -> Supervisor.post {
+Clerk is Askers {
+  fn post(self, position: Size, outcome: Outcome) -> Askers.post {
     shared_state.change(Desk, (trays, tx) => trays.answer(edit tx, position, @origin, outcome))
     :posted
   }
 
-  fn look_up(self, position: Size) -> Supervisor.look_up {
+  fn look_up(self, position: Size) -> Askers.look_up {
     if shared_state.read(Desk, trays => trays.is_open(position)) { :open } else { :answered }
-  }
-
-  fn time_left(self) -> Supervisor.time_left { :left(@deadline - Clock.monotonic()) }
-
-  fn log_stop(self, report: tasks.StopReport) -> Supervisor.log_stop {
-    if report.reason is not :canceled | :shutdown {
-      Log.line("search {@origin.search} was stopped: {report}")
-    }
-
-    :logged
   }
 }
 
@@ -87,13 +79,13 @@ fn search_in_isolation(
   claim desk.Trays.abandon_search called
 
   var cause = Cause.internal_error
-  with Supervisor = Round { origin, deadline: Clock.monotonic() + limits.time } {
+  with Timekeeper = Deadline(origin.search, limits), Askers = Clerk { origin } {
     tasks.isolated(
-      schedule.backstop(limits),
+      timing.backstop(limits),
       count_nested: false,
       f: () => search(source, asked, limits),
     ) catch tasks.StopReport(report) {
-      _ = Supervisor.log_stop(report)
+      _ = Timekeeper.log_stop(report)
 
       // Memory that several questions used up together may have been enough for each alone.
       if asked.size == 1 or report.reason is not :memory { cause = cause_of(report.reason) }
@@ -105,7 +97,7 @@ fn search_in_isolation(
 
 fn search(source: draft.Draft, asked: [draft.Question], limits: Limits) {
   // A verdict is true of the draft and the question as their writers sent them.
-  claim before Supervisor.post(position, outcome) {
+  claim before Askers.post(position, outcome) {
     if outcome is :found(finding, explored) {
       translation.is_story_of(explored.value, source)
         and position < asked.size
@@ -119,7 +111,8 @@ fn search(source: draft.Draft, asked: [draft.Question], limits: Limits) {
 
   explored = cores.compute(() => playable(source)) else return
 
-  reserve = min(time_left() - least_compiling_time, 0s)
+  // How far compiling may run past the deadline, to have its least time.
+  overtime = max(least_compiling_time - time_left(), 0s)
   var questions = List<Question>(), positions = List<Size>()
   for position, question in asked {
     invariant positions.size == questions.size
@@ -128,14 +121,14 @@ fn search(source: draft.Draft, asked: [draft.Question], limits: Limits) {
         and translation.is_question_of(questions[at], asked[earlier], explored.value, source)
     }
 
-    if time_left() <= reserve {
-      _ = Supervisor.post(position, :stopped(:time_limit))
+    if time_left() + overtime <= 0s {
+      _ = Askers.post(position, :stopped(:time_limit))
       continue
     }
 
     if not tasks.yield_now() { return }
     questions.push(compile.question_of(question, explored.value) catch InvalidQuestion(problem) {
-      _ = Supervisor.post(position, :invalid(problem.message))
+      _ = Askers.post(position, :invalid(problem.message))
       continue
     })
 
@@ -173,15 +166,15 @@ fn check_in_isolation(source: draft.Draft, origin: Origin, limits: Limits) {
   }
 
   var lists: Frozen<Report>? = none
-  with Supervisor = Round { origin, deadline: Clock.monotonic() + limits.time } {
+  with Timekeeper = Deadline(origin.search, limits) {
     lists = tasks.isolated(
-      schedule.backstop(limits),
+      timing.backstop(limits),
       count_nested: false,
       f: () => check(source, limits),
     ) catch tasks.StopReport(stop) {
-      _ = Supervisor.log_stop(stop)
+      _ = Timekeeper.log_stop(stop)
       tasks.isolated(() => unsearched(source, limits)) catch tasks.StopReport(again) {
-        _ = Supervisor.log_stop(again)
+        _ = Timekeeper.log_stop(again)
         none
       }
     }

@@ -63,17 +63,11 @@ test "a search that's stopped for its memory answers unknown, and the next one w
 test "whatever stops a search, each question gets one answer, which is right or unknown" {
   ann = join()
 
-  // A Round runs on the search's own task, so none of its calls can arrive after the search ends.
+  // The providers run on the search's own task, so no call can arrive after the search ends.
   found = simulate(except: [:late_request], () => answers(ann, school, [love, duel])).sorted()
   expect found.size == 2
   expect found[0] == "0 reachable" or found[0].starts_with("0 unknown")
   expect found[1] == "1 unreachable" or found[1].starts_with("1 unknown")
-}
-
-test cause_of {
-  :cpu    => :time_limit
-  :memory => :memory_limit
-  :panic  => :internal_error
 }
 
 // ## Questions that are asked together
