@@ -4,11 +4,11 @@ import tasks
 import ./compile
 import ./draft { Draft }
 import ./helpers { door_story, roomy, scene_name, story_from }
+import ./limits { Limits }
 import ./model
 import ./report { Report, Unknown }
 import ./story { Story }
 import ./timing { Timekeeper }
-import ./verdict { Limits }
 
 // Work takes no time in a test, so a microsecond passes whenever the time is read, which a try does
 // once for each state.
@@ -23,9 +23,9 @@ Hourglass is Timekeeper {
   fn log_stop(self, _report: tasks.StopReport) -> Timekeeper.log_stop { :logged }
 }
 
-// Returns the report, and the time that was left.
-fn timed(take explored: Story, limits: Limits) -> (Report, Duration) {
-  with Timekeeper = Hourglass { left: limits.time } {
+// Returns the report, and the time that was left. `spent` is gone before the check begins.
+fn timed(take explored: Story, limits: Limits, spent: Duration = 0s) -> (Report, Duration) {
+  with Timekeeper = Hourglass { left: limits.time - spent } {
     var check = Inquiry.new(Frozen.of(explored), limits, :time_limit)
     settle(edit check)
     (check.report(), time_left())
@@ -47,7 +47,8 @@ test "whenever the time runs out, the model agrees with the report" (seed: u64) 
   var rng = random.new(seed)
   plot = model.random_plot(edit rng)
   for micros in 0..100 by 7 {
-    (lists, _) = timed(compile.story_of(plot.written()), Limits { ..roomy, time: micros * 1us })
+    limits = Limits { ..roomy, time: (micros + 1) * 1us }
+    (lists, _) = timed(compile.story_of(plot.written()), limits, spent: 1us)
     expect lists.unknown.all(entry => entry.reason == "time_limit")
     plot.expect_true(lists)
   }
@@ -56,13 +57,13 @@ test "whenever the time runs out, the model agrees with the report" (seed: u64) 
 test "whatever the limits, choices that cover a variable's range clear their scene" (seed: u64) {
   var rng = random.new(seed)
   plot = model.random_forks(edit rng)
-  for limits in [Limits { states: 1 }, Limits { ..roomy, time: 1us }, roomy] {
+  for limits in [Limits { ..roomy, states: 1 }, Limits { ..roomy, time: 1us }, roomy] {
     plot.expect_true(timed(compile.story_of(plot.written()), limits).0)
   }
 }
 
 test "a scene that nothing leads to is dead, even with no time" {
-  expect timed(story_from(door_story), Limits { ..roomy, time: 0s }).0.dead_scenes == ["lost"]
+  expect timed(story_from(door_story), roomy, spent: roomy.time).0.dead_scenes == ["lost"]
 }
 
 test "a reader who gets stuck too far in for a playthrough is still reported" {
@@ -102,7 +103,10 @@ test "a limit is given as the reason only if the question would hit it alone" (s
   source = plot.written()
   explored = compile.story_of(source)
   for size in 1..12 {
-    for limits in [Limits { states: size }, Limits { states: 2 * size, length: size / 2 }] {
+    for limits in [
+      Limits { ..roomy, states: size },
+      Limits { ..roomy, states: 2 * size, length: size / 2 },
+    ] {
       (lists, _) = timed(explored, limits)
       plot.expect_true(lists, limits.length)
       expect_true_reasons(lists, source, explored, limits)
@@ -153,7 +157,7 @@ test "a check that's slow to set up keeps to the time, and still tries what's ch
 // The cheap door's question has just enough of each.
 test "a dead choice that's settled alone has its ranges, and a hard one names the limit" {
   (limits, reason) = each(
-    (Limits { states: 3_001 }, "state_limit"),
+    (Limits { ..roomy, states: 3_001 }, "state_limit"),
     (Limits { ..roomy, memory: 3_001 * 268 }, "memory_limit"),
   )
   var explored = doors([hard, "a < 0"])

@@ -1,7 +1,7 @@
-import ./helpers { key_story, story_from }
+import ./helpers { key_story, roomy, story_from }
+import ./limits { Limits }
 import ./survey { Survey }
 import ./suspect
-import ./verdict { Limits }
 
 // The key story's scenes, by number. In each, state 0 has the key and state 1 doesn't.
 const hall: Size = 1
@@ -21,7 +21,7 @@ fn passes(
   damage_focuses(edit focuses)
 
   var walk = Survey.new(explored, prospects, focuses)
-  _ = walk.explore(Limits { states }, () => true)
+  _ = walk.explore(Limits { ..roomy, states }, () => true)
   var found = walk.chart()
   damage_chart(edit found)
   found.is_sound()

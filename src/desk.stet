@@ -6,10 +6,11 @@
 import shared_state { Queue, SharedState, Table, Tx, Visitor }
 import tasks
 import ./draft
+import ./limits { Cause }
 import ./refusal { Refusal }
 import ./report { Report }
 import ./story { Story }
-import ./verdict { Cause, Finding }
+import ./verdict { Finding }
 
 const max_waiting = 8_192
 

@@ -2,13 +2,14 @@
 import json
 import ./compile
 import ./draft { Draft, Edit }
+import ./limits { Limits }
 import ./outlook
 import ./search { Search }
 import ./story { Question, Story }
-import ./verdict { Finding, Limits }
+import ./verdict { Finding }
 
 // The server's default limits, which no small story reaches.
-pub const roomy = Limits { states: 1_000_000 }
+pub const roomy = Limits { states: 1_000_000, time: 10s }
 
 // In a row of scenes, readers begin at the one numbered 0.
 pub fn scene_name(number: Int) -> Text {

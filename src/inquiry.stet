@@ -2,6 +2,7 @@
 import bitset { BitSet }
 import ./check_meaning { has_every_fault, is_true_of }
 import ./focus
+import ./limits { Cause, Limits }
 import ./outlook
 import ./prospect { Prospect }
 import ./report { Report }
@@ -11,7 +12,7 @@ import ./story { ChoiceNumber, Question, Story }
 import ./survey { LinksKept, Survey }
 import ./suspect { Ruling, Suspect }
 import ./timing { Timer }
-import ./verdict { Cause, Limits, Verdict }
+import ./verdict { Verdict }
 
 pub type Inquiry {
   pub readonly explored: Frozen<Story>,

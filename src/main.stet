@@ -10,11 +10,10 @@ import tasks
 import server/listener
 import server/saved_state
 import ./desk { Desk }
+import ./limits { Limits, TimeLimit }
 import ./searcher
 import ./state { database }
 import ./talk
-import ./timing { TimeLimit }
-import ./verdict
 
 type StateCount = Int where it >= 1
 
@@ -29,7 +28,7 @@ Options is cli.Cli { data as "--data" }
 
 fn serve(options: Options) {
   address = options.listen
-  limits = verdict.Limits { states: options.max_states, time: options.max_time }
+  limits = Limits { states: options.max_states, time: options.max_time }
   has_listened = listener.serve(
     address.host,
     address.port,

@@ -5,13 +5,14 @@ import random { Rng }
 import ./compile { InvalidQuestion }
 import ./draft { Draft }
 import ./helpers { roomy, scene_name }
+import ./limits { Cause, Limits }
 import ./outlook
 import ./protocol { Move }
 import ./report { DeadChoice, Mishap, Report }
 import ./search { Search }
 import ./story { Story }
 import ./suspect { ListName }
-import ./verdict { Finding, Limits }
+import ./verdict { Finding }
 
 // Variables, scenes and tags are numbers here. Readers begin at scene 0.
 data Score { lowest: Int, highest: Int, initial: Int }
@@ -556,7 +557,11 @@ test "each question gets one verdict, which the model agrees with" (seed: u64, i
   }
 
   queries.retain(query => not plot.is_invalid(query))
-  limits = if is_limited { Limits { states: rng.below(40), length: rng.below(8) } } else { roomy }
+  limits = if is_limited {
+    Limits { ..roomy, states: rng.below(40), length: rng.below(8) }
+  } else {
+    roomy
+  }
 
   findings = decide(explored, queries, limits)
   expect findings.map(finding => finding.question) == List.filled_by(queries.size, i => i)
@@ -585,7 +590,7 @@ test "wherever a search runs out of time, it can go on to the model's verdicts" 
   questions = queries.map(query => compile.question_of(query.written(), explored))
   outlooks = outlook.for_each_scene(explored, questions, () => true)
   var walk = Search.new(explored, questions, outlooks, 10_000), findings = List<Finding>()
-  var stopped_by: verdict.Cause? = :time_limit
+  var stopped_by: Cause? = :time_limit
   while stopped_by is some(:time_limit) {
     var steps_left = rng.below(1 << rng.below(8))
     stopped_by = verdict.explore(
@@ -614,7 +619,7 @@ test "the limit on states is hit only if the questions left unknown need that ma
   explored = compile.story_of(plot.written())
   queries = plot.valid_queries(edit rng)
   for states in 1..30 {
-    left = decide(explored, queries, Limits { states })
+    left = decide(explored, queries, Limits { ..roomy, states })
       .filter(finding => finding.verdict is :unknown(_))
       .map(finding => queries[finding.question])
 
@@ -630,7 +635,7 @@ test "the limit on length is hit only if no short enough way exists" (seed: u64)
   explored = compile.story_of(plot.written())
   queries = plot.valid_queries(edit rng)
   for length in 0..10 {
-    for finding in decide(explored, queries, Limits { states: 1_000_000, length }) {
+    for finding in decide(explored, queries, Limits { ..roomy, states: 1_000_000, length }) {
       if finding.verdict is :reachable(choices) { expect choices.size <= length }
       if finding.verdict is not :unknown(_) { continue }
 

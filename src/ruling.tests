@@ -2,12 +2,12 @@ import random
 import ./compile
 import ./focus
 import ./helpers { door_story, roomy, story_from }
+import ./limits { Limits }
 import ./model
 import ./prospect
 import ./report { Report }
 import ./story { Story }
 import ./survey { Survey }
-import ./verdict { Limits }
 
 // Surveys the story for the suspects that `is_sought` picks, and rules on all of them.
 fn report_from_survey(explored: Story, limits: Limits, is_sought: fn(Suspect) -> Bool) -> Report {
@@ -47,7 +47,7 @@ test "wherever a survey is stopped, the model agrees with all that it rules" (se
   plot = model.random_plot(edit rng)
   explored = compile.story_of(plot.written())
   for states in 0..40 {
-    plot.expect_true(report_from_survey(explored, Limits { states }, _ => true))
+    plot.expect_true(report_from_survey(explored, Limits { ..roomy, states }, _ => true))
   }
 }
 
@@ -58,6 +58,6 @@ test "a trap is found among more states than can be explored" {
       `"to":"end"},{"to":"pit"}]},{"name":"pit","choices":[{"to":"pit"},{"when":"a > 2","to":"start"}]},`,
     )
   )
-  lists = report_from_survey(explored, Limits { states: 50 }, _ => true)
+  lists = report_from_survey(explored, Limits { ..roomy, states: 50 }, _ => true)
   expect lists.trapped.map(mishap => (mishap.scene, mishap.playthrough?.size)) == [("pit", 1)]
 }

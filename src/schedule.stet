@@ -5,12 +5,13 @@
 // any gets a longer one.
 import bitset { BitSet }
 import ./desk { Outcome }
+import ./limits { Cause, Limits }
 import ./meaning
 import ./outlook
 import ./search { Search }
 import ./story { Question, Story }
 import ./timing { Timer, growth, isolate, time_left }
-import ./verdict { Cause, Finding, Limits }
+import ./verdict { Finding }
 
 // The desk, as a search reaches it. The operations may wait, as the Timekeeper's do, since a search
 // can be paused anywhere.

@@ -10,6 +10,7 @@ import ./desk { Desk, Origin, Outcome }
 import ./draft
 import ./draft_meaning
 import ./inquiry { Inquiry }
+import ./limits { Cause, Limits }
 import ./meaning
 import ./report { Report }
 import ./schedule { Askers, Batch }
@@ -17,7 +18,6 @@ import ./state { database, State }
 import ./story { ChoiceNumber, Question, Story }
 import ./timing { Deadline, Timekeeper, cause_of, time_left }
 import ./translation
-import ./verdict { Cause, Limits }
 
 // An editor sends its questions in a burst, and this lets all of them share the first search.
 const gathering_time = 50ms

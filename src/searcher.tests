@@ -82,7 +82,7 @@ test "with time to spare, company costs no question its answer" (seed: u64) {
 
   ann = join()
   for size in 1..12 {
-    for limits in [Limits { states: 2 * size }, Limits { ..roomy, length: size - 1 }] {
+    for limits in [Limits { ..roomy, states: 2 * size }, Limits { ..roomy, length: size - 1 }] {
       together = answers(ann, source, questions.map(question => question[..]), limits).sorted()
       expect together.size == questions.size
       for id, question in questions {
@@ -237,7 +237,10 @@ test "whatever stops a try, each question gets one answer, which is right or unk
   ann = join()
   questions = [score(hard), score("a == 4"), score("b == 3 and b == 4")]
   found = simulate(except: [:late_request], () => {
-    answers(ann, scores.replace("3000", "5"), questions.map(text => text[..]), Limits { states: 9 })
+    answers(ann, scores.replace("3000", "5"), questions.map(text => text[..]), Limits {
+      ..roomy,
+      states: 9,
+    })
   }).sorted()
 
   expect found.size == 3
@@ -284,7 +287,8 @@ test "a check that can't even list its suspects is refused, and the next one wor
 
 test "whatever stops a check, it gets one reply, and a report hides nothing" {
   ann = join()
-  reply = simulate(except: [:late_request], () => checked(ann, school, Limits { states: 8 }))
+  reply =
+    simulate(except: [:late_request], () => checked(ann, school, Limits { ..roomy, states: 8 }))
   if reply is :refused(Refusal { code: :busy, .. }) { return }
   lists = lists_in(reply)
   unknown = lists.unknown.filter(entry => entry.list is :dead_scenes).map(entry => entry.scene)

@@ -4,10 +4,10 @@ import graph { Graph }
 import ./chart { Chart, Fate, Spot, Step }
 import ./condition { Value }
 import ./focus { Focus }
+import ./limits { Cause, Limits }
 import ./prospect { Prospect }
 import ./search { State }
 import ./story { ChoiceNumber, Story }
-import ./verdict { Cause, Limits }
 
 data Link { choice: ChoiceNumber, to: Spot }
 

@@ -21,8 +21,8 @@ fn stop_for(source: Str, limits: Limits, has_time: Bool = true) -> Cause? {
 }
 
 test "each limit stops a survey, which may use exactly its limit of states" {
-  expect stop_for(key_story, Limits { states: 6 }) is none
-  expect stop_for(key_story, Limits { states: 5 }) == :state_limit
+  expect stop_for(key_story, Limits { ..roomy, states: 6 }) is none
+  expect stop_for(key_story, Limits { ..roomy, states: 5 }) == :state_limit
   expect stop_for(key_story, Limits { ..roomy, memory: 500 }) == :memory_limit
   expect stop_for(key_story, roomy, has_time: false) == :time_limit
 }
@@ -32,8 +32,12 @@ test "flags that nothing reads don't multiply the states" {
 }
 
 test "a scene is complete unless a state that's still waiting may lead to it" {
-  expect surveyed(door_story, Limits { states: 100 }, true, (survey, _) => survey.complete_scenes())
-    == [false, false, true]
+  expect surveyed(
+    door_story,
+    Limits { ..roomy, states: 100 },
+    true,
+    (survey, _) => survey.complete_scenes(),
+  ) == [false, false, true]
   expect surveyed(key_story, roomy, true, (survey, _) => survey.complete_scenes())
     == [true, true, true, true]
 }

@@ -3,11 +3,11 @@ import bitset { BitSet }
 import json { Json }
 import ./check_meaning { has_every_fault, is_fault, is_in_story, is_witness }
 import ./condition { Condition, Value }
+import ./limits { Cause }
 import ./meaning
 import ./offer { Span }
 import ./prospect { Prospect }
 import ./story { Choice, ChoiceNumber, Question, Story }
-import ./verdict { Cause }
 
 pub type ListName = dead_scenes | dead_choices | stuck | trapped
 

@@ -4,10 +4,7 @@
 // be slow is passed a `has_time` function, and stops itself when that's false. If it doesn't, the
 // runtime stops it much later.
 import tasks
-import ./verdict { Cause, Limits }
-
-// It's multiplied until it's long enough, so it can't be zero.
-pub type TimeLimit = Duration where it > 0s, "has to be longer than 0"
+import ./limits { Cause, Limits, TimeLimit }
 
 // ## The whole time
 

@@ -1,20 +1,11 @@
 // Runs a search within its limits, and decides what each question is told.
 import ./audit { Evidence }
+import ./limits { Cause, Limits }
 import ./meaning
 import ./search { Search }
 import ./story { ChoiceNumber, Question, Story }
 
-// Why a question wasn't settled.
-pub type Cause = state_limit | time_limit | memory_limit | length_limit | internal_error
-
 pub type Verdict = reachable(List<ChoiceNumber>) | unreachable | unknown(Cause)
-
-pub data Limits {
-  states: Int,
-  memory: Int = 512 << 20,  // in bytes
-  length: Size = 10_000,    // of an example, in choices
-  time: Duration = 10s,     // for a shared search and all the tries that follow it
-}
 
 // `states` is how many the search held by then.
 pub data Finding { question: Size, verdict: Verdict, states: Size }

@@ -16,7 +16,7 @@ const hard =
 
 test "each limit gives an unknown answer that names it" {
   expect verdicts(corridor(8), [hard], roomy) == [:unreachable]
-  expect verdicts(corridor(8), [hard], Limits { states: 100 }) == [:unknown(:state_limit)]
+  expect verdicts(corridor(8), [hard], Limits { ..roomy, states: 100 }) == [:unknown(:state_limit)]
   expect verdicts(corridor(8), [hard], Limits { ..roomy, memory: 10_000 })
     == [:unknown(:memory_limit)]
   expect verdicts(corridor(8), [hard], Limits { ..roomy, length: 7 }) == [:unknown(:length_limit)]
@@ -24,13 +24,13 @@ test "each limit gives an unknown answer that names it" {
 }
 
 test "a search may use exactly its limit of states" {
-  expect verdicts(corridor(8), [hard], Limits { states: 511 }) == [:unreachable]
-  expect verdicts(corridor(8), [hard], Limits { states: 510 }) == [:unknown(:state_limit)]
+  expect verdicts(corridor(8), [hard], Limits { ..roomy, states: 511 }) == [:unreachable]
+  expect verdicts(corridor(8), [hard], Limits { ..roomy, states: 510 }) == [:unknown(:state_limit)]
 }
 
 test "a limit doesn't spoil the questions that were settled before it" {
   asked = [hard, `{"reach":{"scene":"s1"}}`, `{"reach":{"scene":"s2"},"when":"f5"}`]
-  expect verdicts(corridor(8), asked, Limits { states: 100 })
+  expect verdicts(corridor(8), asked, Limits { ..roomy, states: 100 })
     == [:unknown(:state_limit), :reachable([0]), :unreachable]
 }
 
