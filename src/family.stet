@@ -1,8 +1,8 @@
 // Sorts suspects into families, by the variables that may decide them. The members of one family
 // tend to be all easy or all hard, so one survey for them tells about as much as a try for each.
 import bitset { BitSet }
-import ./outlook
 import ./prospect { Prospect }
+import ./spread
 import ./story { Story }
 import ./suspect { Suspect }
 import ./timing { need_time }
@@ -80,7 +80,7 @@ fn read_before(explored: Story, has_time: fn() -> Bool) -> List<BitSet> {
   }
 
   sources = explored.links().reversed()
-  outlook.spread_backward(sources, has_time, outlook.usual_looks, (scene, before) => {
+  spread.backward(sources, has_time, spread.usual_looks, (scene, before) => {
     var found = copy on_entry[scene]
     for source in sources.successors(scene) { found.add_all(before[source]) }
     found
@@ -93,7 +93,7 @@ fn read_while_in_doubt(
   prospects: [Prospect],
   has_time: fn() -> Bool,
 ) -> List<BitSet> {
-  outlook.spread_backward(explored.links(), has_time, outlook.usual_looks, (scene, after) => {
+  spread.backward(explored.links(), has_time, spread.usual_looks, (scene, after) => {
     var found = BitSet.new()
     if prospects[scene] is not :mixed { return found }
     for choice in explored.scenes[scene].choices {

@@ -2,8 +2,8 @@
 // keep, to settle some suspects.
 import bitset { BitSet }
 import ./audit
-import ./outlook
 import ./prospect { Prospect }
+import ./spread
 import ./story { Choice, Scene, Story }
 import ./suspect { Suspect }
 
@@ -63,13 +63,11 @@ pub fn for_each_scene(
     live: [],
   })
 
-  live = outlook.spread_backward(links, has_time, outlook.usual_looks, (scene, later) => {
+  live = spread.backward(links, has_time, spread.usual_looks, (scene, later) => {
     var found = copy needed[scene]
     for choice in explored.scenes[scene].choices {
       is_followed = focuses[scene].follows(focuses[choice.to])
-      if is_followed {
-        found.add_all(outlook.carried_back(choice, later[choice.to]))
-      }
+      if is_followed { found.add_all(choice.carried_back(later[choice.to])) }
 
       if is_followed or is_watched[scene] { choice.when.add_variables_to(edit found) }
     }

@@ -1,7 +1,6 @@
-import random { Rng }
+import random
 import ./compile
-import ./draft
-import ./helpers { forgetful_road, question_from, scene_name, story_from }
+import ./helpers { forgetful_road, question_from, story_from }
 import ./model
 import ./timing { OutOfTime }
 
@@ -59,32 +58,4 @@ test "with no time, only one question's usual work is done" {
   expect for_each_scene(road, [foyer], () => false).count(here => here.ahead.has(0)) == 2
   expect for_each_scene(road, [foyer, foyer], () => false) fails OutOfTime {}
   expect for_each_scene(road, [far], () => false) fails OutOfTime {}
-}
-
-// A chain of scenes, each of which may also lead a little way back or ahead.
-fn winding_story(count: Size, edit rng: Rng) -> Story {
-  names = List.filled_by(count, i => scene_name(i))
-  reach = 1 + rng.below(6)
-  var scenes = List.filled_by(count, i => {
-    var steps = List.filled_by(rng.below(4), _ => rng.below(reach + 3) - reach)
-    steps.insert(rng.below(steps.size + 1), 1)
-    choices = steps.map(step => draft.Choice { to: names[(i + step).clamp(0, count - 1)] })
-    draft.Scene { name: names[i], choices }
-  })
-
-  rng.shuffle(edit scenes)
-  compile.story_of(draft.Draft { revision: 1, variables: [], scenes })
-}
-
-test "however the choices wind, each scene is looked at only a few times" (seed: u64) {
-  var rng = random.new(seed), looks = 0
-  winding = winding_story(300, edit rng)
-  _ = spread_backward(winding.links(), () => true, usual_looks, (scene, sets) => {
-    looks += 1
-    var found = BitSet.of([scene])
-    for choice in winding.scenes[scene].choices { found.add_all(sets[choice.to]) }
-    found
-  })
-
-  expect looks <= 6 * 300
 }

@@ -58,6 +58,16 @@ pub fn Choice.value_after(self, variable: Size, before: Value) -> Value {
   value
 }
 
+// Of the variables that are live after this choice, returns those that it doesn't set anew.
+pub fn Choice.carried_back(self, live: BitSet) -> BitSet {
+  var carried = copy live
+  for effect in @effects {
+    if effect.change is :set(_) { carried.remove(effect.variable) }
+  }
+
+  carried
+}
+
 fn Choice.apply(self, edit values: List<Value>) {
   claim values == meaning.values_after(self, old values)
 
