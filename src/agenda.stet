@@ -84,10 +84,10 @@ fn Sharing.is_worth_trying(self, open_count: Size) -> Bool {
 fn Sharing.try_all(edit self, edit check: Inquiry) {
   at_first = time_left()
   sought = check.open.list()
-  ending = check.try_for(sought, @time)
+  tried = check.try_for(sought, @time)
   @spent += at_first - time_left()
-  if ending.stopped_by is some(:time_limit) {
-    @time = ending.time * growth
+  if tried.stopped_by is some(:time_limit) {
+    @time = tried.next_time()
   } else {
     @too_many = sought.size
   }
@@ -98,8 +98,8 @@ fn Turn.take_in(self, edit check: Inquiry) -> List<Turn> {
   sought = @still_open(check).families.flat_map(family => family.members)
   if sought.is_empty() { return [] }
   weight = min(sought.size, max_weight)
-  ending = check.try_for(sought, @time * weight)
-  cause = ending.stopped_by else return []
+  tried = check.try_for(sought, @time * weight)
+  cause = tried.stopped_by else return []
   if sought.size == 1 and cause is not :time_limit {
     check.give_up(sought[0], cause)
     return []
@@ -109,7 +109,7 @@ fn Turn.take_in(self, edit check: Inquiry) -> List<Turn> {
   if rest.families.is_empty() { return [] }
   var turns = if @is_parted or sought.size == 1 { [] } else { rest.parts() }
   if cause is :time_limit and rest.families.size == 1 {
-    turns.push(Turn { ..rest, time: ending.time * growth / weight, is_parted: true })
+    turns.push(Turn { ..rest, time: tried.next_time() / weight, is_parted: true })
   }
 
   turns

@@ -3,15 +3,14 @@ import bitset { BitSet }
 import ./check_meaning { has_every_fault, is_true_of }
 import ./focus
 import ./limits { Cause, Limits }
-import ./outlook
+import ./lone
 import ./prospect { Prospect }
 import ./report { Report }
 import ./ruling
-import ./search { Search }
 import ./story { ChoiceNumber, Question, Story }
 import ./survey { LinksKept, Survey }
 import ./suspect { Ruling, Suspect }
-import ./timing { Timer }
+import ./timing { Timer, TryResult }
 import ./verdict { Verdict }
 
 pub type Inquiry {
@@ -26,9 +25,6 @@ pub type Inquiry {
   claim has_every_fault(@explored.value, @suspects)
   claim @rulings.size == @suspects.size
   claim every number, made in @rulings { is_true_of(@explored.value, @suspects[number], made) }
-
-// How a try ended. `time` is how long it was given, and `stopped_by` is the limit that it hit.
-pub data Ending { stopped_by: Cause?, time: Duration }
 
 data Finding { suspect: Size, ruling: Ruling }
 
@@ -63,12 +59,12 @@ pub fn Inquiry.give_up(edit self, number: Size, cause: Cause) {
 }
 
 // Explores for about this long for some of the suspects, and settles any that it can.
-pub fn Inquiry.try_for(edit self, sought: [Size], time: Duration) -> Ending {
+pub fn Inquiry.try_for(edit self, sought: [Size], time: Duration) -> TryResult {
   [number] = sought else return @try_survey(sought, time, :all)
   asked = @suspects[number]
   question = asked.question(@explored.value, @prospects) else return @try_survey(sought, time, :all)
-  (answer, ending) = timing.isolate(@limits, () => @ask(question, time)) catch cause {
-    return Ending { stopped_by: cause, time }
+  (answer, tried) = timing.isolate(@limits, () => @ask(question, time)) catch cause {
+    return TryResult { stopped_by: cause, time }
   }
 
   match answer {
@@ -78,27 +74,27 @@ pub fn Inquiry.try_for(edit self, sought: [Size], time: Duration) -> Ending {
       }
 
       @record(@findings_from(asked, choices))
-      ending
+      tried
     }
 
     // A verdict has no ranges, so this is ruled from a survey, which has the same states. If that's
     // lost for want of memory even so, the writer mustn't be told that asking is no use.
     :unreachable => {
-      surveyed = @try_survey(sought, ending.time, :first)
+      surveyed = @try_survey(sought, tried.time, :first)
       if surveyed.stopped_by is not some(:memory_limit) { return surveyed }
-      Ending { ..surveyed, stopped_by: :internal_error }
+      TryResult { ..surveyed, stopped_by: :internal_error }
     }
-    :unknown(_) => ending
+    :unknown(_) => tried
   }
 }
 
-fn Inquiry.try_survey(edit self, sought: [Size], time: Duration, kept: LinksKept) -> Ending {
-  (findings, ending) = timing.isolate(@limits, () => @survey(sought, time, kept)) catch cause {
-    return Ending { stopped_by: cause, time }
+fn Inquiry.try_survey(edit self, sought: [Size], time: Duration, kept: LinksKept) -> TryResult {
+  (findings, tried) = timing.isolate(@limits, () => @survey(sought, time, kept)) catch cause {
+    return TryResult { stopped_by: cause, time }
   }
 
   @record(findings)
-  ending
+  tried
 }
 
 fn Inquiry.record(edit self, take findings: List<Finding>) {
@@ -110,29 +106,13 @@ fn Inquiry.record(edit self, take findings: List<Finding>) {
   }
 }
 
-// Until it's stopped, this is the very search that the question gets when it's asked by itself.
-fn Inquiry.ask(self, question: Question, least_time: Duration) -> (Verdict, Ending) {
-  alone = [question]
-  var timer = Timer.new(least_time), answer = Verdict.unknown(:time_limit)
-  outlooks = outlook.for_each_scene(
-    @explored.value,
-    alone,
-    () => timer.start_or_continue(),
-  ) catch _ {
-    return (answer, Ending { stopped_by: :time_limit, time: timer.time })
-  }
+fn Inquiry.ask(self, question: Question, least_time: Duration) -> (Verdict, TryResult) {
+  var answer = Verdict.unknown(:time_limit)
+  (tried, _) = lone.try_for(@explored.value, question, @limits, least_time, finding => {
+    answer = finding.verdict
+  })
 
-  var walk = Search.new(@explored.value, alone, outlooks, @limits.length)
-  stopped_by = verdict.explore(
-    edit walk,
-    @explored.value,
-    alone,
-    @limits,
-    () => timer.start_or_continue(),
-    finding => { answer = finding.verdict },
-  )
-
-  (answer, Ending { stopped_by, time: timer.time })
+  (answer, tried)
 }
 
 fn Inquiry.findings_from(self, asked: Suspect, example: [ChoiceNumber]) -> List<Finding> {
@@ -153,7 +133,7 @@ fn Inquiry.survey(
   sought: [Size],
   least_time: Duration,
   kept: LinksKept,
-) -> (List<Finding>, Ending) {
+) -> (List<Finding>, TryResult) {
   claim every finding in result.0 { @bears_out(finding) }
 
   var timer = Timer.new(least_time, share: 2)  // Ruling on what's explored may take as long again.
@@ -164,7 +144,7 @@ fn Inquiry.survey(
     suspects,
     () => timer.start_or_continue(),
   ) catch _ {
-    return ([], Ending { stopped_by: :time_limit, time: timer.time })
+    return ([], timer.result(:time_limit))
   }
 
   var walk = Survey.new(@explored.value, @prospects, focuses, kept)
@@ -178,7 +158,7 @@ fn Inquiry.survey(
     findings.push(Finding { suspect: unsettled[at], ruling: found else continue })
   }
 
-  (findings, Ending { stopped_by, time: timer.time })
+  (findings, timer.result(stopped_by))
 }
 
 // A try for one suspect may settle another, even one that was given up on.

@@ -6,11 +6,12 @@
 import bitset { BitSet }
 import ./desk { Outcome }
 import ./limits { Cause, Limits }
+import ./lone
 import ./meaning
 import ./outlook
 import ./search { Search }
 import ./story { Question, Story }
-import ./timing { Timer, growth, isolate, time_left }
+import ./timing { isolate, time_left }
 import ./verdict { Finding }
 
 // The desk, as a search reaches it. The operations may wait, as the Timekeeper's do, since a search
@@ -67,13 +68,13 @@ pub fn Batch.decide_all(self) {
 
     // The last one has nobody to make way for.
     time = if line.is_empty() { @limits.time } else { turn.time }
-    ending = isolate(@limits, () => @try_alone(Turn { ..turn, time }, @limits)) catch cause {
+    unsettled = isolate(@limits, () => @try_alone(Turn { ..turn, time }, @limits)) catch cause {
       if @is_open(turn.question) { _ = Askers.post(@positions[turn.question], :stopped(cause)) }
 
       continue
     }
 
-    (cause, next) = ending else continue
+    (cause, next) = unsettled else continue
     if cause is :time_limit and time_left() > 0s {
       line.push(next, goes_before)
     } else {
@@ -137,31 +138,19 @@ fn Batch.try_in_pause(self, edit walk: Search, edit turns: List<Turn>) -> Bool {
   true
 }
 
-// Until it's stopped, this is the very search that the question gets when it's asked by itself.
 // Returns none if it posted a verdict, or else the limit that it hit and the question's next turn.
 fn Batch.try_alone(self, turn: Turn, room: Limits) -> (Cause, Turn)? {
   question = turn.question
-  alone = @questions[question..question + 1]
-  var timer = Timer.new(turn.time)
-  outlooks = outlook.for_each_scene(
+  (tried, states) = lone.try_for(
     @explored.value,
-    alone,
-    () => timer.start_or_continue(),
-  ) catch _ {
-    return (Cause.time_limit, Turn { ..turn, time: timer.time * growth })
-  }
-
-  var walk = Search.new(@explored.value, alone, outlooks, room.length)
-  cause = try verdict.explore(
-    edit walk,
-    @explored.value,
-    alone,
+    @questions[question],
     room,
-    () => timer.start_or_continue(),
-    finding => @post(Finding { ..finding, question }),
+    turn.time,
+    finding => { @post(Finding { ..finding, question }) },
   )
 
-  (cause, Turn { question, time: timer.time * growth, states: walk.seen.size })
+  cause = try tried.stopped_by
+  (cause, Turn { question, time: tried.next_time(), states: states else turn.states })
 }
 
 fn Batch.give_up(self, turn: Turn, cause: Cause) {

@@ -46,11 +46,16 @@ const shortest_try = 65_536  // as a fraction of the whole time, so 150 microsec
 
 pub fn first_try(limits: Limits) -> Duration { max(limits.time / shortest_try, 1us) }
 
+// How a try went. `stopped_by` is the limit that it hit, and `time` is how long it was given.
+pub data TryResult { stopped_by: Cause?, time: Duration }
+
+pub fn TryResult.next_time(self) -> Duration { @time * growth }
+
 // Make one before setting a try up. It doesn't run yet, so that the usual work of setting up is
 // free. That work never calls `has_time`, so the first call of that is what starts the timer, and a
 // try that's unusually slow to set up pays for the rest out of its own time.
 pub type Timer {
-  pub readonly time: TimeLimit,
+  time: TimeLimit,
   share: Int,  // It takes at most 1/share of all the time that's left.
   left_at_first: Duration,
   reserve: Duration? = none,  // how much it leaves, once it's running
@@ -65,6 +70,8 @@ pub fn Timer.start_or_continue(edit self) -> Bool {
   reserve = @reserve else @start()
   time_left() > reserve
 }
+
+pub fn Timer.result(self, stopped_by: Cause?) -> TryResult { TryResult { stopped_by, time: @time } }
 
 // Lengthens the time if setting up was slow, and returns the reserve.
 fn Timer.start(edit self) -> Duration {
