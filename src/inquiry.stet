@@ -1,9 +1,10 @@
 // What a check has found out so far, and the tries by which it finds out more.
 import bitset { BitSet }
-import ./check_meaning { has_every_fault, is_true_of }
+import ./check_meaning { has_every_fault, is_true_of, is_witness }
 import ./focus
 import ./limits { Cause, Limits }
 import ./lone
+import ./meaning
 import ./prospect { Prospect }
 import ./report { Report }
 import ./ruling
@@ -58,43 +59,11 @@ pub fn Inquiry.give_up(edit self, number: Size, cause: Cause) {
   if @open.remove(number) { @rulings[number] = :unknown(cause) }
 }
 
-// Explores for about this long for some of the suspects, and settles any that it can.
-pub fn Inquiry.try_for(edit self, sought: [Size], time: Duration) -> TryResult {
-  [number] = sought else return @try_survey(sought, time, :all)
-  asked = @suspects[number]
-  question = asked.question(@explored.value, @prospects) else return @try_survey(sought, time, :all)
-  (answer, tried) = timing.isolate(@limits, () => @ask(question, time)) catch cause {
-    return TryResult { stopped_by: cause, time }
-  }
-
-  match answer {
-    :reachable(choices) => {
-      if not @explored.value.plays_to(question, choices) {
-        panic("an example doesn't play through")
-      }
-
-      @record(@findings_from(asked, choices))
-      tried
-    }
-
-    // A verdict has no ranges, so this is ruled from a survey, which has the same states. If that's
-    // lost for want of memory even so, the writer mustn't be told that asking is no use.
-    :unreachable => {
-      surveyed = @try_survey(sought, tried.time, :first)
-      if surveyed.stopped_by is not some(:memory_limit) { return surveyed }
-      TryResult { ..surveyed, stopped_by: :internal_error }
-    }
-    :unknown(_) => tried
-  }
-}
-
-fn Inquiry.try_survey(edit self, sought: [Size], time: Duration, kept: LinksKept) -> TryResult {
-  (findings, tried) = timing.isolate(@limits, () => @survey(sought, time, kept)) catch cause {
-    return TryResult { stopped_by: cause, time }
-  }
-
-  @record(findings)
-  tried
+// A try for one suspect may settle another, even one that was given up on.
+fn Inquiry.unsettled(self) -> List<Size> {
+  List
+    .filled_by(@rulings.size, number => Size(number))
+    .filter(number => @rulings[number] is :unknown(_))
 }
 
 fn Inquiry.record(edit self, take findings: List<Finding>) {
@@ -106,7 +75,45 @@ fn Inquiry.record(edit self, take findings: List<Finding>) {
   }
 }
 
+// Explores for about this long for some of the suspects, and settles any that it can.
+pub fn Inquiry.try_for(edit self, sought: [Size], time: Duration) -> TryResult {
+  // A suspect that a writer could ask about mustn't be told of a limit that asking would beat.
+  if sought is [number]
+      and @suspects[number].question(@explored.value, @prospects) is some(question) {
+    @try_question(number, question, time)
+  } else {
+    @try_survey(sought, time, :every_way_in)
+  }
+}
+
+// ## Trying one suspect as a question
+
+fn Inquiry.try_question(edit self, number: Size, question: Question, time: Duration) -> TryResult {
+  proved require number < @suspects.size
+  proved require every choices: List<ChoiceNumber> {
+    meaning.is_example(@explored.value, question, choices)
+      == is_witness(@explored.value, @suspects[number], choices)
+  }
+
+  (answer, tried) = timing.isolate(@limits, () => @ask(question, time)) catch cause {
+    return TryResult { stopped_by: cause, time }
+  }
+
+  match answer {
+    :reachable(example) => {
+      @record(@findings_from(@suspects[number], example))
+      tried
+    }
+    :unreachable => @retrace(number, tried.time)
+    :unknown(_) => tried
+  }
+}
+
 fn Inquiry.ask(self, question: Question, least_time: Duration) -> (Verdict, TryResult) {
+  claim if result.0 is :reachable(example) {
+    meaning.is_example(@explored.value, question, example)
+  }
+
   var answer = Verdict.unknown(:time_limit)
   (tried, _) = lone.try_for(@explored.value, question, @limits, least_time, finding => {
     answer = finding.verdict
@@ -116,7 +123,7 @@ fn Inquiry.ask(self, question: Question, least_time: Duration) -> (Verdict, TryR
 }
 
 fn Inquiry.findings_from(self, asked: Suspect, example: [ChoiceNumber]) -> List<Finding> {
-  proved require check_meaning.is_witness(@explored.value, asked, example)
+  proved require is_witness(@explored.value, asked, example)
   claim every finding in result { @bears_out(finding) }
 
   var findings = List<Finding>()
@@ -126,6 +133,32 @@ fn Inquiry.findings_from(self, asked: Suspect, example: [ChoiceNumber]) -> List<
   }
 
   findings
+}
+
+// Rules on a suspect whose question is unreachable. That verdict doesn't say whether the scene is
+// dead, or what a dead choice's ranges are, so a survey goes over the same states again.
+//
+// By keeping just the first way into each state, it needs no more memory than the question did. If
+// it runs out anyway, the process is short of memory. That's an `internal_error`, since
+// `memory_limit` would tell the writer that asking is no use, and asking has just worked.
+fn Inquiry.retrace(edit self, number: Size, time: Duration) -> TryResult {
+  tried = @try_survey([number], time, :first_way_in)
+  if tried.stopped_by is some(:memory_limit) {
+    TryResult { ..tried, stopped_by: :internal_error }
+  } else {
+    tried
+  }
+}
+
+// ## Trying suspects by a survey
+
+fn Inquiry.try_survey(edit self, sought: [Size], time: Duration, kept: LinksKept) -> TryResult {
+  (findings, tried) = timing.isolate(@limits, () => @survey(sought, time, kept)) catch cause {
+    return TryResult { stopped_by: cause, time }
+  }
+
+  @record(findings)
+  tried
 }
 
 fn Inquiry.survey(
@@ -159,11 +192,4 @@ fn Inquiry.survey(
   }
 
   (findings, timer.result(stopped_by))
-}
-
-// A try for one suspect may settle another, even one that was given up on.
-fn Inquiry.unsettled(self) -> List<Size> {
-  List
-    .filled_by(@rulings.size, number => Size(number))
-    .filter(number => @rulings[number] is :unknown(_))
 }

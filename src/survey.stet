@@ -17,7 +17,7 @@ data Exits { links: List<Link>, has_way_out: Bool }
 // Which of the choices that lead to a state are kept. All of them give the shortest playthroughs,
 // but may take far more memory than the states. With just the first, a survey needs no more than a
 // search does, and can't tell whether readers are trapped in a watched scene.
-pub type LinksKept = all | first
+pub type LinksKept = every_way_in | first_way_in
 
 pub type Survey {
   explored: read Story,
@@ -42,9 +42,9 @@ pub fn Survey.new(
   explored: Story,
   prospects: [Prospect],
   focuses: [Focus],
-  links_kept: LinksKept = :all,
+  links_kept: LinksKept = :every_way_in,
 ) -> Survey {
-  require links_kept is :all or not focuses.any(here => here.is_watched)
+  require links_kept is :every_way_in or not focuses.any(here => here.is_watched)
 
   var survey = Survey {
     explored,
@@ -100,7 +100,7 @@ fn Survey.follow_choices(edit self, scene: Size) -> Exits {
 
     known_count = @state_count
     to = @arrive(search.state_after(choice, values, @focuses[choice.to].live))
-    if @links_kept is :first and @state_count == known_count { continue }
+    if @links_kept is :first_way_in and @state_count == known_count { continue }
     if links.last()?.to != to { links.push(Link { choice: ChoiceNumber(number), to }) }
   }
 
