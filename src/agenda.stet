@@ -21,8 +21,8 @@ type Sharing {
   too_many: Size? = none,  // how many were open when one last ran out of room
 }
 
-// The next try for some of the suspects.
-data Turn {
+// The next try for a group of suspects.
+data GroupTurn {
   families: List<Family>,
   time: Duration,           // for each suspect
   offset: Size,             // how many families came before these
@@ -31,7 +31,7 @@ data Turn {
 
 // The first parts of every size go before the second ones. So neither a large easy part nor the
 // first families wait for all the rest.
-fn goes_before(a: Turn, b: Turn) -> Bool {
+fn goes_before(a: GroupTurn, b: GroupTurn) -> Bool {
   (a.time, a.offset / a.families.size) < (b.time, b.offset / b.families.size)
 }
 
@@ -45,7 +45,7 @@ pub fn settle(edit check: Inquiry) {
 
   if check.open.is_empty() or time_left() <= 0s { return }
   families = families_in(check)
-  var line = Heap.of(Turn { families, time: first, offset: 0 }.parts(), goes_before)
+  var line = Heap.of(GroupTurn { families, time: first, offset: 0 }.parts(), goes_before)
   var spent_apart = 0s
   while not check.open.is_empty() and not tasks.is_canceled() {
     at_first = time_left()
@@ -94,7 +94,7 @@ fn Sharing.try_all(edit self, edit check: Inquiry) {
 }
 
 // Returns the turns that follow from this one.
-fn Turn.take_in(self, edit check: Inquiry) -> List<Turn> {
+fn GroupTurn.take_in(self, edit check: Inquiry) -> List<GroupTurn> {
   sought = @still_open(check).families.flat_map(family => family.members)
   if sought.is_empty() { return [] }
   weight = min(sought.size, max_weight)
@@ -109,24 +109,24 @@ fn Turn.take_in(self, edit check: Inquiry) -> List<Turn> {
   if rest.families.is_empty() { return [] }
   var turns = if @is_parted or sought.size == 1 { [] } else { rest.parts() }
   if cause is :time_limit and rest.families.size == 1 {
-    turns.push(Turn { ..rest, time: tried.next_time() / weight, is_parted: true })
+    turns.push(GroupTurn { ..rest, time: tried.next_time() / weight, is_parted: true })
   }
 
   turns
 }
 
-fn Turn.still_open(self, check: Inquiry) -> Turn {
+fn GroupTurn.still_open(self, check: Inquiry) -> GroupTurn {
   families = @families.map(family => {
     Family { ..family, members: family.members.filter(number => check.open.has(number)) }
   })
 
-  Turn { ..self, families: families.filter(family => not family.members.is_empty()) }
+  GroupTurn { ..self, families: families.filter(family => not family.members.is_empty()) }
 }
 
-fn Turn.parts(self) -> List<Turn> {
+fn GroupTurn.parts(self) -> List<GroupTurn> {
   if @families is [only] {
     // They've had a short try together, so they wait until every other family has too.
-    return List.filled_by(only.members.size, at => Turn {
+    return List.filled_by(only.members.size, at => GroupTurn {
       families: [Family { members: [only.members[at]] }],
       time: @time * growth,
       offset: at,
@@ -135,7 +135,7 @@ fn Turn.parts(self) -> List<Turn> {
 
   at = family.boundary(@families)
   [
-    Turn { families: @families[..at], time: @time, offset: @offset },
-    Turn { families: @families[at..], time: @time, offset: @offset + at },
+    GroupTurn { families: @families[..at], time: @time, offset: @offset },
+    GroupTurn { families: @families[at..], time: @time, offset: @offset + at },
   ]
 }

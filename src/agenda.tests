@@ -268,7 +268,7 @@ test "a survey that settles all its suspects needs no more turns, though it neve
     var check =
       Inquiry.new(Frozen.of(doors(["a == 1 and b < 9 and c < 9", "b == 1"])), roomy, :time_limit)
     families = check.open.list().map(number => Family { members: [number] })
-    expect Turn { families, time: 100us, offset: 0 }.take_in(edit check).is_empty()
+    expect GroupTurn { families, time: 100us, offset: 0 }.take_in(edit check).is_empty()
     expect check.report() == Report {}
   }
 }

@@ -27,11 +27,12 @@ pub type Inquiry {
   claim @rulings.size == @suspects.size
   claim every number, made in @rulings { is_true_of(@explored.value, @suspects[number], made) }
 
-data Finding { suspect: Size, ruling: Ruling }
+// `suspect` is its number.
+data Decision { suspect: Size, ruling: Ruling }
 
-spec fn Inquiry.bears_out(self, finding: Finding) -> Bool {
-  @suspects.get(finding.suspect) is some(suspect)
-    and is_true_of(@explored.value, suspect, finding.ruling)
+spec fn Inquiry.bears_out(self, decision: Decision) -> Bool {
+  @suspects.get(decision.suspect) is some(suspect)
+    and is_true_of(@explored.value, suspect, decision.ruling)
 }
 
 // Each suspect is unknown for this reason, until it's settled or given up on.
@@ -66,12 +67,12 @@ fn Inquiry.unsettled(self) -> List<Size> {
     .filter(number => @rulings[number] is :unknown(_))
 }
 
-fn Inquiry.record(edit self, take findings: List<Finding>) {
-  proved require every finding in findings { @bears_out(finding) }
+fn Inquiry.record(edit self, take decisions: List<Decision>) {
+  proved require every decision in decisions { @bears_out(decision) }
 
-  for finding in take findings {
-    @open.remove(finding.suspect)
-    @rulings[finding.suspect] = finding.ruling
+  for decision in take decisions {
+    @open.remove(decision.suspect)
+    @rulings[decision.suspect] = decision.ruling
   }
 }
 
@@ -101,7 +102,7 @@ fn Inquiry.try_question(edit self, number: Size, question: Question, time: Durat
 
   match answer {
     :reachable(example) => {
-      @record(@findings_from(@suspects[number], example))
+      @record(@decisions_from(@suspects[number], example))
       tried
     }
     :unreachable => @retrace(number, tried.time)
@@ -122,17 +123,17 @@ fn Inquiry.ask(self, question: Question, least_time: Duration) -> (Verdict, TryR
   (answer, tried)
 }
 
-fn Inquiry.findings_from(self, asked: Suspect, example: [ChoiceNumber]) -> List<Finding> {
+fn Inquiry.decisions_from(self, asked: Suspect, example: [ChoiceNumber]) -> List<Decision> {
   proved require is_witness(@explored.value, asked, example)
-  claim every finding in result { @bears_out(finding) }
+  claim every decision in result { @bears_out(decision) }
 
-  var findings = List<Finding>()
+  var decisions = List<Decision>()
   for number in @unsettled() {
     made = ruling.from_example(asked, example, @suspects[number]) else continue
-    findings.push(Finding { suspect: number, ruling: made })
+    decisions.push(Decision { suspect: number, ruling: made })
   }
 
-  findings
+  decisions
 }
 
 // Rules on a suspect whose question is unreachable. That verdict doesn't say whether the scene is
@@ -153,11 +154,11 @@ fn Inquiry.retrace(edit self, number: Size, time: Duration) -> TryResult {
 // ## Trying suspects by a survey
 
 fn Inquiry.try_survey(edit self, sought: [Size], time: Duration, kept: LinksKept) -> TryResult {
-  (findings, tried) = timing.isolate(@limits, () => @survey(sought, time, kept)) catch cause {
+  (decisions, tried) = timing.isolate(@limits, () => @survey(sought, time, kept)) catch cause {
     return TryResult { stopped_by: cause, time }
   }
 
-  @record(findings)
+  @record(decisions)
   tried
 }
 
@@ -166,8 +167,8 @@ fn Inquiry.survey(
   sought: [Size],
   least_time: Duration,
   kept: LinksKept,
-) -> (List<Finding>, TryResult) {
-  claim every finding in result.0 { @bears_out(finding) }
+) -> (List<Decision>, TryResult) {
+  claim every decision in result.0 { @bears_out(decision) }
 
   var timer = Timer.new(least_time, share: 2)  // Ruling on what's explored may take as long again.
   suspects = sought.map(number => @suspects[number])
@@ -186,10 +187,10 @@ fn Inquiry.survey(
   unsettled = @unsettled()
   rulings =
     ruling.for_each(walk.chart(), unsettled.map(number => @suspects[number]), @limits.length)
-  var findings = List<Finding>()
+  var decisions = List<Decision>()
   for at, found in take rulings {
-    findings.push(Finding { suspect: unsettled[at], ruling: found else continue })
+    decisions.push(Decision { suspect: unsettled[at], ruling: found else continue })
   }
 
-  (findings, timer.result(stopped_by))
+  (decisions, timer.result(stopped_by))
 }

@@ -29,9 +29,11 @@ pub data Batch {
 }
 
 // A question's next try. `states` is how many its last one held.
-data Turn { question: Size, time: Duration, states: Size = 0 }
+data QuestionTurn { question: Size, time: Duration, states: Size = 0 }
 
-fn goes_before(a: Turn, b: Turn) -> Bool { (a.time, a.question) < (b.time, b.question) }
+fn goes_before(a: QuestionTurn, b: QuestionTurn) -> Bool {
+  (a.time, a.question) < (b.time, b.question)
+}
 
 const longest_try_in_pause = 16  // as a fraction of the whole time
 
@@ -54,7 +56,7 @@ pub fn Batch.decide_all(self) {
   claim before Askers.post(position, outcome) { @bears_out(position, outcome) }
 
   first = timing.first_try(@limits)
-  var turns = List.filled_by(@questions.size, question => Turn { question, time: first })
+  var turns = List.filled_by(@questions.size, question => QuestionTurn { question, time: first })
   if turns.size > 1 {
     turns = isolate(@limits, () => @share(turns)) catch _ { turns }
   }
@@ -68,7 +70,10 @@ pub fn Batch.decide_all(self) {
 
     // The last one has nobody to make way for.
     time = if line.is_empty() { @limits.time } else { turn.time }
-    unsettled = isolate(@limits, () => @try_alone(Turn { ..turn, time }, @limits)) catch cause {
+    unsettled = isolate(
+      @limits,
+      () => @try_alone(QuestionTurn { ..turn, time }, @limits),
+    ) catch cause {
       if @is_open(turn.question) { _ = Askers.post(@positions[turn.question], :stopped(cause)) }
 
       continue
@@ -85,7 +90,7 @@ pub fn Batch.decide_all(self) {
 
 // Runs the shared search, and returns each question's next turn. Halfway through the time it's
 // paused, and not dropped, since it may be nearly done.
-fn Batch.share(self, take fresh: List<Turn>) -> List<Turn> {
+fn Batch.share(self, take fresh: List<QuestionTurn>) -> List<QuestionTurn> {
   half = @limits.time / 2
   outlooks = outlook.for_each_scene(@explored.value, @questions, () => time_left() > half) catch _ {
     return fresh
@@ -115,7 +120,7 @@ fn Batch.explore(self, edit walk: Search, reserve: Duration) -> Cause? {
 
 // Gives the open questions their short tries, in the room that the paused search leaves. Returns
 // false if one needs more, so that the search has to be dropped.
-fn Batch.try_in_pause(self, edit walk: Search, edit turns: List<Turn>) -> Bool {
+fn Batch.try_in_pause(self, edit walk: Search, edit turns: List<QuestionTurn>) -> Bool {
   room = Limits {
     ..@limits,
     states: @limits.states - walk.seen.size,
@@ -139,7 +144,7 @@ fn Batch.try_in_pause(self, edit walk: Search, edit turns: List<Turn>) -> Bool {
 }
 
 // Returns none if it posted a verdict, or else the limit that it hit and the question's next turn.
-fn Batch.try_alone(self, turn: Turn, room: Limits) -> (Cause, Turn)? {
+fn Batch.try_alone(self, turn: QuestionTurn, room: Limits) -> (Cause, QuestionTurn)? {
   question = turn.question
   (tried, states) = lone.try_for(
     @explored.value,
@@ -150,10 +155,10 @@ fn Batch.try_alone(self, turn: Turn, room: Limits) -> (Cause, Turn)? {
   )
 
   cause = try tried.stopped_by
-  (cause, Turn { question, time: tried.next_time(), states: states else turn.states })
+  (cause, QuestionTurn { question, time: tried.next_time(), states: states else turn.states })
 }
 
-fn Batch.give_up(self, turn: Turn, cause: Cause) {
+fn Batch.give_up(self, turn: QuestionTurn, cause: Cause) {
   @post(Finding { question: turn.question, verdict: :unknown(cause), states: turn.states })
 }
 

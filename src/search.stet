@@ -46,18 +46,18 @@ pub type Search {
   // limits on the first chapters of a large story, and never see an ending that almost any choices
   // lead to. So that's only done after `start_over`.
   pub readonly goes_by_length: Bool = false,
-  waiting: List<Deque<Visit>>,  // for each scene
-  turns_taken: List<Int>,       // for each scene
-  turns: Heap<Turn> = Heap(),   // one for each scene that has a visit waiting
+  waiting: List<Deque<Visit>>,      // for each scene
+  turns_taken: List<Int>,           // for each scene
+  turns: Heap<SceneTurn> = Heap(),  // one for each scene that has a visit waiting
 }
 
-data Turn { rank: Int, scene: Size }
+data SceneTurn { rank: Int, scene: Size }
 
-fn goes_before(a: Turn, b: Turn) -> Bool { (a.rank, a.scene) < (b.rank, b.scene) }
+fn goes_before(a: SceneTurn, b: SceneTurn) -> Bool { (a.rank, a.scene) < (b.rank, b.scene) }
 
 fn Search.line_up(edit self, scene: Size) {
   rank = if @goes_by_length { @waiting[scene][0].length } else { @turns_taken[scene] }
-  @turns.push(Turn { rank, scene }, goes_before)
+  @turns.push(SceneTurn { rank, scene }, goes_before)
 }
 
 pub fn Search.new(
@@ -110,7 +110,7 @@ pub fn Search.take_example(edit self) -> Example? { @examples.pop_front() }
 pub fn Search.advance(edit self) {
   require not @is_over()
 
-  Turn { scene, .. } = @turns.pop(goes_before) else panic("the search isn't over")
+  SceneTurn { scene, .. } = @turns.pop(goes_before) else panic("the search isn't over")
   var visit = @waiting[scene].pop_front() else panic("a scene gets a turn only if it has a visit")
   @turns_taken[scene] += 1
   if not @waiting[scene].is_empty() { @line_up(scene) }

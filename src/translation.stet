@@ -108,7 +108,7 @@ proof fn same_values_after(choice: Choice, written: draft.Choice, source: Draft,
   claim meaning.values_after(choice, values) == draft_meaning.values_after(source, written, values)
 }
 
-// After any choices, a reader is in the same place in both, or is stuck in both.
+// Any choices lead a reader to the same place in both, or can't be played through in either.
 proof fn same_reader(
   compiled: Story,
   source: Draft,
