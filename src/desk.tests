@@ -1,9 +1,9 @@
-const question = draft.Question { reach: :scene("end") }
+const question = Job.question(draft.Question { reach: :scene("end") })
 const origin = Origin { search: 1, revision: 1 }
 
 fn Trays.collect(edit self, session: SessionId) -> List<(Int, Text)> {
   var answers = List<(Int, Text)>()
-  while @take_answer(session) is some(mail) {
+  while @take_mail(session) is some(mail) {
     answer = match mail {
       :answer(sent) => sent
       :checked(checked) => {
@@ -30,21 +30,21 @@ fn Trays.collect(edit self, session: SessionId) -> List<(Int, Text)> {
 test "an answer goes only to its asker, even if two editors use the same id" {
   var trays = Trays {}, tx = Tx.for_test()
   (ann, bo) = (trays.join(), trays.join())
-  trays.ask(edit tx, ann, 7, question)
-  trays.ask(edit tx, bo, 7, question)
+  trays.submit(edit tx, ann, 7, question)
+  trays.submit(edit tx, bo, 7, question)
   expect trays.begin_search(edit tx).size == 2
 
   trays.answer(edit tx, 1, origin, :invalid("for bo"))
-  expect not trays.has_answer(ann)
+  expect not trays.has_mail(ann)
   expect trays.collect(bo) == [(7, "for bo")]
 }
 
 test "a stopped search answers the rest of its own questions, and leaves later ones waiting" {
   var trays = Trays {}, tx = Tx.for_test()
   ann = trays.join()
-  for id in [1, 2] { trays.ask(edit tx, ann, id, question) }
+  for id in [1, 2] { trays.submit(edit tx, ann, id, question) }
   _ = trays.begin_search(edit tx)
-  trays.ask(edit tx, ann, 3, question)
+  trays.submit(edit tx, ann, 3, question)
 
   trays.answer(edit tx, 1, origin, :invalid("early"))
   trays.abandon_search(edit tx, origin, :memory_limit)
@@ -55,52 +55,52 @@ test "a stopped search answers the rest of its own questions, and leaves later o
 test "an editor that leaves takes its questions with it" {
   var trays = Trays {}, tx = Tx.for_test()
   ann = trays.join()
-  trays.ask(edit tx, ann, 1, question)
+  trays.submit(edit tx, ann, 1, question)
   _ = trays.begin_search(edit tx)
-  trays.ask(edit tx, ann, 2, question)
+  trays.submit(edit tx, ann, 2, question)
   trays.leave(ann)
 
   bo = trays.join()
   trays.answer(edit tx, 0, origin, :invalid("for ann"))
-  expect not trays.has_answer(bo) and not trays.has_questions()
+  expect not trays.has_mail(bo) and not trays.has_waiting_jobs()
 }
 
 test "only so many questions may wait" {
   var trays = Trays {}, tx = Tx.for_test()
   ann = trays.join()
-  for id in 0..max_waiting { trays.ask(edit tx, ann, id, question) }
-  expect trays.ask(edit tx, ann, 0, question) fails Refusal { code: :busy, .. }
+  for id in 0..max_waiting { trays.submit(edit tx, ann, id, question) }
+  expect trays.submit(edit tx, ann, 0, question) fails Refusal { code: :busy, .. }
 }
 
 test "a check counts as one of them" {
   var trays = Trays {}, tx = Tx.for_test()
   ann = trays.join()
-  trays.ask(edit tx, ann, 0, question)
-  for id in 1..max_waiting { trays.check(edit tx, ann, id) }
-  expect trays.ask(edit tx, ann, 0, question) fails Refusal { code: :busy, .. }
-  expect trays.check(edit tx, ann, 0) fails Refusal { code: :busy, .. }
+  trays.submit(edit tx, ann, 0, question)
+  for id in 1..max_waiting { trays.submit(edit tx, ann, id, :check) }
+  expect trays.submit(edit tx, ann, 0, question) fails Refusal { code: :busy, .. }
+  expect trays.submit(edit tx, ann, 0, :check) fails Refusal { code: :busy, .. }
 }
 
 test "a check that comes once the questions have begun waits for the next search" {
   var trays = Trays {}, tx = Tx.for_test()
   ann = trays.join()
-  trays.check(edit tx, ann, 1)
-  trays.ask(edit tx, ann, 2, question)
+  trays.submit(edit tx, ann, 1, :check)
+  trays.submit(edit tx, ann, 2, question)
   _ = trays.begin_search(edit tx)
-  trays.check(edit tx, ann, 3)
+  trays.submit(edit tx, ann, 3, :check)
 
   trays.abandon_search(edit tx, origin, :time_limit)
   expect trays.begin_checks(edit tx)
   trays.finish_checks(edit tx, origin, none)
   expect trays.collect(ann) == [(2, "time_limit"), (1, "report")]
-  expect trays.has_questions() and not trays.begin_checks(edit tx)
+  expect trays.has_waiting_jobs() and not trays.begin_checks(edit tx)
 }
 
 test "a check is pending until its own search begins, and only for its own connection" {
   var trays = Trays {}, tx = Tx.for_test()
   (ann, bo, cy) = (trays.join(), trays.join(), trays.join())
-  trays.ask(edit tx, ann, 1, question)
-  trays.check(edit tx, bo, 1)
+  trays.submit(edit tx, ann, 1, question)
+  trays.submit(edit tx, bo, 1, :check)
   expect [ann, bo, cy].map(session => trays.has_pending(session)) == [true, true, false]
   _ = trays.begin_search(edit tx)
   expect [ann, bo, cy].map(session => trays.has_pending(session)) == [false, true, false]
@@ -110,14 +110,14 @@ test "a check is pending until its own search begins, and only for its own conne
 test "what's withdrawn is never searched, and what had begun still gets its answer" {
   var trays = Trays {}, tx = Tx.for_test()
   ann = trays.join()
-  trays.ask(edit tx, ann, 1, question)
-  trays.check(edit tx, ann, 2)
+  trays.submit(edit tx, ann, 1, question)
+  trays.submit(edit tx, ann, 2, :check)
   _ = trays.begin_search(edit tx)
-  trays.ask(edit tx, ann, 3, question)
-  trays.check(edit tx, ann, 4)
+  trays.submit(edit tx, ann, 3, question)
+  trays.submit(edit tx, ann, 4, :check)
 
   trays.withdraw_pending(ann)
-  expect not trays.has_pending(ann) and not trays.has_questions()
+  expect not trays.has_pending(ann) and not trays.has_waiting_jobs()
   trays.abandon_search(edit tx, origin, :time_limit)
   expect not trays.begin_checks(edit tx) and trays.collect(ann) == [(1, "time_limit")]
 }
@@ -138,11 +138,14 @@ test "whoever comes and goes, each question gets one answer, and only its asker 
   for id, step in steps + [:abandon, :begin, :abandon, :report] {
     match step {
       :ask(editor) => {
-        trays.ask(edit tx, sessions[Int(editor)], id, draft.Question { reach: :scene("{id}") })
+        trays.submit(edit tx, sessions[Int(editor)], id, :question(draft.Question {
+          reach: :scene("{id}"),
+        }))
+
         owed[Int(editor)].push(id)
       }
       :check(editor) => {
-        trays.check(edit tx, sessions[Int(editor)], id)
+        trays.submit(edit tx, sessions[Int(editor)], id, :check)
         owed[Int(editor)].push(id)
       }
       :report => if trays.begin_checks(edit tx) { trays.finish_checks(edit tx, origin, none) }

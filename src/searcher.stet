@@ -27,9 +27,9 @@ const least_compiling_time = 100ms
 
 pub fn run(limits: Limits) {
   var search_count = 0
-  while desk.question_added.wait_until(
+  while desk.job_added.wait_until(
     forever,
-    () => shared_state.read(Desk, trays => trays.has_questions()),
+    () => shared_state.read(Desk, trays => trays.has_waiting_jobs()),
   ) {
     if tasks.sleep(gathering_time) is not :woke { return }
     search_count += 1

@@ -20,7 +20,10 @@ fn answers(
 ) -> List<Text> {
   for id, text in questions {
     question = json.decode_strict<draft.Question>(text)
-    shared_state.change(Desk, (trays, tx) => trays.ask(edit tx, session, id, question))
+    shared_state.change(
+      Desk,
+      (trays, tx) => trays.submit(edit tx, session, id, :question(question)),
+    )
   }
 
   asked = shared_state.change(Desk, (trays, tx) => trays.begin_search(edit tx))
@@ -28,7 +31,7 @@ fn answers(
   search_in_isolation(helpers.draft_from(source), asked, origin, limits)
 
   var summaries = List<Text>()
-  while shared_state.change(Desk, (trays, _) => trays.take_answer(session)) is some(mail) {
+  while shared_state.change(Desk, (trays, _) => trays.take_mail(session)) is some(mail) {
     :answer(answer) = mail else panic("nobody asked for a check")
     sent = protocol.labeled(answer, 1)
     summaries.push("{answer.id} {sent.verdict.name} {sent.reason else ""}".trim_end())
@@ -254,13 +257,13 @@ test "whatever stops a try, each question gets one answer, which is right or unk
 
 // Runs the search for one check, and returns its one reply.
 fn checked(session: SessionId, source: Str, limits: Limits = roomy) -> protocol.Reply {
-  shared_state.change(Desk, (trays, tx) => trays.check(edit tx, session, 1))
+  shared_state.change(Desk, (trays, tx) => trays.submit(edit tx, session, 1, :check))
   _ = shared_state.change(Desk, (trays, tx) => trays.begin_search(edit tx))
   expect shared_state.change(Desk, (trays, tx) => trays.begin_checks(edit tx))
   check_in_isolation(helpers.draft_from(source), Origin { search: 1, revision: 1 }, limits)
 
-  mail = shared_state.change(Desk, (trays, _) => trays.take_answer(session))
-  expect not shared_state.read(Desk, trays => trays.has_answer(session))
+  mail = shared_state.change(Desk, (trays, _) => trays.take_mail(session))
+  expect not shared_state.read(Desk, trays => trays.has_mail(session))
   some(:checked(reply)) = mail else panic("the check got no reply")
   protocol.labeled_report(reply, 1)
 }

@@ -6,7 +6,7 @@ import tasks
 import server/listener
 import server/rules
 import server/saved_state
-import ./desk { Desk, SessionId }
+import ./desk { Desk, Job, SessionId }
 import ./draft
 import ./protocol { Command, Reply, Revision, Saved }
 import ./refusal { Refusal }
@@ -22,18 +22,18 @@ pub const options: listener.Options = listener.Options {
   limits: tasks.Limits { cpu: :per_slice(10s), memory: 64 * protocol.max_request_size },
 }
 
-const max_open_questions = 4_096  // for each connection
+const max_open_jobs = 4_096  // for each connection
 const max_queued_input = 4 * protocol.max_request_size
 
-// However the connection ends, its Member is dropped, and that withdraws its questions.
+// However the connection ends, its Member is dropped, and that withdraws its jobs.
 unique type Member { id: SessionId } cleanup leave(id)
 
 fn leave(id: SessionId) { shared_state.change(Desk, (trays, _) => trays.leave(id)) }
 
 type Session {
   id: SessionId,
-  known_revision: Int,       // The editor has been told of every edit up to this one.
-  open_questions: Size = 0,  // questions and checks whose replies haven't been sent
+  known_revision: Int,  // The editor has been told of every edit up to this one.
+  open_jobs: Size = 0,  // questions and checks whose replies haven't been sent
   history: History = History.new(),
 }
 
@@ -98,7 +98,7 @@ fn Session.respond_in_turn(
 fn Session.wait_for_searches(edit self, edit connection: listener.Connection) {
   while @has_pending() {
     if listener.is_draining() {
-      // A shutdown drops open questions anyway, but it saves the edits that have arrived.
+      // A shutdown drops open jobs anyway, but it saves the edits that have arrived.
       return shared_state.change(Desk, (trays, _) => trays.withdraw_pending(@id))
     }
 
@@ -116,11 +116,11 @@ fn send(edit connection: listener.Connection, id: Int?, take reply: Reply) {
 
 fn Session.has_news(self) -> Bool {
   database.state().revision != @known_revision
-    or shared_state.read(Desk, trays => trays.has_answer(@id))
+    or shared_state.read(Desk, trays => trays.has_mail(@id))
 }
 
-// Sends the answers that are ready, and a notice whenever the story has changed, since that makes
-// the answers that the editor already has stale.
+// Sends the answers and reports that are ready, and a notice whenever the story has changed, since
+// that makes those that the editor already has stale.
 fn Session.send_news(edit self, edit connection: listener.Connection) {
   // An answer is labeled against the saved story's revision, which is read anew for each message.
   claim before protocol.labeled(_, latest) {
@@ -143,8 +143,8 @@ fn Session.send_news(edit self, edit connection: listener.Connection) {
       @known_revision = revision
       send(edit connection, none, :changed(Revision { revision }))
     } else {
-      mail = shared_state.change(Desk, (trays, _) => trays.take_answer(@id)) else return
-      @open_questions -= 1
+      mail = shared_state.change(Desk, (trays, _) => trays.take_mail(@id)) else return
+      @open_jobs -= 1
       match mail {
         :answer(answer) =>
           send(edit connection, answer.id, :answer(protocol.labeled(answer, revision)))
@@ -161,7 +161,7 @@ fn Session.finish(edit self, edit connection: listener.Connection) {
   last_line = copy connection.buffered()
   if not last_line.trim().is_empty() { _ = @handle_line(edit connection, last_line) }
 
-  while @open_questions > 0 and not listener.is_draining() {
+  while @open_jobs > 0 and not listener.is_draining() {
     _ = connection.wait_for(desk.news, 1s, () => @has_news())
     @send_news(edit connection)
   }
@@ -201,11 +201,11 @@ fn Session.respond(edit self, id: Int, command: Command) -> Reply? {
       @confirm(saved)
     }
     :ask(question) => {
-      @ask(id, question)
+      @submit(id, :question(question))
       none
     }
     :check => {
-      @check(id)
+      @submit(id, :check)
       none
     }
   }
@@ -217,22 +217,13 @@ fn Session.confirm(edit self, saved: Saved) -> Reply {
   :saved(saved)
 }
 
-fn Session.ask(edit self, id: Int, question: draft.Question) {
-  @need_room()
-  shared_state.change(Desk, (trays, tx) => trays.ask(edit tx, @id, id, question))
-  @open_questions += 1
-}
-
-fn Session.check(edit self, id: Int) {
-  @need_room()
-  shared_state.change(Desk, (trays, tx) => trays.check(edit tx, @id, id))
-  @open_questions += 1
-}
-
-fn Session.need_room(self) {
-  if @open_questions >= max_open_questions {
-    fail Refusal { code: :busy, message: "this connection has {max_open_questions} questions open" }
+fn Session.submit(edit self, id: Int, job: Job) {
+  if @open_jobs >= max_open_jobs {
+    fail Refusal { code: :busy, message: "this connection has {max_open_jobs} questions open" }
   }
+
+  shared_state.change(Desk, (trays, tx) => trays.submit(edit tx, @id, id, job))
+  @open_jobs += 1
 }
 
 // Returns what `change` did, once that's on disk.
