@@ -16,7 +16,7 @@ import ./report { Report }
 import ./schedule { Askers, Batch }
 import ./state { database, State }
 import ./story { ChoiceNumber, Question, Story }
-import ./timing { Deadline, Timekeeper, cause_of, time_left }
+import ./timing { Deadline, Timekeeper, time_left }
 import ./translation
 
 // An editor sends its questions in a burst, and this lets all of them share the first search.
@@ -24,6 +24,9 @@ const gathering_time = 50ms
 
 // However little time there is, this much may go to compiling questions, which finds invalid ones.
 const least_compiling_time = 100ms
+
+// What one search is for.
+type Work = questions(List<draft.Question>) | checks
 
 pub fn run(limits: Limits) {
   var search_count = 0
@@ -34,23 +37,33 @@ pub fn run(limits: Limits) {
     if tasks.sleep(gathering_time) is not :woke { return }
     search_count += 1
 
-    // Nothing may wait between taking the requests and reading the story. Then it has every edit
-    // that was confirmed before one of them, and none that has been held back for them.
     asked = shared_state.change(Desk, (trays, tx) => trays.begin_search(edit tx))
-    if not asked.is_empty() {
-      snapshot = database.state()
-      origin = Origin { search: search_count, revision: snapshot.revision }
-      search_in_isolation(snapshot.draft(), asked, origin, limits)
-    }
+    has_questions = not asked.is_empty()
+    if has_questions { carry_out(:questions(asked), search_count, limits) }
 
     if shared_state.change(Desk, (trays, tx) => trays.begin_checks(edit tx)) {
-      if not asked.is_empty() { search_count += 1 }
-      snapshot = database.state()
-      origin = Origin { search: search_count, revision: snapshot.revision }
-      check_in_isolation(snapshot.draft(), origin, limits)
+      if has_questions { search_count += 1 }
+      carry_out(:checks, search_count, limits)
     }
   }
 }
+
+// Nothing may wait between taking the work from the desk and reading the story here. Then the story
+// has every edit that was confirmed before one of those jobs, and none that was held back for them.
+fn carry_out(work: Work, search_number: Int, limits: Limits) {
+  snapshot = database.state()
+  origin = Origin { search: search_number, revision: snapshot.revision }
+  match work {
+    :questions(asked) => search_in_isolation(snapshot.draft(), asked, origin, limits)
+    :checks => check_in_isolation(snapshot.draft(), origin, limits)
+  }
+}
+
+fn playable(source: draft.Draft) -> Frozen<Story> {
+  Frozen.of(compile.story_of(source) catch _ { panic("only playable stories are saved") })
+}
+
+// ## Questions
 
 // Files the outcomes of one search on the desk.
 type Clerk { origin: Origin }
@@ -80,15 +93,9 @@ fn search_in_isolation(
 
   var cause = Cause.internal_error
   with Timekeeper = Deadline(origin.search, limits), Askers = Clerk { origin } {
-    tasks.isolated(
-      timing.backstop(limits),
-      count_nested: false,
-      f: () => search(source, asked, limits),
-    ) catch tasks.StopReport(report) {
-      _ = Timekeeper.log_stop(report)
-
+    timing.isolate_whole(limits, () => search(source, asked, limits)) catch stopped_by {
       // Memory that several questions used up together may have been enough for each alone.
-      if asked.size == 1 or report.reason is not :memory { cause = cause_of(report.reason) }
+      if asked.size == 1 or stopped_by is not :memory_limit { cause = stopped_by }
     }
   }
 
@@ -147,10 +154,6 @@ fn search(source: draft.Draft, asked: [draft.Question], limits: Limits) {
   Batch { explored, questions, positions, limits }.decide_all()
 }
 
-fn playable(source: draft.Draft) -> Frozen<Story> {
-  Frozen.of(compile.story_of(source) catch _ { panic("only playable stories are saved") })
-}
-
 // ## Checks
 
 fn check_in_isolation(source: draft.Draft, origin: Origin, limits: Limits) {
@@ -167,12 +170,7 @@ fn check_in_isolation(source: draft.Draft, origin: Origin, limits: Limits) {
 
   var lists: Frozen<Report>? = none
   with Timekeeper = Deadline(origin.search, limits) {
-    lists = tasks.isolated(
-      timing.backstop(limits),
-      count_nested: false,
-      f: () => check(source, limits),
-    ) catch tasks.StopReport(stop) {
-      _ = Timekeeper.log_stop(stop)
+    lists = timing.isolate_whole(limits, () => check(source, limits)) catch _ {
       tasks.isolated(() => unsearched(source, limits)) catch tasks.StopReport(again) {
         _ = Timekeeper.log_stop(again)
         none

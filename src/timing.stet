@@ -105,18 +105,30 @@ pub fn need_time(has_time: fn() -> Bool) {
 pub fn isolate<R: Copy + Owned, E: Copy>(limits: Limits, work: concurrent fn() -> R fails E) -> R
     fails Cause | E {
   tasks.isolated_yielding(backstop(limits), forever, work) catch tasks.StopReport(report) {
-    _ = Timekeeper.log_stop(report)
-    fail cause_of(report.reason)
+    fail logged_cause(report)
   }
+}
+
+// The same, for all the work of a batch or a check. Its tries have limits of their own, so they
+// don't count toward this one's.
+pub fn isolate_whole<R: Copy + Owned>(limits: Limits, work: concurrent fn() -> R) -> R fails Cause {
+  tasks.isolated(backstop(limits), count_nested: false, f: work) catch tasks.StopReport(report) {
+    fail logged_cause(report)
+  }
+}
+
+fn logged_cause(report: tasks.StopReport) -> Cause {
+  _ = Timekeeper.log_stop(report)
+  cause_of(report.reason)
 }
 
 // A search normally stops itself at its limits, and can then still settle some questions. The wider
 // limits here are for one that doesn't.
-pub fn backstop(limits: Limits) -> tasks.Limits {
+fn backstop(limits: Limits) -> tasks.Limits {
   tasks.Limits { cpu: :total(limits.time * 3 + 30s), memory: 3 * limits.memory }
 }
 
-pub table cause_of(reason: tasks.StopReason) -> Cause {
+table cause_of(reason: tasks.StopReason) -> Cause {
   :memory                          => :memory_limit
   :cpu                             => :time_limit
   :panic or :canceled or :shutdown => :internal_error
