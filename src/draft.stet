@@ -46,6 +46,30 @@ pub fn Draft.variable_numbers(self) -> Map<Text, Size> {
   numbers
 }
 
+// Edits and undos treat scenes and variables alike, as items.
+pub trait Item: Json + Copy + Owned {
+  const kind: Str
+  item_name(self) -> read Name
+  item_revision(self) -> Int
+  stamped(take self, name: Name, revision: Int) -> Self
+}
+
+pub Variable is Item {
+  kind = "variable"
+  fn item_name(self) -> read Name { @name }
+  fn item_revision(self) -> Int { @revision }
+  fn stamped(take self, name: Name, revision: Int) -> Variable {
+    Variable { ..self, name, revision }
+  }
+}
+
+pub Scene is Item {
+  kind = "scene"
+  fn item_name(self) -> read Name { @name }
+  fn item_revision(self) -> Int { @revision }
+  fn stamped(take self, name: Name, revision: Int) -> Scene { Scene { ..self, name, revision } }
+}
+
 pub data Removal { name: Name, revision: Int }
 
 // Changes that are saved together or not at all.

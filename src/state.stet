@@ -3,7 +3,8 @@ import json
 import server/saved_state
 import server/store
 import ./compile
-import ./draft { Draft, Edit, Name, Removal, Scene, Variable }
+import ./draft { Draft, Edit, Item, Name, Removal, Scene, Variable }
+import ./edit_meaning { Row, has_changes, has_seen_removed }
 import ./refusal { Refusal }
 import ./undo { Touched, Undo }
 
@@ -68,21 +69,19 @@ pub fn State.apply(edit self, changes: Edit) -> Int fails Refusal {
 
   // The whole edit is made and nothing else is, and its writer had seen whatever it replaces.
   claim if succeeds {
-    has_scene_changes(self, old self, changes.remove_scenes, changes.scenes)
+    has_changes(@scenes, old @scenes, changes.remove_scenes, changes.scenes, @revision)
   }
 
   claim if succeeds {
-    has_variable_changes(self, old self, changes.remove_variables, changes.variables)
+    has_changes(@variables, old @variables, changes.remove_variables, changes.variables, @revision)
   }
 
-  claim if succeeds { has_seen_removed_scenes(old self, changes.remove_scenes) }
-  claim if succeeds {
-    has_seen_removed_variables(old self, changes.remove_variables)
-  }
+  claim if succeeds { has_seen_removed(old @scenes, changes.remove_scenes) }
+  claim if succeeds { has_seen_removed(old @variables, changes.remove_variables) }
 
   @revision += 1
-  @apply_to_variables(changes)
-  @apply_to_scenes(changes)
+  apply_to(edit @variables, changes.remove_variables, changes.variables, @revision)
+  apply_to(edit @scenes, changes.remove_scenes, changes.scenes, @revision)
 
   // Only a story that can be played is saved, so a search never meets a broken one.
   edited = @draft()
@@ -91,51 +90,33 @@ pub fn State.apply(edit self, changes: Edit) -> Int fails Refusal {
   @revision
 }
 
-fn State.apply_to_variables(edit self, changes: Edit) {
-  claim @revision == old @revision and identical(@scenes, old @scenes)
-  claim if succeeds {
-    has_variable_changes(self, old self, changes.remove_variables, changes.variables)
+// Makes an edit's changes to the scenes, or to the variables. `revision` is the edit's own.
+fn apply_to<T: Item + Row>(
+  edit items: store.Table<Name, T>,
+  removed: [Removal],
+  sent: [T],
+  revision: Int,
+) {
+  claim if succeeds { has_changes(items, old items, removed, sent, revision) }
+  claim if succeeds { has_seen_removed(old items, removed) }
+
+  for removal in removed {
+    check_seen(items, removal.name, removal.revision, revision)
+    items.remove(removal.name)
   }
 
-  claim if succeeds {
-    has_seen_removed_variables(old self, changes.remove_variables)
-  }
-
-  for removal in changes.remove_variables {
-    @check_seen("variable", removal.name, removal.revision, @variables.get(removal.name)?.revision)
-    @variables.remove(removal.name)
-  }
-
-  for variable in changes.variables {
-    name = variable.name
-    @check_seen("variable", name, variable.revision, @variables.get(name)?.revision)
-    @variables.put(name, Variable { ..variable, revision: @revision })
-  }
-}
-
-fn State.apply_to_scenes(edit self, changes: Edit) {
-  claim @revision == old @revision and identical(@variables, old @variables)
-  claim if succeeds {
-    has_scene_changes(self, old self, changes.remove_scenes, changes.scenes)
-  }
-
-  claim if succeeds { has_seen_removed_scenes(old self, changes.remove_scenes) }
-
-  for removal in changes.remove_scenes {
-    @check_seen("scene", removal.name, removal.revision, @scenes.get(removal.name)?.revision)
-    @scenes.remove(removal.name)
-  }
-
-  for scene in changes.scenes {
-    @check_seen("scene", scene.name, scene.revision, @scenes.get(scene.name)?.revision)
-    @scenes.put(scene.name, Scene { ..scene, revision: @revision })
+  for item in sent {
+    name = item.item_name()
+    check_seen(items, name, item.item_revision(), revision)
+    items.put(name, item.stamped(name, revision))
   }
 }
 
-// Refuses a change to something whose latest revision isn't the one that the writer saw. `latest`
-// is none if the story has no such thing.
-fn State.check_seen(self, kind: Str, name: Str, seen: Int, latest: Int?) {
-  if latest == @revision {
+// Refuses a change to something whose latest revision isn't the one that the writer saw.
+fn check_seen<T: Item>(items: store.Table<Name, T>, name: Name, seen: Int, new_revision: Int) {
+  kind = T.kind
+  latest = items.read(name, item => item.item_revision())
+  if latest == new_revision {
     fail Refusal { code: :bad_request, message: "{kind} '{name}' is in this edit twice" }
   }
 
@@ -172,11 +153,11 @@ pub fn State.apply_undoably(edit self, changes: Edit) -> Undo fails Refusal {
   }
 
   claim if succeeds {
-    has_scene_changes(self, old self, changes.remove_scenes, changes.scenes)
+    has_changes(@scenes, old @scenes, changes.remove_scenes, changes.scenes, @revision)
   }
 
   claim if succeeds {
-    has_variable_changes(self, old self, changes.remove_variables, changes.variables)
+    has_changes(@variables, old @variables, changes.remove_variables, changes.variables, @revision)
   }
 
   claim if succeeds { records_scenes(result.scenes, self, old self, changes) }
@@ -254,89 +235,6 @@ fn State.touched_scenes(self, before: State, changes: Edit) -> Map<Name, Touched
   }
 
   all_touched
-}
-
-// ## What an edit does
-
-// Whatever was sent is there, with the new revision, and whatever was only removed is gone. If one
-// of those replaced something, the edit gave that thing's revision, and otherwise it was sent as
-// new. The rest is as it was.
-spec fn has_scene_changes(after: State, before: State, removed: [Removal], sent: [Scene]) -> Bool {
-  (every scene in sent {
-    after.scenes.row(scene.name) is some(row)
-      and identical(row, Scene { ..scene, revision: after.revision })
-  })
-    and every name: Name {
-      is_sent = any scene in sent { scene.name == name }
-      is_removed = any removal in removed { removal.name == name }
-      if not is_sent and not is_removed {
-        identical(after.scenes.row(name), before.scenes.row(name))
-      } else {
-        (is_sent or after.scenes.row(name) is none)
-          and if before.scenes.row(name) is some(row) {
-            (any scene in sent { scene.name == name and scene.revision == row.revision })
-              or any removal in removed {
-                removal.name == name and removal.revision == row.revision
-              }
-          } else {
-            every scene in sent {
-              if scene.name == name { scene.revision == 0 }
-            }
-          }
-      }
-    }
-}
-
-// The same, for variables.
-spec fn has_variable_changes(
-  after: State,
-  before: State,
-  removed: [Removal],
-  sent: [Variable],
-) -> Bool {
-  (every variable in sent {
-    after.variables.row(variable.name) is some(row)
-      and identical(row, Variable { ..variable, revision: after.revision })
-  })
-    and every name: Name {
-      is_sent = any variable in sent { variable.name == name }
-      is_removed = any removal in removed { removal.name == name }
-      if not is_sent and not is_removed {
-        identical(after.variables.row(name), before.variables.row(name))
-      } else {
-        (is_sent or after.variables.row(name) is none)
-          and if before.variables.row(name) is some(row) {
-            (any variable in sent { variable.name == name and variable.revision == row.revision })
-              or any removal in removed {
-                removal.name == name and removal.revision == row.revision
-              }
-          } else {
-            every variable in sent {
-              if variable.name == name { variable.revision == 0 }
-            }
-          }
-      }
-    }
-}
-
-// Whatever was removed was at the revision that was given, which is 0 if it wasn't there.
-spec fn has_seen_removed_scenes(before: State, removed: [Removal]) -> Bool {
-  every removal in removed {
-    any first in removed {
-      first.name == removal.name
-        and first.revision == (before.scenes.row(first.name)?.revision else 0)
-    }
-  }
-}
-
-// The same, for variables.
-spec fn has_seen_removed_variables(before: State, removed: [Removal]) -> Bool {
-  every removal in removed {
-    any first in removed {
-      first.name == removal.name
-        and first.revision == (before.variables.row(first.name)?.revision else 0)
-    }
-  }
 }
 
 // ## What an undo does

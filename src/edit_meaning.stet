@@ -1,0 +1,80 @@
+// What an edit does to the saved story. This is only for proofs, and shares no code with
+// state.stet.
+import json { Json }
+import server/store { Table }
+import ./draft { Name, Removal, Scene, Variable }
+
+// A scene or a variable. This repeats draft.Item on purpose, so that a slip there can't change the
+// claims too.
+pub trait Row: Json + Copy + Owned {
+  spec row_name(self) -> Name
+  spec row_revision(self) -> Int
+  spec saved_as(self, name: Name, revision: Int) -> Self
+}
+
+pub Variable is Row {
+  spec fn row_name(self) -> Name { @name }
+  spec fn row_revision(self) -> Int { @revision }
+  spec fn saved_as(self, name: Name, revision: Int) -> Variable {
+    Variable { ..self, name, revision }
+  }
+}
+
+pub Scene is Row {
+  spec fn row_name(self) -> Name { @name }
+  spec fn row_revision(self) -> Int { @revision }
+  spec fn saved_as(self, name: Name, revision: Int) -> Scene { Scene { ..self, name, revision } }
+}
+
+// It's 0 if there's no such row.
+spec fn revision_in<T: Row>(rows: Table<Name, T>, name: Name) -> Int {
+  if rows.row(name) is some(row) { row.row_revision() } else { 0 }
+}
+
+// ## What an edit does
+
+// Whatever was sent is there, with the new revision, and whatever was only removed is gone. If one
+// of those replaced something, the edit gave that thing's revision, and otherwise it was sent as
+// new. The rest is as it was.
+pub spec fn has_changes<T: Row>(
+  after: Table<Name, T>,
+  before: Table<Name, T>,
+  removed: [Removal],
+  sent: [T],
+  revision: Int,
+) -> Bool {
+  (every item in sent {
+    after.row(item.row_name()) is some(row)
+      and identical(row, item.saved_as(item.row_name(), revision))
+  })
+    and every name: Name {
+      is_sent = any item in sent { item.row_name() == name }
+      is_removed = any removal in removed { removal.name == name }
+      if not is_sent and not is_removed {
+        identical(after.row(name), before.row(name))
+      } else {
+        (is_sent or after.row(name) is none)
+          and if before.row(name) is some(row) {
+            (any item in sent {
+              item.row_name() == name and item.row_revision() == row.row_revision()
+            })
+              or any removal in removed {
+                removal.name == name and removal.revision == row.row_revision()
+              }
+          } else {
+            every item in sent {
+              if item.row_name() == name { item.row_revision() == 0 }
+            }
+          }
+      }
+    }
+}
+
+// Whatever was removed was at the revision that was given, which is 0 if it wasn't there.
+pub spec fn has_seen_removed<T: Row>(before: Table<Name, T>, removed: [Removal]) -> Bool {
+  every removal in removed {
+    any first in removed {
+      first.name == removal.name and first.revision == revision_in(before, first.name)
+    }
+  }
+}
