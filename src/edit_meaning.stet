@@ -1,8 +1,9 @@
-// What an edit does to the saved story. This is only for proofs, and shares no code with
-// state.stet.
+// What edits and undos do to the saved story. This is only for proofs, and shares no code with
+// state.stet or undo.stet.
 import json { Json }
 import server/store { Table }
 import ./draft { Name, Removal, Scene, Variable }
+import ./undo { Touched }
 
 // A scene or a variable. This repeats draft.Item on purpose, so that a slip there can't change the
 // claims too.
@@ -75,6 +76,69 @@ pub spec fn has_seen_removed<T: Row>(before: Table<Name, T>, removed: [Removal])
   every removal in removed {
     any first in removed {
       first.name == removal.name and first.revision == revision_in(before, first.name)
+    }
+  }
+}
+
+// ## What an undo does
+
+// `all_touched` has just what the edit sent or really removed, with what that was before and the
+// revision that it was left at.
+pub spec fn records<T: Row>(
+  all_touched: Map<Name, Touched>,
+  after: Table<Name, T>,
+  before: Table<Name, T>,
+  removed: [Removal],
+  sent: [T],
+) -> Bool {
+  (every name: Name {
+    all_touched.has(name) == touches(before, removed, sent, name)
+  })
+    and every name, touched in all_touched {
+      holds(touched.former, before.row(name))
+        and touched.former_revision == revision_in(before, name)
+        and touched.revision == revision_in(after, name)
+    }
+}
+
+pub spec fn touches<T: Row>(
+  before: Table<Name, T>,
+  removed: [Removal],
+  sent: [T],
+  name: Name,
+) -> Bool {
+  (any item in sent { item.row_name() == name })
+    or (before.row(name) is not none and any removal in removed { removal.name == name })
+}
+
+// `former` is the JSON of this row, or none if there is no row.
+spec fn holds<T: Row>(former: Text?, row: T?) -> Bool {
+  if row is some(value) {
+    former is some(text) and json.spells(text, value)
+  } else {
+    former is none
+  }
+}
+
+// Whatever the edit touched was still at the revision that's expected, and is now what was
+// recorded, with the new revision. The rest is as it was.
+pub spec fn has_all_back<T: Row>(
+  after: Table<Name, T>,
+  before: Table<Name, T>,
+  all_touched: Map<Name, Touched>,
+  revision: Int,
+) -> Bool {
+  every name: Name {
+    if all_touched.get(name) is some(touched) {
+      touched.revision == revision_in(before, name)
+        and (after.row(name) is none) == (touched.former is none)
+        and every former: T {
+          if touched.former is some(text) and json.spells(text, former) {
+            json.is_copy(after.row(name), former.saved_as(name, revision))
+          }
+        }
+    } else {
+      identical(after.row(name), before.row(name))
     }
   }
 }

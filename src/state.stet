@@ -4,9 +4,9 @@ import server/saved_state
 import server/store
 import ./compile
 import ./draft { Draft, Edit, Item, Name, Removal, Scene, Variable }
-import ./edit_meaning { Row, has_changes, has_seen_removed }
+import ./edit_meaning { Row, has_all_back, has_changes, has_seen_removed, records }
 import ./refusal { Refusal }
-import ./undo { Touched, Undo }
+import ./undo { Undo }
 
 const max_variables = 1_000
 const max_scenes = 10_000
@@ -160,15 +160,28 @@ pub fn State.apply_undoably(edit self, changes: Edit) -> Undo fails Refusal {
     has_changes(@variables, old @variables, changes.remove_variables, changes.variables, @revision)
   }
 
-  claim if succeeds { records_scenes(result.scenes, self, old self, changes) }
-  claim if succeeds { records_variables(result.variables, self, old self, changes) }
+  claim if succeeds {
+    records(result.scenes, @scenes, old @scenes, changes.remove_scenes, changes.scenes)
+  }
+
+  claim if succeeds {
+    records(
+      result.variables,
+      @variables,
+      old @variables,
+      changes.remove_variables,
+      changes.variables,
+    )
+  }
 
   before = copy self
   revision = @apply(changes)
   Undo {
     revision,
-    variables: @touched_variables(before, changes),
-    scenes: @touched_scenes(before, changes),
+    variables: undo.touched_in(
+      @variables, before.variables, changes.remove_variables, changes.variables,
+    ),
+    scenes: undo.touched_in(@scenes, before.scenes, changes.remove_scenes, changes.scenes),
   }
 }
 
@@ -177,152 +190,10 @@ pub fn State.take_back(edit self, last: Undo) -> Int fails Refusal {
   claim if succeeds { result == @revision and @revision == old @revision + 1 }
 
   // The whole undo is made and nothing else is, and it overwrites no later change.
-  claim if succeeds { has_scenes_back(self, old self, last.scenes) }
-  claim if succeeds { has_variables_back(self, old self, last.variables) }
+  claim if succeeds { has_all_back(@scenes, old @scenes, last.scenes, @revision) }
+  claim if succeeds {
+    has_all_back(@variables, old @variables, last.variables, @revision)
+  }
 
   @apply(last.as_edit())
-}
-
-fn State.touched_variables(self, before: State, changes: Edit) -> Map<Name, Touched> {
-  claim records_variables(result, self, before, changes)
-
-  var names = Set.of(changes.variables.map(variable => variable.name))
-  for removal in changes.remove_variables {
-    if before.variables.has(removal.name) { names.add(removal.name) }
-  }
-
-  prove every name: Name { names.has(name) == touches_variable(changes, before, name) }
-
-  var all_touched = Map<Name, Touched>()
-  for name in names {
-    invariant every other: Name {
-      all_touched.has(other) == (names.has(other) and not _rest.has(other))
-    }
-
-    former = before.variables.get(name)
-    all_touched[name] = Touched {
-      former: former.map(variable => json.encode(variable)),
-      former_revision: former?.revision else 0,
-      revision: @variables.read(name, variable => variable.revision) else 0,
-    }
-  }
-
-  all_touched
-}
-
-fn State.touched_scenes(self, before: State, changes: Edit) -> Map<Name, Touched> {
-  claim records_scenes(result, self, before, changes)
-
-  var names = Set.of(changes.scenes.map(scene => scene.name))
-  for removal in changes.remove_scenes {
-    if before.scenes.has(removal.name) { names.add(removal.name) }
-  }
-
-  prove every name: Name { names.has(name) == touches_scene(changes, before, name) }
-
-  var all_touched = Map<Name, Touched>()
-  for name in names {
-    invariant every other: Name {
-      all_touched.has(other) == (names.has(other) and not _rest.has(other))
-    }
-
-    former = before.scenes.get(name)
-    all_touched[name] = Touched {
-      former: former.map(scene => json.encode(scene)),
-      former_revision: former?.revision else 0,
-      revision: @scenes.read(name, scene => scene.revision) else 0,
-    }
-  }
-
-  all_touched
-}
-
-// ## What an undo does
-
-// `all_touched` has just what the edit sent or really removed, with what that was before and the
-// revision that it was left at.
-spec fn records_scenes(
-  all_touched: Map<Name, Touched>,
-  after: State,
-  before: State,
-  changes: Edit,
-) -> Bool {
-  (every name: Name {
-    all_touched.has(name) == touches_scene(changes, before, name)
-  }) and every name, touched in all_touched { records_scene(touched, after, before, name) }
-}
-
-spec fn touches_scene(changes: Edit, before: State, name: Name) -> Bool {
-  (any scene in changes.scenes { scene.name == name })
-    or (before.scenes.row(name) is not none
-      and any removal in changes.remove_scenes { removal.name == name })
-}
-
-spec fn records_scene(touched: Touched, after: State, before: State, name: Name) -> Bool {
-  undo.holds(touched.former, before.scenes.row(name))
-    and touched.former_revision == (before.scenes.row(name)?.revision else 0)
-    and touched.revision == (after.scenes.row(name)?.revision else 0)
-}
-
-// The same, for variables.
-spec fn records_variables(
-  all_touched: Map<Name, Touched>,
-  after: State,
-  before: State,
-  changes: Edit,
-) -> Bool {
-  (every name: Name {
-    all_touched.has(name) == touches_variable(changes, before, name)
-  }) and every name, touched in all_touched { records_variable(touched, after, before, name) }
-}
-
-spec fn touches_variable(changes: Edit, before: State, name: Name) -> Bool {
-  (any variable in changes.variables { variable.name == name })
-    or (before.variables.row(name) is not none
-      and any removal in changes.remove_variables { removal.name == name })
-}
-
-spec fn records_variable(touched: Touched, after: State, before: State, name: Name) -> Bool {
-  undo.holds(touched.former, before.variables.row(name))
-    and touched.former_revision == (before.variables.row(name)?.revision else 0)
-    and touched.revision == (after.variables.row(name)?.revision else 0)
-}
-
-// Whatever the edit touched was still at the revision that's expected, and is now what was
-// recorded, with the new revision. The rest is as it was.
-spec fn has_scenes_back(after: State, before: State, all_touched: Map<Name, Touched>) -> Bool {
-  every name: Name {
-    if all_touched.get(name) is some(touched) {
-      touched.revision == (before.scenes.row(name)?.revision else 0)
-        and (after.scenes.row(name) is none) == (touched.former is none)
-        and every former: Scene {
-          if touched.former is some(text) and json.spells(text, former) {
-            json.is_copy(after.scenes.row(name), Scene { ..former, name, revision: after.revision })
-          }
-        }
-    } else {
-      identical(after.scenes.row(name), before.scenes.row(name))
-    }
-  }
-}
-
-// The same, for variables.
-spec fn has_variables_back(after: State, before: State, all_touched: Map<Name, Touched>) -> Bool {
-  every name: Name {
-    if all_touched.get(name) is some(touched) {
-      touched.revision == (before.variables.row(name)?.revision else 0)
-        and (after.variables.row(name) is none) == (touched.former is none)
-        and every former: Variable {
-          if touched.former is some(text) and json.spells(text, former) {
-            json.is_copy(after.variables.row(name), Variable {
-              ..former,
-              name,
-              revision: after.revision,
-            })
-          }
-        }
-    } else {
-      identical(after.variables.row(name), before.variables.row(name))
-    }
-  }
 }

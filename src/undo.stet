@@ -1,6 +1,8 @@
 // What it takes to undo an edit, and the edits that a connection remembers.
-import json { Json }
-import ./draft { Edit, Name, Removal, Scene, Variable }
+import json
+import server/store { Table }
+import ./draft { Edit, Item, Name, Removal, Scene, Variable }
+import ./edit_meaning { Row, records, touches }
 
 // A scene or a variable that an edit added, replaced or removed. As in an edit, a revision of 0
 // means that the story has no such thing.
@@ -13,26 +15,52 @@ pub data Touched {
   revision: Int,
 }
 
-// `former` is the JSON of this row, or none if there is no row.
-pub spec fn holds<T: Json + Owned>(former: Text?, row: T?) -> Bool {
-  if row is some(value) {
-    former is some(text) and json.spells(text, value)
-  } else {
-    former is none
-  }
-}
-
 // `revision` is the one that the edit made.
 pub data Undo { revision: Int, variables: Map<Name, Touched>, scenes: Map<Name, Touched> }
+
+// Records what an edit touched among the scenes, or among the variables.
+pub fn touched_in<T: Item + Row>(
+  after: Table<Name, T>,
+  before: Table<Name, T>,
+  removed: [Removal],
+  sent: [T],
+) -> Map<Name, Touched> {
+  claim records(result, after, before, removed, sent)
+
+  var names = Set.of(sent.map(item => item.item_name()))
+  for removal in removed {
+    if before.has(removal.name) { names.add(removal.name) }
+  }
+
+  prove every name: Name { names.has(name) == touches(before, removed, sent, name) }
+
+  var all_touched = Map<Name, Touched>()
+  for name in names {
+    invariant every other: Name {
+      all_touched.has(other) == (names.has(other) and not _rest.has(other))
+    }
+
+    former = before.get(name)
+    all_touched[name] = Touched {
+      former: former.map(item => json.encode(item)),
+      former_revision: former?.item_revision() else 0,
+      revision: after.read(name, item => item.item_revision()) else 0,
+    }
+  }
+
+  all_touched
+}
 
 // Removes all that the edit touched, and sends anew whatever was there before. The removals give
 // the revisions that the edit left, so this is a conflict if it would lose a later change.
 pub fn Undo.as_edit(self) -> Edit {
+  // allow(mass-assignment): the server wrote this JSON itself.
+  (variables, scenes) = (former_items<Variable>(@variables), former_items<Scene>(@scenes))
   Edit {
     remove_variables: removals(@variables),
     remove_scenes: removals(@scenes),
-    variables: former_variables(@variables),
-    scenes: former_scenes(@scenes),
+    variables,
+    scenes,
   }
 }
 
@@ -45,68 +73,33 @@ fn removals(all_touched: Map<Name, Touched>) -> List<Removal> {
   all_touched.map((name, touched) => Removal { name, revision: touched.revision })
 }
 
-fn former_variables(all_touched: Map<Name, Touched>) -> List<Variable> {
-  claim every variable in result { all_touched.get(variable.name)?.former is not none }
+fn former_items<T: Item + Row>(all_touched: Map<Name, Touched>) -> List<T> {
+  claim every item in result { all_touched.get(item.row_name())?.former is not none }
   claim every name, touched in all_touched {
     if touched.former is some(text) {
-      any variable in result { is_former_variable(variable, name, text) }
+      any item in result { is_former(item, name, text) }
     }
   }
 
-  var variables = List<Variable>()
+  var items = List<T>()
   for name, touched in all_touched {
-    variables.push(former_variable(name, touched.former else continue))
+    items.push(former_item<T>(name, touched.former else continue))
   }
 
-  variables
+  items
 }
 
-fn former_variable(name: Name, text: Text) -> Variable {
-  claim is_former_variable(result, name, text)
+fn former_item<T: Item + Row>(name: Name, text: Text) -> T {
+  claim is_former(result, name, text)
 
-  // allow(mass-assignment): the server wrote this JSON itself.
-  Variable { ..unpacked<Variable>(text), name, revision: 0 }
+  former = json.try_decode<T>(text) else panic("what was written as JSON can be read back")
+  former.stamped(name, 0)
 }
 
-spec fn is_former_variable(variable: Variable, name: Name, text: Text) -> Bool {
-  variable.name == name and every former: Variable {
-    if json.spells(text, former) {
-      json.is_copy(variable, Variable { ..former, name, revision: 0 })
-    }
+spec fn is_former<T: Row>(item: T, name: Name, text: Text) -> Bool {
+  item.row_name() == name and every former: T {
+    if json.spells(text, former) { json.is_copy(item, former.saved_as(name, 0)) }
   }
-}
-
-fn former_scenes(all_touched: Map<Name, Touched>) -> List<Scene> {
-  claim every scene in result { all_touched.get(scene.name)?.former is not none }
-  claim every name, touched in all_touched {
-    if touched.former is some(text) {
-      any scene in result { is_former_scene(scene, name, text) }
-    }
-  }
-
-  var scenes = List<Scene>()
-  for name, touched in all_touched {
-    scenes.push(former_scene(name, touched.former else continue))
-  }
-
-  scenes
-}
-
-fn former_scene(name: Name, text: Text) -> Scene {
-  claim is_former_scene(result, name, text)
-
-  // allow(mass-assignment): the server wrote this JSON itself.
-  Scene { ..unpacked<Scene>(text), name, revision: 0 }
-}
-
-spec fn is_former_scene(scene: Scene, name: Name, text: Text) -> Bool {
-  scene.name == name and every former: Scene {
-    if json.spells(text, former) { json.is_copy(scene, Scene { ..former, name, revision: 0 }) }
-  }
-}
-
-fn unpacked<T: Json + Owned>(former: Str) -> T {
-  json.try_decode<T>(former) else panic("what was written as JSON can be read back")
 }
 
 // ## A connection's edits
