@@ -4,9 +4,8 @@ import server/saved_state
 import server/store
 import ./compile
 import ./draft { Draft, Edit, Item, Name, Removal, Scene, Variable }
-import ./edit_meaning { Row, has_all_back, has_changes, has_seen_removed, records }
+import ./edit_meaning { Row, has_changes, has_seen_removed }
 import ./refusal { Refusal }
-import ./undo { Undo }
 
 const max_variables = 1_000
 const max_scenes = 10_000
@@ -14,8 +13,8 @@ const max_story_size = 8_000_000  // so that a whole story can be sent back in o
 
 pub type State {
   pub readonly revision: Int = 0,  // the number of edits so far
-  variables: store.Table<Name, Variable> = store.Table(),
-  scenes: store.Table<Name, Scene> = store.Table(),
+  pub readonly variables: store.Table<Name, Variable> = store.Table(),
+  pub readonly scenes: store.Table<Name, Scene> = store.Table(),
 }
 
 pub State is store.Tables
@@ -31,7 +30,8 @@ pub State is saved_state.Stored {
     )
     proved require kept_new_revision
 
-    // Otherwise a writer who hadn't seen this change could overwrite it.
+    // Otherwise a writer who hadn't seen this change could overwrite it. It's spelled out for each
+    // table, so that it doesn't rely on draft.Item, as the code that it checks does.
     scenes_are_stamped = after.scenes.all_changes(
       before.scenes,
       (name, _, row) => row is none or (row?.name == name and row?.revision == after.revision),
@@ -142,58 +142,4 @@ fn check_size(story: Draft) {
   }
 
   fail Refusal { code: :too_large, message: "a story may have at most {limit}" }
-}
-
-// ## Undoing
-
-// The same as `apply`, but returns what it takes to undo the edit.
-pub fn State.apply_undoably(edit self, changes: Edit) -> Undo fails Refusal {
-  claim if succeeds {
-    result.revision == @revision and @revision == old @revision + 1
-  }
-
-  claim if succeeds {
-    has_changes(@scenes, old @scenes, changes.remove_scenes, changes.scenes, @revision)
-  }
-
-  claim if succeeds {
-    has_changes(@variables, old @variables, changes.remove_variables, changes.variables, @revision)
-  }
-
-  claim if succeeds {
-    records(result.scenes, @scenes, old @scenes, changes.remove_scenes, changes.scenes)
-  }
-
-  claim if succeeds {
-    records(
-      result.variables,
-      @variables,
-      old @variables,
-      changes.remove_variables,
-      changes.variables,
-    )
-  }
-
-  before = copy self
-  revision = @apply(changes)
-  Undo {
-    revision,
-    variables: undo.touched_in(
-      @variables, before.variables, changes.remove_variables, changes.variables,
-    ),
-    scenes: undo.touched_in(@scenes, before.scenes, changes.remove_scenes, changes.scenes),
-  }
-}
-
-// Returns the new revision, and fails as `apply` does.
-pub fn State.take_back(edit self, last: Undo) -> Int fails Refusal {
-  claim if succeeds { result == @revision and @revision == old @revision + 1 }
-
-  // The whole undo is made and nothing else is, and it overwrites no later change.
-  claim if succeeds { has_all_back(@scenes, old @scenes, last.scenes, @revision) }
-  claim if succeeds {
-    has_all_back(@variables, old @variables, last.variables, @revision)
-  }
-
-  @apply(last.as_edit())
 }

@@ -101,95 +101,6 @@ test "one edit can remove a scene and add it anew" {
   expect state.draft().scenes == [Scene { name: "start", revision: 2 }]
 }
 
-// ## Undoing
-
-fn State.send_undoably(edit self, changes: Str) -> Undo {
-  @apply_undoably(json.decode_strict<Edit>(changes))
-}
-
-fn small_story() -> State {
-  var state = State {}
-  _ = state.send(`{"variables":[{"name":"ann"}],"scenes":[{"name":"start"},{"name":"hall"}]}`)
-  state
-}
-
-test "an undo puts back every field of a scene and a variable, just as it was written" {
-  var state = State {}
-  _ = state.send(
-    `{"variables":[{"name":"bo","min":-32768,"max":32767,"initial":7},{"name":"ann"}],`
-      + `"scenes":[{"name":"start","tags":["z","\u0000\"é","z"],"choices":[`
-      + `{"label":"\ud83d\ude00\n","when":" bo<0 ","set":{"bo":-1,"ann":1},"to":"start"},`
-      + `{"add":{"bo":2,"ann":-1},"to":"start"}]}]}`
-  )
-
-  before = json.encode(state.draft())
-  last = state.send_undoably(
-    `{"variables":[{"name":"ann","revision":1,"max":3}],"scenes":[{"name":"start","revision":1}],`
-      + `"remove_variables":[{"name":"bo","revision":1}]}`
-  )
-
-  expect last.revision == 2 and state.take_back(last) == 3
-  expect json.encode(state.draft()) == before.replace(`"revision":1`, `"revision":3`)
-}
-
-test "an undo puts a scene back once, however often its edit named it" {
-  var state = small_story()
-  last = state.send_undoably(
-    `{"remove_scenes":[{"name":"hall","revision":1},{"name":"hall","revision":0}]`
-      + each("}", `,"scenes":[{"name":"hall","tags":["new"]}]}`)
-  )
-
-  expect state.take_back(last) == 3
-  expect state.draft().scenes
-    == [Scene { name: "hall", revision: 3 }, Scene { name: "start", revision: 1 }]
-}
-
-test "an undo leaves alone a name that its edit removed, if that wasn't there" {
-  var state = small_story()
-  last = state.send_undoably(
-    `{"remove_scenes":[{"name":"bo","revision":0}],"remove_variables":[{"name":"bo","revision":0}]}`
-  )
-
-  _ = state.send(`{"scenes":[{"name":"bo"}],"variables":[{"name":"bo"}]}`)
-  before = state.draft()
-  expect state.take_back(last) == 4
-  expect state.draft() == Draft { ..before, revision: 4 }
-}
-
-test "an undo doesn't lose a later change to anything that its edit touched" {
-  (list, old_name) = each(("scenes", "hall"), ("variables", "ann"))
-  (mine, theirs) = each(
-    (`{"LIST":[{"name":"new"}]}`, `{"LIST":[{"name":"new","revision":2}]}`),
-    (`{"LIST":[{"name":"new"}]}`, `{"remove_LIST":[{"name":"new","revision":2}]}`),
-    (`{"LIST":[{"name":"OLD","revision":1}]}`, `{"LIST":[{"name":"OLD","revision":2}]}`),
-    (`{"LIST":[{"name":"OLD","revision":1}]}`, `{"remove_LIST":[{"name":"OLD","revision":2}]}`),
-    (`{"remove_LIST":[{"name":"OLD","revision":1}]}`, `{"LIST":[{"name":"OLD"}]}`),
-  )
-
-  var state = small_story()
-  last = state.send_undoably(mine.replace("LIST", list).replace("OLD", old_name))
-  _ = state.send(theirs.replace("LIST", list).replace("OLD", old_name))
-  expect state.take_back(last) fails Refusal { code: :conflict, .. }
-}
-
-test "an undo can't take away what a later scene needs" {
-  var state = small_story()
-  last = state.send_undoably(
-    `{"variables":[{"name":"key"},{"name":"ann","revision":1,"max":9}],"scenes":[{"name":"attic"}]}`
-  )
-
-  choice = each(`{"to":"attic"}`, `{"to":"hall","when":"key"}`, `{"to":"hall","set":{"ann":9}}`)
-  _ = state.send(`{"scenes":[{"name":"stairs","choices":[` + choice + "]}]}")
-  expect state.take_back(last) fails Refusal { code: :invalid_story, .. }
-}
-
-test "an undo can't take a story over its limits" {
-  var state = small_story()
-  last = state.send_undoably(`{"remove_variables":[{"name":"ann","revision":1}]}`)
-  _ = state.apply(Edit { variables: List.filled_by(max_variables, i => Variable { name: "v{i}" }) })
-  expect state.take_back(last) fails Refusal { code: :too_large, .. }
-}
-
 // ## The store's rules. No edit breaks them, so only these would notice if one were weakened.
 
 fn is_allowed(change: fn(edit State)) -> Bool {

@@ -185,7 +185,7 @@ fn Session.respond(edit self, id: Int, command: Command) -> Reply? {
   match command {
     :read => :story(database.state().draft())
     :change(changes) => {
-      made = save(state => state.apply_undoably(changes))
+      made = save(state => undo.apply_undoably(edit state, changes))
       revision = made.revision
       @history.remember(made)
       @confirm(Saved { revision })
@@ -196,7 +196,11 @@ fn Session.respond(edit self, id: Int, command: Command) -> Reply? {
         message: "this connection has no edit to take back",
       }
 
-      saved = Saved { revision: save(state => state.take_back(last)), undone: last.revision }
+      saved = Saved {
+        revision: save(state => undo.take_back(edit state, last)),
+        undone: last.revision,
+      }
+
       @history.mark_undone(saved.revision)
       @confirm(saved)
     }

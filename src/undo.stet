@@ -1,8 +1,11 @@
-// What it takes to undo an edit, and the edits that a connection remembers.
+// All of undoing: recording what an edit touched, taking that back, and the edits that a connection
+// remembers.
 import json
 import server/store { Table }
 import ./draft { Edit, Item, Name, Removal, Scene, Variable }
-import ./edit_meaning { Row, records, touches }
+import ./edit_meaning { Row, has_all_back, has_changes, records, touches }
+import ./refusal { Refusal }
+import ./state { State }
 
 // A scene or a variable that an edit added, replaced or removed. As in an edit, a revision of 0
 // means that the story has no such thing.
@@ -18,8 +21,61 @@ pub data Touched {
 // `revision` is the one that the edit made.
 pub data Undo { revision: Int, variables: Map<Name, Touched>, scenes: Map<Name, Touched> }
 
+// ## Recording an edit
+
+// The same as `State.apply`, but returns what it takes to undo the edit.
+pub fn apply_undoably(edit story: State, changes: Edit) -> Undo fails Refusal {
+  claim if succeeds {
+    result.revision == story.revision and story.revision == old story.revision + 1
+  }
+
+  claim if succeeds {
+    has_changes(
+      story.scenes,
+      old story.scenes,
+      changes.remove_scenes,
+      changes.scenes,
+      story.revision,
+    )
+  }
+
+  claim if succeeds {
+    has_changes(
+      story.variables,
+      old story.variables,
+      changes.remove_variables,
+      changes.variables,
+      story.revision,
+    )
+  }
+
+  claim if succeeds {
+    records(result.scenes, story.scenes, old story.scenes, changes.remove_scenes, changes.scenes)
+  }
+
+  claim if succeeds {
+    records(
+      result.variables,
+      story.variables,
+      old story.variables,
+      changes.remove_variables,
+      changes.variables,
+    )
+  }
+
+  before = copy story
+  revision = story.apply(changes)
+  Undo {
+    revision,
+    variables: touched_in(
+      story.variables, before.variables, changes.remove_variables, changes.variables,
+    ),
+    scenes: touched_in(story.scenes, before.scenes, changes.remove_scenes, changes.scenes),
+  }
+}
+
 // Records what an edit touched among the scenes, or among the variables.
-pub fn touched_in<T: Item + Row>(
+fn touched_in<T: Item + Row>(
   after: Table<Name, T>,
   before: Table<Name, T>,
   removed: [Removal],
@@ -51,9 +107,29 @@ pub fn touched_in<T: Item + Row>(
   all_touched
 }
 
+// ## Taking it back
+
+// Returns the new revision, and fails as `State.apply` does.
+pub fn take_back(edit story: State, last: Undo) -> Int fails Refusal {
+  claim if succeeds {
+    result == story.revision and story.revision == old story.revision + 1
+  }
+
+  // The whole undo is made and nothing else is, and it overwrites no later change.
+  claim if succeeds {
+    has_all_back(story.scenes, old story.scenes, last.scenes, story.revision)
+  }
+
+  claim if succeeds {
+    has_all_back(story.variables, old story.variables, last.variables, story.revision)
+  }
+
+  story.apply(last.as_edit())
+}
+
 // Removes all that the edit touched, and sends anew whatever was there before. The removals give
 // the revisions that the edit left, so this is a conflict if it would lose a later change.
-pub fn Undo.as_edit(self) -> Edit {
+fn Undo.as_edit(self) -> Edit {
   // allow(mass-assignment): the server wrote this JSON itself.
   (variables, scenes) = (former_items<Variable>(@variables), former_items<Scene>(@scenes))
   Edit {

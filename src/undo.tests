@@ -1,11 +1,105 @@
-// Compares several writers' edits and undos with a plain model. The model keeps whole stories, and
-// notes who has changed what, so it never compares revisions.
 import random { Rng }
 import ./draft { Choice, Draft }
-import ./refusal { Refusal }
-import ./state { State }
 
-// ## The model
+// ## One undo
+
+fn send(edit story: State, changes: Str) -> Int { story.apply(json.decode_strict<Edit>(changes)) }
+
+fn send_undoably(edit story: State, changes: Str) -> Undo {
+  apply_undoably(edit story, json.decode_strict<Edit>(changes))
+}
+
+fn small_story() -> State {
+  var story = state.empty()
+  _ = send(edit story, `{"variables":[{"name":"ann"}],"scenes":[{"name":"start"},{"name":"hall"}]}`)
+  story
+}
+
+test "an undo puts back every field of a scene and a variable, just as it was written" {
+  var story = state.empty()
+  _ = send(
+    edit story,
+    `{"variables":[{"name":"bo","min":-32768,"max":32767,"initial":7},{"name":"ann"}],`
+      + `"scenes":[{"name":"start","tags":["z","\u0000\"é","z"],"choices":[`
+      + `{"label":"\ud83d\ude00\n","when":" bo<0 ","set":{"bo":-1,"ann":1},"to":"start"},`
+      + `{"add":{"bo":2,"ann":-1},"to":"start"}]}]}`,
+  )
+
+  before = json.encode(story.draft())
+  last = send_undoably(
+    edit story,
+    `{"variables":[{"name":"ann","revision":1,"max":3}],"scenes":[{"name":"start","revision":1}],`
+      + `"remove_variables":[{"name":"bo","revision":1}]}`,
+  )
+
+  expect last.revision == 2 and take_back(edit story, last) == 3
+  expect json.encode(story.draft()) == before.replace(`"revision":1`, `"revision":3`)
+}
+
+test "an undo puts a scene back once, however often its edit named it" {
+  var story = small_story()
+  last = send_undoably(
+    edit story,
+    `{"remove_scenes":[{"name":"hall","revision":1},{"name":"hall","revision":0}]`
+      + each("}", `,"scenes":[{"name":"hall","tags":["new"]}]}`),
+  )
+
+  expect take_back(edit story, last) == 3
+  expect story.draft().scenes
+    == [Scene { name: "hall", revision: 3 }, Scene { name: "start", revision: 1 }]
+}
+
+test "an undo leaves alone a name that its edit removed, if that wasn't there" {
+  var story = small_story()
+  last = send_undoably(
+    edit story,
+    `{"remove_scenes":[{"name":"bo","revision":0}],"remove_variables":[{"name":"bo","revision":0}]}`,
+  )
+
+  _ = send(edit story, `{"scenes":[{"name":"bo"}],"variables":[{"name":"bo"}]}`)
+  before = story.draft()
+  expect take_back(edit story, last) == 4
+  expect story.draft() == Draft { ..before, revision: 4 }
+}
+
+test "an undo doesn't lose a later change to anything that its edit touched" {
+  (list, old_name) = each(("scenes", "hall"), ("variables", "ann"))
+  (mine, theirs) = each(
+    (`{"LIST":[{"name":"new"}]}`, `{"LIST":[{"name":"new","revision":2}]}`),
+    (`{"LIST":[{"name":"new"}]}`, `{"remove_LIST":[{"name":"new","revision":2}]}`),
+    (`{"LIST":[{"name":"OLD","revision":1}]}`, `{"LIST":[{"name":"OLD","revision":2}]}`),
+    (`{"LIST":[{"name":"OLD","revision":1}]}`, `{"remove_LIST":[{"name":"OLD","revision":2}]}`),
+    (`{"remove_LIST":[{"name":"OLD","revision":1}]}`, `{"LIST":[{"name":"OLD"}]}`),
+  )
+
+  var story = small_story()
+  last = send_undoably(edit story, mine.replace("LIST", list).replace("OLD", old_name))
+  _ = send(edit story, theirs.replace("LIST", list).replace("OLD", old_name))
+  expect take_back(edit story, last) fails Refusal { code: :conflict, .. }
+}
+
+test "an undo can't take away what a later scene needs" {
+  var story = small_story()
+  last = send_undoably(
+    edit story,
+    `{"variables":[{"name":"key"},{"name":"ann","revision":1,"max":9}],"scenes":[{"name":"attic"}]}`,
+  )
+
+  choice = each(`{"to":"attic"}`, `{"to":"hall","when":"key"}`, `{"to":"hall","set":{"ann":9}}`)
+  _ = send(edit story, `{"scenes":[{"name":"stairs","choices":[` + choice + "]}]}")
+  expect take_back(edit story, last) fails Refusal { code: :invalid_story, .. }
+}
+
+test "an undo can't take a story over its limits" {
+  var story = small_story()
+  last = send_undoably(edit story, `{"remove_variables":[{"name":"ann","revision":1}]}`)
+  _ = story.apply(Edit { variables: List.filled_by(1_000, i => Variable { name: "v{i}" }) })
+  expect take_back(edit story, last) fails Refusal { code: :too_large, .. }
+}
+
+// ## A plain model of several writers' edits and undos
+
+// The model keeps whole stories, and notes who has changed what, so it never compares revisions.
 
 type Thing = variable(Name) | scene(Name)
 
@@ -109,7 +203,7 @@ fn Model.draft(self) -> Draft {
 
 fn make_edit(edit story: State, edit history: History, changes: Edit) -> Text {
   var after = copy story
-  history.remember(after.apply_undoably(changes) catch Refusal(e) { return e.code.name })
+  history.remember(apply_undoably(edit after, changes) catch Refusal(e) { return e.code.name })
   story = after
   "saved {story.revision}"
 }
@@ -118,7 +212,7 @@ fn undo(edit story: State, edit history: History) -> Text {
   last = history.next() else return "nothing_to_undo"
   undone = last.revision
   var after = copy story
-  revision = after.take_back(last) catch Refusal(e) { return e.code.name }
+  revision = take_back(edit after, last) catch Refusal(e) { return e.code.name }
   story = after
   history.mark_undone(revision)
   "saved {revision}, undone {undone}"
