@@ -2,8 +2,9 @@
 // state.stet or undo.stet.
 import json { Json }
 import server/store { Table }
-import ./draft { Name, Removal, Scene, Variable }
-import ./undo { Touched }
+import ./draft { Edit, Name, Removal, Scene, Variable }
+import ./state { State }
+import ./undo { Touched, Undo }
 
 // A scene or a variable. This repeats draft.Item on purpose, so that a slip there can't change the
 // claims too.
@@ -33,6 +34,15 @@ spec fn revision_in<T: Row>(rows: Table<Name, T>, name: Name) -> Int {
 }
 
 // ## What an edit does
+
+// The whole edit is made and nothing else is, and its writer had seen whatever it replaces.
+pub spec fn has_edit(after: State, before: State, changes: Edit) -> Bool {
+  revision = after.revision
+  has_changes(after.scenes, before.scenes, changes.remove_scenes, changes.scenes, revision)
+    and has_changes(
+      after.variables, before.variables, changes.remove_variables, changes.variables, revision,
+    )
+}
 
 // Whatever was sent is there, with the new revision, and whatever was only removed is gone. If one
 // of those replaced something, the edit gave that thing's revision, and otherwise it was sent as
@@ -81,6 +91,15 @@ pub spec fn has_seen_removed<T: Row>(before: Table<Name, T>, removed: [Removal])
 }
 
 // ## What an undo does
+
+// `made` records all that the edit touched, and nothing else.
+pub spec fn is_record_of(made: Undo, after: State, before: State, changes: Edit) -> Bool {
+  records(made.scenes, after.scenes, before.scenes, changes.remove_scenes, changes.scenes)
+    and records(
+      made.variables, after.variables, before.variables, changes.remove_variables,
+      changes.variables,
+    )
+}
 
 // `all_touched` has just what the edit sent or really removed, with what that was before and the
 // revision that it was left at.

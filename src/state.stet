@@ -4,7 +4,7 @@ import server/saved_state
 import server/store
 import ./compile
 import ./draft { Draft, Edit, Item, Name, Removal, Scene, Variable }
-import ./edit_meaning { Row, has_changes, has_seen_removed }
+import ./edit_meaning { Row, has_changes, has_edit, has_seen_removed }
 import ./refusal { Refusal }
 
 const max_variables = 1_000
@@ -66,16 +66,7 @@ pub fn State.draft(self) -> Draft {
 // Returns the new revision. If this fails, the State may be half changed, and the store drops it.
 pub fn State.apply(edit self, changes: Edit) -> Int fails Refusal {
   claim if succeeds { result == @revision and @revision == old @revision + 1 }
-
-  // The whole edit is made and nothing else is, and its writer had seen whatever it replaces.
-  claim if succeeds {
-    has_changes(@scenes, old @scenes, changes.remove_scenes, changes.scenes, @revision)
-  }
-
-  claim if succeeds {
-    has_changes(@variables, old @variables, changes.remove_variables, changes.variables, @revision)
-  }
-
+  claim if succeeds { has_edit(self, old self, changes) }
   claim if succeeds { has_seen_removed(old @scenes, changes.remove_scenes) }
   claim if succeeds { has_seen_removed(old @variables, changes.remove_variables) }
 

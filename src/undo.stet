@@ -3,7 +3,7 @@
 import json
 import server/store { Table }
 import ./draft { Edit, Item, Name, Removal, Scene, Variable }
-import ./edit_meaning { Row, has_all_back, has_changes, records, touches }
+import ./edit_meaning { Row, has_all_back, has_edit, is_record_of, records, touches }
 import ./refusal { Refusal }
 import ./state { State }
 
@@ -29,39 +29,8 @@ pub fn apply_undoably(edit story: State, changes: Edit) -> Undo fails Refusal {
     result.revision == story.revision and story.revision == old story.revision + 1
   }
 
-  claim if succeeds {
-    has_changes(
-      story.scenes,
-      old story.scenes,
-      changes.remove_scenes,
-      changes.scenes,
-      story.revision,
-    )
-  }
-
-  claim if succeeds {
-    has_changes(
-      story.variables,
-      old story.variables,
-      changes.remove_variables,
-      changes.variables,
-      story.revision,
-    )
-  }
-
-  claim if succeeds {
-    records(result.scenes, story.scenes, old story.scenes, changes.remove_scenes, changes.scenes)
-  }
-
-  claim if succeeds {
-    records(
-      result.variables,
-      story.variables,
-      old story.variables,
-      changes.remove_variables,
-      changes.variables,
-    )
-  }
+  claim if succeeds { has_edit(story, old story, changes) }
+  claim if succeeds { is_record_of(result, story, old story, changes) }
 
   before = copy story
   revision = story.apply(changes)
