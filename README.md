@@ -1,22 +1,25 @@
 # Can Readers Reach This Scene
 
-A TCP server for the writers of a visual novel. Their editors send it scenes, and ask whether an
-ending can be reached, or whether a secret can be mentioned before it's revealed. One search answers
-all the questions that are waiting, and each "yes" comes with a playthrough. Before a release, one
-check reports what's broken anywhere in the story.
-
-    stet build
-    tmp/main --listen 127.0.0.1:7000 --data data
-
-It keeps one story, in the folder that `--data` names. Anyone who can connect can read and edit it.
-Questions that a shared search leaves unsettled are tried again, each alone, and `--max-time` (10s)
-covers all of that, and can't be zero. At any one time it holds up to `--max-states` states (1000000)
-or about 512 MB. Merging states can take over twice that memory, so give the server 2 GB. Each
-connection also keeps what its last 10 edits replaced or removed, which is about 80 MB if each
-rewrote the largest story.
+This is a TCP server for the writers of a visual novel, in which a reader's choices set flags and
+change scores. The writers' editors send it the scenes, and it keeps the story for all of them. A
+writer can then:
+- **Ask a question,** such as whether an ending can be reached, or whether a secret can be mentioned
+  before it's revealed. Each "yes" comes with a list of choices that leads there.
+- **Check the whole story** for scenes that nobody reaches, choices that nobody is offered, and places
+  where a reader can't go on or can never finish.
+- **Undo an edit,** after trying it out.
 
 ## An example
-Each message is a JSON object on one line. With the server running, paste this into bash:
+Build the server and start it. It makes the folder `data`, and keeps the story there.
+
+```sh
+stet build
+tmp/main --listen 127.0.0.1:7000 --data data
+```
+
+Each message is a JSON object on one line. Paste this into bash, in another terminal. It saves a story
+of four scenes, and asks whether a reader can get to the duel, and whether they can hear of the twin
+before that's revealed.
 
 ```bash
 exec 3<>/dev/tcp/127.0.0.1/7000
@@ -42,8 +45,8 @@ head -n 3 <&3
 {"type":"answer","id":3,"revision":1,"stale":false,"verdict":"reachable","playthrough":[{"scene":"start","choice":0,"label":"Walk her home","to":"start"},{"scene":"start","choice":1,"label":"Listen in","to":"hall"}],"search":1,"states":4}
 {"type":"answer","id":2,"revision":1,"stale":false,"verdict":"unreachable","search":1,"states":11}
 ```
-
-Then check the whole story:
+A reader who walks Ann home and then listens in hears of the twin too early, and nobody gets to the
+duel. To see why, check the whole story:
 
 ```bash
 echo '{"id":4,"type":"check"}' >&3
@@ -64,8 +67,41 @@ head -n 1 <&3
 {"type":"saved","id":5,"revision":2,"undone":1}
 ```
 
+## Running the server
+| Option | Default | Meaning |
+|-|-|-|
+| `--listen HOST:PORT` | required | Editors connect at this address. |
+| `--data FOLDER` | required | The server keeps one story in this folder. |
+| `--max-states N` | 1000000 | A search stops once it holds more states than this. It has to be at least 1. |
+| `--max-time TIME` | 10s | All the work for the questions that waited together gets this long, and so does a check. It can't be zero. |
+
+A *state* is a scene that a reader can be in, together with the values that they can have there. A
+search also stops once its states take about 512 MB. Whatever it hasn't settled by then is `unknown`.
+
+| Exit code | Meaning |
+|-|-|
+| 0 | The server was told to stop, as by SIGTERM. |
+| 1 | It couldn't listen at that address, or failed in some other way. |
+| 2 | An option is missing or wrong, and the message names it. |
+| 3 | Another server is using the data folder. |
+| 4 | The data is damaged. |
+
+Know these limits before you rely on it:
+- **There are no accounts.** Anyone who can connect can read and edit the story.
+- **Don't move or replace the data folder while the server runs.** A later edit may be confirmed with
+  `saved`, and yet be missing after a restart.
+- **Give the server 2 GB,** since a search can briefly take over twice its 512 MB.
+- **That doesn't cover many connections' undo records.** Each connection keeps what its last 10 edits
+  replaced or removed, which is about 80 MB if each rewrote the largest story. Eighteen connections
+  that each rewrote a story of about 7 MB ten times took 1.8 GB.
+- **An editor that stalls is disconnected with no message, and so loses its undos.** That happens
+  after 30 seconds of silence in the middle of a line, or 60 without reading a reply that's being
+  sent. An idle editor isn't disconnected.
+
+NOTES.md has the finer rules, such as the largest sizes and how the time is shared.
+
 ## Requests
-Each has an integer `id` of your choosing, which its one reply repeats. You needn't wait for a reply
+Each request has an integer `id` of your choosing, which its one reply repeats. You needn't wait for a reply
 before you send the next request, but you may be disconnected if you get more than 32 MiB ahead of
 what you've read. Answers come in the order that they're settled. A line that's empty, or has only
 spaces, tabs and carriage returns, is skipped with no reply.
@@ -126,9 +162,10 @@ at `before`. Each place is `{"scene":…}`, or `{"tag":…}` for any scene with 
 | `invalid` | `reason` says which name the story doesn't have, or what's wrong with the condition. |
 
 An answer is about its `revision`, and `stale` is true if the story had been edited by the time it
-was sent. Any message with a later revision makes it stale too. `search` numbers the search that it
-came from, whose further tries share its number and revision. `states` is how many states were held,
-after merging, by the try that gave the verdict.
+was sent. Any message with a later revision makes it stale too. Questions that wait together share one
+search, and any that it leaves unsettled are then tried alone. `search` is that search's number, which
+those tries share, as they do its revision. `states` is how many states the search or the try held
+when it gave the verdict.
 
 **A check** gets a report, which has `revision`, `stale` and `search` as an answer does, and five
 lists. An *ending* is a scene with no choices. A reader is *stuck* in a scene that has choices, when
@@ -162,38 +199,32 @@ them stuck.
 may have changed the story.
 
 ## How it works
-- `outlook` finds, for each scene, the questions that are still ahead and the variables that may
-  still decide them. A state has only those variables, which is what merges states.
-- `search` explores the states, and merges them further as questions are settled. `verdict` runs it
-  within its limits, and replays each example.
-- `schedule` runs the shared search and then the tries, and shares out the time among them.
-- `audit` goes over the states again before anything is called unreachable.
-- For a check, `prospect` finds the scenes whose shape settles whether readers are trapped, `offer`
-  finds those whose conditions leave nobody stuck, and `suspect` lists what may still belong in the
-  report.
-- `survey` explores the states that `focus` says may decide some suspects. `chart` audits what it
-  found, `ruling` rules from that, and `report` writes the lists.
-- `inquiry` keeps the rulings, and tries a lone suspect by the search that its question would get.
-  `agenda` shares the time between the whole story and its parts, which `family` tells apart.
-- `talk` handles a connection, and trades questions for answers with `searcher` through `desk`.
-- `state` saves the writers' `draft`, and `compile` turns that into a `story` that can be played.
-- `undo` keeps what a connection's edits touched, and turns that into the edit that takes one back.
-- `draft_meaning` and `meaning` give the rules of play for those two, and `translation` proves that
-  they agree. `check_meaning` says what a report's entries mean. They're only for proofs.
+The server plays the story from the start, and follows every choice that's on offer. Readers in one
+scene count as the same state if they differ only in variables that can't affect the answer any more,
+which keeps the number of states small. One such search serves all the questions that are waiting. If
+it hits a limit, each remaining question is tried alone, briefly at first and then for longer, so that
+a hard question doesn't use up an easy one's time.
 
-## What's proved
+A check first lists everything that might be wrong with the story, and then explores in the same way
+to confirm or clear each item.
+
+The code that explores isn't trusted. Before a reply is sent, simpler code replays each playthrough,
+and goes over the states again to confirm that none was missed. AGENTS.md says which file does what.
+
+## What's proved and what's only tested
+`stet prove --thorough` runs the proofs, and `stet test --thorough --scripts` runs the tests.
+
 The proofs say that what you're told is true. They'd allow a server that refused every edit and
-answered everything `unknown`, so it's only tested that you get a useful reply, and in time. It's also
-only tested that conditions and JSON are read as you wrote them, and that the proved parts are passed
-the right values.
+answered everything `unknown`, so it's only tested that you get a useful reply, and in time.
 
-**Answers and reports.** The first four rules are checked on every call, by replays and audits that
-are proved to be enough. A search that failed one would be dropped, and whatever no other search
-settled would be `unknown`.
+### Proved of answers and reports
+The first four rules are checked on every call, by that simpler code, and it's proved that its checks
+are enough. A search that failed one would be dropped, and whatever no other search settled would be
+`unknown`.
 - **Every example plays through** from the start to the moment that was asked about. Each move has
   the right scene, label and destination.
-- **No list of choices reaches a moment that's called unreachable,** however states were merged and
-  whatever limit was hit.
+- **No list of choices reaches a moment that's called unreachable,** whichever readers were counted as
+  the same, and whatever limit was hit.
 - **Every entry in a report's first four lists is true.** No reader gets to a dead scene. Some get
   to a dead choice's scene, but none is offered it, and its ranges are exact, for just the variables
   that its condition names. A reader can be stuck or trapped where the report says so, and each
@@ -208,12 +239,13 @@ settled would be `unknown`.
   is read again for each message. A search is given the revision that it explores, and every change to
   the story makes a new revision.
 
-The rules of play behind these are in src/draft_meaning.stet and src/check_meaning.stet. They share no
-code with the search. With the compiler they share only the numbering of variables, which is proved,
-and the parser of conditions, which isn't.
+These proofs go by the rules of play in src/draft_meaning.stet and src/check_meaning.stet, which share
+no code with the search. They do share two things with the code that prepares a story for searching:
+the numbering of variables, which is proved, and the reading of conditions, which isn't.
 
-**Edits and undos.** These proofs, and those about revisions, take the store's word for how its tables
-work. An edit or an undo is confirmed only after the store says that it's saved.
+### Proved of edits and undos
+These proofs, and those about revisions, assume that Stet's storage library works as it says. An edit
+or an undo is confirmed only after that library says that it's saved.
 - **An edit that succeeds is made whole, and changes nothing else.** It replaces or removes only what
   it gave the latest revision of, and brings back something that was removed only if it's sent as new.
 - **An undo that succeeds puts back all that its edit touched, and changes nothing else.** It's proved
@@ -224,34 +256,28 @@ work. An edit or an undo is confirmed only after the store says that it's saved.
   the edit removed must be missing. So if someone has added such a thing and removed it again, the
   undo still brings it back.
 
-The store also checks, on every change, that the story and whatever was changed have a new revision.
+It's also checked, on every change, that the story and whatever was changed have a new revision.
 
-The rest is only tested:
-- That a condition's text is parsed as it was written, and that JSON is read and written correctly.
-- That a valid edit or question is accepted, and that the search settles a question when it has room.
-  Random stories are compared with a plain model, both directly and through edits, power failures and
-  the protocol. The claims would let every answer be `unknown`, so it's these tests that check that
-  the limit on states or on length was really reached.
-- That a question told `state_limit` or `memory_limit` hits that limit alone too, and that cheap
-  questions are tried in time, in any order.
-- That a check settles what it has room and time for, since the claims would let everything be
-  `unknown`. Random stories are compared with the model here too. So it's only tested what's never
-  under `unknown`, that its reasons are right, and that easy parts of a story are tried in time.
-- The order of a report's lists, that nothing is in them twice, and which playthroughs are left out.
-- That a blank line or a repeated field costs no other reply.
-- That the proved parts are passed the right values: a request's edit or question, the saved draft,
-  the revision that an undo made, and a search's verdicts, report and revision on their way through
-  the desk.
-- That each question gets one answer, which goes to its asker, however often it's tried and even if
-  a search panics. It's proved only that, however a search ends, the desk is told to answer the
-  questions that it left.
-- That each check gets one reply, after the questions that waited with it, and changes nothing. It's
-  proved only that, however its search ends, the desk is told to reply.
-- That an answer or a report has the edits that were confirmed before its request, and none that its
+### Only tested
+Many of the tests compare random stories, or several writers' random edits and undos, with a plain
+model. Others simulate power failures and broken connections.
+- Conditions and JSON are read as you wrote them, and replies are written correctly.
+- The proved parts are passed the right values: your edit or question, the saved story, the revision
+  that an undo made, and a search's results and revision on their way to your connection.
+- A valid edit or question is accepted, and a question or a check is settled when there's room and
+  time. Cheap questions and easy parts of a story are tried in time, in any order.
+- The reason for an `unknown` is right. The limit was really reached, and a question that's told
+  `state_limit` or `memory_limit` hits that limit alone too.
+- The entries that should never be under a report's `unknown` aren't. Its lists are in order and have
+  nothing twice, and only the playthroughs that don't fit are left out.
+- Each question and check gets one reply, which goes to its asker, even if a search crashes. It's
+  proved only that, however a search ends, the code that replies to the rest is called.
+- A check is answered after the questions that waited with it, and changes nothing.
+- An answer or a report has the edits that were confirmed before its request, and none that its
   connection sent later.
-- That editors are sent `changed`, whatever happens to the writer's connection.
-- That a connection keeps the records of its last 10 confirmed edits, that an undo is given the right
-  one and names it in `undone`, and that it's accepted when nothing is in its way. Several writers'
-  random edits and undos are compared with a plain model.
-- That a refused edit or undo changes nothing, and that a confirmed one survives crashes.
-- The limits on sizes, time and memory.
+- A blank line or a repeated field costs no other reply.
+- Editors are sent `changed`, whatever happens to the writer's connection.
+- A connection keeps the records of its last 10 confirmed edits. An undo is given the right one, names
+  it in `undone`, and is accepted when nothing is in its way.
+- A refused edit or undo changes nothing, and a confirmed one survives crashes.
+- The server keeps to its limits on sizes, time and memory, and disconnects an editor that stalls.
