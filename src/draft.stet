@@ -48,9 +48,11 @@ pub fn Draft.variable_numbers(self) -> Map<Text, Size> {
 
 // Edits and undos treat scenes and variables alike, as items.
 pub trait Item: Json + Copy + Owned {
-  const kind: Str
+  const kind: Str  // what a refusal calls it
   item_name(self) -> read Name
   item_revision(self) -> Int
+
+  // The same contents, with this name and revision.
   stamped(take self, name: Name, revision: Int) -> Self
 }
 

@@ -261,6 +261,7 @@ fn range_of(found: Chart, scene: Size, slot: Size) -> Range {
   least = values.min() else panic("the scene has a state")
   greatest = values.max() else panic("the scene has a state")
 
+  // The scene is complete, so no reader has a value that isn't one of these.
   prove every choices: List<ChoiceNumber> {
     if check_meaning.value_at(found.explored, choices, scene, variable) is some(value) {
       values.has(value)
