@@ -67,13 +67,30 @@ fn load_tagged_story(edit editor: Editor) {
 
 fn on_foot(id: Int, to: Int) -> Text { ask(id, to, before_tag: "map") }
 
+// A large burst may take longer to arrive than the server waits for one, and would then get two
+// searches, each with its own time. So this sends it during another writer's search for `blocker`,
+// and returns once that has ended.
+fn send_for_one_search(port: net.Port, editor: Editor, burst: Str, blocker: [Text]) {
+  var other = Editor(port)
+  check(
+    other.call(blocker.join("") + ask(-1, 10_000)).contains(`"invalid"`),
+    "its search has begun",
+  )
+  editor.send(burst)
+  _ = other.answers(blocker.size)
+}
+
 // Sends the requests together, and returns how many were `reachable`. The last reply has to come
 // within the time, and each question has to be `reachable` or `time_limit`.
 fn count_reached(edit editor: Editor, requests: [Text], time: Duration) -> Int {
   began = Clock.monotonic()
   editor.send(requests.join(""))
+  count_replies(edit editor, requests.size, began, time)
+}
+
+fn count_replies(edit editor: Editor, owed: Size, began: MonotonicTime, time: Duration) -> Int {
   var count = 0
-  for _ in requests {
+  for _ in 0..owed {
     reply = editor.receive()
     head = reply.first_bytes(200)
     if head.contains(`"verdict":"reachable"`) {
@@ -85,7 +102,7 @@ fn count_reached(edit editor: Editor, requests: [Text], time: Duration) -> Int {
 
   took = Clock.monotonic() - began
   if took > time {
-    panic("wrong: {requests.size} replies took {took}, and not under {time}")
+    panic("wrong: {owed} replies took {took}, and not under {time}")
   }
 
   count
@@ -135,9 +152,11 @@ fn slow_to_set_up(port: net.Port) {
   var ann = Editor(port)
   load(edit ann, flags(40), corridor(4_000, 40, 2, tags: ["any"]))
 
-  began = Clock.monotonic()
   slow = List.filled_by(4_000, i => endless_question(i + 1)).join("")
-  ann.send(ask(0, 3, "f0 > 1") + slow.replace(`"scene":"s40"`, `"tag":"any"`))
+  burst = ask(0, 3, "f0 > 1") + slow.replace(`"scene":"s40"`, `"tag":"any"`)
+  send_for_one_search(port, ann, burst, [endless_question(0)])
+
+  began = Clock.monotonic()
   for id, answer in ann.answers(4_001) {
     if id == 0 {
       check(answer.contains(`"unreachable"`), "a cheap question is still tried")
@@ -150,7 +169,9 @@ fn slow_to_set_up(port: net.Port) {
 fn fast_travel(port: net.Port) {
   var ann = Editor(port)
   load_road_story(edit ann, has_flags: false)
-  reached = count_reached(edit ann, List.filled_by(4_096, i => on_foot(i, 2 * i)), 13s)
+  burst = List.filled_by(4_096, i => on_foot(i, 2 * i)).join("")
+  send_for_one_search(port, ann, burst, List.filled_by(2, i => on_foot(i, 8_999 - i)))
+  reached = count_replies(edit ann, 4_096, Clock.monotonic(), 13s)
   check(reached >= 10, "cheap questions still get their tries")
 }
 
